@@ -1,0 +1,90 @@
+// An order, and the work ticket that says how to fill it.
+import ./breeds { Breed }
+import ./days { Day }
+import ./rates { Count, Rates }
+
+pub data Order { farmer: Text, breed: Breed, ducklings: Count, wanted: Day }
+
+// Eggs spend weeks in a setter, and their last days in a hatcher.
+pub table Stage | title: Str {
+  setter        | "Setter"
+  hatcher       | "Hatcher"
+}
+
+// Both ends are included.
+pub data Span { first: Day, last: Day } where first <= last
+
+// The days on which eggs are set, are moved to a hatcher, and go out as ducklings.
+pub data Schedule { set: Day, move: Day, delivery: Day } where set < move < delivery
+
+// Counts backward from a delivery. Returns none if the eggs would have had to be set before today.
+pub fn Schedule.for_delivery(delivery: Day, breed: Breed, today: Day) -> Schedule? {
+  claim (result is none) == (delivery - today < breed.incubation_days)
+  claim if result is some(schedule) {
+    schedule.delivery == delivery
+      and schedule.set >= today
+      and schedule.set + breed.incubation_days == delivery
+      and schedule.move + breed.hatcher_days == delivery
+  }
+
+  set = delivery - breed.incubation_days
+  if set < today { return none }
+  Schedule { set, move: delivery - breed.hatcher_days, delivery }
+}
+
+// A tray has to be washed, so it stays taken on the day that it's emptied.
+pub fn Schedule.days_in(self, stage: Stage) -> Span {
+  match stage {
+    :setter => Span { first: @set, last: @move }
+    :hatcher => Span { first: @move, last: @delivery }
+  }
+}
+
+// Eggs that are stored for longer than this hatch poorly.
+pub const max_storage_days = 7
+
+// The part of a batch that goes into one machine. Its trays are whole ones, which it doesn't share.
+pub data Load { stage: Stage, trays: Count, eggs: Size }
+
+pub data Ticket {
+  number: Size,
+  order: Order,
+  // These two are kept, so that later records or a change to a breed don't alter a promise.
+  rates: Rates,
+  schedule: Schedule,
+  // How many eggs to take from the store, by the day that they were laid.
+  eggs: Map<Day, Count>,
+  // By the machine's name.
+  loads: Map<Text, Load>,
+}
+
+pub fn Ticket.eggs_for(self, stage: Stage) -> Size {
+  match stage {
+    :setter => @rates.eggs_to_set(@order.ducklings)
+    :hatcher => @rates.eggs_to_move(@order.ducklings)
+  }
+}
+
+pub fn Ticket.trays_in(self, machine: Str, day: Int) -> Int {
+  if not @schedule.set <= day <= @schedule.delivery { return 0 }
+  load = @loads.get(machine) else return 0
+  span = @schedule.days_in(load.stage)
+  if span.first <= day <= span.last { load.trays } else { 0 }
+}
+
+pub fn Ticket.eggs_from(self, breed: Breed, laid: Day) -> Int {
+  if breed == @order.breed { @eggs.get(laid) else 0 } else { 0 }
+}
+
+// Whether the ticket has all the eggs that its order needs, all of them fresh, and a place for each
+// at both stages.
+pub fn Ticket.is_complete(self) -> Bool {
+  @eggs.values().sum() == @eggs_for(:setter)
+    and @eggs.all((laid, _) => 0 <= @schedule.set - laid <= max_storage_days)
+    and @eggs_placed(:setter) == @eggs_for(:setter)
+    and @eggs_placed(:hatcher) == @eggs_for(:hatcher)
+}
+
+fn Ticket.eggs_placed(self, stage: Stage) -> Int {
+  @loads.values().sum(load => if load.stage == stage { load.eggs } else { 0 })
+}
