@@ -1,0 +1,60 @@
+import ./samples { sample_ticket }
+
+// Ten eggs to a tray, and 60 Pekin eggs on each of the first 200 days.
+fn bookings_with(setter_trays: Count, hatcher_trays: Count) -> Bookings {
+  machines: Map<Text, Machine> = Map.of_pairs([
+    ("S", Machine { stage: :setter, trays: setter_trays, eggs_per_tray: 10 }),
+    ("H", Machine { stage: :hatcher, trays: hatcher_trays, eggs_per_tray: 10 }),
+  ])
+  var eggs = Map<Lot, Count>()
+  for laid in 0..200 { eggs[Lot { breed: :pekin, laid }] = 60 }
+  Bookings.new(machines, eggs, [])
+}
+
+fn Bookings.accepts(self, ticket: Ticket) -> Bool {
+  var trial = copy self
+  trial.add(ticket) catch _ { return false }
+  trial.tickets.size == @tickets.size + 1
+}
+
+test "a full setter takes nothing more until the day after it's emptied" {
+  var bookings = bookings_with(setter_trays: 5, hatcher_trays: 99)
+  bookings.add(sample_ticket(1, 50, set: 100))
+  expect [74, 75, 100, 125, 126].map(set => bookings.accepts(sample_ticket(2, 1, set)))
+    == [true, false, false, false, true]
+}
+
+test "a full hatcher refuses a batch that the setter has room for" {
+  var bookings = bookings_with(setter_trays: 99, hatcher_trays: 5)
+  bookings.add(sample_ticket(1, 50, set: 100))
+  expect [96, 97, 103, 104].map(set => bookings.accepts(sample_ticket(2, 1, set)))
+    == [true, false, false, true]
+}
+
+test "a tray with one egg in it is taken" {
+  var bookings = bookings_with(setter_trays: 2, hatcher_trays: 99)
+  bookings.add(sample_ticket(1, 11, set: 100))
+  expect bookings.add(sample_ticket(2, 1, set: 100)) fails DoesNotFit { ticket: 2 }
+}
+
+test "promised eggs aren't free until their ticket is removed" {
+  var bookings = bookings_with(setter_trays: 99, hatcher_trays: 99)
+  bookings.add(sample_ticket(1, 35, set: 100))
+  expect bookings.accepts(sample_ticket(2, 25, set: 100))
+  expect not bookings.accepts(sample_ticket(2, 26, set: 100))
+  expect bookings.remove(0).number == 1 and bookings.accepts(sample_ticket(2, 60, set: 100))
+}
+
+test "a machine can't be shrunk, swapped or removed from under a ticket" {
+  var bookings = bookings_with(setter_trays: 5, hatcher_trays: 5)
+  bookings.add(sample_ticket(7, 50, set: 100))
+  var machines = copy bookings.machines
+  match each(0..4) {
+    0 => machines["S"].trays = 4
+    1 => machines["S"].eggs_per_tray = 9
+    2 => machines["S"].stage = :hatcher
+    else => _ = machines.swap_remove("H")
+  }
+
+  expect Bookings.new(machines, bookings.eggs, bookings.tickets) fails DoesNotFit { ticket: 7 }
+}
