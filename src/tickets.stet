@@ -11,6 +11,13 @@ pub table Stage | title: Str {
   hatcher       | "Hatcher"
 }
 
+pub fn Order.eggs_for(self, stage: Stage, rates: Rates) -> Size {
+  match stage {
+    :setter => rates.eggs_to_set(@ducklings)
+    :hatcher => rates.eggs_to_move(@ducklings)
+  }
+}
+
 // Both ends are included.
 pub data Span { first: Day, last: Day } where first <= last
 
@@ -58,12 +65,7 @@ pub data Ticket {
   loads: Map<Text, Load>,
 }
 
-pub fn Ticket.eggs_for(self, stage: Stage) -> Size {
-  match stage {
-    :setter => @rates.eggs_to_set(@order.ducklings)
-    :hatcher => @rates.eggs_to_move(@order.ducklings)
-  }
-}
+pub fn Ticket.eggs_for(self, stage: Stage) -> Size { @order.eggs_for(stage, @rates) }
 
 pub fn Ticket.trays_in(self, machine: Str, day: Int) -> Int {
   if not @schedule.set <= day <= @schedule.delivery { return 0 }
