@@ -32,6 +32,88 @@ pub fn shortages(bookings: Bookings, request: Request, delivery: Day) -> List<Sh
   found
 }
 
+pub fn fits(bookings: Bookings, request: Request, delivery: Day) -> Bool {
+  claim if result { has_eggs_for(bookings, request.order.breed, delivery) }
+
+  shortages(bookings, request, delivery).is_empty()
+}
+
+spec fn has_eggs_for(bookings: Bookings, breed: Breed, delivery: Int) -> Bool {
+  any lot, _ in bookings.eggs { serves(lot, breed, delivery) }
+}
+
+spec fn serves(lot: Lot, breed: Breed, delivery: Int) -> Bool {
+  lot.breed == breed and 0 <= delivery - breed.incubation_days - lot.laid <= max_storage_days
+}
+
+// Returns the day nearest to the one wanted on which the order fits, which may be that day itself.
+pub fn nearest_day(bookings: Bookings, request: Request) -> Day? {
+  claim if result is some(day) { fits(bookings, request, day) }
+  claim every other: Day {
+    if fits(bookings, request, other) returns does_fit {
+      not does_fit or is_as_good(result, other, request.order.wanted)
+    }
+  }
+
+  var best: Day? = none
+  candidates = days_with_eggs(bookings, request.order.breed)
+  for day in candidates {
+    invariant if best is some(found) { fits(bookings, request, found) }
+    invariant every other in candidates {
+      if fits(bookings, request, other) returns does_fit {
+        _rest.has(other) or not does_fit or is_as_good(best, other, request.order.wanted)
+      }
+    }
+
+    if best is some(found) and not is_nearer(day, found, request.order.wanted) { continue }
+    if fits(bookings, request, day) { best = day }
+  }
+
+  best
+}
+
+spec fn is_as_good(offer: Day?, other: Day, wanted: Day) -> Bool {
+  offer is some(day) and (day - wanted).abs() <= (other - wanted).abs()
+}
+
+// Of two days that are as near, the later wins, since a farmer's brooder may not be ready early.
+fn is_nearer(day: Day, other: Day, wanted: Day) -> Bool {
+  (distance, other_distance) = ((day - wanted).abs(), (other - wanted).abs())
+  distance < other_distance or (distance == other_distance and day > other)
+}
+
+// Returns the delivery days that some lot of eggs could serve. No other day can fit, so the search
+// needs no limit of its own.
+fn days_with_eggs(bookings: Bookings, breed: Breed) -> Set<Day> {
+  claim every day: Day {
+    if has_eggs_for(bookings, breed, day) { result.has(day) }
+  }
+
+  var found = Set<Day>()
+  for lot, _ in bookings.eggs {
+    invariant every done, _ in bookings.eggs {
+      every day: Day {
+        if not _rest.has(done) and serves(done, breed, day) { found.has(day) }
+      }
+    }
+
+    if lot.breed == breed { add_days_served(lot, edit found) }
+  }
+
+  found
+}
+
+fn add_days_served(lot: Lot, edit days: Set<Day>) {
+  claim every day: Day {
+    days.has(day) == ((old days).has(day) or serves(lot, lot.breed, day))
+  }
+
+  first = lot.laid + lot.breed.incubation_days
+  for number in first..first + max_storage_days + 1 {
+    if Day.of(number) is some(day) { days.add(day) }
+  }
+}
+
 // Writes the ticket for a day that has no shortages.
 pub fn write_ticket(bookings: Bookings, request: Request, delivery: Day, number: Size) -> Ticket {
   Request { order, rates, today } = request
@@ -44,6 +126,8 @@ pub fn write_ticket(bookings: Bookings, request: Request, delivery: Day, number:
 
 // Counts the eggs that nobody has been promised, and that are fit to set on this day.
 fn fresh_eggs(bookings: Bookings, breed: Breed, set: Day) -> Int {
+  claim if result > 0 { has_eggs_for(bookings, breed, set + breed.incubation_days) }
+
   var total = 0
   for laid in set - max_storage_days..=set { total += bookings.free_eggs(Lot { breed, laid }) }
   total

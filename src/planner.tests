@@ -62,3 +62,17 @@ test "a setter needs room on every day of the stage, and not just the first" {
   // A is free only from day 126, and B only until day 124.
   expect shortages(bookings, request_for(5, 143), 143) == [:space(:setter, 10, 0)]
 }
+
+test "the nearest day may be earlier, but a tie goes to the later one" {
+  // These eggs serve deliveries on days 128 to 135, and 141 to 148.
+  bookings = hatchery([("S", :setter, 9), ("H", :hatcher, 9)], [(113, 10), (100, 10)])
+  offers =
+    [50, 130, 137, 138, 139, 2_000_000].map(day => nearest_day(bookings, request_for(5, day)))
+  expect offers == [some(128), some(130), some(135), some(141), some(141), some(148)]
+}
+
+test "no day is offered for an order that never fits" {
+  bookings = hatchery([("S", :setter, 9), ("H", :hatcher, 9)], [(100, 10)])
+  expect nearest_day(bookings, request_for(6, 128)) is none
+  expect nearest_day(hatchery([], []), request_for(1, 128)) is none
+}
