@@ -1,0 +1,152 @@
+// All that the hatchery keeps, and each change that the clerk can make to it. There are no ports
+// here, so the caller says what day it is.
+import unicode
+import ./bookings { Bookings, Lot, Machine }
+import ./breeds { Breed }
+import ./days { Day }
+import ./planner { Request, Shortage }
+import ./rates { Batch, Count }
+import ./tickets { Order, Span, Ticket }
+
+pub type Outcome = canceled | hatched(Int)
+
+pub data ClosedTicket { ticket: Ticket, outcome: Outcome }
+
+pub type Hatchery {
+  pub readonly bookings: Bookings,
+  // The oldest hatch is first.
+  pub readonly batches: List<Batch> = [],
+  pub readonly closed: List<ClosedTicket> = [],
+}
+
+pub type Refusal =
+  | nothing_hatched
+  | set_day_passed
+  | already_set
+  | not_hatched_yet
+  | name_taken
+  | promised_to(ticket: Size)
+
+pub fn Refusal.message(self) -> Text {
+  match self {
+    :nothing_hatched => "Nothing hatched in this breed's recent batches, so no eggs are enough."
+    :set_day_passed => "The day to set these eggs has passed. Check the order again."
+    :already_set => "These eggs are already set. Record the hatch on delivery day."
+    :not_hatched_yet => "That batch hasn't hatched yet."
+    :name_taken => "There's already a machine with that name."
+    :promised_to(number) => "That would take away what's promised to ticket {number}."
+  }
+}
+
+pub fn Hatchery.new() -> Hatchery {
+  Hatchery { bookings: Bookings.new(Map(), Map(), []) catch _ { panic("there are no tickets") } }
+}
+
+// `shortages` are those on the day wanted. `offer` is the ticket for the nearest day that fits.
+pub data Quote { shortages: List<Shortage>, offer: Ticket? }
+
+pub fn Hatchery.quote(self, order: Order, today: Day) -> Quote {
+  recent = rates.recent(@batches, order.breed) else fail Refusal.nothing_hatched
+  request = Request { order, rates: recent, today }
+  shortages = planner.shortages(@bookings, request, order.wanted)
+  delivery = if shortages.is_empty() {
+    some(order.wanted)
+  } else {
+    planner.nearest_day(@bookings, request)
+  }
+
+  Quote {
+    shortages,
+    offer: delivery.map(day => planner.write_ticket(@bookings, request, day, @next_number())),
+  }
+}
+
+// Closed tickets are kept, so a number is never used twice.
+fn Hatchery.next_number(self) -> Size { @bookings.tickets.size + @closed.size + 1 }
+
+// Books the offer in the latest quote, which may have been on the screen since yesterday.
+pub fn Hatchery.book(edit self, ticket: Ticket, today: Day) {
+  require ticket.number == @next_number()
+
+  claim if succeeds {
+    ticket.schedule.set >= today and identical(@bookings.tickets, old @bookings.tickets + [ticket])
+  }
+
+  if ticket.schedule.set < today { fail Refusal.set_day_passed }
+  @bookings.add(ticket) catch _ { panic("an offer fits") }
+}
+
+// Eggs that have been in a setter can't go back to the store, and still fill its trays.
+pub fn cancel_refusal(ticket: Ticket, today: Day) -> Refusal? {
+  if today > ticket.schedule.set { :already_set } else { none }
+}
+
+pub fn Hatchery.cancel(edit self, number: Size, today: Day) {
+  index = @index_of(number)
+  if cancel_refusal(@bookings.tickets[index], today) is some(refusal) { fail refusal }
+  @close(index, :canceled)
+}
+
+// Closes a ticket, and adds how it did to the batch records.
+pub fn Hatchery.record_hatch(edit self, number: Size, batch: Batch, today: Day) {
+  index = @index_of(number)
+  if today < @bookings.tickets[index].schedule.delivery { fail Refusal.not_hatched_yet }
+  @add_batch(batch, today)
+  @close(index, :hatched(batch.hatched))
+}
+
+fn Hatchery.index_of(self, number: Size) -> Size {
+  @bookings.tickets.find_where(ticket => ticket.number == number) else panic("the ticket is open")
+}
+
+fn Hatchery.close(edit self, index: Size, outcome: Outcome) {
+  ticket = @bookings.remove(index)
+  @closed.push(ClosedTicket { ticket, outcome })
+}
+
+pub fn Hatchery.add_batch(edit self, batch: Batch, today: Day) {
+  if batch.hatch_day > today { fail Refusal.not_hatched_yet }
+  @batches.insert(@batches.partition_point(other => other.hatch_day <= batch.hatch_day), batch)
+}
+
+pub fn Hatchery.remove_batch(edit self, index: Size) { _ = @batches.remove(index) }
+
+pub fn Hatchery.add_machine(edit self, name: Str, machine: Machine) {
+  key = unicode.name_key(name)
+  if @bookings.machines.any((other, _) => unicode.name_key(other) == key) {
+    fail Refusal.name_taken
+  }
+
+  @change_machine(name, machine)
+}
+
+pub fn Hatchery.change_machine(edit self, name: Str, machine: Machine) {
+  var machines = copy @bookings.machines
+  machines[name] = machine
+  @bookings = rebooked(machines, copy @bookings.eggs, @bookings.tickets)
+}
+
+pub fn Hatchery.remove_machine(edit self, name: Str) {
+  var machines = copy @bookings.machines
+  machines.retain((other, _) => other != name)
+  @bookings = rebooked(machines, copy @bookings.eggs, @bookings.tickets)
+}
+
+// Replaces the breed's count on each of these days. A count of none means no eggs.
+pub fn Hatchery.enter_eggs(edit self, breed: Breed, span: Span, each_day: Count?) {
+  var eggs = copy @bookings.eggs
+  for laid in span.first..=span.last {
+    lot = Lot { breed, laid }
+    if each_day is some(count) { eggs[lot] = count } else { _ = eggs.swap_remove(lot) }
+  }
+
+  @bookings = rebooked(copy @bookings.machines, eggs, @bookings.tickets)
+}
+
+fn rebooked(
+  take machines: Map<Text, Machine>,
+  take eggs: Map<Lot, Count>,
+  open: [Ticket],
+) -> Bookings {
+  Bookings.new(machines, eggs, open) catch e { fail Refusal.promised_to(e.ticket) }
+}
