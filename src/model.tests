@@ -1,0 +1,115 @@
+// A slow, plain hatchery, written from SPEC.md and NOTES.md. It keeps a wall chart with a line for
+// each machine and lot, counts up where the program divides, and tries every day in turn.
+import ./bookings { Machine }
+import ./breeds { Breed }
+import ./rates { Batch }
+import ./tickets { Stage, Ticket }
+
+// No test's eggs can serve a delivery after this.
+const last_day = 200
+
+pub data Model {
+  machines: List<(Text, Machine)> = [],
+  // By name and day.
+  used_trays: Map<(Text, Int), Int> = Map(),
+  // By breed and day.
+  laid: Map<(Breed, Int), Int> = Map(),
+  promised: Map<(Breed, Int), Int> = Map(),
+  // In the order of their hatch days.
+  batches: List<Batch> = [],
+}
+
+// The days in a setter, and then in a hatcher.
+fn stays(breed: Breed) -> (Int, Int) {
+  match breed {
+    :muscovy => (31, 4)
+    :mule => (29, 3)
+    :khaki_campbell | :pak_nam | :pekin => (25, 3)
+  }
+}
+
+// Returns the first and last days.
+fn days_in(stage: Stage, breed: Breed, delivery: Int) -> (Int, Int) {
+  (in_setter, in_hatcher) = stays(breed)
+  move = delivery - in_hatcher
+  if stage is :setter { (move - in_setter, move) } else { (move, delivery) }
+}
+
+// Returns the eggs to set and to move.
+pub fn Model.eggs_needed(self, breed: Breed, ducklings: Int) -> (Int, Int) {
+  var set = 0, fertile = 0, hatched = 0, counted = 0
+  for _, batch in reverse @batches {
+    if batch.breed != breed or counted == 5 { continue }
+    (set, fertile, hatched) = (set + batch.set, fertile + batch.fertile, hatched + batch.hatched)
+    counted += 1
+  }
+
+  if counted == 0 {
+    (set, fertile, hatched) = (100, breed.usual_fertile, breed.usual_hatched)
+  }
+
+  var to_set = 0, to_move = 0
+  while to_set * hatched < ducklings * set { to_set += 1 }
+  while to_move * set < to_set * fertile { to_move += 1 }
+  (to_set, to_move)
+}
+
+fn Model.room(self, stage: Stage, breed: Breed, delivery: Int) -> Int {
+  (first, last) = days_in(stage, breed, delivery)
+  var total = 0
+  for (name, machine) in @machines {
+    if machine.stage != stage { continue }
+    var free: Int = machine.trays
+    for day in first..=last {
+      free = min(free, machine.trays - (@used_trays.get((name, day)) else 0))
+    }
+
+    total += free * machine.eggs_per_tray
+  }
+
+  total
+}
+
+fn Model.fits(self, breed: Breed, ducklings: Int, delivery: Int, today: Int) -> Bool {
+  (set, _) = days_in(:setter, breed, delivery)
+  (to_set, to_move) = @eggs_needed(breed, ducklings)
+  var eggs = 0
+  for day in set - 7..=set {
+    eggs += (@laid.get((breed, day)) else 0) - (@promised.get((breed, day)) else 0)
+  }
+
+  set >= today
+    and eggs >= to_set
+    and @room(:setter, breed, delivery) >= to_set
+    and @room(:hatcher, breed, delivery) >= to_move
+}
+
+pub fn Model.nearest(self, breed: Breed, ducklings: Int, wanted: Int, today: Int) -> Int? {
+  for distance in 0..=last_day {
+    for day in [wanted + distance, wanted - distance] {
+      if @fits(breed, ducklings, day, today) { return day }
+    }
+  }
+
+  none
+}
+
+// Writes a ticket on the chart if `sign` is 1, and rubs it out if it's -1.
+pub fn Model.chart(edit self, ticket: Ticket, sign: Int) {
+  breed = ticket.order.breed
+  for day, count in ticket.eggs { @promised.get_or_insert((breed, day), 0) += sign * count }
+  for name, load in ticket.loads {
+    (first, last) = days_in(load.stage, breed, ticket.schedule.delivery)
+    for day in first..=last {
+      @used_trays.get_or_insert((name, day), 0) += sign * load.trays
+    }
+  }
+}
+
+pub fn Model.is_overbooked(self) -> Bool {
+  for (name, _), used in @used_trays {
+    if @machines.any(((other, machine)) => other == name and used > machine.trays) { return true }
+  }
+
+  @promised.any((lot, count) => count > (@laid.get(lot) else 0))
+}
