@@ -42,6 +42,14 @@ pub fn Hatchery.new() -> Hatchery {
   Hatchery { bookings: Bookings.new(Map(), Map(), []) catch _ { panic("there are no tickets") } }
 }
 
+pub fn Hatchery.restore(
+  take bookings: Bookings,
+  take batches: List<Batch>,
+  take closed: List<ClosedTicket>,
+) -> Hatchery {
+  Hatchery { bookings, batches, closed }
+}
+
 // `shortages` are those on the day wanted. `offer` is the ticket for the nearest day that fits.
 pub data Quote { shortages: List<Shortage>, offer: Ticket? }
 

@@ -1,4 +1,4 @@
-// duckling-planner
+// duckling-planner [--demo] FOLDER
 //
 // Shows the hatchery's order form on the terminal until the clerk quits.
 import cli
@@ -11,10 +11,18 @@ import zone { Zone }
 import extra/term_ui as ui
 import ./app { App }
 import ./days { Day }
+import ./demo
+import ./hatchery { Hatchery }
+import ./storage
 import ./view
 
 // Plans the eggs, trays and machine space for orders of ducklings.
-data Options is cli.Cli {}
+data Options {
+  folder: cli.File,  // where the hatchery's records are kept
+  demo: Bool,        // start a new folder with a made-up hatchery
+}
+
+Options is cli.Cli { folder as "FOLDER" }
 
 // How long the program has to finish after a signal such as SIGTERM.
 const time_to_stop = 5s
@@ -37,15 +45,30 @@ fn run_on_screen(edit app: App, local: Zone) -> ui.Ending {
   ending
 }
 
-fn run() -> ui.Ending {
+fn open_hatchery(folder: Path, is_demo: Bool, day: Day) -> Hatchery {
+  if storage.load(folder) is some(saved) { return saved }
+  fresh = if is_demo {
+    demo.hatchery_on(day) catch _ { panic("the demo is valid") }
+  } else {
+    Hatchery.new()
+  }
+
+  storage.save(folder, fresh)
+  fresh
+}
+
+fn run(options: Options) -> ui.Ending {
+  folder = options.folder.path()
   local = zone.local(system.time_zone())
-  var app = App { today: today(local) }
+  _lock = storage.lock(folder)
+  kept = open_hatchery(folder, options.demo, today(local))
+  var app = App { folder, hatchery: Frozen.of(kept), today: today(local) }
   run_on_screen(edit app, local) catch e { fail error.other("can't use the terminal: {e}") }
 }
 
 fn main() -> u8 {
-  _ = cli.read<Options>("duckling-planner") catch e { return cli.report(e) }
-  ending = run() catch e { return io.report(1, "duckling-planner: {e}") }
+  options = cli.read<Options>("duckling-planner") catch e { return cli.report(e) }
+  ending = run(options) catch e { return io.report(1, "duckling-planner: {e}") }
   match ending {
     :quit => 0
     :interrupted => 130  // as a shell reports Ctrl-C

@@ -1,0 +1,56 @@
+// Keeps the hatchery in a folder.
+import bytes { Bytes }
+import io
+import ./bookings { Bookings, Lot, Machine }
+import ./hatchery { ClosedTicket, Hatchery }
+import ./rates { Batch, Count }
+import ./tickets { Ticket }
+
+data Saved {
+  machines: Map<Text, Machine>,
+  eggs: Map<Lot, Count>,
+  tickets: List<Ticket>,
+  closed: List<ClosedTicket>,
+  batches: List<Batch>,
+}
+
+Saved is Bytes { is_saved = true }
+
+pub table Problem | message: LogLine {
+  in_use          | "another copy of the program has this hatchery open"
+  damaged         | "hatchery.dat is damaged, so restore it from a backup"
+}
+
+pub Problem is Shown {
+  fn text(self) -> LogLine { @message }
+}
+
+// Two copies would each promise the same trays, so only the one that holds this may go on.
+pub fn lock(folder: Path) -> io.Lock {
+  io.make_folders(folder)
+  io.lock("{folder}/", 0s) catch io.Error { reason: :busy, .. } { fail Problem.in_use }
+}
+
+// Returns none if nothing has been saved yet. The tickets are booked again as they're read, so not
+// even a damaged file can overbook a machine.
+pub fn load(folder: Path) -> Hatchery? {
+  contents = io.read("{folder}/hatchery.dat") catch io.Error { reason: :missing, .. } {
+    return none
+  }
+
+  saved = bytes.try_decode<Saved>(contents) else fail Problem.damaged
+  booked = Bookings.new(saved.machines, saved.eggs, saved.tickets) catch _ { fail Problem.damaged }
+  Hatchery.restore(booked, saved.batches, saved.closed)
+}
+
+pub fn save(folder: Path, current: Hatchery) {
+  saved = Saved {
+    machines: current.bookings.machines,
+    eggs: current.bookings.eggs,
+    tickets: current.bookings.tickets,
+    closed: current.closed,
+    batches: current.batches,
+  }
+
+  io.save("{folder}/hatchery.dat", bytes.encode(saved))
+}
