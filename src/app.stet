@@ -1,10 +1,51 @@
-// The state of the interface, and what the clerk can do to it.
+// The state of the interface, and the one way in which it changes the hatchery.
 import ./days { Day }
-import ./hatchery { Hatchery }
+import ./hatchery { Hatchery, Refusal }
+import ./pages/machines_page
+import ./storage
+
+pub table Page | title: Str {
+  machines     | "Machines"
+}
+
+pub type Dialog = machine(machines_page.Form) | remove_machine(name: Text)
+
+// What came of the last key.
+pub type Notice = done(Text) | problem(Text)
 
 pub data App {
   folder: Path,
   // The interface copies its state at each key, so this is shared.
   hatchery: Frozen<Hatchery>,
   today: Day,
+  page: Page = :machines,
+  // A row of the page's list.
+  selected: Size = 0,
+  dialog: Dialog? = none,
+  notice: Notice? = none,
+}
+
+pub fn App.open(edit self, page: Page) {
+  if page != @page { (@page, @selected) = (page, 0) }
+}
+
+// Makes a change and saves it, and only then shows it and closes the dialog. If either fails, the
+// hatchery and the dialog stay as they were.
+pub fn App.change(edit self, done: Str, apply: fn(edit Hatchery) fails Refusal) -> Bool {
+  claim if result { storage.save returned _ }
+  claim result or (identical(@hatchery, old @hatchery) and @notice is some(:problem(_)))
+
+  var changed = copy @hatchery.value
+  apply(edit changed) catch refusal {
+    @notice = :problem(refusal.message())
+    return false
+  }
+
+  storage.save(@folder, changed) catch e {
+    @notice = :problem("Not saved: {e.unquoted()}")
+    return false
+  }
+
+  (@hatchery, @dialog, @notice) = (Frozen.of(changed), none, :done(done))
+  true
 }

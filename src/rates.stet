@@ -2,8 +2,10 @@
 import ./breeds { Breed }
 import ./days { Day }
 
+pub const max_count = 1_000_000
+
 // A number of ducklings, eggs or trays that the clerk types.
-pub type Count = Int where 1 <= it <= 1_000_000
+pub type Count = Int where 1 <= it <= max_count
 
 // One batch can take the eggs of several days, so this goes higher than a Count.
 pub type BatchCount = Int where 0 <= it <= 10_000_000

@@ -1,0 +1,34 @@
+// A clerk's desk for the tests of the pages. It runs the whole view with no terminal.
+import extra/term_ui as ui
+import ./app { App }
+import ./days { Day }
+import ./demo
+import ./hatchery { Hatchery }
+import ./view
+
+// Thursday 7 January 2027.
+pub const today: Day = 20_825
+
+pub const escape = "\x1b"
+pub const down = "\x1b[B"
+
+// Ctrl-U, which empties a field.
+pub const erase = "\x15"
+
+pub data Desk { app: App, session: ui.Session }
+
+pub fn Desk.new(take hatchery: Hatchery) -> Desk {
+  Desk {
+    app: App { folder: ".", hatchery: Frozen.of(hatchery), today },
+    session: ui.Session.new((80, 24)),
+  }
+}
+
+pub fn Desk.with_demo() -> Desk { Desk.new(demo.hatchery_on(today)) }
+
+// Returns the screen after these keys, with one space between words so that tests needn't count.
+pub fn Desk.press(edit self, keys: Str) -> Text {
+  @session.send_keys(keys)
+  frame = @session.render((edit provider) => with ui.View = edit provider { view.show(edit @app) })
+  frame.text().lines().map(line => line.words().list().join(" ")).join("\n")
+}

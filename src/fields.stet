@@ -1,0 +1,81 @@
+// The rows of a form, and reading what's typed in them. A row returns true when Enter is pressed.
+import unicode
+import extra/term_ui as ui
+import extra/tui { Style }
+import ./app { App }
+import ./rates
+
+pub const muted = Style { dim: true }
+
+// `field` is the label of the row that has to be mended.
+pub data Mistake { field: Text, message: Text }
+
+pub fn report(edit app: App, mistake: Mistake) {
+  app.notice = :problem("{mistake.field}: {mistake.message}.")
+  ui.focus(mistake.field)
+}
+
+fn row(label: Str, children: fn()) {
+  has_focus = ui.has_focus(label)
+  ui.row(gap: 1, () => {
+    style = if has_focus { Style { color: :cyan, bold: true } } else { Style {} }
+    ui.label("{if has_focus { ">" } else { " " }} {label}", style: style, width: :fixed(16))
+    children()
+  })
+}
+
+pub fn text(label: Str, edit value: Text, hint: Str = "") -> Bool {
+  var is_entered = false
+  row(label, () => {
+    is_entered = ui.text_input(label, edit value)
+    if not hint.is_empty() { ui.label(hint, style: muted, width: :fixed(28)) }
+  })
+
+  is_entered
+}
+
+pub fn choice(label: Str, titles: [Str], edit chosen: Size) -> Bool {
+  var is_entered = false
+  row(label, () => ui.control(label, width: :fill, has_focus => {
+    ui.label("< {titles[chosen]} >", style: Style { bold: has_focus })
+    if ui.is_pressed(:right, help: "choose") or ui.is_pressed(:char(' ')) {
+      chosen = (chosen + 1) % titles.size
+    }
+
+    if ui.is_pressed(:left) { chosen = (chosen + titles.size - 1) % titles.size }
+    is_entered = ui.is_pressed(:enter)
+  }))
+
+  is_entered
+}
+
+pub fn read_name(field: Str, typed: Str) -> Text {
+  name = unicode.trim(typed)
+  if name.is_empty() { fail Mistake { field, message: "type a name" } }
+  if name.chars.any(char => char.is_unsafe_to_print()) {
+    fail Mistake { field, message: "that has a character that can't be printed" }
+  }
+
+  name
+}
+
+// Commas may separate thousands. Anywhere else, one is more likely a slip.
+pub fn read_number(field: Str, typed: Str, low: Int, high: Int) -> Int {
+  claim if succeeds { low <= result <= high }
+
+  digits = unicode.trim(typed)
+  if digits.replace(",", "").to_int() is some(number)
+      and low <= number <= high
+      and (not digits.has(',') or digits == number.with_commas()) {
+    return number
+  }
+
+  fail Mistake {
+    field,
+    message: "type a whole number from {low.with_commas()} to {high.with_commas()}",
+  }
+}
+
+pub fn read_count(field: Str, typed: Str) -> rates.Count {
+  read_number(field, typed, 1, rates.max_count)
+}

@@ -1,0 +1,63 @@
+// The parts that every page is made of.
+import extra/term_ui as ui
+import extra/tui { Style }
+import ./app { App, Notice }
+
+pub const good = Style { color: :green, bold: true }
+pub const bad = Style { color: :red, bold: true }
+
+// Returns true when this letter is pressed.
+pub fn key(letter: Char, help: Str) -> Bool { ui.is_pressed(:char(letter), help: help) }
+
+// A table that fills the page. It returns the row that's selected.
+pub fn table(
+  columns: [ui.TableColumn],
+  count: Size,
+  selected: Size,
+  if_empty: Str,
+  cells: fn(Size) -> List<Text>,
+) -> Size {
+  if count == 0 {
+    ui.column(height: :fill, () => ui.text(if_empty))
+    return 0
+  }
+
+  ui.table_list("rows", columns, count, selected, (row, column) => {
+    ui.label(cells(row)[column], align: columns[column].align)
+  })
+}
+
+pub fn notice(shown: Notice?) {
+  match shown {
+    some(:done(text)) => ui.text(text, style: good)
+    some(:problem(text)) => ui.text(text, style: bad)
+    none => ui.label("")
+  }
+}
+
+// A dialog that Esc closes. `verb` says what Enter does in its last row.
+pub fn form(edit app: App, title: Str, verb: Str, rows: fn(edit App)) {
+  ui.dialog("form", title, width: :fixed(72), () => {
+    rows(edit app)
+    notice(app.notice)
+    ui.label("Enter next row, then {verb}   ↑↓ move   ←→ choose   Esc close", style: Style {
+      dim: true,
+    })
+
+    if ui.is_pressed(:escape) { app.dialog = none }
+  })
+}
+
+// Returns true when the clerk says yes.
+pub fn confirm(edit app: App, question: Str) -> Bool {
+  var is_confirmed = false
+  ui.dialog("confirm", "Are you sure?", width: :fixed(72), () => {
+    ui.text(question)
+    notice(app.notice)
+    is_confirmed = key('y', "yes")
+    if key('n', "no") or ui.is_pressed(:escape) { app.dialog = none }
+    ui.key_help()
+  })
+
+  is_confirmed
+}
