@@ -1,14 +1,18 @@
 // The state of the interface, and the one way in which it changes the hatchery.
+import ./breeds { Breed }
 import ./days { Day }
 import ./hatchery { Hatchery, Refusal }
+import ./pages/eggs_page
 import ./pages/machines_page
 import ./storage
+import ./tickets { max_storage_days }
 
 pub table Page | title: Str {
+  eggs         | "Eggs"
   machines     | "Machines"
 }
 
-pub type Dialog = machine(machines_page.Form) | remove_machine(name: Text)
+pub type Dialog = eggs(eggs_page.Form) | machine(machines_page.Form) | remove_machine(name: Text)
 
 // What came of the last key.
 pub type Notice = done(Text) | problem(Text)
@@ -21,12 +25,18 @@ pub data App {
   page: Page = :machines,
   // A row of the page's list.
   selected: Size = 0,
+  // Whose eggs are listed.
+  egg_breed: Breed = :khaki_campbell,
   dialog: Dialog? = none,
   notice: Notice? = none,
 }
 
 pub fn App.open(edit self, page: Page) {
-  if page != @page { (@page, @selected) = (page, 0) }
+  if page == @page { return }
+  @page = page
+
+  // The eggs' list begins with the oldest that can be set, and opens at today's.
+  @selected = if page is :eggs { max_storage_days } else { 0 }
 }
 
 // Makes a change and saves it, and only then shows it and closes the dialog. If either fails, the

@@ -17,6 +17,12 @@ pub fn text(day: Day) -> Text {
   "{weekday_names[date.weekday() - 1]} {date.day} {month} {date.year}"
 }
 
+// Returns text that `parse` reads back, such as "7/1/2027".
+pub fn as_typed(day: Day) -> Text {
+  date = Date.from_day_number(day)
+  "{date.day}/{date.month}/{date.year}"
+}
+
 // Reads 14/2/2027, 14/2/2570, 2027-02-14, or +38 or -3 for days from today. With no year, 14/2 is
 // the first such day in the twelve months that begin at `earliest`.
 pub fn parse(typed: Str, today: Day, earliest: Day) -> Day? {
@@ -39,8 +45,8 @@ const separators = ascii_set("/-")
 // A year needs all four digits, since 70 could be in either calendar.
 fn date_of(year: Str, month: Str, day: Str) -> Date? {
   number = try year.parse_digits(10)
-  if not 1000 <= number <= 9999 { return none }
   western_year = if number >= first_buddhist_year { number - buddhist_era_offset } else { number }
+  if not 1000 <= western_year < first_buddhist_year { return none }
   date_in(western_year, month, day)
 }
 

@@ -30,3 +30,10 @@ test "anything else isn't a day" {
 }
 
 test "any day that's read can be shown" (typed: Text) { _ = meant_by(typed) }
+
+test "a day that a form fills in is read back" {
+  day = today + each(-400..400)
+  expect parse(as_typed(day), today, earliest: today) == day
+}
+
+expect meant_by("1/1/2943") is none

@@ -1,6 +1,6 @@
 // A clerk's desk for the tests of the pages. It runs the whole view with no terminal.
 import extra/term_ui as ui
-import ./app { App }
+import ./app { App, Page }
 import ./days { Day }
 import ./demo
 import ./hatchery { Hatchery }
@@ -32,3 +32,5 @@ pub fn Desk.press(edit self, keys: Str) -> Text {
   frame = @session.render((edit provider) => with ui.View = edit provider { view.show(edit @app) })
   frame.text().lines().map(line => line.words().list().join(" ")).join("\n")
 }
+
+pub fn Desk.go_to(edit self, page: Page) { _ = @press("{Int(page) + 1}") }

@@ -3,6 +3,8 @@ import unicode
 import extra/term_ui as ui
 import extra/tui { Style }
 import ./app { App }
+import ./breeds { Breed }
+import ./days { Day }
 import ./rates
 
 pub const muted = Style { dim: true }
@@ -47,6 +49,26 @@ pub fn choice(label: Str, titles: [Str], edit chosen: Size) -> Bool {
   }))
 
   is_entered
+}
+
+pub fn breed(edit chosen: Breed) -> Bool {
+  var index: Size = Int(chosen)
+  is_entered = choice("Breed", Breed.all.map(each => each.title), edit index)
+  chosen = Breed.all[index]
+  is_entered
+}
+
+const day_examples = "14/2, 14/2/2570 or +30"
+
+// Spells the day out beside the field, so that the clerk can read it back to the farmer.
+pub fn day(label: Str, edit typed: Text, today: Day, earliest: Day) -> Bool {
+  meant = days.parse(unicode.trim(typed), today, earliest)
+  text(label, edit typed, hint: meant.map(found => days.text(found)) else day_examples)
+}
+
+pub fn read_day(field: Str, typed: Str, today: Day, earliest: Day) -> Day {
+  days.parse(unicode.trim(typed), today, earliest)
+    else fail Mistake { field, message: "type a day, such as {day_examples}" }
 }
 
 pub fn read_name(field: Str, typed: Str) -> Text {

@@ -3,6 +3,7 @@ import extra/term_ui as ui
 import extra/tui { Style }
 import ./app { App, Dialog, Page }
 import ./days
+import ./pages/eggs_page
 import ./pages/machines_page
 import ./widgets
 
@@ -50,12 +51,14 @@ fn page_tabs(edit app: App) {
 fn page(edit app: App) {
   // Each page starts with its own scroll position.
   ui.component(app.page.name, () => match app.page {
+    :eggs => eggs_page.show(edit app)
     :machines => machines_page.show(edit app)
   })
 }
 
 fn dialog(edit app: App, open: Dialog) {
   match open {
+    :eggs(form) => eggs_page.form_dialog(edit app, form)
     :machine(form) => machines_page.form_dialog(edit app, form)
     :remove_machine(name) => machines_page.removal_dialog(edit app, name)
   }

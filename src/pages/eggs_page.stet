@@ -1,0 +1,75 @@
+// One breed's eggs day by day, and the form for entering them.
+import extra/term_ui as ui
+import /src/app { App }
+import /src/bookings { Lot }
+import /src/breeds { Breed }
+import /src/days { Day }
+import /src/fields { Mistake }
+import /src/rates { Count }
+import /src/tickets { Span, max_storage_days }
+import /src/widgets
+
+const columns = [
+  ui.TableColumn { title: "Laid on" },
+  ui.TableColumn { title: "Eggs", width: :fixed(12), align: :right },
+  ui.TableColumn { title: "Promised", width: :fixed(12), align: :right },
+  ui.TableColumn { title: "Free", width: :fixed(12), align: :right },
+]
+
+const least_days_ahead = 30
+const max_days_at_once = 366
+
+pub fn show(edit app: App) {
+  breed = app.egg_breed
+  booked = copy app.hatchery
+  first: Day = app.today - max_storage_days
+  var last: Int = app.today + least_days_ahead
+  for lot, _ in booked.bookings.eggs {
+    if lot.breed == breed { last = max(last, lot.laid) }
+  }
+
+  ui.label("{breed.title} eggs, collected or expected. They keep for {max_storage_days} days.")
+  app.selected = widgets.table(columns, last - first + 1, app.selected, "", row => {
+    lot = Lot { breed, laid: first + row }
+    day = days.text(lot.laid) + if lot.laid == app.today { " (today)" } else { "" }
+    count = booked.bookings.eggs.get(lot) else return [day, "-", "", ""]
+    free = booked.bookings.free_eggs(lot)
+    [day, count.with_commas(), (count - free).with_commas(), free.with_commas()]
+  })
+
+  if widgets.key('b', "next breed") { app.egg_breed = Breed.all[(Int(breed) + 1) % Breed.all.size] }
+  if widgets.key('e', "enter eggs") {
+    app.dialog = :eggs(Form { breed, first_day: days.as_typed(first + app.selected) })
+  }
+}
+
+pub data Form { breed: Breed, first_day: Text, day_count: Text = "1", eggs: Text = "" }
+
+pub fn form_dialog(edit app: App, take form: Form) {
+  earliest = app.today - max_storage_days
+  widgets.form(edit app, "Eggs laid", "save", (edit current) => {
+    if fields.breed(edit form.breed) { ui.focus("First day") }
+    if fields.day("First day", edit form.first_day, current.today, earliest) { ui.focus("Days") }
+    if fields.text("Days", edit form.day_count, hint: "in a row") { ui.focus("Eggs each day") }
+    is_submitted = fields.text("Eggs each day", edit form.eggs, hint: "replaces the old count")
+    current.dialog = :eggs(form)
+    if is_submitted {
+      submit(edit current, form, earliest) catch mistake { fields.report(edit current, mistake) }
+    }
+  })
+}
+
+fn submit(edit app: App, form: Form, earliest: Day) {
+  first = fields.read_day("First day", form.first_day, app.today, earliest)
+  if first < earliest {
+    fail Mistake { field: "First day", message: "those eggs are too old to set" }
+  }
+
+  day_count = fields.read_number("Days", form.day_count, 1, max_days_at_once)
+  eggs = fields.read_number("Eggs each day", form.eggs, 0, rates.max_count)
+  span = Span { first, last: first + day_count - 1 }
+  done = "Saved the eggs for {day_count.with_noun("day", "days")} from {days.text(first)}."
+  if app.change(done, (edit hatchery) => hatchery.enter_eggs(form.breed, span, Count.of(eggs))) {
+    (app.egg_breed, app.selected) = (form.breed, first - earliest)
+  }
+}
