@@ -2,6 +2,7 @@
 import ./breeds { Breed }
 import ./days { Day }
 import ./hatchery { Hatchery, Refusal }
+import ./pages/batches_page
 import ./pages/eggs_page
 import ./pages/machines_page
 import ./storage
@@ -9,10 +10,16 @@ import ./tickets { max_storage_days }
 
 pub table Page | title: Str {
   eggs         | "Eggs"
+  batches      | "Batches"
   machines     | "Machines"
 }
 
-pub type Dialog = eggs(eggs_page.Form) | machine(machines_page.Form) | remove_machine(name: Text)
+pub type Dialog =
+  | eggs(eggs_page.Form)
+  | batch(batches_page.Form)
+  | remove_batch(index: Size)
+  | machine(machines_page.Form)
+  | remove_machine(name: Text)
 
 // What came of the last key.
 pub type Notice = done(Text) | problem(Text)

@@ -8,7 +8,9 @@ pub const max_count = 1_000_000
 pub type Count = Int where 1 <= it <= max_count
 
 // One batch can take the eggs of several days, so this goes higher than a Count.
-pub type BatchCount = Int where 0 <= it <= 10_000_000
+pub const max_batch_eggs = 10_000_000
+
+pub type BatchCount = Int where 0 <= it <= max_batch_eggs
 
 // The record of a batch that has finished.
 pub data Batch {
@@ -21,7 +23,7 @@ pub data Batch {
 
 const recent_batches = 5
 
-type Total = Int where 1 <= it <= 50_000_000
+type Total = Int where 1 <= it <= recent_batches * max_batch_eggs
 
 // Of `set` eggs, `fertile` are fertile and `hatched` hatch. These stay whole numbers, so that no
 // percentage is rounded on the way. `batches` is how many records they come from.

@@ -3,6 +3,7 @@ import extra/term_ui as ui
 import extra/tui { Style }
 import ./app { App, Dialog, Page }
 import ./days
+import ./pages/batches_page
 import ./pages/eggs_page
 import ./pages/machines_page
 import ./widgets
@@ -52,6 +53,7 @@ fn page(edit app: App) {
   // Each page starts with its own scroll position.
   ui.component(app.page.name, () => match app.page {
     :eggs => eggs_page.show(edit app)
+    :batches => batches_page.show(edit app)
     :machines => machines_page.show(edit app)
   })
 }
@@ -59,6 +61,8 @@ fn page(edit app: App) {
 fn dialog(edit app: App, open: Dialog) {
   match open {
     :eggs(form) => eggs_page.form_dialog(edit app, form)
+    :batch(form) => batches_page.form_dialog(edit app, form)
+    :remove_batch(index) => batches_page.removal_dialog(edit app, index)
     :machine(form) => machines_page.form_dialog(edit app, form)
     :remove_machine(name) => machines_page.removal_dialog(edit app, name)
   }

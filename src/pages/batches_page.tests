@@ -1,0 +1,34 @@
+import system { FakeDisk }
+import /src/desk { Desk, down, erase }
+
+with Fs, Disk, FileInfo, FileControl = FakeDisk.new()
+
+fn at_batches() -> Desk {
+  var desk = Desk.with_demo()
+  desk.go_to(:batches)
+  desk
+}
+
+test "a record changes its breed's rates" {
+  var desk = at_batches()
+  expect desk.press("")
+    .contains("Khaki Campbell: 88.6% fertile, and 79.4% of those hatch (2 batches)")
+  screen = desk.press("a\r7/1\r500\r100\r40\r")
+  expect screen.contains("Thu 7 Jan 2027 Khaki Campbell 500 100 40 8.0%")
+  expect screen.contains("80.0% fertile, and 78.1% of those hatch (3 batches)")
+}
+
+test "more can't hatch than were fertile, and a record can't be from the future" {
+  var desk = at_batches()
+  expect desk.press("a\r+1\r500\r400\r401\r")
+    .contains("Hatched: type a whole number from 0 to 400.")
+  expect desk.press("{erase}400\r").contains("hasn't hatched yet")
+}
+
+test "the selected record is the one that's removed" {
+  var desk = at_batches()
+  expect desk.press("{down}{down}x").contains("Remove the Khaki Campbell batch of Fri 18 Dec 2026?")
+  _ = desk.press("y")
+  expect desk.app.hatchery.batches.map(batch => Int(batch.set)) == [1200, 1500]
+  expect desk.press("xyxy").contains("There are no batch records yet")
+}
