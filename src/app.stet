@@ -5,16 +5,20 @@ import ./hatchery { Hatchery, Refusal }
 import ./pages/batches_page
 import ./pages/eggs_page
 import ./pages/machines_page
+import ./pages/order_form
 import ./storage
 import ./tickets { max_storage_days }
 
 pub table Page | title: Str {
+  tickets      | "Tickets"
   eggs         | "Eggs"
   batches      | "Batches"
   machines     | "Machines"
 }
 
 pub type Dialog =
+  | order(order_form.Form)
+  | answer(order_form.Answer)
   | eggs(eggs_page.Form)
   | batch(batches_page.Form)
   | remove_batch(index: Size)
@@ -29,7 +33,7 @@ pub data App {
   // The interface copies its state at each key, so this is shared.
   hatchery: Frozen<Hatchery>,
   today: Day,
-  page: Page = :machines,
+  page: Page = :tickets,
   // A row of the page's list.
   selected: Size = 0,
   // Whose eggs are listed.

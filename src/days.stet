@@ -13,8 +13,13 @@ const first_buddhist_year = 2400
 // Returns text such as "Thu 7 Jan 2027".
 pub fn text(day: Day) -> Text {
   date = Date.from_day_number(day)
-  month = time.month_names[date.month - 1].first_bytes(3)
-  "{weekday_names[date.weekday() - 1]} {date.day} {month} {date.year}"
+  "{weekday_names[date.weekday() - 1]} {short_text(day)} {date.year}"
+}
+
+// Returns text such as "7 Jan".
+pub fn short_text(day: Day) -> Text {
+  date = Date.from_day_number(day)
+  "{date.day} {time.month_names[date.month - 1].first_bytes(3)}"
 }
 
 // Returns text that `parse` reads back, such as "7/1/2027".

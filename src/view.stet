@@ -6,6 +6,8 @@ import ./days
 import ./pages/batches_page
 import ./pages/eggs_page
 import ./pages/machines_page
+import ./pages/order_form
+import ./pages/tickets_page
 import ./widgets
 
 // This runs again after every key or timer, so change the state only inside a handler, such as
@@ -23,6 +25,7 @@ pub fn show(edit app: App) {
     ui.separator()
     page(edit app)
     widgets.notice(if app.dialog is none { app.notice } else { none })
+    if widgets.key('n', "new order") { app.dialog = :order(order_form.Form {}) }
     if widgets.key('q', "quit") { ui.quit() }
     if app.dialog is none { ui.key_help() } else { ui.label("") }
   })
@@ -52,6 +55,7 @@ fn page_tabs(edit app: App) {
 fn page(edit app: App) {
   // Each page starts with its own scroll position.
   ui.component(app.page.name, () => match app.page {
+    :tickets => tickets_page.show(edit app)
     :eggs => eggs_page.show(edit app)
     :batches => batches_page.show(edit app)
     :machines => machines_page.show(edit app)
@@ -60,6 +64,8 @@ fn page(edit app: App) {
 
 fn dialog(edit app: App, open: Dialog) {
   match open {
+    :order(form) => order_form.form_dialog(edit app, form)
+    :answer(answer) => order_form.answer_dialog(edit app, answer)
     :eggs(form) => eggs_page.form_dialog(edit app, form)
     :batch(form) => batches_page.form_dialog(edit app, form)
     :remove_batch(index) => batches_page.removal_dialog(edit app, index)

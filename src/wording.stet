@@ -1,5 +1,9 @@
 // Puts plans into words.
+import ./breeds { Breed }
+import ./days { Day }
+import ./planner { Shortage }
 import ./rates { Rates }
+import ./tickets { Stage, Ticket }
 
 // This is only for showing. Egg counts are worked out from the whole numbers.
 pub fn percent(part: Int, whole: Int) -> Text { "{(100.0 * F64(part) / F64(whole)).to_fixed(1)}%" }
@@ -12,4 +16,62 @@ pub fn rates_line(recent: Rates) -> Text {
   }
 
   "{percent(recent.fertile, recent.set)} fertile, and {percent(recent.hatched, recent.fertile)} of those hatch ({source})"
+}
+
+fn counted(number: Int, one: Str, many: Str) -> Text {
+  "{number.with_commas()} {if number == 1 { one } else { many }}"
+}
+
+pub fn shift(day_count: Int) -> Text {
+  "{counted(day_count.abs(), "day", "days")} {if day_count < 0 { "earlier" } else { "later" }}"
+}
+
+pub fn shortage_line(shortage: Shortage, breed: Breed) -> Text {
+  match shortage {
+    :time => "{breed.title} eggs take {breed.incubation_days} days, so it's too soon."
+    :eggs(needed, free) => "Fresh eggs: {needed.with_commas()} needed, {free.with_commas()} free."
+    :space(stage, needed, free) => "{stage.title} space: {counted(needed, "egg", "eggs")} to place, room for {free.with_commas()}."
+  }
+}
+
+// The work ticket, as it's shown and printed.
+pub fn ticket_lines(ticket: Ticket) -> List<Text> {
+  Ticket { order, schedule, .. } = ticket
+  ducklings = counted(order.ducklings, "duckling", "ducklings")
+  var lines: List<Text> = [
+    "Ticket {ticket.number} for {order.farmer}: {order.breed.title}, {ducklings}",
+    "Allows for {rates_line(ticket.rates)}",
+    step("Set", schedule.set, counted(ticket.eggs_for(:setter), "egg", "eggs")),
+  ]
+  picks = ticket.eggs.map((laid, count) => "{count.with_commas()} laid {days.short_text(laid)}")
+  for group in picks.chunks(3) { lines.push("{indent}{group.join(", ")}") }
+  lines.append(load_lines(ticket, :setter))
+
+  lines.push(
+    step("Move", schedule.move, counted(ticket.eggs_for(:hatcher), "fertile egg", "fertile eggs"))
+  )
+  lines.append(load_lines(ticket, :hatcher))
+
+  lines.push(step("Deliver", schedule.delivery, ducklings))
+  if schedule.delivery != order.wanted {
+    lines.push("{indent}first asked for {days.text(order.wanted)}")
+  }
+
+  lines
+}
+
+const indent = "           "
+
+fn step(verb: Str, day: Day, what: Str) -> Text { "{verb.pad_end(9)}{days.text(day)}: {what}" }
+
+fn load_lines(ticket: Ticket, stage: Stage) -> List<Text> {
+  var lines = List<Text>()
+  for name, load in ticket.loads {
+    if load.stage != stage { continue }
+    lines.push(
+      "{indent}into {name}: {counted(load.trays, "tray", "trays")}, {counted(load.eggs, "egg", "eggs")}"
+    )
+  }
+
+  lines
 }

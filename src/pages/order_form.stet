@@ -1,0 +1,92 @@
+// The order form, and the answer that the clerk reads to the farmer.
+import extra/term_ui as ui
+import /src/app { App }
+import /src/breeds { Breed }
+import /src/days
+import /src/fields
+import /src/hatchery { Quote }
+import /src/tickets { Order }
+import /src/widgets
+import /src/wording
+
+pub data Form {
+  farmer: Text = "",
+  breed: Breed = :khaki_campbell,
+  ducklings: Text = "",
+  wanted: Text = "",
+}
+
+pub fn form_dialog(edit app: App, take form: Form) {
+  widgets.form(edit app, "New order", "check", (edit current) => {
+    if fields.text("Farmer", edit form.farmer) { ui.focus("Breed") }
+    if fields.breed(edit form.breed) { ui.focus("Ducklings") }
+    if fields.text("Ducklings", edit form.ducklings) { ui.focus("Day wanted") }
+    is_submitted =
+      fields.day("Day wanted", edit form.wanted, current.today, earliest: current.today)
+    current.dialog = :order(form)
+    if is_submitted {
+      check(edit current, form) catch mistake { fields.report(edit current, mistake) }
+    }
+  })
+}
+
+// The form is kept, for when the farmer wants to try another number or day.
+pub data Answer { form: Form, order: Order, quote: Quote }
+
+fn check(edit app: App, form: Form) {
+  order = Order {
+    farmer: fields.read_name("Farmer", form.farmer),
+    breed: form.breed,
+    ducklings: fields.read_count("Ducklings", form.ducklings),
+    wanted: fields.read_day("Day wanted", form.wanted, app.today, earliest: app.today),
+  }
+
+  quote = app.hatchery.quote(order, app.today) catch refusal {
+    app.notice = :problem(refusal.message())
+    return
+  }
+
+  app.dialog = :answer(Answer { form, order, quote })
+}
+
+// Enter doesn't save, so that one Enter too many can't book a day that the farmer didn't ask for.
+pub fn answer_dialog(edit app: App, answer: Answer) {
+  ui.dialog("answer", "New order", width: :fixed(78), () => {
+    verdict(answer)
+    ui.key_help()
+    if app.notice is not none { widgets.notice(app.notice) }
+
+    if answer.quote.offer is some(ticket) {
+      ui.separator()
+      for line in wording.ticket_lines(ticket) { ui.text(line) }
+      today = app.today
+      if widgets.key('y', "save this ticket")
+          and app.change("Saved ticket {ticket.number}.", (edit kept) => kept.book(ticket, today)) {
+        (app.page, app.selected) = (:tickets, 0)
+      }
+    }
+
+    if ui.is_pressed(:escape, help: "change the order") { app.dialog = :order(answer.form) }
+  })
+}
+
+fn verdict(answer: Answer) {
+  Answer { order, quote, .. } = answer
+  if quote.shortages.is_empty() {
+    return ui.text("It fits on {days.text(order.wanted)}.", style: widgets.good)
+  }
+
+  ui.text("It doesn't fit on {days.text(order.wanted)}.", style: widgets.bad)
+  for shortage in quote.shortages { ui.text("- {wording.shortage_line(shortage, order.breed)}") }
+
+  offer = quote.offer else return ui.text(
+    "No other day fits. Try fewer ducklings, or enter more eggs or machines.",
+    style: widgets.bad,
+  )
+
+  delivery = offer.schedule.delivery
+  ui.text(
+    "The nearest day that fits is {days.text(delivery)}, {wording.shift(delivery - order.wanted)}.",
+    style: widgets.good,
+  )
+}

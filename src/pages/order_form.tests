@@ -1,0 +1,65 @@
+import system { FakeDisk }
+import /src/desk { Desk, erase, escape }
+import /src/hatchery { Hatchery }
+import /src/storage
+
+with Fs, Disk, FileInfo, FileControl = FakeDisk.new()
+
+const pekin = "  "
+
+// The demo's Pekin batch had 1,200 eggs set, 1,030 fertile and 820 hatched. So 500 ducklings take
+// 731.7 eggs, and 628.3 of 732 are fertile.
+test "an order that fits is shown as a ticket, and saved" {
+  var desk = Desk.with_demo()
+  screen = desk.press("nNiran\r{pekin}\r500\r20/2/2570\r")
+  line = each(
+    "It fits on Sat 20 Feb 2027.",
+    "Ticket 3 for Niran: Pekin, 500 ducklings",
+    "Set Sat 23 Jan 2027: 732 eggs",
+    "400 laid 16 Jan, 332 laid 17 Jan",
+    "into Setter A: 6 trays, 732 eggs",
+    "Move Wed 17 Feb 2027: 629 fertile eggs",
+    "into Hatcher A: 7 trays, 629 eggs",
+    "Deliver Sat 20 Feb 2027: 500 ducklings",
+  )
+  expect screen.contains(line) and storage.load(".") is none
+  expect desk.press("y").contains("3 Niran Pekin 500 Sat 20 Feb 2027 set 23 Jan")
+  expect storage.load(".")?.bookings.tickets.size == 3
+}
+
+// Ticket 1 has 19 of the hatcher's 24 trays from 3 to 6 February.
+test "a full hatcher moves the order to the nearest day, but only if the clerk agrees" {
+  var desk = Desk.with_demo()
+  screen = desk.press("nNiran\r{pekin}\r500\r7/2\r\r\r")
+  expect screen.contains("Hatcher space: 629 eggs to place, room for 500.")
+  expect screen.contains("The nearest day that fits is Wed 10 Feb 2027, 3 days later.")
+  expect screen.contains("first asked for Sun 7 Feb 2027") and storage.load(".") is none
+  expect desk.press("y").contains("Niran Pekin 500 Wed 10 Feb 2027")
+}
+
+test "a day that's too soon gets the first that's possible" {
+  var desk = Desk.with_demo()
+  screen = desk.press("nNiran\r{pekin}\r50\r+10\r")
+  expect screen.contains("Pekin eggs take 28 days")
+    and screen.contains("Thu 4 Feb 2027, 18 days later")
+}
+
+test "an order that never fits can't be saved, but can be changed" {
+  var desk = Desk.with_demo()
+  expect desk.press("nNiran\r\r9000\r20/2\ry").contains("No other day fits")
+  _ = desk.press(escape)
+  expect desk.press("\r\r{erase}900\r\r").contains("Ticket 3 for Niran: Khaki Campbell, 900")
+}
+
+test "an offer that's left overnight isn't saved once its set day has gone" {
+  var desk = Desk.with_demo()
+  _ = desk.press("nNiran\r{pekin}\r50\r+28\r")
+  desk.app.today += 1
+  expect desk.press("y").contains("has passed") and storage.load(".") is none
+}
+
+test "a new hatchery says where to begin" {
+  var desk = Desk.new(Hatchery.new())
+  expect desk.press("").contains("To begin")
+  expect desk.press("nNiran\r\r1\r+30\r").contains("Setter space: 2 eggs to place, room for 0.")
+}
