@@ -1,13 +1,13 @@
 // The state of the interface, and the one way in which it changes the hatchery.
 import ./breeds { Breed }
 import ./days { Day }
-import ./hatchery { Hatchery, Refusal }
+import ./hatchery { Hatchery, Outcome, Refusal }
 import ./pages/batches_page
 import ./pages/eggs_page
 import ./pages/machines_page
 import ./pages/order_form
 import ./storage
-import ./tickets { max_storage_days }
+import ./tickets { Ticket, max_storage_days }
 
 pub table Page | title: Str {
   tickets      | "Tickets"
@@ -19,6 +19,8 @@ pub table Page | title: Str {
 pub type Dialog =
   | order(order_form.Form)
   | answer(order_form.Answer)
+  | ticket(Ticket, Outcome?)
+  | cancel(Ticket)
   | eggs(eggs_page.Form)
   | batch(batches_page.Form)
   | remove_batch(index: Size)

@@ -54,3 +54,7 @@ pub fn save(folder: Path, current: Hatchery) {
 
   io.save("{folder}/hatchery.dat", bytes.encode(saved))
 }
+
+pub fn save_printout(folder: Path, name: Str, lines: [Text]) {
+  io.save("{folder}/{name}", lines.join("\n") + "\n")
+}

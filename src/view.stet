@@ -66,6 +66,8 @@ fn dialog(edit app: App, open: Dialog) {
   match open {
     :order(form) => order_form.form_dialog(edit app, form)
     :answer(answer) => order_form.answer_dialog(edit app, answer)
+    :ticket(ticket, outcome) => tickets_page.ticket_dialog(edit app, ticket, outcome)
+    :cancel(ticket) => tickets_page.cancel_dialog(edit app, ticket)
     :eggs(form) => eggs_page.form_dialog(edit app, form)
     :batch(form) => batches_page.form_dialog(edit app, form)
     :remove_batch(index) => batches_page.removal_dialog(edit app, index)

@@ -5,6 +5,7 @@ import /src/breeds { Breed }
 import /src/days { Day }
 import /src/fields
 import /src/rates { Batch }
+import /src/tickets { Ticket }
 import /src/widgets
 import /src/wording
 
@@ -47,6 +48,8 @@ pub fn show(edit app: App) {
 }
 
 pub data Form {
+  // The ticket that this record closes, if any.
+  ticket: Size? = none,
   breed: Breed = :khaki_campbell,
   hatch_day: Text = "",
   set: Text = "",
@@ -54,12 +57,22 @@ pub data Form {
   hatched: Text = "",
 }
 
+pub fn Form.for_ticket(ticket: Ticket) -> Form {
+  Form {
+    ticket: ticket.number,
+    breed: ticket.order.breed,
+    hatch_day: days.as_typed(ticket.schedule.delivery),
+    set: "{ticket.eggs_for(:setter)}",
+  }
+}
+
 // A day that's typed with no year is in the past twelve months.
 fn year_ago(today: Day) -> Day { today - 364 }
 
 pub fn form_dialog(edit app: App, take form: Form) {
-  widgets.form(edit app, "Batch record", "save", (edit current) => {
-    if fields.breed(edit form.breed) { ui.focus("Hatched on") }
+  title = form.ticket.map(number => "Hatch of ticket {number}") else "Batch record"
+  widgets.form(edit app, title, "save", (edit current) => {
+    if form.ticket is none and fields.breed(edit form.breed) { ui.focus("Hatched on") }
     if fields.day("Hatched on", edit form.hatch_day, current.today, year_ago(current.today)) {
       ui.focus("Eggs set")
     }
@@ -81,7 +94,10 @@ fn submit(edit app: App, form: Form) {
   fertile = fields.read_number("Fertile", form.fertile, 0, set)
   hatched = fields.read_number("Hatched", form.hatched, 0, fertile)
   batch = Batch { breed: form.breed, hatch_day, set, fertile, hatched }
-  _ = app.change("Saved the batch record.", (edit hatchery) => hatchery.add_batch(batch, today))
+  _ = app.change("Saved the batch record.", (edit hatchery) => match form.ticket {
+    some(number) => hatchery.record_hatch(number, batch, today)
+    none => hatchery.add_batch(batch, today)
+  })
 }
 
 pub fn removal_dialog(edit app: App, index: Size) {

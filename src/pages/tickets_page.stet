@@ -1,10 +1,13 @@
 // The list of work tickets.
 import extra/term_ui as ui
-import /src/app { App }
+import ./batches_page
+import /src/app { App, Notice }
 import /src/days { Day }
 import /src/hatchery { Hatchery, Outcome }
+import /src/storage
 import /src/tickets { Schedule, Ticket }
 import /src/widgets
+import /src/wording
 
 const columns = [
   ui.TableColumn { title: "No.", width: :fixed(5), align: :right },
@@ -43,6 +46,63 @@ pub fn show(edit app: App) {
       status(ticket.schedule, outcome, app.today),
     ]
   })
+
+  if count == 0 { return }
+  Row { ticket, outcome } = row_at(kept, app.selected)
+  if ui.is_pressed(:enter, help: "view") { app.dialog = :ticket(ticket, outcome) }
+
+  if outcome is not none { return }
+  if widgets.key('x', "cancel") {
+    match hatchery.cancel_refusal(ticket, app.today) {
+      some(refusal) => app.notice = :problem(refusal.message())
+      none => app.dialog = :cancel(ticket)
+    }
+  }
+
+  if app.today >= ticket.schedule.delivery and widgets.key('h', "record hatch") {
+    app.dialog = :batch(batches_page.Form.for_ticket(ticket))
+  }
+}
+
+pub fn ticket_dialog(edit app: App, ticket: Ticket, outcome: Outcome?) {
+  var lines = wording.ticket_lines(ticket)
+  if outcome is some(ended) { lines.insert(0, "CLOSED: {outcome_text(ended)}") }
+
+  ui.dialog("ticket", "Work ticket", width: :fixed(78), () => {
+    for line in lines { ui.text(line) }
+    widgets.notice(app.notice)
+    if widgets.key('p', "write a file to print") {
+      app.notice = write_file(app.folder, ticket.number, lines)
+    }
+
+    if ui.is_pressed(:escape, help: "close") or ui.is_pressed(:enter) { app.dialog = none }
+    ui.key_help()
+  })
+}
+
+fn write_file(folder: Path, number: Size, lines: [Text]) -> Notice {
+  name = "ticket-{number}.txt"
+  storage.save_printout(folder, name, lines) catch e {
+    return :problem("Not written: {e.unquoted()}")
+  }
+
+  :done("Wrote {name} in the hatchery's folder.")
+}
+
+pub fn cancel_dialog(edit app: App, ticket: Ticket) {
+  (number, today) = (ticket.number, app.today)
+  warning = if today == ticket.schedule.set {
+    " Only do this if its eggs aren't in the setter yet."
+  } else {
+    ""
+  }
+
+  if widgets.confirm(edit app, "Cancel ticket {number} for {ticket.order.farmer}?{warning}") {
+    _ = app.change(
+      "Canceled ticket {number}. Its eggs and trays are free.",
+      (edit kept) => kept.cancel(number, today),
+    )
+  }
 }
 
 fn first_step(kept: Hatchery) -> Str {
@@ -54,20 +114,22 @@ fn first_step(kept: Hatchery) -> Str {
 }
 
 fn status(schedule: Schedule, outcome: Outcome?, today: Day) -> Text {
-  match outcome {
-    some(:canceled) => "canceled"
-    some(:hatched(count)) => "{count.with_commas()} hatched"
-    none => {
-      for (verb, day) in [
-        ("set", schedule.set),
-        ("move", schedule.move),
-        ("deliver", schedule.delivery),
-      ] {
-        if day == today { return "{verb} TODAY" }
-        if day > today { return "{verb} {days.short_text(day)}" }
-      }
+  if outcome is some(ended) { return outcome_text(ended) }
+  for (verb, day) in [
+    ("set", schedule.set),
+    ("move", schedule.move),
+    ("deliver", schedule.delivery),
+  ] {
+    if day == today { return "{verb} TODAY" }
+    if day > today { return "{verb} {days.short_text(day)}" }
+  }
 
-      "record hatch"
-    }
+  "record hatch"
+}
+
+fn outcome_text(outcome: Outcome) -> Text {
+  match outcome {
+    :canceled => "canceled"
+    :hatched(count) => "{count.with_commas()} hatched"
   }
 }

@@ -1,0 +1,55 @@
+import io
+import system { FakeDisk }
+import /src/desk { Desk, down, escape, today }
+
+with Fs, Disk, FileInfo, FileControl = FakeDisk.new()
+
+const printed = """
+  Ticket 2 for Malee: Muscovy, 300 ducklings
+  Allows for 82.0% fertile, and 73.2% of those hatch (usual rates)
+  Set      Tue 12 Jan 2027: 500 eggs
+             120 laid 5 Jan, 120 laid 6 Jan, 120 laid 7 Jan
+             120 laid 8 Jan, 20 laid 9 Jan
+             into Setter A: 4 trays, 500 eggs
+  Move     Fri 12 Feb 2027: 410 fertile eggs
+             into Hatcher A: 5 trays, 410 eggs
+  Deliver  Tue 16 Feb 2027: 300 ducklings
+
+  """
+
+test "a ticket is written to a file for printing" {
+  var desk = Desk.with_demo()
+  expect desk.press("\rp").contains("Wrote ticket-2.txt")
+  expect io.read_text("./ticket-2.txt") == printed
+}
+
+test "a canceled ticket stays in the list, and says so when it's opened" {
+  var desk = Desk.with_demo()
+  expect desk.press("xy").contains("2 Malee Muscovy 300 Tue 16 Feb 2027 canceled")
+  expect desk.press("{down}\r").contains("CLOSED: canceled")
+  _ = desk.press(escape)
+  expect not desk.press("x").contains("Are you sure?")
+}
+
+test "a ticket's next step follows the calendar" {
+  var desk = Desk.with_demo()
+  (days_on, next) = each(
+    (4, "set 12 Jan"),
+    (5, "set TODAY"),
+    (6, "move 12 Feb"),
+    (40, "deliver TODAY"),
+    (41, "record hatch"),
+  )
+  desk.app.today = today + days_on
+  expect desk.press("").contains("Tue 16 Feb 2027 {next}")
+}
+
+test "a ticket in the setter can't be canceled, and is closed by its hatch" {
+  var desk = Desk.with_demo()
+  desk.app.today = today + 39
+  expect desk.press("hx").contains("already set")
+  desk.app.today = today + 40
+  expect desk.press("h\r\r420\r310\r").contains("Tue 16 Feb 2027 310 hatched")
+  desk.go_to(:batches)
+  expect desk.press("").contains("Tue 16 Feb 2027 Muscovy 500 420 310 62.0%")
+}
