@@ -11,6 +11,7 @@ import ./tickets { Ticket, max_storage_days }
 
 pub table Page | title: Str {
   tickets      | "Tickets"
+  calendar     | "Calendar"
   eggs         | "Eggs"
   batches      | "Batches"
   machines     | "Machines"

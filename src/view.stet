@@ -4,6 +4,7 @@ import extra/tui { Style }
 import ./app { App, Dialog, Page }
 import ./days
 import ./pages/batches_page
+import ./pages/calendar_page
 import ./pages/eggs_page
 import ./pages/machines_page
 import ./pages/order_form
@@ -56,6 +57,7 @@ fn page(edit app: App) {
   // Each page starts with its own scroll position.
   ui.component(app.page.name, () => match app.page {
     :tickets => tickets_page.show(edit app)
+    :calendar => calendar_page.show(edit app)
     :eggs => eggs_page.show(edit app)
     :batches => batches_page.show(edit app)
     :machines => machines_page.show(edit app)

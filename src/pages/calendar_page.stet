@@ -1,0 +1,65 @@
+// Each day's trays in use, and the work that's due on it.
+import extra/term_ui as ui
+import /src/app { App }
+import /src/bookings { Bookings }
+import /src/days { Day }
+import /src/tickets { Stage }
+import /src/widgets
+
+const columns = [
+  ui.TableColumn { title: "Day", width: :fixed(15) },
+  ui.TableColumn { title: "Setter trays", width: :fixed(18) },
+  ui.TableColumn { title: "Hatcher trays", width: :fixed(18) },
+  ui.TableColumn { title: "Work, by ticket" },
+]
+
+const least_days_ahead = 45
+const bar_width = 8
+
+pub fn show(edit app: App) {
+  (kept, today) = (copy app.hatchery, app.today)
+  var last: Int = today + least_days_ahead
+  for ticket in kept.bookings.tickets { last = max(last, ticket.schedule.delivery) }
+
+  app.selected = widgets.table(columns, last - today + 1, app.selected, "", row => {
+    day = today + row
+    [
+      days.text(day),
+      usage(kept.bookings, :setter, day),
+      usage(kept.bookings, :hatcher, day),
+      work(kept.bookings, day),
+    ]
+  })
+
+  selected_day = today + app.selected
+  by_machine = kept.bookings.machines.map((name, machine) => {
+    "{name} {kept.bookings.trays_booked(name, selected_day)}/{machine.trays}"
+  })
+
+  ui.column(height: :at_most(6), () => ui.text(by_machine.join(", ")))
+}
+
+// The bar is only empty when nothing is booked, and only full when no tray is free.
+fn usage(booked: Bookings, stage: Stage, day: Day) -> Text {
+  var used = 0, total = 0
+  for name, machine in booked.machines {
+    if machine.stage != stage { continue }
+    used += booked.trays_booked(name, day)
+    total += machine.trays
+  }
+
+  if total == 0 { return "-" }
+  filled = if used == total { bar_width } else { (used * (bar_width - 1)).ceil_div(total) }
+  "{"█".repeat(filled)}{"·".repeat(bar_width - filled)} {used}/{total}"
+}
+
+fn work(booked: Bookings, day: Day) -> Text {
+  var jobs = List<Text>()
+  for ticket in booked.tickets {
+    if ticket.schedule.set == day { jobs.push("set {ticket.number}") }
+    if ticket.schedule.move == day { jobs.push("move {ticket.number}") }
+    if ticket.schedule.delivery == day { jobs.push("deliver {ticket.number}") }
+  }
+
+  jobs.join(", ")
+}
