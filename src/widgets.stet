@@ -6,8 +6,28 @@ import ./app { App, Notice }
 pub const good = Style { color: :green, bold: true }
 pub const bad = Style { color: :red, bold: true }
 
-// Returns true when this letter is pressed.
-pub fn key(letter: Char, help: Str) -> Bool { ui.is_pressed(:char(letter), help: help) }
+// What each key types in the standard Thai layout, Kedmanee. The marks that can't stand alone are
+// given by number.
+table in_thai_layout(letter: Char) -> Char? {
+  'a'  => 'ฟ'
+  'b'  => '\u{0E34}'
+  'e'  => '\u{0E33}'
+  'h'  => '\u{0E49}'
+  'n'  => '\u{0E37}'
+  'p'  => 'ย'
+  'q'  => 'ๆ'
+  'x'  => 'ป'
+  'y'  => '\u{0E31}'
+  else => none
+}
+
+// Returns true when this letter's key is pressed, even if the keyboard is still set to Thai from
+// typing a farmer's name, or Caps Lock is on.
+pub fn key(letter: Char, help: Str) -> Bool {
+  ui.is_pressed(:char(letter), help: help)
+    or ui.is_pressed(:char(letter.upper_ascii()))
+    or (in_thai_layout(letter) is some(thai) and ui.is_pressed(:char(thai)))
+}
 
 // A table that fills the page. It returns the row that's selected.
 pub fn table(

@@ -63,3 +63,9 @@ test "a new hatchery says where to begin" {
   expect desk.press("").contains("To begin")
   expect desk.press("nNiran\r\r1\r+30\r").contains("Setter space: 2 eggs to place, room for 0.")
 }
+
+test "an order can be taken with the keyboard set to Thai, or with Caps Lock on" {
+  var desk = Desk.with_demo()
+  (new_order, yes) = each(("\u{0E37}", "\u{0E31}"), ("N", "Y"))
+  expect desk.press("{new_order}สมศักดิ์\r\r100\r20/2\r{yes}").contains("3 สมศักดิ์ Khaki Campbell 100")
+}
