@@ -66,7 +66,7 @@ fn run(options: Options) -> ui.Ending {
   run_on_screen(edit app, local) catch e { fail error.other("can't use the terminal: {e}") }
 }
 
-fn main() -> u8 {
+pub fn main() -> u8 {
   options = cli.read<Options>("duckling-planner") catch e { return cli.report(e) }
   ending = run(options) catch e { return io.report(1, "duckling-planner: {e}") }
   match ending {

@@ -1,7 +1,10 @@
 // These tests run the real main on a fake terminal. Time is simulated, so waiting takes no time.
 import sockets { FakeSignals }
 import system { FakeDisk, FakeEnv, FakeLog, FakeStdin, FakeStdout }
+import tasks
+import time
 import unix { FakeTerminal }
+import extra/tui
 
 with Env = FakeEnv { vars: Map(), arguments: ["farm"] },
   Fs, Disk, FileInfo, FileControl = FakeDisk.new(),
@@ -42,4 +45,17 @@ test "a damaged file is reported, and left as it is" {
   io.save("farm/hatchery.dat", "junk")
   expect main() == 1 and Log.lines.any(line => line.contains("is damaged"))
   expect io.read_text("farm/hatchery.dat") == "junk"
+}
+
+test "today is the day where the hatchery is, and moves on at midnight" {
+  run_as_written()
+  Env.vars["TZ"] = "ICT-7"
+  start = time.date(Clock.now() + 7h).plus_days(1) else panic("it's not the year 9999")
+  _ = tasks.sleep(start.start_of_day() - 7h - 30s - Clock.now())
+  Stdin.after(2m, "q")
+  expect main() == 0
+
+  var pane = tui.Pane.new(80, 24, 0)
+  _ = pane.push(Stdout.out.cut_bytes("\x1b[?1049l").0)
+  expect pane.frame(0).text().contains("Today is {days.text(start.day_number())}")
 }
