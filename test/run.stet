@@ -1,37 +1,19 @@
-// Types into the built program, PROGRAM, on a terminal of its own, and checks what it draws.
-//
-// Keep this to starting, a key or two and quitting. Test whole screens with a ui.Session.
-import exec
-import net
-import settings
-import tasks
-import extra/tui
-
-// Plays the program's output on `screen`, which is a terminal emulator, until that shows `text`.
-fn wait_for(terminal: net.Conn, edit screen: tui.Pane, text: Str) {
-  while not screen.frame(0).text().contains(text) {
-    output = tasks.limit_waits(10s, () => terminal.next()) catch _ { none }
-    _ = screen.push(output else panic("it didn't show {text}, but {screen.frame(0).text()}"))
-  }
-}
+// Sets up a hatchery in the built program, takes an order, and finds it there after a restart.
+import ./driver { erase }
 
 fn main() {
-  program = settings.program("PROGRAM") else panic("PROGRAM isn't set")
-  options = exec.Start {
-    input: :terminal,
-    output: :terminal,
-    rows: 24,
-    columns: 80,
-    input_permit: exec.any_input(),
-  }
+  var planner = driver.start()
+  planner.press("5aS\r\r10\r100\r", "Saved S.")
+  planner.press("aH\r \r10\r100\r", "Saved H.")
+  planner.press("3e\r\r{erase}10\r200\r", "Saved the eggs")
+  planner.press("nNiran\r\r700\r+33\r", "into S: 10 trays, 1,000 eggs")
+  planner.press("y", "Saved ticket 1.")
+  planner.quit()
 
-  :started(child) = exec.start("{program} farm", options) else panic("it didn't start")
-  terminal = Exec.stream(child, :input) else panic("it has no terminal")
-  var screen = tui.Pane.new(80, 24, 0)
-  wait_for(terminal, edit screen, "Duckling Order Planner")
-  terminal.add("q".bytes)
-
-  // Read to the end, since it can't end while the terminal's buffer is full.
-  while tasks.limit_waits(10s, () => terminal.next()) is not none {}
-  if not exec.wait_for_end(child) is :exited(0) { panic("it didn't end cleanly") }
+  var again = driver.start()
+  again.wait_for("1 Niran")
+  again.press("nMalee\r\r1\r+33\r", "No other day fits")
+  again.press("\x1b", "> Farmer")
+  again.press("\x1b", "q quit")
+  again.quit()
 }

@@ -1,0 +1,43 @@
+// Types a large hatchery's year into the built program, and times the slowest answers. It has 30
+// machines, the most eggs that can be entered, and 1,000 open tickets.
+import ./driver { erase }
+
+const orders = 1000
+
+fn lap(what: Str, edit since: MonotonicTime) {
+  now = Clock.monotonic()
+  Console.print("{what}: {now - since}")
+  since = now
+}
+
+fn main() {
+  var planner = driver.start(), since = Clock.monotonic()
+  for number in 0..30 {
+    kind = if number % 5 == 0 { " " } else { "" }
+    planner.press("5aM{number}\r{kind}\r150\r126\r", "Saved M{number}.")
+  }
+
+  planner.press("3e\r\r{erase}366\r1000000\r", "Saved the eggs")
+  lap("setting up", edit since)
+
+  for number in 1..=orders {
+    wanted = 28 + number * 37 % 360
+    planner.press("nFarmer\r\r3000\r+{wanted}\ry", "Saved ticket {number}.")
+  }
+
+  lap("{orders} orders", edit since)
+  planner.press("2", "Hatcher trays")
+  lap("the calendar", edit since)
+  planner.press("3e\r\r{erase}365\r999999\r", "for 365 days")
+  lap("changing the eggs", edit since)
+  planner.quit()
+
+  var again = driver.start()
+  again.wait_for("{orders} Farmer")
+  lap("starting again", edit since)
+  again.press("nBig\r\r1000000\r31/12/2399\r", "No other day fits")
+  lap("a search of every day", edit since)
+  again.press("\x1b", "> Farmer")
+  again.press("\x1b", "q quit")
+  again.quit()
+}
