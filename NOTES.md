@@ -25,3 +25,29 @@ SPEC.md is silent on these. Each says what the program does until you decide.
 6. An order is only turned away from a day that doesn't fit, and the date offered is the nearest
    that does.
 7. A ticket that the screen calls saved is still there after a crash.
+
+## Other rules
+- The ducklings are delivered on the day that they hatch. Any day of the week will do.
+- A breed with no batch records uses its usual rates. If nothing hatched in its recent batches, its
+  orders are refused.
+- A ticket keeps the rates and days that it was booked with, whatever is recorded later.
+- The oldest eggs that are fit to set go first.
+- A batch goes into the first machine that can hold it all, or else is split, starting with the
+  machine that has the most room. It doesn't change machines within a stage. A ticket says how many
+  trays, and the staff use any empty ones.
+- A ticket can be canceled up to and including its set day. After that it stays open until its hatch
+  is recorded, on or after delivery day. That adds a batch record, which can be removed.
+- A closed ticket stays in the list, and its number isn't used again.
+- Machines and egg counts can't be cut below what open tickets hold. The refusal names a ticket
+  that would lose out.
+- Entering eggs replaces those days' counts. It takes up to 366 days at once, from 7 days ago on.
+- A machine can't be renamed, and no two have names that differ only in case.
+- Counts go up to 1,000,000, and a batch record's to 10,000,000.
+- A typed year from 2400 on is in the Buddhist Era. With no year, an order's day is in the coming
+  twelve months, eggs' in the twelve from a week ago, and a batch's in the past twelve.
+- Today is the date in the computer's time zone.
+- Only one copy of the program can have a hatchery open. A second says so, and exits with 1, as it
+  does for a file that it can't read.
+- After "Not saved", the change isn't in effect, and can be tried again. If the disk failed at the
+  very end of the save, and nothing is saved afterward, it may be there at the next start.
+- `--demo` does nothing to a folder that already has a hatchery.
