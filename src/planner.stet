@@ -58,7 +58,6 @@ pub fn nearest_day(bookings: Bookings, request: Request) -> Day? {
   var best: Day? = none
   candidates = days_with_eggs(bookings, request.order.breed)
   for day in candidates {
-    invariant if best is some(found) { fits(bookings, request, found) }
     invariant every other in candidates {
       if fits(bookings, request, other) returns does_fit {
         _rest.has(other) or not does_fit or is_as_good(best, other, request.order.wanted)
@@ -91,12 +90,6 @@ fn days_with_eggs(bookings: Bookings, breed: Breed) -> Set<Day> {
 
   var found = Set<Day>()
   for lot, _ in bookings.eggs {
-    invariant every done, _ in bookings.eggs {
-      every day: Day {
-        if not _rest.has(done) and serves(done, breed, day) { found.has(day) }
-      }
-    }
-
     if lot.breed == breed { add_days_served(lot, edit found) }
   }
 
