@@ -1,4 +1,10 @@
+import random
+import system { FakeDisk }
 import ./model { Model }
+import ./storage
+import ./tickets { Stage }
+
+with Fs, Disk, FileInfo, FileControl = FakeDisk.new()
 
 // It has room for 1,000 eggs at each stage, and 500 Pekin eggs on each of days 100 and 101.
 fn small_hatchery() -> Hatchery {
@@ -74,60 +80,102 @@ test "eggs and machines that are promised can't be taken away" {
 type Small = Int where 0 <= it <= 60
 type Trays = Int where 1 <= it <= 12
 
+// The first four are there from the start, and the last is one of them in another case.
+const machine_names = ["S1", "S2", "H1", "H2", "Spare", "Old", "s1"]
+
 type Step =
-  | order(is_muscovy: Bool, ducklings: Small, days_ahead: Small)
+  | order(breed: Breed, ducklings: Small, days_ahead: Small)
   | cancel(which: Small)
   | record_hatch(which: Small, lost: Small)
-  | enter_eggs(is_muscovy: Bool, days_ahead: Small, count: Small)
-  | resize(which: Small, trays: Trays)
+  | enter_eggs(breed: Breed, days_ahead: Small, count: Small)
+  | add_machine(which: Small, stage: Stage, trays: Trays, eggs_per_tray: Trays)
+  | change_machine(which: Small, Refit)
+  | remove_machine(which: Small)
+  | add_batch(breed: Breed, days_ago: Small, lost: Small)
+  | remove_batch(which: Small)
+  | restart
   | wait(days: Trays)
+
+type Refit = trays(Trays) | eggs_per_tray(Trays) | stage(Stage)
 
 // The real hatchery and the model, side by side.
 type Trial { real: Hatchery, model: Model = Model {}, today: Int = 10 }
 
 fn Trial.new() -> Trial {
   var trial = Trial { real: Hatchery.new() }
-  trial.model.machines = [
-    ("S1", Machine { stage: :setter, trays: 12, eggs_per_tray: 10 }),
-    ("S2", Machine { stage: :setter, trays: 9, eggs_per_tray: 7 }),
-    ("H1", Machine { stage: :hatcher, trays: 4, eggs_per_tray: 9 }),
-    ("H2", Machine { stage: :hatcher, trays: 6, eggs_per_tray: 8 }),
-  ]
-  for (name, machine) in trial.model.machines { trial.real.add_machine(name, machine) }
-  for breed in [Breed.pekin, Breed.muscovy] {
-    trial.enter_eggs(breed, Span { first: 5, last: 70 }, 12)
-  }
-
+  trial.add_machine("S1", Machine { stage: :setter, trays: 12, eggs_per_tray: 10 })
+  trial.add_machine("S2", Machine { stage: :setter, trays: 9, eggs_per_tray: 7 })
+  trial.add_machine("H1", Machine { stage: :hatcher, trays: 4, eggs_per_tray: 9 })
+  trial.add_machine("H2", Machine { stage: :hatcher, trays: 6, eggs_per_tray: 8 })
+  for breed in Breed.all { trial.enter_eggs(breed, Span { first: 5, last: 70 }, 12) }
   trial
+}
+
+fn pick<T: Copy>(items: [T], which: Small) -> T? {
+  if items.is_empty() { none } else { items[which % items.size] }
 }
 
 fn Trial.run(edit self, step: Step) {
   match step {
-    :order(is_muscovy, ducklings, days_ahead) =>
-      @order(if is_muscovy { :muscovy } else { :pekin }, ducklings + 1, @today + 20 + days_ahead)
-    :cancel(which) => if @pick(which) is some(ticket) { @cancel(ticket) }
-    :record_hatch(which, lost) => if @pick(which) is some(ticket) { @record_hatch(ticket, lost) }
-    :enter_eggs(is_muscovy, days_ahead, count) => {
-      span = Span { first: @today + days_ahead, last: @today + days_ahead + 3 }
-      @enter_eggs(if is_muscovy { :muscovy } else { :pekin }, span, count)
+    :order(breed, ducklings, days_ahead) => @order(breed, ducklings + 1, @today + 20 + days_ahead)
+    :cancel(which) => if pick(@model.open, which) is some(ticket) { @cancel(ticket) }
+    :record_hatch(which, lost) => if pick(@model.open, which) is some(ticket) {
+      @record_hatch(ticket, lost)
     }
-    :resize(which, trays) => @resize(which % @model.machines.size, trays)
+    :enter_eggs(breed, days_ahead, count) =>
+      @enter_eggs(breed, Span { first: @today + days_ahead, last: @today + days_ahead + 3 }, count)
+    :add_machine(which, stage, trays, eggs_per_tray) => @add_machine(
+      machine_names[which % machine_names.size],
+      Machine { stage, trays, eggs_per_tray },
+    )
+    :change_machine(which, refit) => if pick(@model.machines, which) is some((name, machine)) {
+      @refit(name, machine, refit)
+    }
+    :remove_machine(which) => if pick(@model.machines, which) is some((name, _)) {
+      @remove_machine(name)
+    }
+    :add_batch(breed, days_ago, lost) => @add_batch(breed, @today + 2 - days_ago / 4, lost)
+    :remove_batch(which) => if not @model.batches.is_empty() {
+      @remove_batch(which % @model.batches.size)
+    }
+    :restart => {
+      storage.save(".", @real)
+      @real = storage.load(".") else panic("it was just saved")
+    }
     :wait(days) => @today = min(@today + days, 90)
   }
+
+  @compare()
 }
 
-fn Trial.pick(self, which: Small) -> Ticket? {
-  open = @real.bookings.tickets
-  if open.is_empty() { none } else { open[which % open.size] }
+// A refusal leaves the model alone, so this also shows that it changes nothing.
+fn Trial.compare(self) {
+  booked = @real.bookings
+  expect not @model.is_overbooked()
+  expect booked.tickets == @model.open and @real.batches == @model.batches
+  expect @real.closed.size == @model.tickets_written - @model.open.size
+  expect booked.machines.map((name, machine) => (name, machine)) == @model.machines
+  expect booked.eggs.size == @model.laid.count((_, count) => count > 0)
+  expect booked.eggs.all((lot, count) => @model.laid.get((lot.breed, lot.laid)) == Int(count))
 }
 
 fn Trial.order(edit self, breed: Breed, ducklings: Count, wanted: Day) {
-  quote = @real.quote(Order { farmer: "Somchai", breed, ducklings, wanted }, @today)
+  order = Order { farmer: "Somchai", breed, ducklings, wanted }
+  if @model.recent(breed).2 == 0 {
+    expect @real.quote(order, @today) fails :nothing_hatched
+    return
+  }
+
+  quote = @real.quote(order, @today)
   nearest = @model.nearest(breed, ducklings, wanted, @today)
   expect quote.offer.map(ticket => Int(ticket.schedule.delivery)) == nearest
   expect quote.shortages.is_empty() == (nearest == wanted)
 
   ticket = quote.offer else return
+  expect ticket.order == order and ticket.number == @model.tickets_written + 1
+  (set, move) = model.days_in(:setter, breed, ticket.schedule.delivery)
+  expect ticket.schedule.set == set and ticket.schedule.move == move
+
   (to_set, to_move) = @model.eggs_needed(breed, ducklings)
   expect ticket.eggs.values().sum() == to_set
   expect ticket.loads.values().sum(load => load.eggs) == to_set + to_move
@@ -137,7 +185,7 @@ fn Trial.order(edit self, breed: Breed, ducklings: Count, wanted: Day) {
   }
 
   @real.book(ticket, @today)
-  @model.chart(ticket, 1)
+  @model.book(ticket)
 }
 
 fn Trial.cancel(edit self, ticket: Ticket) {
@@ -147,7 +195,8 @@ fn Trial.cancel(edit self, ticket: Ticket) {
   }
 
   @real.cancel(ticket.number, @today)
-  @model.chart(ticket, -1)
+  @model.close(ticket)
+  expect @real.closed.last() == ClosedTicket { ticket, outcome: :canceled }
 }
 
 fn Trial.record_hatch(edit self, ticket: Ticket, lost: Small) {
@@ -165,39 +214,109 @@ fn Trial.record_hatch(edit self, ticket: Ticket, lost: Small) {
   }
 
   @real.record_hatch(ticket.number, batch, @today)
-  @model.chart(ticket, -1)
-  @model.batches.push(batch)
+  @model.close(ticket)
+  @model.add_batch(batch)
+  expect @real.closed.last() == ClosedTicket { ticket, outcome: :hatched(batch.hatched) }
+}
+
+// Nothing hatches if 50 or more are lost.
+fn Trial.add_batch(edit self, breed: Breed, hatch_day: Day, lost: Small) {
+  batch = Batch { breed, hatch_day, set: 53, fertile: 50 - lost / 3, hatched: max(50 - lost, 0) }
+  if hatch_day > @today {
+    expect @real.add_batch(batch, @today) fails :not_hatched_yet
+    return
+  }
+
+  @real.add_batch(batch, @today)
+  @model.add_batch(batch)
+}
+
+fn Trial.remove_batch(edit self, index: Size) {
+  @real.remove_batch(index)
+  _ = @model.batches.remove(index)
+}
+
+// Makes a change to the eggs or the machines, which is refused only if a ticket would lose out.
+fn Trial.try_change(edit self, take changed: Model, apply: fn(edit Hatchery) fails Refusal) {
+  if changed.is_overbooked() {
+    expect apply(edit @real) fails :promised_to(_)
+    return
+  }
+
+  apply(edit @real)
+  @model = changed
 }
 
 fn Trial.enter_eggs(edit self, breed: Breed, span: Span, count: Small) {
   var changed = copy @model
   for day in span.first..=span.last { changed.laid[(breed, day)] = count }
-  if changed.is_overbooked() {
-    expect @real.enter_eggs(breed, span, Count.of(count)) fails :promised_to(_)
-    return
-  }
-
-  @real.enter_eggs(breed, span, Count.of(count))
-  @model = changed
+  @try_change(changed, (edit real) => real.enter_eggs(breed, span, Count.of(count)))
 }
 
-fn Trial.resize(edit self, index: Size, trays: Trays) {
-  var changed = copy @model
-  changed.machines[index].1.trays = trays
-  (name, machine) = changed.machines[index]
-  if changed.is_overbooked() {
-    expect @real.change_machine(name, machine) fails :promised_to(_)
+fn Trial.add_machine(edit self, name: Str, machine: Machine) {
+  if @model.machines.any(((other, _)) => other.equals_no_case_ascii(name)) {
+    expect @real.add_machine(name, machine) fails :name_taken
     return
   }
 
-  @real.change_machine(name, machine)
-  @model = changed
+  @real.add_machine(name, machine)
+  @model.machines.push((name, machine))
+}
+
+fn Trial.refit(edit self, name: Str, before: Machine, refit: Refit) {
+  machine = match refit {
+    :trays(trays) => Machine { ..before, trays }
+    :eggs_per_tray(eggs_per_tray) => Machine { ..before, eggs_per_tray }
+    :stage(stage) => Machine { ..before, stage }
+  }
+
+  var changed = copy @model
+  for edit entry in changed.machines {
+    if entry.0 == name { entry.1 = machine }
+  }
+
+  @try_change(changed, (edit real) => real.change_machine(name, machine))
+}
+
+fn Trial.remove_machine(edit self, name: Str) {
+  var changed = copy @model
+  changed.machines.retain(((other, _)) => other != name)
+  @try_change(changed, (edit real) => real.remove_machine(name))
 }
 
 test "every offer and refusal matches a plain model" (steps: List<Step>) {
   var trial = Trial.new()
-  for step in steps.first_items(60) {
-    trial.run(step)
-    expect not trial.model.is_overbooked()
+  for step in steps.first_items(60) { trial.run(step) }
+}
+
+// Orders are the commonest, so that they compete for eggs and trays.
+fn busy_step(edit rng: random.Rng) -> Step {
+  breed = Breed.all[rng.below(Breed.all.size)]
+  stage = Stage.all[rng.below(2)]
+  (first, second, trays) = (rng.below(61), rng.below(61), rng.below(12) + 1)
+  match rng.below(24) {
+    0..=1 => :cancel(first)
+    2..=4 => :record_hatch(first, second)
+    5 => :enter_eggs(breed, first, second)
+    6 => :add_machine(first, stage, trays, second % 12 + 1)
+    7 => :change_machine(
+      first,
+      [Refit.trays(trays), :eggs_per_tray(trays), :stage(stage)][second % 3],
+    )
+    8 => :remove_machine(first)
+    9..=12 => :add_batch(breed, first, second)
+    13 => :remove_batch(first)
+    14 => :restart
+    15 => :wait(trays)
+    else => :order(breed, first / 2, second)
   }
+}
+
+// Generated lists are too short to fill the machines, see a ticket through to its hatch, or give a
+// breed more than five records.
+test "so does a long, busy season" {
+  var trial = Trial.new(), rng = random.new(each(0..12))
+  for _ in 0..300 { trial.run(busy_step(edit rng)) }
+  expect trial.model.tickets_written >= 10
+  expect Breed.all.any(breed => trial.model.batches.count(batch => batch.breed == breed) > 5)
 }

@@ -10,6 +10,8 @@ const last_day = 200
 
 pub data Model {
   machines: List<(Text, Machine)> = [],
+  open: List<Ticket> = [],
+  tickets_written: Int = 0,
   // By name and day.
   used_trays: Map<(Text, Int), Int> = Map(),
   // By breed and day.
@@ -29,14 +31,20 @@ fn stays(breed: Breed) -> (Int, Int) {
 }
 
 // Returns the first and last days.
-fn days_in(stage: Stage, breed: Breed, delivery: Int) -> (Int, Int) {
+pub fn days_in(stage: Stage, breed: Breed, delivery: Int) -> (Int, Int) {
   (in_setter, in_hatcher) = stays(breed)
   move = delivery - in_hatcher
   if stage is :setter { (move - in_setter, move) } else { (move, delivery) }
 }
 
-// Returns the eggs to set and to move.
-pub fn Model.eggs_needed(self, breed: Breed, ducklings: Int) -> (Int, Int) {
+pub fn Model.add_batch(edit self, batch: Batch) {
+  earlier = @batches.filter(other => other.hatch_day <= batch.hatch_day)
+  later = @batches.filter(other => other.hatch_day > batch.hatch_day)
+  @batches = earlier + [batch] + later
+}
+
+// Returns how many eggs were set, were fertile and hatched.
+pub fn Model.recent(self, breed: Breed) -> (Int, Int, Int) {
   var set = 0, fertile = 0, hatched = 0, counted = 0
   for _, batch in reverse @batches {
     if batch.breed != breed or counted == 5 { continue }
@@ -44,10 +52,13 @@ pub fn Model.eggs_needed(self, breed: Breed, ducklings: Int) -> (Int, Int) {
     counted += 1
   }
 
-  if counted == 0 {
-    (set, fertile, hatched) = (100, breed.usual_fertile, breed.usual_hatched)
-  }
+  if counted == 0 { return (100, breed.usual_fertile, breed.usual_hatched) }
+  (set, fertile, hatched)
+}
 
+// Returns the eggs to set and to move.
+pub fn Model.eggs_needed(self, breed: Breed, ducklings: Int) -> (Int, Int) {
+  (set, fertile, hatched) = @recent(breed)
   var to_set = 0, to_move = 0
   while to_set * hatched < ducklings * set { to_set += 1 }
   while to_move * set < to_set * fertile { to_move += 1 }
@@ -94,8 +105,19 @@ pub fn Model.nearest(self, breed: Breed, ducklings: Int, wanted: Int, today: Int
   none
 }
 
+pub fn Model.book(edit self, ticket: Ticket) {
+  @open.push(ticket)
+  @tickets_written += 1
+  @chart(ticket, 1)
+}
+
+pub fn Model.close(edit self, ticket: Ticket) {
+  @open.retain(other => other != ticket)
+  @chart(ticket, -1)
+}
+
 // Writes a ticket on the chart if `sign` is 1, and rubs it out if it's -1.
-pub fn Model.chart(edit self, ticket: Ticket, sign: Int) {
+fn Model.chart(edit self, ticket: Ticket, sign: Int) {
   breed = ticket.order.breed
   for day, count in ticket.eggs { @promised.get_or_insert((breed, day), 0) += sign * count }
   for name, load in ticket.loads {
@@ -106,10 +128,20 @@ pub fn Model.chart(edit self, ticket: Ticket, sign: Int) {
   }
 }
 
+pub fn Model.machine(self, name: Str) -> Machine? {
+  @machines.first_where(((other, _)) => other == name)?.1
+}
+
 pub fn Model.is_overbooked(self) -> Bool {
-  for (name, _), used in @used_trays {
-    if @machines.any(((other, machine)) => other == name and used > machine.trays) { return true }
+  for ticket in @open {
+    for name, load in ticket.loads {
+      machine = @machine(name) else return true
+      if machine.stage != load.stage or load.eggs > load.trays * machine.eggs_per_tray {
+        return true
+      }
+    }
   }
 
-  @promised.any((lot, count) => count > (@laid.get(lot) else 0))
+  @used_trays.any(((name, _), used) => used > (@machine(name)?.trays else 0))
+    or @promised.any((lot, count) => count > (@laid.get(lot) else 0))
 }
