@@ -18,6 +18,20 @@ pub type Hatchery {
   pub readonly batches: List<Batch> = [],
   pub readonly closed: List<ClosedTicket> = [],
 }
+  // A ticket is found by its number, so no two may have the same one.
+  claim is_numbered(@bookings.tickets, @closed)
+
+// Whether the tickets, open and closed, share out the numbers from 1 up.
+spec fn is_numbered(open: [Ticket], closed: [ClosedTicket]) -> Bool {
+  every number: Int {
+    times_used(open, closed, number) <= if 1 <= number <= open.size + closed.size { 1 } else { 0 }
+  }
+}
+
+spec fn times_used(open: [Ticket], closed: [ClosedTicket], number: Int) -> Int {
+  open.count(ticket => ticket.number == number)
+    + closed.count(entry => entry.ticket.number == number)
+}
 
 pub type Refusal =
   | nothing_hatched
@@ -42,12 +56,46 @@ pub fn Hatchery.new() -> Hatchery {
   Hatchery { bookings: Bookings.new(Map(), Map(), []) catch _ { panic("there are no tickets") } }
 }
 
+// Returns none if two tickets have one number, or one has a number that's still to be given out.
 pub fn Hatchery.restore(
   take bookings: Bookings,
   take batches: List<Batch>,
   take closed: List<ClosedTicket>,
-) -> Hatchery {
+) -> Hatchery? {
+  claim (result is not none) == is_numbered((old bookings).tickets, old closed)
+  claim if result is some(restored) {
+    identical(restored.bookings, old bookings)
+      and restored.batches == old batches
+      and identical(restored.closed, old closed)
+  }
+
+  if not has_own_numbers(bookings.tickets, closed) { return none }
   Hatchery { bookings, batches, closed }
+}
+
+fn has_own_numbers(open: [Ticket], closed: [ClosedTicket]) -> Bool {
+  claim result == is_numbered(open, closed)
+
+  numbers = open.map(ticket => Int(ticket.number)) + closed.map(entry => Int(entry.ticket.number))
+  prove every number: Int { numbers.count_of(number) == times_used(open, closed, number) }
+  var seen = Set<Int>()
+  for at, number in numbers {
+    invariant every other: Int {
+      numbers[..at].count_of(other) == if seen.has(other) { 1 } else { 0 }
+    }
+
+    invariant every other in numbers[..at] { 1 <= other <= numbers.size }
+
+    if seen.has(number) or not 1 <= number <= numbers.size {
+      prove numbers.count_of(number) >= numbers[..at].count_of(number) + 1
+      prove times_used(open, closed, number) == numbers.count_of(number)
+      return false
+    }
+
+    seen.add(number)
+  }
+
+  true
 }
 
 // `shortages` are those on the day wanted. `offer` is the ticket for the nearest day that fits.

@@ -40,7 +40,7 @@ pub fn load(folder: Path) -> Hatchery? {
 
   saved = bytes.try_decode<Saved>(contents) else fail Problem.damaged
   booked = Bookings.new(saved.machines, saved.eggs, saved.tickets) catch _ { fail Problem.damaged }
-  Hatchery.restore(booked, saved.batches, saved.closed)
+  Hatchery.restore(booked, saved.batches, saved.closed) else fail Problem.damaged
 }
 
 pub fn save(folder: Path, current: Hatchery) {
