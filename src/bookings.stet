@@ -1,9 +1,9 @@
 // The machines, the eggs, and the open tickets that they're promised to. Nothing else can change
 // them, so the claims here hold for the whole program.
-import ./breeds { Breed }
+import ./breeds { Breed, former_times }
 import ./days { Day }
 import ./rates { Count }
-import ./tickets { Load, Span, Stage, Ticket }
+import ./tickets { Load, Schedule, Span, Stage, Ticket }
 
 pub data Machine { stage: Stage, trays: Count, eggs_per_tray: Count }
 
@@ -28,6 +28,8 @@ pub type Bookings {
   claim every ticket in @tickets { has_own_trays(ticket, @machines) }
   // Each ticket has all the eggs that it needs, and a place for them.
   claim every ticket in @tickets { is_filled(ticket) }
+  // Each ticket's eggs are set and moved in time to hatch on delivery day.
+  claim every ticket in @tickets { hatches_on_time(ticket) }
 
 spec fn trays_held(tickets: [Ticket], name: Str, day: Int) -> Int {
   tickets.sum(ticket => trays_of(ticket, name, day))
@@ -71,6 +73,13 @@ spec fn places(ticket: Ticket, stage: Stage) -> Int {
   ticket.loads.values().sum(load => if load.stage == stage { load.eggs } else { 0 })
 }
 
+spec fn hatches_on_time(ticket: Ticket) -> Bool {
+  Schedule { set, move, delivery } = ticket.schedule
+  breed = ticket.order.breed
+  (set + breed.incubation_days == delivery and move + breed.hatcher_days == delivery)
+    or former_times.has((breed, delivery - set, delivery - move))
+}
+
 pub data DoesNotFit { ticket: Size }
 
 // Books the tickets one by one. This is also how machines and eggs are changed, so that a change
@@ -96,7 +105,10 @@ pub fn Bookings.add(edit self, take ticket: Ticket) {
   claim identical(@tickets, if succeeds { old @tickets + [old ticket] } else { old @tickets })
   claim identical(@machines, old @machines) and identical(@eggs, old @eggs)
 
-  if not (ticket.is_complete() and @has_eggs_for(ticket) and @has_trays_for(ticket)) {
+  if not (ticket.is_complete()
+      and ticket.has_breeds_times()
+      and @has_eggs_for(ticket)
+      and @has_trays_for(ticket)) {
     fail DoesNotFit { ticket: ticket.number }
   }
 

@@ -11,3 +11,8 @@ pub table Breed | title: Str | incubation_days: Int | hatcher_days: Int | usual_
   mule           | "Mule duck"      | 32 | 3 | 70 | 52
   muscovy        | "Muscovy"        | 35 | 4 | 82 | 60
 }
+
+// Each is a breed, with the incubation and hatcher days that the table once gave it. A ticket keeps
+// the days that it was booked with, so if you change a breed's, add the old ones here. Otherwise a
+// hatchery that has such a ticket open would be taken for damaged.
+pub const former_times: [(Breed, Int, Int)] = []

@@ -1,4 +1,5 @@
 import system { FakeDisk }
+import ./breeds { Breed }
 import ./demo
 
 with Fs, Disk, FileInfo, FileControl = FakeDisk.new()
@@ -49,4 +50,29 @@ test "a file is refused unless its three tickets have the numbers 1, 2 and 3" {
   } else {
     expect load(".") fails Problem.damaged
   }
+}
+
+test "a file is refused if a ticket's days don't match its breed's incubation" {
+  shift = each(-2, -1, 1)
+  save_altered((edit saved) => {
+    edit schedule = saved.tickets[0].schedule
+    match each(0..3) {
+      0 => schedule.set += shift
+      1 => schedule.move += shift
+      else => schedule.delivery += shift
+    }
+  })
+
+  expect load(".") fails Problem.damaged
+}
+
+const first_release: [u8] = embed "golden/first_release.dat"
+
+// If this fails after a change to a breed's days, see `former_times` in breeds.stet.
+test "a file from the first release still opens, with a ticket of each breed" {
+  io.save("./hatchery.dat", first_release)
+  kept = load(".") else panic("it's there")
+  expect kept.bookings.tickets.map(ticket => (ticket.order.breed, ticket.schedule.set - today))
+    == [(Breed.khaki_campbell, 7), (:pak_nam, 7), (:pekin, 7), (:mule, 3), (:muscovy, 0)]
+  expect kept.closed.size == 1 and kept.batches.size == 1
 }

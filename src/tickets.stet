@@ -1,5 +1,5 @@
 // An order, and the work ticket that says how to fill it.
-import ./breeds { Breed }
+import ./breeds { Breed, former_times }
 import ./days { Day }
 import ./rates { Count, Rates }
 
@@ -85,6 +85,13 @@ pub fn Ticket.is_complete(self) -> Bool {
     and @eggs.all((laid, _) => 0 <= @schedule.set - laid <= max_storage_days)
     and @eggs_placed(:setter) == @eggs_for(:setter)
     and @eggs_placed(:hatcher) == @eggs_for(:hatcher)
+}
+
+// Whether the ticket's days are as far apart as its breed's are, or once were.
+pub fn Ticket.has_breeds_times(self) -> Bool {
+  breed = @order.breed
+  times = (breed, @schedule.delivery - @schedule.set, @schedule.delivery - @schedule.move)
+  times == (breed, breed.incubation_days, breed.hatcher_days) or former_times.has(times)
 }
 
 fn Ticket.eggs_placed(self, stage: Stage) -> Int {
