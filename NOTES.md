@@ -4,7 +4,8 @@
 SPEC.md is silent on these. Each says what the program does until you decide.
 
 1. **Which breeds, and how long does each take?** src/breeds.stet has five that are common in
-   Thailand, with textbook incubation times and guessed starting rates. Please check them.
+   Thailand, with textbook incubation times and guessed starting rates. Please check them. That
+   file says how to change a time while tickets are open.
 2. **Which batch records are "recent"?** The breed's latest five by hatch day, added together,
    however old they are. There's no safety margin on top, so about half of all hatches will come in
    a little under the order.
@@ -25,6 +26,7 @@ SPEC.md is silent on these. Each says what the program does until you decide.
 6. An order is only turned away from a day that doesn't fit, and the date offered is the nearest
    that does.
 7. A ticket that the screen calls saved is still there after a crash.
+8. No two tickets have the same number.
 
 ## Other rules
 - The ducklings are delivered on the day that they hatch. Any day of the week will do.
@@ -48,6 +50,9 @@ SPEC.md is silent on these. Each says what the program does until you decide.
 - Today is the date in the computer's time zone.
 - Only one copy of the program can have a hatchery open. A second says so, and exits with 1, as it
   does for a file that it can't read.
+- A file is refused as damaged, and left as it is, if its checksum is wrong or its tickets break a
+  rule. One from the first release has no checksum, and gets one at the next change. That release
+  can't read it from then on.
 - After "Not saved", the change isn't in effect, and can be tried again. If the disk failed at the
   very end of the save, and nothing is saved afterward, it may be there at the next start.
 - `--demo` does nothing to a folder that already has a hatchery.

@@ -1,5 +1,6 @@
 // Keeps the hatchery in a folder.
 import bytes { Bytes }
+import crc
 import io
 import ./bookings { Bookings, Lot, Machine }
 import ./hatchery { ClosedTicket, Hatchery }
@@ -31,6 +32,20 @@ pub fn lock(folder: Path) -> io.Lock {
   io.lock("{folder}/", 0s) catch io.Error { reason: :busy, .. } { fail Problem.in_use }
 }
 
+// A file is this mark, a checksum and the records. Damage can turn a tray count or an order into
+// another that breaks no rule, and only the checksum shows that.
+const mark = "DUCKLINGS"
+
+fn sealed(records: [u8]) -> List<u8> { concat([mark, crc.crc32c(0, records).be_bytes(), records]) }
+
+fn unsealed(contents: [u8]) -> [u8]? {
+  // The first release wrote just the records, which never begin with the mark.
+  rest = contents.strip_prefix(mark) else return contents
+  checksum = try rest.be32(0)
+  records = rest[4..]
+  if checksum == crc.crc32c(0, records) { records } else { none }
+}
+
 // Returns none if nothing has been saved yet. The tickets are booked again as they're read, so not
 // even a damaged file can overbook a machine.
 pub fn load(folder: Path) -> Hatchery? {
@@ -38,7 +53,8 @@ pub fn load(folder: Path) -> Hatchery? {
     return none
   }
 
-  saved = bytes.try_decode<Saved>(contents) else fail Problem.damaged
+  records = unsealed(contents) else fail Problem.damaged
+  saved = bytes.try_decode<Saved>(records) else fail Problem.damaged
   booked = Bookings.new(saved.machines, saved.eggs, saved.tickets) catch _ { fail Problem.damaged }
   Hatchery.restore(booked, saved.batches, saved.closed) else fail Problem.damaged
 }
@@ -52,7 +68,7 @@ pub fn save(folder: Path, current: Hatchery) {
     batches: current.batches,
   }
 
-  io.save("{folder}/hatchery.dat", bytes.encode(saved))
+  io.save("{folder}/hatchery.dat", sealed(bytes.encode(saved)))
 }
 
 pub fn save_printout(folder: Path, name: Str, lines: [Text]) {

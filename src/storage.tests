@@ -21,15 +21,18 @@ test "a file that's cut short isn't taken for an empty hatchery" (position: u16)
   expect load(".") fails Problem.damaged
 }
 
-// Saves the demo with its first ticket canceled and a third booked, and then alters the file.
+// Saves the demo with its first ticket canceled and a third booked, and then alters the records.
+// The checksum is made to match, so that only the hatchery's rules can refuse them.
 fn save_altered(alter: fn(edit Saved)) {
   var kept = demo.hatchery_on(today)
   kept.cancel(1, today)
   kept.book(kept.quote(kept.closed[0].ticket.order, today).offer else panic("it's free"), today)
   save(".", kept)
-  var saved = bytes.try_decode<Saved>(io.read("./hatchery.dat")) else panic("it was just saved")
+  contents = io.read("./hatchery.dat")
+  records = unsealed(contents) else panic("it was just saved")
+  var saved = bytes.try_decode<Saved>(records) else panic("it was just saved")
   alter(edit saved)
-  io.save("./hatchery.dat", bytes.encode(saved))
+  io.save("./hatchery.dat", sealed(bytes.encode(saved)))
 }
 
 test "a file that overbooks a machine is refused" {
@@ -75,4 +78,32 @@ test "a file from the first release still opens, with a ticket of each breed" {
   expect kept.bookings.tickets.map(ticket => (ticket.order.breed, ticket.schedule.set - today))
     == [(Breed.khaki_campbell, 7), (:pak_nam, 7), (:pekin, 7), (:mule, 3), (:muscovy, 0)]
   expect kept.closed.size == 1 and kept.batches.size == 1
+}
+
+fn save_with_flip(whole: [u8], bit: Size) {
+  var damaged = copy whole
+  damaged[bit / 8] ^= u8(1) << (bit % 8)
+  io.save("./hatchery.dat", damaged)
+}
+
+test "a file with any one bit changed is refused" {
+  io.save("./hatchery.dat", first_release)
+  save(".", load(".") else panic("it's there"))
+  whole = io.read("./hatchery.dat")
+  for bit in 0..whole.size * 8 {
+    save_with_flip(whole, bit)
+    expect load(".") fails Problem.damaged
+  }
+}
+
+// It has no checksum, so it may open.
+test "a first release's file with a bit changed doesn't open with wrong days or numbers" {
+  for bit in 0..first_release.size * 8 {
+    save_with_flip(first_release, bit)
+    kept = (load(".") catch Problem.damaged { continue }) else panic("it's there")
+    open = kept.bookings.tickets
+    expect open.map(ticket => Int(ticket.number)) == [2, 3, 4, 5, 6]
+    expect open.map(ticket => ticket.schedule.delivery - ticket.schedule.set)
+      == [28, 28, 28, 32, 35]
+  }
 }
