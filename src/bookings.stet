@@ -17,19 +17,80 @@ pub type Bookings {
   pub readonly tickets: List<Ticket>,
 }
   // No machine is booked beyond its tray count on any day.
-  claim every name: Text {
-    every day: Int {
-      trays_held(@tickets, name, day) <= (@machines.get(name)?.trays else 0)
-    }
-  }
+  claim has_enough_trays(@machines, @tickets)
   // No egg is promised twice.
-  claim every lot: Lot { eggs_held(@tickets, lot) <= (@eggs.get(lot) else 0) }
+  claim has_enough_eggs(@eggs, @tickets)
   // Each batch fits in trays of its own, in machines of the right kind.
   claim every ticket in @tickets { has_own_trays(ticket, @machines) }
   // Each ticket has all the eggs that it needs, and a place for them.
   claim every ticket in @tickets { is_filled(ticket) }
+  // It takes no more than that.
+  claim every ticket in @tickets { is_exact(ticket) }
   // Each ticket's eggs are set and moved in time to hatch on delivery day.
   claim every ticket in @tickets { hatches_on_time(ticket) }
+
+// Whether these would keep all of the claims above.
+pub spec fn keep_rules(
+  machines: Map<Text, Machine>,
+  eggs: Map<Lot, Count>,
+  tickets: [Ticket],
+) -> Bool {
+  has_enough_trays(machines, tickets)
+    and has_enough_eggs(eggs, tickets)
+    and every ticket in tickets { is_sound(ticket, machines) }
+}
+
+// Whether they'd still hold with one more ticket.
+pub spec fn Bookings.can_book(self, ticket: Ticket) -> Bool {
+  is_sound(ticket, @machines) and @leaves_eggs(ticket) and @leaves_trays(ticket)
+}
+
+pub spec fn is_sound(ticket: Ticket, machines: Map<Text, Machine>) -> Bool {
+  has_own_trays(ticket, machines)
+    and is_filled(ticket)
+    and is_exact(ticket)
+    and hatches_on_time(ticket)
+}
+
+pub spec fn Bookings.leaves_eggs(self, ticket: Ticket) -> Bool {
+  every laid, count in ticket.eggs { count <= @eggs_left(Lot { breed: ticket.order.breed, laid }) }
+}
+
+pub spec fn Bookings.leaves_trays(self, ticket: Ticket) -> Bool {
+  every name, load in ticket.loads {
+    load.trays <= @trays_left(name, ticket.schedule.days_in(load.stage))
+  }
+}
+
+pub spec fn Bookings.eggs_left(self, lot: Lot) -> Int {
+  (@eggs.get(lot) else 0) - eggs_held(@tickets, lot)
+}
+
+// The trays that a machine has free on every one of these days.
+pub spec fn Bookings.trays_left(self, name: Str, span: Span) -> Int {
+  (@machines.get(name)?.trays else 0) - most_held(@tickets, name, span.first, span.last)
+}
+
+spec fn most_held(tickets: [Ticket], name: Str, first: Int, last: Int) -> Int {
+  decreases last - first
+  claim every day in first..=last { trays_held(tickets, name, day) <= result }
+  claim last < first or any day in first..=last { trays_held(tickets, name, day) == result }
+
+  on_last = trays_held(tickets, name, last)
+  if last <= first { on_last } else { max(most_held(tickets, name, first, last - 1), on_last) }
+}
+
+spec fn has_enough_trays(machines: Map<Text, Machine>, tickets: [Ticket]) -> Bool {
+  every name: Text {
+    every day: Int {
+      trays_held(tickets, name, day) <= (machines.get(name)?.trays else 0)
+    }
+  }
+}
+
+spec fn has_enough_eggs(eggs: Map<Lot, Count>, tickets: [Ticket]) -> Bool {
+  every lot: Lot { eggs_held(tickets, lot) <= (eggs.get(lot) else 0) }
+}
 
 spec fn trays_held(tickets: [Ticket], name: Str, day: Int) -> Int {
   tickets.sum(ticket => trays_of(ticket, name, day))
@@ -69,6 +130,11 @@ spec fn is_filled(ticket: Ticket) -> Bool {
     and places(ticket, :hatcher) * ticket.rates.set >= eggs * ticket.rates.fertile
 }
 
+spec fn is_exact(ticket: Ticket) -> Bool {
+  ticket.eggs.values().sum() == ticket.rates.eggs_to_set(ticket.order.ducklings)
+    and places(ticket, :hatcher) == ticket.rates.eggs_to_move(ticket.order.ducklings)
+}
+
 spec fn places(ticket: Ticket, stage: Stage) -> Int {
   ticket.loads.values().sum(load => if load.stage == stage { load.eggs } else { 0 })
 }
@@ -89,6 +155,7 @@ pub fn Bookings.new(
   take eggs: Map<Lot, Count>,
   tickets: [Ticket],
 ) -> Bookings {
+  claim succeeds == keep_rules(old machines, old eggs, tickets)
   claim if succeeds {
     identical(result.machines, old machines)
       and identical(result.eggs, old eggs)
@@ -96,23 +163,60 @@ pub fn Bookings.new(
   }
 
   var bookings = Bookings { machines, eggs, tickets: [] }
-  for ticket in tickets { bookings.add(ticket) }
+  for at, ticket in tickets {
+    invariant identical(bookings.tickets[..], tickets[..at])
+    invariant identical(bookings.machines, old machines) and identical(bookings.eggs, old eggs)
+
+    proof rules_allow_next(bookings, tickets, at)
+    bookings.add(ticket)
+  }
+
   bookings
 }
 
+// If all the tickets keep the rules, then each can be booked after those before it.
+proof fn rules_allow_next(bookings: Bookings, tickets: [Ticket], at: Int) {
+  require 0 <= at < tickets.size and identical(bookings.tickets[..], tickets[..at])
+  claim if keep_rules(bookings.machines, bookings.eggs, tickets) { bookings.can_book(tickets[at]) }
+
+  ticket = tickets[at]
+  if keep_rules(bookings.machines, bookings.eggs, tickets) {
+    prove every lot: Lot {
+      eggs_held(tickets[..at], lot) + eggs_of(ticket, lot) <= eggs_held(tickets, lot)
+    }
+
+    prove every name: Text {
+      every day: Int {
+        trays_held(tickets[..at], name, day) + trays_of(ticket, name, day)
+          <= trays_held(tickets, name, day)
+      }
+    }
+
+    prove bookings.leaves_eggs(ticket)
+    prove bookings.leaves_trays(ticket)
+  }
+}
+
 pub fn Bookings.add(edit self, take ticket: Ticket) {
+  claim succeeds == (old self).can_book(old ticket)
+  claim never panics
+
   // A new order leaves the other tickets as they were, and makes no eggs or trays appear.
   claim identical(@tickets, if succeeds { old @tickets + [old ticket] } else { old @tickets })
   claim identical(@machines, old @machines) and identical(@eggs, old @eggs)
 
-  if not (ticket.is_complete()
-      and ticket.has_breeds_times()
-      and @has_eggs_for(ticket)
-      and @has_trays_for(ticket)) {
-    fail DoesNotFit { ticket: ticket.number }
-  }
-
+  if not @accepts(ticket) { fail DoesNotFit { ticket: ticket.number } }
   @tickets.push(ticket)
+}
+
+pub fn Bookings.accepts(self, ticket: Ticket) -> Bool {
+  claim result == @can_book(ticket)
+  claim never panics
+
+  ticket.is_complete()
+    and ticket.has_breeds_times()
+    and @has_eggs_for(ticket)
+    and @has_trays_for(ticket)
 }
 
 // Frees all that the ticket at this position holds.
@@ -126,6 +230,13 @@ pub fn Bookings.remove(edit self, index: Size) -> Ticket {
 
 pub fn Bookings.trays_booked(self, name: Str, day: Int) -> Int {
   claim result == trays_held(@tickets, name, day)
+  claim never panics
+
+  prove every n in 0..=@tickets.size {
+    0 <= trays_held(@tickets[..n], name, day) <= trays_held(@tickets, name, day)
+  }
+
+  prove trays_held(@tickets, name, day) <= rates.max_count
 
   @tickets.sum(ticket => ticket.trays_in(name, day))
 }
@@ -134,6 +245,9 @@ pub fn Bookings.trays_booked(self, name: Str, day: Int) -> Int {
 pub fn Bookings.peak_trays(self, name: Str, span: Span) -> Int {
   claim every day in span.first..=span.last { trays_held(@tickets, name, day) <= result }
   claim any day in span.first..=span.last { trays_held(@tickets, name, day) == result }
+  claim (@machines.get(name)?.trays else 0) - result == @trays_left(name, span)
+  claim 0 <= result <= (@machines.get(name)?.trays else 0)
+  claim never panics
 
   var peak = @trays_booked(name, span.last)
   for day in span.first..span.last { peak = max(peak, @trays_booked(name, day)) }
@@ -141,16 +255,28 @@ pub fn Bookings.peak_trays(self, name: Str, span: Span) -> Int {
 }
 
 pub fn Bookings.free_eggs(self, lot: Lot) -> Int {
-  claim result == (@eggs.get(lot) else 0) - eggs_held(@tickets, lot)
+  claim result == @eggs_left(lot)
+  claim 0 <= result <= (@eggs.get(lot) else 0)
+  claim never panics
+
+  prove every n in 0..=@tickets.size {
+    0 <= eggs_held(@tickets[..n], lot) <= eggs_held(@tickets, lot)
+  }
+
+  prove eggs_held(@tickets, lot) <= rates.max_count
 
   (@eggs.get(lot) else 0) - @tickets.sum(ticket => ticket.eggs_from(lot.breed, lot.laid))
 }
 
 fn Bookings.has_eggs_for(self, ticket: Ticket) -> Bool {
+  claim result == @leaves_eggs(ticket)
+
   ticket.eggs.all((laid, count) => count <= @free_eggs(Lot { breed: ticket.order.breed, laid }))
 }
 
 fn Bookings.has_trays_for(self, ticket: Ticket) -> Bool {
+  claim result == (has_own_trays(ticket, @machines) and @leaves_trays(ticket))
+
   ticket.loads.all((name, load) => @can_take(name, load, ticket.schedule.days_in(load.stage)))
 }
 

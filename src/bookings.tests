@@ -11,7 +11,7 @@ fn bookings_with(setter_trays: Count, hatcher_trays: Count) -> Bookings {
   Bookings.new(machines, eggs, [])
 }
 
-fn Bookings.accepts(self, ticket: Ticket) -> Bool {
+fn Bookings.takes(self, ticket: Ticket) -> Bool {
   var trial = copy self
   trial.add(ticket) catch _ { return false }
   trial.tickets.size == @tickets.size + 1
@@ -20,14 +20,14 @@ fn Bookings.accepts(self, ticket: Ticket) -> Bool {
 test "a full setter takes nothing more until the day after it's emptied" {
   var bookings = bookings_with(setter_trays: 5, hatcher_trays: 99)
   bookings.add(sample_ticket(1, 50, set: 100))
-  expect [74, 75, 100, 125, 126].map(set => bookings.accepts(sample_ticket(2, 1, set)))
+  expect [74, 75, 100, 125, 126].map(set => bookings.takes(sample_ticket(2, 1, set)))
     == [true, false, false, false, true]
 }
 
 test "a full hatcher refuses a batch that the setter has room for" {
   var bookings = bookings_with(setter_trays: 99, hatcher_trays: 5)
   bookings.add(sample_ticket(1, 50, set: 100))
-  expect [96, 97, 103, 104].map(set => bookings.accepts(sample_ticket(2, 1, set)))
+  expect [96, 97, 103, 104].map(set => bookings.takes(sample_ticket(2, 1, set)))
     == [true, false, false, true]
 }
 
@@ -40,9 +40,9 @@ test "a tray with one egg in it is taken" {
 test "promised eggs aren't free until their ticket is removed" {
   var bookings = bookings_with(setter_trays: 99, hatcher_trays: 99)
   bookings.add(sample_ticket(1, 35, set: 100))
-  expect bookings.accepts(sample_ticket(2, 25, set: 100))
-  expect not bookings.accepts(sample_ticket(2, 26, set: 100))
-  expect bookings.remove(0).number == 1 and bookings.accepts(sample_ticket(2, 60, set: 100))
+  expect bookings.takes(sample_ticket(2, 25, set: 100))
+  expect not bookings.takes(sample_ticket(2, 26, set: 100))
+  expect bookings.remove(0).number == 1 and bookings.takes(sample_ticket(2, 60, set: 100))
 }
 
 test "a machine can't be shrunk, swapped or removed from under a ticket" {
@@ -57,4 +57,14 @@ test "a machine can't be shrunk, swapped or removed from under a ticket" {
   }
 
   expect Bookings.new(machines, bookings.eggs, bookings.tickets) fails DoesNotFit { ticket: 7 }
+}
+
+// A file could hold this.
+test "a ticket whose loads add up to more than an Int is refused" {
+  var ticket = sample_ticket(1, 50, set: 100)
+  for number in 0..200 {
+    ticket.loads["S{number}"] = Load { stage: :setter, trays: 1, eggs: 1 << 56 }
+  }
+
+  expect not bookings_with(setter_trays: 5, hatcher_trays: 5).takes(ticket)
 }

@@ -41,6 +41,9 @@ pub fn Schedule.for_delivery(delivery: Day, breed: Breed, today: Day) -> Schedul
 
 // A tray has to be washed, so it stays taken on the day that it's emptied.
 pub fn Schedule.days_in(self, stage: Stage) -> Span {
+  claim result.first == if stage is :setter { @set } else { @move }
+  claim result.last == if stage is :setter { @move } else { @delivery }
+
   match stage {
     :setter => Span { first: @set, last: @move }
     :hatcher => Span { first: @move, last: @delivery }
@@ -94,6 +97,7 @@ pub fn Ticket.has_breeds_times(self) -> Bool {
   times == (breed, breed.incubation_days, breed.hatcher_days) or former_times.has(times)
 }
 
-fn Ticket.eggs_placed(self, stage: Stage) -> Int {
-  @loads.values().sum(load => if load.stage == stage { load.eggs } else { 0 })
+// A file can give any number for each load, so an Int could overflow.
+fn Ticket.eggs_placed(self, stage: Stage) -> i128 {
+  @loads.values().sum(load => if load.stage == stage { i128(load.eggs) } else { 0 })
 }
