@@ -13,8 +13,39 @@ pub type Shortage =
   | eggs(needed: Int, free: Int)
   | space(stage: Stage, needed: Int, free: Int)
 
+// What it means for an order to fit on a day: there's time to hatch it, and enough eggs and space
+// that nobody has been promised.
+pub spec fn can_deliver(bookings: Bookings, request: Request, delivery: Day) -> Bool {
+  Request { order, rates, today } = request
+  Schedule.for_delivery(delivery, order.breed, today) is some(schedule)
+    and eggs_on_hand(bookings, order.breed, schedule.set) >= rates.eggs_to_set(order.ducklings)
+    and space_on_hand(bookings, :setter, schedule) >= rates.eggs_to_set(order.ducklings)
+    and space_on_hand(bookings, :hatcher, schedule) >= rates.eggs_to_move(order.ducklings)
+}
+
+spec fn eggs_on_hand(bookings: Bookings, breed: Breed, set: Day) -> Int {
+  range_list(set - 7, set + 1).sum(laid => left_from(bookings, breed, laid))
+}
+
+spec fn left_from(bookings: Bookings, breed: Breed, laid: Int) -> Int {
+  if Day.of(laid) is some(day) { bookings.eggs_left(Lot { breed, laid: day }) } else { 0 }
+}
+
+spec fn space_on_hand(bookings: Bookings, stage: Stage, schedule: Schedule) -> Int {
+  bookings.machines.entry_list().sum(entry => space_in(bookings, entry.key, stage, schedule))
+}
+
+spec fn space_in(bookings: Bookings, name: Str, stage: Stage, schedule: Schedule) -> Int {
+  machine = bookings.machines.get(name) else return 0
+  if machine.stage != stage { return 0 }
+  bookings.trays_left(name, schedule.days_in(stage)) * machine.eggs_per_tray
+}
+
 // Returns every reason that the order can't be delivered on this day.
 pub fn shortages(bookings: Bookings, request: Request, delivery: Day) -> List<Shortage> {
+  claim result.is_empty() == can_deliver(bookings, request, delivery)
+  claim never panics
+
   Request { order, rates, today } = request
   schedule = Schedule.for_delivery(delivery, order.breed, today) else return [:time]
   var found = List<Shortage>()
@@ -25,15 +56,16 @@ pub fn shortages(bookings: Bookings, request: Request, delivery: Day) -> List<Sh
 
   for stage in Stage.all {
     needed = order.eggs_for(stage, rates)
-    free = rooms(bookings, stage, schedule).sum(room => room.eggs)
-    if free < needed { found.push(:space(stage, needed, free)) }
+    free = free_space(bookings, stage, schedule)
+    if free < needed { found.push(:space(stage, needed, Int(free))) }
   }
 
   found
 }
 
 pub fn fits(bookings: Bookings, request: Request, delivery: Day) -> Bool {
-  claim if result { has_eggs_for(bookings, request.order.breed, delivery) }
+  claim result == can_deliver(bookings, request, delivery)
+  claim never panics
 
   shortages(bookings, request, delivery).is_empty()
 }
@@ -48,19 +80,26 @@ spec fn serves(lot: Lot, breed: Breed, delivery: Int) -> Bool {
 
 // Returns the day nearest to the one wanted on which the order fits, which may be that day itself.
 pub fn nearest_day(bookings: Bookings, request: Request) -> Day? {
-  claim if result is some(day) { fits(bookings, request, day) }
+  claim if result is some(day) { can_deliver(bookings, request, day) }
   claim every other: Day {
-    if fits(bookings, request, other) returns does_fit {
-      not does_fit or is_as_good(result, other, request.order.wanted)
-    }
+    if can_deliver(bookings, request, other) { is_as_good(result, other, request.order.wanted) }
   }
+
+  claim never panics
 
   var best: Day? = none
   candidates = days_with_eggs(bookings, request.order.breed)
+  prove every other: Day {
+    if can_deliver(bookings, request, other) { candidates.has(other) }
+  } by {
+    delivery_needs_eggs(bookings, request, other)
+  }
+
   for day in candidates {
+    invariant if best is some(found) { can_deliver(bookings, request, found) }
     invariant every other in candidates {
-      if fits(bookings, request, other) returns does_fit {
-        _rest.has(other) or not does_fit or is_as_good(best, other, request.order.wanted)
+      if can_deliver(bookings, request, other) {
+        _rest.has(other) or is_as_good(best, other, request.order.wanted)
       }
     }
 
@@ -71,8 +110,22 @@ pub fn nearest_day(bookings: Bookings, request: Request) -> Day? {
   best
 }
 
-spec fn is_as_good(offer: Day?, other: Day, wanted: Day) -> Bool {
-  offer is some(day) and (day - wanted).abs() <= (other - wanted).abs()
+// Whether the offer is nearer than the other day, or is as near and no earlier.
+pub spec fn is_as_good(offer: Day?, other: Day, wanted: Day) -> Bool {
+  day = offer else return false
+  (day - wanted).abs() <= (other - wanted).abs() and (day >= other or day + other != 2 * wanted)
+}
+
+proof fn delivery_needs_eggs(bookings: Bookings, request: Request, delivery: Day) {
+  claim if can_deliver(bookings, request, delivery) {
+    has_eggs_for(bookings, request.order.breed, delivery)
+  }
+
+  breed = request.order.breed
+  set = delivery - breed.incubation_days
+  if not has_eggs_for(bookings, breed, delivery) {
+    prove every laid in range_list(set - 7, set + 1) { left_from(bookings, breed, laid) <= 0 }
+  }
 }
 
 // Of two days that are as near, the later wins, since a farmer's brooder may not be ready early.
@@ -119,11 +172,23 @@ pub fn write_ticket(bookings: Bookings, request: Request, delivery: Day, number:
 
 // Counts the eggs that nobody has been promised, and that are fit to set on this day.
 fn fresh_eggs(bookings: Bookings, breed: Breed, set: Day) -> Int {
-  claim if result > 0 { has_eggs_for(bookings, breed, set + breed.incubation_days) }
+  claim result == eggs_on_hand(bookings, breed, set)
 
   var total = 0
-  for laid in set - max_storage_days..=set { total += bookings.free_eggs(Lot { breed, laid }) }
+  for laid in set - max_storage_days..set + 1 {
+    invariant total == range_list(set - 7, laid).sum(day => left_from(bookings, breed, day))
+    invariant 0 <= total <= (laid - set + 7) * rates.max_count
+
+    total += free_from(bookings, breed, laid)
+  }
+
   total
+}
+
+fn free_from(bookings: Bookings, breed: Breed, laid: Int) -> Int {
+  claim result == left_from(bookings, breed, laid) and 0 <= result <= rates.max_count
+
+  bookings.free_eggs(Lot { breed, laid: Day.of(laid) else return 0 })
 }
 
 // Takes the oldest eggs first, since they're the next to spoil.
@@ -138,9 +203,18 @@ fn pick_eggs(bookings: Bookings, edit ticket: Ticket) {
 }
 
 // How many eggs fit in the trays that a machine has free on every day of a stage.
-data Room { name: Str, eggs_per_tray: Count, eggs: Int }
+data Room { name: Str, eggs_per_tray: Count, eggs: Size }
+
+// Nothing limits the number of machines, so an Int could overflow.
+fn free_space(bookings: Bookings, stage: Stage, schedule: Schedule) -> i128 {
+  claim result == space_on_hand(bookings, stage, schedule) and result >= 0
+
+  rooms(bookings, stage, schedule).sum(room => i128(room.eggs))
+}
 
 fn rooms(bookings: Bookings, stage: Stage, schedule: Schedule) -> List<Room> {
+  claim result.sum(room => room.eggs) == space_on_hand(bookings, stage, schedule)
+
   var found = List<Room>()
   for name, machine in bookings.machines {
     if machine.stage != stage { continue }
