@@ -126,17 +126,17 @@ spec fn is_filled(ticket: Ticket) -> Bool {
   eggs = ticket.eggs.values().sum()
   eggs * ticket.rates.hatched >= ticket.order.ducklings * ticket.rates.set
     and (every laid, _ in ticket.eggs { ticket.schedule.set - 7 <= laid <= ticket.schedule.set })
-    and places(ticket, :setter) == eggs
-    and places(ticket, :hatcher) * ticket.rates.set >= eggs * ticket.rates.fertile
+    and places(ticket.loads, :setter) == eggs
+    and places(ticket.loads, :hatcher) * ticket.rates.set >= eggs * ticket.rates.fertile
 }
 
 spec fn is_exact(ticket: Ticket) -> Bool {
   ticket.eggs.values().sum() == ticket.rates.eggs_to_set(ticket.order.ducklings)
-    and places(ticket, :hatcher) == ticket.rates.eggs_to_move(ticket.order.ducklings)
+    and places(ticket.loads, :hatcher) == ticket.rates.eggs_to_move(ticket.order.ducklings)
 }
 
-spec fn places(ticket: Ticket, stage: Stage) -> Int {
-  ticket.loads.values().sum(load => if load.stage == stage { load.eggs } else { 0 })
+pub spec fn places(loads: Map<Text, Load>, stage: Stage) -> Int {
+  loads.values().sum(load => if load.stage == stage { load.eggs } else { 0 })
 }
 
 spec fn hatches_on_time(ticket: Ticket) -> Bool {

@@ -1,5 +1,5 @@
 // Decides whether an order fits on a day, and which eggs and machines it gets.
-import ./bookings { Bookings, Lot, Machine }
+import ./bookings { Bookings, Lot, Machine, places }
 import ./breeds { Breed }
 import ./days { Day }
 import ./rates { Count, Rates }
@@ -162,12 +162,20 @@ fn add_days_served(lot: Lot, edit days: Set<Day>) {
 
 // Writes the ticket for a day that has no shortages.
 pub fn write_ticket(bookings: Bookings, request: Request, delivery: Day, number: Size) -> Ticket {
+  proved require can_deliver(bookings, request, delivery)
+
+  claim result.number == number and result.order == request.order and result.rates == request.rates
+  claim result.schedule == Schedule.for_delivery(delivery, request.order.breed, request.today)
+  claim bookings.can_book(result)
+  claim never panics
+
   Request { order, rates, today } = request
   schedule = Schedule.for_delivery(delivery, order.breed, today) else panic("there's time")
-  var ticket = Ticket { number, order, rates, schedule, eggs: Map(), loads: Map() }
-  pick_eggs(bookings, edit ticket)
-  for stage in Stage.all { load_machines(bookings, stage, edit ticket) }
-  ticket
+  eggs = pick_eggs(bookings, order.breed, schedule.set, order.eggs_for(:setter, rates))
+  var loads = Map<Text, Load>()
+  load_machines(bookings, :setter, schedule, order.eggs_for(:setter, rates), edit loads)
+  load_machines(bookings, :hatcher, schedule, order.eggs_for(:hatcher, rates), edit loads)
+  Ticket { number, order, rates, schedule, eggs, loads }
 }
 
 // Counts the eggs that nobody has been promised, and that are fit to set on this day.
@@ -192,18 +200,45 @@ fn free_from(bookings: Bookings, breed: Breed, laid: Int) -> Int {
 }
 
 // Takes the oldest eggs first, since they're the next to spoil.
-fn pick_eggs(bookings: Bookings, edit ticket: Ticket) {
-  var left: Int = ticket.eggs_for(:setter)
-  set = ticket.schedule.set
-  for laid in set - max_storage_days..=set {
-    count = min(left, bookings.free_eggs(Lot { breed: ticket.order.breed, laid }))
-    if count > 0 { ticket.eggs[laid] = count }
+fn pick_eggs(bookings: Bookings, breed: Breed, set: Day, needed: Size) -> Map<Day, Count> {
+  claim result.values().sum() == min(needed, eggs_on_hand(bookings, breed, set))
+  claim every laid, count in result {
+    set - 7 <= laid <= set and count <= bookings.eggs_left(Lot { breed, laid })
+  }
+
+  var picked = Map<Day, Count>(), left: Int = needed
+  for laid in set - max_storage_days..set + 1 {
+    invariant left
+      == max(0, needed - range_list(set - 7, laid).sum(day => left_from(bookings, breed, day)))
+    invariant picked.values().sum() + left == needed
+    invariant every day, count in picked {
+      set - 7 <= day < laid and count <= bookings.eggs_left(Lot { breed, laid: day })
+    }
+
+    count = min(left, free_from(bookings, breed, laid))
+    if count > 0 { picked[laid] = count }
     left -= count
   }
+
+  picked
 }
 
 // How many eggs fit in the trays that a machine has free on every day of a stage.
 data Room { name: Str, eggs_per_tray: Count, eggs: Size }
+
+spec fn is_room(room: Room, bookings: Bookings, stage: Stage, schedule: Schedule) -> Bool {
+  bookings.machines.get(room.name) is some(machine)
+    and machine.stage == stage
+    and machine.eggs_per_tray == room.eggs_per_tray
+    and room.eggs == bookings.trays_left(room.name, schedule.days_in(stage)) * room.eggs_per_tray
+    and bookings.trays_left(room.name, schedule.days_in(stage)) <= rates.max_count
+}
+
+spec fn are_apart(rooms: [Room]) -> Bool {
+  every i in 0..rooms.size {
+    every j in 0..i { rooms[i].name != rooms[j].name }
+  }
+}
 
 // Nothing limits the number of machines, so an Int could overflow.
 fn free_space(bookings: Bookings, stage: Stage, schedule: Schedule) -> i128 {
@@ -214,9 +249,17 @@ fn free_space(bookings: Bookings, stage: Stage, schedule: Schedule) -> i128 {
 
 fn rooms(bookings: Bookings, stage: Stage, schedule: Schedule) -> List<Room> {
   claim result.sum(room => room.eggs) == space_on_hand(bookings, stage, schedule)
+  claim every room in result { is_room(room, bookings, stage, schedule) }
+  claim are_apart(result)
 
   var found = List<Room>()
   for name, machine in bookings.machines {
+    invariant every room in found {
+      is_room(room, bookings, stage, schedule) and not _rest.has(room.name)
+    }
+
+    invariant are_apart(found)
+
     if machine.stage != stage { continue }
     trays = machine.trays - bookings.peak_trays(name, schedule.days_in(stage))
     found.push(Room {
@@ -231,15 +274,66 @@ fn rooms(bookings: Bookings, stage: Stage, schedule: Schedule) -> List<Room> {
 
 // Keeps the batch together in the first machine that can hold it all. If none can, it fills the
 // one with the most room, and places the rest in the same way.
-fn load_machines(bookings: Bookings, stage: Stage, edit ticket: Ticket) {
-  var left: Int = ticket.eggs_for(stage), unused = rooms(bookings, stage, ticket.schedule)
+fn load_machines(
+  bookings: Bookings,
+  stage: Stage,
+  schedule: Schedule,
+  needed: Size,
+  edit loads: Map<Text, Load>,
+) {
+  proved require needed <= space_on_hand(bookings, stage, schedule)
+  proved require every name, load in loads {
+    load.stage != stage and is_placed(bookings, name, load, schedule)
+  }
+
+  claim every name, load in loads { is_placed(bookings, name, load, schedule) }
+  claim every name, load in loads { load.stage == stage or (old loads).has(name) }
+  claim every other: Stage {
+    places(loads, other) == places(old loads, other) + if other == stage { Int(needed) } else { 0 }
+  }
+
+  claim never panics
+
+  var left: Int = needed, unused = rooms(bookings, stage, schedule)
   while left > 0 {
-    index = unused.find_where(room => room.eggs >= left)
-      else unused.find_max_by(room => room.eggs)
-      else panic("there's space")
+    invariant 0 <= left <= unused.sum(room => room.eggs)
+    invariant are_apart(unused)
+    invariant every room in unused {
+      is_room(room, bookings, stage, schedule) and not loads.has(room.name)
+    }
+
+    invariant every name, load in loads { is_placed(bookings, name, load, schedule) }
+    invariant every name, load in loads { load.stage == stage or (old loads).has(name) }
+    invariant every other: Stage {
+      places(loads, other)
+        == places(old loads, other) + if other == stage { needed - left } else { 0 }
+    }
+
+    index = best_room(unused, left)
     room = unused.remove(index)
     eggs = min(left, room.eggs)
-    ticket.loads[room.name] = Load { stage, trays: eggs.ceil_div(room.eggs_per_tray), eggs }
+    trays = eggs.ceil_div(room.eggs_per_tray)
+    prove 1 <= trays <= bookings.trays_left(room.name, schedule.days_in(stage))
+    loads[room.name] = Load { stage, trays, eggs }
     left -= eggs
   }
+}
+
+fn best_room(rooms: [Room], eggs: Int) -> Size {
+  proved require 0 < eggs <= rooms.sum(room => room.eggs)
+
+  claim result < rooms.size and rooms[result].eggs > 0
+  claim never panics
+
+  prove any room in rooms { room.eggs > 0 }
+  rooms.find_where(room => room.eggs >= eggs)
+    else rooms.find_max_by(room => room.eggs)
+    else panic("there's space")
+}
+
+spec fn is_placed(bookings: Bookings, name: Str, load: Load, schedule: Schedule) -> Bool {
+  bookings.machines.get(name) is some(machine)
+    and machine.stage == load.stage
+    and load.eggs <= load.trays * machine.eggs_per_tray
+    and load.trays <= bookings.trays_left(name, schedule.days_in(load.stage))
 }
