@@ -1,4 +1,6 @@
 // Decides whether an order fits on a day, and which eggs and machines it gets.
+part proofs/planner
+
 import ./bookings { Bookings, Lot, Machine, places }
 import ./breeds { Breed }
 import ./days { Day }
