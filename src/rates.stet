@@ -30,11 +30,46 @@ type Total = Int where 1 <= it <= recent_batches * max_batch_eggs
 pub data Rates { set: Total, fertile: Total, hatched: Total, batches: Size }
   where hatched <= fertile <= set
 
+// Returns the breed's five latest batches, or all of them if it has fewer.
+fn latest_of(batches: [Batch], breed: Breed) -> List<Batch> {
+  claim result.size == min(5, batches.count(batch => batch.breed == breed))
+  claim every batch in result {
+    batch.breed == breed and result.count_of(batch) <= batches.count_of(batch)
+  }
+
+  // None that's left out hatched after one that's taken.
+  claim every other in batches {
+    if other.breed == breed and result.count_of(other) < batches.count_of(other) {
+      every batch in result { other.hatch_day <= batch.hatch_day }
+    }
+  }
+
+  claim never panics
+
+  by_day = batches.filter(batch => batch.breed == breed).sorted_by(batch => batch.hatch_day)
+  spec cut = max(0, by_day.size - 5)
+  prove every batch: Batch {
+    if batch.breed == breed { by_day.count_of(batch) == batches.count_of(batch) }
+  }
+
+  prove every batch: Batch {
+    by_day.count_of(batch) == by_day[..cut].count_of(batch) + by_day[cut..].count_of(batch)
+  }
+
+  prove every other in by_day[..cut] {
+    every batch in by_day[cut..] { other.hatch_day <= batch.hatch_day }
+  }
+
+  copy by_day.last_items(recent_batches)
+}
+
 // Adds up the breed's latest batches. Returns none if not one duckling came of them, since then no
 // number of eggs is enough.
 pub fn recent(batches: [Batch], breed: Breed) -> Rates? {
-  by_day = batches.filter(batch => batch.breed == breed).sorted_by(batch => batch.hatch_day)
-  latest = by_day.last_items(recent_batches)
+  claim are_rates_of(result, latest_of(batches, breed), breed)
+  claim never panics
+
+  latest = latest_of(batches, breed)
   if latest.is_empty() {
     return Rates {
       set: 100,
@@ -53,6 +88,20 @@ pub fn recent(batches: [Batch], breed: Breed) -> Rates? {
     hatched,
     batches: latest.size,
   }
+}
+
+spec fn are_rates_of(found: Rates?, latest: [Batch], breed: Breed) -> Bool {
+  rates = found else return latest.size > 0 and every batch in latest { batch.hatched == 0 }
+  rates.batches == latest.size
+    and if latest.size == 0 {
+      rates.set == 100
+        and rates.fertile == breed.usual_fertile
+        and rates.hatched == breed.usual_hatched
+    } else {
+      rates.set == latest.sum(batch => batch.set)
+        and rates.fertile == latest.sum(batch => batch.fertile)
+        and rates.hatched == latest.sum(batch => batch.hatched)
+    }
 }
 
 // Returns the fewest eggs that give this many ducklings.
