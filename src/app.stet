@@ -57,6 +57,9 @@ pub fn App.open(edit self, page: Page) {
 // hatchery and the dialog stay as they were.
 pub fn App.change(edit self, done: Str, apply: fn(edit Hatchery) fails Refusal) -> Bool {
   claim if result { storage.save returned _ }
+
+  // No dialog, such as an offer, outlives the hatchery that it was about.
+  claim if result { @dialog is none }
   claim result or (identical(@hatchery, old @hatchery) and @notice is some(:problem(_)))
 
   var changed = copy @hatchery.value

@@ -102,6 +102,29 @@ fn has_own_numbers(open: [Ticket], closed: [ClosedTicket]) -> Bool {
 pub data Quote { shortages: List<Shortage>, offer: Ticket? }
 
 pub fn Hatchery.quote(self, order: Order, today: Day) -> Quote {
+  claim fails == (rates.recent(@batches, order.breed) is none)
+
+  // The offer is for this order, at the breed's recent rates, and can be booked.
+  claim if succeeds and result.offer is some(ticket) {
+    ticket.order == order
+      and ticket.rates == rates.recent(@batches, order.breed)
+      and ticket.number == @next_number()
+      and @bookings.can_book(ticket)
+  }
+
+  // Its eggs are set the breed's incubation time before delivery, and not before today.
+  claim if succeeds and result.offer is some(ticket) {
+    ticket.schedule.set >= today
+      and ticket.schedule.set + order.breed.incubation_days == ticket.schedule.delivery
+      and ticket.schedule.move + order.breed.hatcher_days == ticket.schedule.delivery
+  }
+
+  claim if succeeds and rates.recent(@batches, order.breed) is some(recent) {
+    is_nearest(result, @bookings, Request { order, rates: recent, today })
+  }
+
+  claim never panics
+
   recent = rates.recent(@batches, order.breed) else fail Refusal.nothing_hatched
   request = Request { order, rates: recent, today }
   shortages = planner.shortages(@bookings, request, order.wanted)
@@ -117,13 +140,27 @@ pub fn Hatchery.quote(self, order: Order, today: Day) -> Quote {
   }
 }
 
+// Whether the quote says truly if the day wanted fits, and offers the nearest day that does.
+spec fn is_nearest(quote: Quote, bookings: Bookings, request: Request) -> Bool {
+  wanted = request.order.wanted
+  offered: Day? = quote.offer?.schedule.delivery
+  quote.shortages.is_empty() == planner.can_deliver(bookings, request, wanted)
+    and quote.shortages.is_empty() == (offered == wanted)
+    and every day: Day {
+      if planner.can_deliver(bookings, request, day) { planner.is_as_good(offered, day, wanted) }
+    }
+}
+
 // Closed tickets are kept, so a number is never used twice.
 fn Hatchery.next_number(self) -> Size { @bookings.tickets.size + @closed.size + 1 }
 
 // Books the offer in the latest quote, which may have been on the screen since yesterday.
+// Every change closes that screen, so the offer is still good.
 pub fn Hatchery.book(edit self, ticket: Ticket, today: Day) {
-  require ticket.number == @next_number()
+  require ticket.number == @next_number() and @bookings.accepts(ticket)
 
+  claim fails == (ticket.schedule.set < today)
+  claim never panics
   claim if succeeds {
     ticket.schedule.set >= today and identical(@bookings.tickets, old @bookings.tickets + [ticket])
   }

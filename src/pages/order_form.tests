@@ -1,7 +1,9 @@
 import system { FakeDisk }
-import /src/desk { Desk, erase, escape }
+import /src/breeds { Breed }
+import /src/desk { Desk, erase, escape, today }
 import /src/hatchery { Hatchery }
 import /src/storage
+import /src/tickets { Order, Span }
 
 with Fs, Disk, FileInfo, FileControl = FakeDisk.new()
 
@@ -68,4 +70,26 @@ test "an order can be taken with the keyboard set to Thai, or with Caps Lock on"
   var desk = Desk.with_demo()
   (new_order, yes) = each(("\u{0E37}", "\u{0E31}"), ("N", "Y"))
   expect desk.press("{new_order}สมศักดิ์\r\r100\r20/2\r{yes}").contains("3 สมศักดิ์ Khaki Campbell 100")
+}
+
+test "the ticket that's saved is for the order that was typed, whatever the breed" {
+  breed = each(Breed.all)
+  var kept = Desk.with_demo().app.hatchery.value
+  kept.enter_eggs(:mule, Span { first: today, last: today + 20 }, 500)
+  var desk = Desk.new(kept)
+  _ = desk.press("nNiran\r{" ".repeat(Int(breed))}\r123\r+45\ry")
+  saved = storage.load(".")?.bookings.tickets.last() else panic("it was saved")
+  expect saved.order == Order { farmer: "Niran", breed, ducklings: 123, wanted: today + 45 }
+  expect saved.schedule.delivery == today + 45
+}
+
+// An offer is only good for the hatchery that it was made from.
+test "no key changes the hatchery behind an offer, and an offer is saved only once" {
+  var desk = Desk.with_demo()
+  before = copy desk.app.hatchery.value
+  _ = desk.press("nNiran\r{pekin}\r500\r20/2\r")
+  _ = desk.press(each("x", "\r", "n", "5x", "3e\r\r\r0\r", "4x"))
+  expect desk.app.hatchery.value == before and desk.app.dialog is some(:answer(_))
+  _ = desk.press("yy")
+  expect desk.app.hatchery.bookings.tickets.map(ticket => Int(ticket.number)) == [1, 2, 3]
 }
