@@ -224,6 +224,8 @@ pub fn Bookings.remove(edit self, index: Size) -> Ticket {
   require index < @tickets.size
 
   claim identical(@tickets[..], (old @tickets).without(index))
+  claim identical(result, (old @tickets)[index])
+  claim identical(@machines, old @machines) and identical(@eggs, old @eggs)
 
   @tickets.remove(index)
 }

@@ -20,6 +20,12 @@ pub type Hatchery {
 }
   // A ticket is found by its number, so no two may have the same one.
   claim is_numbered(@bookings.tickets, @closed)
+  // No change loses or alters a ticket, whatever is recorded later.
+  claim every method {
+    every ticket in (old self).bookings.tickets {
+      @bookings.tickets.has(ticket) or @closed.any(entry => entry.ticket == ticket)
+    }
+  }
 
 // Whether the tickets, open and closed, share out the numbers from 1 up.
 spec fn is_numbered(open: [Ticket], closed: [ClosedTicket]) -> Bool {
@@ -175,6 +181,16 @@ pub fn cancel_refusal(ticket: Ticket, today: Day) -> Refusal? {
 }
 
 pub fn Hatchery.cancel(edit self, number: Size, today: Day) {
+  claim every ticket in old @bookings.tickets {
+    if ticket.number == number { succeeds == (today <= ticket.schedule.set) }
+  }
+
+  claim if succeeds {
+    has_closed(old self, self, number, :canceled)
+  } else {
+    identical(self, old self)
+  }
+
   index = @index_of(number)
   if cancel_refusal(@bookings.tickets[index], today) is some(refusal) { fail refusal }
   @close(index, :canceled)
@@ -182,13 +198,39 @@ pub fn Hatchery.cancel(edit self, number: Size, today: Day) {
 
 // Closes a ticket, and adds how it did to the batch records.
 pub fn Hatchery.record_hatch(edit self, number: Size, batch: Batch, today: Day) {
+  claim every ticket in old @bookings.tickets {
+    if ticket.number == number {
+      succeeds == (today >= max(ticket.schedule.delivery, batch.hatch_day))
+    }
+  }
+
+  claim if succeeds {
+    has_closed(old self, self, number, :hatched(batch.hatched))
+  } else {
+    identical(self, old self)
+  }
+
   index = @index_of(number)
   if today < @bookings.tickets[index].schedule.delivery { fail Refusal.not_hatched_yet }
   @add_batch(batch, today)
   @close(index, :hatched(batch.hatched))
 }
 
+// Whether the ticket with this number, and no other, has gone from the open ones to the closed.
+spec fn has_closed(before: Hatchery, after: Hatchery, number: Size, outcome: Outcome) -> Bool {
+  open = before.bookings.tickets
+  any index, ticket in open {
+    ticket.number == number
+      and identical(after.bookings.tickets[..], open.without(index))
+      and identical(after.closed, before.closed + [ClosedTicket { ticket, outcome }])
+  }
+}
+
 fn Hatchery.index_of(self, number: Size) -> Size {
+  claim result < @bookings.tickets.size
+  claim every index, ticket in @bookings.tickets { (ticket.number == number) == (index == result) }
+
+  prove times_used(@bookings.tickets, @closed, number) <= 1
   @bookings.tickets.find_where(ticket => ticket.number == number) else panic("the ticket is open")
 }
 
