@@ -31,18 +31,23 @@ pub type Dialog =
 // What came of the last key.
 pub type Notice = done(Text) | problem(Text)
 
-pub data App {
-  folder: Path,
-  // The interface copies its state at each key, so this is shared.
-  hatchery: Frozen<Hatchery>,
-  today: Day,
-  page: Page = :tickets,
+pub type App {
+  pub readonly folder: Path,
+  // Only `change` replaces this, so no page can show what hasn't been saved. The interface copies
+  // its state at each key, so it's shared.
+  pub readonly hatchery: Frozen<Hatchery>,
+  pub today: Day,
+  pub page: Page = :tickets,
   // A row of the page's list.
-  selected: Size = 0,
+  pub selected: Size = 0,
   // Whose eggs are listed.
-  egg_breed: Breed = :khaki_campbell,
-  dialog: Dialog? = none,
-  notice: Notice? = none,
+  pub egg_breed: Breed = :khaki_campbell,
+  pub dialog: Dialog? = none,
+  pub notice: Notice? = none,
+}
+
+pub fn App.new(take folder: Path, take kept: Hatchery, today: Day) -> App {
+  App { folder, hatchery: Frozen.of(kept), today }
 }
 
 pub fn App.open(edit self, page: Page) {
@@ -56,7 +61,9 @@ pub fn App.open(edit self, page: Page) {
 // Makes a change and saves it, and only then shows it and closes the dialog. If either fails, the
 // hatchery and the dialog stay as they were.
 pub fn App.change(edit self, done: Str, apply: fn(edit Hatchery) fails Refusal) -> Bool {
-  claim if result { storage.save returned _ }
+  claim if result {
+    last storage.save(_, saved) returned _ and identical(saved, @hatchery.value)
+  }
 
   // No dialog, such as an offer, outlives the hatchery that it was about.
   claim if result { @dialog is none }

@@ -18,10 +18,7 @@ pub const erase = "\x15"
 pub data Desk { app: App, session: ui.Session }
 
 pub fn Desk.new(take hatchery: Hatchery) -> Desk {
-  Desk {
-    app: App { folder: ".", hatchery: Frozen.of(hatchery), today },
-    session: ui.Session.new((80, 24)),
-  }
+  Desk { app: App.new(".", hatchery, today), session: ui.Session.new((80, 24)) }
 }
 
 pub fn Desk.with_demo() -> Desk { Desk.new(demo.hatchery_on(today)) }

@@ -62,7 +62,7 @@ fn run(options: Options) -> ui.Ending {
   local = zone.local(system.time_zone())
   _lock = storage.lock(folder)
   kept = open_hatchery(folder, options.demo, today(local))
-  var app = App { folder, hatchery: Frozen.of(kept), today: today(local) }
+  var app = App.new(folder, kept, today(local))
   run_on_screen(edit app, local) catch e { fail error.other("can't use the terminal: {e}") }
 }
 

@@ -36,7 +36,11 @@ pub fn lock(folder: Path) -> io.Lock {
 // another that breaks no rule, and only the checksum shows that.
 const mark = "DUCKLINGS"
 
-fn sealed(records: [u8]) -> List<u8> { concat([mark, crc.crc32c(0, records).be_bytes(), records]) }
+fn sealed(records: [u8]) -> List<u8> {
+  claim unsealed(result) == records
+
+  concat([mark, crc.crc32c(0, records).be_bytes(), records])
+}
 
 fn unsealed(contents: [u8]) -> [u8]? {
   // The first release wrote just the records, which never begin with the mark.
@@ -46,29 +50,48 @@ fn unsealed(contents: [u8]) -> [u8]? {
   if checksum == crc.crc32c(0, records) { records } else { none }
 }
 
-// Returns none if nothing has been saved yet. The tickets are booked again as they're read, so not
-// even a damaged file can overbook a machine.
-pub fn load(folder: Path) -> Hatchery? {
-  contents = io.read("{folder}/hatchery.dat") catch io.Error { reason: :missing, .. } {
-    return none
-  }
-
-  records = unsealed(contents) else fail Problem.damaged
-  saved = bytes.try_decode<Saved>(records) else fail Problem.damaged
-  booked = Bookings.new(saved.machines, saved.eggs, saved.tickets) catch _ { fail Problem.damaged }
-  Hatchery.restore(booked, saved.batches, saved.closed) else fail Problem.damaged
-}
-
-pub fn save(folder: Path, current: Hatchery) {
-  saved = Saved {
+fn Saved.of(current: Hatchery) -> Saved {
+  Saved {
     machines: current.bookings.machines,
     eggs: current.bookings.eggs,
     tickets: current.bookings.tickets,
     closed: current.closed,
     batches: current.batches,
   }
+}
 
-  io.save("{folder}/hatchery.dat", sealed(bytes.encode(saved)))
+// The tickets are booked again as they're read, so not even a damaged file can overbook a machine.
+fn Saved.restored(take self) -> Hatchery? {
+  booked = Bookings.new(@machines, @eggs, @tickets) catch _ { return none }
+  Hatchery.restore(booked, @batches, @closed)
+}
+
+fn Saved.encode(self) -> List<u8> { sealed(bytes.encode(self)) }
+
+fn Saved.decode(contents: [u8]) -> Saved? { bytes.try_decode<Saved>(try unsealed(contents)) }
+
+// What's written reads back, and no check on reading can then lock the clerk out of it.
+pub proof fn reads_back(kept: Hatchery) {
+  claim Saved.decode(Saved.of(kept).encode()) == Saved.of(kept)
+  claim Saved.of(kept).restored() is some(back) and identical(back, kept)
+}
+
+// Returns none if nothing has been saved yet.
+pub fn load(folder: Path) -> Hatchery? {
+  contents = io.read("{folder}/hatchery.dat") catch io.Error { reason: :missing, .. } {
+    return none
+  }
+
+  saved = Saved.decode(contents) else fail Problem.damaged
+  saved.restored() else fail Problem.damaged
+}
+
+pub fn save(folder: Path, current: Hatchery) {
+  claim if succeeds {
+    any io.save(_, contents, _) returned _ { contents == Saved.of(current).encode() }
+  }
+
+  io.save("{folder}/hatchery.dat", Saved.of(current).encode())
 }
 
 pub fn save_printout(folder: Path, name: Str, lines: [Text]) {
