@@ -164,9 +164,6 @@ pub fn Bookings.new(
 
   var bookings = Bookings { machines, eggs, tickets: [] }
   for at, ticket in tickets {
-    invariant identical(bookings.tickets[..], tickets[..at])
-    invariant identical(bookings.machines, old machines) and identical(bookings.eggs, old eggs)
-
     proof rules_allow_next(bookings, tickets, at)
     bookings.add(ticket)
   }

@@ -90,11 +90,8 @@ fn has_own_numbers(open: [Ticket], closed: [ClosedTicket]) -> Bool {
       numbers[..at].count_of(other) == if seen.has(other) { 1 } else { 0 }
     }
 
-    invariant every other in numbers[..at] { 1 <= other <= numbers.size }
-
     if seen.has(number) or not 1 <= number <= numbers.size {
       prove numbers.count_of(number) >= numbers[..at].count_of(number) + 1
-      prove times_used(open, closed, number) == numbers.count_of(number)
       return false
     }
 

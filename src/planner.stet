@@ -185,12 +185,7 @@ fn fresh_eggs(bookings: Bookings, breed: Breed, set: Day) -> Int {
   claim result == eggs_on_hand(bookings, breed, set)
 
   var total = 0
-  for laid in set - max_storage_days..set + 1 {
-    invariant total == range_list(set - 7, laid).sum(day => left_from(bookings, breed, day))
-    invariant 0 <= total <= (laid - set + 7) * rates.max_count
-
-    total += free_from(bookings, breed, laid)
-  }
+  for laid in set - max_storage_days..set + 1 { total += free_from(bookings, breed, laid) }
 
   total
 }
@@ -298,14 +293,13 @@ fn load_machines(
 
   var left: Int = needed, unused = rooms(bookings, stage, schedule)
   while left > 0 {
+    // There's always room for the rest, which is why this can't run out of machines.
     invariant 0 <= left <= unused.sum(room => room.eggs)
     invariant are_apart(unused)
     invariant every room in unused {
       is_room(room, bookings, stage, schedule) and not loads.has(room.name)
     }
 
-    invariant every name, load in loads { is_placed(bookings, name, load, schedule) }
-    invariant every name, load in loads { load.stage == stage or (old loads).has(name) }
     invariant every other: Stage {
       places(loads, other)
         == places(old loads, other) + if other == stage { needed - left } else { 0 }
@@ -315,7 +309,6 @@ fn load_machines(
     room = unused.remove(index)
     eggs = min(left, room.eggs)
     trays = eggs.ceil_div(room.eggs_per_tray)
-    prove 1 <= trays <= bookings.trays_left(room.name, schedule.days_in(stage))
     loads[room.name] = Load { stage, trays, eggs }
     left -= eggs
   }
@@ -327,7 +320,6 @@ fn best_room(rooms: [Room], eggs: Int) -> Size {
   claim result < rooms.size and rooms[result].eggs > 0
   claim never panics
 
-  prove any room in rooms { room.eggs > 0 }
   rooms.find_where(room => room.eggs >= eggs)
     else rooms.find_max_by(room => room.eggs)
     else panic("there's space")

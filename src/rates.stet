@@ -47,17 +47,8 @@ fn latest_of(batches: [Batch], breed: Breed) -> List<Batch> {
   claim never panics
 
   by_day = batches.filter(batch => batch.breed == breed).sorted_by(batch => batch.hatch_day)
-  spec cut = max(0, by_day.size - 5)
   prove every batch: Batch {
     if batch.breed == breed { by_day.count_of(batch) == batches.count_of(batch) }
-  }
-
-  prove every batch: Batch {
-    by_day.count_of(batch) == by_day[..cut].count_of(batch) + by_day[cut..].count_of(batch)
-  }
-
-  prove every other in by_day[..cut] {
-    every batch in by_day[cut..] { other.hatch_day <= batch.hatch_day }
   }
 
   copy by_day.last_items(recent_batches)

@@ -17,7 +17,7 @@ pub proof fn no_day_is_refused_in_vain(bookings: Bookings, ticket: Ticket, today
   if bookings.can_book(ticket) {
     eggs_were_on_hand(bookings, ticket)
     space_was_on_hand(bookings, ticket, :setter)
-    space_was_on_hand(bookings, ticket, :hatcher)
+    space_was_on_hand(bookings, ticket, :hatcher)  // The same argument holds for both stages.
   }
 }
 
