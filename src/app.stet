@@ -65,6 +65,8 @@ pub fn App.change(edit self, done: Str, apply: fn(edit Hatchery) fails Refusal) 
     last storage.save(_, saved) returned _ and identical(saved, @hatchery.value)
   }
 
+  claim if storage.save returned _ { result }
+
   // No dialog, such as an offer, outlives the hatchery that it was about.
   claim if result { @dialog is none }
   claim result or (identical(@hatchery, old @hatchery) and @notice is some(:problem(_)))

@@ -159,6 +159,7 @@ fn Hatchery.next_number(self) -> Size { @bookings.tickets.size + @closed.size + 
 
 // Books the offer in the latest quote, which may have been on the screen since yesterday.
 // Every change closes that screen, so the offer is still good.
+// allow(slow-guard): booking makes the same check anyway, and it's a small part of saving a ticket.
 pub fn Hatchery.book(edit self, ticket: Ticket, today: Day) {
   require ticket.number == @next_number() and @bookings.accepts(ticket)
 
