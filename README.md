@@ -39,28 +39,50 @@ For the open tickets, after any change and after reading any file:
 - No machine is booked beyond its tray count on any day.
 - Each batch has whole trays of its own, in the right kind of machine, and its eggs fit in them.
 - No more of a day's eggs are promised than were entered.
-- Each ticket has enough eggs for its ducklings at the rates written on it, none over 7 days old,
-  and setter space for them all, and hatcher space for the fertile share.
+- Each ticket has enough eggs for its ducklings at the rates written on it, rounded up by less than
+  one egg, and none over 7 days old. It has setter space for them all, and hatcher space for the
+  fertile share.
+- Its days match its breed's incubation time, or a former one that src/breeds.stet lists.
+- No two tickets, open or closed, have the same number.
 
-And for each order:
-- Booking it leaves every other ticket as it was, and its eggs aren't set before today.
-- Egg counts are rounded up, and by less than one egg.
-- Counting backward gives the breed's incubation time and its days in the hatcher.
-- The search for another day returns one that passes the check for eggs and space, and misses no
-  nearer one that does.
-- A change is only taken up once its save has succeeded.
+For the answer to an order:
+- The ticket offered is for that order, at the rates of the breed's five latest batches, or its usual
+  rates if it has none. There's no answer only if nothing hatched in those batches.
+- Its eggs are set the breed's incubation time before delivery, and not before today.
+- It's for the day wanted if that fits, and otherwise for the nearest that does, or the later of two.
+  There's no offer only if no day fits.
+- A day is turned away only if no ticket for it could be booked, with any choice of eggs and machines.
+- Working it out never panics. Booking it then succeeds, unless its set day has passed, and leaves
+  every other ticket as it was.
 
-The first four hold because each ticket is checked as it's booked or read. That the planner's
-tickets always pass that check is only tested.
+For each change:
+- No open ticket is lost or altered. Canceling, or recording a hatch, closes just the ticket with
+  that number, and only on the days when that's allowed.
+- The pages take up a change only once that very hatchery has been saved.
+- The records that are saved read back the same, and pass the checks on reading.
+
+The proofs start from the order and the day that the form passes in, and end at the ticket and the
+bytes of the file. They take the table of breeds as right, and don't cover time or memory.
+
+## What's checked as it runs
+
+- A file's checksum, and its tickets against the first list above, which is how that list holds for
+  any file. One that fails is refused. A file from the first release has no checksum until the next
+  change, so damage to it that breaks no rule, such as a higher tray count, isn't noticed.
+- That an offer still fits when it's booked, and that a ticket to close is open. Either would be a
+  panic, but no key should change the hatchery while its dialog is open, which is tested.
 
 ## What's only tested
 
-- Which batches count as recent, whether the check for eggs and space turns away only the days that
-  it must, and canceling and closing tickets. These are compared with a plain model on random work.
-- Which eggs and machines are chosen, reading dates and numbers, the screens and the printed ticket.
-- Saving and loading, with a failing disk, a power cut, and two copies started at once.
+- That entering machines, eggs and batch records stores what was entered, and is refused only when
+  it should be. These, with orders for every breed, closing tickets and restarts, are compared with
+  a plain model on random work.
+- Which eggs and machines are chosen, that a batch takes no more trays than it needs, which of the
+  batches from one day count as latest, and the reasons given for a day that doesn't fit.
+- Reading the forms, dates and numbers, today's date, the screens and the printed ticket.
+- The disk: a failing one, a power cut, two copies started at once, and a file with any bit changed.
 - Speed. With 30 machines and 1,000 open tickets, an order takes some tens of milliseconds, and
-  searching a whole year in vain about a second and a half.
+  searching a whole year in vain about a second.
 
 ## The code
 
@@ -68,6 +90,7 @@ tickets always pass that check is only tested.
 |-|-|
 | breeds, days, rates | Incubation times, dates, and the eggs that an order needs |
 | tickets, bookings | A work ticket, and the rules about machines and eggs |
-| planner | Whether a day fits, the nearest that does, and its ticket |
+| planner, proofs/ | Whether a day fits, the nearest that does, and its ticket |
 | hatchery, storage, demo | Each change that the clerk can make, saving, and the made-up hatchery |
+| golden/ | A file that the first release saved, which has to go on opening |
 | app, view, pages/, widgets, fields, wording | The screens and keys |
