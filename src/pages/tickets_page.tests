@@ -1,6 +1,6 @@
 import io
 import system { FakeDisk }
-import /src/desk { Desk, down, escape, today }
+import /src/desk { Desk, down, erase, escape, today }
 
 with Fs, Disk, FileInfo, FileControl = FakeDisk.new()
 
@@ -52,4 +52,12 @@ test "a ticket in the setter can't be canceled, and is closed by its hatch" {
   expect desk.press("h\r\r420\r310\r").contains("Tue 16 Feb 2027 310 hatched")
   desk.go_to(:batches)
   expect desk.press("").contains("Tue 16 Feb 2027 Muscovy 500 420 310 62.0%")
+}
+
+// On 16 February, 17/2 is read as last year's.
+test "a hatch can't be dated before its eggs were set" {
+  var desk = Desk.with_demo()
+  desk.app.today = today + 40
+  expect desk.press("h{erase}17/2\r\r420\r310\r").contains("They were set on Tue 12 Jan 2027.")
+  expect desk.app.hatchery.closed.is_empty()
 }
