@@ -202,6 +202,11 @@ pub fn Hatchery.record_hatch(edit self, number: Size, batch: Batch, today: Day) 
     }
   }
 
+  // Whatever was typed, the record has a day on which these eggs could have hatched.
+  claim every ticket in old @bookings.tickets {
+    if succeeds and ticket.number == number { ticket.schedule.set < batch.hatch_day <= today }
+  }
+
   claim if succeeds {
     has_closed(old self, self, number, :hatched(batch.hatched))
   } else {
