@@ -38,7 +38,8 @@ SPEC.md is silent on these. Each says what the program does until you decide.
   machine that has the most room. It doesn't change machines within a stage. A ticket says how many
   trays, and the staff use any empty ones.
 - A ticket can be canceled up to and including its set day. After that it stays open until its hatch
-  is recorded, on or after delivery day. That adds a batch record, which can be removed.
+  is recorded, on or after delivery day. That adds a batch record, which has to be dated after the
+  set day, and can be removed.
 - A closed ticket stays in the list, and its number isn't used again.
 - Machines and egg counts can't be cut below what open tickets hold. The refusal names a ticket
   that would lose out.

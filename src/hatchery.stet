@@ -6,7 +6,7 @@ import ./breeds { Breed }
 import ./days { Day }
 import ./planner { Request, Shortage }
 import ./rates { Batch, Count }
-import ./tickets { Order, Span, Ticket }
+import ./tickets { Order, Schedule, Span, Ticket }
 
 pub type Outcome = canceled | hatched(Int)
 
@@ -44,6 +44,7 @@ pub type Refusal =
   | set_day_passed
   | already_set
   | not_hatched_yet
+  | hatched_too_soon(set: Day)
   | name_taken
   | promised_to(ticket: Size)
 
@@ -53,6 +54,7 @@ pub fn Refusal.message(self) -> Text {
     :set_day_passed => "The day to set these eggs has passed. Check the order again."
     :already_set => "These eggs are already set. Record the hatch on delivery day."
     :not_hatched_yet => "That batch hasn't hatched yet."
+    :hatched_too_soon(set) => "That's too soon for these eggs. They were set on {days.text(set)}."
     :name_taken => "There's already a machine with that name."
     :promised_to(number) => "That would take away what's promised to ticket {number}."
   }
@@ -196,15 +198,12 @@ pub fn Hatchery.cancel(edit self, number: Size, today: Day) {
 
 // Closes a ticket, and adds how it did to the batch records.
 pub fn Hatchery.record_hatch(edit self, number: Size, batch: Batch, today: Day) {
-  claim every ticket in old @bookings.tickets {
-    if ticket.number == number {
-      succeeds == (today >= max(ticket.schedule.delivery, batch.hatch_day))
-    }
-  }
-
   // Whatever was typed, the record has a day on which these eggs could have hatched.
   claim every ticket in old @bookings.tickets {
-    if succeeds and ticket.number == number { ticket.schedule.set < batch.hatch_day <= today }
+    if ticket.number == number {
+      succeeds
+        == (today >= ticket.schedule.delivery and ticket.schedule.set < batch.hatch_day <= today)
+    }
   }
 
   claim if succeeds {
@@ -214,7 +213,9 @@ pub fn Hatchery.record_hatch(edit self, number: Size, batch: Batch, today: Day) 
   }
 
   index = @index_of(number)
-  if today < @bookings.tickets[index].schedule.delivery { fail Refusal.not_hatched_yet }
+  Schedule { set, delivery, .. } = @bookings.tickets[index].schedule
+  if today < delivery { fail Refusal.not_hatched_yet }
+  if batch.hatch_day <= set { fail Refusal.hatched_too_soon(set) }
   @add_batch(batch, today)
   @close(index, :hatched(batch.hatched))
 }

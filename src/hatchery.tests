@@ -56,6 +56,13 @@ test "a hatch is recorded from delivery day on" {
   expect hatchery.closed[0].outcome == :hatched(650)
 }
 
+test "ducklings may have hatched early, but not by the day that their eggs were set" {
+  var hatchery = full_hatchery()
+  expect hatchery.record_hatch(1, batch_of(101, 650), today: 129) fails :hatched_too_soon(101)
+  hatchery.record_hatch(1, batch_of(128, 650), today: 129)
+  expect hatchery.batches == [batch_of(128, 650)]
+}
+
 test "a batch record changes later offers" {
   var hatchery = small_hatchery()
   expect hatchery.add_batch(batch_of(101, 500), today: 100) fails :not_hatched_yet
