@@ -1,5 +1,5 @@
 import system { FakeDisk }
-import /src/desk { Desk, down, erase }
+import /src/desk { Desk, down, erase, today }
 
 with Fs, Disk, FileInfo, FileControl = FakeDisk.new()
 
@@ -31,4 +31,10 @@ test "the selected record is the one that's removed" {
   _ = desk.press("y")
   expect desk.app.hatchery.batches.map(batch => Int(batch.set)) == [1200, 1500]
   expect desk.press("xyxy").contains("There are no batch records yet")
+}
+
+test "a day with no year is in the past twelve months, even if they have a leap day" {
+  var desk = at_batches()
+  desk.app.today = days.parse("1/3/2028", today, today) else panic("it's a day")
+  expect desk.press("a\r2/3\r500\r100\r40\r").contains("Tue 2 Mar 2027 Khaki Campbell 500")
 }
