@@ -38,3 +38,15 @@ test "a day with no year is in the past twelve months, even if they have a leap 
   desk.app.today = days.parse("1/3/2028", today, today) else panic("it's a day")
   expect desk.press("a\r2/3\r500\r100\r40\r").contains("Tue 2 Mar 2027 Khaki Campbell 500")
 }
+
+fn without_year(day: Day) -> Text { days.as_typed(day).cut_last('/').0 }
+
+test "on every day of four years, a day with no year is the latest such day so far" {
+  for now in today..today + 1461 {
+    for days_ago in [0, 1, 363, 364, 365] {
+      typed = without_year(now - days_ago)
+      meant: Day = if typed == without_year(now) { now } else { now - days_ago }
+      expect days.parse(typed, now, year_ago(now)) == meant
+    }
+  }
+}
