@@ -1,4 +1,5 @@
 // The records of past batches, and the form for one.
+import time { Date }
 import extra/term_ui as ui
 import /src/app { App }
 import /src/breeds { Breed }
@@ -66,8 +67,11 @@ pub fn Form.for_ticket(ticket: Ticket) -> Form {
   }
 }
 
-// A day that's typed with no year is in the past twelve months.
-fn year_ago(today: Day) -> Day { today - 364 }
+// Returns the first day of the twelve months that end today. A day with no year is in those.
+fn year_ago(today: Day) -> Day {
+  last_year = Date.from_day_number(today).plus_months(-12) else panic("it's not the year 0")
+  last_year.day_number() + 1
+}
 
 pub fn form_dialog(edit app: App, take form: Form) {
   title = form.ticket.map(number => "Hatch of ticket {number}") else "Batch record"
