@@ -1,9 +1,11 @@
 // A clerk's desk for the tests of the pages. It runs the whole view with no terminal.
 import extra/term_ui as ui
 import ./app { App, Page }
+import ./bookings { Machine }
 import ./days { Day }
 import ./demo
 import ./hatchery { Hatchery }
+import ./tickets { Span, Stage }
 import ./view
 
 // Thursday 7 January 2027.
@@ -22,6 +24,19 @@ pub fn Desk.new(take hatchery: Hatchery) -> Desk {
 }
 
 pub fn Desk.with_demo() -> Desk { Desk.new(demo.hatchery_on(today)) }
+
+// It has this many machines of each kind, each with 6 trays of 88, and eggs to spare.
+pub fn Desk.with_cabinets(count: Size) -> Desk {
+  var kept = Hatchery.new()
+  for stage in Stage.all {
+    for number in 1..=count {
+      kept.add_machine("{stage.title} {number}", Machine { stage, trays: 6, eggs_per_tray: 88 })
+    }
+  }
+
+  kept.enter_eggs(:khaki_campbell, Span { first: today - 7, last: today + 60 }, 5000)
+  Desk.new(kept)
+}
 
 // Returns the screen after these keys, with one space between words so that tests needn't count.
 pub fn Desk.press(edit self, keys: Str) -> Text {

@@ -61,3 +61,10 @@ test "a hatch can't be dated before its eggs were set" {
   expect desk.press("h{erase}17/2\r\r420\r310\r").contains("They were set on Tue 12 Jan 2027.")
   expect desk.app.hatchery.closed.is_empty()
 }
+
+test "a ticket that's longer than the screen still says that its file wasn't written" {
+  var desk = Desk.with_cabinets(10)
+  _ = desk.press("nNiran\r\r3200\r+28\ry\r")
+  Fs.free_bytes = 0
+  expect desk.press("p").contains("Not written")
+}
