@@ -57,3 +57,24 @@ test "whatever is pressed, nothing panics and the file holds what the screen sho
   _ = desk.press("")
   expect storage.load(".") == desk.app.hatchery.value
 }
+
+const page_down = "\x1b[6~"
+
+test "however long a dialog is, and wherever it's scrolled to, its keys and failures are in view" {
+  (cabinets, name_size) = each((1, 5), (10, 5), (30, 5), (1, 3000))
+  (name, ducklings) = ("z".repeat(name_size), cabinets * 300)
+  order = "n{name}\r\r{ducklings}\r+20\r"
+  (open, help, act, failure) = each(
+    (order, "y save this ticket", "y", "Not saved"),
+    ("{order}y\r", "p write a file", "p", "Not written"),
+    ("{order}yx", "y yes", "y", "Not saved"),
+    ("5a{name}\r\r1\r1\r\x1b[Fx", "y yes", "y", "Not saved"),
+    ("5a{name}\r\r1\r1", "Esc close", "\r", "Not saved"),
+  )
+
+  var desk = Desk.with_cabinets(cabinets)
+  _ = desk.press(open)
+  expect desk.press(page_down.repeat(each(0, 1, 9))).contains(help)
+  Fs.free_bytes = 0
+  expect desk.press(act).contains(failure)
+}
