@@ -29,6 +29,8 @@ In an empty hatchery, first enter the machines and the eggs. Batch records are o
 | 4 Batches | `a` add a past batch, `x` remove |
 | 5 Machines | `a` add, `e` edit, `x` remove |
 
+A ticket that's too long for the screen scrolls with `↑` `↓`.
+
 In a form, `Enter` goes to the next row and then submits, and `Esc` closes it. A day is typed as
 `14/2`, `14/2/2027`, `14/2/2570`, `2027-02-14`, or `+30` for 30 days from today. The letter keys
 also work while the keyboard is set to Thai. NOTES.md has the hatchery's rules.

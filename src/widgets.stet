@@ -55,6 +55,11 @@ pub fn notice(shown: Notice?) {
   }
 }
 
+// A dialog's text. It scrolls if there's too much, so that the keys and the notice stay in view.
+pub fn body(lines: [Text]) {
+  ui.scroll("body", height: :fit, () => for line in lines { ui.text(line) })
+}
+
 // A dialog that Esc closes. `verb` says what Enter does in its last row.
 pub fn form(edit app: App, title: Str, verb: Str, rows: fn(edit App)) {
   ui.dialog("form", title, width: :fixed(72), () => {
@@ -72,7 +77,7 @@ pub fn form(edit app: App, title: Str, verb: Str, rows: fn(edit App)) {
 pub fn confirm(edit app: App, question: Str) -> Bool {
   var is_confirmed = false
   ui.dialog("confirm", "Are you sure?", width: :fixed(72), () => {
-    ui.text(question)
+    body([question])
     notice(app.notice)
     is_confirmed = key('y', "yes")
     if key('n', "no") or ui.is_pressed(:escape) { app.dialog = none }

@@ -58,7 +58,7 @@ pub fn answer_dialog(edit app: App, answer: Answer) {
 
     if answer.quote.offer is some(ticket) {
       ui.separator()
-      for line in wording.ticket_lines(ticket) { ui.text(line) }
+      widgets.body(wording.ticket_lines(ticket))
       today = app.today
       if widgets.key('y', "save this ticket")
           and app.change("Saved ticket {ticket.number}.", (edit kept) => kept.book(ticket, today)) {

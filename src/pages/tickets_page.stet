@@ -69,7 +69,7 @@ pub fn ticket_dialog(edit app: App, ticket: Ticket, outcome: Outcome?) {
   if outcome is some(ended) { lines.insert(0, "CLOSED: {outcome_text(ended)}") }
 
   ui.dialog("ticket", "Work ticket", width: :fixed(78), () => {
-    for line in lines { ui.text(line) }
+    widgets.body(lines)
     widgets.notice(app.notice)
     if widgets.key('p', "write a file to print") {
       app.notice = write_file(app.folder, ticket.number, lines)

@@ -68,3 +68,9 @@ test "a ticket that's longer than the screen still says that its file wasn't wri
   Fs.free_bytes = 0
   expect desk.press("p").contains("Not written")
 }
+
+test "the arrows reach the end of a long ticket, before it's saved and after" {
+  var desk = Desk.with_cabinets(10)
+  expect not desk.press("nNiran\r\r3200\r+28\r{each("", "y\r")}").contains("Deliver Thu")
+  expect desk.press(down.repeat(9)).contains("Deliver Thu 4 Feb 2027: 3,200 ducklings")
+}
