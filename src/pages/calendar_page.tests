@@ -19,3 +19,11 @@ test "a hatchery with no machines has an empty calendar" {
   desk.go_to(:calendar)
   expect desk.press("").contains("Thu 7 Jan 2027 - -")
 }
+
+// The row for 1 February has room for the three moves, and no more.
+test "a busy day's work can all be seen" {
+  var desk = Desk.with_demo()
+  for days_ahead in [28, 28, 28, 53] { _ = desk.press("nNiran\r\r20\r+{days_ahead}\ry") }
+  desk.go_to(:calendar)
+  expect desk.press("{down.repeat(25)}\r").contains("set 6")
+}
