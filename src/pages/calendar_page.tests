@@ -1,5 +1,5 @@
 import system { FakeDisk }
-import /src/desk { Desk, down }
+import /src/desk { Desk, down, escape }
 import /src/hatchery { Hatchery }
 
 with Fs, Disk, FileInfo, FileControl = FakeDisk.new()
@@ -26,4 +26,23 @@ test "a busy day's work can all be seen" {
   for days_ahead in [28, 28, 28, 53] { _ = desk.press("nNiran\r\r20\r+{days_ahead}\ry") }
   desk.go_to(:calendar)
   expect desk.press("{down.repeat(25)}\r").contains("set 6")
+}
+
+test "however many jobs and machines a day has, each of them can be read" {
+  (cabinets, orders) = each((1, 1), (1, 3), (15, 1), (40, 40))
+  var desk = Desk.with_cabinets(cabinets)
+  for _ in 0..orders { _ = desk.press("nNiran\r\r20\r+28\ry") }
+  (days_on, verb) = each((0, "set"), (25, "move"), (28, "deliver"))
+  desk.go_to(:calendar)
+  var seen = desk.press("{down.repeat(days_on)}\r")
+  for _ in 0..9 { seen += desk.press("\x1b[6~") }
+
+  words = " {seen.split_in(ascii_set(" ,\n")).list().join(" ")} "
+  for number in 1..=orders { expect words.contains(" {verb} {number} ") }
+  for name, _ in desk.app.hatchery.bookings.machines {
+    booked = desk.app.hatchery.bookings.trays_booked(name, desk.app.today + days_on)
+    expect words.contains(" {name} {booked}/6 ")
+  }
+
+  expect desk.press(escape).contains("q quit")
 }
