@@ -24,12 +24,12 @@ In an empty hatchery, first enter the machines and the eggs. Batch records are o
 |-|-|
 | Any | `n` new order, `1` to `5` or `←` `→` change page, `↑` `↓` choose a row, `q` quit |
 | 1 Tickets | `Enter` view, and then `p` to write ticket-N.txt for printing; `x` cancel; `h` record the hatch |
-| 2 Calendar | Shows each day's trays and work |
+| 2 Calendar | `Enter` view all of a day's work and trays |
 | 3 Eggs | `e` enter the eggs laid or expected, `b` next breed |
 | 4 Batches | `a` add a past batch, `x` remove |
 | 5 Machines | `a` add, `e` edit, `x` remove |
 
-A ticket that's too long for the screen scrolls with `↑` `↓`.
+A ticket or a day that's too long for the screen scrolls with `↑` `↓`.
 
 In a form, `Enter` goes to the next row and then submits, and `Esc` closes it. A day is typed as
 `14/2`, `14/2/2027`, `14/2/2570`, `2027-02-14`, or `+30` for 30 days from today. The letter keys

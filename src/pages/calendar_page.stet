@@ -27,16 +27,31 @@ pub fn show(edit app: App) {
       days.text(day),
       usage(kept.bookings, :setter, day),
       usage(kept.bookings, :hatcher, day),
-      work(kept.bookings, day),
+      work(kept.bookings, day).join(", "),
     ]
   })
 
   selected_day = today + app.selected
-  by_machine = kept.bookings.machines.map((name, machine) => {
-    "{name} {kept.bookings.trays_booked(name, selected_day)}/{machine.trays}"
-  })
+  ui.column(height: :at_most(6), () => ui.text(by_machine(kept.bookings, selected_day).join(", ")))
+  if ui.is_pressed(:enter, help: "view the whole day") { app.dialog = :day(selected_day) }
+}
 
-  ui.column(height: :at_most(6), () => ui.text(by_machine.join(", ")))
+// The page only has room for a few jobs a day, and some twenty machines.
+pub fn day_dialog(edit app: App, day: Day) {
+  var lines: List<Text> = ["Work, by ticket:"]
+  for job in work(app.hatchery.bookings, day) { lines.push("  {job}") }
+  lines.push("Trays in use:")
+  for machine in by_machine(app.hatchery.bookings, day) { lines.push("  {machine}") }
+
+  ui.dialog("day", days.text(day), () => {
+    widgets.body(lines)
+    if ui.is_pressed(:escape, help: "close") or ui.is_pressed(:enter) { app.dialog = none }
+    ui.key_help()
+  })
+}
+
+fn by_machine(booked: Bookings, day: Day) -> List<Text> {
+  booked.machines.map((name, machine) => "{name} {booked.trays_booked(name, day)}/{machine.trays}")
 }
 
 // The bar is only empty when nothing is booked, and only full when no tray is free.
@@ -53,7 +68,7 @@ fn usage(booked: Bookings, stage: Stage, day: Day) -> Text {
   "{"█".repeat(filled)}{"·".repeat(bar_width - filled)} {used}/{total}"
 }
 
-fn work(booked: Bookings, day: Day) -> Text {
+fn work(booked: Bookings, day: Day) -> List<Text> {
   var jobs = List<Text>()
   for ticket in booked.tickets {
     if ticket.schedule.set == day { jobs.push("set {ticket.number}") }
@@ -61,5 +76,5 @@ fn work(booked: Bookings, day: Day) -> Text {
     if ticket.schedule.delivery == day { jobs.push("deliver {ticket.number}") }
   }
 
-  jobs.join(", ")
+  jobs
 }
