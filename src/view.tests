@@ -60,10 +60,12 @@ test "whatever is pressed, nothing panics and the file holds what the screen sho
 
 const page_down = "\x1b[6~"
 
+fn pasted(text: Str) -> Text { "\x1b[200~{text}\x1b[201~" }
+
 test "however long a dialog is, and wherever it's scrolled to, its keys and failures are in view" {
   (cabinets, name_size) = each((1, 5), (10, 5), (30, 5), (1, 3000))
-  (name, ducklings) = ("z".repeat(name_size), cabinets * 300)
-  order = "n{name}\r\r{ducklings}\r+20\r"
+  name = pasted("z".repeat(name_size))
+  order = "n{name}\r\r{cabinets * 300}\r+20\r"
   (open, help, act, failure) = each(
     (order, "y save this ticket", "y", "Not saved"),
     ("{order}y\r", "p write a file", "p", "Not written"),
