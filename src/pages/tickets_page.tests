@@ -1,6 +1,7 @@
 import io
 import system { FakeDisk }
 import /src/desk { Desk, down, erase, escape, today }
+import /src/storage
 
 with Fs, Disk, FileInfo, FileControl = FakeDisk.new()
 
@@ -73,4 +74,12 @@ test "the arrows reach the end of a long ticket, before it's saved and after" {
   var desk = Desk.with_cabinets(10)
   expect not desk.press("nNiran\r\r3200\r+28\r{each("", "y\r")}").contains("Deliver Thu")
   expect desk.press(down.repeat(9)).contains("Deliver Thu 4 Feb 2027: 3,200 ducklings")
+}
+
+test "a ticket stays open if canceling it wasn't saved" {
+  var desk = Desk.with_demo()
+  storage.save(".", desk.app.hatchery.value)
+  Fs.failing_changes = [5]  // This is the sync that comes after the file has been replaced.
+  expect desk.press("xy").contains("Not saved")
+  expect storage.load(".")?.bookings.tickets.size == 2
 }
