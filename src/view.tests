@@ -80,3 +80,42 @@ test "however long a dialog is, and wherever it's scrolled to, its keys and fail
   Fs.free_bytes = 0
   expect desk.press(act).contains(failure)
 }
+
+// Each kind of change to the demo, and how many days to wait before it.
+const changes: [(Str, Int)] = [
+  ("nNiran\r\r100\r+40\ry", 0),
+  ("xy", 0),
+  ("h\r\r9\r8\r", 40),
+  ("3e\r\r\r900\r", 0),
+  ("4a\r-1\r90\r80\r70\r", 0),
+  ("4xy", 0),
+  ("5aNew\r\r9\r90\r", 0),
+  ("5e\r0\r\r", 0),
+  ("5\x1b[Bxy", 0),
+]
+
+// Makes one of the changes, once `break_disk` has run. Returns the screen, and whether the next
+// start would show the same hatchery.
+fn change_on_bad_disk(break_disk: fn()) -> (Text, Bool) {
+  var desk = Desk.with_demo()
+  (keys, days_on) = each(changes)
+  desk.app.today += days_on
+  storage.save(".", desk.app.hatchery.value)
+  break_disk()
+  screen = desk.press(keys)
+  expect screen.contains("Not saved")
+    == (desk.app.hatchery.value == Desk.with_demo().app.hatchery.value)
+  (screen, storage.load(".") == desk.app.hatchery.value)
+}
+
+const warning = "may be in the file"
+
+test "if the disk fails once, at any point in any change, the file holds what's shown" {
+  (screen, is_same) = change_on_bad_disk(() => Fs.failing_changes = [each(0..8)])
+  expect is_same and not screen.contains(warning)
+}
+
+test "if it goes on failing, the clerk is told whenever the file doesn't" {
+  (screen, is_same) = change_on_bad_disk(() => Fs.syncs_before_failure = each(0..3))
+  expect screen.contains(warning) == not is_same
+}
