@@ -54,6 +54,7 @@ SPEC.md is silent on these. Each says what the program does until you decide.
 - A file is refused as damaged, and left as it is, if its checksum is wrong or its tickets break a
   rule. One from the first release has no checksum, and gets one at the next change. That release
   can't read it from then on.
-- After "Not saved", the change isn't in effect, and can be tried again. If the disk failed at the
-  very end of the save, and nothing is saved afterward, it may be there at the next start.
+- After "Not saved", the change isn't in effect, and can be tried again. If it had already reached
+  the file, it's taken out again. If the disk refuses that too, the clerk is told that the change may
+  be there at the next start.
 - `--demo` does nothing to a folder that already has a hatchery.

@@ -66,7 +66,8 @@ pub fn App.change(edit self, done: Str, apply: fn(edit Hatchery) fails Refusal) 
     last storage.save(_, saved) returned _ and identical(saved, @hatchery.value)
   }
 
-  claim if storage.save returned _ { result }
+  claim every storage.save(_, saved) returned _ { identical(saved, @hatchery.value) }
+  claim if storage.save returned _ { result or storage.save failed _ }
 
   // No dialog, such as an offer, outlives the hatchery that it was about.
   claim if result { @dialog is none }
@@ -79,7 +80,12 @@ pub fn App.change(edit self, done: Str, apply: fn(edit Hatchery) fails Refusal) 
   }
 
   storage.save(@folder, changed) catch e {
-    @notice = :problem("Not saved: {e.unquoted()}")
+    var problem = "Not saved: {e.unquoted()}"
+    storage.put_back(@folder, @hatchery.value) catch _ {
+      problem.add("\nThe change may be in the file anyway, so check at the next start.")
+    }
+
+    @notice = :problem(problem)
     return false
   }
 

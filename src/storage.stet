@@ -94,6 +94,13 @@ pub fn save(folder: Path, current: Hatchery) {
   io.save("{folder}/hatchery.dat", Saved.of(current).encode())
 }
 
+// A save that fails at its very end has already replaced the file, so this undoes it.
+pub fn put_back(folder: Path, kept: Hatchery) {
+  claim every save(_, saved) returned _ { identical(saved, kept) }
+
+  if load(folder) is some(found) and found != kept { save(folder, kept) }
+}
+
 pub fn save_printout(folder: Path, name: Str, lines: [Text]) {
   io.save("{folder}/{name}", lines.join("\n") + "\n")
 }
