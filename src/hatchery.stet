@@ -26,6 +26,21 @@ pub type Hatchery {
       @bookings.tickets.has(ticket) or @closed.any(entry => entry.ticket == ticket)
     }
   }
+  // Entering eggs, machines or batches never closes a ticket to make the rest fit.
+  claim every method except [book, cancel, record_hatch, close] {
+    identical(@bookings.tickets, old @bookings.tickets) and identical(@closed, old @closed)
+  }
+  // A closed ticket stays as it is, so its number is never given out again.
+  claim every method {
+    every entry in (old self).closed { @closed.has(entry) }
+  }
+  // Eggs and trays only come from what the clerk enters.
+  claim every method except [enter_eggs] { identical(@bookings.eggs, old @bookings.eggs) }
+  claim every method except [add_machine, change_machine, remove_machine] {
+    identical(@bookings.machines, old @bookings.machines)
+  }
+  // No other change makes up or loses a batch record.
+  claim every method except [add_batch, remove_batch, record_hatch] { @batches == old @batches }
 
 // Whether the tickets, open and closed, share out the numbers from 1 up.
 spec fn is_numbered(open: [Ticket], closed: [ClosedTicket]) -> Bool {
@@ -208,6 +223,7 @@ pub fn Hatchery.record_hatch(edit self, number: Size, batch: Batch, today: Day) 
 
   claim if succeeds {
     has_closed(old self, self, number, :hatched(batch.hatched))
+      and has_added(old @batches, @batches, batch)
   } else {
     identical(self, old self)
   }
@@ -244,8 +260,17 @@ fn Hatchery.close(edit self, index: Size, outcome: Outcome) {
 }
 
 pub fn Hatchery.add_batch(edit self, batch: Batch, today: Day) {
+  claim succeeds == (batch.hatch_day <= today)
+  claim if succeeds { has_added(old @batches, @batches, batch) } else { @batches == old @batches }
+
   if batch.hatch_day > today { fail Refusal.not_hatched_yet }
   @batches.insert(@batches.partition_point(other => other.hatch_day <= batch.hatch_day), batch)
+}
+
+spec fn has_added(before: [Batch], after: [Batch], batch: Batch) -> Bool {
+  every other: Batch {
+    after.count_of(other) == before.count_of(other) + if other == batch { 1 } else { 0 }
+  }
 }
 
 pub fn Hatchery.remove_batch(edit self, index: Size) { _ = @batches.remove(index) }
