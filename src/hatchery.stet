@@ -130,6 +130,7 @@ pub fn Hatchery.quote(self, order: Order, today: Day) -> Quote {
       and ticket.rates == rates.recent(@batches, order.breed)
       and ticket.number == @next_number()
       and @bookings.can_book(ticket)
+      and planner.wastes_no_tray(ticket, @bookings)
   }
 
   // Its eggs are set the breed's incubation time before delivery, and not before today.

@@ -46,6 +46,9 @@ fn run_on_screen(edit app: App, local: Zone) -> ui.Ending {
 }
 
 fn open_hatchery(folder: Path, is_demo: Bool, day: Day) -> Hatchery {
+  // Starting never writes over a hatchery.
+  claim before storage.save(_, _) { last storage.load(folder) returned none }
+
   if storage.load(folder) is some(saved) { return saved }
   fresh = if is_demo {
     demo.hatchery_on(day) catch _ { panic("the demo is valid") }

@@ -168,7 +168,7 @@ pub fn write_ticket(bookings: Bookings, request: Request, delivery: Day, number:
 
   claim result.number == number and result.order == request.order and result.rates == request.rates
   claim result.schedule == Schedule.for_delivery(delivery, request.order.breed, request.today)
-  claim bookings.can_book(result)
+  claim bookings.can_book(result) and wastes_no_tray(result, bookings)
   claim never panics
 
   Request { order, rates, today } = request
@@ -178,6 +178,14 @@ pub fn write_ticket(bookings: Bookings, request: Request, delivery: Day, number:
   load_machines(bookings, :setter, schedule, order.eggs_for(:setter, rates), edit loads)
   load_machines(bookings, :hatcher, schedule, order.eggs_for(:hatcher, rates), edit loads)
   Ticket { number, order, rates, schedule, eggs, loads }
+}
+
+// Whether the ticket needs every tray that it takes. Any more would turn other farmers away.
+pub spec fn wastes_no_tray(ticket: Ticket, bookings: Bookings) -> Bool {
+  every name, load in ticket.loads {
+    bookings.machines.get(name) is some(machine)
+      and (load.trays - 1) * machine.eggs_per_tray < load.eggs
+  }
 }
 
 // Counts the eggs that nobody has been promised, and that are fit to set on this day.
@@ -328,6 +336,6 @@ fn best_room(rooms: [Room], eggs: Int) -> Size {
 spec fn is_placed(bookings: Bookings, name: Str, load: Load, schedule: Schedule) -> Bool {
   bookings.machines.get(name) is some(machine)
     and machine.stage == load.stage
-    and load.eggs <= load.trays * machine.eggs_per_tray
+    and (load.trays - 1) * machine.eggs_per_tray < load.eggs <= load.trays * machine.eggs_per_tray
     and load.trays <= bookings.trays_left(name, schedule.days_in(load.stage))
 }

@@ -78,6 +78,9 @@ pub proof fn reads_back(kept: Hatchery) {
 
 // Returns none if nothing has been saved yet.
 pub fn load(folder: Path) -> Hatchery? {
+  // A file that can't be read is never taken for an empty hatchery.
+  claim if succeeds and result is none { io.read failed io.Error { reason: :missing, .. } }
+
   contents = io.read("{folder}/hatchery.dat") catch io.Error { reason: :missing, .. } {
     return none
   }

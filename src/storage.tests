@@ -14,6 +14,12 @@ test "what's saved is read back" {
   expect load(".") == kept
 }
 
+test "a file that can't be read isn't taken for a missing one" {
+  save(".", demo.hatchery_on(today))
+  Fs.denied = ["hatchery.dat"]
+  expect load(".") fails io.Error { reason: :denied, .. }
+}
+
 test "a file that's cut short isn't taken for an empty hatchery" (position: u16) {
   save(".", demo.hatchery_on(today))
   whole = io.read("./hatchery.dat")
