@@ -16,6 +16,17 @@ SPEC.md is silent on these. Each says what the program does until you decide.
 5. **Is a tray free on the day that it's emptied?** No, it has to be washed. A batch holds both its
    setter and its hatcher trays on the day it's moved, and its hatcher trays on delivery day.
 6. **May the nearest date be earlier than the one wanted?** Yes. If two are as near, it's the later.
+7. **What if a machine breaks down, or the ducks lay fewer eggs than were promised?** The true
+   number is refused while an open ticket holds more, even one whose eggs have left that machine.
+   So a broken setter goes on being offered to new orders. The other way is to mark a machine as out
+   of service, or to take the true number and list the tickets that no longer fit.
+8. **What if the computer's date is wrong?** It's believed. If it goes back, orders can be set on
+   days that have passed, even with eggs that a hatched ticket has used. The other way is to refuse
+   changes while the date is before the last one saved, but then a date that was once too far ahead
+   would lock the clerk out.
+9. **Should a first release's file get its checksum as soon as it's opened?** It gets one at the next
+   change, and until then some damage isn't noticed. Adding it at once would close that gap sooner,
+   but just looking at a hatchery would then stop the first release from reading it.
 
 ## Rules that must always hold
 1. No machine is booked beyond its tray count on any day.
@@ -40,7 +51,8 @@ SPEC.md is silent on these. Each says what the program does until you decide.
 - A ticket can be canceled up to and including its set day. After that it stays open until its hatch
   is recorded, on or after delivery day. That adds a batch record, which has to be dated after the
   set day, and can be removed.
-- A closed ticket stays in the list, and its number isn't used again.
+- A closed ticket stays in the list, and its number isn't used again. It holds no trays, so once a
+  hatch is recorded on delivery day, that day's hatcher trays show as free.
 - Machines and egg counts can't be cut below what open tickets hold. The refusal names a ticket
   that would lose out.
 - Entering eggs replaces those days' counts. It takes up to 366 days at once, from 7 days ago on.

@@ -54,17 +54,22 @@ For the answer to an order:
 - It's for the day wanted if that fits, and otherwise for the nearest that does, or the later of two.
   There's no offer only if no day fits.
 - A day is turned away only if no ticket for it could be booked, with any choice of eggs and machines.
+- It needs every tray that it takes in each machine.
 - Working it out never panics. Booking it then succeeds, unless its set day has passed, and leaves
   every other ticket as it was.
 
 For each change:
-- No open ticket is lost or altered. Canceling, or recording a hatch, closes just the ticket with
-  that number, and only on the days when that's allowed.
+- No ticket is lost or altered. Only canceling, or recording a hatch, closes one. That's just the
+  ticket with that number, and only on the days when it's allowed.
+- Recording a hatch adds its batch record, which is dated after the set day and no later than today.
+- Booking or canceling leaves the machines, the egg counts and the batch records as they were.
 - The pages take up a change only once that very hatchery has been saved.
 - The records that are saved read back the same, and pass the checks on reading.
+- Starting writes a new hatchery only if the file is missing, and never if it can't be read.
 
 The proofs start from the order and the day that the form passes in, and end at the ticket and the
-bytes of the file. They take the table of breeds as right, and don't cover time or memory.
+bytes of the file. They take the table of breeds and the computer's date as right, and don't cover
+time or memory.
 
 ## What's checked as it runs
 
@@ -76,13 +81,14 @@ bytes of the file. They take the table of breeds as right, and don't cover time 
 
 ## What's only tested
 
-- That entering machines, eggs and batch records stores what was entered, and is refused only when
-  it should be. These, with orders for every breed, closing tickets and restarts, are compared with
-  a plain model on random work.
-- Which eggs and machines are chosen, that a batch takes no more trays than it needs, which of the
-  batches from one day count as latest, and the reasons given for a day that doesn't fit.
+- That entering machines and eggs, or removing a batch record, does just what was asked, and is
+  refused only when it should be. These, with orders for every breed, closing tickets and restarts,
+  are compared with a plain model on random work.
+- Which eggs and machines are chosen, which of the batches from one day count as latest, and the
+  reasons given for a day that doesn't fit.
 - Reading the forms, dates and numbers, today's date, the screens and the printed ticket.
-- The disk: a failing one, a power cut, two copies started at once, and a file with any bit changed.
+- The disk: that the file which is read is the one that was saved, putting it back after a failed
+  save, a power cut, two copies started at once, and a file with any bit changed.
 - Speed. With 30 machines and 1,000 open tickets, an order takes some tens of milliseconds, and
   searching a whole year in vain about a second.
 
