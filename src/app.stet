@@ -69,10 +69,12 @@ pub fn App.change(edit self, done: Str, apply: fn(edit Hatchery) fails Refusal) 
   claim every storage.save(_, saved) returned _ { identical(saved, @hatchery.value) }
   claim if storage.save returned _ { result or storage.save failed _ }
 
-  // Nor can a page lose a ticket by putting another hatchery in this one's place.
+  // A page can't lose a ticket, even by putting another hatchery in this one's place.
   claim every ticket in (old @hatchery).bookings.tickets {
     @hatchery.bookings.tickets.has(ticket) or @hatchery.closed.any(entry => entry.ticket == ticket)
   }
+
+  claim every entry in (old @hatchery).closed { @hatchery.closed.has(entry) }
 
   // No dialog, such as an offer, outlives the hatchery that it was about.
   claim if result { @dialog is none }
