@@ -5,6 +5,7 @@ import ./bookings { Machine }
 import ./days { Day }
 import ./demo
 import ./hatchery { Hatchery }
+import ./storage
 import ./tickets { Span, Stage }
 import ./view
 
@@ -24,6 +25,9 @@ pub fn Desk.new(take hatchery: Hatchery) -> Desk {
 }
 
 pub fn Desk.with_demo() -> Desk { Desk.new(demo.hatchery_on(today)) }
+
+// Starts the program again, with what was saved.
+pub fn Desk.from_file() -> Desk { Desk.new(storage.load(".") else panic("it was saved")) }
 
 // It has this many machines of each kind, each with 6 trays of 88, and eggs to spare.
 pub fn Desk.with_cabinets(count: Size) -> Desk {
