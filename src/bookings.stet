@@ -106,11 +106,11 @@ spec fn trays_of(ticket: Ticket, name: Str, day: Int) -> Int {
   if is_inside { load.trays } else { 0 }
 }
 
-spec fn eggs_held(tickets: [Ticket], lot: Lot) -> Int {
+pub spec fn eggs_held(tickets: [Ticket], lot: Lot) -> Int {
   tickets.sum(ticket => eggs_of(ticket, lot))
 }
 
-spec fn eggs_of(ticket: Ticket, lot: Lot) -> Int {
+pub spec fn eggs_of(ticket: Ticket, lot: Lot) -> Int {
   if ticket.order.breed == lot.breed { ticket.eggs.get(lot.laid) else 0 } else { 0 }
 }
 

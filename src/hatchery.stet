@@ -1,7 +1,7 @@
 // All that the hatchery keeps, and each change that the clerk can make to it. There are no ports
 // here, so the caller says what day it is.
 import unicode
-import ./bookings { Bookings, Lot, Machine }
+import ./bookings { Bookings, Lot, Machine, eggs_held, eggs_of }
 import ./breeds { Breed }
 import ./days { Day }
 import ./planner { Request, Shortage }
@@ -34,6 +34,12 @@ pub type Hatchery {
   claim every method {
     every entry in (old self).closed { @closed.has(entry) }
   }
+  // Whatever the date, no change gives out eggs that an open or a hatched ticket has.
+  claim every method {
+    every lot: Lot {
+      eggs_taken(self, lot) <= max(eggs_taken(old self, lot), @bookings.eggs.get(lot) else 0)
+    }
+  }
   // Eggs and trays only come from what the clerk enters.
   claim every method except [enter_eggs] { identical(@bookings.eggs, old @bookings.eggs) }
   claim every method except [add_machine, change_machine, remove_machine] {
@@ -41,6 +47,14 @@ pub type Hatchery {
   }
   // No other change makes up or loses a batch record.
   claim every method except [add_batch, remove_batch, record_hatch] { @batches == old @batches }
+
+spec fn eggs_taken(kept: Hatchery, lot: Lot) -> Int {
+  eggs_held(kept.bookings.tickets, lot) + eggs_hatched(kept.closed, lot)
+}
+
+spec fn eggs_hatched(closed: [ClosedTicket], lot: Lot) -> Int {
+  closed.sum(entry => if entry.outcome is :hatched(_) { eggs_of(entry.ticket, lot) } else { 0 })
+}
 
 // Whether the tickets, open and closed, share out the numbers from 1 up.
 spec fn is_numbered(open: [Ticket], closed: [ClosedTicket]) -> Bool {

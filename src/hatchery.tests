@@ -102,6 +102,7 @@ type Step =
   | remove_batch(which: Small)
   | restart
   | wait(days: Trays)
+  | set_date_back(days: Small)
 
 type Refit = trays(Trays) | eggs_per_tray(Trays) | stage(Stage)
 
@@ -150,6 +151,7 @@ fn Trial.run(edit self, step: Step) {
       @real = storage.load(".") else panic("it was just saved")
     }
     :wait(days) => @today = min(@today + days, 90)
+    :set_date_back(days) => @today = max(@today - days, 10)
   }
 
   @compare()
@@ -164,6 +166,7 @@ fn Trial.compare(self) {
   expect booked.machines.map((name, machine) => (name, machine)) == @model.machines
   expect booked.eggs.size == @model.laid.count((_, count) => count > 0)
   expect booked.eggs.all((lot, count) => @model.laid.get((lot.breed, lot.laid)) == Int(count))
+  expect booked.eggs.all((lot, _) => booked.free_eggs(lot) == @model.free_eggs(lot.breed, lot.laid))
 }
 
 fn Trial.order(edit self, breed: Breed, ducklings: Count, wanted: Day) {
@@ -185,6 +188,7 @@ fn Trial.order(edit self, breed: Breed, ducklings: Count, wanted: Day) {
 
   (to_set, to_move) = @model.eggs_needed(breed, ducklings)
   expect ticket.eggs.values().sum() == to_set
+  expect ticket.eggs.all((laid, count) => count <= @model.free_eggs(breed, laid))
   expect ticket.loads.values().sum(load => load.eggs) == to_set + to_move
   for name, load in ticket.loads {
     size = @real.bookings.machines[name].eggs_per_tray
@@ -221,7 +225,7 @@ fn Trial.record_hatch(edit self, ticket: Ticket, lost: Small) {
   }
 
   @real.record_hatch(ticket.number, batch, @today)
-  @model.close(ticket)
+  @model.hatch(ticket)
   @model.add_batch(batch)
   expect @real.closed.last() == ClosedTicket { ticket, outcome: :hatched(batch.hatched) }
 }
@@ -326,4 +330,16 @@ test "so does a long, busy season" {
   for _ in 0..300 { trial.run(busy_step(edit rng)) }
   expect trial.model.tickets_written >= 10
   expect Breed.all.any(breed => trial.model.batches.count(batch => batch.breed == breed) > 5)
+}
+
+test "and so does a season that's gone through again, after the date is set back" {
+  var trial = Trial.new(), rng = random.new(each(0..6))
+  for _ in 0..3 {
+    for _ in 0..60 { trial.run(busy_step(edit rng)) }
+    for _ in 0..5 { trial.run(:wait(12)) }
+    for which in 0..9 { trial.run(:record_hatch(which, 20)) }
+    trial.run(:set_date_back(60))
+  }
+
+  expect not trial.model.hatched.is_empty()
 }

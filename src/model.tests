@@ -17,6 +17,7 @@ pub data Model {
   // By breed and day.
   laid: Map<(Breed, Int), Int> = Map(),
   promised: Map<(Breed, Int), Int> = Map(),
+  hatched: Map<(Breed, Int), Int> = Map(),
   // In the order of their hatch days.
   batches: List<Batch> = [],
 }
@@ -81,13 +82,16 @@ fn Model.room(self, stage: Stage, breed: Breed, delivery: Int) -> Int {
   total
 }
 
+pub fn Model.free_eggs(self, breed: Breed, day: Int) -> Int {
+  lot = (breed, day)
+  max(0, (@laid.get(lot) else 0) - (@promised.get(lot) else 0) - (@hatched.get(lot) else 0))
+}
+
 fn Model.fits(self, breed: Breed, ducklings: Int, delivery: Int, today: Int) -> Bool {
   (set, _) = days_in(:setter, breed, delivery)
   (to_set, to_move) = @eggs_needed(breed, ducklings)
   var eggs = 0
-  for day in set - 7..=set {
-    eggs += (@laid.get((breed, day)) else 0) - (@promised.get((breed, day)) else 0)
-  }
+  for day in set - 7..=set { eggs += @free_eggs(breed, day) }
 
   set >= today
     and eggs >= to_set
@@ -114,6 +118,13 @@ pub fn Model.book(edit self, ticket: Ticket) {
 pub fn Model.close(edit self, ticket: Ticket) {
   @open.retain(other => other != ticket)
   @chart(ticket, -1)
+}
+
+pub fn Model.hatch(edit self, ticket: Ticket) {
+  @close(ticket)
+  for day, count in ticket.eggs {
+    @hatched.get_or_insert((ticket.order.breed, day), 0) += count
+  }
 }
 
 // Writes a ticket on the chart if `sign` is 1, and rubs it out if it's -1.
