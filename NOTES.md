@@ -20,11 +20,7 @@ SPEC.md is silent on these. Each says what the program does until you decide.
    number is refused while an open ticket holds more, even one whose eggs have left that machine.
    So a broken setter goes on being offered to new orders. The other way is to mark a machine as out
    of service, or to take the true number and list the tickets that no longer fit.
-8. **What if the computer's date is wrong?** It's believed. If it goes back, orders can be set on
-   days that have passed, even with eggs that a hatched ticket has used. The other way is to refuse
-   changes while the date is before the last one saved, but then a date that was once too far ahead
-   would lock the clerk out.
-9. **Should a first release's file get its checksum as soon as it's opened?** It gets one at the next
+8. **Should a first release's file get its checksum as soon as it's opened?** It gets one at the next
    change, and until then some damage isn't noticed. Adding it at once would close that gap sooner,
    but just looking at a hatchery would then stop the first release from reading it.
 
@@ -38,6 +34,7 @@ SPEC.md is silent on these. Each says what the program does until you decide.
    that does.
 7. A ticket that the screen calls saved is still there after a crash.
 8. No two tickets have the same number.
+9. A new order never gets eggs that an open or hatched ticket has, whatever the computer's date.
 
 ## Other rules
 - The ducklings are delivered on the day that they hatch. Any day of the week will do.
@@ -55,6 +52,9 @@ SPEC.md is silent on these. Each says what the program does until you decide.
   hatch is recorded on delivery day, that day's hatcher trays show as free.
 - Machines and egg counts can't be cut below what open tickets hold. The refusal names a ticket
   that would lose out.
+- A hatched ticket's eggs stay used for good, and count as promised. A canceled ticket's are free.
+- A day's eggs can be cut below what hatched tickets used, and a file in which those were promised
+  again still opens. Promised is then more than the day's count, and Free is 0.
 - Entering eggs replaces those days' counts. It takes up to 366 days at once, from 7 days ago on.
 - A machine can't be renamed, and no two have names that differ only in case.
 - Counts go up to 1,000,000, and a batch record's to 10,000,000.

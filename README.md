@@ -35,6 +35,9 @@ In a form, `Enter` goes to the next row and then submits, and `Esc` closes it. A
 `14/2`, `14/2/2027`, `14/2/2570`, `2027-02-14`, or `+30` for 30 days from today. The letter keys
 also work while the keyboard is set to Thai. NOTES.md has the hatchery's rules.
 
+The program can't know the true date, so it believes the computer's. With a wrong date, a ticket's
+days may already have passed.
+
 ## What's proved
 
 For the open tickets, after any change and after reading any file:
@@ -61,6 +64,7 @@ For the answer to an order:
 For each change:
 - No ticket is lost or altered. Only canceling, or recording a hatch, closes one. That's just the
   ticket with that number, and only on the days when it's allowed.
+- Whatever the date, it gives out no eggs that an open or hatched ticket has.
 - Recording a hatch adds its batch record, which is dated after the set day and no later than today.
 - Booking or canceling leaves the machines, the egg counts and the batch records as they were.
 - The pages take up a change only once that very hatchery has been saved.
@@ -100,5 +104,5 @@ time or memory.
 | tickets, bookings | A work ticket, and the rules about machines and eggs |
 | planner, proofs/ | Whether a day fits, the nearest that does, and its ticket |
 | hatchery, storage, demo | Each change that the clerk can make, saving, and the made-up hatchery |
-| golden/ | A file that the first release saved, which has to go on opening |
+| golden/ | Files that earlier releases saved, which have to go on opening |
 | app, view, pages/, widgets, fields, wording | The screens and keys |

@@ -10,11 +10,16 @@ pub data Machine { stage: Stage, trays: Count, eggs_per_tray: Count }
 // One breed's eggs from one day.
 pub data Lot { breed: Breed, laid: Day }
 
+// Nothing limits how many hatched tickets a file has, so an Int could overflow.
+pub type EggTotal = i128 where 0 <= it <= i128(1) << 100
+
 pub type Bookings {
   // By name.
   pub readonly machines: Map<Text, Machine>,
   pub readonly eggs: Map<Lot, Count>,
   pub readonly tickets: List<Ticket>,
+  // The eggs that hatched tickets used. The date can go back, so even old ones are kept.
+  pub readonly used_eggs: Map<Lot, EggTotal> = Map(),
 }
   // No machine is booked beyond its tray count on any day.
   claim has_enough_trays(@machines, @tickets)
@@ -63,8 +68,10 @@ pub spec fn Bookings.leaves_trays(self, ticket: Ticket) -> Bool {
 }
 
 pub spec fn Bookings.eggs_left(self, lot: Lot) -> Int {
-  (@eggs.get(lot) else 0) - eggs_held(@tickets, lot)
+  max(0, (@eggs.get(lot) else 0) - eggs_held(@tickets, lot) - @eggs_used(lot))
 }
+
+pub fn Bookings.eggs_used(self, lot: Lot) -> EggTotal { @used_eggs.get(lot) else 0 }
 
 // The trays that a machine has free on every one of these days.
 pub spec fn Bookings.trays_left(self, name: Str, span: Span) -> Int {
@@ -148,8 +155,7 @@ spec fn hatches_on_time(ticket: Ticket) -> Bool {
 
 pub data DoesNotFit { ticket: Size }
 
-// Books the tickets one by one. This is also how machines and eggs are changed, so that a change
-// can't take away what's promised.
+// Books the tickets one by one.
 pub fn Bookings.new(
   take machines: Map<Text, Machine>,
   take eggs: Map<Lot, Count>,
@@ -160,6 +166,7 @@ pub fn Bookings.new(
     identical(result.machines, old machines)
       and identical(result.eggs, old eggs)
       and identical(result.tickets[..], tickets)
+      and result.used_eggs.is_empty()
   }
 
   var bookings = Bookings { machines, eggs, tickets: [] }
@@ -171,9 +178,17 @@ pub fn Bookings.new(
   bookings
 }
 
+// Books the open tickets again with other machines or eggs, so that a change can't take away what's
+// promised. Used eggs only stand in the way of a new ticket.
+pub fn Bookings.refit(edit self, take machines: Map<Text, Machine>, take eggs: Map<Lot, Count>) {
+  rebooked = Bookings.new(machines, eggs, @tickets)
+  self = Bookings { ..rebooked, used_eggs: @used_eggs }
+}
+
 // If all the tickets keep the rules, then each can be booked after those before it.
 proof fn rules_allow_next(bookings: Bookings, tickets: [Ticket], at: Int) {
   require 0 <= at < tickets.size and identical(bookings.tickets[..], tickets[..at])
+  require bookings.used_eggs.is_empty()
   claim if keep_rules(bookings.machines, bookings.eggs, tickets) { bookings.can_book(tickets[at]) }
 
   ticket = tickets[at]
@@ -227,6 +242,28 @@ pub fn Bookings.remove(edit self, index: Size) -> Ticket {
   @tickets.remove(index)
 }
 
+// Takes a hatched ticket's eggs out of the store for good.
+pub fn Bookings.use_up(edit self, ticket: Ticket) {
+  claim every lot: Lot {
+    @eggs_used(lot) == (old self).eggs_used(lot) + eggs_of(ticket, lot)
+  }
+
+  claim @is_same_but_for_used_eggs(old self)
+
+  for laid, count in ticket.eggs {
+    invariant every lot: Lot {
+      @eggs_used(lot)
+        == (old self).eggs_used(lot) + if _rest.has(lot.laid) { 0 } else { eggs_of(ticket, lot) }
+    }
+
+    @used_eggs.get_or_insert(Lot { breed: ticket.order.breed, laid }, 0) += count
+  }
+}
+
+pub spec fn Bookings.is_same_but_for_used_eggs(self, other: Bookings) -> Bool {
+  identical(self, Bookings { ..other, used_eggs: @used_eggs })
+}
+
 pub fn Bookings.trays_booked(self, name: Str, day: Int) -> Int {
   claim result == trays_held(@tickets, name, day)
   claim never panics
@@ -253,9 +290,10 @@ pub fn Bookings.peak_trays(self, name: Str, span: Span) -> Int {
   peak
 }
 
-pub fn Bookings.free_eggs(self, lot: Lot) -> Int {
-  claim result == @eggs_left(lot)
-  claim 0 <= result <= (@eggs.get(lot) else 0)
+// Counts the eggs on open and hatched tickets. That can be more than were entered, if the count was
+// cut after a hatch, or an earlier release promised them twice.
+pub fn Bookings.promised_eggs(self, lot: Lot) -> i128 {
+  claim result == eggs_held(@tickets, lot) + @eggs_used(lot) and result >= 0
   claim never panics
 
   prove every n in 0..=@tickets.size {
@@ -264,7 +302,15 @@ pub fn Bookings.free_eggs(self, lot: Lot) -> Int {
 
   prove eggs_held(@tickets, lot) <= rates.max_count
 
-  (@eggs.get(lot) else 0) - @tickets.sum(ticket => ticket.eggs_from(lot.breed, lot.laid))
+  @tickets.sum(ticket => ticket.eggs_from(lot.breed, lot.laid)) + @eggs_used(lot)
+}
+
+pub fn Bookings.free_eggs(self, lot: Lot) -> Int {
+  claim result == @eggs_left(lot)
+  claim 0 <= result <= (@eggs.get(lot) else 0)
+  claim never panics
+
+  Int(max(0, (@eggs.get(lot) else 0) - @promised_eggs(lot)))
 }
 
 fn Bookings.has_eggs_for(self, ticket: Ticket) -> Bool {

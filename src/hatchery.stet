@@ -20,6 +20,8 @@ pub type Hatchery {
 }
   // A ticket is found by its number, so no two may have the same one.
   claim is_numbered(@bookings.tickets, @closed)
+  // The eggs that count as used are those of the hatched tickets.
+  claim every lot: Lot { @bookings.eggs_used(lot) == eggs_hatched(@closed, lot) }
   // No change loses or alters a ticket, whatever is recorded later.
   claim every method {
     every ticket in (old self).bookings.tickets {
@@ -99,14 +101,25 @@ pub fn Hatchery.restore(
   take batches: List<Batch>,
   take closed: List<ClosedTicket>,
 ) -> Hatchery? {
+  proved require bookings.used_eggs.is_empty()
+
   claim (result is not none) == is_numbered((old bookings).tickets, old closed)
   claim if result is some(restored) {
-    identical(restored.bookings, old bookings)
+    restored.bookings.is_same_but_for_used_eggs(old bookings)
       and restored.batches == old batches
       and identical(restored.closed, old closed)
   }
 
   if not has_own_numbers(bookings.tickets, closed) { return none }
+  for at, entry in closed {
+    invariant every lot: Lot {
+      bookings.eggs_used(lot) == eggs_hatched(closed[..at], lot)
+        and bookings.eggs_used(lot) <= at * rates.max_count
+    }
+
+    if entry.outcome is :hatched(_) { bookings.use_up(entry.ticket) }
+  }
+
   Hatchery { bookings, batches, closed }
 }
 
@@ -271,6 +284,7 @@ fn Hatchery.index_of(self, number: Size) -> Size {
 
 fn Hatchery.close(edit self, index: Size, outcome: Outcome) {
   ticket = @bookings.remove(index)
+  if outcome is :hatched(_) { @bookings.use_up(ticket) }
   @closed.push(ClosedTicket { ticket, outcome })
 }
 
@@ -302,13 +316,13 @@ pub fn Hatchery.add_machine(edit self, name: Str, machine: Machine) {
 pub fn Hatchery.change_machine(edit self, name: Str, machine: Machine) {
   var machines = copy @bookings.machines
   machines[name] = machine
-  @bookings = rebooked(machines, copy @bookings.eggs, @bookings.tickets)
+  refit(edit @bookings, machines, copy @bookings.eggs)
 }
 
 pub fn Hatchery.remove_machine(edit self, name: Str) {
   var machines = copy @bookings.machines
   machines.retain((other, _) => other != name)
-  @bookings = rebooked(machines, copy @bookings.eggs, @bookings.tickets)
+  refit(edit @bookings, machines, copy @bookings.eggs)
 }
 
 // Replaces the breed's count on each of these days. A count of none means no eggs.
@@ -319,13 +333,9 @@ pub fn Hatchery.enter_eggs(edit self, breed: Breed, span: Span, each_day: Count?
     if each_day is some(count) { eggs[lot] = count } else { _ = eggs.swap_remove(lot) }
   }
 
-  @bookings = rebooked(copy @bookings.machines, eggs, @bookings.tickets)
+  refit(edit @bookings, copy @bookings.machines, eggs)
 }
 
-fn rebooked(
-  take machines: Map<Text, Machine>,
-  take eggs: Map<Lot, Count>,
-  open: [Ticket],
-) -> Bookings {
-  Bookings.new(machines, eggs, open) catch e { fail Refusal.promised_to(e.ticket) }
+fn refit(edit bookings: Bookings, take machines: Map<Text, Machine>, take eggs: Map<Lot, Count>) {
+  bookings.refit(machines, eggs) catch e { fail Refusal.promised_to(e.ticket) }
 }

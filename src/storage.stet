@@ -73,7 +73,9 @@ fn Saved.decode(contents: [u8]) -> Saved? { bytes.try_decode<Saved>(try unsealed
 // What's written reads back, and no check on reading can then lock the clerk out of it.
 pub proof fn reads_back(kept: Hatchery) {
   claim Saved.decode(Saved.of(kept).encode()) == Saved.of(kept)
-  claim Saved.of(kept).restored() is some(back) and identical(back, kept)
+  claim Saved.of(kept).restored() is some(back)
+    and identical(Saved.of(back), Saved.of(kept))
+    and every lot: Lot { back.bookings.eggs_used(lot) == kept.bookings.eggs_used(lot) }
 }
 
 // Returns none if nothing has been saved yet.

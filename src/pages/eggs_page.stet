@@ -32,9 +32,10 @@ pub fn show(edit app: App) {
   app.selected = widgets.table(columns, last - first + 1, app.selected, "", row => {
     lot = Lot { breed, laid: first + row }
     day = days.text(lot.laid) + if lot.laid == app.today { " (today)" } else { "" }
-    count = booked.bookings.eggs.get(lot) else return [day, "-", "", ""]
-    free = booked.bookings.free_eggs(lot)
-    [day, count.with_commas(), (count - free).with_commas(), free.with_commas()]
+    count = booked.bookings.eggs.get(lot) else 0
+    promised = Int(booked.bookings.promised_eggs(lot))
+    if count == 0 and promised == 0 { return [day, "-", "", ""] }
+    [day, count.with_commas(), promised.with_commas(), booked.bookings.free_eggs(lot).with_commas()]
   })
 
   if widgets.key('b', "next breed") { app.egg_breed = Breed.all[(Int(breed) + 1) % Breed.all.size] }

@@ -54,6 +54,19 @@ test "eggs that have hatched aren't promised again when the date is set back" {
     and screen.contains("No other day fits")
 }
 
+test "entering a day's eggs again doesn't bring back those that have hatched" {
+  var desk = after_a_hatch()
+  expect desk.press("3e\r\r\r0\r").contains("(today) 0 1,000 0")
+  expect desk.press("e\r\r\r400\r").contains("(today) 400 1,000 0")
+  expect desk.press("e\r\r\r1200\r").contains("(today) 1,200 1,000 200")
+}
+
+test "nor does removing their batch record" {
+  var desk = after_a_hatch()
+  expect desk.press("4xy").contains("Removed the batch record.")
+  expect desk.press("3").contains("(today) 1,000 1,000 0")
+}
+
 // An earlier release saved this, after giving the eggs of Anan's hatched ticket to Boon as well.
 const promised_twice: [u8] = embed "../golden/promised_twice.dat"
 
