@@ -1,28 +1,7 @@
 # Notes
 
 ## Open questions for the owner
-SPEC.md is silent on these. Each says what the program does until you decide.
-
-1. **Which breeds, and how long does each take?** src/breeds.stet has five that are common in
-   Thailand, with textbook incubation times and guessed starting rates. Please check them. That
-   file says how to change a time while tickets are open.
-2. **Which batch records are "recent"?** The breed's latest five by hatch day, added together,
-   however old they are. There's no safety margin on top, so about half of all hatches will come in
-   a little under the order.
-3. **Where do eggs come from?** The clerk enters how many each breed lays on each day, past or
-   expected. An egg may be set on the day that it's laid, or up to 7 days later.
-4. **Do infertile eggs need hatcher space?** No. They're taken out at candling, so the hatcher is
-   booked for the eggs that are expected to be fertile, rounded up.
-5. **Is a tray free on the day that it's emptied?** No, it has to be washed. A batch holds both its
-   setter and its hatcher trays on the day it's moved, and its hatcher trays on delivery day.
-6. **May the nearest date be earlier than the one wanted?** Yes. If two are as near, it's the later.
-7. **What if a machine breaks down, or the ducks lay fewer eggs than were promised?** The true
-   number is refused while an open ticket holds more, even one whose eggs have left that machine.
-   So a broken setter goes on being offered to new orders. The other way is to mark a machine as out
-   of service, or to take the true number and list the tickets that no longer fit.
-8. **Should a first release's file get its checksum as soon as it's opened?** It gets one at the next
-   change, and until then some damage isn't noticed. Adding it at once would close that gap sooner,
-   but just looking at a hatchery would then stop the first release from reading it.
+None.
 
 ## Rules that must always hold
 1. No machine is booked beyond its tray count on any day.
@@ -35,8 +14,21 @@ SPEC.md is silent on these. Each says what the program does until you decide.
 7. A ticket that the screen calls saved is still there after a crash.
 8. No two tickets have the same number.
 9. A new order never gets eggs that an open or hatched ticket has, whatever the computer's date.
+10. A new order never gets a tray in a machine on a day when it's out of service.
+11. Taking a machine out of service, or putting it back, changes no ticket.
 
 ## Other rules
+- The breeds, their incubation times and their usual rates are those in src/breeds.stet. That file
+  says how to change a time while tickets are open.
+- The recent batch records are the breed's latest five by hatch day, added together, however old
+  they are. There's no safety margin on top.
+- The clerk enters how many eggs each breed lays on each day, past or expected. An egg may be set on
+  the day that it's laid, or up to 7 days later.
+- Infertile eggs are taken out at candling, so the hatcher is booked for the eggs that are expected
+  to be fertile, rounded up.
+- A tray has to be washed, so it isn't free on the day that it's emptied. A batch holds both its
+  setter and its hatcher trays on the day it's moved, and its hatcher trays on delivery day.
+- The nearest date may be earlier than the one wanted. If two are as near, it's the later.
 - The ducklings are delivered on the day that they hatch. Any day of the week will do.
 - A breed with no batch records uses its usual rates. If nothing hatched in its recent batches, its
   orders are refused.
@@ -57,6 +49,17 @@ SPEC.md is silent on these. Each says what the program does until you decide.
   again still opens. Promised is then more than the day's count, and Free is 0.
 - Entering eggs replaces those days' counts. It takes up to 366 days at once, from 7 days ago on.
 - A machine can't be renamed, and no two have names that differ only in case.
+- A machine is out of service from today until the day before its "Back on", or until further notice
+  if that's blank. The day is typed as an order's is, and replaces any earlier one. Today puts the
+  machine back at once, and a past day is refused. Open tickets never stand in the way.
+- On its day a machine is back by itself. Editing it doesn't bring it back, but one that's removed
+  and added again is in service. If the date goes back, it's out on every day before its "Back on".
+- A new ticket may use a machine only if the batch goes in on or after the day that it's back.
+- On a day when a machine is out, the calendar counts just the trays that tickets hold in it, both
+  as in use and in the total, so none shows as free.
+- A ticket is affected if it holds trays in a machine on a day, from today on, when that's out. The
+  clerk is told the numbers of all that machine's affected tickets on saving, or that there are none.
+  While it's affected, a ticket is marked in the list, and its view and printout name the machine.
 - Counts go up to 1,000,000, and a batch record's to 10,000,000.
 - A typed year from 2400 on is in the Buddhist Era. With no year, an order's day is in the coming
   twelve months, eggs' in the twelve from a week ago, and a batch's in the past twelve.
@@ -64,8 +67,8 @@ SPEC.md is silent on these. Each says what the program does until you decide.
 - Only one copy of the program can have a hatchery open. A second says so, and exits with 1, as it
   does for a file that it can't read.
 - A file is refused as damaged, and left as it is, if its checksum is wrong or its tickets break a
-  rule. One from the first release has no checksum, and gets one at the next change. That release
-  can't read it from then on.
+  rule. One from the first release has no checksum, and gets one at the next change, not when it's
+  opened. That release can't read it from then on.
 - After "Not saved", the change isn't in effect, and can be tried again. If it had already reached
   the file, it's taken out again. If the disk refuses that too, the clerk is told that the change may
   be there at the next start.
