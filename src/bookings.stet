@@ -7,6 +7,9 @@ import ./tickets { Load, Schedule, Span, Stage, Ticket }
 
 pub data Machine { stage: Stage, trays: Count, eggs_per_tray: Count }
 
+// How long a machine is out of service.
+pub type Outage = back_on(Day) | until_further_notice
+
 // One breed's eggs from one day.
 pub data Lot { breed: Breed, laid: Day }
 
@@ -20,6 +23,8 @@ pub type Bookings {
   pub readonly tickets: List<Ticket>,
   // The eggs that hatched tickets used. The date can go back, so even old ones are kept.
   pub readonly used_eggs: Map<Lot, EggTotal> = Map(),
+  // By the machine's name. One that has ended stays until it's replaced.
+  pub readonly outages: Map<Text, Outage> = Map(),
 }
   // No machine is booked beyond its tray count on any day.
   claim has_enough_trays(@machines, @tickets)
@@ -73,8 +78,14 @@ pub spec fn Bookings.eggs_left(self, lot: Lot) -> Int {
 
 pub fn Bookings.eggs_used(self, lot: Lot) -> EggTotal { @used_eggs.get(lot) else 0 }
 
+pub spec fn Bookings.is_in_service(self, name: Str, day: Int) -> Bool {
+  outage = @outages.get(name) else return true
+  outage is :back_on(back) and back <= day
+}
+
 // The trays that a machine has free on every one of these days.
 pub spec fn Bookings.trays_left(self, name: Str, span: Span) -> Int {
+  if not @is_in_service(name, span.first) { return 0 }
   (@machines.get(name)?.trays else 0) - most_held(@tickets, name, span.first, span.last)
 }
 
@@ -103,7 +114,7 @@ spec fn trays_held(tickets: [Ticket], name: Str, day: Int) -> Int {
   tickets.sum(ticket => trays_of(ticket, name, day))
 }
 
-spec fn trays_of(ticket: Ticket, name: Str, day: Int) -> Int {
+pub spec fn trays_of(ticket: Ticket, name: Str, day: Int) -> Int {
   load = ticket.loads.get(name) else return 0
   is_inside = match load.stage {
     :setter => ticket.schedule.set <= day <= ticket.schedule.move
@@ -155,11 +166,12 @@ spec fn hatches_on_time(ticket: Ticket) -> Bool {
 
 pub data DoesNotFit { ticket: Size }
 
-// Books the tickets one by one.
+// Books the tickets one by one. They keep their trays in a machine that's out of service.
 pub fn Bookings.new(
   take machines: Map<Text, Machine>,
   take eggs: Map<Lot, Count>,
   tickets: [Ticket],
+  take outages: Map<Text, Outage> = Map(),
 ) -> Bookings {
   claim succeeds == keep_rules(old machines, old eggs, tickets)
   claim if succeeds {
@@ -167,6 +179,7 @@ pub fn Bookings.new(
       and identical(result.eggs, old eggs)
       and identical(result.tickets[..], tickets)
       and result.used_eggs.is_empty()
+      and identical(result.outages, old outages)
   }
 
   var bookings = Bookings { machines, eggs, tickets: [] }
@@ -175,20 +188,33 @@ pub fn Bookings.new(
     bookings.add(ticket)
   }
 
-  bookings
+  Bookings { ..bookings, outages }
 }
 
 // Books the open tickets again with other machines or eggs, so that a change can't take away what's
 // promised. Used eggs only stand in the way of a new ticket.
 pub fn Bookings.refit(edit self, take machines: Map<Text, Machine>, take eggs: Map<Lot, Count>) {
-  rebooked = Bookings.new(machines, eggs, @tickets)
+  rebooked = Bookings.new(machines, eggs, @tickets, @outages)
   self = Bookings { ..rebooked, used_eggs: @used_eggs }
+}
+
+// With no outage, the machine is in service.
+pub fn Bookings.set_outage(edit self, name: Str, outage: Outage?) {
+  if outage is some(given) { @outages[name] = given } else { _ = @outages.swap_remove(name) }
+}
+
+// Returns none if the machine is in service on this day.
+pub fn Bookings.outage_on(self, name: Str, day: Int) -> Outage? {
+  claim result == if @is_in_service(name, day) { none } else { @outages.get(name) }
+
+  outage = try @outages.get(name)
+  if outage is :back_on(back) and day >= back { none } else { outage }
 }
 
 // If all the tickets keep the rules, then each can be booked after those before it.
 proof fn rules_allow_next(bookings: Bookings, tickets: [Ticket], at: Int) {
   require 0 <= at < tickets.size and identical(bookings.tickets[..], tickets[..at])
-  require bookings.used_eggs.is_empty()
+  require bookings.used_eggs.is_empty() and bookings.outages.is_empty()
   claim if keep_rules(bookings.machines, bookings.eggs, tickets) { bookings.can_book(tickets[at]) }
 
   ticket = tickets[at]
@@ -278,16 +304,26 @@ pub fn Bookings.trays_booked(self, name: Str, day: Int) -> Int {
 }
 
 // Returns the most trays that are booked on any of these days.
-pub fn Bookings.peak_trays(self, name: Str, span: Span) -> Int {
+fn Bookings.peak_trays(self, name: Str, span: Span) -> Int {
   claim every day in span.first..=span.last { trays_held(@tickets, name, day) <= result }
   claim any day in span.first..=span.last { trays_held(@tickets, name, day) == result }
-  claim (@machines.get(name)?.trays else 0) - result == @trays_left(name, span)
+  claim result == most_held(@tickets, name, span.first, span.last)
   claim 0 <= result <= (@machines.get(name)?.trays else 0)
   claim never panics
 
   var peak = @trays_booked(name, span.last)
   for day in span.first..span.last { peak = max(peak, @trays_booked(name, day)) }
   peak
+}
+
+// Returns how many trays a new ticket could have on all of these days.
+pub fn Bookings.free_trays(self, name: Str, span: Span) -> Int {
+  claim result == @trays_left(name, span)
+  claim 0 <= result <= (@machines.get(name)?.trays else 0)
+  claim never panics
+
+  if @outage_on(name, span.first) is not none { return 0 }
+  (@machines.get(name)?.trays else 0) - @peak_trays(name, span)
 }
 
 // Counts the eggs on open and hatched tickets. That can be more than were entered, if the count was
@@ -329,5 +365,5 @@ fn Bookings.can_take(self, name: Str, load: Load, span: Span) -> Bool {
   machine = @machines.get(name) else return false
   machine.stage == load.stage
     and load.eggs <= load.trays * machine.eggs_per_tray
-    and @peak_trays(name, span) + load.trays <= machine.trays
+    and load.trays <= @free_trays(name, span)
 }

@@ -1,7 +1,7 @@
 // All that the hatchery keeps, and each change that the clerk can make to it. There are no ports
 // here, so the caller says what day it is.
 import unicode
-import ./bookings { Bookings, Lot, Machine, eggs_held, eggs_of }
+import ./bookings { Bookings, Lot, Machine, Outage, eggs_held, eggs_of, trays_of }
 import ./breeds { Breed }
 import ./days { Day }
 import ./planner { Request, Shortage }
@@ -28,7 +28,7 @@ pub type Hatchery {
       @bookings.tickets.has(ticket) or @closed.any(entry => entry.ticket == ticket)
     }
   }
-  // Entering eggs, machines or batches never closes a ticket to make the rest fit.
+  // Entering eggs, machines, outages or batches never closes a ticket to make the rest fit.
   claim every method except [book, cancel, record_hatch, close] {
     identical(@bookings.tickets, old @bookings.tickets) and identical(@closed, old @closed)
   }
@@ -47,8 +47,26 @@ pub type Hatchery {
   claim every method except [add_machine, change_machine, remove_machine] {
     identical(@bookings.machines, old @bookings.machines)
   }
+  // No change gives a ticket a tray in a machine on a day when it's out of service.
+  claim every method {
+    every ticket in @bookings.tickets {
+      (old self).bookings.tickets.has(ticket) or avoids_outages(ticket, @bookings)
+    }
+  }
+  // Nothing else, such as editing it, takes a machine out of service or brings it back.
+  claim every method except [set_outage, remove_machine] {
+    identical(@bookings.outages, old @bookings.outages)
+  }
   // No other change makes up or loses a batch record.
   claim every method except [add_batch, remove_batch, record_hatch] { @batches == old @batches }
+
+spec fn avoids_outages(ticket: Ticket, bookings: Bookings) -> Bool {
+  every name, _ in ticket.loads {
+    every day: Int {
+      if trays_of(ticket, name, day) > 0 { bookings.is_in_service(name, day) }
+    }
+  }
+}
 
 spec fn eggs_taken(kept: Hatchery, lot: Lot) -> Int {
   eggs_held(kept.bookings.tickets, lot) + eggs_hatched(kept.closed, lot)
@@ -77,6 +95,7 @@ pub type Refusal =
   | not_hatched_yet
   | hatched_too_soon(set: Day)
   | name_taken
+  | back_day_passed
   | promised_to(ticket: Size)
 
 pub fn Refusal.message(self) -> Text {
@@ -87,6 +106,7 @@ pub fn Refusal.message(self) -> Text {
     :not_hatched_yet => "That batch hasn't hatched yet."
     :hatched_too_soon(set) => "That's too soon for these eggs. They were set on {days.text(set)}."
     :name_taken => "There's already a machine with that name."
+    :back_day_passed => "That day has passed. To put the machine back now, type +0."
     :promised_to(number) => "That would take away what's promised to ticket {number}."
   }
 }
@@ -323,6 +343,28 @@ pub fn Hatchery.remove_machine(edit self, name: Str) {
   var machines = copy @bookings.machines
   machines.retain((other, _) => other != name)
   refit(edit @bookings, machines, copy @bookings.eggs)
+  @bookings.set_outage(name, none)
+}
+
+// Replaces any outage that the machine had. Today's date puts it back in service.
+pub fn Hatchery.set_outage(edit self, name: Str, outage: Outage, today: Day) {
+  // No ticket stands in the way.
+  claim fails == (outage is :back_on(back) and back < today)
+  claim if fails { identical(self, old self) }
+  claim if succeeds {
+    every day: Int {
+      if day >= today {
+        @bookings.is_in_service(name, day) == (outage is :back_on(back) and day >= back)
+      }
+    }
+  }
+
+  claim every other: Text {
+    other == name or @bookings.outages.get(other) == (old self).bookings.outages.get(other)
+  }
+
+  if outage is :back_on(back) and back < today { fail Refusal.back_day_passed }
+  @bookings.set_outage(name, if outage == :back_on(today) { none } else { outage })
 }
 
 // Replaces the breed's count on each of these days. A count of none means no eggs.

@@ -84,6 +84,17 @@ test "eggs and machines that are promised can't be taken away" {
   expect hatchery == full_hatchery()
 }
 
+test "a machine that's out stays out when it's edited, but not when it's removed and added again" {
+  var hatchery = small_hatchery()
+  machine = Machine { stage: :setter, trays: 20, eggs_per_tray: 100 }
+  hatchery.set_outage("Big", :until_further_notice, today: 100)
+  hatchery.change_machine("Big", machine)
+  expect hatchery.offer(1) is none
+  hatchery.remove_machine("Big")
+  hatchery.add_machine("Big", machine)
+  expect hatchery.offer(1) is not none
+}
+
 type Small = Int where 0 <= it <= 60
 type Trays = Int where 1 <= it <= 12
 
@@ -98,6 +109,7 @@ type Step =
   | add_machine(which: Small, stage: Stage, trays: Trays, eggs_per_tray: Trays)
   | change_machine(which: Small, Refit)
   | remove_machine(which: Small)
+  | set_outage(which: Small, days_ahead: Small?)
   | add_batch(breed: Breed, days_ago: Small, lost: Small)
   | remove_batch(which: Small)
   | restart
@@ -142,6 +154,9 @@ fn Trial.run(edit self, step: Step) {
     :remove_machine(which) => if pick(@model.machines, which) is some((name, _)) {
       @remove_machine(name)
     }
+    :set_outage(which, days_ahead) => if pick(@model.machines, which) is some((name, _)) {
+      @set_outage(name, days_ahead.map(count => @today + count - 2))
+    }
     :add_batch(breed, days_ago, lost) => @add_batch(breed, @today + 2 - days_ago / 4, lost)
     :remove_batch(which) => if not @model.batches.is_empty() {
       @remove_batch(which % @model.batches.size)
@@ -164,6 +179,10 @@ fn Trial.compare(self) {
   expect booked.tickets == @model.open and @real.batches == @model.batches
   expect @real.closed.size == @model.tickets_written - @model.open.size
   expect booked.machines.map((name, machine) => (name, machine)) == @model.machines
+  for name in machine_names {
+    expect (booked.outage_on(name, @today) is not none) == @model.is_out(name, @today)
+  }
+
   expect booked.eggs.size == @model.laid.count((_, count) => count > 0)
   expect booked.eggs.all((lot, count) => @model.laid.get((lot.breed, lot.laid)) == Int(count))
   expect booked.eggs.all((lot, _) => booked.free_eggs(lot) == @model.free_eggs(lot.breed, lot.laid))
@@ -193,6 +212,8 @@ fn Trial.order(edit self, breed: Breed, ducklings: Count, wanted: Day) {
   for name, load in ticket.loads {
     size = @real.bookings.machines[name].eggs_per_tray
     expect (load.trays - 1) * size < load.eggs <= load.trays * size
+    (first, last) = model.days_in(load.stage, breed, ticket.schedule.delivery)
+    for day in first..=last { expect not @model.is_out(name, day) }
   }
 
   @real.book(ticket, @today)
@@ -292,7 +313,21 @@ fn Trial.refit(edit self, name: Str, before: Machine, refit: Refit) {
 fn Trial.remove_machine(edit self, name: Str) {
   var changed = copy @model
   changed.machines.retain(((other, _)) => other != name)
+  _ = changed.back_on.swap_remove(name)
   @try_change(changed, (edit real) => real.remove_machine(name))
+}
+
+// With no day, it's until further notice.
+fn Trial.set_outage(edit self, name: Str, back_on: Int?) {
+  outage = back_on.map(day => Outage.back_on(day)) else :until_further_notice
+  day = back_on else Int.max_value()
+  if day < @today {
+    expect @real.set_outage(name, outage, @today) fails :back_day_passed
+    return
+  }
+
+  @real.set_outage(name, outage, @today)
+  if day == @today { _ = @model.back_on.swap_remove(name) } else { @model.back_on[name] = day }
 }
 
 test "every offer and refusal matches a plain model" (steps: List<Step>) {
@@ -342,4 +377,14 @@ test "and so does a season that's gone through again, after the date is set back
   }
 
   expect not trial.model.hatched.is_empty()
+}
+
+test "and so does one in which machines keep breaking down" {
+  var trial = Trial.new(), rng = random.new(each(0..6))
+  for _ in 0..60 {
+    for _ in 0..4 { trial.run(busy_step(edit rng)) }
+    trial.run(:set_outage(rng.below(61), if rng.below(6) == 0 { none } else { rng.below(40) }))
+  }
+
+  expect trial.model.tickets_written >= 10
 }

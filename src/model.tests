@@ -14,6 +14,8 @@ pub data Model {
   tickets_written: Int = 0,
   // By name and day.
   used_trays: Map<(Text, Int), Int> = Map(),
+  // Each machine's first day back in service, by name.
+  back_on: Map<Text, Int> = Map(),
   // By breed and day.
   laid: Map<(Breed, Int), Int> = Map(),
   promised: Map<(Breed, Int), Int> = Map(),
@@ -66,6 +68,10 @@ pub fn Model.eggs_needed(self, breed: Breed, ducklings: Int) -> (Int, Int) {
   (to_set, to_move)
 }
 
+pub fn Model.is_out(self, name: Str, day: Int) -> Bool {
+  @back_on.get(name) is some(back) and day < back
+}
+
 fn Model.room(self, stage: Stage, breed: Breed, delivery: Int) -> Int {
   (first, last) = days_in(stage, breed, delivery)
   var total = 0
@@ -74,6 +80,7 @@ fn Model.room(self, stage: Stage, breed: Breed, delivery: Int) -> Int {
     var free: Int = machine.trays
     for day in first..=last {
       free = min(free, machine.trays - (@used_trays.get((name, day)) else 0))
+      if @is_out(name, day) { free = 0 }
     }
 
     total += free * machine.eggs_per_tray

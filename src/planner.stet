@@ -266,7 +266,7 @@ fn rooms(bookings: Bookings, stage: Stage, schedule: Schedule) -> List<Room> {
     invariant are_apart(found)
 
     if machine.stage != stage { continue }
-    trays = machine.trays - bookings.peak_trays(name, schedule.days_in(stage))
+    trays = bookings.free_trays(name, schedule.days_in(stage))
     found.push(Room {
       name,
       eggs_per_tray: machine.eggs_per_tray,

@@ -2,7 +2,7 @@
 import bytes { Bytes }
 import crc
 import io
-import ./bookings { Bookings, Lot, Machine }
+import ./bookings { Bookings, Lot, Machine, Outage }
 import ./hatchery { ClosedTicket, Hatchery }
 import ./rates { Batch, Count }
 import ./tickets { Ticket }
@@ -13,6 +13,7 @@ data Saved {
   tickets: List<Ticket>,
   closed: List<ClosedTicket>,
   batches: List<Batch>,
+  outages: Map<Text, Outage> = Map(),
 }
 
 Saved is Bytes { is_saved = true }
@@ -57,12 +58,13 @@ fn Saved.of(current: Hatchery) -> Saved {
     tickets: current.bookings.tickets,
     closed: current.closed,
     batches: current.batches,
+    outages: current.bookings.outages,
   }
 }
 
 // The tickets are booked again as they're read, so not even a damaged file can overbook a machine.
 fn Saved.restored(take self) -> Hatchery? {
-  booked = Bookings.new(@machines, @eggs, @tickets) catch _ { return none }
+  booked = Bookings.new(@machines, @eggs, @tickets, @outages) catch _ { return none }
   Hatchery.restore(booked, @batches, @closed)
 }
 

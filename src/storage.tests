@@ -9,6 +9,8 @@ const today = 20_825
 test "what's saved is read back" {
   var kept = demo.hatchery_on(today)
   kept.cancel(1, today)
+  kept.set_outage("Setter A", :until_further_notice, today)
+  kept.set_outage("Hatcher A", :back_on(today + 9), today)
   expect load(".") is none
   save(".", kept)
   expect load(".") == kept
@@ -83,7 +85,7 @@ test "a file from the first release still opens, with a ticket of each breed" {
   kept = load(".") else panic("it's there")
   expect kept.bookings.tickets.map(ticket => (ticket.order.breed, ticket.schedule.set - today))
     == [(Breed.khaki_campbell, 7), (:pak_nam, 7), (:pekin, 7), (:mule, 3), (:muscovy, 0)]
-  expect kept.closed.size == 1 and kept.batches.size == 1
+  expect kept.closed.size == 1 and kept.batches.size == 1 and kept.bookings.outages.is_empty()
 }
 
 fn save_with_flip(whole: [u8], bit: Size) {
