@@ -27,7 +27,7 @@ In an empty hatchery, first enter the machines and the eggs. Batch records are o
 | 2 Calendar | `Enter` view all of a day's work and trays |
 | 3 Eggs | `e` enter the eggs laid or expected, `b` next breed |
 | 4 Batches | `a` add a past batch, `x` remove |
-| 5 Machines | `a` add, `e` edit, `x` remove |
+| 5 Machines | `a` add, `e` edit, `o` take out of service or put back, `x` remove |
 
 A ticket or a day that's too long for the screen scrolls with `↑` `↓`.
 

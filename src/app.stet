@@ -28,6 +28,7 @@ pub type Dialog =
   | remove_batch(index: Size)
   | machine(machines_page.Form)
   | remove_machine(name: Text)
+  | outage(machines_page.OutageForm)
 
 // What came of the last key.
 pub type Notice = done(Text) | problem(Text)

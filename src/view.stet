@@ -76,5 +76,6 @@ fn dialog(edit app: App, open: Dialog) {
     :remove_batch(index) => batches_page.removal_dialog(edit app, index)
     :machine(form) => machines_page.form_dialog(edit app, form)
     :remove_machine(name) => machines_page.removal_dialog(edit app, name)
+    :outage(form) => machines_page.outage_dialog(edit app, form)
   }
 }

@@ -16,6 +16,7 @@ const presses = [
   "e",
   "h",
   "n",
+  "o",
   "p",
   "x",
   "y",
@@ -37,6 +38,7 @@ const presses = [
   "a\r-1\r90\r80\r0\r",
   "e\r\r\r0\r",
   "h\r\r9\r8\r",
+  "5o+9\r",
 ]
 
 type Step = press(u8) | wait(days: u8) | resize(columns: u8, rows: u8)
@@ -72,6 +74,7 @@ test "however long a dialog is, and wherever it's scrolled to, its keys and fail
     ("{order}yx", "y yes", "y", "Not saved"),
     ("5a{name}\r\r1\r1\r\x1b[Fx", "y yes", "y", "Not saved"),
     ("5a{name}\r\r1\r1", "Esc close", "\r", "Not saved"),
+    ("5a{name}\r\r1\r1\r\x1b[Fo", "Esc close", "\r", "Not saved"),
   )
 
   var desk = Desk.with_cabinets(cabinets)
@@ -92,6 +95,7 @@ const changes: [(Str, Int)] = [
   ("5aNew\r\r9\r90\r", 0),
   ("5e\r0\r\r", 0),
   ("5\x1b[Bxy", 0),
+  ("5o\r", 0),
 ]
 
 // Makes one of the changes, once `break_disk` has run. Returns the screen, and whether the next

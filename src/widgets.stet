@@ -14,6 +14,7 @@ table in_thai_layout(letter: Char) -> Char? {
   'e'  => '\u{0E33}'
   'h'  => '\u{0E49}'
   'n'  => '\u{0E37}'
+  'o'  => 'น'
   'p'  => 'ย'
   'q'  => 'ๆ'
   'x'  => 'ป'

@@ -1,4 +1,5 @@
 // Puts plans into words.
+import ./bookings { Outage }
 import ./breeds { Breed }
 import ./days { Day }
 import ./planner { Shortage }
@@ -31,6 +32,14 @@ pub fn shortage_line(shortage: Shortage, breed: Breed) -> Text {
     :time => "{breed.title} eggs take {breed.incubation_days} days, so it's too soon."
     :eggs(needed, free) => "Fresh eggs: {needed.with_commas()} needed, {free.with_commas()} free."
     :space(stage, needed, free) => "{stage.title} space: {counted(needed, "egg", "eggs")} to place, room for {free.with_commas()}."
+  }
+}
+
+pub fn service(outage: Outage?) -> Text {
+  match outage {
+    none => "in service"
+    some(:back_on(day)) => "out, back {days.text(day)}"
+    some(:until_further_notice) => "out until further notice"
   }
 }
 

@@ -1,16 +1,19 @@
-// The list of setters and hatchers, and the form for one.
+// The list of setters and hatchers, the form for one, and taking one out of service.
+import unicode
 import extra/term_ui as ui
 import /src/app { App }
-import /src/bookings { Machine }
+import /src/bookings { Machine, Outage }
 import /src/fields
 import /src/tickets { Stage }
 import /src/widgets
+import /src/wording
 
 const columns = [
   ui.TableColumn { title: "Machine" },
   ui.TableColumn { title: "Kind", width: :fixed(8) },
   ui.TableColumn { title: "Trays", width: :fixed(10), align: :right },
   ui.TableColumn { title: "Eggs a tray", width: :fixed(12), align: :right },
+  ui.TableColumn { title: "Service", width: :fit },
 ]
 
 pub fn show(edit app: App) {
@@ -27,6 +30,7 @@ pub fn show(edit app: App) {
         machine.stage.title,
         machine.trays.with_commas(),
         machine.eggs_per_tray.with_commas(),
+        wording.service(app.hatchery.bookings.outage_on(machines[row].key, app.today)),
       ]
     },
   )
@@ -35,6 +39,7 @@ pub fn show(edit app: App) {
 
   chosen = machines.get(app.selected) else return
   if widgets.key('e', "edit") { app.dialog = :machine(Form.of(chosen.key, chosen.value)) }
+  if widgets.key('o', "out of service") { app.dialog = :outage(OutageForm { name: chosen.key }) }
   if widgets.key('x', "remove") { app.dialog = :remove_machine(chosen.key) }
 }
 
@@ -95,4 +100,28 @@ pub fn removal_dialog(edit app: App, name: Str) {
   if widgets.confirm(edit app, "Remove {name}?") {
     _ = app.change("Removed {name}.", (edit hatchery) => hatchery.remove_machine(name))
   }
+}
+
+pub data OutageForm { name: Text, back_on: Text = "" }
+
+pub fn outage_dialog(edit app: App, take form: OutageForm) {
+  widgets.form(edit app, "Take {form.name} out of service", "save", (edit current) => {
+    is_submitted = fields.day("Back on", edit form.back_on, current.today, earliest: current.today)
+    ui.label("Blank means until further notice. +0 puts it back now.", style: fields.muted)
+    current.dialog = :outage(form)
+    if is_submitted {
+      submit_outage(edit current, form) catch mistake { fields.report(edit current, mistake) }
+    }
+  })
+}
+
+fn submit_outage(edit app: App, form: OutageForm) {
+  today = app.today
+  outage: Outage = if unicode.trim(form.back_on).is_empty() {
+    :until_further_notice
+  } else {
+    :back_on(fields.read_day("Back on", form.back_on, today, earliest: today))
+  }
+
+  _ = app.change("Saved {form.name}.", (edit kept) => kept.set_outage(form.name, outage, today))
 }

@@ -1,5 +1,5 @@
 import system { FakeDisk }
-import /src/desk { Desk, erase, escape }
+import /src/desk { Desk, down, erase, escape, today }
 import /src/hatchery { Hatchery }
 import /src/storage
 
@@ -39,4 +39,71 @@ test "a change that can't be saved isn't shown, and can be tried again" {
   expect desk.app.hatchery.value == Hatchery.new()
   Fs.free_bytes = 1 << 20
   expect desk.press("\r").contains("Big Setter 12 90")
+}
+
+// Returns the answer to 500 Khaki Campbell for 21 February, and closes it.
+fn Desk.ask(edit self) -> Text {
+  screen = @press("nNiran\r\r500\r21/2\r")
+  for _ in 0..2 { _ = @press(escape) }
+  screen
+}
+
+// Takes the machine in this row out of service, and returns what the clerk is told.
+fn Desk.take_out(edit self, row: Size, back_on: Str) -> Text {
+  screen = @press("15{down.repeat(row)}o{back_on}\r")
+  _ = @press(escape)
+  screen
+}
+
+test "a machine that's out gets no new order, even after a restart or an edit" {
+  var desk = Desk.with_demo()
+  before = copy desk.app.hatchery.bookings.tickets
+  _ = desk.take_out(0, "")
+  if each(false, true) { desk = Desk.from_file() }
+  if each(false, true) {
+    expect desk.press("5e\r{erase}50\r\r").contains("Setter A Setter 50")
+  }
+
+  expect desk.press("5").contains("126 out until further notice")
+  expect desk.app.hatchery.bookings.tickets == before
+  answer = desk.ask()
+  expect answer.contains("It fits") and answer.contains("into Setter B: 6 trays, 712 eggs")
+}
+
+test "a machine can be used from the day that it's back, and each day replaces the last" {
+  var desk = Desk.with_demo()
+  _ = desk.take_out(0, "25/1")
+  expect desk.ask().contains("Set Sun 24 Jan 2027") and desk.ask().contains("into Setter B")
+  _ = desk.take_out(0, "24/1")
+  expect desk.ask().contains("into Setter A")
+  expect desk.take_out(0, "-1").contains("That day has passed.")
+  expect desk.take_out(0, "soon").contains("Back on: type a day")
+  expect desk.press("").contains("Setter A Setter 48 126 out, back Sun 24 Jan 2027")
+  _ = desk.take_out(0, "+0")
+  expect desk.press("").contains("Setter A Setter 48 126 in service")
+}
+
+test "the nearest day waits for the hatcher to be back" {
+  var desk = Desk.with_demo()
+  _ = desk.take_out(2, "20/2")
+  answer = desk.ask()
+  expect answer.contains("Hatcher space: 631 eggs to place, room for 0.")
+  expect answer.contains("fits is Tue 23 Feb 2027") and answer.contains("Move Sat 20 Feb 2027")
+  _ = desk.take_out(2, " ")
+  expect desk.ask().contains("No other day fits")
+}
+
+test "a machine is back by itself on its day" {
+  var desk = Desk.with_demo()
+  _ = desk.take_out(2, "4/2")
+  desk = Desk.from_file()
+  desk.app.today = today + 27
+  expect desk.press("5").contains("Hatcher A Hatcher 24 100 out, back Thu 4 Feb 2027")
+  desk.app.today = today + 28
+  expect desk.press("").contains("Hatcher A Hatcher 24 100 in service")
+}
+
+test "a machine can be taken out with the keyboard set to Thai, or with Caps Lock on" {
+  var desk = Desk.with_demo()
+  expect desk.press("5{each("น", "O")}").contains("Back on")
 }

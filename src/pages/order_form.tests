@@ -88,7 +88,7 @@ test "no key changes the hatchery behind an offer, and an offer is saved only on
   var desk = Desk.with_demo()
   before = copy desk.app.hatchery.value
   _ = desk.press("nNiran\r{pekin}\r500\r20/2\r")
-  _ = desk.press(each("x", "\r", "n", "5x", "3e\r\r\r0\r", "4x"))
+  _ = desk.press(each("x", "\r", "n", "5x", "5o\r", "3e\r\r\r0\r", "4x"))
   expect desk.app.hatchery.value == before and desk.app.dialog is some(:answer(_))
   _ = desk.press("yy")
   expect desk.app.hatchery.bookings.tickets.map(ticket => Int(ticket.number)) == [1, 2, 3]
