@@ -29,6 +29,7 @@ pub type Dialog =
   | machine(machines_page.Form)
   | remove_machine(name: Text)
   | outage(machines_page.OutageForm)
+  | affected(machine: Text, numbers: List<Size>)
 
 // What came of the last key.
 pub type Notice = done(Text) | problem(Text)

@@ -211,6 +211,28 @@ pub fn Bookings.outage_on(self, name: Str, day: Int) -> Outage? {
   if outage is :back_on(back) and day >= back { none } else { outage }
 }
 
+// Whether an open ticket holds trays in the machine on a day, from today on, when that's out.
+pub fn Bookings.is_affected(self, ticket: Ticket, name: Str, today: Day) -> Bool {
+  claim result == any day: Int {
+    day >= today and trays_of(ticket, name, day) > 0 and not @is_in_service(name, day)
+  }
+
+  load = ticket.loads.get(name) else return false
+  span = ticket.schedule.days_in(load.stage)
+  first = max(today, span.first)
+  prove if first <= span.last { trays_of(ticket, name, first) > 0 }
+  first <= span.last and @outage_on(name, first) is not none
+}
+
+// Returns the numbers of the tickets that this machine's outage affects.
+pub fn Bookings.affected_by(self, name: Str, today: Day) -> List<Size> {
+  @tickets.filter_map(ticket => if @is_affected(ticket, name, today) {
+    ticket.number
+  } else {
+    none
+  })
+}
+
 // If all the tickets keep the rules, then each can be booked after those before it.
 proof fn rules_allow_next(bookings: Bookings, tickets: [Ticket], at: Int) {
   require 0 <= at < tickets.size and identical(bookings.tickets[..], tickets[..at])

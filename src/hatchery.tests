@@ -181,6 +181,7 @@ fn Trial.compare(self) {
   expect booked.machines.map((name, machine) => (name, machine)) == @model.machines
   for name in machine_names {
     expect (booked.outage_on(name, @today) is not none) == @model.is_out(name, @today)
+    expect booked.affected_by(name, @today) == @model.affected(name, @today)
   }
 
   expect booked.eggs.size == @model.laid.count((_, count) => count > 0)

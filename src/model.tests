@@ -72,6 +72,19 @@ pub fn Model.is_out(self, name: Str, day: Int) -> Bool {
   @back_on.get(name) is some(back) and day < back
 }
 
+pub fn Model.affected(self, name: Str, today: Int) -> List<Size> {
+  var numbers = List<Size>()
+  for ticket in @open {
+    load = ticket.loads.get(name) else continue
+    (first, last) = days_in(load.stage, ticket.order.breed, ticket.schedule.delivery)
+    for day in first..=last {
+      if day >= today and @is_out(name, day) { numbers.push_unique(ticket.number) }
+    }
+  }
+
+  numbers
+}
+
 fn Model.room(self, stage: Stage, breed: Breed, delivery: Int) -> Int {
   (first, last) = days_in(stage, breed, delivery)
   var total = 0

@@ -77,5 +77,6 @@ fn dialog(edit app: App, open: Dialog) {
     :machine(form) => machines_page.form_dialog(edit app, form)
     :remove_machine(name) => machines_page.removal_dialog(edit app, name)
     :outage(form) => machines_page.outage_dialog(edit app, form)
+    :affected(name, numbers) => machines_page.affected_dialog(edit app, name, numbers)
   }
 }

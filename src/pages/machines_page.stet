@@ -123,5 +123,25 @@ fn submit_outage(edit app: App, form: OutageForm) {
     :back_on(fields.read_day("Back on", form.back_on, today, earliest: today))
   }
 
-  _ = app.change("Saved {form.name}.", (edit kept) => kept.set_outage(form.name, outage, today))
+  name = form.name
+  if not app.change("Saved {name}.", (edit kept) => kept.set_outage(name, outage, today)) { return }
+  numbers = app.hatchery.bookings.affected_by(name, today)
+  if numbers.is_empty() {
+    app.notice = :done("No ticket is affected. Saved {name}.")
+  } else {
+    app.dialog = :affected(name, numbers)
+  }
+}
+
+// There can be more numbers than a notice has room for.
+pub fn affected_dialog(edit app: App, name: Str, numbers: [Size]) {
+  ui.dialog("affected", "Saved {name}", width: :fixed(72), () => {
+    widgets.body([
+      "Affected tickets: {numbers.map(number => "{number}").join(", ")}.",
+      "They keep their trays in this machine, on days when it's out.",
+    ])
+
+    if ui.is_pressed(:escape, help: "close") or ui.is_pressed(:enter) { app.dialog = none }
+    ui.key_help()
+  })
 }

@@ -2,6 +2,7 @@ import system { FakeDisk }
 import /src/desk { Desk, down, erase, escape, today }
 import /src/hatchery { Hatchery }
 import /src/storage
+import /src/tickets { Order, Span }
 
 with Fs, Disk, FileInfo, FileControl = FakeDisk.new()
 
@@ -58,7 +59,7 @@ fn Desk.take_out(edit self, row: Size, back_on: Str) -> Text {
 test "a machine that's out gets no new order, even after a restart or an edit" {
   var desk = Desk.with_demo()
   before = copy desk.app.hatchery.bookings.tickets
-  _ = desk.take_out(0, "")
+  expect desk.take_out(0, "").contains("Affected tickets: 1, 2.")
   if each(false, true) { desk = Desk.from_file() }
   if each(false, true) {
     expect desk.press("5e\r{erase}50\r\r").contains("Setter A Setter 50")
@@ -79,7 +80,7 @@ test "a machine can be used from the day that it's back, and each day replaces t
   expect desk.take_out(0, "-1").contains("That day has passed.")
   expect desk.take_out(0, "soon").contains("Back on: type a day")
   expect desk.press("").contains("Setter A Setter 48 126 out, back Sun 24 Jan 2027")
-  _ = desk.take_out(0, "+0")
+  expect desk.take_out(0, "+0").contains("No ticket is affected.")
   expect desk.press("").contains("Setter A Setter 48 126 in service")
 }
 
@@ -95,7 +96,8 @@ test "the nearest day waits for the hatcher to be back" {
 
 test "a machine is back by itself on its day" {
   var desk = Desk.with_demo()
-  _ = desk.take_out(2, "4/2")
+  expect desk.take_out(2, "3/2").contains("No ticket is affected.")
+  expect desk.take_out(2, "4/2").contains("Affected tickets: 1.")
   desk = Desk.from_file()
   desk.app.today = today + 27
   expect desk.press("5").contains("Hatcher A Hatcher 24 100 out, back Thu 4 Feb 2027")
@@ -106,4 +108,36 @@ test "a machine is back by itself on its day" {
 test "a machine can be taken out with the keyboard set to Thai, or with Caps Lock on" {
   var desk = Desk.with_demo()
   expect desk.press("5{each("น", "O")}").contains("Back on")
+}
+
+test "a ticket is affected up to the day that its eggs leave the machine" {
+  var desk = Desk.with_demo()
+  (days_on, row, told) = each(
+    (27, 0, "Affected tickets: 1, 2."),
+    (28, 0, "Affected tickets: 2."),
+    (37, 0, "No ticket is affected."),
+    (0, 1, "No ticket is affected."),
+  )
+  desk.app.today = today + days_on
+  expect desk.take_out(row, "").contains(told)
+}
+
+test "however many tickets are affected, each number can be read" {
+  var kept = Hatchery.new()
+  for stage in Stage.all {
+    kept.add_machine(stage.title, Machine { stage, trays: 400, eggs_per_tray: 2 })
+  }
+
+  kept.enter_eggs(:pekin, Span { first: today, last: today }, 800)
+  order = Order { farmer: "Niran", breed: :pekin, ducklings: 1, wanted: today + 28 }
+  for _ in 0..400 {
+    kept.book(kept.quote(order, today).offer else panic("it fits"), today)
+  }
+
+  var desk = Desk.new(kept)
+  var seen = desk.press("5o\r")
+  expect seen.contains("close") and not seen.contains("400.")
+  seen += desk.press(down.repeat(15))
+  for number in 1..400 { expect seen.contains(" {number},") }
+  expect seen.contains(" 400.") and desk.press(escape).contains("q quit")
 }
