@@ -29,7 +29,9 @@ In an empty hatchery, first enter the machines and the eggs. Batch records are o
 | 4 Batches | `a` add a past batch, `x` remove |
 | 5 Machines | `a` add, `e` edit, `o` take out of service or put back, `x` remove |
 
-A ticket or a day that's too long for the screen scrolls with `↑` `↓`.
+A ticket is marked `!` if it holds trays in a machine on a day, from today on, when that's out of
+service. A ticket, a day or a list of affected tickets that's too long for the screen scrolls with
+`↑` `↓`.
 
 In a form, `Enter` goes to the next row and then submits, and `Esc` closes it. A day is typed as
 `14/2`, `14/2/2027`, `14/2/2570`, `2027-02-14`, or `+30` for 30 days from today. The letter keys

@@ -56,6 +56,12 @@ fn Desk.take_out(edit self, row: Size, back_on: Str) -> Text {
   screen
 }
 
+// Returns the numbers of the tickets that are marked in the list.
+fn Desk.marked(edit self) -> List<Int> {
+  screen = @press("1")
+  [1, 2].filter(number => screen.contains("\n! {number} "))
+}
+
 test "a machine that's out gets no new order, even after a restart or an edit" {
   var desk = Desk.with_demo()
   before = copy desk.app.hatchery.bookings.tickets
@@ -66,7 +72,7 @@ test "a machine that's out gets no new order, even after a restart or an edit" {
   }
 
   expect desk.press("5").contains("126 out until further notice")
-  expect desk.app.hatchery.bookings.tickets == before
+  expect desk.app.hatchery.bookings.tickets == before and desk.marked() == [1, 2]
   answer = desk.ask()
   expect answer.contains("It fits") and answer.contains("into Setter B: 6 trays, 712 eggs")
 }
@@ -81,7 +87,7 @@ test "a machine can be used from the day that it's back, and each day replaces t
   expect desk.take_out(0, "soon").contains("Back on: type a day")
   expect desk.press("").contains("Setter A Setter 48 126 out, back Sun 24 Jan 2027")
   expect desk.take_out(0, "+0").contains("No ticket is affected.")
-  expect desk.press("").contains("Setter A Setter 48 126 in service")
+  expect desk.press("").contains("Setter A Setter 48 126 in service") and desk.marked() == []
 }
 
 test "the nearest day waits for the hatcher to be back" {
@@ -101,8 +107,9 @@ test "a machine is back by itself on its day" {
   desk = Desk.from_file()
   desk.app.today = today + 27
   expect desk.press("5").contains("Hatcher A Hatcher 24 100 out, back Thu 4 Feb 2027")
+  expect desk.marked() == [1]
   desk.app.today = today + 28
-  expect desk.press("").contains("Hatcher A Hatcher 24 100 in service")
+  expect desk.press("5").contains("Hatcher A Hatcher 24 100 in service") and desk.marked() == []
 }
 
 test "a machine can be taken out with the keyboard set to Thai, or with Caps Lock on" {
@@ -120,6 +127,15 @@ test "a ticket is affected up to the day that its eggs leave the machine" {
   )
   desk.app.today = today + days_on
   expect desk.take_out(row, "").contains(told)
+}
+
+test "a ticket's mark goes once its eggs have left the machine" {
+  var desk = Desk.with_demo()
+  desk.app.today = today + 27
+  _ = desk.take_out(0, "")
+  expect desk.marked() == [1, 2]
+  desk.app.today = today + 28
+  expect desk.marked() == [2]
 }
 
 test "however many tickets are affected, each number can be read" {

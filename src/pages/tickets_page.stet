@@ -2,6 +2,7 @@
 import extra/term_ui as ui
 import ./batches_page
 import /src/app { App, Notice }
+import /src/bookings { Bookings }
 import /src/days { Day }
 import /src/hatchery { Hatchery, Outcome }
 import /src/storage
@@ -10,6 +11,7 @@ import /src/widgets
 import /src/wording
 
 const columns = [
+  ui.TableColumn { title: "", width: :fit },
   ui.TableColumn { title: "No.", width: :fixed(5), align: :right },
   ui.TableColumn { title: "Farmer" },
   ui.TableColumn { title: "Breed", width: :fixed(14) },
@@ -38,6 +40,7 @@ pub fn show(edit app: App) {
   app.selected = widgets.table(columns, count, app.selected, first_step(kept), row => {
     Row { ticket, outcome } = row_at(kept, row)
     [
+      if outcome is none and is_affected(kept.bookings, ticket, app.today) { "!" } else { "" },
       "{ticket.number}",
       ticket.order.farmer,
       ticket.order.breed.title,
@@ -48,6 +51,10 @@ pub fn show(edit app: App) {
   })
 
   if count == 0 { return }
+  if kept.bookings.tickets.any(ticket => is_affected(kept.bookings, ticket, app.today)) {
+    ui.label("! has trays in a machine that's out of service", style: widgets.bad)
+  }
+
   Row { ticket, outcome } = row_at(kept, app.selected)
   if ui.is_pressed(:enter, help: "view") { app.dialog = :ticket(ticket, outcome) }
 
@@ -64,9 +71,28 @@ pub fn show(edit app: App) {
   }
 }
 
+fn is_affected(booked: Bookings, ticket: Ticket, today: Day) -> Bool {
+  ticket.loads.any((name, _) => booked.is_affected(ticket, name, today))
+}
+
+fn outage_lines(booked: Bookings, ticket: Ticket, today: Day) -> List<Text> {
+  var lines = List<Text>()
+  for name, _ in ticket.loads {
+    if booked.is_affected(ticket, name, today) {
+      lines.push("OUT OF SERVICE: {name} is {wording.service(booked.outage_on(name, today))}")
+    }
+  }
+
+  lines
+}
+
 pub fn ticket_dialog(edit app: App, ticket: Ticket, outcome: Outcome?) {
-  var lines = wording.ticket_lines(ticket)
-  if outcome is some(ended) { lines.insert(0, "CLOSED: {outcome_text(ended)}") }
+  var lines: List<Text> = match outcome {
+    some(ended) => ["CLOSED: {outcome_text(ended)}"]
+    none => outage_lines(app.hatchery.bookings, ticket, app.today)
+  }
+
+  lines.append(wording.ticket_lines(ticket))
 
   ui.dialog("ticket", "Work ticket", width: :fixed(78), () => {
     widgets.body(lines)

@@ -24,6 +24,26 @@ test "a ticket is written to a file for printing" {
   expect io.read_text("./ticket-2.txt") == printed
 }
 
+test "a ticket's view and printout name each machine that's out, for as long as it's affected" {
+  var desk = Desk.with_demo()
+  for keys in ["5o\r", escape, "{down}{down}o13/2\r", escape, "1"] { _ = desk.press(keys) }
+  setter = "OUT OF SERVICE: Setter A is out until further notice\n"
+  hatcher = "OUT OF SERVICE: Hatcher A is out, back Sat 13 Feb 2027\n"
+  (days_on, warning) = each((0, setter + hatcher), (36, setter + hatcher), (37, ""))
+  desk.app.today = today + days_on
+  screen = desk.press("\rp")
+  expect io.read_text("./ticket-2.txt") == warning + printed
+  expect screen.count("OUT OF SERVICE") == warning.count("OUT OF SERVICE")
+}
+
+test "a closed ticket holds no trays, so it isn't affected" {
+  var desk = Desk.with_demo()
+  _ = desk.press("5o\r{escape}")
+  screen = desk.press("1xy")
+  expect screen.contains("\n! 1 Somchai") and screen.contains("\n2 Malee")
+  expect not desk.press("{down}\r").contains("OUT OF SERVICE")
+}
+
 test "a canceled ticket stays in the list, and says so when it's opened" {
   var desk = Desk.with_demo()
   expect desk.press("xy").contains("2 Malee Muscovy 300 Tue 16 Feb 2027 canceled")
