@@ -51,7 +51,17 @@ pub fn day_dialog(edit app: App, day: Day) {
 }
 
 fn by_machine(booked: Bookings, day: Day) -> List<Text> {
-  booked.machines.map((name, machine) => "{name} {booked.trays_booked(name, day)}/{machine.trays}")
+  booked.machines.map((name, _) => {
+    (used, total) = trays_on(booked, name, day)
+    note = if booked.outage_on(name, day) is none { "" } else { " (out of service)" }
+    "{name} {used}/{total}{note}"
+  })
+}
+
+// Returns the trays in use, and the total. A machine that's out has only those, so none is free.
+fn trays_on(booked: Bookings, name: Str, day: Day) -> (Int, Int) {
+  used = booked.trays_booked(name, day)
+  (used, if booked.outage_on(name, day) is none { booked.machines[name].trays } else { used })
 }
 
 // The bar is only empty when nothing is booked, and only full when no tray is free.
@@ -59,11 +69,13 @@ fn usage(booked: Bookings, stage: Stage, day: Day) -> Text {
   var used = 0, total = 0
   for name, machine in booked.machines {
     if machine.stage != stage { continue }
-    used += booked.trays_booked(name, day)
-    total += machine.trays
+    (in_use, trays) = trays_on(booked, name, day)
+    used += in_use
+    total += trays
   }
 
-  if total == 0 { return "-" }
+  if not booked.machines.any((_, machine) => machine.stage == stage) { return "-" }
+  if total == 0 { return "out of service" }
   filled = if used == total { bar_width } else { (used * (bar_width - 1)).ceil_div(total) }
   "{"█".repeat(filled)}{"·".repeat(bar_width - filled)} {used}/{total}"
 }
