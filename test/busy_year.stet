@@ -30,6 +30,10 @@ fn main() {
   lap("the calendar", edit since)
   planner.press("3e\r\r{erase}365\r999999\r", "for 365 days")
   lap("changing the eggs", edit since)
+  planner.press("5\x1b[Bo\r", "Affected tickets: 1, ")
+  planner.press("\x1b", "q quit")
+  planner.press("1", "! has trays")
+  lap("taking a setter out of service", edit since)
   planner.quit()
 
   var again = driver.start()

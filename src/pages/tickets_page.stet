@@ -72,7 +72,7 @@ pub fn show(edit app: App) {
 }
 
 fn is_affected(booked: Bookings, ticket: Ticket, today: Day) -> Bool {
-  ticket.loads.any((name, _) => booked.is_affected(ticket, name, today))
+  booked.outages.any((name, _) => booked.is_affected(ticket, name, today))
 }
 
 fn outage_lines(booked: Bookings, ticket: Ticket, today: Day) -> List<Text> {
