@@ -69,6 +69,8 @@ None.
 - A file is refused as damaged, and left as it is, if its checksum is wrong or its tickets break a
   rule. One from the first release has no checksum, and gets one at the next change, not when it's
   opened. That release can't read it from then on.
+- A file from before machines could be out of service opens with all of them in service. After the
+  next change, those earlier releases take it for damaged.
 - After "Not saved", the change isn't in effect, and can be tried again. If it had already reached
   the file, it's taken out again. If the disk refuses that too, the clerk is told that the change may
   be there at the next start.

@@ -45,7 +45,7 @@ days may already have passed.
 For the open tickets, after any change and after reading any file:
 - No machine is booked beyond its tray count on any day.
 - Each batch has whole trays of its own, in the right kind of machine, and its eggs fit in them.
-- No more of a day's eggs are promised than were entered.
+- They hold no more of a day's eggs than were entered.
 - Each ticket has enough eggs for its ducklings at the rates written on it, rounded up by less than
   one egg, and none over 7 days old. It has setter space for them all, and hatcher space for the
   fertile share.
@@ -66,7 +66,13 @@ For the answer to an order:
 For each change:
 - No ticket is lost or altered. Only canceling, or recording a hatch, closes one. That's just the
   ticket with that number, and only on the days when it's allowed.
-- Whatever the date, it gives out no eggs that an open or hatched ticket has.
+- Whatever the date, a new ticket gets no eggs that an open or hatched ticket has.
+- A new ticket gets no tray in a machine on a day when that's out of service.
+- Taking a machine out of service, or putting it back, changes no ticket and no other machine. It's
+  refused only for a past day, and otherwise the machine is out from today until the day given.
+  Nothing else changes that, apart from removing a machine.
+- The tickets that an outage is found to affect are just the open ones with trays in that machine on
+  a day, from today on, when it's out. Showing and marking them is only tested.
 - Recording a hatch adds its batch record, which is dated after the set day and no later than today.
 - Booking or canceling leaves the machines, the egg counts and the batch records as they were.
 - The pages take up a change only once that very hatchery has been saved.
@@ -88,8 +94,8 @@ time or memory.
 ## What's only tested
 
 - That entering machines and eggs, or removing a batch record, does just what was asked, and is
-  refused only when it should be. These, with orders for every breed, closing tickets and restarts,
-  are compared with a plain model on random work.
+  refused only when it should be. These, with orders for every breed, closing tickets, outages,
+  restarts and a date that goes back, are compared with a plain model on random work.
 - Which eggs and machines are chosen, which of the batches from one day count as latest, and the
   reasons given for a day that doesn't fit.
 - Reading the forms, dates and numbers, today's date, the screens and the printed ticket.

@@ -226,6 +226,12 @@ pub fn Bookings.is_affected(self, ticket: Ticket, name: Str, today: Day) -> Bool
 
 // Returns the numbers of the tickets that this machine's outage affects.
 pub fn Bookings.affected_by(self, name: Str, today: Day) -> List<Size> {
+  claim every number: Size {
+    result.has(number) == any ticket in @tickets {
+      ticket.number == number and @is_affected(ticket, name, today)
+    }
+  }
+
   @tickets.filter_map(ticket => if @is_affected(ticket, name, today) {
     ticket.number
   } else {
