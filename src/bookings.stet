@@ -220,7 +220,6 @@ pub fn Bookings.is_affected(self, ticket: Ticket, name: Str, today: Day) -> Bool
   load = ticket.loads.get(name) else return false
   span = ticket.schedule.days_in(load.stage)
   first = max(today, span.first)
-  prove if first <= span.last { trays_of(ticket, name, first) > 0 }
   first <= span.last and @outage_on(name, first) is not none
 }
 

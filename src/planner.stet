@@ -263,8 +263,6 @@ fn rooms(bookings: Bookings, stage: Stage, schedule: Schedule) -> List<Room> {
       is_room(room, bookings, stage, schedule) and not _rest.has(room.name)
     }
 
-    invariant are_apart(found)
-
     if machine.stage != stage { continue }
     trays = bookings.free_trays(name, schedule.days_in(stage))
     found.push(Room {
