@@ -1,21 +1,31 @@
 # Notes
 
 ## Open questions for the owner
-None.
+1. Earlier releases could leave a day with more eggs promised than entered, counting those that have
+   hatched. If that day's count is entered again, no lower, should an open ticket give up the
+   difference? The ticket says that it does "on each day entered", but also that it must lose eggs
+   "only when their day's count is cut". For now it keeps them until the count is cut.
+2. A ticket with no eggs at all has no hatch to record, since a batch record needs at least one egg.
+   Once its set day has passed, is `l` the right way to close it? For now it's the only honest one.
 
 ## Rules that must always hold
 1. No machine is booked beyond its tray count on any day.
 2. A tray holds only one batch, and no more eggs than fit in it.
-3. Egg counts are always rounded up, so a ticket never has too few eggs for the recent rates.
+3. Egg counts are always rounded up, so a new order never has too few eggs for the recent rates. It's
+   never saved short.
 4. A new order never takes eggs or space already promised to another.
 5. A ticket's eggs are set the breed's incubation time before delivery, and never before today.
 6. An order is only turned away from a day that doesn't fit, and the date offered is the nearest
    that does.
 7. A ticket that the screen calls saved is still there after a crash.
 8. No two tickets have the same number.
-9. A new order never gets eggs that an open or hatched ticket has, whatever the computer's date.
+9. No ticket ever gets eggs that an open, hatched or lost ticket has, whatever the computer's date.
 10. A new order never gets a tray in a machine on a day when it's out of service.
 11. Taking a machine out of service, or putting it back, changes no ticket.
+12. Eggs that are entered or freed go to the short tickets that can use them, before any new order.
+13. A ticket loses eggs only when their day's count is cut, only as many as are missing, and never
+    once it's set.
+14. Switching never overbooks a machine, uses one that's out, or changes another ticket.
 
 ## Other rules
 - The breeds, their incubation times and their usual rates are those in src/breeds.stet. That file
@@ -35,18 +45,32 @@ None.
 - A ticket keeps the rates and days that it was booked with, whatever is recorded later.
 - The oldest eggs that are fit to set go first.
 - A batch goes into the first machine that can hold it all, or else is split, starting with the
-  machine that has the most room. It doesn't change machines within a stage. A ticket says how many
-  trays, and the staff use any empty ones.
+  machine that has the most room. It changes machines within a stage only if it's switched. A ticket
+  says how many trays, and the staff use any empty ones.
 - A ticket can be canceled up to and including its set day. After that it stays open until its hatch
   is recorded, on or after delivery day. That adds a batch record, which has to be dated after the
   set day, and can be removed.
+- From its set day on, an open ticket can be closed as lost. That adds no batch record. The order
+  form then opens with its farmer, breed, ducklings and delivery day, as an ordinary new order.
 - A closed ticket stays in the list, and its number isn't used again. It holds no trays, so once a
   hatch is recorded on delivery day, that day's hatcher trays show as free.
-- Machines and egg counts can't be cut below what open tickets hold. The refusal names a ticket
-  that would lose out.
-- A hatched ticket's eggs stay used for good, and count as promised. A canceled ticket's are free.
-- A day's eggs can be cut below what hatched tickets used, and a file in which those were promised
-  again still opens. Promised is then more than the day's count, and Free is 0.
+- A ticket is set once its set day has passed.
+- A machine can't be cut below what open tickets hold, nor a day's eggs below what open, set tickets
+  hold. The refusal names a ticket that would lose out.
+- A hatched or lost ticket's eggs stay used for good, and count as promised. A canceled ticket's are
+  free.
+- A day's eggs can be cut below what hatched and lost tickets used, and a file in which those were
+  promised again still opens. Promised is then more than the day's count, and Free is 0.
+- When a day's count is cut, the eggs of set, hatched and lost tickets count first. The other
+  tickets give up what's missing, highest number first.
+- Whenever eggs are entered or a ticket is canceled, each ticket that lacks eggs and isn't set takes
+  what it can of the free ones that are fit for its set day. The lowest number goes first, and takes
+  the oldest first. If the date goes back, a ticket that's no longer set waits for the next of those.
+- Before eggs that would change any ticket are saved, the clerk sees each such ticket, and how many
+  eggs it would still lack. After a cancel, the clerk is told which tickets gained eggs.
+- A ticket that lacks eggs is short. It keeps its days and all its trays, and is marked while it's
+  open. Its view and printout give the eggs that it has and lacks, and the ducklings to expect at its
+  own rates, rounded down. Its hatch form starts with the eggs that it has.
 - Entering eggs replaces those days' counts. It takes up to 366 days at once, from 7 days ago on.
 - A machine can't be renamed, and no two have names that differ only in case.
 - A machine is out of service from today until the day before its "Back on", or until further notice
@@ -60,6 +84,15 @@ None.
 - A ticket is affected if it holds trays in a machine on a day, from today on, when that's out. The
   clerk is told the numbers of all that machine's affected tickets on saving, or that there are none.
   While it's affected, a ticket is marked in the list, and its view and printout name the machine.
+- An affected ticket, set or not, can be switched. At each stage, the eggs planned for the machines
+  that affect it go into free trays, chosen and rounded up as for a new order, even if it's short.
+  The rest of the batch stays, and its part-filled trays aren't topped up.
+- The new trays are held from today, or from the stage's first day if that's later, to the stage's
+  end, in machines that are in service on those days. The trays that are left are free at once, on
+  past days too. If the date goes back, the new ones are still held only from the day of the switch.
+- Each stage switches whole or not at all, and one may switch without the other. For one that doesn't
+  fit, the clerk sees the eggs to place and the room that there is.
+- If the date changes while eggs or a switch are waiting for `y`, the clerk has to check them again.
 - Counts go up to 1,000,000, and a batch record's to 10,000,000.
 - A typed year from 2400 on is in the Buddhist Era. With no year, an order's day is in the coming
   twelve months, eggs' in the twelve from a week ago, and a batch's in the past twelve.
@@ -71,6 +104,7 @@ None.
   opened. That release can't read it from then on.
 - A file from before machines could be out of service opens with all of them in service. After the
   next change, those earlier releases take it for damaged.
+- No earlier release can read a file that has a short, switched or lost ticket.
 - After "Not saved", the change isn't in effect, and can be tried again. If it had already reached
   the file, it's taken out again. If the disk refuses that too, the clerk is told that the change may
   be there at the next start.
