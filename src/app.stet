@@ -22,6 +22,7 @@ pub type Dialog =
   | answer(order_form.Answer)
   | ticket(Ticket, Outcome?)
   | cancel(Ticket)
+  | loss(Ticket)
   | day(Day)
   | eggs(eggs_page.Form)
   | batch(batches_page.Form)

@@ -21,7 +21,7 @@ pub type Bookings {
   pub readonly machines: Map<Text, Machine>,
   pub readonly eggs: Map<Lot, Count>,
   pub readonly tickets: List<Ticket>,
-  // The eggs that hatched tickets used. The date can go back, so even old ones are kept.
+  // The eggs that hatched and lost tickets used. The date can go back, so even old ones are kept.
   pub readonly used_eggs: Map<Lot, EggTotal> = Map(),
   // By the machine's name. One that has ended stays until it's replaced.
   pub readonly outages: Map<Text, Outage> = Map(),
@@ -295,7 +295,7 @@ pub fn Bookings.remove(edit self, index: Size) -> Ticket {
   @tickets.remove(index)
 }
 
-// Takes a hatched ticket's eggs out of the store for good.
+// Takes a hatched or lost ticket's eggs out of the store for good.
 pub fn Bookings.use_up(edit self, ticket: Ticket) {
   claim every lot: Lot {
     @eggs_used(lot) == (old self).eggs_used(lot) + eggs_of(ticket, lot)
@@ -353,8 +353,8 @@ pub fn Bookings.free_trays(self, name: Str, span: Span) -> Int {
   (@machines.get(name)?.trays else 0) - @peak_trays(name, span)
 }
 
-// Counts the eggs on open and hatched tickets. That can be more than were entered, if the count was
-// cut after a hatch, or an earlier release promised them twice.
+// Counts the eggs on open, hatched and lost tickets. That can be more than were entered, if the
+// count was cut later, or an earlier release promised them twice.
 pub fn Bookings.promised_eggs(self, lot: Lot) -> i128 {
   claim result == eggs_held(@tickets, lot) + @eggs_used(lot) and result >= 0
   claim never panics

@@ -8,7 +8,10 @@ import ./planner { Request, Shortage }
 import ./rates { Batch, Count }
 import ./tickets { Order, Schedule, Span, Ticket }
 
-pub type Outcome = canceled | hatched(Int)
+pub type Outcome = canceled | hatched(Int) | lost
+
+// Eggs that have been in a setter can't go back to the store.
+fn Outcome.uses_eggs(self) -> Bool { self is :hatched(_) | :lost }
 
 pub data ClosedTicket { ticket: Ticket, outcome: Outcome }
 
@@ -20,8 +23,8 @@ pub type Hatchery {
 }
   // A ticket is found by its number, so no two may have the same one.
   claim is_numbered(@bookings.tickets, @closed)
-  // The eggs that count as used are those of the hatched tickets.
-  claim every lot: Lot { @bookings.eggs_used(lot) == eggs_hatched(@closed, lot) }
+  // The eggs that count as used are those of the hatched and lost tickets.
+  claim every lot: Lot { @bookings.eggs_used(lot) == eggs_spent(@closed, lot) }
   // No change loses or alters a ticket, whatever is recorded later.
   claim every method {
     every ticket in (old self).bookings.tickets {
@@ -29,14 +32,14 @@ pub type Hatchery {
     }
   }
   // Entering eggs, machines, outages or batches never closes a ticket to make the rest fit.
-  claim every method except [book, cancel, record_hatch, close] {
+  claim every method except [book, cancel, record_hatch, record_loss, close] {
     identical(@bookings.tickets, old @bookings.tickets) and identical(@closed, old @closed)
   }
   // A closed ticket stays as it is, so its number is never given out again.
   claim every method {
     every entry in (old self).closed { @closed.has(entry) }
   }
-  // Whatever the date, no change gives out eggs that an open or a hatched ticket has.
+  // Whatever the date, no change gives out eggs that an open, hatched or lost ticket has.
   claim every method {
     every lot: Lot {
       eggs_taken(self, lot) <= max(eggs_taken(old self, lot), @bookings.eggs.get(lot) else 0)
@@ -69,11 +72,11 @@ spec fn avoids_outages(ticket: Ticket, bookings: Bookings) -> Bool {
 }
 
 spec fn eggs_taken(kept: Hatchery, lot: Lot) -> Int {
-  eggs_held(kept.bookings.tickets, lot) + eggs_hatched(kept.closed, lot)
+  eggs_held(kept.bookings.tickets, lot) + eggs_spent(kept.closed, lot)
 }
 
-spec fn eggs_hatched(closed: [ClosedTicket], lot: Lot) -> Int {
-  closed.sum(entry => if entry.outcome is :hatched(_) { eggs_of(entry.ticket, lot) } else { 0 })
+spec fn eggs_spent(closed: [ClosedTicket], lot: Lot) -> Int {
+  closed.sum(entry => if entry.outcome is :canceled { 0 } else { eggs_of(entry.ticket, lot) })
 }
 
 // Whether the tickets, open and closed, share out the numbers from 1 up.
@@ -92,6 +95,7 @@ pub type Refusal =
   | nothing_hatched
   | set_day_passed
   | already_set
+  | not_set_yet
   | not_hatched_yet
   | hatched_too_soon(set: Day)
   | name_taken
@@ -103,6 +107,7 @@ pub fn Refusal.message(self) -> Text {
     :nothing_hatched => "Nothing hatched in this breed's recent batches, so no eggs are enough."
     :set_day_passed => "The day to set these eggs has passed. Check the order again."
     :already_set => "These eggs are already set. Record the hatch on delivery day."
+    :not_set_yet => "These eggs aren't set yet, so the batch can't be lost. It can be canceled."
     :not_hatched_yet => "That batch hasn't hatched yet."
     :hatched_too_soon(set) => "That's too soon for these eggs. They were set on {days.text(set)}."
     :name_taken => "There's already a machine with that name."
@@ -133,11 +138,11 @@ pub fn Hatchery.restore(
   if not has_own_numbers(bookings.tickets, closed) { return none }
   for at, entry in closed {
     invariant every lot: Lot {
-      bookings.eggs_used(lot) == eggs_hatched(closed[..at], lot)
+      bookings.eggs_used(lot) == eggs_spent(closed[..at], lot)
         and bookings.eggs_used(lot) <= at * rates.max_count
     }
 
-    if entry.outcome is :hatched(_) { bookings.use_up(entry.ticket) }
+    if entry.outcome.uses_eggs() { bookings.use_up(entry.ticket) }
   }
 
   Hatchery { bookings, batches, closed }
@@ -284,6 +289,24 @@ pub fn Hatchery.record_hatch(edit self, number: Size, batch: Batch, today: Day) 
   @close(index, :hatched(batch.hatched))
 }
 
+pub fn loss_refusal(ticket: Ticket, today: Day) -> Refusal? {
+  if today < ticket.schedule.set { :not_set_yet } else { none }
+}
+
+// Closes a ticket whose batch has died. That says nothing about the next eggs, so it adds no
+// record.
+pub fn Hatchery.record_loss(edit self, number: Size, today: Day) {
+  claim every ticket in old @bookings.tickets {
+    if ticket.number == number { succeeds == (today >= ticket.schedule.set) }
+  }
+
+  claim if succeeds { has_closed(old self, self, number, :lost) } else { identical(self, old self) }
+
+  index = @index_of(number)
+  if loss_refusal(@bookings.tickets[index], today) is some(refusal) { fail refusal }
+  @close(index, :lost)
+}
+
 // Whether the ticket with this number, and no other, has gone from the open ones to the closed.
 spec fn has_closed(before: Hatchery, after: Hatchery, number: Size, outcome: Outcome) -> Bool {
   open = before.bookings.tickets
@@ -304,7 +327,7 @@ fn Hatchery.index_of(self, number: Size) -> Size {
 
 fn Hatchery.close(edit self, index: Size, outcome: Outcome) {
   ticket = @bookings.remove(index)
-  if outcome is :hatched(_) { @bookings.use_up(ticket) }
+  if outcome.uses_eggs() { @bookings.use_up(ticket) }
   @closed.push(ClosedTicket { ticket, outcome })
 }
 

@@ -63,6 +63,15 @@ test "ducklings may have hatched early, but not by the day that their eggs were 
   expect hatchery.batches == [batch_of(128, 650)]
 }
 
+test "a batch can be lost from its set day on, which frees its trays but never its eggs" {
+  var hatchery = full_hatchery()
+  expect hatchery.record_loss(1, today: 100) fails :not_set_yet
+  hatchery.record_loss(1, today: each(101, 129, 500))
+  expect hatchery.offer(1) is none and hatchery.batches.is_empty()
+  hatchery.enter_eggs(:pekin, Span { first: 99, last: 99 }, 1000)
+  expect hatchery.offer(700)?.number == 2
+}
+
 test "a batch record changes later offers" {
   var hatchery = small_hatchery()
   expect hatchery.add_batch(batch_of(101, 500), today: 100) fails :not_hatched_yet
@@ -105,6 +114,7 @@ type Step =
   | order(breed: Breed, ducklings: Small, days_ahead: Small)
   | cancel(which: Small)
   | record_hatch(which: Small, lost: Small)
+  | record_loss(which: Small)
   | enter_eggs(breed: Breed, days_ahead: Small, count: Small)
   | add_machine(which: Small, stage: Stage, trays: Trays, eggs_per_tray: Trays)
   | change_machine(which: Small, Refit)
@@ -142,6 +152,7 @@ fn Trial.run(edit self, step: Step) {
     :record_hatch(which, lost) => if pick(@model.open, which) is some(ticket) {
       @record_hatch(ticket, lost)
     }
+    :record_loss(which) => if pick(@model.open, which) is some(ticket) { @record_loss(ticket) }
     :enter_eggs(breed, days_ahead, count) =>
       @enter_eggs(breed, Span { first: @today + days_ahead, last: @today + days_ahead + 3 }, count)
     :add_machine(which, stage, trays, eggs_per_tray) => @add_machine(
@@ -247,9 +258,20 @@ fn Trial.record_hatch(edit self, ticket: Ticket, lost: Small) {
   }
 
   @real.record_hatch(ticket.number, batch, @today)
-  @model.hatch(ticket)
+  @model.use_up(ticket)
   @model.add_batch(batch)
   expect @real.closed.last() == ClosedTicket { ticket, outcome: :hatched(batch.hatched) }
+}
+
+fn Trial.record_loss(edit self, ticket: Ticket) {
+  if @today < ticket.schedule.set {
+    expect @real.record_loss(ticket.number, @today) fails :not_set_yet
+    return
+  }
+
+  @real.record_loss(ticket.number, @today)
+  @model.use_up(ticket)
+  expect @real.closed.last() == ClosedTicket { ticket, outcome: :lost }
 }
 
 // Nothing hatches if 50 or more are lost.
@@ -377,7 +399,7 @@ test "and so does a season that's gone through again, after the date is set back
     trial.run(:set_date_back(60))
   }
 
-  expect not trial.model.hatched.is_empty()
+  expect not trial.model.used.is_empty()
 }
 
 test "and so does one in which machines keep breaking down" {
@@ -388,4 +410,14 @@ test "and so does one in which machines keep breaking down" {
   }
 
   expect trial.model.tickets_written >= 10
+}
+
+test "and so does one full of bad news" {
+  var trial = Trial.new(), rng = random.new(each(0..6))
+  for _ in 0..60 {
+    for _ in 0..3 { trial.run(busy_step(edit rng)) }
+    trial.run(:record_loss(rng.below(61)))
+  }
+
+  expect trial.real.closed.any(entry => entry.outcome is :lost)
 }

@@ -19,7 +19,8 @@ pub data Model {
   // By breed and day.
   laid: Map<(Breed, Int), Int> = Map(),
   promised: Map<(Breed, Int), Int> = Map(),
-  hatched: Map<(Breed, Int), Int> = Map(),
+  // The eggs of hatched and lost tickets.
+  used: Map<(Breed, Int), Int> = Map(),
   // In the order of their hatch days.
   batches: List<Batch> = [],
 }
@@ -104,7 +105,7 @@ fn Model.room(self, stage: Stage, breed: Breed, delivery: Int) -> Int {
 
 pub fn Model.free_eggs(self, breed: Breed, day: Int) -> Int {
   lot = (breed, day)
-  max(0, (@laid.get(lot) else 0) - (@promised.get(lot) else 0) - (@hatched.get(lot) else 0))
+  max(0, (@laid.get(lot) else 0) - (@promised.get(lot) else 0) - (@used.get(lot) else 0))
 }
 
 fn Model.fits(self, breed: Breed, ducklings: Int, delivery: Int, today: Int) -> Bool {
@@ -140,11 +141,9 @@ pub fn Model.close(edit self, ticket: Ticket) {
   @chart(ticket, -1)
 }
 
-pub fn Model.hatch(edit self, ticket: Ticket) {
+pub fn Model.use_up(edit self, ticket: Ticket) {
   @close(ticket)
-  for day, count in ticket.eggs {
-    @hatched.get_or_insert((ticket.order.breed, day), 0) += count
-  }
+  for day, count in ticket.eggs { @used.get_or_insert((ticket.order.breed, day), 0) += count }
 }
 
 // Writes a ticket on the chart if `sign` is 1, and rubs it out if it's -1.

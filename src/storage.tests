@@ -88,6 +88,16 @@ test "a file from the first release still opens, with a ticket of each breed" {
   expect kept.closed.size == 1 and kept.batches.size == 1 and kept.bookings.outages.is_empty()
 }
 
+// This is the demo, with Setter A out until further notice.
+const before_bad_news: [u8] = embed "golden/before_bad_news.dat"
+
+test "a file from before tickets could be short, switched or lost still opens" {
+  io.save("./hatchery.dat", before_bad_news)
+  var kept = demo.hatchery_on(today)
+  kept.set_outage("Setter A", :until_further_notice, today)
+  expect load(".") == kept
+}
+
 fn save_with_flip(whole: [u8], bit: Size) {
   var damaged = copy whole
   damaged[bit / 8] ^= u8(1) << (bit % 8)

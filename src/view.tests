@@ -15,6 +15,7 @@ const presses = [
   "b",
   "e",
   "h",
+  "l",
   "n",
   "o",
   "p",
@@ -72,6 +73,7 @@ test "however long a dialog is, and wherever it's scrolled to, its keys and fail
     (order, "y save this ticket", "y", "Not saved"),
     ("{order}y\r", "p write a file", "p", "Not written"),
     ("{order}yx", "y yes", "y", "Not saved"),
+    ("{order}yl", "y yes", "y", "Not saved"),
     ("5a{name}\r\r1\r1\r\x1b[Fx", "y yes", "y", "Not saved"),
     ("5a{name}\r\r1\r1", "Esc close", "\r", "Not saved"),
     ("5a{name}\r\r1\r1\r\x1b[Fo", "Esc close", "\r", "Not saved"),
@@ -88,6 +90,7 @@ test "however long a dialog is, and wherever it's scrolled to, its keys and fail
 const changes: [(Str, Int)] = [
   ("nNiran\r\r100\r+40\ry", 0),
   ("xy", 0),
+  ("ly", 5),
   ("h\r\r9\r8\r", 40),
   ("3e\r\r\r900\r", 0),
   ("4a\r-1\r90\r80\r70\r", 0),

@@ -13,6 +13,7 @@ table in_thai_layout(letter: Char) -> Char? {
   'b'  => '\u{0E34}'
   'e'  => '\u{0E33}'
   'h'  => '\u{0E49}'
+  'l'  => 'ส'
   'n'  => '\u{0E37}'
   'o'  => 'น'
   'p'  => 'ย'

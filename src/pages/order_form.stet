@@ -5,7 +5,7 @@ import /src/breeds { Breed }
 import /src/days
 import /src/fields
 import /src/hatchery { Quote }
-import /src/tickets { Order }
+import /src/tickets { Order, Ticket }
 import /src/widgets
 import /src/wording
 
@@ -14,6 +14,15 @@ pub data Form {
   breed: Breed = :khaki_campbell,
   ducklings: Text = "",
   wanted: Text = "",
+}
+
+pub fn Form.to_replace(ticket: Ticket) -> Form {
+  Form {
+    farmer: ticket.order.farmer,
+    breed: ticket.order.breed,
+    ducklings: "{ticket.order.ducklings}",
+    wanted: days.as_typed(ticket.schedule.delivery),
+  }
 }
 
 pub fn form_dialog(edit app: App, take form: Form) {

@@ -1,6 +1,7 @@
 // The list of work tickets.
 import extra/term_ui as ui
 import ./batches_page
+import ./order_form
 import /src/app { App, Notice }
 import /src/bookings { Bookings }
 import /src/days { Day }
@@ -63,6 +64,13 @@ pub fn show(edit app: App) {
     match hatchery.cancel_refusal(ticket, app.today) {
       some(refusal) => app.notice = :problem(refusal.message())
       none => app.dialog = :cancel(ticket)
+    }
+  }
+
+  if widgets.key('l', "lost") {
+    match hatchery.loss_refusal(ticket, app.today) {
+      some(refusal) => app.notice = :problem(refusal.message())
+      none => app.dialog = :loss(ticket)
     }
   }
 
@@ -131,6 +139,16 @@ pub fn cancel_dialog(edit app: App, ticket: Ticket) {
   }
 }
 
+pub fn loss_dialog(edit app: App, ticket: Ticket) {
+  (number, today) = (ticket.number, app.today)
+  question = "Close ticket {number} for {ticket.order.farmer} as lost? Its eggs stay used for good."
+  done = "Closed ticket {number} as lost. Order it again, or press Esc."
+  if widgets.confirm(edit app, question)
+      and app.change(done, (edit kept) => kept.record_loss(number, today)) {
+    app.dialog = :order(order_form.Form.to_replace(ticket))
+  }
+}
+
 fn first_step(kept: Hatchery) -> Str {
   if kept.bookings.machines.is_empty() or kept.bookings.eggs.is_empty() {
     "To begin, enter the hatchery's setters and hatchers under Machines, and its eggs under Eggs."
@@ -157,5 +175,6 @@ fn outcome_text(outcome: Outcome) -> Text {
   match outcome {
     :canceled => "canceled"
     :hatched(count) => "{count.with_commas()} hatched"
+    :lost => "lost"
   }
 }

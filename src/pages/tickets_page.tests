@@ -103,3 +103,55 @@ test "a ticket stays open if canceling it wasn't saved" {
   expect desk.press("xy").contains("Not saved")
   expect storage.load(".")?.bookings.tickets.size == 2
 }
+
+// Case 8.
+test "a lost batch frees its trays, keeps its eggs used, and is offered again as a new order" {
+  var desk = Desk.with_demo()
+  desk.app.today = today + 1
+  expect desk.press("{down}l").contains("aren't set yet") and desk.app.dialog is none
+  desk.app.today = today + 3
+  expect desk.press("l").contains("Close ticket 1 for Somchai as lost?")
+  form = desk.press("y")
+  for row in ["Farmer Somchai", "< Khaki Campbell >", "Ducklings 1500", "6/2/2027 Sat 6 Feb 2027"] {
+    expect form.contains(row)
+  }
+
+  var later = Desk.from_file()
+  later.app.today = today + 3
+  expect later.press("2").contains("Sun 10 Jan 2027 ········ 0/72")
+  eggs = later.press("3")
+  for row in ["3 Jan 2027 600 600 0", "4 Jan 2027 600 600 0", "5 Jan 2027 600 335 265"] {
+    expect eggs.contains(row)
+  }
+
+  expect later.app.hatchery.batches.size == 3
+
+  answer = desk.press("\r\r\r\r")
+  for line in [
+    "so it's too soon",
+    "The nearest day that fits is Sun 7 Feb 2027",
+    "Ticket 3 for Somchai: Khaki Campbell, 1,500 ducklings",
+    "265 laid 5 Jan, 600 laid 6 Jan, 600 laid 7 Jan",
+    "600 laid 8 Jan, 70 laid 9 Jan",
+  ] {
+    expect answer.contains(line)
+  }
+
+  expect desk.press("y").contains("3 Somchai Khaki Campbell 1,500 Sun 7 Feb 2027 set TODAY")
+}
+
+test "Esc keeps a ticket open at the question, and leaves it lost at the order form" {
+  var desk = Desk.with_demo()
+  desk.app.today = today + 5
+  key = each("l", "L", "ส")
+  expect desk.press("{key}{escape}").contains("set TODAY") and storage.load(".") is none
+  expect desk.press("{key}y{escape}").contains("2 Malee Muscovy 300 Tue 16 Feb 2027 lost")
+  expect desk.press("{down}\r").contains("CLOSED: lost")
+  _ = desk.press(escape)
+  expect not desk.press(key).contains("Are you sure?")
+}
+
+test "the order that replaces a lost ticket is for its delivery day, not the one first asked for" {
+  var desk = Desk.with_demo()
+  expect desk.press("nNiran\r\r50\r+10\ryly").contains("4/2/2027 Thu 4 Feb 2027")
+}
