@@ -32,8 +32,10 @@ pub type Bookings {
   claim has_enough_eggs(@eggs, @tickets)
   // Each batch fits in trays of its own, in machines of the right kind.
   claim every ticket in @tickets { has_own_trays(ticket, @machines) }
-  // Each ticket has all the eggs that it needs, and a place for them.
-  claim every ticket in @tickets { is_filled(ticket) }
+  // Each ticket's eggs are fit to set.
+  claim every ticket in @tickets { is_fresh(ticket) }
+  // It has a place for all the eggs that it needs, even while it's short of them.
+  claim every ticket in @tickets { has_places(ticket) }
   // It takes no more than that.
   claim every ticket in @tickets { is_exact(ticket) }
   // Each ticket's eggs are set and moved in time to hatch on delivery day.
@@ -51,13 +53,19 @@ pub spec fn keep_rules(
 }
 
 // Whether they'd still hold with one more ticket.
-pub spec fn Bookings.can_book(self, ticket: Ticket) -> Bool {
+pub spec fn Bookings.can_hold(self, ticket: Ticket) -> Bool {
   is_sound(ticket, @machines) and @leaves_eggs(ticket) and @leaves_trays(ticket)
+}
+
+// A new order also needs all of its eggs.
+pub spec fn Bookings.can_book(self, ticket: Ticket) -> Bool {
+  @can_hold(ticket) and is_filled(ticket)
 }
 
 pub spec fn is_sound(ticket: Ticket, machines: Map<Text, Machine>) -> Bool {
   has_own_trays(ticket, machines)
-    and is_filled(ticket)
+    and is_fresh(ticket)
+    and has_places(ticket)
     and is_exact(ticket)
     and hatches_on_time(ticket)
 }
@@ -143,13 +151,22 @@ spec fn has_own_trays(ticket: Ticket, machines: Map<Text, Machine>) -> Bool {
 spec fn is_filled(ticket: Ticket) -> Bool {
   eggs = ticket.eggs.values().sum()
   eggs * ticket.rates.hatched >= ticket.order.ducklings * ticket.rates.set
-    and (every laid, _ in ticket.eggs { ticket.schedule.set - 7 <= laid <= ticket.schedule.set })
     and places(ticket.loads, :setter) == eggs
+}
+
+spec fn is_fresh(ticket: Ticket) -> Bool {
+  every laid, _ in ticket.eggs { ticket.schedule.set - 7 <= laid <= ticket.schedule.set }
+}
+
+spec fn has_places(ticket: Ticket) -> Bool {
+  eggs = places(ticket.loads, :setter)
+  eggs * ticket.rates.hatched >= ticket.order.ducklings * ticket.rates.set
     and places(ticket.loads, :hatcher) * ticket.rates.set >= eggs * ticket.rates.fertile
 }
 
 spec fn is_exact(ticket: Ticket) -> Bool {
-  ticket.eggs.values().sum() == ticket.rates.eggs_to_set(ticket.order.ducklings)
+  ticket.eggs.values().sum() <= places(ticket.loads, :setter)
+    and places(ticket.loads, :setter) == ticket.rates.eggs_to_set(ticket.order.ducklings)
     and places(ticket.loads, :hatcher) == ticket.rates.eggs_to_move(ticket.order.ducklings)
 }
 
@@ -185,7 +202,8 @@ pub fn Bookings.new(
   var bookings = Bookings { machines, eggs, tickets: [] }
   for at, ticket in tickets {
     proof rules_allow_next(bookings, tickets, at)
-    bookings.add(ticket)
+    if not bookings.has_room_for(ticket) { fail DoesNotFit { ticket: ticket.number } }
+    bookings.tickets.push(ticket)
   }
 
   Bookings { ..bookings, outages }
@@ -242,7 +260,7 @@ pub fn Bookings.affected_by(self, name: Str, today: Day) -> List<Size> {
 proof fn rules_allow_next(bookings: Bookings, tickets: [Ticket], at: Int) {
   require 0 <= at < tickets.size and identical(bookings.tickets[..], tickets[..at])
   require bookings.used_eggs.is_empty() and bookings.outages.is_empty()
-  claim if keep_rules(bookings.machines, bookings.eggs, tickets) { bookings.can_book(tickets[at]) }
+  claim if keep_rules(bookings.machines, bookings.eggs, tickets) { bookings.can_hold(tickets[at]) }
 
   ticket = tickets[at]
   if keep_rules(bookings.machines, bookings.eggs, tickets) {
@@ -278,7 +296,14 @@ pub fn Bookings.accepts(self, ticket: Ticket) -> Bool {
   claim result == @can_book(ticket)
   claim never panics
 
-  ticket.is_complete()
+  ticket.is_complete() and @has_room_for(ticket)
+}
+
+fn Bookings.has_room_for(self, ticket: Ticket) -> Bool {
+  claim result == @can_hold(ticket)
+  claim never panics
+
+  ticket.is_planned()
     and ticket.has_breeds_times()
     and @has_eggs_for(ticket)
     and @has_trays_for(ticket)

@@ -68,3 +68,18 @@ test "a ticket whose loads add up to more than an Int is refused" {
 
   expect not bookings_with(setter_trays: 5, hatcher_trays: 5).takes(ticket)
 }
+
+test "a short ticket is kept with all its trays, but is never booked as a new one" {
+  bookings = bookings_with(setter_trays: 5, hatcher_trays: 5)
+  var short = sample_ticket(1, 50, set: 100)
+  if each(true, false) { short.eggs[100] = 49 } else { short.eggs.clear() }
+  expect not bookings.takes(short)
+  expect Bookings.new(bookings.machines, bookings.eggs, [short]).trays_booked("S", 100) == 5
+}
+
+test "a ticket with an egg too many isn't kept" {
+  bookings = bookings_with(setter_trays: 9, hatcher_trays: 9)
+  var ticket = sample_ticket(1, 50, set: 100)
+  ticket.eggs[99] = 1
+  expect Bookings.new(bookings.machines, bookings.eggs, [ticket]) fails DoesNotFit { ticket: 1 }
+}

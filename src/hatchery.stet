@@ -245,7 +245,7 @@ pub fn Hatchery.book(edit self, ticket: Ticket, today: Day) {
 
 // Eggs that have been in a setter can't go back to the store, and still fill its trays.
 pub fn cancel_refusal(ticket: Ticket, today: Day) -> Refusal? {
-  if today > ticket.schedule.set { :already_set } else { none }
+  if ticket.is_set(today) { :already_set } else { none }
 }
 
 pub fn Hatchery.cancel(edit self, number: Size, today: Day) {

@@ -117,3 +117,10 @@ pub fn Rates.eggs_to_move(self, ducklings: Count) -> Size {
 
   Int((i128(@eggs_to_set(ducklings)) * @fertile + @set - 1) / @set)
 }
+
+// Returns how many ducklings to expect from this many eggs, rounded down.
+pub fn Rates.ducklings_from(self, eggs: Size) -> Size {
+  claim result * @set <= eggs * @hatched < (result + 1) * @set
+
+  Int(i128(eggs) * @hatched / @set)
+}

@@ -70,7 +70,16 @@ fn Saved.restored(take self) -> Hatchery? {
 
 fn Saved.encode(self) -> List<u8> { sealed(bytes.encode(self)) }
 
-fn Saved.decode(contents: [u8]) -> Saved? { bytes.try_decode<Saved>(try unsealed(contents)) }
+fn Saved.decode(contents: [u8]) -> Saved? {
+  saved = try bytes.try_decode<Saved>(try unsealed(contents))
+
+  // The first release had no short tickets, so in a file with no checksum, one is damage.
+  if contents.starts_with(mark) or saved.tickets.all(ticket => ticket.is_complete()) {
+    saved
+  } else {
+    none
+  }
+}
 
 // What's written reads back, and no check on reading can then lock the clerk out of it.
 pub proof fn reads_back(kept: Hatchery) {

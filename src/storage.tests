@@ -115,12 +115,14 @@ test "a file with any one bit changed is refused" {
 }
 
 // It has no checksum, so it may open.
-test "a first release's file with a bit changed doesn't open with wrong days or numbers" {
+test "a first release's file with a bit changed doesn't open with wrong days, numbers or eggs" {
   for bit in 0..first_release.size * 8 {
     save_with_flip(first_release, bit)
     kept = (load(".") catch Problem.damaged { continue }) else panic("it's there")
     open = kept.bookings.tickets
     expect open.map(ticket => Int(ticket.number)) == [2, 3, 4, 5, 6]
+
+    expect not open.any(ticket => ticket.is_short())
 
     // The two are the same until a breed's days are changed.
     for index, as_booked in [28, 28, 28, 32, 35] {

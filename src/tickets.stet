@@ -62,13 +62,23 @@ pub data Ticket {
   // These two are kept, so that later records or a change to a breed don't alter a promise.
   rates: Rates,
   schedule: Schedule,
-  // How many eggs to take from the store, by the day that they were laid.
+  // How many eggs to take from the store, by the day that they were laid. A short ticket has fewer
+  // than its loads were planned for.
   eggs: Map<Day, Count>,
   // By the machine's name.
   loads: Map<Text, Load>,
 }
 
 pub fn Ticket.eggs_for(self, stage: Stage) -> Size { @order.eggs_for(stage, @rates) }
+
+// A ticket is set once its set day has passed.
+pub fn Ticket.is_set(self, today: Day) -> Bool { today > @schedule.set }
+
+pub fn Ticket.egg_count(self) -> Int { @eggs.values().sum() }
+
+pub fn Ticket.eggs_lacking(self) -> Int { @eggs_for(:setter) - @egg_count() }
+
+pub fn Ticket.is_short(self) -> Bool { @eggs_lacking() > 0 }
 
 pub fn Ticket.trays_in(self, machine: Str, day: Int) -> Int {
   if not @schedule.set <= day <= @schedule.delivery { return 0 }
@@ -83,8 +93,11 @@ pub fn Ticket.eggs_from(self, breed: Breed, laid: Day) -> Int {
 
 // Whether the ticket has all the eggs that its order needs, all of them fresh, and a place for each
 // at both stages.
-pub fn Ticket.is_complete(self) -> Bool {
-  @eggs.values().sum() == @eggs_for(:setter)
+pub fn Ticket.is_complete(self) -> Bool { @is_planned() and not @is_short() }
+
+// Whether it's complete, apart from any eggs that it lacks.
+pub fn Ticket.is_planned(self) -> Bool {
+  @eggs_lacking() >= 0
     and @eggs.all((laid, _) => 0 <= @schedule.set - laid <= max_storage_days)
     and @eggs_placed(:setter) == @eggs_for(:setter)
     and @eggs_placed(:hatcher) == @eggs_for(:hatcher)

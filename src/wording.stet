@@ -50,9 +50,17 @@ pub fn ticket_lines(ticket: Ticket) -> List<Text> {
   var lines: List<Text> = [
     "Ticket {ticket.number} for {order.farmer}: {order.breed.title}, {ducklings}",
     "Allows for {rates_line(ticket.rates)}",
-    step("Set", schedule.set, counted(ticket.eggs_for(:setter), "egg", "eggs")),
   ]
-  picks = ticket.eggs.map((laid, count) => "{count.with_commas()} laid {days.short_text(laid)}")
+  var to_set = counted(ticket.eggs_for(:setter), "egg", "eggs")
+  if ticket.is_short() {
+    lines.push(shortfall_line(ticket))
+    to_set = "{ticket.egg_count().with_commas()} of the {to_set} planned"
+  }
+
+  lines.push(step("Set", schedule.set, to_set))
+  picks = ticket.eggs.keys()
+    .sorted()
+    .map(laid => "{ticket.eggs[laid].with_commas()} laid {days.short_text(laid)}")
   for group in picks.chunks(3) { lines.push("{indent}{group.join(", ")}") }
   lines.append(load_lines(ticket, :setter))
 
@@ -67,6 +75,12 @@ pub fn ticket_lines(ticket: Ticket) -> List<Text> {
   }
 
   lines
+}
+
+fn shortfall_line(ticket: Ticket) -> Text {
+  eggs = counted(ticket.egg_count(), "egg", "eggs")
+  ducklings = counted(ticket.rates.ducklings_from(ticket.egg_count()), "duckling", "ducklings")
+  "SHORT: has {eggs}, lacks {ticket.eggs_lacking().with_commas()}. Expect {ducklings}."
 }
 
 const indent = "           "

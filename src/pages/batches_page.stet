@@ -63,7 +63,7 @@ pub fn Form.for_ticket(ticket: Ticket) -> Form {
     ticket: ticket.number,
     breed: ticket.order.breed,
     hatch_day: days.as_typed(ticket.schedule.delivery),
-    set: "{ticket.eggs_for(:setter)}",
+    set: "{ticket.egg_count()}",
   }
 }
 

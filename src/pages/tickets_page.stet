@@ -41,7 +41,7 @@ pub fn show(edit app: App) {
   app.selected = widgets.table(columns, count, app.selected, first_step(kept), row => {
     Row { ticket, outcome } = row_at(kept, row)
     [
-      if outcome is none and is_affected(kept.bookings, ticket, app.today) { "!" } else { "" },
+      if outcome is none { marks(kept.bookings, ticket, app.today) } else { "" },
       "{ticket.number}",
       ticket.order.farmer,
       ticket.order.breed.title,
@@ -54,6 +54,10 @@ pub fn show(edit app: App) {
   if count == 0 { return }
   if kept.bookings.tickets.any(ticket => is_affected(kept.bookings, ticket, app.today)) {
     ui.label("! has trays in a machine that's out of service", style: widgets.bad)
+  }
+
+  if kept.bookings.tickets.any(ticket => ticket.is_short()) {
+    ui.label("* is short of eggs", style: widgets.bad)
   }
 
   Row { ticket, outcome } = row_at(kept, app.selected)
@@ -77,6 +81,13 @@ pub fn show(edit app: App) {
   if app.today >= ticket.schedule.delivery and widgets.key('h', "record hatch") {
     app.dialog = :batch(batches_page.Form.for_ticket(ticket))
   }
+}
+
+fn marks(booked: Bookings, ticket: Ticket, today: Day) -> Text {
+  var shown = ""
+  if is_affected(booked, ticket, today) { shown.push('!') }
+  if ticket.is_short() { shown.push('*') }
+  shown
 }
 
 fn is_affected(booked: Bookings, ticket: Ticket, today: Day) -> Bool {

@@ -1,6 +1,8 @@
 import io
 import system { FakeDisk }
+import /src/bookings { Bookings }
 import /src/desk { Desk, down, erase, escape, today }
+import /src/hatchery { Hatchery }
 import /src/storage
 
 with Fs, Disk, FileInfo, FileControl = FakeDisk.new()
@@ -154,4 +156,45 @@ test "Esc keeps a ticket open at the question, and leaves it lost at the order f
 test "the order that replaces a lost ticket is for its delivery day, not the one first asked for" {
   var desk = Desk.with_demo()
   expect desk.press("nNiran\r\r50\r+10\ryly").contains("4/2/2027 Thu 4 Feb 2027")
+}
+
+// The demo, in which ticket 2 has lost its 120 eggs from 5 January.
+fn with_a_short_ticket() -> Desk {
+  booked = Desk.with_demo().app.hatchery.bookings
+  var open = copy booked.tickets
+  _ = open[1].eggs.swap_remove(today - 2)
+  kept = Hatchery.restore(Bookings.new(booked.machines, booked.eggs, open), [], [])
+  Desk.new(kept else panic("the numbers are the same"))
+}
+
+const printed_short = """
+  Ticket 2 for Malee: Muscovy, 300 ducklings
+  Allows for 82.0% fertile, and 73.2% of those hatch (usual rates)
+  SHORT: has 380 eggs, lacks 120. Expect 228 ducklings.
+  Set      Tue 12 Jan 2027: 380 of the 500 eggs planned
+             120 laid 6 Jan, 120 laid 7 Jan, 120 laid 8 Jan
+             20 laid 9 Jan
+             into Setter A: 4 trays, 500 eggs
+  Move     Fri 12 Feb 2027: 410 fertile eggs
+             into Hatcher A: 5 trays, 410 eggs
+  Deliver  Tue 16 Feb 2027: 300 ducklings
+
+  """
+
+test "a short ticket's view, printout and hatch form give the eggs that it has" {
+  var desk = with_a_short_ticket()
+  expect desk.press("\rp").contains("SHORT: has 380 eggs, lacks 120. Expect 228 ducklings.")
+  expect io.read_text("./ticket-2.txt") == printed_short
+  desk.app.today = today + 40
+  expect desk.press("\rh").contains("Eggs set 380")
+}
+
+test "a short ticket has a mark of its own, until it's closed" {
+  var desk = with_a_short_ticket()
+  screen = desk.press("")
+  expect screen.contains("\n* 2 Malee") and screen.contains("\n1 Somchai")
+  expect screen.contains("* is short of eggs")
+  _ = desk.press("5o\r{escape}")
+  expect desk.press("1").contains("\n!* 2 Malee") and desk.press("").contains("\n! 1 Somchai")
+  expect not desk.press("xy").contains("*")
 }
