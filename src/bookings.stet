@@ -209,11 +209,40 @@ pub fn Bookings.new(
   Bookings { ..bookings, outages }
 }
 
-// Books the open tickets again with other machines or eggs, so that a change can't take away what's
-// promised. Used eggs only stand in the way of a new ticket.
-pub fn Bookings.refit(edit self, take machines: Map<Text, Machine>, take eggs: Map<Lot, Count>) {
-  rebooked = Bookings.new(machines, eggs, @tickets, @outages)
+// Books the open tickets again with other machines, so that a change can't take away what's
+// promised.
+pub fn Bookings.refit(edit self, take machines: Map<Text, Machine>) {
+  rebooked = Bookings.new(machines, @eggs, @tickets, @outages)
   self = Bookings { ..rebooked, used_eggs: @used_eggs }
+}
+
+// A count of none means no eggs. It can be below the used eggs, but not what open tickets hold.
+pub fn Bookings.set_egg_count(edit self, lot: Lot, count: Count?) {
+  if @promised_eggs(lot) - @eggs_used(lot) > (count else 0) {
+    holder = @tickets.last_where(ticket => ticket.eggs_from(lot.breed, lot.laid) > 0)
+    fail DoesNotFit { ticket: holder?.number else panic("a ticket holds them") }
+  }
+
+  if count is some(given) { @eggs[lot] = given } else { _ = @eggs.swap_remove(lot) }
+}
+
+// Gives free eggs to the short ticket at this position.
+pub fn Bookings.give_eggs(edit self, index: Size, laid: Day, count: Count) {
+  proved require index < @tickets.size
+  proved require @tickets[index].schedule.set - 7 <= laid <= @tickets[index].schedule.set
+  proved require count <= @eggs_left(Lot { breed: @tickets[index].order.breed, laid })
+  proved require count <= @tickets[index].eggs_lacking()
+
+  edit held = @tickets[index].eggs
+  held[laid] = (held.get(laid) else 0) + count
+}
+
+// Frees some of the eggs that the ticket at this position holds. It keeps its trays.
+pub fn Bookings.take_back_eggs(edit self, index: Size, laid: Day, count: Count) {
+  proved require index < @tickets.size and count <= (@tickets[index].eggs.get(laid) else 0)
+
+  edit held = @tickets[index].eggs
+  if count < held[laid] { held[laid] -= count } else { _ = held.swap_remove(laid) }
 }
 
 // With no outage, the machine is in service.

@@ -19,7 +19,7 @@ pub fn hatchery_on(today: Day) -> Hatchery {
   made.add_machine("Setter B", Machine { stage: :setter, trays: 24, eggs_per_tray: 126 })
   made.add_machine("Hatcher A", Machine { stage: :hatcher, trays: 24, eggs_per_tray: 100 })
   for (breed, count) in daily_eggs {
-    made.enter_eggs(breed, Span { first: today - 7, last: today + 59 }, count)
+    made.enter_eggs(breed, Span { first: today - 7, last: today + 59 }, count, today)
   }
 
   for batch in [

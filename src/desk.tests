@@ -38,7 +38,7 @@ pub fn Desk.with_cabinets(count: Size) -> Desk {
     }
   }
 
-  kept.enter_eggs(:khaki_campbell, Span { first: today - 7, last: today + 60 }, 5000)
+  kept.enter_eggs(:khaki_campbell, Span { first: today - 7, last: today + 60 }, 5000, today)
   Desk.new(kept)
 }
 

@@ -6,6 +6,7 @@ import ./breeds { Breed }
 import ./days { Day }
 import ./planner { Request, Shortage }
 import ./rates { Batch, Count }
+import ./sharing
 import ./tickets { Order, Schedule, Span, Ticket }
 
 pub type Outcome = canceled | hatched(Int) | lost
@@ -359,13 +360,13 @@ pub fn Hatchery.add_machine(edit self, name: Str, machine: Machine) {
 pub fn Hatchery.change_machine(edit self, name: Str, machine: Machine) {
   var machines = copy @bookings.machines
   machines[name] = machine
-  refit(edit @bookings, machines, copy @bookings.eggs)
+  refit(edit @bookings, machines)
 }
 
 pub fn Hatchery.remove_machine(edit self, name: Str) {
   var machines = copy @bookings.machines
   machines.retain((other, _) => other != name)
-  refit(edit @bookings, machines, copy @bookings.eggs)
+  refit(edit @bookings, machines)
   @bookings.set_outage(name, none)
 }
 
@@ -390,17 +391,20 @@ pub fn Hatchery.set_outage(edit self, name: Str, outage: Outage, today: Day) {
   @bookings.set_outage(name, if outage == :back_on(today) { none } else { outage })
 }
 
-// Replaces the breed's count on each of these days. A count of none means no eggs.
-pub fn Hatchery.enter_eggs(edit self, breed: Breed, span: Span, each_day: Count?) {
-  var eggs = copy @bookings.eggs
+// Replaces the breed's count on each of these days, and shares the eggs out again. A count of none
+// means no eggs.
+pub fn Hatchery.enter_eggs(edit self, breed: Breed, span: Span, each_day: Count?, today: Day) {
+  var changed = copy @bookings
   for laid in span.first..=span.last {
-    lot = Lot { breed, laid }
-    if each_day is some(count) { eggs[lot] = count } else { _ = eggs.swap_remove(lot) }
+    sharing.recount(edit changed, Lot { breed, laid }, each_day, today) catch e {
+      fail Refusal.promised_to(e.ticket)
+    }
   }
 
-  refit(edit @bookings, copy @bookings.machines, eggs)
+  sharing.top_up(edit changed, today)
+  @bookings = changed
 }
 
-fn refit(edit bookings: Bookings, take machines: Map<Text, Machine>, take eggs: Map<Lot, Count>) {
-  bookings.refit(machines, eggs) catch e { fail Refusal.promised_to(e.ticket) }
+fn refit(edit bookings: Bookings, take machines: Map<Text, Machine>) {
+  bookings.refit(machines) catch e { fail Refusal.promised_to(e.ticket) }
 }

@@ -11,7 +11,7 @@ fn small_hatchery() -> Hatchery {
   var hatchery = Hatchery.new()
   hatchery.add_machine("Big", Machine { stage: :setter, trays: 10, eggs_per_tray: 100 })
   hatchery.add_machine("H", Machine { stage: :hatcher, trays: 10, eggs_per_tray: 100 })
-  hatchery.enter_eggs(:pekin, Span { first: 100, last: 101 }, 500)
+  hatchery.enter_eggs(:pekin, Span { first: 100, last: 101 }, 500, today: 100)
   hatchery
 }
 
@@ -68,7 +68,7 @@ test "a batch can be lost from its set day on, which frees its trays but never i
   expect hatchery.record_loss(1, today: 100) fails :not_set_yet
   hatchery.record_loss(1, today: each(101, 129, 500))
   expect hatchery.offer(1) is none and hatchery.batches.is_empty()
-  hatchery.enter_eggs(:pekin, Span { first: 99, last: 99 }, 1000)
+  hatchery.enter_eggs(:pekin, Span { first: 99, last: 99 }, 1000, today: 100)
   expect hatchery.offer(700)?.number == 2
 }
 
@@ -83,14 +83,78 @@ test "a batch record changes later offers" {
   expect hatchery.offer(100)?.eggs_for(:setter) == 200
 }
 
-test "eggs and machines that are promised can't be taken away" {
+test "eggs that are set, and machines that are promised, can't be taken away" {
   var hatchery = full_hatchery()
   smaller = Machine { stage: :setter, trays: 9, eggs_per_tray: 100 }
-  expect hatchery.enter_eggs(:pekin, Span { first: 101, last: 105 }, 499) fails :promised_to(1)
+  expect hatchery.enter_eggs(
+    :pekin,
+    Span { first: 101, last: 105 },
+    499,
+    today: 102,
+  ) fails :promised_to(1)
   expect hatchery.change_machine("Big", smaller) fails :promised_to(1)
   expect hatchery.remove_machine("H") fails :promised_to(1)
   expect hatchery.add_machine("BIG", smaller) fails :name_taken
   expect hatchery == full_hatchery()
+}
+
+// Three tickets of 300 eggs each, set on days 101, 102 and 102. The second has 200 eggs from
+// day 100.
+fn three_tickets() -> Hatchery {
+  var hatchery = small_hatchery()
+  for wanted in [129, 130, 130] {
+    order = Order { farmer: "Somchai", breed: :pekin, ducklings: 210, wanted }
+    hatchery.book(hatchery.quote(order, 100).offer else panic("it fits"), today: 100)
+  }
+
+  hatchery
+}
+
+fn Hatchery.enter(edit self, day: Day, count: Int, today: Day) {
+  @enter_eggs(:pekin, Span { first: day, last: day }, Count.of(count), today)
+}
+
+// By ticket number.
+fn Hatchery.lacking(self) -> List<Int> {
+  @bookings.tickets.sorted_by(ticket => ticket.number).map(ticket => ticket.eggs_lacking())
+}
+
+test "the highest number gives up eggs first, and the lowest gets them first, in any file's order" {
+  booked = three_tickets().bookings
+  open = each(booked.tickets, booked.tickets.reversed())
+  var hatchery = Hatchery.restore(Bookings.new(booked.machines, booked.eggs, open), [], [])
+    else panic("the numbers are the same")
+  hatchery.enter(101, 150, today: 100)
+  expect hatchery.lacking() == [0, 0, 250]
+  hatchery.enter(100, 0, today: 100)
+  expect hatchery.lacking() == [300, 200, 250]
+  hatchery.enter(99, 350, today: 100)
+  expect hatchery.lacking() == [0, 150, 250]
+
+  // These are too old for the last two.
+  hatchery.enter(94, 900, today: 100)
+  expect hatchery.lacking() == [0, 150, 250]
+}
+
+test "the eggs of a set or a lost ticket count first, whatever its number" {
+  var hatchery = three_tickets()
+  hatchery.record_loss(3, today: 102)
+  hatchery.enter(101, 310, today: 102)
+  expect hatchery.lacking() == [0, 90]
+  expect hatchery.enter(100, 299, today: 102) fails :promised_to(1)
+  hatchery.enter(100, 300, today: 102)
+  expect hatchery.lacking() == [0, 290]
+}
+
+test "one day that's too low refuses the whole run" {
+  var hatchery = three_tickets()
+  expect hatchery.enter_eggs(
+    :pekin,
+    Span { first: 99, last: 101 },
+    299,
+    today: 102,
+  ) fails :promised_to(1)
+  expect hatchery == three_tickets()
 }
 
 test "a machine that's out stays out when it's edited, but not when it's removed and added again" {
@@ -188,6 +252,7 @@ fn Trial.compare(self) {
   booked = @real.bookings
   expect not @model.is_overbooked()
   expect booked.tickets == @model.open and @real.batches == @model.batches
+  expect booked.tickets.all(ticket => ticket.is_short() == model.is_short(ticket))
   expect @real.closed.size == @model.tickets_written - @model.open.size
   expect booked.machines.map((name, machine) => (name, machine)) == @model.machines
   for name in machine_names {
@@ -304,8 +369,10 @@ fn Trial.try_change(edit self, take changed: Model, apply: fn(edit Hatchery) fai
 
 fn Trial.enter_eggs(edit self, breed: Breed, span: Span, count: Small) {
   var changed = copy @model
-  for day in span.first..=span.last { changed.laid[(breed, day)] = count }
-  @try_change(changed, (edit real) => real.enter_eggs(breed, span, Count.of(count)))
+  today = @today
+  for day in span.first..=span.last { changed.recount(breed, day, count, today) }
+  changed.top_up(today)
+  @try_change(changed, (edit real) => real.enter_eggs(breed, span, Count.of(count), today))
 }
 
 fn Trial.add_machine(edit self, name: Str, machine: Machine) {
@@ -413,11 +480,18 @@ test "and so does one in which machines keep breaking down" {
 }
 
 test "and so does one full of bad news" {
-  var trial = Trial.new(), rng = random.new(each(0..6))
+  var trial = Trial.new(), rng = random.new(each(0..6)), was_short = false
   for _ in 0..60 {
     for _ in 0..3 { trial.run(busy_step(edit rng)) }
     trial.run(:record_loss(rng.below(61)))
+
+    // These eggs are about when an open ticket is set.
+    ticket = pick(trial.model.open, rng.below(61)) else continue
+    days_ahead = (ticket.schedule.set - rng.below(9) - trial.today).clamp(0, 60)
+    trial.run(:enter_eggs(ticket.order.breed, days_ahead, rng.below(14)))
+    if trial.model.open.any(other => model.is_short(other)) { was_short = true }
   }
 
+  expect was_short
   expect trial.real.closed.any(entry => entry.outcome is :lost)
 }

@@ -158,6 +158,55 @@ fn Model.chart(edit self, ticket: Ticket, sign: Int) {
   }
 }
 
+// Returns the lowest number first.
+fn Model.not_set(self, today: Int) -> List<Size> {
+  @open.filter(ticket => ticket.schedule.set >= today).map(ticket => ticket.number).sorted()
+}
+
+fn Model.position(self, number: Size) -> Size {
+  @open.find_where(ticket => ticket.number == number) else panic("it's open")
+}
+
+// Gives a ticket one egg if `sign` is 1, and takes one away if it's -1.
+fn Model.move_egg(edit self, at: Size, day: Int, sign: Int) {
+  edit ticket = @open[at]
+  count = (ticket.eggs.swap_remove(day) else 0) + sign
+  if count > 0 { ticket.eggs[day] = count }
+  @promised.get_or_insert((ticket.order.breed, day), 0) += sign
+}
+
+// If the set tickets hold more than this, the model is left overbooked.
+pub fn Model.recount(edit self, breed: Breed, day: Int, count: Int, today: Int) {
+  lot = (breed, day)
+  is_cut = count < (@laid.get(lot) else 0)
+  @laid[lot] = count
+  if not is_cut { return }
+  for number in @not_set(today).reversed() {
+    at = @position(number)
+    while @open[at].order.breed == breed
+        and @open[at].eggs.has(day)
+        and @promised[lot] + (@used.get(lot) else 0) > count {
+      @move_egg(at, day, -1)
+    }
+  }
+}
+
+pub fn Model.top_up(edit self, today: Int) {
+  for number in @not_set(today) {
+    at = @position(number)
+    set = @open[at].schedule.set
+    for day in set - 7..=set {
+      while is_short(@open[at]) and @free_eggs(@open[at].order.breed, day) > 0 {
+        @move_egg(at, day, 1)
+      }
+    }
+  }
+}
+
+pub fn is_short(ticket: Ticket) -> Bool {
+  ticket.eggs.values().sum() * ticket.rates.hatched < ticket.order.ducklings * ticket.rates.set
+}
+
 pub fn Model.machine(self, name: Str) -> Machine? {
   @machines.first_where(((other, _)) => other == name)?.1
 }

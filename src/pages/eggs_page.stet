@@ -70,7 +70,8 @@ fn submit(edit app: App, form: Form, earliest: Day) {
   eggs = fields.read_number("Eggs each day", form.eggs, 0, rates.max_count)
   span = Span { first, last: first + day_count - 1 }
   done = "Saved the eggs for {day_count.with_noun("day", "days")} from {days.text(first)}."
-  if app.change(done, (edit hatchery) => hatchery.enter_eggs(form.breed, span, Count.of(eggs))) {
+  today = app.today
+  if app.change(done, (edit kept) => kept.enter_eggs(form.breed, span, Count.of(eggs), today)) {
     (app.egg_breed, app.selected) = (form.breed, first - earliest)
   }
 }

@@ -27,8 +27,9 @@ test "a run of days is entered at once, and 0 clears a day" {
   expect desk.press("e\r\r\r0\r").contains("Fri 8 Jan 2027 -")
 }
 
-test "promised eggs can't be written off, nor old ones entered" {
+test "eggs that are set can't be written off, nor old ones entered" {
   var desk = at_eggs()
+  desk.app.today = today + 3
   expect desk.press("e\r{erase}5/1\r\r334\r").contains("promised to ticket 1")
   expect desk.press("{erase}335\r").contains("Tue 5 Jan 2027 335 335 0")
   expect desk.press("e\r{erase}-8\r\r10\r").contains("too old")

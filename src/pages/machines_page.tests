@@ -144,7 +144,7 @@ test "however many tickets are affected, each number can be read" {
     kept.add_machine(stage.title, Machine { stage, trays: 400, eggs_per_tray: 2 })
   }
 
-  kept.enter_eggs(:pekin, Span { first: today, last: today }, 800)
+  kept.enter_eggs(:pekin, Span { first: today, last: today }, 800, today)
   order = Order { farmer: "Niran", breed: :pekin, ducklings: 1, wanted: today + 28 }
   for _ in 0..400 {
     kept.book(kept.quote(order, today).offer else panic("it fits"), today)

@@ -75,7 +75,7 @@ test "an order can be taken with the keyboard set to Thai, or with Caps Lock on"
 test "the ticket that's saved is for the order that was typed, whatever the breed" {
   breed = each(Breed.all)
   var kept = Desk.with_demo().app.hatchery.value
-  kept.enter_eggs(:mule, Span { first: today, last: today + 20 }, 500)
+  kept.enter_eggs(:mule, Span { first: today, last: today + 20 }, 500, today)
   var desk = Desk.new(kept)
   _ = desk.press("nNiran\r{" ".repeat(Int(breed))}\r123\r+45\ry")
   saved = storage.load(".")?.bookings.tickets.last() else panic("it was saved")
