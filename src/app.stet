@@ -25,6 +25,7 @@ pub type Dialog =
   | loss(Ticket)
   | day(Day)
   | eggs(eggs_page.Form)
+  | egg_changes(eggs_page.Preview)
   | batch(batches_page.Form)
   | remove_batch(index: Size)
   | machine(machines_page.Form)

@@ -48,3 +48,11 @@ fn fill(edit bookings: Bookings, index: Size) {
 fn by_number(open: [Ticket]) -> List<Size> {
   List.filled_by(open.size, index => Size(index)).sorted_by(index => open[index].number)
 }
+
+// Returns the open tickets whose eggs aren't what they were. No ticket may have been added.
+pub fn changed_tickets(before: Bookings, after: Bookings) -> List<Ticket> {
+  had = Map.of(before.tickets, ticket => (ticket.number, ticket.eggs))
+  after.tickets
+    .filter(ticket => ticket.eggs != had[ticket.number])
+    .sorted_by(ticket => ticket.number)
+}

@@ -73,6 +73,7 @@ fn dialog(edit app: App, open: Dialog) {
     :loss(ticket) => tickets_page.loss_dialog(edit app, ticket)
     :day(day) => calendar_page.day_dialog(edit app, day)
     :eggs(form) => eggs_page.form_dialog(edit app, form)
+    :egg_changes(preview) => eggs_page.preview_dialog(edit app, preview)
     :batch(form) => batches_page.form_dialog(edit app, form)
     :remove_batch(index) => batches_page.removal_dialog(edit app, index)
     :machine(form) => machines_page.form_dialog(edit app, form)

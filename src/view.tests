@@ -38,6 +38,7 @@ const presses = [
   "aNew\r\r9\r90\r",
   "a\r-1\r90\r80\r0\r",
   "e\r\r\r0\r",
+  "3e\r{erase}-5\r0\r9\r",
   "h\r\r9\r8\r",
   "5o+9\r",
 ]
@@ -73,6 +74,7 @@ test "however long a dialog is, and wherever it's scrolled to, its keys and fail
     (order, "y save this ticket", "y", "Not saved"),
     ("{order}y\r", "p write a file", "p", "Not written"),
     ("{order}yx", "y yes", "y", "Not saved"),
+    ("{order}y3e\r{erase}-7\r\r0\r", "y save", "y", "Not saved"),
     ("{order}yl", "y yes", "y", "Not saved"),
     ("5a{name}\r\r1\r1\r\x1b[Fx", "y yes", "y", "Not saved"),
     ("5a{name}\r\r1\r1", "Esc close", "\r", "Not saved"),
@@ -93,6 +95,7 @@ const changes: [(Str, Int)] = [
   ("ly", 5),
   ("h\r\r9\r8\r", 40),
   ("3e\r\r\r900\r", 0),
+  ("3e\r{erase}2/1\r\r0\ry", 0),
   ("4a\r-1\r90\r80\r70\r", 0),
   ("4xy", 0),
   ("5aNew\r\r9\r90\r", 0),

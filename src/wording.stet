@@ -43,6 +43,14 @@ pub fn service(outage: Outage?) -> Text {
   }
 }
 
+// One line about a ticket whose eggs change.
+pub fn lack_line(ticket: Ticket) -> Text {
+  lacking = if ticket.is_short() { counted(ticket.eggs_lacking(), "egg", "eggs") } else { "none" }
+  "Ticket {ticket.number} for {ticket.order.farmer}: lacks {lacking}"
+}
+
+pub const date_changed = "The date has changed, so nothing was saved. Check this again."
+
 // The work ticket, as it's shown and printed.
 pub fn ticket_lines(ticket: Ticket) -> List<Text> {
   Ticket { order, schedule, .. } = ticket

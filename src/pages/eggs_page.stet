@@ -5,9 +5,12 @@ import /src/bookings { Lot }
 import /src/breeds { Breed }
 import /src/days { Day }
 import /src/fields { Mistake }
+import /src/hatchery { Hatchery }
 import /src/rates { Count }
+import /src/sharing
 import /src/tickets { Span, max_storage_days }
 import /src/widgets
+import /src/wording
 
 const columns = [
   ui.TableColumn { title: "Laid on" },
@@ -68,10 +71,58 @@ fn submit(edit app: App, form: Form, earliest: Day) {
 
   day_count = fields.read_number("Days", form.day_count, 1, max_days_at_once)
   eggs = fields.read_number("Eggs each day", form.eggs, 0, rates.max_count)
-  span = Span { first, last: first + day_count - 1 }
-  done = "Saved the eggs for {day_count.with_noun("day", "days")} from {days.text(first)}."
-  today = app.today
-  if app.change(done, (edit kept) => kept.enter_eggs(form.breed, span, Count.of(eggs), today)) {
-    (app.egg_breed, app.selected) = (form.breed, first - earliest)
+  entry = Entry {
+    breed: form.breed,
+    span: Span { first, last: first + day_count - 1 },
+    each_day: Count.of(eggs),
+    today: app.today,
   }
+
+  var trial = copy app.hatchery.value
+  entry.apply(edit trial) catch refusal {
+    app.notice = :problem(refusal.message())
+    return
+  }
+
+  changed = sharing.changed_tickets(app.hatchery.bookings, trial.bookings)
+  if changed.is_empty() { return save(edit app, entry) }
+  app.dialog = :egg_changes(Preview {
+    form: Form { ..form, first_day: days.as_typed(first) },
+    entry,
+    lines: changed.map(ticket => wording.lack_line(ticket)),
+  })
+}
+
+// The eggs that were typed, and the day on which they were checked.
+data Entry { breed: Breed, span: Span, each_day: Count?, today: Day }
+
+fn Entry.apply(self, edit kept: Hatchery) { kept.enter_eggs(@breed, @span, @each_day, @today) }
+
+fn save(edit app: App, entry: Entry) {
+  Span { first, last } = entry.span
+  done = "Saved the eggs for {(last - first + 1).with_noun("day", "days")} from {days.text(first)}."
+  if app.change(done, (edit kept) => entry.apply(edit kept)) {
+    (app.egg_breed, app.selected) = (entry.breed, first - (entry.today - max_storage_days))
+  }
+}
+
+pub type Preview { form: Form, entry: Entry, lines: List<Text> }
+
+pub fn preview_dialog(edit app: App, preview: Preview) {
+  ui.dialog("egg changes", "Save these eggs?", width: :fixed(72), () => {
+    ui.text("These tickets would change, and then be as follows.")
+    widgets.body(preview.lines)
+    widgets.notice(app.notice)
+    if widgets.key('y', "save") {
+      if app.today == preview.entry.today {
+        save(edit app, preview.entry)
+      } else {
+        // One of the tickets may have been set since.
+        (app.dialog, app.notice) = (:eggs(preview.form), :problem(wording.date_changed))
+      }
+    }
+
+    if ui.is_pressed(:escape, help: "change nothing") { app.dialog = none }
+    ui.key_help()
+  })
 }

@@ -1,7 +1,8 @@
 import io
 import system { FakeDisk }
-import /src/desk { Desk, erase, today }
+import /src/desk { Desk, down, erase, escape, today }
 import /src/hatchery { Hatchery }
+import /src/storage
 
 with Fs, Disk, FileInfo, FileControl = FakeDisk.new()
 
@@ -79,4 +80,113 @@ test "a file in which eggs were promised twice opens, and canceling doesn't free
   expect desk.press("5e\r0\r\r").contains("Saved S.")
   expect desk.press("1xy").contains("Canceled ticket 2.")
   expect desk.press("3").contains("Thu 7 Jan 2027 (today) 1,000 1,000 0")
+}
+
+test "a ticket whose eggs were promised twice gives them up only when their count is cut" {
+  io.save("./hatchery.dat", promised_twice)
+  var desk = Desk.from_file()
+  expect desk.enter_eggs("7/1", 1, 1000).contains("Saved the eggs")
+  expect desk.enter_eggs("7/1", 1, 1300).contains("Saved the eggs")
+  expect desk.enter_eggs("7/1", 1, 1200).contains("Ticket 2 for Boon: lacks 800 eggs")
+}
+
+// Returns the screen after the form is submitted.
+fn Desk.enter_eggs(edit self, first_day: Str, day_count: Int, eggs: Int) -> Text {
+  @press("3e\r{erase}{first_day}\r{erase}{day_count}\r{eggs}\r")
+}
+
+// Returns an open ticket's eggs, by the day of January.
+fn Desk.eggs_of(self, number: Size) -> List<(Int, Int)> {
+  ticket = @app.hatchery.bookings.tickets.first_where(open => open.number == number)
+    else panic("it's open")
+  ticket.eggs.map((laid, count) => (laid - today + 7, Int(count))).sorted()
+}
+
+// Returns the view of the ticket in this row of the list.
+fn Desk.view(edit self, row: Size) -> Text {
+  screen = @press("31{down.repeat(row)}\r")
+  _ = @press(escape)
+  screen
+}
+
+// Case 1.
+test "a ticket that loses eggs takes other free ones, once the clerk has seen that and agreed" {
+  var desk = Desk.with_demo()
+  expect desk.enter_eggs("2/1", 1, 580).contains("Ticket 1 for Somchai: lacks none")
+  expect desk.press("\r{escape}").contains("Sat 2 Jan 2027 600 600 0") and storage.load(".") is none
+  _ = desk.enter_eggs("2/1", 1, 580)
+  expect desk.press("y").contains("Sat 2 Jan 2027 580 580 0")
+  expect desk.eggs_of(1) == [(2, 580), (3, 600), (4, 600), (5, 355)]
+  expect not desk.press("1").contains("*")
+}
+
+fn after_case_2() -> Desk {
+  var desk = Desk.with_demo()
+  expect desk.press("nNiran\r\r300\r6/2\ry").contains("Saved ticket 3.")
+  expect desk.eggs_of(3) == [(5, 265), (6, 162)]
+  screen = desk.enter_eggs("2/1", 8, 250)
+  expect screen.contains("Ticket 1 for Somchai: lacks 297 eggs")
+  expect screen.contains("Ticket 3 for Niran: lacks 265 eggs") and not screen.contains("Ticket 2")
+  expect desk.press("y").contains("Saved the eggs for 8 days")
+  desk
+}
+
+// Case 2.
+test "tickets are left short when there aren't enough eggs, and keep their trays" {
+  var desk = after_case_2()
+  if each(false, true) { desk = Desk.from_file() }
+  expect desk.eggs_of(1)
+    == [(2, 250), (3, 250), (4, 250), (5, 250), (6, 88), (7, 250), (8, 250), (9, 250)]
+  expect desk.eggs_of(3) == [(6, 162)]
+  list = desk.press("1")
+  expect list.contains("\n* 3 Niran") and list.contains("\n2 Malee") and list.contains("\n* 1 Som")
+  expect desk.view(2).contains("has 1,838 eggs, lacks 297. Expect 1,291 ducklings.")
+  expect desk.view(2).contains("into Setter A: 17 trays")
+  expect desk.view(0).contains("has 162 eggs, lacks 265. Expect 113 ducklings.")
+  expect desk.view(0).contains("into Setter A: 4 trays")
+  expect desk.press("nBoon\r\r100\r6/2\r").contains("Fresh eggs: 143 needed, 0 free.")
+}
+
+// Case 4.
+test "a ticket that's set neither loses eggs nor gains any" {
+  _ = after_case_2()
+  var desk = Desk.from_file()
+  desk.app.today = today + 3
+  before = copy desk.app.hatchery.bookings.tickets
+  expect desk.enter_eggs("5/1", 1, 249).contains("promised to ticket 1")
+  _ = desk.press(escape)
+  expect desk.enter_eggs("9/1", 1, 1000).contains("Sat 9 Jan 2027 1,000 250 750")
+  expect desk.app.hatchery.bookings.tickets == before
+  desk.app.today = today + 30
+  expect desk.press("1{down}{down}h").contains("Eggs set 1838")
+}
+
+test "a ticket that lacks all of its eggs stays open, and can be closed as lost" {
+  var desk = Desk.with_demo()
+  expect desk.enter_eggs("2/1", 8, 0).contains("lacks 2,135 eggs")
+  _ = desk.press("y")
+  desk = Desk.from_file()
+  expect desk.view(1).contains("has 0 eggs, lacks 2,135. Expect 0 ducklings.")
+  desk.app.today = today + 30
+  expect desk.press("ly{escape}").contains("Sat 6 Feb 2027 lost")
+}
+
+test "eggs that wait overnight are checked again, since a ticket may have been set" {
+  var desk = Desk.with_demo()
+  desk.app.today = today + 2
+  expect desk.enter_eggs("-4", 1, 0).contains("Ticket 1 for Somchai")
+  desk.app.today += 1
+  screen = desk.press("y")
+  expect screen.contains("The date has changed") and screen.contains("5/1/2027")
+  expect desk.press("\r\r\r\r").contains("promised to ticket 1") and storage.load(".") is none
+}
+
+test "however many tickets would change, each of them can be read" {
+  var desk = Desk.with_cabinets(10)
+  for _ in 0..40 { _ = desk.press("nNiran\r\r20\r+28\ry") }
+  var seen = desk.enter_eggs("-7", 8, 0)
+  for _ in 0..3 { seen += desk.press("\x1b[6~") }
+  for number in 1..=40 {
+    expect seen.contains("Ticket {number} for Niran: lacks 29 eggs")
+  }
 }
