@@ -22,6 +22,7 @@ pub type Dialog =
   | answer(order_form.Answer)
   | ticket(Ticket, Outcome?)
   | cancel(Ticket)
+  | gains(canceled: Size, lines: List<Text>)
   | loss(Ticket)
   | day(Day)
   | eggs(eggs_page.Form)

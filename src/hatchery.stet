@@ -263,6 +263,7 @@ pub fn Hatchery.cancel(edit self, number: Size, today: Day) {
   index = @index_of(number)
   if cancel_refusal(@bookings.tickets[index], today) is some(refusal) { fail refusal }
   @close(index, :canceled)
+  sharing.top_up(edit @bookings, today)
 }
 
 // Closes a ticket, and adds how it did to the batch records.

@@ -146,6 +146,18 @@ test "the eggs of a set or a lost ticket count first, whatever its number" {
   expect hatchery.lacking() == [0, 290]
 }
 
+test "a canceled ticket's eggs go to the lowest short ticket that isn't set" {
+  var hatchery = three_tickets()
+  hatchery.enter(100, 200, today: 100)
+  expect hatchery.lacking() == [0, 200, 0]
+  hatchery.enter(101, 450, today: 100)
+  hatchery.enter(100, 100, today: 100)
+  expect hatchery.lacking() == [100, 200, 50]
+  (today, lacking) = each((101, [0, 50]), (102, [100, 0]))
+  hatchery.cancel(3, today)
+  expect hatchery.lacking() == lacking
+}
+
 test "one day that's too low refuses the whole run" {
   var hatchery = three_tickets()
   expect hatchery.enter_eggs(
@@ -305,6 +317,7 @@ fn Trial.cancel(edit self, ticket: Ticket) {
 
   @real.cancel(ticket.number, @today)
   @model.close(ticket)
+  @model.top_up(@today)
   expect @real.closed.last() == ClosedTicket { ticket, outcome: :canceled }
 }
 

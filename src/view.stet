@@ -70,6 +70,7 @@ fn dialog(edit app: App, open: Dialog) {
     :answer(answer) => order_form.answer_dialog(edit app, answer)
     :ticket(ticket, outcome) => tickets_page.ticket_dialog(edit app, ticket, outcome)
     :cancel(ticket) => tickets_page.cancel_dialog(edit app, ticket)
+    :gains(canceled, lines) => widgets.tell(edit app, "Canceled ticket {canceled}", lines)
     :loss(ticket) => tickets_page.loss_dialog(edit app, ticket)
     :day(day) => calendar_page.day_dialog(edit app, day)
     :eggs(form) => eggs_page.form_dialog(edit app, form)

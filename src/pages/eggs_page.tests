@@ -147,6 +147,21 @@ test "tickets are left short when there aren't enough eggs, and keep their trays
   expect desk.press("nBoon\r\r100\r6/2\r").contains("Fresh eggs: 143 needed, 0 free.")
 }
 
+// Case 3.
+test "eggs that are entered, or freed by a cancel, go to the short tickets" {
+  var desk = after_case_2()
+  screen = desk.enter_eggs("9/1", 1, 450)
+  expect screen.contains("Ticket 1 for Somchai: lacks 97 eggs") and not screen.contains("Ticket 3")
+  _ = desk.press("y")
+  expect desk.view(2).contains("lacks 97. Expect 1,432 ducklings.")
+  told = desk.press("xy")
+  expect told.contains("Canceled ticket 1") and told.contains("These tickets gained eggs")
+  expect told.contains("Ticket 3 for Niran: lacks none") and not told.contains("Ticket 2")
+  expect not desk.press(escape).contains("*")
+  expect Desk.from_file().eggs_of(3) == [(2, 250), (3, 15), (6, 162)]
+  expect desk.view(0).contains("250 laid 2 Jan, 15 laid 3 Jan, 162 laid 6 Jan")
+}
+
 // Case 4.
 test "a ticket that's set neither loses eggs nor gains any" {
   _ = after_case_2()

@@ -133,15 +133,9 @@ fn submit_outage(edit app: App, form: OutageForm) {
   }
 }
 
-// There can be more numbers than a notice has room for.
 pub fn affected_dialog(edit app: App, name: Str, numbers: [Size]) {
-  ui.dialog("affected", "Saved {name}", width: :fixed(72), () => {
-    widgets.body([
-      "Affected tickets: {numbers.map(number => "{number}").join(", ")}.",
-      "They keep their trays in this machine, on days when it's out.",
-    ])
-
-    if ui.is_pressed(:escape, help: "close") or ui.is_pressed(:enter) { app.dialog = none }
-    ui.key_help()
-  })
+  widgets.tell(edit app, "Saved {name}", [
+    "Affected tickets: {numbers.map(number => "{number}").join(", ")}.",
+    "They keep their trays in this machine, on days when it's out.",
+  ])
 }

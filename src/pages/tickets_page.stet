@@ -6,6 +6,7 @@ import /src/app { App, Notice }
 import /src/bookings { Bookings }
 import /src/days { Day }
 import /src/hatchery { Hatchery, Outcome }
+import /src/sharing
 import /src/storage
 import /src/tickets { Schedule, Ticket }
 import /src/widgets
@@ -143,11 +144,19 @@ pub fn cancel_dialog(edit app: App, ticket: Ticket) {
   }
 
   if widgets.confirm(edit app, "Cancel ticket {number} for {ticket.order.farmer}?{warning}") {
-    _ = app.change(
-      "Canceled ticket {number}. Its eggs and trays are free.",
-      (edit kept) => kept.cancel(number, today),
-    )
+    cancel(edit app, number)
   }
+}
+
+fn cancel(edit app: App, number: Size) {
+  (before, today) = (copy app.hatchery, app.today)
+  done = "Canceled ticket {number}. Its eggs and trays are free."
+  if not app.change(done, (edit kept) => kept.cancel(number, today)) { return }
+  gained = sharing.changed_tickets(before.bookings, app.hatchery.bookings)
+  if gained.is_empty() { return }
+  var lines: List<Text> = ["These tickets gained eggs, and are now as follows."]
+  for ticket in gained { lines.push(wording.lack_line(ticket)) }
+  (app.dialog, app.notice) = (:gains(number, lines), none)
 }
 
 pub fn loss_dialog(edit app: App, ticket: Ticket) {
