@@ -54,12 +54,20 @@ pub spec fn keep_rules(
 
 // Whether they'd still hold with one more ticket.
 pub spec fn Bookings.can_hold(self, ticket: Ticket) -> Bool {
-  is_sound(ticket, @machines) and @leaves_eggs(ticket) and @leaves_trays(ticket)
+  is_sound(ticket, @machines) and @leaves_eggs(ticket) and every name: Text {
+    every day: Int {
+      trays_held(@tickets, name, day) + trays_of(ticket, name, day)
+        <= (@machines.get(name)?.trays else 0)
+    }
+  }
 }
 
-// A new order also needs all of its eggs.
+// A new order needs all of its eggs too, and its trays for whole stages, in machines in service.
 pub spec fn Bookings.can_book(self, ticket: Ticket) -> Bool {
-  @can_hold(ticket) and is_filled(ticket)
+  is_sound(ticket, @machines)
+    and is_filled(ticket)
+    and @leaves_eggs(ticket)
+    and @leaves_trays(ticket)
 }
 
 pub spec fn is_sound(ticket: Ticket, machines: Map<Text, Machine>) -> Bool {
@@ -76,7 +84,7 @@ pub spec fn Bookings.leaves_eggs(self, ticket: Ticket) -> Bool {
 
 pub spec fn Bookings.leaves_trays(self, ticket: Ticket) -> Bool {
   every name, load in ticket.loads {
-    load.trays <= @trays_left(name, ticket.schedule.days_in(load.stage))
+    load.late.is_empty() and load.trays <= @trays_left(name, ticket.schedule.days_in(load.stage))
   }
 }
 
@@ -129,7 +137,13 @@ pub spec fn trays_of(ticket: Ticket, name: Str, day: Int) -> Int {
     :hatcher => ticket.schedule.move <= day <= ticket.schedule.delivery
   }
 
-  if is_inside { load.trays } else { 0 }
+  if is_inside { load.trays - trays_to_come(load, day) } else { 0 }
+}
+
+pub spec fn trays_to_come(load: Load, day: Int) -> Int {
+  claim 0 <= result <= load.trays
+
+  load.late.sum(part => if part.from > day { Int(part.trays) } else { 0 })
 }
 
 pub spec fn eggs_held(tickets: [Ticket], lot: Lot) -> Int {
@@ -145,6 +159,7 @@ spec fn has_own_trays(ticket: Ticket, machines: Map<Text, Machine>) -> Bool {
     machines.get(name) is some(machine)
       and machine.stage == load.stage
       and load.eggs <= load.trays * machine.eggs_per_tray
+      and every part in load.late { part.from <= ticket.schedule.days_in(load.stage).last }
   }
 }
 
@@ -266,8 +281,11 @@ pub fn Bookings.is_affected(self, ticket: Ticket, name: Str, today: Day) -> Bool
 
   load = ticket.loads.get(name) else return false
   span = ticket.schedule.days_in(load.stage)
-  first = max(today, span.first)
-  first <= span.last and @outage_on(name, first) is not none
+  for day in max(today, span.first)..span.last + 1 {
+    if ticket.trays_in(name, day) > 0 { return @outage_on(name, day) is not none }
+  }
+
+  false
 }
 
 // Returns the numbers of the tickets that this machine's outage affects.
@@ -305,7 +323,6 @@ proof fn rules_allow_next(bookings: Bookings, tickets: [Ticket], at: Int) {
     }
 
     prove bookings.leaves_eggs(ticket)
-    prove bookings.leaves_trays(ticket)
   }
 }
 
@@ -325,7 +342,11 @@ pub fn Bookings.accepts(self, ticket: Ticket) -> Bool {
   claim result == @can_book(ticket)
   claim never panics
 
-  ticket.is_complete() and @has_room_for(ticket)
+  ticket.is_complete()
+    and ticket.has_breeds_times()
+    and @has_eggs_for(ticket)
+    and @has_machines_for(ticket)
+    and @has_trays_for(ticket)
 }
 
 fn Bookings.has_room_for(self, ticket: Ticket) -> Bool {
@@ -335,7 +356,8 @@ fn Bookings.has_room_for(self, ticket: Ticket) -> Bool {
   ticket.is_planned()
     and ticket.has_breeds_times()
     and @has_eggs_for(ticket)
-    and @has_trays_for(ticket)
+    and @has_machines_for(ticket)
+    and ticket.loads.all((name, _) => @has_trays_each_day(ticket, name))
 }
 
 // Frees all that the ticket at this position holds.
@@ -436,15 +458,38 @@ fn Bookings.has_eggs_for(self, ticket: Ticket) -> Bool {
   ticket.eggs.all((laid, count) => count <= @free_eggs(Lot { breed: ticket.order.breed, laid }))
 }
 
-fn Bookings.has_trays_for(self, ticket: Ticket) -> Bool {
-  claim result == (has_own_trays(ticket, @machines) and @leaves_trays(ticket))
+fn Bookings.has_machines_for(self, ticket: Ticket) -> Bool {
+  claim result == has_own_trays(ticket, @machines)
 
-  ticket.loads.all((name, load) => @can_take(name, load, ticket.schedule.days_in(load.stage)))
+  ticket.loads.all((name, load) => {
+    machine = @machines.get(name) else return false
+    machine.stage == load.stage
+      and load.eggs <= load.trays * machine.eggs_per_tray
+      and load.late.all(part => part.from <= ticket.schedule.days_in(load.stage).last)
+  })
 }
 
-fn Bookings.can_take(self, name: Str, load: Load, span: Span) -> Bool {
-  machine = @machines.get(name) else return false
-  machine.stage == load.stage
-    and load.eggs <= load.trays * machine.eggs_per_tray
-    and load.trays <= @free_trays(name, span)
+fn Bookings.has_trays_for(self, ticket: Ticket) -> Bool {
+  claim result == @leaves_trays(ticket)
+
+  ticket.loads.all((name, load) => {
+    load.late.is_empty() and load.trays <= @free_trays(name, ticket.schedule.days_in(load.stage))
+  })
+}
+
+// A ticket that was switched may hold fewer trays on some days of a stage than on others.
+fn Bookings.has_trays_each_day(self, ticket: Ticket, name: Str) -> Bool {
+  claim result == every day: Int {
+    trays_held(@tickets, name, day) + trays_of(ticket, name, day)
+      <= (@machines.get(name)?.trays else 0)
+  }
+
+  load = ticket.loads.get(name) else return true
+  span = ticket.schedule.days_in(load.stage)
+  trays = @machines.get(name)?.trays else 0
+  for day in span.first..span.last + 1 {
+    if @trays_booked(name, day) + ticket.trays_in(name, day) > trays { return false }
+  }
+
+  true
 }

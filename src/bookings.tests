@@ -1,4 +1,5 @@
 import ./samples { sample_ticket }
+import ./tickets { LateTrays }
 
 // Ten eggs to a tray, and 60 Pekin eggs on each of the first 200 days.
 fn bookings_with(setter_trays: Count, hatcher_trays: Count) -> Bookings {
@@ -82,4 +83,37 @@ test "a ticket with an egg too many isn't kept" {
   var ticket = sample_ticket(1, 50, set: 100)
   ticket.eggs[99] = 1
   expect Bookings.new(bookings.machines, bookings.eggs, [ticket]) fails DoesNotFit { ticket: 1 }
+}
+
+// It's in the setter from day 110 to 135, with two trays at first and all five from this day.
+fn switched_on(from: Day) -> Ticket {
+  var ticket = sample_ticket(2, 50, set: 110)
+  ticket.loads["S"].late.push(LateTrays { from, trays: 3 })
+  ticket
+}
+
+test "late trays are held only from their day, and never by a new order" {
+  bookings = bookings_with(setter_trays: 5, hatcher_trays: 99)
+  expect not bookings.takes(switched_on(126))
+
+  // This one has the other three trays up to day 125.
+  first = sample_ticket(1, 30, set: 100)
+  from = each(125, 126, 135, 136)
+  both = each([first, switched_on(from)], [switched_on(from), first])
+  if from is 126 | 135 {
+    expect Bookings.new(bookings.machines, bookings.eggs, both).trays_booked("S", from) == 5
+  } else {
+    expect Bookings.new(bookings.machines, bookings.eggs, both) fails DoesNotFit { .. }
+  }
+
+  expect [109, 110, 125, 126, 135, 136].map(day => switched_on(126).trays_in("S", day))
+    == [0, 2, 2, 5, 5, 0]
+}
+
+test "an outage that ends before a ticket's trays begin doesn't affect it" {
+  var bookings = bookings_with(setter_trays: 5, hatcher_trays: 5), ticket = switched_on(126)
+  ticket.loads["S"].late.push(LateTrays { from: 120, trays: 2 })
+  back = each(120, 121)
+  bookings.set_outage("S", :back_on(back))
+  expect bookings.is_affected(ticket, "S", today: 110) == (back == 121)
 }

@@ -53,8 +53,14 @@ pub fn Schedule.days_in(self, stage: Stage) -> Span {
 // Eggs that are stored for longer than this hatch poorly.
 pub const max_storage_days = 7
 
+// Trays that eggs were switched into after their stage had begun. Before that day, they may have
+// been another batch's.
+pub data LateTrays { from: Day, trays: Count }
+
 // The part of a batch that goes into one machine. Its trays are whole ones, which it doesn't share.
-pub data Load { stage: Stage, trays: Count, eggs: Size }
+// `trays` includes the late ones.
+pub data Load { stage: Stage, trays: Count, eggs: Size, late: List<LateTrays> = [] }
+  where late.sum(part => i128(part.trays)) <= trays
 
 pub data Ticket {
   number: Size,
@@ -84,7 +90,8 @@ pub fn Ticket.trays_in(self, machine: Str, day: Int) -> Int {
   if not @schedule.set <= day <= @schedule.delivery { return 0 }
   load = @loads.get(machine) else return 0
   span = @schedule.days_in(load.stage)
-  if span.first <= day <= span.last { load.trays } else { 0 }
+  if not span.first <= day <= span.last { return 0 }
+  load.trays - load.late.sum(part => if day < part.from { Int(part.trays) } else { 0 })
 }
 
 pub fn Ticket.eggs_from(self, breed: Breed, laid: Day) -> Int {

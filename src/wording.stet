@@ -102,6 +102,12 @@ fn load_lines(ticket: Ticket, stage: Stage) -> List<Text> {
     lines.push(
       "{indent}into {name}: {counted(load.trays, "tray", "trays")}, {counted(load.eggs, "egg", "eggs")}"
     )
+
+    for part in load.late {
+      lines.push(
+        "{indent}  {counted(part.trays, "tray", "trays")} only from {days.text(part.from)}"
+      )
+    }
   }
 
   lines
