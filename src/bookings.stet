@@ -260,6 +260,26 @@ pub fn Bookings.take_back_eggs(edit self, index: Size, laid: Day, count: Count) 
   if count < held[laid] { held[laid] -= count } else { _ = held.swap_remove(laid) }
 }
 
+// Puts the ticket at this position into other trays, and frees those that it leaves.
+pub fn Bookings.set_loads(edit self, index: Size, take loads: Map<Text, Load>) {
+  proved require index < @tickets.size
+  proved require @can_replace(@tickets[index], Ticket { ..@tickets[index], loads })
+
+  @tickets[index].loads = loads
+}
+
+// Whether any trays that a ticket would gain are free, and in machines that are in service.
+pub spec fn Bookings.can_replace(self, before: Ticket, after: Ticket) -> Bool {
+  is_sound(after, @machines) and every name: Text {
+    every day: Int {
+      gained = trays_of(after, name, day) - trays_of(before, name, day)
+      gained <= 0
+        or (@is_in_service(name, day)
+          and trays_held(@tickets, name, day) + gained <= (@machines.get(name)?.trays else 0))
+    }
+  }
+}
+
 // With no outage, the machine is in service.
 pub fn Bookings.set_outage(edit self, name: Str, outage: Outage?) {
   if outage is some(given) { @outages[name] = given } else { _ = @outages.swap_remove(name) }

@@ -7,6 +7,7 @@ import ./days { Day }
 import ./planner { Request, Shortage }
 import ./rates { Batch, Count }
 import ./sharing
+import ./switching
 import ./tickets { Order, Schedule, Span, Ticket }
 
 pub type Outcome = canceled | hatched(Int) | lost
@@ -331,6 +332,14 @@ fn Hatchery.close(edit self, index: Size, outcome: Outcome) {
   ticket = @bookings.remove(index)
   if outcome.uses_eggs() { @bookings.use_up(ticket) }
   @closed.push(ClosedTicket { ticket, outcome })
+}
+
+// Switches each stage of a ticket out of the machines that affect it. Returns why any didn't fit.
+pub fn Hatchery.switch(edit self, number: Size, today: Day) -> List<Shortage> {
+  index = @index_of(number)
+  in_setters = switching.switch_stage(edit @bookings, index, :setter, today)
+  in_hatchers = switching.switch_stage(edit @bookings, index, :hatcher, today)
+  [in_setters, in_hatchers].filter_map(shortage => shortage)
 }
 
 pub fn Hatchery.add_batch(edit self, batch: Batch, today: Day) {

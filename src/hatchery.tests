@@ -196,6 +196,7 @@ type Step =
   | change_machine(which: Small, Refit)
   | remove_machine(which: Small)
   | set_outage(which: Small, days_ahead: Small?)
+  | switch(which: Small)
   | add_batch(breed: Breed, days_ago: Small, lost: Small)
   | remove_batch(which: Small)
   | restart
@@ -244,6 +245,7 @@ fn Trial.run(edit self, step: Step) {
     :set_outage(which, days_ahead) => if pick(@model.machines, which) is some((name, _)) {
       @set_outage(name, days_ahead.map(count => @today + count - 2))
     }
+    :switch(which) => if not @model.open.is_empty() { @switch(which % @model.open.size) }
     :add_batch(breed, days_ago, lost) => @add_batch(breed, @today + 2 - days_ago / 4, lost)
     :remove_batch(which) => if not @model.batches.is_empty() {
       @remove_batch(which % @model.batches.size)
@@ -433,6 +435,29 @@ fn Trial.set_outage(edit self, name: Str, back_on: Int?) {
   if day == @today { _ = @model.back_on.swap_remove(name) } else { @model.back_on[name] = day }
 }
 
+fn Trial.switch(edit self, index: Size) {
+  ticket = @model.open[index]
+  var shortages = List<Shortage>()
+  for stage in Stage.all {
+    if @model.switch(ticket, stage, @today) is some((needed, free)) {
+      shortages.push(:space(stage, needed, free))
+    }
+  }
+
+  expect @real.switch(ticket.number, @today) == shortages
+  loads = @real.bookings.tickets[index].loads
+  for name in machine_names {
+    stays = @model.stays.filter(stay => stay.ticket == ticket.number and stay.machine == name)
+    expect (loads.get(name)?.trays else 0) == stays.sum(stay => stay.trays)
+    expect (loads.get(name)?.eggs else 0) == stays.sum(stay => stay.eggs)
+    for day in ticket.schedule.set - 1..=ticket.schedule.delivery + 1 {
+      expect @real.bookings.trays_booked(name, day) == (@model.used_trays.get((name, day)) else 0)
+    }
+  }
+
+  @model.open[index].loads = loads
+}
+
 test "every offer and refusal matches a plain model" (steps: List<Step>) {
   var trial = Trial.new()
   for step in steps.first_items(60) { trial.run(step) }
@@ -507,4 +532,22 @@ test "and so does one full of bad news" {
 
   expect was_short
   expect trial.real.closed.any(entry => entry.outcome is :lost)
+}
+
+test "and so does one in which batches keep leaving broken machines, and the date goes back" {
+  var trial = Trial.new(), rng = random.new(each(0..8)), most_late = 0
+  trial.add_machine("Spare", Machine { stage: :setter, trays: 5, eggs_per_tray: 6 })
+  for _ in 0..40 {
+    trial.run(busy_step(edit rng))
+    trial.run(:order(Breed.all[rng.below(Breed.all.size)], rng.below(50), rng.below(16)))
+    trial.run(if rng.below(8) == 0 { :set_date_back(rng.below(20)) } else { :wait(2) })
+    trial.run(:set_outage(rng.below(61), rng.below(8) + 3))
+    for which in 0..trial.model.open.size { trial.run(:switch(which)) }
+    trial.run(:restart)
+    for ticket in trial.model.open {
+      for _, load in ticket.loads { most_late = max(most_late, load.late.size) }
+    }
+  }
+
+  expect most_late >= 1
 }

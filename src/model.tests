@@ -3,15 +3,27 @@
 import ./bookings { Machine }
 import ./breeds { Breed }
 import ./rates { Batch }
-import ./tickets { Stage, Ticket }
+import ./tickets { Load, Stage, Ticket }
 
 // No test's eggs can serve a delivery after this.
 const last_day = 200
+
+// Some of a ticket's eggs, in trays of one machine from the first day to the last.
+pub data Stay {
+  ticket: Size,
+  machine: Text,
+  stage: Stage,
+  first: Int,
+  last: Int,
+  trays: Int,
+  eggs: Int,
+}
 
 pub data Model {
   machines: List<(Text, Machine)> = [],
   open: List<Ticket> = [],
   tickets_written: Int = 0,
+  stays: List<Stay> = [],
   // By name and day.
   used_trays: Map<(Text, Int), Int> = Map(),
   // Each machine's first day back in service, by name.
@@ -26,7 +38,7 @@ pub data Model {
 }
 
 // The days in a setter, and then in a hatcher.
-fn stays(breed: Breed) -> (Int, Int) {
+fn stage_lengths(breed: Breed) -> (Int, Int) {
   match breed {
     :muscovy => (31, 4)
     :mule => (29, 3)
@@ -36,7 +48,7 @@ fn stays(breed: Breed) -> (Int, Int) {
 
 // Returns the first and last days.
 pub fn days_in(stage: Stage, breed: Breed, delivery: Int) -> (Int, Int) {
-  (in_setter, in_hatcher) = stays(breed)
+  (in_setter, in_hatcher) = stage_lengths(breed)
   move = delivery - in_hatcher
   if stage is :setter { (move - in_setter, move) } else { (move, delivery) }
 }
@@ -75,20 +87,24 @@ pub fn Model.is_out(self, name: Str, day: Int) -> Bool {
 
 pub fn Model.affected(self, name: Str, today: Int) -> List<Size> {
   var numbers = List<Size>()
-  for ticket in @open {
-    load = ticket.loads.get(name) else continue
-    (first, last) = days_in(load.stage, ticket.order.breed, ticket.schedule.delivery)
-    for day in first..=last {
-      if day >= today and @is_out(name, day) { numbers.push_unique(ticket.number) }
+  for stay in @stays {
+    if stay.machine != name { continue }
+    for day in stay.first..=stay.last {
+      if day >= today and @is_out(name, day) { numbers.push_unique(stay.ticket) }
     }
   }
 
-  numbers
+  numbers.sorted()
 }
 
 fn Model.room(self, stage: Stage, breed: Breed, delivery: Int) -> Int {
   (first, last) = days_in(stage, breed, delivery)
-  var total = 0
+  @rooms(stage, first, last).sum(((_, eggs)) => eggs)
+}
+
+// Returns how many more eggs each machine could take on all of these days.
+fn Model.rooms(self, stage: Stage, first: Int, last: Int) -> List<(Text, Int)> {
+  var found = List<(Text, Int)>()
   for (name, machine) in @machines {
     if machine.stage != stage { continue }
     var free: Int = machine.trays
@@ -97,10 +113,40 @@ fn Model.room(self, stage: Stage, breed: Breed, delivery: Int) -> Int {
       if @is_out(name, day) { free = 0 }
     }
 
-    total += free * machine.eggs_per_tray
+    found.push((name, free * machine.eggs_per_tray))
   }
 
-  total
+  found
+}
+
+// Returns the eggs to place and the room that there is, if the stage doesn't fit.
+pub fn Model.switch(edit self, ticket: Ticket, stage: Stage, today: Int) -> (Int, Int)? {
+  leaving = @stays.filter(
+    stay => stay.ticket == ticket.number
+      and stay.stage == stage
+      and @affected(stay.machine, today).has(ticket.number)
+  )
+  (start, last) = days_in(stage, ticket.order.breed, ticket.schedule.delivery)
+  first = max(start, today)
+  var eggs = leaving.sum(stay => stay.eggs), rooms = @rooms(stage, first, last)
+  room = rooms.sum(((_, free)) => free)
+  if room < eggs { return (eggs, room) }
+
+  @free_stays(stay => leaving.has(stay))
+  while eggs > 0 {
+    enough = min(eggs, rooms.map(((_, free)) => free).max() else 0)
+    (machine, _) =
+      rooms.remove(rooms.find_where(((_, free)) => free >= enough) else panic("one is"))
+    var trays = 0
+    while trays * (@machine(machine)?.eggs_per_tray else panic("it's there")) < enough {
+      trays += 1
+    }
+
+    @add_stay(Stay { ticket: ticket.number, machine, stage, first, last, trays, eggs: enough })
+    eggs -= enough
+  }
+
+  none
 }
 
 pub fn Model.free_eggs(self, breed: Breed, day: Int) -> Int {
@@ -133,12 +179,18 @@ pub fn Model.nearest(self, breed: Breed, ducklings: Int, wanted: Int, today: Int
 pub fn Model.book(edit self, ticket: Ticket) {
   @open.push(ticket)
   @tickets_written += 1
-  @chart(ticket, 1)
+  @chart_eggs(ticket, 1)
+  for machine, load in ticket.loads {
+    Load { stage, trays, eggs, .. } = load
+    (first, last) = days_in(stage, ticket.order.breed, ticket.schedule.delivery)
+    @add_stay(Stay { ticket: ticket.number, machine, stage, first, last, trays, eggs })
+  }
 }
 
 pub fn Model.close(edit self, ticket: Ticket) {
   @open.retain(other => other != ticket)
-  @chart(ticket, -1)
+  @chart_eggs(ticket, -1)
+  @free_stays(stay => stay.ticket == ticket.number)
 }
 
 pub fn Model.use_up(edit self, ticket: Ticket) {
@@ -146,16 +198,25 @@ pub fn Model.use_up(edit self, ticket: Ticket) {
   for day, count in ticket.eggs { @used.get_or_insert((ticket.order.breed, day), 0) += count }
 }
 
-// Writes a ticket on the chart if `sign` is 1, and rubs it out if it's -1.
-fn Model.chart(edit self, ticket: Ticket, sign: Int) {
+// Writes a ticket's eggs on the chart if `sign` is 1, and rubs them out if it's -1.
+fn Model.chart_eggs(edit self, ticket: Ticket, sign: Int) {
   breed = ticket.order.breed
   for day, count in ticket.eggs { @promised.get_or_insert((breed, day), 0) += sign * count }
-  for name, load in ticket.loads {
-    (first, last) = days_in(load.stage, breed, ticket.schedule.delivery)
-    for day in first..=last {
-      @used_trays.get_or_insert((name, day), 0) += sign * load.trays
-    }
+}
+
+fn Model.add_stay(edit self, stay: Stay) {
+  @stays.push(stay)
+  for day in stay.first..=stay.last {
+    @used_trays.get_or_insert((stay.machine, day), 0) += stay.trays
   }
+}
+
+fn Model.free_stays(edit self, is_freed: fn(Stay) -> Bool) {
+  for stay in @stays.filter(stay => is_freed(stay)) {
+    for day in stay.first..=stay.last { @used_trays[(stay.machine, day)] -= stay.trays }
+  }
+
+  @stays.retain(stay => not is_freed(stay))
 }
 
 // Returns the lowest number first.

@@ -5,7 +5,7 @@ import ./bookings { Bookings, Lot, Machine, places }
 import ./breeds { Breed }
 import ./days { Day }
 import ./rates { Count, Rates }
-import ./tickets { Load, Order, Schedule, Stage, Ticket, max_storage_days }
+import ./tickets { Load, Order, Schedule, Span, Stage, Ticket, max_storage_days }
 
 pub data Request { order: Order, rates: Rates, today: Day }
 
@@ -21,8 +21,10 @@ pub spec fn can_deliver(bookings: Bookings, request: Request, delivery: Day) -> 
   Request { order, rates, today } = request
   Schedule.for_delivery(delivery, order.breed, today) is some(schedule)
     and eggs_on_hand(bookings, order.breed, schedule.set) >= rates.eggs_to_set(order.ducklings)
-    and space_on_hand(bookings, :setter, schedule) >= rates.eggs_to_set(order.ducklings)
-    and space_on_hand(bookings, :hatcher, schedule) >= rates.eggs_to_move(order.ducklings)
+    and space_on_hand(bookings, :setter, schedule.days_in(:setter))
+      >= rates.eggs_to_set(order.ducklings)
+    and space_on_hand(bookings, :hatcher, schedule.days_in(:hatcher))
+      >= rates.eggs_to_move(order.ducklings)
 }
 
 spec fn eggs_on_hand(bookings: Bookings, breed: Breed, set: Day) -> Int {
@@ -33,14 +35,14 @@ spec fn left_from(bookings: Bookings, breed: Breed, laid: Int) -> Int {
   if Day.of(laid) is some(day) { bookings.eggs_left(Lot { breed, laid: day }) } else { 0 }
 }
 
-spec fn space_on_hand(bookings: Bookings, stage: Stage, schedule: Schedule) -> Int {
-  bookings.machines.entry_list().sum(entry => space_in(bookings, entry.key, stage, schedule))
+pub spec fn space_on_hand(bookings: Bookings, stage: Stage, span: Span) -> Int {
+  bookings.machines.entry_list().sum(entry => space_in(bookings, entry.key, stage, span))
 }
 
-spec fn space_in(bookings: Bookings, name: Str, stage: Stage, schedule: Schedule) -> Int {
+spec fn space_in(bookings: Bookings, name: Str, stage: Stage, span: Span) -> Int {
   machine = bookings.machines.get(name) else return 0
   if machine.stage != stage { return 0 }
-  bookings.trays_left(name, schedule.days_in(stage)) * machine.eggs_per_tray
+  bookings.trays_left(name, span) * machine.eggs_per_tray
 }
 
 // Returns every reason that the order can't be delivered on this day.
@@ -58,7 +60,7 @@ pub fn shortages(bookings: Bookings, request: Request, delivery: Day) -> List<Sh
 
   for stage in Stage.all {
     needed = order.eggs_for(stage, rates)
-    free = free_space(bookings, stage, schedule)
+    free = free_space(bookings, stage, schedule.days_in(stage))
     if free < needed { found.push(:space(stage, needed, Int(free))) }
   }
 
@@ -175,8 +177,9 @@ pub fn write_ticket(bookings: Bookings, request: Request, delivery: Day, number:
   schedule = Schedule.for_delivery(delivery, order.breed, today) else panic("there's time")
   eggs = pick_eggs(bookings, order.breed, schedule.set, order.eggs_for(:setter, rates))
   var loads = Map<Text, Load>()
-  load_machines(bookings, :setter, schedule, order.eggs_for(:setter, rates), edit loads)
-  load_machines(bookings, :hatcher, schedule, order.eggs_for(:hatcher, rates), edit loads)
+  (in_setter, in_hatcher) = (schedule.days_in(:setter), schedule.days_in(:hatcher))
+  load_machines(bookings, :setter, in_setter, order.eggs_for(:setter, rates), edit loads)
+  load_machines(bookings, :hatcher, in_hatcher, order.eggs_for(:hatcher, rates), edit loads)
   Ticket { number, order, rates, schedule, eggs, loads }
 }
 
@@ -228,15 +231,15 @@ fn pick_eggs(bookings: Bookings, breed: Breed, set: Day, needed: Size) -> Map<Da
   picked
 }
 
-// How many eggs fit in the trays that a machine has free on every day of a stage.
+// How many eggs fit in the trays that a machine has free on every day of a span.
 data Room { name: Str, eggs_per_tray: Count, eggs: Size }
 
-spec fn is_room(room: Room, bookings: Bookings, stage: Stage, schedule: Schedule) -> Bool {
+spec fn is_room(room: Room, bookings: Bookings, stage: Stage, span: Span) -> Bool {
   bookings.machines.get(room.name) is some(machine)
     and machine.stage == stage
     and machine.eggs_per_tray == room.eggs_per_tray
-    and room.eggs == bookings.trays_left(room.name, schedule.days_in(stage)) * room.eggs_per_tray
-    and bookings.trays_left(room.name, schedule.days_in(stage)) <= rates.max_count
+    and room.eggs == bookings.trays_left(room.name, span) * room.eggs_per_tray
+    and bookings.trays_left(room.name, span) <= rates.max_count
 }
 
 spec fn are_apart(rooms: [Room]) -> Bool {
@@ -246,25 +249,25 @@ spec fn are_apart(rooms: [Room]) -> Bool {
 }
 
 // Nothing limits the number of machines, so an Int could overflow.
-fn free_space(bookings: Bookings, stage: Stage, schedule: Schedule) -> i128 {
-  claim result == space_on_hand(bookings, stage, schedule) and result >= 0
+pub fn free_space(bookings: Bookings, stage: Stage, span: Span) -> i128 {
+  claim result == space_on_hand(bookings, stage, span) and result >= 0
 
-  rooms(bookings, stage, schedule).sum(room => i128(room.eggs))
+  rooms(bookings, stage, span).sum(room => i128(room.eggs))
 }
 
-fn rooms(bookings: Bookings, stage: Stage, schedule: Schedule) -> List<Room> {
-  claim result.sum(room => room.eggs) == space_on_hand(bookings, stage, schedule)
-  claim every room in result { is_room(room, bookings, stage, schedule) }
+fn rooms(bookings: Bookings, stage: Stage, span: Span) -> List<Room> {
+  claim result.sum(room => room.eggs) == space_on_hand(bookings, stage, span)
+  claim every room in result { is_room(room, bookings, stage, span) }
   claim are_apart(result)
 
   var found = List<Room>()
   for name, machine in bookings.machines {
     invariant every room in found {
-      is_room(room, bookings, stage, schedule) and not _rest.has(room.name)
+      is_room(room, bookings, stage, span) and not _rest.has(room.name)
     }
 
     if machine.stage != stage { continue }
-    trays = bookings.free_trays(name, schedule.days_in(stage))
+    trays = bookings.free_trays(name, span)
     found.push(Room {
       name,
       eggs_per_tray: machine.eggs_per_tray,
@@ -277,33 +280,39 @@ fn rooms(bookings: Bookings, stage: Stage, schedule: Schedule) -> List<Room> {
 
 // Keeps the batch together in the first machine that can hold it all. If none can, it fills the
 // one with the most room, and places the rest in the same way.
-fn load_machines(
+pub fn load_machines(
   bookings: Bookings,
   stage: Stage,
-  schedule: Schedule,
+  span: Span,
   needed: Size,
   edit loads: Map<Text, Load>,
 ) {
-  proved require needed <= space_on_hand(bookings, stage, schedule)
+  proved require needed <= space_on_hand(bookings, stage, span)
   proved require every name, load in loads {
-    load.stage != stage and is_placed(bookings, name, load, schedule)
+    load.stage != stage and bookings.machines.get(name)?.stage == load.stage
   }
 
-  claim every name, load in loads { is_placed(bookings, name, load, schedule) }
-  claim every name, load in loads { load.stage == stage or (old loads).has(name) }
+  claim every name, load in loads {
+    if load.stage == stage {
+      is_placed(bookings, name, load, span)
+    } else {
+      (old loads).get(name) == load
+    }
+  }
+
   claim every other: Stage {
     places(loads, other) == places(old loads, other) + if other == stage { Int(needed) } else { 0 }
   }
 
   claim never panics
 
-  var left: Int = needed, unused = rooms(bookings, stage, schedule)
+  var left: Int = needed, unused = rooms(bookings, stage, span)
   while left > 0 {
     // There's always room for the rest, which is why this can't run out of machines.
     invariant 0 <= left <= unused.sum(room => room.eggs)
     invariant are_apart(unused)
     invariant every room in unused {
-      is_room(room, bookings, stage, schedule) and not loads.has(room.name)
+      is_room(room, bookings, stage, span) and not loads.has(room.name)
     }
 
     invariant every other: Stage {
@@ -331,9 +340,10 @@ fn best_room(rooms: [Room], eggs: Int) -> Size {
     else panic("there's space")
 }
 
-spec fn is_placed(bookings: Bookings, name: Str, load: Load, schedule: Schedule) -> Bool {
+pub spec fn is_placed(bookings: Bookings, name: Str, load: Load, span: Span) -> Bool {
   bookings.machines.get(name) is some(machine)
     and machine.stage == load.stage
     and (load.trays - 1) * machine.eggs_per_tray < load.eggs <= load.trays * machine.eggs_per_tray
-    and load.trays <= bookings.trays_left(name, schedule.days_in(load.stage))
+    and load.trays <= bookings.trays_left(name, span)
+    and load.late.is_empty()
 }

@@ -45,9 +45,11 @@ proof fn eggs_were_on_hand(bookings: Bookings, ticket: Ticket) {
 proof fn space_was_on_hand(bookings: Bookings, ticket: Ticket, stage: Stage) {
   require bookings.can_book(ticket)
 
-  claim places(ticket.loads, stage) <= space_on_hand(bookings, stage, ticket.schedule)
+  claim places(ticket.loads, stage)
+    <= space_on_hand(bookings, stage, ticket.schedule.days_in(stage))
 
-  prove every name, _ in bookings.machines { space_in(bookings, name, stage, ticket.schedule) >= 0 }
+  span = ticket.schedule.days_in(stage)
+  prove every name, _ in bookings.machines { space_in(bookings, name, stage, span) >= 0 }
 
   sum_within(
     ticket.loads.entry_list(),
@@ -55,7 +57,7 @@ proof fn space_was_on_hand(bookings: Bookings, ticket: Ticket, stage: Stage) {
     entry => if entry.value.stage == stage { Int(entry.value.eggs) } else { 0 },
     bookings.machines.entry_list(),
     entry => entry.key,
-    entry => space_in(bookings, entry.key, stage, ticket.schedule),
+    entry => space_in(bookings, entry.key, stage, span),
   )
 }
 
