@@ -6,6 +6,7 @@ import ./pages/batches_page
 import ./pages/eggs_page
 import ./pages/machines_page
 import ./pages/order_form
+import ./pages/tickets_page
 import ./storage
 import ./tickets { Ticket, max_storage_days }
 
@@ -23,6 +24,7 @@ pub type Dialog =
   | ticket(Ticket, Outcome?)
   | cancel(Ticket)
   | gains(canceled: Size, lines: List<Text>)
+  | switch(tickets_page.Switch)
   | loss(Ticket)
   | day(Day)
   | eggs(eggs_page.Form)

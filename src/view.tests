@@ -19,6 +19,7 @@ const presses = [
   "n",
   "o",
   "p",
+  "s",
   "x",
   "y",
   "\r",
@@ -75,6 +76,7 @@ test "however long a dialog is, and wherever it's scrolled to, its keys and fail
     ("{order}y\r", "p write a file", "p", "Not written"),
     ("{order}yx", "y yes", "y", "Not saved"),
     ("{order}y3e\r{erase}-7\r\r0\r", "y save", "y", "Not saved"),
+    ("{order}y5aSpare\r\r999\r99\ro\r\r1s", "y save this switch", "y", "Not saved"),
     ("{order}yl", "y yes", "y", "Not saved"),
     ("5a{name}\r\r1\r1\r\x1b[Fx", "y yes", "y", "Not saved"),
     ("5a{name}\r\r1\r1", "Esc close", "\r", "Not saved"),
@@ -128,4 +130,15 @@ test "if the disk fails once, at any point in any change, the file holds what's 
 test "if it goes on failing, the clerk is told whenever the file doesn't" {
   (screen, is_same) = change_on_bad_disk(() => Fs.syncs_before_failure = each(0..3))
   expect screen.contains(warning) == not is_same
+}
+
+test "a switch is saved whole or not at all" {
+  var desk = Desk.with_demo()
+  _ = desk.press("5aNew\r \r30\r90\ro\r\r{down}{down}o\r\r1s")
+  before = copy desk.app.hatchery.value
+  Fs.failing_changes = [Fs.changes_tried + each(0..8)]
+  screen = desk.press("y")
+  expect storage.load(".") == desk.app.hatchery.value
+  expect screen.contains("Not saved") == (desk.app.hatchery.value == before)
+  expect screen.contains("Not saved") or screen.contains("\n2 Malee")
 }

@@ -18,6 +18,7 @@ table in_thai_layout(letter: Char) -> Char? {
   'o'  => 'น'
   'p'  => 'ย'
   'q'  => 'ๆ'
+  's'  => 'ห'
   'x'  => 'ป'
   'y'  => '\u{0E31}'
   else => none

@@ -6,6 +6,7 @@ import /src/app { App, Notice }
 import /src/bookings { Bookings }
 import /src/days { Day }
 import /src/hatchery { Hatchery, Outcome }
+import /src/planner { Shortage }
 import /src/sharing
 import /src/storage
 import /src/tickets { Schedule, Ticket }
@@ -72,6 +73,7 @@ pub fn show(edit app: App) {
     }
   }
 
+  if widgets.key('s', "switch") { offer_switch(edit app, ticket) }
   if widgets.key('l', "lost") {
     match hatchery.loss_refusal(ticket, app.today) {
       some(refusal) => app.notice = :problem(refusal.message())
@@ -157,6 +159,67 @@ fn cancel(edit app: App, number: Size) {
   var lines: List<Text> = ["These tickets gained eggs, and are now as follows."]
   for ticket in gained { lines.push(wording.lack_line(ticket)) }
   (app.dialog, app.notice) = (:gains(number, lines), none)
+}
+
+// What switching a ticket would do on one day.
+pub type Switch {
+  ticket: Ticket,
+  today: Day,
+  shortages: List<Shortage>,
+  // The ticket as it would be, or none if no stage fits.
+  lines: List<Text>?,
+}
+
+fn offer_switch(edit app: App, ticket: Ticket) {
+  today = app.today
+  if not is_affected(app.hatchery.bookings, ticket, today) {
+    app.dialog = none
+    app.notice = :problem("Ticket {ticket.number} has no trays in a machine that's out of service.")
+    return
+  }
+
+  var trial = copy app.hatchery.value
+  shortages = trial.switch(ticket.number, today)
+  switched = trial.bookings.tickets.first_where(open => open.number == ticket.number)
+    else panic("it's still open")
+  lines = outage_lines(trial.bookings, switched, today) + wording.ticket_lines(switched)
+  app.dialog = :switch(Switch {
+    ticket,
+    today,
+    shortages,
+    lines: if switched == ticket { none } else { lines },
+  })
+}
+
+pub fn switch_dialog(edit app: App, offer: Switch) {
+  ui.dialog("switch", "Switch ticket {offer.ticket.number}", width: :fixed(78), () => {
+    for shortage in offer.shortages {
+      ui.text(wording.shortage_line(shortage, offer.ticket.order.breed), style: widgets.bad)
+    }
+
+    if offer.lines is some(lines) {
+      ui.text("After the switch, the ticket would be as follows.", style: widgets.good)
+      widgets.body(lines)
+      if widgets.key('y', "save this switch") { save_switch(edit app, offer) }
+    } else {
+      ui.text("The eggs don't fit anywhere else, so there's nothing to save.")
+    }
+
+    widgets.notice(app.notice)
+    if ui.is_pressed(:escape, help: "change nothing") { app.dialog = none }
+    ui.key_help()
+  })
+}
+
+fn save_switch(edit app: App, offer: Switch) {
+  (number, today) = (offer.ticket.number, app.today)
+  if today == offer.today {
+    _ = app.change("Switched ticket {number}.", (edit kept) => _ = kept.switch(number, today))
+  } else {
+    // Other trays may be free now, or the machine may be back.
+    app.notice = :problem(wording.date_changed)
+    offer_switch(edit app, offer.ticket)
+  }
 }
 
 pub fn loss_dialog(edit app: App, ticket: Ticket) {

@@ -198,3 +198,106 @@ test "a short ticket has a mark of its own, until it's closed" {
   expect desk.press("1").contains("\n!* 2 Malee") and desk.press("").contains("\n! 1 Somchai")
   expect not desk.press("xy").contains("*")
 }
+
+// Case 5, up to the switch. Ticket 2 is selected.
+fn after_two_breakdowns() -> Desk {
+  var desk = Desk.with_demo()
+  expect desk.press("5{down}e\r\r{erase}100\r").contains("Setter B Setter 24 100")
+  desk.app.today = today + 13
+  _ = desk.press("15o\r\r{down}{down}o\r\r1")
+  desk
+}
+
+test "one stage switches though the other doesn't fit, and the calendar follows" {
+  var desk = after_two_breakdowns()
+  before = copy desk.app.hatchery.value
+  offer = desk.press("{down}{each("s", "S", "ห")}")
+  expect offer.contains("into Setter B: 22 trays, 2,135 eggs")
+  expect offer.contains("Hatcher space: 1,891 eggs to place, room for 0.")
+  _ = desk.press("\r{escape}")
+  expect desk.app.dialog is none and desk.app.hatchery.value == before
+  expect desk.press("sy").contains("Switched ticket 1.")
+
+  view = desk.press("\rp")
+  for text in [view, io.read_text("./ticket-1.txt")] {
+    expect text.contains("OUT OF SERVICE: Hatcher A") and not text.contains("Setter A")
+    expect text.contains("into Setter B") and text.contains("22 trays only from Wed 20 Jan 2027")
+  }
+
+  refusal = desk.press("\r21s")
+  expect refusal.contains("Setter space: 500 eggs to place, room for 200.")
+  expect refusal.contains("Hatcher space: 410 eggs to place, room for 0.")
+  expect refusal.contains("nothing to save") and desk.press("y") == refusal
+
+  desk = Desk.from_file()
+  desk.app.today = today + 13
+  expect desk.press("2").contains("Setter A 4/4 (out of service), Setter B 22/24")
+}
+
+test "a switch that waits overnight is offered again" {
+  var desk = after_two_breakdowns()
+  before = copy desk.app.hatchery.value
+  _ = desk.press("{down}s")
+  desk.app.today += 1
+  screen = desk.press("y")
+  expect screen.contains("The date has changed") and screen.contains("only from Thu 21 Jan")
+  expect desk.app.hatchery.value == before and desk.press("y").contains("Switched ticket 1.")
+}
+
+test "a ticket that isn't affected has nothing to switch" {
+  var desk = Desk.with_demo()
+  expect desk.press("s").contains("Ticket 2 has no trays in a machine that's out")
+}
+
+test "a short ticket that isn't set yet takes all its planned trays with it, and loses its !" {
+  var desk = with_a_short_ticket()
+  offer = desk.press("5o\r\r1s")
+  expect offer.contains("into Setter B: 4 trays, 500 eggs") and not offer.contains("only from")
+  expect desk.press("y").contains("\n* 2 Malee")
+}
+
+// It has the setters S1 and S2 and a hatcher, all with 100 eggs to a tray, and 1,000 eggs today.
+fn with_two_setters(setter_trays: Int, hatcher_trays: Int) -> Desk {
+  var desk = Desk.new(Hatchery.new())
+  for name in ["S1", "S2"] { _ = desk.press("5a{name}\r\r{setter_trays}\r100\r") }
+  _ = desk.press("aH\r \r{hatcher_trays}\r100\r3e\r\r\r1000\r")
+  desk
+}
+
+// Case 6.
+test "a switch needs its trays only from today, and leaves the old machine free to remove" {
+  var desk = with_two_setters(10, 20)
+  _ = desk.press("e\r{erase}17/1\r\r1000\r")
+  expect desk.press("nAnan\r\r700\r4/2\r").contains("into S1")
+  expect desk.press("ynBoon\r\r700\r14/2\r").contains("into S2")
+  _ = desk.press("y")
+  desk.app.today = today + 25
+  expect desk.press("5{down}o\r\r1s").contains("1,000 eggs to place, room for 0.")
+  _ = desk.press(escape)
+  desk.app.today += 1
+  expect desk.press("s").contains("into S1: 10 trays, 1,000 eggs")
+  expect not desk.press("y").contains("!")
+
+  desk = Desk.from_file()
+  desk.app.today = today + 26
+  expect desk.press("5{down}xy").contains("Removed S2.")
+  expect desk.press("15e\r{erase}9\r\r").contains("promised to ticket 1")
+}
+
+// Case 7.
+test "only the part of a batch that's in the broken machine moves, and it may join the rest" {
+  var desk = with_two_setters(6, 10)
+  order = desk.press("nAnan\r\r700\r4/2\r")
+  expect order.contains("S1: 6 trays, 600 eggs") and order.contains("S2: 4 trays, 400 eggs")
+  _ = desk.press("y")
+  desk.app.today = today + 3
+  first = desk.press("5aS3\r\r10\r100\ro\r\r1sy\r")
+  expect first.contains("S3: 6 trays, 600 eggs") and first.contains("S2: 4 trays, 400 eggs")
+  expect not first.contains("S1")
+  second = desk.press("\r5{down.repeat(3)}o\r\r15{down}e\r{erase}10\r\r1sy\r")
+  expect second.contains("S2: 10 trays, 1,000 eggs") and not second.contains("S3")
+
+  // The eggs that stayed have had their trays all along.
+  desk = Desk.from_file()
+  expect desk.press("2").contains("S2 4/10") and desk.press(down.repeat(3)).contains("S2 10/10")
+}
