@@ -77,10 +77,7 @@ pub fn App.change(edit self, done: Str, apply: fn(edit Hatchery) fails Refusal) 
   claim if storage.save returned _ { result or storage.save failed _ }
 
   // A page can't lose a ticket, even by putting another hatchery in this one's place.
-  claim every ticket in (old @hatchery).bookings.tickets {
-    @hatchery.bookings.tickets.has(ticket) or @hatchery.closed.any(entry => entry.ticket == ticket)
-  }
-
+  claim every ticket in (old @hatchery).bookings.tickets { @hatchery.still_has(ticket) }
   claim every entry in (old @hatchery).closed { @hatchery.closed.has(entry) }
 
   // No dialog, such as an offer, outlives the hatchery that it was about.

@@ -241,12 +241,50 @@ pub fn Bookings.set_egg_count(edit self, lot: Lot, count: Count?) {
   if count is some(given) { @eggs[lot] = given } else { _ = @eggs.swap_remove(lot) }
 }
 
+// Whether these are the same tickets, in the same trays.
+pub spec fn differ_only_in_eggs(before: [Ticket], after: [Ticket]) -> Bool {
+  before.size == after.size and every at in 0..after.size {
+    identical(after[at], Ticket { ..before[at], eggs: after[at].eggs })
+  }
+}
+
+pub spec fn Bookings.is_same_but_for_eggs(self, other: Bookings) -> Bool {
+  differ_only_in_eggs(other.tickets, @tickets)
+    and identical(@machines, other.machines)
+    and identical(@used_eggs, other.used_eggs)
+    and identical(@outages, other.outages)
+}
+
+// Whether one ticket's eggs from one day, and nothing else, have changed by this many.
+pub spec fn Bookings.has_moved_eggs(
+  self,
+  before: Bookings,
+  index: Size,
+  laid: Day,
+  count: Int,
+) -> Bool {
+  index < before.tickets.size
+    and @is_same_but_for_eggs(before)
+    and identical(@eggs, before.eggs)
+    and (every at in 0..@tickets.size {
+      at == index or identical(@tickets[at], before.tickets[at])
+    })
+    and @tickets[index].eggs.values().sum() == before.tickets[index].eggs.values().sum() + count
+    and every lot: Lot {
+      change = if lot == Lot { breed: @tickets[index].order.breed, laid } { count } else { 0 }
+      eggs_of(@tickets[index], lot) == eggs_of(before.tickets[index], lot) + change
+        and eggs_held(@tickets, lot) == eggs_held(before.tickets, lot) + change
+    }
+}
+
 // Gives free eggs to the short ticket at this position.
 pub fn Bookings.give_eggs(edit self, index: Size, laid: Day, count: Count) {
   proved require index < @tickets.size
   proved require @tickets[index].schedule.set - 7 <= laid <= @tickets[index].schedule.set
   proved require count <= @eggs_left(Lot { breed: @tickets[index].order.breed, laid })
   proved require count <= @tickets[index].eggs_lacking()
+
+  claim @has_moved_eggs(old self, index, laid, count)
 
   edit held = @tickets[index].eggs
   held[laid] = (held.get(laid) else 0) + count
@@ -255,6 +293,8 @@ pub fn Bookings.give_eggs(edit self, index: Size, laid: Day, count: Count) {
 // Frees some of the eggs that the ticket at this position holds. It keeps its trays.
 pub fn Bookings.take_back_eggs(edit self, index: Size, laid: Day, count: Count) {
   proved require index < @tickets.size and count <= (@tickets[index].eggs.get(laid) else 0)
+
+  claim @has_moved_eggs(old self, index, laid, -count)
 
   edit held = @tickets[index].eggs
   if count < held[laid] { held[laid] -= count } else { _ = held.swap_remove(laid) }

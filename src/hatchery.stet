@@ -1,7 +1,9 @@
 // All that the hatchery keeps, and each change that the clerk can make to it. There are no ports
 // here, so the caller says what day it is.
 import unicode
-import ./bookings { Bookings, Lot, Machine, Outage, eggs_held, eggs_of, trays_of }
+import ./bookings {
+  Bookings, Lot, Machine, Outage, differ_only_in_eggs, eggs_held, eggs_of, trays_of,
+}
 import ./breeds { Breed }
 import ./days { Day }
 import ./planner { Request, Shortage }
@@ -27,15 +29,22 @@ pub type Hatchery {
   claim is_numbered(@bookings.tickets, @closed)
   // The eggs that count as used are those of the hatched and lost tickets.
   claim every lot: Lot { @bookings.eggs_used(lot) == eggs_spent(@closed, lot) }
-  // No change loses or alters a ticket, whatever is recorded later.
+  // No change loses a ticket, or alters its number, order, rates or days.
   claim every method {
+    every ticket in (old self).bookings.tickets { @still_has(ticket) }
+  }
+  // Only these three alter a ticket at all, and their own claims say how.
+  claim every method except [enter_eggs, cancel, switch] {
     every ticket in (old self).bookings.tickets {
       @bookings.tickets.has(ticket) or @closed.any(entry => entry.ticket == ticket)
     }
   }
   // Entering eggs, machines, outages or batches never closes a ticket to make the rest fit.
-  claim every method except [book, cancel, record_hatch, record_loss, close] {
-    identical(@bookings.tickets, old @bookings.tickets) and identical(@closed, old @closed)
+  claim every method except [cancel, record_hatch, record_loss, close] {
+    identical(@closed, old @closed)
+  }
+  claim every method except [book, cancel, record_hatch, record_loss, close, enter_eggs, switch] {
+    identical(@bookings.tickets, old @bookings.tickets)
   }
   // A closed ticket stays as it is, so its number is never given out again.
   claim every method {
@@ -52,8 +61,9 @@ pub type Hatchery {
   claim every method except [add_machine, change_machine, remove_machine] {
     identical(@bookings.machines, old @bookings.machines)
   }
-  // No change gives a ticket a tray in a machine on a day when it's out of service.
-  claim every method {
+  // No change gives a ticket a tray in a machine on a day when it's out of service. Sharing out
+  // eggs changes no trays, and `switch` claims this of the trays that it adds.
+  claim every method except [enter_eggs, cancel, switch] {
     every ticket in @bookings.tickets {
       (old self).bookings.tickets.has(ticket) or avoids_outages(ticket, @bookings)
     }
@@ -64,6 +74,15 @@ pub type Hatchery {
   }
   // No other change makes up or loses a batch record.
   claim every method except [add_batch, remove_batch, record_hatch] { @batches == old @batches }
+
+pub spec fn Hatchery.still_has(self, ticket: Ticket) -> Bool {
+  @closed.any(entry => entry.ticket == ticket) or any open in @bookings.tickets {
+    open.number == ticket.number
+      and open.order == ticket.order
+      and open.rates == ticket.rates
+      and open.schedule == ticket.schedule
+  }
+}
 
 spec fn avoids_outages(ticket: Ticket, bookings: Bookings) -> Bool {
   every name, _ in ticket.loads {
@@ -255,11 +274,7 @@ pub fn Hatchery.cancel(edit self, number: Size, today: Day) {
     if ticket.number == number { succeeds == (today <= ticket.schedule.set) }
   }
 
-  claim if succeeds {
-    has_closed(old self, self, number, :canceled)
-  } else {
-    identical(self, old self)
-  }
+  claim if succeeds { has_canceled(old self, self, number) } else { identical(self, old self) }
 
   index = @index_of(number)
   if cancel_refusal(@bookings.tickets[index], today) is some(refusal) { fail refusal }
@@ -320,6 +335,17 @@ spec fn has_closed(before: Hatchery, after: Hatchery, number: Size, outcome: Out
   }
 }
 
+// The same, except that the other tickets may have gained eggs.
+spec fn has_canceled(before: Hatchery, after: Hatchery, number: Size) -> Bool {
+  open = before.bookings.tickets
+  any index, ticket in open {
+    ticket.number == number
+      and differ_only_in_eggs(open.without(index), after.bookings.tickets)
+      and sharing.lose_nothing(open.without(index), after.bookings.tickets)
+      and identical(after.closed, before.closed + [ClosedTicket { ticket, outcome: :canceled }])
+  }
+}
+
 fn Hatchery.index_of(self, number: Size) -> Size {
   claim result < @bookings.tickets.size
   claim every index, ticket in @bookings.tickets { (ticket.number == number) == (index == result) }
@@ -336,6 +362,8 @@ fn Hatchery.close(edit self, index: Size, outcome: Outcome) {
 
 // Switches each stage of a ticket out of the machines that affect it. Returns why any didn't fit.
 pub fn Hatchery.switch(edit self, number: Size, today: Day) -> List<Shortage> {
+  claim switching.has_switched(old @bookings, @bookings, number)
+
   index = @index_of(number)
   in_setters = switching.switch_stage(edit @bookings, index, :setter, today)
   in_hatchers = switching.switch_stage(edit @bookings, index, :hatcher, today)
@@ -404,6 +432,12 @@ pub fn Hatchery.set_outage(edit self, name: Str, outage: Outage, today: Day) {
 // Replaces the breed's count on each of these days, and shares the eggs out again. A count of none
 // means no eggs.
 pub fn Hatchery.enter_eggs(edit self, breed: Breed, span: Span, each_day: Count?, today: Day) {
+  claim if succeeds {
+    differ_only_in_eggs(old @bookings.tickets, @bookings.tickets)
+  } else {
+    identical(self, old self)
+  }
+
   var changed = copy @bookings
   for laid in span.first..=span.last {
     sharing.recount(edit changed, Lot { breed, laid }, each_day, today) catch e {

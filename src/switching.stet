@@ -1,23 +1,42 @@
 // Moves a ticket's eggs out of the machines that are out of service.
-import ./bookings { Bookings }
+part proofs/switching
+
+import ./bookings { Bookings, is_sound, places, trays_of, trays_to_come }
 import ./days { Day }
 import ./planner { Shortage }
-import ./tickets { LateTrays, Load, Span, Stage }
+import ./tickets { LateTrays, Load, Span, Stage, Ticket }
+
+// Whether nothing has changed but this ticket's trays, and it has gained none in a machine that's
+// out.
+pub spec fn has_switched(before: Bookings, after: Bookings, number: Size) -> Bool {
+  after.tickets.size == before.tickets.size
+    and identical(after.machines, before.machines)
+    and identical(after.eggs, before.eggs)
+    and identical(after.used_eggs, before.used_eggs)
+    and identical(after.outages, before.outages)
+    and every at, ticket in after.tickets {
+      was = before.tickets[at]
+      identical(ticket, Ticket { ..was, loads: ticket.loads })
+        and (was.number == number or identical(ticket, was))
+        and every name: Text {
+          every day: Int {
+            trays_of(ticket, name, day) <= trays_of(was, name, day)
+              or after.is_in_service(name, day)
+          }
+        }
+    }
+}
 
 // Switches one stage of the ticket at this position, whole or not at all. Returns the reason if
 // it's affected and doesn't fit.
 pub fn switch_stage(edit bookings: Bookings, index: Size, stage: Stage, today: Day) -> Shortage? {
-  ticket = bookings.tickets[index]
-  var loads = Map<Text, Load>(), leaving = 0
-  for name, load in ticket.loads {
-    if load.stage == stage and bookings.is_affected(ticket, name, today) {
-      leaving += load.eggs
-    } else {
-      loads[name] = load
-    }
-  }
+  proved require index < bookings.tickets.size
 
-  if loads.size == ticket.loads.size { return none }
+  claim has_switched(old bookings, bookings, (old bookings).tickets[index].number)
+
+  ticket = bookings.tickets[index]
+  (staying, leaving) = split(bookings, ticket, stage, today)
+  if staying.size == ticket.loads.size { return none }
   whole = ticket.schedule.days_in(stage)
   rest = Span { first: max(today, whole.first), last: whole.last }
   free = planner.free_space(bookings, stage, rest)
@@ -25,17 +44,111 @@ pub fn switch_stage(edit bookings: Bookings, index: Size, stage: Stage, today: D
 
   var added = Map<Text, Load>()
   planner.load_machines(bookings, stage, rest, leaving, edit added)
-  for name, load in added {
-    loads[name] = joined(loads.get(name), load, if today > whole.first { today } else { none })
-  }
-
+  from: Day? = if today > whole.first { today } else { none }
+  loads = merged(staying, added, from)
+  proof switch_keeps_rules(bookings, ticket, stage, staying, added, loads, rest, from)
   bookings.set_loads(index, loads)
   none
 }
 
+// Returns the loads that stay where they are, and the number of eggs planned for the others.
+fn split(bookings: Bookings, ticket: Ticket, stage: Stage, today: Day) -> (Map<Text, Load>, Int) {
+  claim every name: Text {
+    result.0.get(name)
+      == if ticket.loads.get(name)?.stage == stage and bookings.is_affected(ticket, name, today) {
+        none
+      } else {
+        ticket.loads.get(name)
+      }
+  }
+
+  claim every other: Stage {
+    places(result.0, other)
+      == places(ticket.loads, other) - if other == stage { result.1 } else { 0 }
+  }
+
+  claim result.1 >= 0
+
+  var staying = Map<Text, Load>(), leaving = 0
+  for name, load in ticket.loads {
+    if load.stage == stage and bookings.is_affected(ticket, name, today) {
+      leaving += load.eggs
+    } else {
+      staying[name] = load
+    }
+  }
+
+  (staying, leaving)
+}
+
 // Adds new trays to any that the batch already has in their machine. With no day, they're held for
 // the whole stage.
+fn merged(staying: Map<Text, Load>, added: Map<Text, Load>, from: Day?) -> Map<Text, Load> {
+  proved require every name, load in added {
+    (staying.get(name)?.stage else load.stage) == load.stage
+  }
+
+  claim is_merged(result, staying, added, from)
+  claim every stage: Stage {
+    places(result, stage) == places(staying, stage) + places(added, stage)
+  }
+
+  var loads = copy staying
+  for name, load in added {
+    invariant every other: Text {
+      if added.get(other) is some(done) and not _rest.has(other) {
+        loads.get(other) is some(both) and is_joined(both, staying.get(other), done, from)
+      } else {
+        loads.get(other) == staying.get(other)
+      }
+    }
+
+    invariant every stage: Stage {
+      places(loads, stage)
+        == places(staying, stage)
+          + places(added, stage)
+          - _rest.entry_list()
+            .sum(entry => if entry.value.stage == stage { entry.value.eggs } else { 0 })
+    }
+
+    loads[name] = joined(loads.get(name), load, from)
+  }
+
+  loads
+}
+
+spec fn is_merged(
+  loads: Map<Text, Load>,
+  staying: Map<Text, Load>,
+  added: Map<Text, Load>,
+  from: Day?,
+) -> Bool {
+  every name: Text {
+    if added.get(name) is some(load) {
+      loads.get(name) is some(both) and is_joined(both, staying.get(name), load, from)
+    } else {
+      loads.get(name) == staying.get(name)
+    }
+  }
+}
+
+spec fn is_joined(both: Load, had: Load?, added: Load, from: Day?) -> Bool {
+  both.stage == added.stage
+    and both.trays == (had?.trays else 0) + added.trays
+    and both.eggs == (had?.eggs else 0) + added.eggs
+    and (every part in both.late {
+      part.from == from or (had is some(load) and load.late.has(part))
+    })
+    and every day: Int {
+      trays_to_come(both, day)
+        == (if had is some(load) { trays_to_come(load, day) } else { 0 })
+          + if from is some(first) and day < first { Int(added.trays) } else { 0 }
+    }
+}
+
 fn joined(had: Load?, added: Load, from: Day?) -> Load {
+  claim is_joined(result, had, added, from)
+
   var late: List<LateTrays> = had?.late else []
   if from is some(day) { late.push(LateTrays { from: day, trays: added.trays }) }
   Load {

@@ -91,7 +91,7 @@ pub fn Ticket.trays_in(self, machine: Str, day: Int) -> Int {
   load = @loads.get(machine) else return 0
   span = @schedule.days_in(load.stage)
   if not span.first <= day <= span.last { return 0 }
-  load.trays - load.late.sum(part => if day < part.from { Int(part.trays) } else { 0 })
+  load.trays - Int(load.late.sum(part => if day < part.from { i128(part.trays) } else { 0 }))
 }
 
 pub fn Ticket.eggs_from(self, breed: Breed, laid: Day) -> Int {
