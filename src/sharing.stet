@@ -18,11 +18,86 @@ pub spec fn gives_only_free_eggs(before: Bookings, after: Bookings) -> Bool {
   }
 }
 
+// Whether every short ticket that isn't set has been given all the free eggs that it could use.
+pub spec fn serves_short_tickets(bookings: Bookings, today: Day) -> Bool {
+  every at in 0..bookings.tickets.size {
+    today > bookings.tickets[at].schedule.set or is_served(bookings, bookings.tickets[at])
+  }
+}
+
+spec fn is_served(bookings: Bookings, ticket: Ticket) -> Bool {
+  ticket.eggs.values().sum() == ticket.rates.eggs_to_set(ticket.order.ducklings) or every lot: Lot {
+    if lot.breed == ticket.order.breed and 0 <= ticket.schedule.set - lot.laid <= 7 {
+      bookings.eggs_left(lot) == 0
+    }
+  }
+}
+
+// Whether the tickets lose eggs only from days that were cut, and only those that are missing, so
+// that none of that day's is left free or goes to another ticket.
+pub spec fn takes_only_missing_eggs(before: Bookings, after: Bookings) -> Bool {
+  before.tickets.size == after.tickets.size and every lot: Lot {
+    every at in 0..after.tickets.size {
+      if eggs_of(after.tickets[at], lot) < eggs_of(before.tickets[at], lot) {
+        (after.eggs.get(lot) else 0) < (before.eggs.get(lot) else 0)
+          and after.eggs_left(lot) == 0
+          and gain_none_of(before.tickets, after.tickets, lot)
+      }
+    }
+  }
+}
+
+pub spec fn gain_none_of(before: [Ticket], after: [Ticket], lot: Lot) -> Bool {
+  before.size == after.size
+    and every at in 0..after.size { eggs_of(after[at], lot) <= eggs_of(before[at], lot) }
+}
+
+pub spec fn spares_set_tickets(before: [Ticket], after: [Ticket], today: Day) -> Bool {
+  before.size == after.size and every at in 0..after.size {
+    today <= before[at].schedule.set or identical(after[at], before[at])
+  }
+}
+
+// Whether all that's changed is that tickets which aren't set have fewer of this lot.
+spec fn only_gives_up(before: Bookings, after: Bookings, lot: Lot, today: Day) -> Bool {
+  after.is_same_but_for_eggs(before)
+    and spares_set_tickets(before.tickets, after.tickets, today)
+    and gain_none_of(before.tickets, after.tickets, lot)
+    and eggs_held(after.tickets, lot) <= eggs_held(before.tickets, lot)
+    and every other: Lot {
+      other == lot
+        or (eggs_held(after.tickets, other) == eggs_held(before.tickets, other)
+          and every at in 0..after.tickets.size {
+            eggs_of(after.tickets[at], other) == eggs_of(before.tickets[at], other)
+          })
+    }
+}
+
+// Whether all that's changed is that tickets which aren't set have been given free eggs.
+pub spec fn only_tops_up(before: Bookings, after: Bookings, today: Day) -> Bool {
+  after.is_same_but_for_eggs(before)
+    and identical(after.eggs, before.eggs)
+    and spares_set_tickets(before.tickets, after.tickets, today)
+    and lose_nothing(before.tickets, after.tickets)
+    and gives_only_free_eggs(before, after)
+    and every lot: Lot {
+      after.eggs_left(lot) <= before.eggs_left(lot)
+        and (before.eggs_left(lot) > 0 or gain_none_of(before.tickets, after.tickets, lot))
+    }
+}
+
+pub spec fn eggs_set(open: [Ticket], lot: Lot, today: Day) -> Int {
+  open.sum(ticket => if today > ticket.schedule.set { eggs_of(ticket, lot) } else { 0 })
+}
+
 // Replaces one day's count. It fails if that's fewer than the set tickets hold.
 pub fn recount(edit bookings: Bookings, lot: Lot, count: Count?, today: Day) {
-  claim bookings.is_same_but_for_eggs(old bookings)
-  claim every other: Lot {
-    eggs_held(bookings.tickets, other) <= eggs_held((old bookings).tickets, other)
+  claim fails == (eggs_set((old bookings).tickets, lot, today) > (count else 0))
+  claim only_gives_up(old bookings, bookings, lot, today)
+  claim if succeeds {
+    takes_only_missing_eggs(old bookings, bookings) and every other: Lot {
+      bookings.eggs.get(other) == if other == lot { count } else { (old bookings).eggs.get(other) }
+    }
   }
 
   left = count else 0
@@ -32,15 +107,23 @@ pub fn recount(edit bookings: Bookings, lot: Lot, count: Count?, today: Day) {
 
 // The tickets that aren't set give up what's missing, highest number first.
 fn give_up(edit bookings: Bookings, lot: Lot, left: Int, today: Day) {
-  claim bookings.is_same_but_for_eggs(old bookings)
-    and identical(bookings.eggs, (old bookings).eggs)
-  claim every other: Lot {
-    eggs_held(bookings.tickets, other) <= eggs_held((old bookings).tickets, other)
-  }
+  claim only_gives_up(old bookings, bookings, lot, today)
+  claim identical(bookings.eggs, (old bookings).eggs)
+  claim identical(bookings, old bookings)
+    or eggs_held(bookings.tickets, lot) + bookings.eggs_used(lot) >= left
+  claim eggs_held(bookings.tickets, lot) <= left
+    or every ticket in bookings.tickets { today > ticket.schedule.set or eggs_of(ticket, lot) == 0 }
 
   var missing = bookings.promised_eggs(lot) - left
   if missing <= 0 { return }
-  for _, index in reverse by_number(bookings.tickets) {
+  order = by_number(bookings.tickets)
+  for done, index in reverse order {
+    invariant missing >= 0
+      and missing == eggs_held(bookings.tickets, lot) + bookings.eggs_used(lot) - left
+    invariant missing == 0 or every at in order[done..] {
+      today > bookings.tickets[at].schedule.set or eggs_of(bookings.tickets[at], lot) == 0
+    }
+
     ticket = bookings.tickets[index]
     if ticket.is_set(today) { continue }
     count = Int(min(missing, ticket.eggs_from(lot.breed, lot.laid)))
@@ -51,12 +134,15 @@ fn give_up(edit bookings: Bookings, lot: Lot, left: Int, today: Day) {
 
 // Each short ticket that isn't set takes what it can of the free eggs, lowest number first.
 pub fn top_up(edit bookings: Bookings, today: Day) {
-  claim bookings.is_same_but_for_eggs(old bookings)
-    and identical(bookings.eggs, (old bookings).eggs)
-  claim lose_nothing((old bookings).tickets, bookings.tickets)
-  claim gives_only_free_eggs(old bookings, bookings)
+  claim only_tops_up(old bookings, bookings, today) and serves_short_tickets(bookings, today)
 
-  for index in by_number(bookings.tickets) {
+  order = by_number(bookings.tickets)
+  for done, index in order {
+    invariant only_tops_up(old bookings, bookings, today)
+    invariant every at in order[..done] {
+      today > bookings.tickets[at].schedule.set or is_served(bookings, bookings.tickets[at])
+    }
+
     if not bookings.tickets[index].is_set(today) { fill(edit bookings, index) }
   }
 }
@@ -65,13 +151,19 @@ pub fn top_up(edit bookings: Bookings, today: Day) {
 fn fill(edit bookings: Bookings, index: Size) {
   proved require index < bookings.tickets.size
 
-  claim bookings.is_same_but_for_eggs(old bookings)
-    and identical(bookings.eggs, (old bookings).eggs)
-  claim lose_nothing((old bookings).tickets, bookings.tickets)
-  claim gives_only_free_eggs(old bookings, bookings)
+  claim only_tops_up(old bookings, bookings, bookings.tickets[index].schedule.set)
+  claim every at in 0..bookings.tickets.size {
+    at == index or identical(bookings.tickets[at], (old bookings).tickets[at])
+  }
+
+  claim is_served(bookings, bookings.tickets[index])
 
   (breed, set) = (bookings.tickets[index].order.breed, bookings.tickets[index].schedule.set)
   for day in set - max_storage_days..set + 1 {
+    invariant bookings.tickets[index].eggs_lacking() == 0 or every lot: Lot {
+      if lot.breed == breed and set - 7 <= lot.laid < day { bookings.eggs_left(lot) == 0 }
+    }
+
     lacking = bookings.tickets[index].eggs_lacking()
     if lacking == 0 { return }
     laid = Day.of(day) else continue
