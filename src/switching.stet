@@ -27,16 +27,53 @@ pub spec fn has_switched(before: Bookings, after: Bookings, number: Size) -> Boo
     }
 }
 
+// Whether a stage has no trays in a machine on a day, from today on, when that's out.
+pub spec fn is_clear(bookings: Bookings, ticket: Ticket, stage: Stage, today: Day) -> Bool {
+  every name, load in ticket.loads {
+    load.stage != stage or not bookings.is_affected(ticket, name, today)
+  }
+}
+
+// Whether the eggs in any machine that doesn't affect this stage are still there, in as many trays.
+spec fn leaves_the_rest(
+  bookings: Bookings,
+  before: Ticket,
+  after: Ticket,
+  stage: Stage,
+  today: Day,
+) -> Bool {
+  every name, load in before.loads {
+    (load.stage == stage and bookings.is_affected(before, name, today))
+      or (after.loads.get(name) is some(kept)
+        and kept.eggs >= load.eggs
+        and kept.trays >= load.trays)
+  }
+}
+
 // Switches one stage of the ticket at this position, whole or not at all. Returns the reason if
 // it's affected and doesn't fit.
 pub fn switch_stage(edit bookings: Bookings, index: Size, stage: Stage, today: Day) -> Shortage? {
   proved require index < bookings.tickets.size
 
   claim has_switched(old bookings, bookings, (old bookings).tickets[index].number)
+  claim result is none or identical(bookings, old bookings)
+  claim result is not none or is_clear(old bookings, bookings.tickets[index], stage, today)
+  claim leaves_the_rest(
+    old bookings,
+    (old bookings).tickets[index],
+    bookings.tickets[index],
+    stage,
+    today,
+  )
 
   ticket = bookings.tickets[index]
+  if not ticket.loads.any(
+    (name, load) => load.stage == stage and bookings.is_affected(ticket, name, today)
+  ) {
+    return none
+  }
+
   (staying, leaving) = split(bookings, ticket, stage, today)
-  if staying.size == ticket.loads.size { return none }
   whole = ticket.schedule.days_in(stage)
   rest = Span { first: max(today, whole.first), last: whole.last }
   free = planner.free_space(bookings, stage, rest)
@@ -47,21 +84,14 @@ pub fn switch_stage(edit bookings: Bookings, index: Size, stage: Stage, today: D
   from: Day? = if today > whole.first { today } else { none }
   loads = merged(staying, added, from)
   proof switch_keeps_rules(bookings, ticket, stage, staying, added, loads, rest, from)
+  proof switch_clears_stage(bookings, ticket, stage, staying, added, loads, rest, from, today)
   bookings.set_loads(index, loads)
   none
 }
 
 // Returns the loads that stay where they are, and the number of eggs planned for the others.
 fn split(bookings: Bookings, ticket: Ticket, stage: Stage, today: Day) -> (Map<Text, Load>, Int) {
-  claim every name: Text {
-    result.0.get(name)
-      == if ticket.loads.get(name)?.stage == stage and bookings.is_affected(ticket, name, today) {
-        none
-      } else {
-        ticket.loads.get(name)
-      }
-  }
-
+  claim is_split(result.0, bookings, ticket, stage, today)
   claim every other: Stage {
     places(result.0, other)
       == places(ticket.loads, other) - if other == stage { result.1 } else { 0 }
@@ -115,6 +145,20 @@ fn merged(staying: Map<Text, Load>, added: Map<Text, Load>, from: Day?) -> Map<T
   }
 
   loads
+}
+
+spec fn is_split(
+  staying: Map<Text, Load>,
+  bookings: Bookings,
+  ticket: Ticket,
+  stage: Stage,
+  today: Day,
+) -> Bool {
+  every name: Text {
+    is_leaving =
+      ticket.loads.get(name)?.stage == stage and bookings.is_affected(ticket, name, today)
+    staying.get(name) == if is_leaving { none } else { ticket.loads.get(name) }
+  }
 }
 
 spec fn is_merged(

@@ -64,6 +64,27 @@ proof fn switch_keeps_rules(
   }
 }
 
+proof fn switch_clears_stage(
+  bookings: Bookings,
+  ticket: Ticket,
+  stage: Stage,
+  staying: Map<Text, Load>,
+  added: Map<Text, Load>,
+  loads: Map<Text, Load>,
+  rest: Span,
+  from: Day?,
+  today: Day,
+) {
+  require is_rearranged(bookings, ticket, stage, staying, added, loads, rest, from)
+  require is_split(staying, bookings, ticket, stage, today)
+  require rest.first == max(today, ticket.schedule.days_in(stage).first)
+
+  claim is_clear(bookings, Ticket { ..ticket, loads }, stage, today)
+  claim leaves_the_rest(bookings, ticket, Ticket { ..ticket, loads }, stage, today)
+
+  prove every name, _ in added { bookings.is_in_service(name, rest.first) }
+}
+
 proof fn joined_fits(both: Load, had: Load?, added: Load, from: Day?, eggs_per_tray: Int) {
   require is_joined(both, had, added, from) and added.eggs <= added.trays * eggs_per_tray
   require if had is some(load) { load.eggs <= load.trays * eggs_per_tray }
