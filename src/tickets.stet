@@ -80,7 +80,14 @@ pub fn Ticket.eggs_for(self, stage: Stage) -> Size { @order.eggs_for(stage, @rat
 // A ticket is set once its set day has passed.
 pub fn Ticket.is_set(self, today: Day) -> Bool { today > @schedule.set }
 
-pub fn Ticket.egg_count(self) -> Int { @eggs.values().sum() }
+// The list asks this of every ticket at every key, so it doesn't copy the counts to add them.
+pub fn Ticket.egg_count(self) -> Int {
+  claim result == @eggs.values().sum()
+
+  var total = 0
+  for _, count in @eggs { total += count }
+  total
+}
 
 pub fn Ticket.eggs_lacking(self) -> Int { @eggs_for(:setter) - @egg_count() }
 

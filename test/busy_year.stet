@@ -34,6 +34,22 @@ fn main() {
   planner.press("\x1b", "q quit")
   planner.press("1", "! has trays")
   lap("taking a setter out of service", edit since)
+  planner.press("\x1b[Fs", "Switch ticket 1")
+  planner.press("y", "Switched ticket 1.")
+  lap("switching a ticket", edit since)
+  planner.press("3e\r\r{erase}366\r1000\r", "Ticket 1 for Farmer: lacks")
+  planner.press("y", "for 366 days")
+  lap("cutting the eggs under every ticket", edit since)
+  planner.press("1\x1b[Fxy", "These tickets gained eggs")
+  planner.press("\x1b", "q quit")
+  lap("canceling, with most tickets short", edit since)
+  planner.press("3e\r\r{erase}366\r1000000\r", "Farmer: lacks none")
+  planner.press("y", "for 366 days")
+  lap("giving them their eggs back", edit since)
+  planner.press("nLate\r\r1\r+28\ry", "Saved ticket {orders + 1}.")
+  planner.press("ly", "as lost. Order it again")
+  planner.press("\x1b", "q quit")
+  lap("losing a batch", edit since)
   planner.quit()
 
   var again = driver.start()
