@@ -6,7 +6,7 @@
    difference? The ticket says that it does "on each day entered", but also that it must lose eggs
    "only when their day's count is cut". For now it keeps them until the count is cut.
 2. A ticket with no eggs at all has no hatch to record, since a batch record needs at least one egg.
-   Once its set day has passed, is `l` the right way to close it? For now it's the only honest one.
+   Once its set day has passed, is `l` the right way to close it? For now it is.
 
 ## Rules that must always hold
 1. No machine is booked beyond its tray count on any day.
