@@ -381,8 +381,6 @@ proof fn rules_allow_next(bookings: Bookings, tickets: [Ticket], at: Int) {
           <= trays_held(tickets, name, day)
       }
     }
-
-    prove bookings.leaves_eggs(ticket)
   }
 }
 

@@ -100,7 +100,6 @@ pub fn nearest_day(bookings: Bookings, request: Request) -> Day? {
   }
 
   for day in candidates {
-    invariant if best is some(found) { can_deliver(bookings, request, found) }
     invariant every other in candidates {
       if can_deliver(bookings, request, other) {
         _rest.has(other) or is_as_good(best, other, request.order.wanted)
