@@ -104,7 +104,8 @@
   opened. That release can't read it from then on.
 - A file from before machines could be out of service opens with all of them in service. After the
   next change, those earlier releases take it for damaged.
-- No earlier release can read a file that has a short, switched or lost ticket.
+- A file from before tickets could be short, switched or lost opens as it was. After the next change,
+  those releases take it for damaged too, even if no ticket is any of those.
 - After "Not saved", the change isn't in effect, and can be tried again. If it had already reached
   the file, it's taken out again. If the disk refuses that too, the clerk is told that the change may
   be there at the next start.

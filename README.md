@@ -54,17 +54,16 @@ For the open tickets, after any change and after reading any file:
 - They hold no more of a day's eggs than were entered.
 - Each ticket has setter space for enough eggs to give its ducklings at the rates written on it,
   rounded up by less than one egg, and hatcher space for the fertile share. It has no more eggs than
-  that, and none over 7 days old on its set day. Trays that it was switched into are held only from
-  the day of the switch.
+  that, and none over 7 days old on its set day.
 - Its days match its breed's incubation time, or a former one that src/breeds.stet lists.
 - No two tickets, open or closed, have the same number.
 
 For the answer to an order:
-- The ticket offered is for that order, at the rates of the breed's five latest batches, or its usual
-  rates if it has none. There's no answer only if nothing hatched in those batches.
+- The ticket offered is for that order, at the rates of the breed's five latest batches, or its
+  usual rates if it has none. There's no answer only if nothing hatched in those batches.
 - Its eggs are set the breed's incubation time before delivery, and not before today.
-- It's for the day wanted if that fits, and otherwise for the nearest that does, or the later of two.
-  There's no offer only if no day fits.
+- It's for the day wanted if that fits, and otherwise for the nearest that does, or the later of
+  two. There's no offer only if no day fits.
 - A day is turned away only if no ticket for it could be booked, with any choice of eggs and machines.
 - It has all the eggs that it needs, and needs every tray that it takes in each machine.
 - Working it out never panics. Booking it then succeeds, unless its set day has passed, and leaves
@@ -78,13 +77,14 @@ For each change:
 - A new ticket gets no tray in a machine on a day when that's out of service.
 - Entering eggs sets just those days' counts. It's refused exactly when one would be below what the
   open, set tickets hold, and then changes nothing.
-- An open ticket loses eggs only when their day's count is cut, and never once it's set. It loses only
-  those that are missing: none of that day's is then free, or has gone to another ticket.
+- An open ticket loses eggs only when their day's count is cut, and never once it's set. It loses
+  only those that are missing: none of that day's is then free, or has gone to another ticket.
 - After eggs are entered or a ticket is canceled, no free egg is fit for a short ticket that isn't
   set. Neither changes another ticket's trays.
 - A switch changes nothing but that ticket's trays, and adds none in a machine on a day when that's
-  out. Each stage either leaves all the machines that affect it, or stays as it was. Eggs in any other
-  machine stay there. That a stage switches whenever there's room is only tested.
+  out. Each stage either leaves all the machines that affect it, or stays as it was. Eggs in any
+  other machine stay there. That a stage switches whenever there's room, and the day from which its
+  new trays are held, are only tested.
 - The ducklings to expect from a number of eggs are rounded down.
 - Taking a machine out of service, or putting it back, changes no ticket and no other machine. It's
   refused only for a past day, and otherwise the machine is out from today until the day given.
@@ -92,8 +92,8 @@ For each change:
 - The tickets that an outage is found to affect are just the open ones with trays in that machine on
   a day, from today on, when it's out. Showing and marking them is only tested.
 - Recording a hatch adds its batch record, which is dated after the set day and no later than today.
-- Booking, canceling, switching or recording a loss leaves the machines, the egg counts and the batch
-  records as they were.
+- Booking, canceling, switching or recording a loss leaves the machines, the egg counts and the
+  batch records as they were.
 - The pages take up a change only once that very hatchery has been saved.
 - The records that are saved read back the same, and pass the checks on reading.
 - Starting writes a new hatchery only if the file is missing, and never if it can't be read.
@@ -106,17 +106,19 @@ time or memory.
 
 - A file's checksum, and its tickets against the first list above, which is how that list holds for
   any file. One that fails is refused. A file from the first release has no checksum until the next
-  change. It's refused if a ticket is short, but damage to it that breaks no rule, such as a higher tray count, isn't noticed.
-- That an offer still fits when it's booked, and that a ticket to close or switch is open. Either would be a
-  panic, but no key should change the hatchery while its dialog is open, which is tested.
+  change. It's refused if a ticket is short, but damage to it that breaks no rule, such as a higher
+  tray count, isn't noticed.
+- That an offer still fits when it's booked, and that a ticket to close or switch is open. Either
+  would be a panic, but no key should change the hatchery while its dialog is open, which is tested.
 
 ## What's only tested
 
 - That entering machines, or removing a batch record, does just what was asked, and is refused only
   when it should be. These, with orders for every breed, egg counts, closing tickets, outages,
   switches, restarts and a date that goes back, are compared with a plain model on random work.
-- Which eggs and machines are chosen, which ticket gives up or gains eggs first, which of the batches
-  from one day count as latest, and the reasons given for a day or a switch that doesn't fit.
+- Which eggs and machines are chosen, which ticket gives up or gains eggs first, which of the
+  batches from one day count as latest, and the reasons given for a day or a switch that doesn't
+  fit.
 - Reading the forms, dates and numbers, today's date, the screens and the printed ticket. That
   includes the marks, and that what `y` saves is what was shown.
 - The disk: that the file which is read is the one that was saved, putting it back after a failed
