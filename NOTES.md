@@ -1,12 +1,13 @@
 # Notes
 
 ## Open questions for the owner
-1. Earlier releases could leave a day with more eggs promised than entered, counting those that have
-   hatched. If that day's count is entered again, no lower, should an open ticket give up the
-   difference? The ticket says that it does "on each day entered", but also that it must lose eggs
-   "only when their day's count is cut". For now it keeps them until the count is cut.
-2. A ticket with no eggs at all has no hatch to record, since a batch record needs at least one egg.
-   Once its set day has passed, is `l` the right way to close it? For now it is.
+1. Should a canceled ticket be reopened if one of its machines is out of service on its days? For now
+   it's refused, even if it was already marked `!` when it was canceled, since no change may give a
+   ticket trays in a machine that's out. The way round is to put the machine back, reopen the ticket,
+   take the machine out again and switch.
+2. A ticket that was short when it was canceled may find free eggs when it's reopened. "As it was"
+   would leave them for a new order to take, against rule 12. For now it keeps the eggs that it had
+   and takes those too, and the clerk is told to print it again. Is that right?
 
 ## Rules that must always hold
 1. No machine is booked beyond its tray count on any day.
@@ -20,12 +21,14 @@
 7. A ticket that the screen calls saved is still there after a crash.
 8. No two tickets have the same number.
 9. No ticket ever gets eggs that an open, hatched or lost ticket has, whatever the computer's date.
-10. A new order never gets a tray in a machine on a day when it's out of service.
+10. A new order or a reopened ticket never gets a tray in a machine on a day when it's out of service.
 11. Taking a machine out of service, or putting it back, changes no ticket.
 12. Eggs that are entered or freed go to the short tickets that can use them, before any new order.
 13. A ticket loses eggs only when their day's count is cut, only as many as are missing, and never
     once it's set.
 14. Switching never overbooks a machine, uses one that's out, or changes another ticket.
+15. A reopened ticket has the number, order, rates and days that it had, and is in the list just once.
+16. A hatched or lost ticket never opens again.
 
 ## Other rules
 - The breeds, their incubation times and their usual rates are those in src/breeds.stet. That file
@@ -52,6 +55,14 @@
   set day, and can be removed.
 - From its set day on, an open ticket can be closed as lost. That adds no batch record. The order
   form then opens with its farmer, breed, ducklings and delivery day, as an ordinary new order.
+- A ticket that was set with no eggs at all has no hatch to record, so it's closed as lost.
+- A canceled ticket can be reopened up to and including its set day, after a question. It gets the
+  very eggs and trays that it had, goes back in its place by number, and is then the chosen row.
+- Reopening changes no other ticket, and never picks other eggs or machines in place of its own. It's
+  refused if any of those eggs or trays aren't free, even if the cancel itself gave the eggs to a short
+  ticket, or if one of its machines is gone, no longer suits it, or is out on a day when it's needed.
+  The clerk is told the first reason that's found.
+- A short ticket that's reopened also takes what it can of the free eggs, and the clerk is told.
 - A closed ticket stays in the list, and its number isn't used again. It holds no trays, so once a
   hatch is recorded on delivery day, that day's hatcher trays show as free.
 - A ticket is set once its set day has passed.
@@ -62,7 +73,8 @@
 - A day's eggs can be cut below what hatched and lost tickets used, and a file in which those were
   promised again still opens. Promised is then more than the day's count, and Free is 0.
 - When a day's count is cut, the eggs of set, hatched and lost tickets count first. The other
-  tickets give up what's missing, highest number first.
+  tickets give up what's missing, highest number first. Entering a day's count again, no lower, takes
+  no eggs from any ticket, even if more are promised than that.
 - Whenever eggs are entered or a ticket is canceled, each ticket that lacks eggs and isn't set takes
   what it can of the free ones that are fit for its set day. The lowest number goes first, and takes
   the oldest first. If the date goes back, a ticket that's no longer set waits for the next of those.
