@@ -418,6 +418,41 @@ fn Bookings.has_room_for(self, ticket: Ticket) -> Bool {
     and ticket.loads.all((name, _) => @has_trays_each_day(ticket, name))
 }
 
+// Why a ticket can't have the eggs and trays that it once had.
+pub type Obstacle =
+  | wrong_plan
+  | eggs_taken(laid: Day, needed: Count, free: Int)
+  | machine_changed(name: Text)
+  | machine_out(name: Text)
+  | trays_taken(name: Text)
+
+// Returns the first that it finds.
+pub fn Bookings.obstacle_to(self, ticket: Ticket) -> Obstacle? {
+  // A closed ticket isn't checked when its file is read.
+  if not (ticket.is_planned() and ticket.has_breeds_times()) { return :wrong_plan }
+  for laid, count in ticket.eggs {
+    free = @free_eggs(Lot { breed: ticket.order.breed, laid })
+    if free < count { return :eggs_taken(laid, count, free) }
+  }
+
+  for name, load in ticket.loads {
+    if not @has_machine_for(ticket, name, load) { return :machine_changed(name) }
+    if @is_affected(ticket, name, ticket.schedule.set) { return :machine_out(name) }
+    if not @has_trays_each_day(ticket, name) { return :trays_taken(name) }
+  }
+
+  none
+}
+
+// Books a ticket again just as it was, in its place by number. Returns that position.
+pub fn Bookings.put_back(edit self, take ticket: Ticket) -> Size {
+  proved require @can_hold(ticket)
+
+  index = @tickets.find_where(other => other.number > ticket.number) else @tickets.size
+  @tickets.insert(index, ticket)
+  index
+}
+
 // Frees all that the ticket at this position holds.
 pub fn Bookings.remove(edit self, index: Size) -> Ticket {
   require index < @tickets.size
@@ -519,12 +554,14 @@ fn Bookings.has_eggs_for(self, ticket: Ticket) -> Bool {
 fn Bookings.has_machines_for(self, ticket: Ticket) -> Bool {
   claim result == has_own_trays(ticket, @machines)
 
-  ticket.loads.all((name, load) => {
-    machine = @machines.get(name) else return false
-    machine.stage == load.stage
-      and load.eggs <= load.trays * machine.eggs_per_tray
-      and load.late.all(part => part.from <= ticket.schedule.days_in(load.stage).last)
-  })
+  ticket.loads.all((name, load) => @has_machine_for(ticket, name, load))
+}
+
+fn Bookings.has_machine_for(self, ticket: Ticket, name: Str, load: Load) -> Bool {
+  machine = @machines.get(name) else return false
+  machine.stage == load.stage
+    and load.eggs <= load.trays * machine.eggs_per_tray
+    and load.late.all(part => part.from <= ticket.schedule.days_in(load.stage).last)
 }
 
 fn Bookings.has_trays_for(self, ticket: Ticket) -> Bool {

@@ -2,7 +2,7 @@
 // here, so the caller says what day it is.
 import unicode
 import ./bookings {
-  Bookings, Lot, Machine, Outage, differ_only_in_eggs, eggs_held, eggs_of, trays_of,
+  Bookings, Lot, Machine, Obstacle, Outage, differ_only_in_eggs, eggs_held, eggs_of, trays_of,
 }
 import ./breeds { Breed }
 import ./days { Day }
@@ -122,6 +122,9 @@ pub type Refusal =
   | name_taken
   | back_day_passed
   | promised_to(ticket: Size)
+  | not_canceled
+  | too_late_to_reopen(set: Day)
+  | cannot_reopen(Obstacle)
 
 pub fn Refusal.message(self) -> Text {
   match self {
@@ -134,6 +137,20 @@ pub fn Refusal.message(self) -> Text {
     :name_taken => "There's already a machine with that name."
     :back_day_passed => "That day has passed. To put the machine back now, type +0."
     :promised_to(number) => "That would take away what's promised to ticket {number}."
+    :not_canceled => "Only a canceled ticket can be reopened."
+    :too_late_to_reopen(set) => "It can't be reopened. Its set day, {days.text(set)}, has passed."
+    :cannot_reopen(obstacle) => "It can't be reopened. {obstacle_text(obstacle)}"
+  }
+}
+
+fn obstacle_text(obstacle: Obstacle) -> Text {
+  match obstacle {
+    :wrong_plan => "Its days or its eggs don't match its order."
+    :eggs_taken(laid, needed, free) =>
+      "Eggs laid {days.short_text(laid)}: {needed.with_commas()} needed, {free.with_commas()} free."
+    :machine_changed(name) => "{name} has been removed, or no longer suits it."
+    :machine_out(name) => "{name} is out of service on its days."
+    :trays_taken(name) => "{name} no longer has enough free trays on its days."
   }
 }
 
@@ -281,6 +298,17 @@ pub fn Hatchery.cancel(edit self, number: Size, today: Day) {
   if cancel_refusal(@bookings.tickets[index], today) is some(refusal) { fail refusal }
   @close(index, :canceled)
   sharing.top_up(edit @bookings, today)
+}
+
+// Opens a canceled ticket again, with the very eggs and trays that it had.
+pub fn Hatchery.reopen(edit self, number: Size, today: Day) {
+  at = @closed.find_where(entry => entry.ticket.number == number) else fail Refusal.not_canceled
+  ClosedTicket { ticket, outcome } = @closed[at]
+  if outcome is not :canceled { fail Refusal.not_canceled }
+  if ticket.is_set(today) { fail Refusal.too_late_to_reopen(ticket.schedule.set) }
+  if @bookings.obstacle_to(ticket) is some(obstacle) { fail Refusal.cannot_reopen(obstacle) }
+  _ = @bookings.put_back(ticket)
+  _ = @closed.remove(at)
 }
 
 // Closes a ticket, and adds how it did to the batch records.

@@ -180,6 +180,100 @@ test "a machine that's out stays out when it's edited, but not when it's removed
   expect hatchery.offer(1) is not none
 }
 
+// Its one ticket, which had all the eggs and setter trays, is canceled.
+fn after_a_cancel() -> Hatchery {
+  var hatchery = full_hatchery()
+  hatchery.cancel(1, today: 100)
+  hatchery
+}
+
+fn Hatchery.refuses_to_reopen(edit self, obstacle: Obstacle) {
+  before = copy self
+  expect @reopen(1, today: 100) fails :cannot_reopen(found) and found == obstacle
+  expect self == before
+}
+
+test "a canceled ticket comes back as it was, up to and including its set day" {
+  var hatchery = after_a_cancel()
+  expect hatchery.reopen(1, today: 102) fails :too_late_to_reopen(101)
+  hatchery.reopen(1, today: each(50, 100, 101))
+  expect hatchery == full_hatchery()
+  expect hatchery.reopen(each(0..3), today: 100) fails :not_canceled
+}
+
+test "a hatched or lost ticket isn't reopened, even if the date goes back and there's room" {
+  var hatchery = full_hatchery()
+  if each(true, false) {
+    hatchery.record_hatch(1, batch_of(129, 650), today: 129)
+  } else {
+    hatchery.record_loss(1, today: 101)
+  }
+
+  hatchery.enter_eggs(:pekin, Span { first: 100, last: 101 }, 5000, today: 100)
+  expect hatchery.reopen(1, today: 100) fails :not_canceled
+}
+
+test "a ticket isn't reopened if one of its eggs is on an open or a lost ticket" {
+  var hatchery = after_a_cancel()
+  hatchery.book(hatchery.offer(1) else panic("it fits"), today: 100)
+  if each(true, false) { hatchery.record_loss(2, today: 101) }
+  hatchery.refuses_to_reopen(:eggs_taken(100, 500, 498))
+}
+
+test "nor if its eggs' count was cut, though other eggs would do" {
+  var hatchery = after_a_cancel()
+  hatchery.enter(99, 5000, today: 100)
+  hatchery.enter(101, 499, today: 100)
+  hatchery.refuses_to_reopen(:eggs_taken(101, 500, 499))
+}
+
+test "nor if canceling it gave its eggs to a short ticket" {
+  var hatchery = three_tickets()
+  hatchery.enter(101, 390, today: 100)
+  hatchery.cancel(1, today: 100)
+  hatchery.refuses_to_reopen(:eggs_taken(100, 300, 290))
+}
+
+test "nor while another ticket has one of its trays, if only for a day" {
+  var hatchery = after_a_cancel()
+  hatchery.enter(126, 10, today: 100)
+  order = Order { farmer: "Malee", breed: :pekin, ducklings: 1, wanted: 154 }
+  hatchery.book(hatchery.quote(order, 100).offer else panic("it fits"), today: 100)
+  hatchery.refuses_to_reopen(:trays_taken("Big"))
+  hatchery.cancel(2, today: 100)
+  hatchery.reopen(1, today: 100)
+}
+
+test "nor if its machine is gone, or no longer holds it" {
+  var hatchery = after_a_cancel()
+  (machine, obstacle) = each<(Machine?, Obstacle)>(
+    (none, :machine_changed("Big")),
+    (Machine { stage: :hatcher, trays: 10, eggs_per_tray: 100 }, :machine_changed("Big")),
+    (Machine { stage: :setter, trays: 99, eggs_per_tray: 99 }, :machine_changed("Big")),
+    (Machine { stage: :setter, trays: 9, eggs_per_tray: 999 }, :trays_taken("Big")),
+  )
+  hatchery.remove_machine("Big")
+  if machine is some(changed) { hatchery.add_machine("Big", changed) }
+  hatchery.refuses_to_reopen(obstacle)
+}
+
+test "nor if its machine is still out on the day that the eggs go in" {
+  var hatchery = after_a_cancel()
+  (name, first_day) = each(("Big", 101), ("H", 126))
+  hatchery.set_outage(name, each(Outage.until_further_notice, :back_on(first_day + 1)), today: 100)
+  hatchery.refuses_to_reopen(:machine_out(name))
+  hatchery.set_outage(name, :back_on(first_day), today: 100)
+  hatchery.reopen(1, today: 100)
+}
+
+test "nor if a damaged file gave it the wrong days or too many eggs" {
+  var entry = after_a_cancel().closed[0]
+  if each(true, false) { entry.ticket.schedule.delivery += 1 } else { entry.ticket.eggs[99] = 1 }
+  var hatchery =
+    Hatchery.restore(small_hatchery().bookings, [], [entry]) else panic("it's number 1")
+  hatchery.refuses_to_reopen(:wrong_plan)
+}
+
 type Small = Int where 0 <= it <= 60
 type Trays = Int where 1 <= it <= 12
 
@@ -189,6 +283,7 @@ const machine_names = ["S1", "S2", "H1", "H2", "Spare", "Old", "s1"]
 type Step =
   | order(breed: Breed, ducklings: Small, days_ahead: Small)
   | cancel(which: Small)
+  | reopen(which: Small)
   | record_hatch(which: Small, lost: Small)
   | record_loss(which: Small)
   | enter_eggs(breed: Breed, days_ahead: Small, count: Small)
@@ -226,6 +321,7 @@ fn Trial.run(edit self, step: Step) {
   match step {
     :order(breed, ducklings, days_ahead) => @order(breed, ducklings + 1, @today + 20 + days_ahead)
     :cancel(which) => if pick(@model.open, which) is some(ticket) { @cancel(ticket) }
+    :reopen(which) => @reopen(which % (@model.tickets_written + 1) + 1)
     :record_hatch(which, lost) => if pick(@model.open, which) is some(ticket) {
       @record_hatch(ticket, lost)
     }
@@ -318,9 +414,24 @@ fn Trial.cancel(edit self, ticket: Ticket) {
   }
 
   @real.cancel(ticket.number, @today)
-  @model.close(ticket)
+  @model.cancel(ticket)
   @model.top_up(@today)
   expect @real.closed.last() == ClosedTicket { ticket, outcome: :canceled }
+}
+
+fn Trial.reopen(edit self, number: Size) {
+  var changed = copy @model
+  set = @model.canceled.get(number)?.0.schedule.set
+  if set is none {
+    expect @real.reopen(number, @today) fails :not_canceled
+  } else if set is some(day) and day < @today {
+    expect @real.reopen(number, @today) fails :too_late_to_reopen(_)
+  } else if changed.reopen(number) {
+    @real.reopen(number, @today)
+    @model = changed
+  } else {
+    expect @real.reopen(number, @today) fails :cannot_reopen(_)
+  }
 }
 
 fn Trial.record_hatch(edit self, ticket: Ticket, lost: Small) {
@@ -550,4 +661,30 @@ test "and so does one in which batches keep leaving broken machines, and the dat
   }
 
   expect most_late >= 1
+}
+
+test "and so does one in which farmers keep changing their minds" {
+  var trial = Trial.new(), rng = random.new(each(0..8)), reopened = 0, refused = 0
+  for _ in 0..40 {
+    trial.run(:order(Breed.all[rng.below(Breed.all.size)], rng.below(40), rng.below(30)))
+    trial.run(:cancel(rng.below(61)))
+    trial.run(busy_step(edit rng))
+    trial.run(match rng.below(5) {
+      0 => :set_outage(rng.below(61), rng.below(20))
+      1 => :switch(rng.below(61))
+      2 => :record_loss(rng.below(61))
+      3 => :set_date_back(rng.below(5))
+      else => :enter_eggs(Breed.all[rng.below(Breed.all.size)], rng.below(12), rng.below(20))
+    })
+
+    for number in trial.model.canceled.keys() {
+      if rng.below(2) == 0 { continue }
+      trial.run(:reopen(number - 1))
+      if trial.model.canceled.has(number) { refused += 1 } else { reopened += 1 }
+    }
+
+    trial.run(:reopen(rng.below(61)))
+  }
+
+  expect reopened >= 5 and refused >= 5
 }

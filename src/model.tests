@@ -24,6 +24,8 @@ pub data Model {
   open: List<Ticket> = [],
   tickets_written: Int = 0,
   stays: List<Stay> = [],
+  // By number, with the trays that each had.
+  canceled: Map<Size, (Ticket, List<Stay>)> = Map(),
   // By name and day.
   used_trays: Map<(Text, Int), Int> = Map(),
   // Each machine's first day back in service, by name.
@@ -191,6 +193,32 @@ pub fn Model.close(edit self, ticket: Ticket) {
   @open.retain(other => other != ticket)
   @chart_eggs(ticket, -1)
   @free_stays(stay => stay.ticket == ticket.number)
+}
+
+pub fn Model.cancel(edit self, ticket: Ticket) {
+  @canceled[ticket.number] = (ticket, @stays.filter(stay => stay.ticket == ticket.number))
+  @close(ticket)
+}
+
+// Returns false if the ticket's eggs or trays can't be had, and the model is then of no more use.
+pub fn Model.reopen(edit self, number: Size) -> Bool {
+  (ticket, stays) = @canceled.swap_remove(number) else panic("it's canceled")
+  for day, count in ticket.eggs {
+    if count > @free_eggs(ticket.order.breed, day) { return false }
+  }
+
+  @open.push(ticket)
+  @open.sort_by(other => other.number)
+  @chart_eggs(ticket, 1)
+  for stay in stays {
+    for day in stay.first..=stay.last {
+      if @is_out(stay.machine, day) { return false }
+    }
+
+    @add_stay(stay)
+  }
+
+  not @is_overbooked()
 }
 
 pub fn Model.use_up(edit self, ticket: Ticket) {
