@@ -24,6 +24,7 @@ pub type Dialog =
   | ticket(Ticket, Outcome?)
   | cancel(Ticket)
   | gains(canceled: Size, lines: List<Text>)
+  | reopen(Ticket)
   | switch(tickets_page.Switch)
   | loss(Ticket)
   | day(Day)

@@ -88,6 +88,16 @@ test "a file from the first release still opens, with a ticket of each breed" {
   expect kept.closed.size == 1 and kept.batches.size == 1 and kept.bookings.outages.is_empty()
 }
 
+test "the ticket that was canceled in that release can be reopened" {
+  io.save("./hatchery.dat", first_release)
+  var kept = load(".") else panic("it's there")
+  canceled = kept.closed[0].ticket
+  kept.reopen(1, today)
+  expect kept.bookings.tickets[0] == canceled and kept.closed.is_empty()
+  save(".", kept)
+  expect load(".") == kept
+}
+
 // This is the demo, with Setter A out until further notice.
 const before_bad_news: [u8] = embed "golden/before_bad_news.dat"
 

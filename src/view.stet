@@ -71,6 +71,7 @@ fn dialog(edit app: App, open: Dialog) {
     :ticket(ticket, outcome) => tickets_page.ticket_dialog(edit app, ticket, outcome)
     :cancel(ticket) => tickets_page.cancel_dialog(edit app, ticket)
     :gains(canceled, lines) => widgets.tell(edit app, "Canceled ticket {canceled}", lines)
+    :reopen(ticket) => tickets_page.reopen_dialog(edit app, ticket)
     :switch(offer) => tickets_page.switch_dialog(edit app, offer)
     :loss(ticket) => tickets_page.loss_dialog(edit app, ticket)
     :day(day) => calendar_page.day_dialog(edit app, day)

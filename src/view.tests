@@ -20,6 +20,7 @@ const presses = [
   "o",
   "p",
   "s",
+  "u",
   "x",
   "y",
   "\r",
@@ -42,6 +43,7 @@ const presses = [
   "3e\r{erase}-5\r0\r9\r",
   "h\r\r9\r8\r",
   "5o+9\r",
+  "1xy\x1b[Fu",
 ]
 
 type Step = press(u8) | wait(days: u8) | resize(columns: u8, rows: u8)
@@ -77,6 +79,7 @@ test "however long a dialog is, and wherever it's scrolled to, its keys and fail
     ("{order}yx", "y yes", "y", "Not saved"),
     ("{order}y3e\r{erase}-7\r\r0\r", "y save", "y", "Not saved"),
     ("{order}y5aSpare\r\r999\r99\ro\r\r1s", "y save this switch", "y", "Not saved"),
+    ("{order}yxyu", "y yes", "y", "Not saved"),
     ("{order}yl", "y yes", "y", "Not saved"),
     ("5a{name}\r\r1\r1\r\x1b[Fx", "y yes", "y", "Not saved"),
     ("5a{name}\r\r1\r1", "Esc close", "\r", "Not saved"),
@@ -141,4 +144,15 @@ test "a switch is saved whole or not at all" {
   expect storage.load(".") == desk.app.hatchery.value
   expect screen.contains("Not saved") == (desk.app.hatchery.value == before)
   expect screen.contains("Not saved") or screen.contains("\n2 Malee")
+}
+
+test "so is a ticket that's reopened" {
+  var desk = Desk.with_demo()
+  _ = desk.press("xy{down}u")
+  before = copy desk.app.hatchery.value
+  Fs.failing_changes = [Fs.changes_tried + each(0..8)]
+  screen = desk.press("y")
+  expect storage.load(".") == desk.app.hatchery.value
+  expect screen.contains("Not saved") == (desk.app.hatchery.value == before)
+  expect screen.contains("Not saved") or screen.contains("Reopened ticket 2.")
 }

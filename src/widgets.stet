@@ -19,6 +19,7 @@ table in_thai_layout(letter: Char) -> Char? {
   'p'  => 'ย'
   'q'  => 'ๆ'
   's'  => 'ห'
+  'u'  => '\u{0E35}'
   'x'  => 'ป'
   'y'  => '\u{0E31}'
   else => none

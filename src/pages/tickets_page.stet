@@ -37,6 +37,11 @@ fn row_at(kept: Hatchery, row: Size) -> Row {
   Row { ticket: kept.closed[index].ticket, outcome: kept.closed[index].outcome }
 }
 
+fn row_of_open(kept: Hatchery, number: Size) -> Size {
+  open = kept.bookings.tickets
+  open.size - 1 - (open.find_where(ticket => ticket.number == number) else panic("it's open"))
+}
+
 pub fn show(edit app: App) {
   kept = copy app.hatchery
   count = kept.bookings.tickets.size + kept.closed.size
@@ -65,6 +70,7 @@ pub fn show(edit app: App) {
   Row { ticket, outcome } = row_at(kept, app.selected)
   if ui.is_pressed(:enter, help: "view") { app.dialog = :ticket(ticket, outcome) }
 
+  if outcome == :canceled and widgets.key('u', "reopen") { offer_reopening(edit app, ticket) }
   if outcome is not none { return }
   if widgets.key('x', "cancel") {
     match hatchery.cancel_refusal(ticket, app.today) {
@@ -159,6 +165,25 @@ fn cancel(edit app: App, number: Size) {
   var lines: List<Text> = ["These tickets gained eggs, and are now as follows."]
   for ticket in gained { lines.push(wording.lack_line(ticket)) }
   (app.dialog, app.notice) = (:gains(number, lines), none)
+}
+
+// The clerk is only asked if it would work.
+fn offer_reopening(edit app: App, ticket: Ticket) {
+  var trial = copy app.hatchery.value
+  trial.reopen(ticket.number, app.today) catch refusal {
+    app.notice = :problem(refusal.message())
+    return
+  }
+
+  app.dialog = :reopen(ticket)
+}
+
+pub fn reopen_dialog(edit app: App, ticket: Ticket) {
+  (number, today) = (ticket.number, app.today)
+  if widgets.confirm(edit app, "Reopen ticket {number} for {ticket.order.farmer}?")
+      and app.change("Reopened ticket {number}.", (edit kept) => kept.reopen(number, today)) {
+    app.selected = row_of_open(app.hatchery.value, number)
+  }
 }
 
 // What switching a ticket would do on one day.
