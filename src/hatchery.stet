@@ -300,15 +300,17 @@ pub fn Hatchery.cancel(edit self, number: Size, today: Day) {
   sharing.top_up(edit @bookings, today)
 }
 
-// Opens a canceled ticket again, with the very eggs and trays that it had.
+// Opens a canceled ticket again, with the very eggs and trays that it had. If it was short, it also
+// takes what it can of the free eggs, so that a new order can't have them first.
 pub fn Hatchery.reopen(edit self, number: Size, today: Day) {
   at = @closed.find_where(entry => entry.ticket.number == number) else fail Refusal.not_canceled
   ClosedTicket { ticket, outcome } = @closed[at]
   if outcome is not :canceled { fail Refusal.not_canceled }
   if ticket.is_set(today) { fail Refusal.too_late_to_reopen(ticket.schedule.set) }
   if @bookings.obstacle_to(ticket) is some(obstacle) { fail Refusal.cannot_reopen(obstacle) }
-  _ = @bookings.put_back(ticket)
+  index = @bookings.put_back(ticket)
   _ = @closed.remove(at)
+  sharing.fill(edit @bookings, index)
 }
 
 // Closes a ticket, and adds how it did to the batch records.

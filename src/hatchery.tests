@@ -201,6 +201,21 @@ test "a canceled ticket comes back as it was, up to and including its set day" {
   expect hatchery.reopen(each(0..3), today: 100) fails :not_canceled
 }
 
+test "a short ticket that's reopened takes the free eggs before a new order can" {
+  var hatchery = full_hatchery()
+  hatchery.enter(101, 400, today: 100)
+  hatchery.cancel(1, today: 100)
+  (entered, lacking, free) = each((0, 100, 0), (60, 40, 0), (130, 0, 30))
+  hatchery.enter(99, entered, today: 100)
+  hatchery.reopen(1, today: 100)
+  expect hatchery.lacking() == [lacking]
+  expect hatchery.bookings.free_eggs(Lot { breed: :pekin, laid: 99 }) == free
+
+  // It keeps its own, though the new ones are older.
+  eggs = hatchery.bookings.tickets[0].eggs
+  expect eggs[100] == 500 and eggs[101] == 400
+}
+
 test "a hatched or lost ticket isn't reopened, even if the date goes back and there's room" {
   var hatchery = full_hatchery()
   if each(true, false) {

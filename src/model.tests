@@ -218,6 +218,7 @@ pub fn Model.reopen(edit self, number: Size) -> Bool {
     @add_stay(stay)
   }
 
+  @fill(number)
   not @is_overbooked()
 }
 
@@ -281,13 +282,15 @@ pub fn Model.recount(edit self, breed: Breed, day: Int, count: Int, today: Int) 
 }
 
 pub fn Model.top_up(edit self, today: Int) {
-  for number in @not_set(today) {
-    at = @position(number)
-    set = @open[at].schedule.set
-    for day in set - 7..=set {
-      while is_short(@open[at]) and @free_eggs(@open[at].order.breed, day) > 0 {
-        @move_egg(at, day, 1)
-      }
+  for number in @not_set(today) { @fill(number) }
+}
+
+fn Model.fill(edit self, number: Size) {
+  at = @position(number)
+  set = @open[at].schedule.set
+  for day in set - 7..=set {
+    while is_short(@open[at]) and @free_eggs(@open[at].order.breed, day) > 0 {
+      @move_egg(at, day, 1)
     }
   }
 }

@@ -25,7 +25,7 @@ pub spec fn serves_short_tickets(bookings: Bookings, today: Day) -> Bool {
   }
 }
 
-spec fn is_served(bookings: Bookings, ticket: Ticket) -> Bool {
+pub spec fn is_served(bookings: Bookings, ticket: Ticket) -> Bool {
   ticket.eggs.values().sum() == ticket.rates.eggs_to_set(ticket.order.ducklings) or every lot: Lot {
     if lot.breed == ticket.order.breed and 0 <= ticket.schedule.set - lot.laid <= 7 {
       bookings.eggs_left(lot) == 0
@@ -148,7 +148,7 @@ pub fn top_up(edit bookings: Bookings, today: Day) {
 }
 
 // Takes the oldest eggs first, as a new order does.
-fn fill(edit bookings: Bookings, index: Size) {
+pub fn fill(edit bookings: Bookings, index: Size) {
   proved require index < bookings.tickets.size
 
   claim only_tops_up(old bookings, bookings, bookings.tickets[index].schedule.set)

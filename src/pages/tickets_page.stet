@@ -179,10 +179,18 @@ fn offer_reopening(edit app: App, ticket: Ticket) {
 }
 
 pub fn reopen_dialog(edit app: App, ticket: Ticket) {
+  if widgets.confirm(edit app, "Reopen ticket {ticket.number} for {ticket.order.farmer}?") {
+    reopen(edit app, ticket)
+  }
+}
+
+fn reopen(edit app: App, ticket: Ticket) {
   (number, today) = (ticket.number, app.today)
-  if widgets.confirm(edit app, "Reopen ticket {number} for {ticket.order.farmer}?")
-      and app.change("Reopened ticket {number}.", (edit kept) => kept.reopen(number, today)) {
-    app.selected = row_of_open(app.hatchery.value, number)
+  done = "Reopened ticket {number}."
+  if not app.change(done, (edit kept) => kept.reopen(number, today)) { return }
+  app.selected = row_of_open(app.hatchery.value, number)
+  if row_at(app.hatchery.value, app.selected).ticket.eggs != ticket.eggs {
+    app.notice = :done("{done} It took free eggs that it lacked, so print it again.")
   }
 }
 

@@ -430,3 +430,18 @@ test "the clerk is told why a ticket can't be reopened, and isn't asked" {
   _ = desk.press("y")
   expect desk.app.hatchery.value == before and storage.load(".") == before
 }
+
+test "a short ticket comes back short, and the clerk is told if it has gained eggs" {
+  var desk = Desk.with_demo()
+  _ = desk.press("3e\r{erase}31/12\r{erase}10\r200\ry1{down}\rp\r")
+  printout = io.read_text("./ticket-1.txt")
+  screen = desk.press("xyuy")
+  expect screen.contains("\n* 1 Somchai") and screen.contains("\nReopened ticket 1.\n")
+  io.remove("./ticket-1.txt")
+  _ = desk.press("\rp\r")
+  expect io.read_text("./ticket-1.txt") == printout
+
+  screen_after = desk.press("xy3e\r{erase}9/1\r\r900\r1{down}uy")
+  expect screen_after.contains("It took free eggs that it lacked, so print it again.")
+  expect screen_after.contains("\n1 Somchai") and not screen_after.contains("*")
+}
