@@ -43,9 +43,13 @@ fn main() {
   planner.press("1\x1b[Fxy", "These tickets gained eggs")
   planner.press("\x1b", "q quit")
   lap("canceling, with most tickets short", edit since)
+  planner.press("\x1b[Fu", "It can't be reopened. Eggs laid")
+  lap("refusing to reopen it", edit since)
   planner.press("3e\r\r{erase}366\r1000000\r", "Farmer: lacks none")
   planner.press("y", "for 366 days")
   lap("giving them their eggs back", edit since)
+  planner.press("1\x1b[Fuy", "Reopened ticket 1. It took free eggs")
+  lap("reopening it", edit since)
   planner.press("nLate\r\r1\r+28\ry", "Saved ticket {orders + 1}.")
   planner.press("ly", "as lost. Order it again")
   planner.press("\x1b", "q quit")
