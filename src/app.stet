@@ -79,7 +79,7 @@ pub fn App.change(edit self, done: Str, apply: fn(edit Hatchery) fails Refusal) 
 
   // A page can't lose a ticket, even by putting another hatchery in this one's place.
   claim every ticket in (old @hatchery).bookings.tickets { @hatchery.still_has(ticket) }
-  claim every entry in (old @hatchery).closed { @hatchery.closed.has(entry) }
+  claim every entry in (old @hatchery).closed { @hatchery.still_has_closed(entry) }
 
   // No dialog, such as an offer, outlives the hatchery that it was about.
   claim if result { @dialog is none }

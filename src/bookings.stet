@@ -70,6 +70,19 @@ pub spec fn Bookings.can_book(self, ticket: Ticket) -> Bool {
     and @leaves_trays(ticket)
 }
 
+// A ticket that's reopened may be short or switched, but its machines have to be in service too.
+pub spec fn Bookings.can_put_back(self, ticket: Ticket) -> Bool {
+  @can_hold(ticket) and avoids_outages(ticket, self)
+}
+
+pub spec fn avoids_outages(ticket: Ticket, bookings: Bookings) -> Bool {
+  every name, _ in ticket.loads {
+    every day: Int {
+      if trays_of(ticket, name, day) > 0 { bookings.is_in_service(name, day) }
+    }
+  }
+}
+
 pub spec fn is_sound(ticket: Ticket, machines: Map<Text, Machine>) -> Bool {
   has_own_trays(ticket, machines)
     and is_fresh(ticket)
@@ -428,12 +441,29 @@ pub type Obstacle =
 
 // Returns the first that it finds.
 pub fn Bookings.obstacle_to(self, ticket: Ticket) -> Obstacle? {
+  claim (result is none) == @can_put_back(ticket)
+
   // A closed ticket isn't checked when its file is read.
   if not (ticket.is_planned() and ticket.has_breeds_times()) { return :wrong_plan }
+  @obstacle_in_store(ticket) else @obstacle_in_machines(ticket)
+}
+
+fn Bookings.obstacle_in_store(self, ticket: Ticket) -> Obstacle? {
+  claim (result is none) == @leaves_eggs(ticket)
+
   for laid, count in ticket.eggs {
     free = @free_eggs(Lot { breed: ticket.order.breed, laid })
     if free < count { return :eggs_taken(laid, count, free) }
   }
+
+  none
+}
+
+fn Bookings.obstacle_in_machines(self, ticket: Ticket) -> Obstacle? {
+  claim (result is none)
+    == (@has_machines_for(ticket)
+      and avoids_outages(ticket, self)
+      and ticket.loads.all((name, _) => @has_trays_each_day(ticket, name)))
 
   for name, load in ticket.loads {
     if not @has_machine_for(ticket, name, load) { return :machine_changed(name) }
@@ -446,7 +476,14 @@ pub fn Bookings.obstacle_to(self, ticket: Ticket) -> Obstacle? {
 
 // Books a ticket again just as it was, in its place by number. Returns that position.
 pub fn Bookings.put_back(edit self, take ticket: Ticket) -> Size {
-  proved require @can_hold(ticket)
+  proved require @can_put_back(ticket)
+
+  claim result < @tickets.size and identical(@tickets[result], old ticket)
+  claim identical(@tickets.without(result), (old @tickets)[..])
+  claim identical(self, Bookings { ..old self, tickets: @tickets })
+  claim every lot: Lot {
+    eggs_held(@tickets, lot) == eggs_held(old @tickets, lot) + eggs_of(old ticket, lot)
+  }
 
   index = @tickets.find_where(other => other.number > ticket.number) else @tickets.size
   @tickets.insert(index, ticket)

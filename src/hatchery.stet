@@ -2,7 +2,7 @@
 // here, so the caller says what day it is.
 import unicode
 import ./bookings {
-  Bookings, Lot, Machine, Obstacle, Outage, differ_only_in_eggs, eggs_held, eggs_of, trays_of,
+  Bookings, Lot, Machine, Obstacle, Outage, avoids_outages, differ_only_in_eggs, eggs_held, eggs_of,
 }
 import ./breeds { Breed }
 import ./days { Day }
@@ -40,15 +40,26 @@ pub type Hatchery {
     }
   }
   // Entering eggs, machines, outages or batches never closes a ticket to make the rest fit.
-  claim every method except [cancel, record_hatch, record_loss, close] {
+  claim every method except [cancel, reopen, record_hatch, record_loss, close] {
     identical(@closed, old @closed)
   }
-  claim every method except [book, cancel, record_hatch, record_loss, close, enter_eggs, switch] {
-    identical(@bookings.tickets, old @bookings.tickets)
-  }
-  // A closed ticket stays as it is, so its number is never given out again.
-  claim every method {
+  claim every method except [
+    book,
+    cancel,
+    reopen,
+    record_hatch,
+    record_loss,
+    close,
+    enter_eggs,
+    switch,
+  ] { identical(@bookings.tickets, old @bookings.tickets) }
+  // A closed ticket stays as it is unless it's reopened, so its number is never given out again.
+  claim every method except [reopen] {
     every entry in (old self).closed { @closed.has(entry) }
+  }
+  // A hatched or lost ticket never opens again, and a canceled one is never lost.
+  claim every method {
+    every entry in (old self).closed { @still_has_closed(entry) }
   }
   // Whatever the date, no change gives out eggs that an open, hatched or lost ticket has.
   claim every method {
@@ -84,12 +95,8 @@ pub spec fn Hatchery.still_has(self, ticket: Ticket) -> Bool {
   }
 }
 
-spec fn avoids_outages(ticket: Ticket, bookings: Bookings) -> Bool {
-  every name, _ in ticket.loads {
-    every day: Int {
-      if trays_of(ticket, name, day) > 0 { bookings.is_in_service(name, day) }
-    }
-  }
+pub spec fn Hatchery.still_has_closed(self, entry: ClosedTicket) -> Bool {
+  @closed.has(entry) or (entry.outcome is :canceled and @still_has(entry.ticket))
 }
 
 spec fn eggs_taken(kept: Hatchery, lot: Lot) -> Int {
@@ -303,7 +310,22 @@ pub fn Hatchery.cancel(edit self, number: Size, today: Day) {
 // Opens a canceled ticket again, with the very eggs and trays that it had. If it was short, it also
 // takes what it can of the free eggs, so that a new order can't have them first.
 pub fn Hatchery.reopen(edit self, number: Size, today: Day) {
-  at = @closed.find_where(entry => entry.ticket.number == number) else fail Refusal.not_canceled
+  claim succeeds == any entry in old @closed {
+    entry.ticket.number == number
+      and entry.outcome is :canceled
+      and today <= entry.ticket.schedule.set
+      and (old self).bookings.can_put_back(entry.ticket)
+  }
+
+  claim if succeeds { has_reopened(old self, self, number) } else { identical(self, old self) }
+
+  // It's in the list just once, and as an open ticket.
+  claim if succeeds {
+    @bookings.tickets.count(ticket => ticket.number == number) == 1
+      and @closed.count(entry => entry.ticket.number == number) == 0
+  }
+
+  at = @find_closed(number) else fail Refusal.not_canceled
   ClosedTicket { ticket, outcome } = @closed[at]
   if outcome is not :canceled { fail Refusal.not_canceled }
   if ticket.is_set(today) { fail Refusal.too_late_to_reopen(ticket.schedule.set) }
@@ -311,6 +333,8 @@ pub fn Hatchery.reopen(edit self, number: Size, today: Day) {
   index = @bookings.put_back(ticket)
   _ = @closed.remove(at)
   sharing.fill(edit @bookings, index)
+  prove is_as_it_was(@bookings.tickets[index], (old @closed)[at].ticket)
+  prove identical(@bookings.tickets.without(index), (old @bookings.tickets)[..])
 }
 
 // Closes a ticket, and adds how it did to the batch records.
@@ -377,12 +401,42 @@ spec fn has_canceled(before: Hatchery, after: Hatchery, number: Size) -> Bool {
   }
 }
 
+// Whether the ticket with this number has gone from the closed ones to the open, and no other has
+// changed.
+spec fn has_reopened(before: Hatchery, after: Hatchery, number: Size) -> Bool {
+  any at, entry in before.closed {
+    entry.ticket.number == number
+      and identical(after.closed[..], before.closed.without(at))
+      and any index, ticket in after.bookings.tickets {
+        identical(after.bookings.tickets.without(index), before.bookings.tickets[..])
+          and is_as_it_was(ticket, entry.ticket)
+          and sharing.is_served(after.bookings, ticket)
+      }
+  }
+}
+
+// Only a short ticket may differ, and only by having more eggs.
+spec fn is_as_it_was(ticket: Ticket, was: Ticket) -> Bool {
+  identical(ticket, Ticket { ..was, eggs: ticket.eggs })
+    and (every lot: Lot { eggs_of(ticket, lot) >= eggs_of(was, lot) })
+    and (was.eggs.values().sum() < was.rates.eggs_to_set(was.order.ducklings)
+      or identical(ticket, was))
+}
+
 fn Hatchery.index_of(self, number: Size) -> Size {
   claim result < @bookings.tickets.size
   claim every index, ticket in @bookings.tickets { (ticket.number == number) == (index == result) }
 
   prove times_used(@bookings.tickets, @closed, number) <= 1
   @bookings.tickets.find_where(ticket => ticket.number == number) else panic("the ticket is open")
+}
+
+fn Hatchery.find_closed(self, number: Size) -> Size? {
+  claim if result is some(at) { at < @closed.size }
+  claim every at, entry in @closed { (entry.ticket.number == number) == (result == at) }
+
+  prove times_used(@bookings.tickets, @closed, number) <= 1
+  @closed.find_where(entry => entry.ticket.number == number)
 }
 
 fn Hatchery.close(edit self, index: Size, outcome: Outcome) {

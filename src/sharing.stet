@@ -157,6 +157,7 @@ pub fn fill(edit bookings: Bookings, index: Size) {
   }
 
   claim is_served(bookings, bookings.tickets[index])
+  claim (old bookings).tickets[index].is_short() or identical(bookings, old bookings)
 
   (breed, set) = (bookings.tickets[index].order.breed, bookings.tickets[index].schedule.set)
   for day in set - max_storage_days..set + 1 {
