@@ -23,7 +23,7 @@ In an empty hatchery, first enter the machines and the eggs. Batch records are o
 | Page | Keys |
 |-|-|
 | Any | `n` new order, `1` to `5` or `←` `→` change page, `↑` `↓` choose a row, `q` quit |
-| 1 Tickets | `Enter` view, and then `p` to write ticket-N.txt for printing; `x` cancel; `s` switch out of a machine that's out; `l` close as lost; `h` record the hatch |
+| 1 Tickets | `Enter` view, and then `p` to write ticket-N.txt for printing; `x` cancel; `u` reopen a canceled ticket; `s` switch out of a machine that's out; `l` close as lost; `h` record the hatch |
 | 2 Calendar | `Enter` view all of a day's work and trays |
 | 3 Eggs | `e` enter the eggs laid or expected, `b` next breed |
 | 4 Batches | `a` add a past batch, `x` remove |
@@ -38,6 +38,9 @@ When things go wrong:
   what's missing, and take other free eggs if they can. You see which would change before `y` saves.
 - Take a broken machine out with `o`, and press `s` on each ticket that's marked `!`.
 - Press `l` on a batch that has died. Its trays are freed, and the order form opens to replace it.
+- Press `u` on a ticket that shouldn't have been canceled, up to and including its set day. It comes
+  back as it was, if its eggs and trays are still free and its machines are in service. Otherwise
+  you're told why not. A short one also takes any free eggs that it can use.
 
 In a form, `Enter` goes to the next row and then submits, and `Esc` closes it. A day is typed as
 `14/2`, `14/2/2027`, `14/2/2570`, `2027-02-14`, or `+30` for 30 days from today. The letter keys
@@ -74,7 +77,14 @@ For each change:
   recording a hatch or a loss, closes one. That's just the ticket with that number, and only on the
   days when it's allowed.
 - Whatever the date, no ticket gets eggs that an open, hatched or lost ticket has.
-- A new ticket gets no tray in a machine on a day when that's out of service.
+- A new or reopened ticket gets no tray in a machine on a day when that's out of service.
+- A hatched or lost ticket never opens again.
+- A canceled ticket is reopened exactly when its set day hasn't passed, its own eggs and trays are
+  free, its machines are in service on its days, and it keeps the rules in the first list. A refusal
+  changes nothing.
+- A reopened ticket is in the list just once, with the number, order, rates, days, trays and eggs
+  that it had, and no other ticket changes. Only a short one gains eggs, and no free egg is then fit
+  for it while it's still short. Its place in the list is only tested.
 - Entering eggs sets just those days' counts. It's refused exactly when one would be below what the
   open, set tickets hold, and then changes nothing.
 - An open ticket loses eggs only when their day's count is cut, and never once it's set. It loses
@@ -92,8 +102,8 @@ For each change:
 - The tickets that an outage is found to affect are just the open ones with trays in that machine on
   a day, from today on, when it's out. Showing and marking them is only tested.
 - Recording a hatch adds its batch record, which is dated after the set day and no later than today.
-- Booking, canceling, switching or recording a loss leaves the machines, the egg counts and the
-  batch records as they were.
+- Booking, canceling, reopening, switching or recording a loss leaves the machines, the egg counts
+  and the batch records as they were.
 - The pages take up a change only once that very hatchery has been saved.
 - The records that are saved read back the same, and pass the checks on reading.
 - Starting writes a new hatchery only if the file is missing, and never if it can't be read.
@@ -114,11 +124,12 @@ time or memory.
 ## What's only tested
 
 - That entering machines, or removing a batch record, does just what was asked, and is refused only
-  when it should be. These, with orders for every breed, egg counts, closing tickets, outages,
-  switches, restarts and a date that goes back, are compared with a plain model on random work.
+  when it should be. These, with orders for every breed, egg counts, closing and reopening tickets,
+  outages, switches, restarts and a date that goes back, are compared with a plain model on random
+  work.
 - Which eggs and machines are chosen, which ticket gives up or gains eggs first, which of the
-  batches from one day count as latest, and the reasons given for a day or a switch that doesn't
-  fit.
+  batches from one day count as latest, and the reasons given for a day, a switch or a reopened
+  ticket that doesn't fit.
 - Reading the forms, dates and numbers, today's date, the screens and the printed ticket. That
   includes the marks, and that what `y` saves is what was shown.
 - The disk: that the file which is read is the one that was saved, putting it back after a failed
