@@ -72,52 +72,61 @@ For the answer to an order:
 - Working it out never panics. Booking it then succeeds, unless its set day has passed, and leaves
   every other ticket as it was.
 
-For each change:
-- No ticket disappears, and none has its number, order, rates or days altered. Only canceling, or
-  recording a hatch or a loss, closes one. That's just the ticket with that number, and only on the
-  days when it's allowed.
-- Whatever the date, no ticket gets eggs that an open, hatched or lost ticket has.
-- A new or reopened ticket gets no tray in a machine on a day when that's out of service.
+For every change:
+- No ticket disappears, and none has its number, order, rates or days altered.
+- Only canceling, or recording a hatch or a loss, closes a ticket. Each closes just the one that was
+  asked for, and only on the days when that's allowed.
 - A hatched or lost ticket never opens again.
-- A canceled ticket is reopened exactly when its set day hasn't passed, its own eggs and trays are
-  free, its machines are in service on its days, and it keeps the rules in the first list. A refusal
-  changes nothing.
-- A reopened ticket is in the list just once, with the number, order, rates, days, trays and eggs
-  that it had, and no other ticket changes. Only a short one gains eggs, and no free egg is then fit
-  for it while it's still short. Its place in the list is only tested.
-- Entering eggs sets just those days' counts. It's refused exactly when one would be below what the
-  open, set tickets hold, and then changes nothing.
-- An open ticket loses eggs only when their day's count is cut, and never once it's set. It loses
-  only those that are missing: none of that day's is then free, or has gone to another ticket.
-- After eggs are entered or a ticket is canceled, no free egg is fit for a short ticket that isn't
-  set. Neither changes another ticket's trays.
-- A switch changes nothing but that ticket's trays, and adds none in a machine on a day when that's
-  out. Each stage either leaves all the machines that affect it, or stays as it was. Eggs in any
-  other machine stay there. That a stage switches whenever there's room, and the day from which its
-  new trays are held, are only tested.
-- The ducklings to expect from a number of eggs are rounded down.
-- Taking a machine out of service, or putting it back, changes no ticket and no other machine. It's
-  refused only for a past day, and otherwise the machine is out from today until the day given.
-  Nothing else changes that, apart from removing a machine.
-- The tickets that an outage is found to affect are just the open ones with trays in that machine on
-  a day, from today on, when it's out. Showing and marking them is only tested.
-- Recording a hatch adds its batch record, which is dated after the set day and no later than today.
+- Whatever the date, no ticket gets eggs that an open, hatched or lost ticket has.
+- No ticket gains a tray in a machine on a day when that's out of service.
 - Booking, canceling, reopening, switching or recording a loss leaves the machines, the egg counts
   and the batch records as they were.
-- The pages take up a change only once that very hatchery has been saved.
-- The records that are saved read back the same, and pass the checks on reading.
+- Recording a hatch adds its batch record, which is dated after the set day and no later than today.
+
+For reopening a canceled ticket:
+- It's reopened exactly when its set day hasn't passed, its own eggs and trays are free, its machines
+  are in service on its days, and it keeps the rules for open tickets above. A refusal changes nothing.
+- It comes back just once, with the number, order, rates, days, trays and eggs that it had. No other
+  ticket changes. Its place in the list is only tested.
+- If it was short, it also takes free eggs, until it has enough or there are no more that it can use.
+
+For eggs:
+- Entering eggs sets just those days' counts. It's refused exactly when a count would be below what
+  open tickets have already set, and then changes nothing.
+- An open ticket loses eggs only when their day's count is cut, and never once it's set. It loses no
+  more than are missing, and none of them goes to another ticket. That a cut also allows for the eggs
+  that hatched and lost tickets used is only tested.
+- After eggs are entered or a ticket is canceled, there are no free eggs that a short ticket could
+  use, unless it's already set. The open tickets keep their trays.
+- The ducklings to expect from a number of eggs are rounded down.
+
+For a machine that's out of service:
+- Taking it out, or putting it back, changes no ticket and no other machine. It's refused only for a
+  past day, and otherwise the machine is out from today until the day given. Nothing else changes
+  that, apart from removing a machine.
+- The tickets that it affects are just the open ones with trays in it on a day, from today on, when
+  it's out. Showing and marking them is only tested.
+- A switch changes nothing but that ticket's trays. At each stage, the eggs either leave all the
+  machines that affect the ticket, or stay as they were. Eggs in any other machine stay there. That a
+  stage switches whenever there's room, and the day from which its new trays are held, are only tested.
+
+For saving:
+- A change takes effect only once it has been saved.
+- What's put in the file reads back the same, and passes the checks on reading. That nothing is left
+  out of it, such as the batch records or which machines are out, is only tested.
 - Starting writes a new hatchery only if the file is missing, and never if it can't be read.
 
-The proofs start from the order and the day that the form passes in, and end at the ticket and the
-bytes of the file. They take the table of breeds and the computer's date as right, and don't cover
-time or memory.
+The proofs start from what a page passes in, such as the order, the day and the chosen ticket, and
+end at the ticket and the bytes of the file. They take the table of breeds and the computer's date as
+right, and don't cover time or memory. They also assume that nothing else changes the file. Quit
+before you replace it or its folder, since the next change would be saved over it.
 
 ## What's checked as it runs
 
-- A file's checksum, and its tickets against the first list above, which is how that list holds for
-  any file. One that fails is refused. A file from the first release has no checksum until the next
-  change. It's refused if a ticket is short, but damage to it that breaks no rule, such as a higher
-  tray count, isn't noticed.
+- A file's checksum, and that its open tickets keep the rules above. A file that fails is refused,
+  which is how those rules hold for any file. A file from the first release has no checksum until the
+  next change. It's refused if a ticket is short, but damage to it that breaks no rule, such as a
+  higher tray count, isn't noticed.
 - That an offer still fits when it's booked, and that a ticket to close or switch is open. Either
   would be a panic, but no key should change the hatchery while its dialog is open, which is tested.
 
