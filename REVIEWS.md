@@ -55,3 +55,47 @@ I saw each of these. The program keeps to NOTES.md in them, but they could hurt.
    offered 1,708 of them.
 7. A first release's file has no checksum until the next change. Of 754 copies, each with one bit
    changed in a different byte, 113 weren't refused as damaged.
+
+## 7 January 2027, again, at 46e081d
+
+I looked where the review above didn't, with the built program on a terminal, and a `Session` for
+other dates:
+- 6,000 random steps of work, typed as keys. After each, a separate model checked the tickets' views
+  and marks, the calendar, the Eggs page, and any offer, refusal or preview. They always agreed.
+- 60 files that four earlier releases saved after random work. Each opened with the same tickets and
+  batch records, and kept them through a change and a restart.
+- Ten years of records, with 36,500 tickets. No answer that I timed took a tenth of a second.
+- A kill during a run of saves, a file size limit, a folder that's moved away and back, a terminal
+  that's closed, and midnight passing while an offer waits for `y`.
+- Odd folder names, dangling links, two folders linked to one hatchery.dat, and the mouse behind a
+  dialog.
+
+I found no new bug. The code hasn't changed, so the one above is still open.
+
+### For the owner to decide
+
+I saw each of these, in a demo made on 7 January. The program keeps to NOTES.md in them, but they
+could hurt. They're numbered on from the list above, and the first three matter most.
+
+8. A short batch can be refused a way out of a broken setter, for eggs that it doesn't have. Enter 50
+   Khaki Campbell eggs a day for 10 days from `-7`, and cut Setter B to 10 trays. On 13 January, take
+   Setter A out, and press `s` on ticket 1. It's set, with 400 eggs, and can gain no more. The answer
+   is "2,135 eggs to place, room for 1,260", and "The eggs don't fit anywhere else".
+9. A new order can take the only room that an affected ticket could switch to. Take Setter A out, and
+   save 1,000 Khaki Campbell for `+35`. It says just "It fits". Ticket 1, which fitted in Setter B
+   before, now can't switch. Short tickets get eggs before a new order does. Should this be the same?
+10. A ticket can stay short when there are eggs for everyone. Save 1,000 Khaki Campbell for `+34`, as
+    ticket 3, and enter 0 eggs for 3 days from `2/1`. Ticket 1 lacks 558. Ticket 3 has 1,423 that it
+    could use, and could itself take the 2,400 that are free from 10 to 13 January. A new order is
+    offered those.
+11. A switch in mid-stage isn't listed as work. On 13 January, take Setter A out, and switch ticket 1.
+    The calendar has no job for that day. The printout has the eggs set on 9 January "into Setter B",
+    with "17 trays only from" the 13th, and doesn't say to move them, or that they're in Setter A.
+12. A shortage that's entered the day after setting can't be recorded. On 10 January, a true count of
+    100 for 5 January is refused, since ticket 1 was promised 335 of them. So it isn't marked short.
+13. One small batch replaces a breed's usual rates. After a Pak Nam record of 10 eggs that all
+    hatched, 500 ducklings get 500 eggs, where the usual rates would set 736.
+14. A mistyped hatch stays on its ticket. On 6 February, I typed 15 for ticket 1's 1,500, and nothing
+    was asked. The batch record can be removed, but the ticket still says "15 hatched".
+15. The eggs form's "Days" starts at 1, and typing adds to that. `30` replaced the counts of 130 days,
+    with no question, since no ticket changed. The old counts can't be brought back.
