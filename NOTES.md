@@ -1,14 +1,5 @@
 # Notes
 
-## Open questions for the owner
-1. Should a canceled ticket be reopened if one of its machines is out of service on its days? For now
-   it's refused, even if it was already marked `!` when it was canceled, since no change may give a
-   ticket trays in a machine that's out. The way round is to put the machine back, reopen the ticket,
-   take the machine out again and switch.
-2. A ticket that was short when it was canceled may find free eggs when it's reopened. "As it was"
-   would leave them for a new order to take, against rule 12. For now it keeps the eggs that it had
-   and takes those too, and the clerk is told to print it again. Is that right?
-
 ## Rules that must always hold
 1. No machine is booked beyond its tray count on any day.
 2. A tray holds only one batch, and no more eggs than fit in it.
@@ -60,8 +51,8 @@
   very eggs and trays that it had, goes back in its place by number, and is then the chosen row.
 - Reopening changes no other ticket, and never picks other eggs or machines in place of its own. It's
   refused if any of those eggs or trays aren't free, even if the cancel itself gave the eggs to a short
-  ticket, or if one of its machines is gone, no longer suits it, or is out on a day when it's needed.
-  The clerk is told the first reason that's found.
+  ticket, or if one of its machines is gone, no longer suits it, or is out on a day when it's needed,
+  even if it was out before the cancel. The clerk is told the first reason that's found.
 - A short ticket that's reopened also takes what it can of the free eggs, and the clerk is told.
 - A closed ticket stays in the list, and its number isn't used again. It holds no trays, so once a
   hatch is recorded on delivery day, that day's hatcher trays show as free.
