@@ -1,3 +1,4 @@
+import io
 import system { FakeDisk }
 import ./desk { Desk, down, erase, escape }
 import ./storage
@@ -155,4 +156,34 @@ test "so is a ticket that's reopened" {
   expect storage.load(".") == desk.app.hatchery.value
   expect screen.contains("Not saved") == (desk.app.hatchery.value == before)
   expect screen.contains("Not saved") or screen.contains("Reopened ticket 2.")
+}
+
+const start_again = "Quit and start again"
+
+// Stop losing tickets, case 1. test/restore.stet replaces a real folder.
+test "of two copies that have the same records open, only the first to save a ticket does" {
+  storage.save(".", Desk.with_demo().app.hatchery.value)
+  var first = Desk.from_file(), second = Desk.from_file()
+  expect second.press("nNiran\r\r1500\r11/2\ry").contains("Saved ticket 3.")
+  screen = first.press("nDao\r\r1500\r11/2\ry")
+  expect screen.contains("Not saved") and screen.contains(start_again)
+  expect storage.load(".") == second.app.hatchery.value
+}
+
+// Stop losing tickets, case 2.
+test "records that are copied over the program's own are left alone, until it starts again" {
+  var other = Desk.with_demo()
+  _ = other.press("nNiran\r\r1500\r11/2\ry")
+  copied = io.read("./hatchery.dat")
+
+  var desk = Desk.with_demo()
+  expect desk.press("5aOld\r\r9\r90\r").contains("Saved Old.")
+  io.save("./hatchery.dat", copied)
+  for keys in ["aNew\r\r9\r90\r", "\r"] {
+    expect desk.press(keys).contains(start_again) and io.read("./hatchery.dat") == copied
+  }
+
+  desk = Desk.from_file()
+  expect desk.press("").contains("3 Niran")
+  expect desk.press("5aNew\r\r9\r90\r").contains("Saved New.")
 }
