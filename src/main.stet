@@ -3,6 +3,7 @@
 // Shows the hatchery's order form on the terminal until the clerk quits.
 import cli
 import error
+import file_changes
 import io
 import screen_io { ScreenIo }
 import system
@@ -15,6 +16,14 @@ import ./demo
 import ./hatchery { Hatchery }
 import ./storage
 import ./view
+
+// Apart from printouts, a file is only written by a call that first compares it with what's expected.
+claim never uses files except [
+  files.read,
+  storage.lock,
+  storage.save_printout,
+  file_changes.Snapshot.replace_if_unchanged,
+]
 
 // Plans the eggs, trays and machine space for orders of ducklings.
 data Options {

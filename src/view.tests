@@ -187,3 +187,39 @@ test "records that are copied over the program's own are left alone, until it st
   expect desk.press("").contains("3 Niran")
   expect desk.press("5aNew\r\r9\r90\r").contains("Saved New.")
 }
+
+const older_release: [u8] = embed "golden/before_bad_news.dat"
+
+test "whatever takes the records' place, no change is saved until they're back" {
+  storage.save(".", Desk.with_demo().app.hatchery.value)
+  own = io.read("./hatchery.dat")
+  var desk = Desk.from_file(), other = Desk.from_file()
+  (keys, days_on) = each(changes)
+  (desk.app.today, other.app.today) = (desk.app.today + days_on, other.app.today + days_on)
+  match each(0..6) {
+    0 => _ = other.press("5aOther\r\r9\r90\r")
+    // This one has made the very same change, which mustn't be taken back out.
+    1 => _ = other.press(keys)
+    2 => io.save("./hatchery.dat", older_release)
+    3 => io.save("./hatchery.dat", own[..own.size / 2])
+    4 => io.save("./hatchery.dat", "")
+    else => io.remove("./hatchery.dat")
+  }
+
+  found = copy Fs.files
+  for pressed in [keys, keys.last_bytes(1)] {
+    screen = desk.press(pressed)
+    expect screen.contains(start_again) and not screen.contains(warning) and Fs.files == found
+    expect desk.app.hatchery.value == Desk.with_demo().app.hatchery.value
+  }
+
+  io.save("./hatchery.dat", own)
+  expect not desk.press(keys.last_bytes(1)).contains("Not ")
+  expect storage.load(".") == desk.app.hatchery.value
+}
+
+test "nor is a ticket printed, since it may not be in those records" {
+  var desk = Desk.with_demo()
+  io.save("./hatchery.dat", older_release)
+  expect desk.press("\rp").contains(start_again) and not io.exists("./ticket-2.txt")
+}
