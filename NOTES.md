@@ -20,6 +20,7 @@
 14. Switching never overbooks a machine, uses one that's out, or changes another ticket.
 15. A reopened ticket has the number, order, rates and days that it had, and is in the list just once.
 16. A hatched or lost ticket never opens again.
+17. The program never saves over records that it hasn't seen.
 
 ## Other rules
 - The breeds, their incubation times and their usual rates are those in src/breeds.stet. That file
@@ -100,8 +101,11 @@
 - A typed year from 2400 on is in the Buddhist Era. With no year, an order's day is in the coming
   twelve months, eggs' in the twelve from a week ago, and a batch's in the past twelve.
 - Today is the date in the computer's time zone.
-- Only one copy of the program can have a hatchery open. A second says so, and exits with 1, as it
+- Only one copy of the program can have a folder open. A second says so, and exits with 1, as it
   does for a file that it can't read.
+- While hatchery.dat is missing, or differs by a byte from what this program last read or saved, each
+  change is refused, and so is writing a ticket to print. The clerk is told to quit and start again.
+  If the same bytes are put back, it carries on.
 - A file is refused as damaged, and left as it is, if its checksum is wrong or its tickets break a
   rule. One from the first release has no checksum, and gets one at the next change, not when it's
   opened. That release can't read it from then on.

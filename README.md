@@ -14,6 +14,13 @@ saves a work ticket, or offers the nearest day that fits.
 The folder is made if it's missing, and can be anywhere. Each change is saved there at once, in
 hatchery.dat. It's laid out for a terminal of at least 80 by 24.
 
+Quit before you restore a backup. If the folder's records change while the program is open, it saves
+nothing more, leaves them alone, and tells you to quit and start again. There are limits to that:
+- It only looks when it has something to write, so until then the screen shows the old records.
+- It looks just before it writes, so a file that's copied in during that instant can still be lost.
+  Two copies of this release on one computer take turns. An earlier release doesn't look at all.
+- It can't stop a backup from replacing tickets that were saved after that was made.
+
 To try it in the demo, press `n`, and enter `Niran`, Pekin (by `→`), `500` and `+31`. On the day that
 the demo is made, the answer is that the hatcher has room for only 500 of the 629 fertile eggs, with
 a ticket for three days later. `y` saves that ticket.
@@ -112,14 +119,15 @@ For a machine that's out of service:
 
 For saving:
 - A change takes effect only once it has been saved.
+- The records are only written by a call that first compares the file with the bytes that this
+  program last read or saved. That comparison is Stet's own, and is made at each save.
 - What's put in the file reads back the same, and passes the checks on reading. That nothing is left
   out of it, such as the batch records or which machines are out, is only tested.
 - Starting writes a new hatchery only if the file is missing, and never if it can't be read.
 
 The proofs start from what a page passes in, such as the order, the day and the chosen ticket, and
 end at the ticket and the bytes of the file. They take the table of breeds and the computer's date as
-right, and don't cover time or memory. They also assume that nothing else changes the file. Quit
-before you replace it or its folder, since the next change would be saved over it.
+right, and don't cover time or memory.
 
 ## What's checked as it runs
 
@@ -142,7 +150,8 @@ before you replace it or its folder, since the next change would be saved over i
 - Reading the forms, dates and numbers, today's date, the screens and the printed ticket. That
   includes the marks, and that what `y` saves is what was shown.
 - The disk: that the file which is read is the one that was saved, putting it back after a failed
-  save, a power cut, two copies started at once, and a file with any bit changed.
+  save, a power cut, copies that start or save at once, records or a folder that are replaced, and a
+  file with any bit changed.
 - Speed. With 30 machines and 1,000 open tickets, an order takes some tens of milliseconds, and
   searching a whole year in vain about a second. Cutting a year's eggs takes a fifth of a second.
 

@@ -1,4 +1,5 @@
 // The state of the interface, and the one way in which it changes the hatchery.
+import io
 import ./breeds { Breed }
 import ./days { Day }
 import ./hatchery { Hatchery, Outcome, Refusal }
@@ -7,7 +8,7 @@ import ./pages/eggs_page
 import ./pages/machines_page
 import ./pages/order_form
 import ./pages/tickets_page
-import ./storage
+import ./storage { Records }
 import ./tickets { Ticket, max_storage_days }
 
 pub table Page | title: Str {
@@ -41,7 +42,7 @@ pub type Dialog =
 pub type Notice = done(Text) | problem(Text)
 
 pub type App {
-  pub readonly folder: Path,
+  pub readonly records: Records,
   // Only `change` replaces this, so no page can show what hasn't been saved. The interface copies
   // its state at each key, so it's shared.
   pub readonly hatchery: Frozen<Hatchery>,
@@ -55,8 +56,8 @@ pub type App {
   pub notice: Notice? = none,
 }
 
-pub fn App.new(take folder: Path, take kept: Hatchery, today: Day) -> App {
-  App { folder, hatchery: Frozen.of(kept), today }
+pub fn App.new(take records: Records, take kept: Hatchery, today: Day) -> App {
+  App { records, hatchery: Frozen.of(kept), today }
 }
 
 pub fn App.open(edit self, page: Page) {
@@ -71,11 +72,11 @@ pub fn App.open(edit self, page: Page) {
 // hatchery and the dialog stay as they were.
 pub fn App.change(edit self, done: Str, apply: fn(edit Hatchery) fails Refusal) -> Bool {
   claim if result {
-    last storage.save(_, saved) returned _ and identical(saved, @hatchery.value)
+    last Records.save(_, saved) returned _ and identical(saved, @hatchery.value)
   }
 
-  claim every storage.save(_, saved) returned _ { identical(saved, @hatchery.value) }
-  claim if storage.save returned _ { result or storage.save failed _ }
+  claim every Records.save(_, saved) returned _ { identical(saved, @hatchery.value) }
+  claim if Records.save returned _ { result or Records.save failed _ }
 
   // A page can't lose a ticket, even by putting another hatchery in this one's place.
   claim every ticket in (old @hatchery).bookings.tickets { @hatchery.still_has(ticket) }
@@ -91,13 +92,19 @@ pub fn App.change(edit self, done: Str, apply: fn(edit Hatchery) fails Refusal) 
     return false
   }
 
-  storage.save(@folder, changed) catch e {
-    var problem = "Not saved: {e.unquoted()}"
-    storage.put_back(@folder, @hatchery.value) catch _ {
-      problem.add("\nThe change may be in the file anyway, so check at the next start.")
-    }
+  @records.save(changed) catch e {
+    @notice = :problem(match e {
+      storage.Problem(problem) => "Not saved: {problem}"
+      io.Error(failure) => {
+        var problem = "Not saved: {failure.unquoted()}"
+        @records.put_back(@hatchery.value) catch _ {
+          problem.add("\nThe change may be in the file anyway, so check at the next start.")
+        }
 
-    @notice = :problem(problem)
+        problem
+      }
+    })
+
     return false
   }
 

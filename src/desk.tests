@@ -5,6 +5,7 @@ import ./bookings { Machine }
 import ./days { Day }
 import ./demo
 import ./hatchery { Hatchery }
+import ./samples { save_here }
 import ./storage
 import ./tickets { Span, Stage }
 import ./view
@@ -21,10 +22,18 @@ pub const erase = "\x15"
 pub data Desk { app: App, session: ui.Session }
 
 pub fn Desk.new(take hatchery: Hatchery) -> Desk {
-  Desk { app: App.new(".", hatchery, today), session: ui.Session.new((80, 24)) }
+  Desk {
+    app: App.new(storage.Records.read("."), hatchery, today),
+    session: ui.Session.new((80, 24)),
+  }
 }
 
 pub fn Desk.with_demo() -> Desk { Desk.new(demo.hatchery_on(today)) }
+
+pub fn Desk.with_saved_demo() -> Desk {
+  save_here(demo.hatchery_on(today))
+  Desk.from_file()
+}
 
 // Starts the program again, with what was saved.
 pub fn Desk.from_file() -> Desk { Desk.new(storage.load(".") else panic("it was saved")) }

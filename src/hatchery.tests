@@ -1,6 +1,7 @@
 import random
 import system { FakeDisk }
 import ./model { Model }
+import ./samples { save_here }
 import ./storage
 import ./tickets { Stage }
 
@@ -362,7 +363,7 @@ fn Trial.run(edit self, step: Step) {
       @remove_batch(which % @model.batches.size)
     }
     :restart => {
-      storage.save(".", @real)
+      save_here(@real)
       @real = storage.load(".") else panic("it was just saved")
     }
     :wait(days) => @today = min(@today + days, 90)

@@ -14,16 +14,20 @@ import ./app { App }
 import ./days { Day }
 import ./demo
 import ./hatchery { Hatchery }
-import ./storage
+import ./storage { Records }
 import ./view
 
-// Apart from printouts, a file is only written by a call that first compares it with what's expected.
+// Apart from printouts, a file is only written by a call that first compares it with what's
+// expected.
 claim never uses files except [
   files.read,
   storage.lock,
-  storage.save_printout,
+  storage.Records.save_printout,
   file_changes.Snapshot.replace_if_unchanged,
 ]
+
+// That's always what this program last read or saved.
+claim never uses file_changes.Snapshot.replace_if_unchanged except [storage.Records.save]
 
 // Plans the eggs, trays and machine space for orders of ducklings.
 data Options {
@@ -54,18 +58,18 @@ fn run_on_screen(edit app: App, local: Zone) -> ui.Ending {
   ending
 }
 
-fn open_hatchery(folder: Path, is_demo: Bool, day: Day) -> Hatchery {
+fn open_hatchery(edit records: Records, is_demo: Bool, day: Day) -> Hatchery {
   // Starting never writes over a hatchery.
-  claim before storage.save(_, _) { last storage.load(folder) returned none }
+  claim before Records.save(over, _) { over.seen.bytes is none }
 
-  if storage.load(folder) is some(saved) { return saved }
+  if records.hatchery() is some(saved) { return saved }
   fresh = if is_demo {
     demo.hatchery_on(day) catch _ { panic("the demo is valid") }
   } else {
     Hatchery.new()
   }
 
-  storage.save(folder, fresh)
+  records.save(fresh)
   fresh
 }
 
@@ -73,8 +77,9 @@ fn run(options: Options) -> ui.Ending {
   folder = options.folder.path()
   local = zone.local(system.time_zone())
   _lock = storage.lock(folder)
-  kept = open_hatchery(folder, options.demo, today(local))
-  var app = App.new(folder, kept, today(local))
+  var records = Records.read(folder)
+  kept = open_hatchery(edit records, options.demo, today(local))
+  var app = App.new(records, kept, today(local))
   run_on_screen(edit app, local) catch e { fail error.other("can't use the terminal: {e}") }
 }
 

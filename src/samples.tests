@@ -1,6 +1,8 @@
 // Values for the tests of several modules.
 import ./days { Day }
+import ./hatchery { Hatchery }
 import ./rates { Count, Rates }
+import ./storage { Records }
 import ./tickets { Load, Order, Schedule, Ticket }
 
 // A ticket for Pekins from eggs that all hatch, and are laid on the day that they're set. It uses
@@ -18,4 +20,10 @@ pub fn sample_ticket(number: Size, ducklings: Count, set: Day) -> Ticket {
       ("H", Load { stage: :hatcher, trays, eggs: ducklings }),
     ]),
   }
+}
+
+// Saves a hatchery in the working folder, over whatever is there.
+pub fn save_here(kept: Hatchery) {
+  var records = Records.read(".")
+  records.save(kept)
 }

@@ -1,6 +1,7 @@
 // Keeps the hatchery in a folder.
 import bytes { Bytes }
 import crc
+import file_changes { Snapshot }
 import io
 import ./bookings { Bookings, Lot, Machine, Outage }
 import ./hatchery { ClosedTicket, Hatchery }
@@ -21,6 +22,7 @@ Saved is Bytes { is_saved = true }
 pub table Problem | message: LogLine {
   in_use          | "another copy of the program has this hatchery open"
   damaged         | "hatchery.dat is damaged, so restore it from a backup"
+  replaced        | "the folder's records have changed. Quit and start again."
 }
 
 pub Problem is Shown {
@@ -89,34 +91,78 @@ pub proof fn reads_back(kept: Hatchery) {
     and every lot: Lot { back.bookings.eggs_used(lot) == kept.bookings.eggs_used(lot) }
 }
 
-// Returns none if nothing has been saved yet.
-pub fn load(folder: Path) -> Hatchery? {
-  // A file that can't be read is never taken for an empty hatchery.
-  claim if succeeds and result is none { io.read failed io.Error { reason: :missing, .. } }
+// A folder's hatchery.dat, as this program last read or saved it. The lock doesn't stop a backup
+// from being restored, so that may no longer be what's there.
+pub type Records {
+  folder: Path,
+  // The interface copies its state at each key, so this is shared.
+  pub readonly seen: Frozen<Snapshot>,
+}
 
-  contents = io.read("{folder}/hatchery.dat") catch io.Error { reason: :missing, .. } {
-    return none
+fn file_in(folder: Path) -> Path { "{folder}/hatchery.dat" }
+
+pub fn Records.read(take folder: Path) -> Records {
+  // A file that can't be read is never taken for a missing one.
+  claim if succeeds {
+    last file_changes.snapshot returned found and found.bytes == result.seen.bytes
   }
 
-  saved = Saved.decode(contents) else fail Problem.damaged
+  Records { seen: Frozen.of(file_changes.snapshot(file_in(folder))), folder }
+}
+
+// Returns none if nothing has been saved yet.
+pub fn Records.hatchery(self) -> Hatchery? {
+  // A damaged file is never taken for an empty hatchery.
+  claim if succeeds { (result is none) == (@seen.bytes is none) }
+
+  saved = Saved.decode(try @seen.bytes) else fail Problem.damaged
   saved.restored() else fail Problem.damaged
 }
 
-pub fn save(folder: Path, current: Hatchery) {
-  claim if succeeds {
-    any io.save(_, contents, _) returned _ { contents == Saved.of(current).encode() }
+pub fn load(folder: Path) -> Hatchery? { Records.read(folder).hatchery() }
+
+fn Records.check_unchanged(self) {
+  if file_changes.snapshot(file_in(@folder)).bytes != @seen.bytes { fail Problem.replaced }
+}
+
+pub fn Records.save(edit self, current: Hatchery) {
+  // It only ever replaces what it has seen, and then has seen nothing new but its own bytes.
+  claim before Snapshot.replace_if_unchanged(expected, _, _, _) {
+    expected.bytes == (old self).seen.bytes
   }
 
-  io.save("{folder}/hatchery.dat", Saved.of(current).encode())
+  claim identical(@seen, old @seen) or @seen.bytes == Saved.of(current).encode()
+  claim if succeeds {
+    any Snapshot.replace_if_unchanged(_, _, contents, _) returned _ {
+      contents == Saved.of(current).encode() and @seen.bytes == contents
+    }
+  }
+
+  // Looking first tells a folder that's gone, or another copy's save, from a disk that fails.
+  @check_unchanged()
+  contents = Saved.of(current).encode()
+  @seen.replace_if_unchanged(file_in(@folder), contents) catch e {
+    if e.reason is :changed { fail Problem.replaced }
+
+    // A save that fails at its very end has already replaced the file.
+    found = file_changes.snapshot(file_in(@folder)) catch _ { fail e }
+    if found.bytes == contents { @seen = Frozen.of(found) }
+    fail e
+  }
+
+  @seen = Frozen.of(Snapshot { bytes: contents })
 }
 
-// A save that fails at its very end has already replaced the file, so this undoes it.
-pub fn put_back(folder: Path, kept: Hatchery) {
-  claim every save(_, saved) returned _ { identical(saved, kept) }
+// Undoes a failed save, if it had already replaced the file.
+pub fn Records.put_back(edit self, kept: Hatchery) {
+  claim every Records.save(_, saved) returned _ { identical(saved, kept) }
+  claim identical(@seen, old @seen) or @seen.bytes == Saved.of(kept).encode()
 
-  if load(folder) is some(found) and found != kept { save(folder, kept) }
+  if load(@folder) is some(found) and found != kept { @save(kept) }
 }
 
-pub fn save_printout(folder: Path, name: Str, lines: [Text]) {
-  io.save("{folder}/{name}", lines.join("\n") + "\n")
+// Staff work from a printout, so it has to be of a ticket that's in the folder's records.
+pub fn Records.save_printout(self, name: Str, lines: [Text]) {
+  @check_unchanged()
+  io.save("{@folder}/{name}", lines.join("\n") + "\n")
 }

@@ -1,6 +1,8 @@
 import system { FakeDisk }
+import tasks
 import ./breeds { Breed }
 import ./demo
+import ./samples { save_here }
 
 with Fs, Disk, FileInfo, FileControl = FakeDisk.new()
 
@@ -12,18 +14,18 @@ test "what's saved is read back" {
   kept.set_outage("Setter A", :until_further_notice, today)
   kept.set_outage("Hatcher A", :back_on(today + 9), today)
   expect load(".") is none
-  save(".", kept)
+  save_here(kept)
   expect load(".") == kept
 }
 
 test "a file that can't be read isn't taken for a missing one" {
-  save(".", demo.hatchery_on(today))
+  save_here(demo.hatchery_on(today))
   Fs.denied = ["hatchery.dat"]
   expect load(".") fails io.Error { reason: :denied, .. }
 }
 
 test "a file that's cut short isn't taken for an empty hatchery" (position: u16) {
-  save(".", demo.hatchery_on(today))
+  save_here(demo.hatchery_on(today))
   whole = io.read("./hatchery.dat")
   io.save("./hatchery.dat", whole[..position % whole.size])
   expect load(".") fails Problem.damaged
@@ -35,7 +37,7 @@ fn save_altered(alter: fn(edit Saved)) {
   var kept = demo.hatchery_on(today)
   kept.cancel(1, today)
   kept.book(kept.quote(kept.closed[0].ticket.order, today).offer else panic("it's free"), today)
-  save(".", kept)
+  save_here(kept)
   contents = io.read("./hatchery.dat")
   records = unsealed(contents) else panic("it was just saved")
   var saved = bytes.try_decode<Saved>(records) else panic("it was just saved")
@@ -94,7 +96,7 @@ test "the ticket that was canceled in that release can be reopened" {
   canceled = kept.closed[0].ticket
   kept.reopen(1, today)
   expect kept.bookings.tickets[0] == canceled and kept.closed.is_empty()
-  save(".", kept)
+  save_here(kept)
   expect load(".") == kept
 }
 
@@ -116,7 +118,7 @@ fn save_with_flip(whole: [u8], bit: Size) {
 
 test "a file with any one bit changed is refused" {
   io.save("./hatchery.dat", first_release)
-  save(".", load(".") else panic("it's there"))
+  save_here(load(".") else panic("it's there"))
   whole = io.read("./hatchery.dat")
   for bit in 0..whole.size * 8 {
     save_with_flip(whole, bit)
@@ -140,4 +142,23 @@ test "a first release's file with a bit changed doesn't open with wrong days, nu
       expect day_count == as_booked or day_count == open[index].order.breed.incubation_days
     }
   }
+}
+
+// Returns whether it was saved.
+fn take_out(take records: Records, name: Str) -> Bool {
+  var kept = records.hatchery() else panic("it was saved")
+  kept.set_outage(name, :until_further_notice, today)
+  records.save(kept) catch Problem.replaced { return false }
+  true
+}
+
+test "of several copies that save at the same time, just one does, and its change is kept" {
+  save_here(demo.hatchery_on(today))
+  records = Records.read(".")
+  names: List<Text> = ["Setter A", "Setter B", "Hatcher A"]
+  simulate(only: [], () => {
+    saved = tasks.map(names, name => if take_out(records, name) { some(name) } else { none })
+    outages = load(".")?.bookings.outages else panic("it's there")
+    expect outages.size == 1 and saved.filter_map(name => name) == outages.keys()
+  })
 }

@@ -52,8 +52,7 @@ type Step = press(u8) | wait(days: u8) | resize(columns: u8, rows: u8)
 test "whatever is pressed, nothing panics and the file holds what the screen shows" (
   steps: List<Step>,
 ) {
-  var desk = Desk.with_demo()
-  storage.save(".", desk.app.hatchery.value)
+  var desk = Desk.with_saved_demo()
   for step in steps.first_items(60) {
     match step {
       :press(which) => _ = desk.press(presses[which % presses.size])
@@ -113,10 +112,9 @@ const changes: [(Str, Int)] = [
 // Makes one of the changes, once `break_disk` has run. Returns the screen, and whether the next
 // start would show the same hatchery.
 fn change_on_bad_disk(break_disk: fn()) -> (Text, Bool) {
-  var desk = Desk.with_demo()
+  var desk = Desk.with_saved_demo()
   (keys, days_on) = each(changes)
   desk.app.today += days_on
-  storage.save(".", desk.app.hatchery.value)
   break_disk()
   screen = desk.press(keys)
   expect screen.contains("Not saved")
@@ -134,6 +132,16 @@ test "if the disk fails once, at any point in any change, the file holds what's 
 test "if it goes on failing, the clerk is told whenever the file doesn't" {
   (screen, is_same) = change_on_bad_disk(() => Fs.syncs_before_failure = each(0..3))
   expect screen.contains(warning) == not is_same
+}
+
+test "a change of its own that's left in the file doesn't stop the next try" {
+  var desk = Desk.with_saved_demo()
+
+  // The save fails at its last step, and then so does any step of putting the file back.
+  Fs.failing_changes = [5, each(0..8)]
+  expect desk.press("5aNew\r\r9\r90\r").contains("Not saved")
+  Fs.failing_changes = []
+  expect desk.press("\r").contains("Saved New.") and storage.load(".") == desk.app.hatchery.value
 }
 
 test "a switch is saved whole or not at all" {
@@ -162,8 +170,7 @@ const start_again = "Quit and start again"
 
 // Stop losing tickets, case 1. test/restore.stet replaces a real folder.
 test "of two copies that have the same records open, only the first to save a ticket does" {
-  storage.save(".", Desk.with_demo().app.hatchery.value)
-  var first = Desk.from_file(), second = Desk.from_file()
+  var first = Desk.with_saved_demo(), second = Desk.from_file()
   expect second.press("nNiran\r\r1500\r11/2\ry").contains("Saved ticket 3.")
   screen = first.press("nDao\r\r1500\r11/2\ry")
   expect screen.contains("Not saved") and screen.contains(start_again)
@@ -191,9 +198,8 @@ test "records that are copied over the program's own are left alone, until it st
 const older_release: [u8] = embed "golden/before_bad_news.dat"
 
 test "whatever takes the records' place, no change is saved until they're back" {
-  storage.save(".", Desk.with_demo().app.hatchery.value)
+  var desk = Desk.with_saved_demo(), other = Desk.from_file()
   own = io.read("./hatchery.dat")
-  var desk = Desk.from_file(), other = Desk.from_file()
   (keys, days_on) = each(changes)
   (desk.app.today, other.app.today) = (desk.app.today + days_on, other.app.today + days_on)
   match each(0..6) {

@@ -1,4 +1,5 @@
 // The list of work tickets.
+import io
 import extra/term_ui as ui
 import ./batches_page
 import ./order_form
@@ -126,7 +127,7 @@ pub fn ticket_dialog(edit app: App, ticket: Ticket, outcome: Outcome?) {
     widgets.body(lines)
     widgets.notice(app.notice)
     if widgets.key('p', "write a file to print") {
-      app.notice = write_file(app.folder, ticket.number, lines)
+      app.notice = write_file(app.records, ticket.number, lines)
     }
 
     if ui.is_pressed(:escape, help: "close") or ui.is_pressed(:enter) { app.dialog = none }
@@ -134,10 +135,13 @@ pub fn ticket_dialog(edit app: App, ticket: Ticket, outcome: Outcome?) {
   })
 }
 
-fn write_file(folder: Path, number: Size, lines: [Text]) -> Notice {
+fn write_file(records: storage.Records, number: Size, lines: [Text]) -> Notice {
   name = "ticket-{number}.txt"
-  storage.save_printout(folder, name, lines) catch e {
-    return :problem("Not written: {e.unquoted()}")
+  records.save_printout(name, lines) catch e {
+    return :problem(match e {
+      storage.Problem(problem) => "Not written: {problem}"
+      io.Error(failure) => "Not written: {failure.unquoted()}"
+    })
   }
 
   :done("Wrote {name} in the hatchery's folder.")

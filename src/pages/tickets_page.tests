@@ -1,4 +1,3 @@
-import io
 import system { FakeDisk }
 import /src/bookings { Bookings }
 import /src/desk { Desk, down, erase, escape, today }
@@ -99,8 +98,7 @@ test "the arrows reach the end of a long ticket, before it's saved and after" {
 }
 
 test "a ticket stays open if canceling it wasn't saved" {
-  var desk = Desk.with_demo()
-  storage.save(".", desk.app.hatchery.value)
+  var desk = Desk.with_saved_demo()
   Fs.failing_changes = [5]  // This is the sync that comes after the file has been replaced.
   expect desk.press("xy").contains("Not saved")
   expect storage.load(".")?.bookings.tickets.size == 2
