@@ -443,3 +443,21 @@ test "a short ticket comes back short, and the clerk is told if it has gained eg
   expect screen_after.contains("It took free eggs that it lacked, so print it again.")
   expect screen_after.contains("\n1 Somchai") and not screen_after.contains("*")
 }
+
+// Stop losing tickets, case 3.
+test "a name that's typed in the list closes no ticket, and the ticket's number does" {
+  var desk = Desk.with_demo()
+  _ = desk.press("ปัญญา\r")
+  expect listed(desk.press(escape)) == ["2 Jan", "1 Jan"]
+  expect listed(desk.press("x2\r")) == ["1 Jan", "2 canceled"]
+  expect listed(desk.press("{down}uy")) == ["2 Jan", "1 Jan"]
+
+  desk.app.today = today + 2
+  for keys in ["{down}สันติ\r", "l2\r"] {
+    _ = desk.press(keys)
+    expect listed(desk.press(escape)) == ["2 Jan", "1 TODAY"]
+  }
+
+  expect desk.press("l1\r").contains("Farmer Somchai")
+  expect listed(desk.press(escape)) == ["2 Jan", "1 lost"]
+}
