@@ -229,3 +229,40 @@ test "nor is a ticket printed, since it may not be in those records" {
   io.save("./hatchery.dat", older_release)
   expect desk.press("\rp").contains(start_again) and not io.exists("./ticket-2.txt")
 }
+
+// The keys that act on a ticket, in either layout, and some that don't.
+const slips = [
+  "x",
+  "l",
+  "y",
+  "u",
+  "ป",
+  "ส",
+  "\u{0E31}",
+  "Y",
+  "ญ",
+  " ",
+  "1",
+  "2",
+  "\r",
+  "\t",
+  down,
+  escape,
+]
+
+test "whatever is typed, a ticket is only canceled or lost by Enter after its number" (
+  choices: List<u8>,
+) {
+  var desk = Desk.with_demo(), typed = ""
+  desk.app.today += 2
+  _ = desk.press(each("", "x", "{down}x", "{down}l"))
+  for which in choices.first_items(40) {
+    (key, closed) = (slips[which % slips.size], desk.app.hatchery.closed.size)
+    _ = desk.press(key)
+    if desk.app.hatchery.closed.get(closed) is some(entry) {
+      expect key == "\r" and typed.ends_with("{entry.ticket.number}")
+    }
+
+    if not [" ", "\t", down].has(key) { typed += key }
+  }
+}
