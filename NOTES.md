@@ -47,6 +47,8 @@
   set day, and can be removed.
 - From its set day on, an open ticket can be closed as lost. That adds no batch record. The order
   form then opens with its farmer, breed, ducklings and delivery day, as an ordinary new order.
+- Canceling and losing are confirmed by the ticket's number and Enter. Spaces around it don't matter.
+  Any other answer is cleared, and the question stays open until Esc. Other questions take `y`.
 - A ticket that was set with no eggs at all has no hatch to record, so it's closed as lost.
 - A canceled ticket can be reopened up to and including its set day, after a question. It gets the
   very eggs and trays that it had, goes back in its place by number, and is then the chosen row.

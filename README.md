@@ -40,6 +40,8 @@ A ticket is marked `!` if it holds trays in a machine on a day, from today on, w
 service, and `*` if it's short of eggs. A ticket, a day or a list of tickets that's too long for the
 screen scrolls with `↑` `↓`.
 
+To confirm `x` or `l` on a ticket, type its number and `Enter`.
+
 When things go wrong:
 - Enter the true egg count, even if it's below what's promised. Tickets that aren't set give up
   what's missing, and take other free eggs if they can. You see which would change before `y` saves.
@@ -148,7 +150,8 @@ right, and don't cover time or memory.
   batches from one day count as latest, and the reasons given for a day, a switch or a reopened
   ticket that doesn't fit.
 - Reading the forms, dates and numbers, today's date, the screens and the printed ticket. That
-  includes the marks, and that what `y` saves is what was shown.
+  includes the marks, that what `y` saves is what was shown, and that only its number confirms
+  canceling or losing a ticket.
 - The disk: that the file which is read is the one that was saved, putting it back after a failed
   save, a power cut, copies that start or save at once, records or a folder that are replaced, and a
   file with any bit changed.

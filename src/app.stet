@@ -23,11 +23,11 @@ pub type Dialog =
   | order(order_form.Form)
   | answer(order_form.Answer)
   | ticket(Ticket, Outcome?)
-  | cancel(Ticket)
+  | cancel(Ticket, typed: Text)
   | gains(canceled: Size, lines: List<Text>)
   | reopen(Ticket)
   | switch(tickets_page.Switch)
-  | loss(Ticket)
+  | loss(Ticket, typed: Text)
   | day(Day)
   | eggs(eggs_page.Form)
   | egg_changes(eggs_page.Preview)

@@ -69,11 +69,11 @@ fn dialog(edit app: App, open: Dialog) {
     :order(form) => order_form.form_dialog(edit app, form)
     :answer(answer) => order_form.answer_dialog(edit app, answer)
     :ticket(ticket, outcome) => tickets_page.ticket_dialog(edit app, ticket, outcome)
-    :cancel(ticket) => tickets_page.cancel_dialog(edit app, ticket)
+    :cancel(ticket, typed) => tickets_page.cancel_dialog(edit app, ticket, typed)
     :gains(canceled, lines) => widgets.tell(edit app, "Canceled ticket {canceled}", lines)
     :reopen(ticket) => tickets_page.reopen_dialog(edit app, ticket)
     :switch(offer) => tickets_page.switch_dialog(edit app, offer)
-    :loss(ticket) => tickets_page.loss_dialog(edit app, ticket)
+    :loss(ticket, typed) => tickets_page.loss_dialog(edit app, ticket, typed)
     :day(day) => calendar_page.day_dialog(edit app, day)
     :eggs(form) => eggs_page.form_dialog(edit app, form)
     :egg_changes(preview) => eggs_page.preview_dialog(edit app, preview)

@@ -44,7 +44,10 @@ const presses = [
   "3e\r{erase}-5\r0\r9\r",
   "h\r\r9\r8\r",
   "5o+9\r",
-  "1xy\x1b[Fu",
+  "1x1\r\x1b[Fu",
+  "1x2\r\x1b[Fu",
+  "1l1\r",
+  "1l2\r",
 ]
 
 type Step = press(u8) | wait(days: u8) | resize(columns: u8, rows: u8)
@@ -76,11 +79,11 @@ test "however long a dialog is, and wherever it's scrolled to, its keys and fail
   (open, help, act, failure) = each(
     (order, "y save this ticket", "y", "Not saved"),
     ("{order}y\r", "p write a file", "p", "Not written"),
-    ("{order}yx", "y yes", "y", "Not saved"),
+    ("{order}yx", "Enter confirm", "1\r", "Not saved"),
     ("{order}y3e\r{erase}-7\r\r0\r", "y save", "y", "Not saved"),
     ("{order}y5aSpare\r\r999\r99\ro\r\r1s", "y save this switch", "y", "Not saved"),
-    ("{order}yxyu", "y yes", "y", "Not saved"),
-    ("{order}yl", "y yes", "y", "Not saved"),
+    ("{order}yx1\ru", "y yes", "y", "Not saved"),
+    ("{order}yl", "Enter confirm", "1\r", "Not saved"),
     ("5a{name}\r\r1\r1\r\x1b[Fx", "y yes", "y", "Not saved"),
     ("5a{name}\r\r1\r1", "Esc close", "\r", "Not saved"),
     ("5a{name}\r\r1\r1\r\x1b[Fo", "Esc close", "\r", "Not saved"),
@@ -96,8 +99,8 @@ test "however long a dialog is, and wherever it's scrolled to, its keys and fail
 // Each kind of change to the demo, and how many days to wait before it.
 const changes: [(Str, Int)] = [
   ("nNiran\r\r100\r+40\ry", 0),
-  ("xy", 0),
-  ("ly", 5),
+  ("x2\r", 0),
+  ("l2\r", 5),
   ("h\r\r9\r8\r", 40),
   ("3e\r\r\r900\r", 0),
   ("3e\r{erase}2/1\r\r0\ry", 0),
@@ -157,7 +160,7 @@ test "a switch is saved whole or not at all" {
 
 test "so is a ticket that's reopened" {
   var desk = Desk.with_demo()
-  _ = desk.press("xy{down}u")
+  _ = desk.press("x2\r{down}u")
   before = copy desk.app.hatchery.value
   Fs.failing_changes = [Fs.changes_tried + each(0..8)]
   screen = desk.press("y")

@@ -60,8 +60,13 @@ pub fn notice(shown: Notice?) {
 }
 
 // A dialog's text. It scrolls if there's too much, so that the keys and the notice stay in view.
-pub fn body(lines: [Text]) {
-  ui.scroll("body", height: :fit, () => for line in lines { ui.text(line) })
+pub fn body(lines: [Text], takes_focus: Bool = true) {
+  ui.scroll(
+    "body",
+    takes_focus: takes_focus,
+    height: :fit,
+    () => for line in lines { ui.text(line) },
+  )
 }
 
 // A dialog that Esc closes. `verb` says what Enter does in its last row.
@@ -95,6 +100,30 @@ pub fn confirm(edit app: App, question: Str) -> Bool {
     is_confirmed = key('y', "yes")
     if key('n', "no") or ui.is_pressed(:escape) { app.dialog = none }
     ui.key_help()
+  })
+
+  is_confirmed
+}
+
+// Returns true when the clerk types this ticket's number and Enter. A name that's typed outside a
+// form can press any letter, so one isn't enough to close a ticket.
+pub fn confirm_by_number(edit app: App, question: Str, number: Size, edit typed: Text) -> Bool {
+  var is_confirmed = false
+  ui.dialog("confirm", "Are you sure?", width: :fixed(72), () => {
+    body([question], takes_focus: false)
+    ui.row(gap: 1, () => {
+      ui.label("Type the ticket's number:")
+      if ui.text_input("number", edit typed) {
+        is_confirmed = typed.trim() == "{number}"
+        if not is_confirmed {
+          (typed, app.notice) = ("", :problem("That isn't its number, so nothing has changed."))
+        }
+      }
+    })
+
+    notice(app.notice)
+    ui.label("Enter confirm   Esc change nothing", style: Style { dim: true })
+    if ui.is_pressed(:escape) { app.dialog = none }
   })
 
   is_confirmed

@@ -40,7 +40,7 @@ fn main() {
   planner.press("3e\r\r{erase}366\r1000\r", "Ticket 1 for Farmer: lacks")
   planner.press("y", "for 366 days")
   lap("cutting the eggs under every ticket", edit since)
-  planner.press("1\x1b[Fxy", "These tickets gained eggs")
+  planner.press("1\x1b[Fx1\r", "These tickets gained eggs")
   planner.press("\x1b", "q quit")
   lap("canceling, with most tickets short", edit since)
   planner.press("\x1b[Fu", "It can't be reopened. Eggs laid")
@@ -51,7 +51,7 @@ fn main() {
   planner.press("1\x1b[Fuy", "Reopened ticket 1. It took free eggs")
   lap("reopening it", edit since)
   planner.press("nLate\r\r1\r+28\ry", "Saved ticket {orders + 1}.")
-  planner.press("ly", "as lost. Order it again")
+  planner.press("l{orders + 1}\r", "as lost. Order it again")
   planner.press("\x1b", "q quit")
   lap("losing a batch", edit since)
   planner.quit()

@@ -78,7 +78,7 @@ test "a file in which eggs were promised twice opens, and canceling doesn't free
   expect desk.press("").contains("1 Anan") and desk.press("").contains("2 Boon")
   expect desk.press("3").contains("Thu 7 Jan 2027 (today) 1,000 2,000 0")
   expect desk.press("5e\r0\r\r").contains("Saved S.")
-  expect desk.press("1xy").contains("Canceled ticket 2.")
+  expect desk.press("1x2\r").contains("Canceled ticket 2.")
   expect desk.press("3").contains("Thu 7 Jan 2027 (today) 1,000 1,000 0")
 }
 
@@ -154,7 +154,7 @@ test "eggs that are entered, or freed by a cancel, go to the short tickets" {
   expect screen.contains("Ticket 1 for Somchai: lacks 97 eggs") and not screen.contains("Ticket 3")
   _ = desk.press("y")
   expect desk.view(2).contains("lacks 97. Expect 1,432 ducklings.")
-  told = desk.press("xy")
+  told = desk.press("x1\r")
   expect told.contains("Canceled ticket 1") and told.contains("These tickets gained eggs")
   expect told.contains("Ticket 3 for Niran: lacks none") and not told.contains("Ticket 2")
   expect not desk.press(escape).contains("*")
@@ -183,7 +183,7 @@ test "a ticket that lacks all of its eggs stays open, and can be closed as lost"
   desk = Desk.from_file()
   expect desk.view(1).contains("has 0 eggs, lacks 2,135. Expect 0 ducklings.")
   desk.app.today = today + 30
-  expect desk.press("ly{escape}").contains("Sat 6 Feb 2027 lost")
+  expect desk.press("l1\r{escape}").contains("Sat 6 Feb 2027 lost")
 }
 
 test "eggs that wait overnight are checked again, since a ticket may have been set" {

@@ -76,7 +76,7 @@ pub fn show(edit app: App) {
   if widgets.key('x', "cancel") {
     match hatchery.cancel_refusal(ticket, app.today) {
       some(refusal) => app.notice = :problem(refusal.message())
-      none => app.dialog = :cancel(ticket)
+      none => app.dialog = :cancel(ticket, "")
     }
   }
 
@@ -84,7 +84,7 @@ pub fn show(edit app: App) {
   if widgets.key('l', "lost") {
     match hatchery.loss_refusal(ticket, app.today) {
       some(refusal) => app.notice = :problem(refusal.message())
-      none => app.dialog = :loss(ticket)
+      none => app.dialog = :loss(ticket, "")
     }
   }
 
@@ -147,7 +147,7 @@ fn write_file(records: storage.Records, number: Size, lines: [Text]) -> Notice {
   :done("Wrote {name} in the hatchery's folder.")
 }
 
-pub fn cancel_dialog(edit app: App, ticket: Ticket) {
+pub fn cancel_dialog(edit app: App, ticket: Ticket, take typed: Text) {
   (number, today) = (ticket.number, app.today)
   warning = if today == ticket.schedule.set {
     " Only do this if its eggs aren't in the setter yet."
@@ -155,9 +155,10 @@ pub fn cancel_dialog(edit app: App, ticket: Ticket) {
     ""
   }
 
-  if widgets.confirm(edit app, "Cancel ticket {number} for {ticket.order.farmer}?{warning}") {
-    cancel(edit app, number)
-  }
+  question = "Cancel ticket {number} for {ticket.order.farmer}?{warning}"
+  is_confirmed = widgets.confirm_by_number(edit app, question, number, edit typed)
+  if app.dialog is not none { app.dialog = :cancel(ticket, typed) }
+  if is_confirmed { cancel(edit app, number) }
 }
 
 fn cancel(edit app: App, number: Size) {
@@ -259,12 +260,13 @@ fn save_switch(edit app: App, offer: Switch) {
   }
 }
 
-pub fn loss_dialog(edit app: App, ticket: Ticket) {
+pub fn loss_dialog(edit app: App, ticket: Ticket, take typed: Text) {
   (number, today) = (ticket.number, app.today)
   question = "Close ticket {number} for {ticket.order.farmer} as lost? Its eggs stay used for good."
   done = "Closed ticket {number} as lost. Order it again, or press Esc."
-  if widgets.confirm(edit app, question)
-      and app.change(done, (edit kept) => kept.record_loss(number, today)) {
+  is_confirmed = widgets.confirm_by_number(edit app, question, number, edit typed)
+  if app.dialog is not none { app.dialog = :loss(ticket, typed) }
+  if is_confirmed and app.change(done, (edit kept) => kept.record_loss(number, today)) {
     app.dialog = :order(order_form.Form.to_replace(ticket))
   }
 }

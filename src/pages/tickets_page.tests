@@ -40,14 +40,14 @@ test "a ticket's view and printout name each machine that's out, for as long as 
 test "a closed ticket holds no trays, so it isn't affected" {
   var desk = Desk.with_demo()
   _ = desk.press("5o\r{escape}")
-  screen = desk.press("1xy")
+  screen = desk.press("1x2\r")
   expect screen.contains("\n! 1 Somchai") and screen.contains("\n2 Malee")
   expect not desk.press("{down}\r").contains("OUT OF SERVICE")
 }
 
 test "a canceled ticket stays in the list, and says so when it's opened" {
   var desk = Desk.with_demo()
-  expect desk.press("xy").contains("2 Malee Muscovy 300 Tue 16 Feb 2027 canceled")
+  expect desk.press("x2\r").contains("2 Malee Muscovy 300 Tue 16 Feb 2027 canceled")
   expect desk.press("{down}\r").contains("CLOSED: canceled")
   _ = desk.press(escape)
   expect not desk.press("x").contains("Are you sure?")
@@ -100,7 +100,7 @@ test "the arrows reach the end of a long ticket, before it's saved and after" {
 test "a ticket stays open if canceling it wasn't saved" {
   var desk = Desk.with_saved_demo()
   Fs.failing_changes = [5]  // This is the sync that comes after the file has been replaced.
-  expect desk.press("xy").contains("Not saved")
+  expect desk.press("x2\r").contains("Not saved")
   expect storage.load(".")?.bookings.tickets.size == 2
 }
 
@@ -111,7 +111,7 @@ test "a lost batch frees its trays, keeps its eggs used, and is offered again as
   expect desk.press("{down}l").contains("aren't set yet") and desk.app.dialog is none
   desk.app.today = today + 3
   expect desk.press("l").contains("Close ticket 1 for Somchai as lost?")
-  form = desk.press("y")
+  form = desk.press("1\r")
   for row in ["Farmer Somchai", "< Khaki Campbell >", "Ducklings 1500", "6/2/2027 Sat 6 Feb 2027"] {
     expect form.contains(row)
   }
@@ -145,7 +145,7 @@ test "Esc keeps a ticket open at the question, and leaves it lost at the order f
   desk.app.today = today + 5
   key = each("l", "L", "ส")
   expect desk.press("{key}{escape}").contains("set TODAY") and storage.load(".") is none
-  expect desk.press("{key}y{escape}").contains("2 Malee Muscovy 300 Tue 16 Feb 2027 lost")
+  expect desk.press("{key}2\r{escape}").contains("2 Malee Muscovy 300 Tue 16 Feb 2027 lost")
   expect desk.press("{down}\r").contains("CLOSED: lost")
   _ = desk.press(escape)
   expect not desk.press(key).contains("Are you sure?")
@@ -153,7 +153,7 @@ test "Esc keeps a ticket open at the question, and leaves it lost at the order f
 
 test "the order that replaces a lost ticket is for its delivery day, not the one first asked for" {
   var desk = Desk.with_demo()
-  expect desk.press("nNiran\r\r50\r+10\ryly").contains("4/2/2027 Thu 4 Feb 2027")
+  expect desk.press("nNiran\r\r50\r+10\ryl3\r").contains("4/2/2027 Thu 4 Feb 2027")
 }
 
 // The demo, in which ticket 2 has lost its 120 eggs from 5 January.
@@ -194,7 +194,7 @@ test "a short ticket has a mark of its own, until it's closed" {
   expect screen.contains("* is short of eggs")
   _ = desk.press("5o\r{escape}")
   expect desk.press("1").contains("\n!* 2 Malee") and desk.press("").contains("\n! 1 Somchai")
-  expect not desk.press("xy").contains("*")
+  expect not desk.press("x2\r").contains("*")
 }
 
 // Case 5, up to the switch. Ticket 2 is selected.
@@ -315,7 +315,7 @@ test "a canceled ticket is reopened on y, just as it was" {
   _ = desk.press("{down}\rp\r")
   printout = io.read_text("./ticket-1.txt")
   key = each("u", "U", "\u{0E35}")
-  expect desk.press("xy{key}").contains("Reopen ticket 1 for Somchai?")
+  expect desk.press("x1\r{key}").contains("Reopen ticket 1 for Somchai?")
   expect listed(desk.press(each("n", escape))) == ["2 Jan", "1 canceled"]
   expect desk.app.dialog is none and storage.load(".")?.closed.size == 1
   expect desk.press("{key}y").contains("Reopened ticket 1.")
@@ -342,7 +342,7 @@ test "a canceled ticket is reopened on y, just as it was" {
 // Undo a cancel, case 2.
 test "batch records that were added since don't change a reopened ticket" {
   var desk = Desk.with_demo()
-  _ = desk.press("{down}xy4a\r{erase}+0\r1000\r800\r500\r")
+  _ = desk.press("{down}x1\r4a\r{erase}+0\r1000\r800\r500\r")
   view = desk.press("1{down}uy\r")
   expect view.contains("Sat 9 Jan 2027: 2,135 eggs") and view.contains("88.6% fertile")
   expect not view.contains("CLOSED")
@@ -352,16 +352,17 @@ test "batch records that were added since don't change a reopened ticket" {
 // Undo a cancel, case 3.
 test "a reopened ticket goes back in its place by number, and is the one that's chosen" {
   var desk = Desk.with_demo()
-  expect desk.press("xynNiran\r  \r100\r20/2\ry").contains("3 Niran Pekin 100 Sat 20 Feb 2027")
+  expect desk.press("x2\rnNiran\r  \r100\r20/2\ry").contains("3 Niran Pekin 100 Sat 20 Feb 2027")
   expect listed(desk.press("{down}{down}uy")) == ["3 Jan", "2 Jan", "1 Jan"]
   expect desk.press("x").contains("Cancel ticket 2 for Malee?")
-  expect desk.press("nnAnan\r\r100\r+50\r").contains("Ticket 4 for Anan")
+  _ = desk.press(escape)
+  expect desk.press("nAnan\r\r100\r+50\r").contains("Ticket 4 for Anan")
 }
 
 // Undo a cancel, case 4.
 test "a ticket is reopened on its set day, but not after" {
   var desk = Desk.with_demo()
-  _ = desk.press("xyxy")
+  _ = desk.press("x2\rx1\r")
   desk = Desk.from_file()
   desk.app.today = today + 5
   expect desk.press("u").contains("It can't be reopened. Its set day, Sat 9 Jan 2027, has passed.")
@@ -372,7 +373,7 @@ test "a ticket is reopened on its set day, but not after" {
 test "nor if its set day passes while the question waits" {
   var desk = Desk.with_demo()
   desk.app.today = today + 2
-  _ = desk.press("{down}xyu")
+  _ = desk.press("{down}x1\ru")
   before = copy desk.app.hatchery.value
   desk.app.today += 1
   expect desk.press("y").contains("has passed") and desk.app.hatchery.value == before
@@ -384,19 +385,19 @@ test "a switched ticket comes back in the trays that it was switched to, and can
   expect desk.press("5o\r\r1{down}sy").contains("Switched ticket 1.")
   _ = desk.press("5o{erase}+0\r")
   expect desk.app.hatchery.bookings.outages.is_empty() and desk.app.dialog is none
-  view = desk.press("1{down}xyuy\r")
+  view = desk.press("1{down}x1\ruy\r")
   expect view.contains("into Setter B: 17 trays") and not view.contains("CLOSED")
-  expect listed(desk.press("\rxy")) == ["2 Jan", "1 canceled"]
+  expect listed(desk.press("\rx1\r")) == ["2 Jan", "1 canceled"]
   expect desk.press("2").contains("Sat 9 Jan 2027 ········ 0/72")
 }
 
 // Undo a cancel, case 6.
 test "u is only for a canceled ticket, and not an open, lost or hatched one" {
   var desk = Desk.with_demo()
-  expect desk.press("{down}xy").contains("u reopen")
+  expect desk.press("{down}x1\r").contains("u reopen")
   _ = desk.press("uy")
   desk.app.today = today + 3
-  expect listed(desk.press("ly{escape}")) == ["2 Jan", "1 lost"]
+  expect listed(desk.press("l1\r{escape}")) == ["2 Jan", "1 lost"]
   desk.ignores_u()
   desk.app.today = today + 40
   expect listed(desk.press("21h\r\r420\r310\r")) == ["2 hatched", "1 lost"]
@@ -422,7 +423,7 @@ test "the clerk is told why a ticket can't be reopened, and isn't asked" {
     ("5e\r\r{erase}125\r", "Setter A has been removed, or no longer suits it."),
     ("5o\r\r", "Setter A is out of service on its days."),
   )
-  _ = desk.press("{down}xy{keys}")
+  _ = desk.press("{down}x1\r{keys}")
   before = copy desk.app.hatchery.value
   expect desk.press("21\x1b[Fu").contains("It can't be reopened. {reason}")
   _ = desk.press("y")
@@ -433,13 +434,13 @@ test "a short ticket comes back short, and the clerk is told if it has gained eg
   var desk = Desk.with_demo()
   _ = desk.press("3e\r{erase}31/12\r{erase}10\r200\ry1{down}\rp\r")
   printout = io.read_text("./ticket-1.txt")
-  screen = desk.press("xyuy")
+  screen = desk.press("x1\ruy")
   expect screen.contains("\n* 1 Somchai") and screen.contains("\nReopened ticket 1.\n")
   io.remove("./ticket-1.txt")
   _ = desk.press("\rp\r")
   expect io.read_text("./ticket-1.txt") == printout
 
-  screen_after = desk.press("xy3e\r{erase}9/1\r\r900\r1{down}uy")
+  screen_after = desk.press("x1\r3e\r{erase}9/1\r\r900\r1{down}uy")
   expect screen_after.contains("It took free eggs that it lacked, so print it again.")
   expect screen_after.contains("\n1 Somchai") and not screen_after.contains("*")
 }
@@ -460,4 +461,14 @@ test "a name that's typed in the list closes no ticket, and the ticket's number 
 
   expect desk.press("l1\r").contains("Farmer Somchai")
   expect listed(desk.press(escape)) == ["2 Jan", "1 lost"]
+}
+
+test "any other answer changes nothing, and is cleared for the next" {
+  var desk = Desk.with_demo()
+  desk.app.today = today + 5
+  _ = desk.press(each("x", "l"))
+  screen = desk.press("{each("", "y", "n", "1", "22", "02", "2y")}\r")
+  expect screen.contains("That isn't its number") and storage.load(".") is none
+  _ = desk.press("2\r")
+  expect desk.app.hatchery.closed.map(entry => Int(entry.ticket.number)) == [2]
 }
