@@ -259,8 +259,11 @@ test "whatever is typed, a ticket is only canceled or lost by Enter after its nu
   var desk = Desk.with_demo(), typed = ""
   desk.app.today += 2
   _ = desk.press(each("", "x", "{down}x", "{down}l"))
-  for which in choices.first_items(40) {
-    (key, closed) = (slips[which % slips.size], desk.app.hatchery.closed.size)
+
+  // Random keys seldom give the right answer, so each run ends by trying both.
+  for key in choices.first_items(40).map(which => slips[which % slips.size])
+      + ["1", "\r", "2", "\r"] {
+    closed = desk.app.hatchery.closed.size
     _ = desk.press(key)
     if desk.app.hatchery.closed.get(closed) is some(entry) {
       expect key == "\r" and typed.ends_with("{entry.ticket.number}")
