@@ -472,3 +472,73 @@ test "any other answer changes nothing, and is cleared for the next" {
   _ = desk.press("2\r")
   expect desk.app.hatchery.closed.map(entry => Int(entry.ticket.number)) == [2]
 }
+
+// The demo, with 50 Khaki Campbell eggs a day, so that ticket 1 has 400 of its 2,135.
+fn with_400_eggs() -> Desk {
+  var desk = Desk.with_demo()
+  expect desk.press("3e\r{erase}31/12\r{erase}10\r50\ry").contains("Saved the eggs")
+  desk
+}
+
+// Stop losing tickets, case 4.
+test "once it's set, a short batch needs room for just the eggs that it has, and gains no more" {
+  var desk = with_400_eggs()
+  _ = desk.press("5{down}e\r{erase}10\r\r1")
+  desk.app.today = today + 2
+  expect desk.press("5o\r\r1{down}s").contains("Setter space: 2,135 eggs to place, room for 1,260.")
+  _ = desk.press(escape)
+  desk.app.today = today + 6
+  expect desk.press("sy").contains("Switched ticket 1.")
+  expect desk.press("21sy").contains("Switched ticket 2.")
+
+  if each(false, true) { desk = Desk.from_file() }
+  desk.app.today = today + 6
+  expect desk.press("2").contains("Setter B 8/10")
+  view = desk.press("1{down}\r")
+  for line in [
+    "SHORT: has 400 eggs, lacks 1,735. Expect 281 ducklings.",
+    "into Setter B: 4 trays, 400 eggs",
+    "4 trays only from Wed 13 Jan 2027",
+    "into Hatcher A: 19 trays",
+  ] {
+    expect view.contains(line)
+  }
+
+  desk.app.today = today + 2
+  expect desk.press("\r3e\r\r\r1000\r").contains("Sat 9 Jan 2027 (today) 1,000 50 950")
+  expect desk.press("1{down}\r").contains("has 400 eggs")
+}
+
+// Stop losing tickets, case 5.
+test "in the hatcher, it needs room for their fertile share" {
+  var desk = with_400_eggs()
+  _ = desk.press("5aHatcher B\r \r3\r100\r")
+  desk.app.today = today + 6
+  expect desk.press("{down}{down}o\r\r1{down}s")
+    .contains("Hatcher space: 355 eggs to place, room for 300.")
+  _ = desk.press(escape)
+  view = desk.press("5{down.repeat(3)}e\r{erase}4\r\r1{down}sy\r")
+  expect view.contains("into Hatcher B: 4 trays, 355 eggs") and not view.contains("Hatcher A")
+  expect view.contains("into Setter A: 17 trays")
+
+  // Its setter would hold more eggs, but its hatcher wouldn't.
+  desk.app.today = today + 2
+  expect desk.press("\r3e\r\r\r1000\r").contains("Sat 9 Jan 2027 (today) 1,000 50 950")
+}
+
+// Stop losing tickets, case 6.
+test "a ticket that was set with no eggs can only be lost, and the clerk is told how" {
+  var desk = Desk.with_demo()
+  _ = desk.press("3e\r{erase}2/1\r{erase}8\r0\ry")
+  desk.app.today = today + 3
+  if each(true, false) { _ = desk.press("5o\r\r") }
+  before = copy desk.app.hatchery.value
+  _ = desk.press("1{down}")
+  for (days_on, key) in [(3, "s"), (3, "x"), (3, "h"), (30, "s"), (30, "x"), (30, "h")] {
+    desk.app.today = today + days_on
+    expect desk.press(key).contains("Close it with l.") and desk.app.dialog is none
+  }
+
+  expect desk.app.hatchery.value == before
+  expect desk.press("l1\r{escape}").contains("Sat 6 Feb 2027 lost")
+}
