@@ -379,6 +379,14 @@ fn Trial.compare(self) {
   expect not @model.is_overbooked()
   expect booked.tickets == @model.open and @real.batches == @model.batches
   expect booked.tickets.all(ticket => ticket.is_short() == model.is_short(ticket))
+  for ticket in booked.tickets {
+    for stage in Stage.all {
+      stays = @model.stays.filter(stay => stay.ticket == ticket.number and stay.stage == stage)
+      room = stays.sum(stay => stay.trays * booked.machines[stay.machine].eggs_per_tray)
+      expect model.real_eggs(ticket, stage) <= room
+    }
+  }
+
   expect @real.closed.size == @model.tickets_written - @model.open.size
   expect booked.machines.map((name, machine) => (name, machine)) == @model.machines
   for name in machine_names {
@@ -703,4 +711,27 @@ test "and so does one in which farmers keep changing their minds" {
   }
 
   expect reopened >= 5 and refused >= 5
+}
+
+test "and so does one in which short batches leave broken machines, and then more eggs turn up" {
+  var trial = Trial.new(), rng = random.new(each(0..8))
+  trial.add_machine("Spare", Machine { stage: :setter, trays: 5, eggs_per_tray: 6 })
+  for _ in 0..25 {
+    trial.run(:order(Breed.all[rng.below(Breed.all.size)], rng.below(40), rng.below(16)))
+    ticket = trial.model.open.last() else continue
+    (breed, set) = (ticket.order.breed, ticket.schedule.set)
+    trial.enter_eggs(breed, Span { first: set - 7, last: set }, rng.below(4))
+    trial.today = set + rng.below(3)
+    trial.run(:set_outage(rng.below(61), rng.below(40)))
+    for which in 0..trial.model.open.size { trial.run(:switch(which)) }
+    trial.run(:restart)
+    trial.run(:set_date_back(rng.below(6)))
+    trial.enter_eggs(breed, Span { first: set - 7, last: set }, 12)
+    trial.run(busy_step(edit rng))
+    trial.run(if rng.below(2) == 0 { :cancel(rng.below(61)) } else { :record_loss(rng.below(61)) })
+    trial.run(:reopen(rng.below(61)))
+    for name, _ in copy trial.model.back_on { trial.set_outage(name, trial.today) }
+  }
+
+  expect not trial.model.reduced.is_empty()
 }

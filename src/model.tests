@@ -26,6 +26,8 @@ pub data Model {
   stays: List<Stay> = [],
   // By number, with the trays that each had.
   canceled: Map<Size, (Ticket, List<Stay>)> = Map(),
+  // The numbers of the tickets that were switched with fewer eggs than planned.
+  reduced: Set<Size> = Set(),
   // By name and day.
   used_trays: Map<(Text, Int), Int> = Map(),
   // Each machine's first day back in service, by name.
@@ -130,10 +132,13 @@ pub fn Model.switch(edit self, ticket: Ticket, stage: Stage, today: Int) -> (Int
   )
   (start, last) = days_in(stage, ticket.order.breed, ticket.schedule.delivery)
   first = max(start, today)
-  var eggs = leaving.sum(stay => stay.eggs), rooms = @rooms(stage, first, last)
+  planned = leaving.sum(stay => stay.eggs)
+  var eggs = planned, rooms = @rooms(stage, first, last)
+  if today > ticket.schedule.set { eggs = min(planned, real_eggs(ticket, stage)) }
   room = rooms.sum(((_, free)) => free)
   if room < eggs { return (eggs, room) }
 
+  if eggs < planned { @reduced.add(ticket.number) }
   @free_stays(stay => leaving.has(stay))
   while eggs > 0 {
     enough = min(eggs, rooms.map(((_, free)) => free).max() else 0)
@@ -149,6 +154,15 @@ pub fn Model.switch(edit self, ticket: Ticket, stage: Stage, today: Int) -> (Int
   }
 
   none
+}
+
+// Returns the eggs that a ticket has, or for the hatcher, those of them that should be fertile.
+pub fn real_eggs(ticket: Ticket, stage: Stage) -> Int {
+  eggs = ticket.eggs.values().sum()
+  if stage is :setter { return eggs }
+  var fertile = 0
+  while fertile * ticket.rates.set < eggs * ticket.rates.fertile { fertile += 1 }
+  fertile
 }
 
 pub fn Model.free_eggs(self, breed: Breed, day: Int) -> Int {
@@ -286,6 +300,7 @@ pub fn Model.top_up(edit self, today: Int) {
 }
 
 fn Model.fill(edit self, number: Size) {
+  if @reduced.has(number) { return }
   at = @position(number)
   set = @open[at].schedule.set
   for day in set - 7..=set {

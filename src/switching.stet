@@ -50,6 +50,30 @@ spec fn leaves_the_rest(
   }
 }
 
+// The eggs planned for the machines that affect this stage.
+spec fn eggs_affected(bookings: Bookings, ticket: Ticket, stage: Stage, today: Day) -> Int {
+  ticket.loads.entry_list().sum(entry => {
+    is_leaving = entry.value.stage == stage and bookings.is_affected(ticket, entry.key, today)
+    if is_leaving { Int(entry.value.eggs) } else { 0 }
+  })
+}
+
+// A ticket that's set can gain no eggs, so it needs no room for those that it lacks.
+spec fn eggs_to_place(bookings: Bookings, ticket: Ticket, stage: Stage, today: Day) -> Int {
+  planned = eggs_affected(bookings, ticket, stage, today)
+  eggs = ticket.eggs.values().sum()
+  fertile = (eggs * ticket.rates.fertile).ceil_div(ticket.rates.set)
+  if today <= ticket.schedule.set { return planned }
+  min(planned, if stage is :setter { eggs } else { fertile })
+}
+
+// The free space in machines that are in service, for what's left of this stage.
+spec fn room_for(bookings: Bookings, ticket: Ticket, stage: Stage, today: Day) -> Int {
+  whole = ticket.schedule.days_in(stage)
+  if today > whole.last { return 0 }
+  planner.space_on_hand(bookings, stage, Span { first: max(today, whole.first), last: whole.last })
+}
+
 // Switches one stage of the ticket at this position, whole or not at all. Returns the reason if
 // it's affected and doesn't fit.
 pub fn switch_stage(edit bookings: Bookings, index: Size, stage: Stage, today: Day) -> Shortage? {
@@ -65,6 +89,17 @@ pub fn switch_stage(edit bookings: Bookings, index: Size, stage: Stage, today: D
     stage,
     today,
   )
+
+  // Eggs are left in a broken machine only if they don't fit, and the reason has the true numbers.
+  spec was = (old bookings).tickets[index]
+  spec needed = eggs_to_place(old bookings, was, stage, today)
+  spec room = room_for(old bookings, was, stage, today)
+  claim if needed <= room { result is none } else {
+    result is some(:space(short_stage, to_place, free))
+      and short_stage == stage
+      and to_place == needed
+      and free == room
+  }
 
   ticket = bookings.tickets[index]
   if not ticket.loads.any(
