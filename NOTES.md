@@ -21,6 +21,7 @@
 15. A reopened ticket has the number, order, rates and days that it had, and is in the list just once.
 16. A hatched or lost ticket never opens again.
 17. The program never saves over records that it hasn't seen.
+18. No ticket has more eggs than its setter trays hold, whatever the date.
 
 ## Other rules
 - The breeds, their incubation times and their usual rates are those in src/breeds.stet. That file
@@ -49,7 +50,8 @@
   form then opens with its farmer, breed, ducklings and delivery day, as an ordinary new order.
 - Canceling and losing are confirmed by the ticket's number and Enter. Spaces around it don't matter.
   Any other answer is cleared, and the question stays open until Esc. Other questions take `y`.
-- A ticket that was set with no eggs at all has no hatch to record, so it's closed as lost.
+- A ticket that was set with no eggs at all has nothing to switch or hatch. From the day after its set
+  day, `s`, `x` and `h` each say to close it with `l`, whether or not its machines are out.
 - A canceled ticket can be reopened up to and including its set day, after a question. It gets the
   very eggs and trays that it had, goes back in its place by number, and is then the chosen row.
 - Reopening changes no other ticket, and never picks other eggs or machines in place of its own. It's
@@ -74,7 +76,7 @@
   the oldest first. If the date goes back, a ticket that's no longer set waits for the next of those.
 - Before eggs that would change any ticket are saved, the clerk sees each such ticket, and how many
   eggs it would still lack. After a cancel, the clerk is told which tickets gained eggs.
-- A ticket that lacks eggs is short. It keeps its days and all its trays, and is marked while it's
+- A ticket that lacks eggs is short. It keeps its days and trays, and is marked while it's
   open. Its view and printout give the eggs that it has and lacks, and the ducklings to expect at its
   own rates, rounded down. Its hatch form starts with the eggs that it has.
 - Entering eggs replaces those days' counts. It takes up to 366 days at once, from 7 days ago on.
@@ -91,8 +93,13 @@
   clerk is told the numbers of all that machine's affected tickets on saving, or that there are none.
   While it's affected, a ticket is marked in the list, and its view and printout name the machine.
 - An affected ticket, set or not, can be switched. At each stage, the eggs planned for the machines
-  that affect it go into free trays, chosen and rounded up as for a new order, even if it's short.
-  The rest of the batch stays, and its part-filled trays aren't topped up.
+  that affect it go into free trays, chosen and rounded up as for a new order. The rest of the batch
+  stays, and its part-filled trays aren't topped up.
+- Once it's set, a stage places the eggs that the ticket has, if that's fewer. For the hatcher, that's
+  their fertile share at its own rates, rounded up. Until then, even a short one needs room for all.
+- A ticket that placed fewer eggs than planned, at either stage, never gains any, even if the date
+  goes back and it loses some or is reopened. What it lacks and the ducklings to expect don't change.
+  In a later switch, the eggs planned for a machine are those that were placed in it.
 - The new trays are held from today, or from the stage's first day if that's later, to the stage's
   end, in machines that are in service on those days. The trays that are left are free at once, on
   past days too. If the date goes back, the new ones are still held only from the day of the switch.
@@ -115,6 +122,8 @@
   next change, those earlier releases take it for damaged.
 - A file from before tickets could be short, switched or lost opens as it was. After the next change,
   those releases take it for damaged too, even if no ticket is any of those.
+- Once an open ticket has been switched with fewer eggs than planned, releases from before that was
+  possible take the file for damaged.
 - After "Not saved", the change isn't in effect, and can be tried again. If it had already reached
   the file, it's taken out again. If the disk refuses that too, the clerk is told that the change may
   be there at the next start.

@@ -45,8 +45,10 @@ To confirm `x` or `l` on a ticket, type its number and `Enter`.
 When things go wrong:
 - Enter the true egg count, even if it's below what's promised. Tickets that aren't set give up
   what's missing, and take other free eggs if they can. You see which would change before `y` saves.
-- Take a broken machine out with `o`, and press `s` on each ticket that's marked `!`.
-- Press `l` on a batch that has died. Its trays are freed, and the order form opens to replace it.
+- Take a broken machine out with `o`, and press `s` on each ticket that's marked `!`. A short batch
+  that's already set only needs room for the eggs that it has.
+- Press `l` on a batch that has died, or was set with no eggs. Its trays are freed, and the order form
+  opens to replace it.
 - Press `u` on a ticket that shouldn't have been canceled, up to and including its set day. It comes
   back as it was, if its eggs and trays are still free and its machines are in service. Otherwise
   you're told why not. A short one also takes any free eggs that it can use.
@@ -64,9 +66,10 @@ For the open tickets, after any change and after reading any file:
 - No machine is booked beyond its tray count on any day.
 - Each batch has whole trays of its own, in the right kind of machine, and its eggs fit in them.
 - They hold no more of a day's eggs than were entered.
-- Each ticket has setter space for enough eggs to give its ducklings at the rates written on it,
-  rounded up by less than one egg, and hatcher space for the fertile share. It has no more eggs than
-  that, and none over 7 days old on its set day.
+- No ticket has more eggs than its setter trays hold, and it has hatcher space for their fertile
+  share. None of them is over 7 days old on its set day.
+- It has no more eggs or space than it takes to give its ducklings at the rates written on it, rounded
+  up by less than one egg. It's booked with all that space, and only a switch once it's set gives any up.
 - Its days match its breed's incubation time, or a former one that src/breeds.stet lists.
 - No two tickets, open or closed, have the same number.
 
@@ -106,7 +109,9 @@ For eggs:
   more than are missing, and none of them goes to another ticket. That a cut also allows for the eggs
   that hatched and lost tickets used is only tested.
 - After eggs are entered or a ticket is canceled, there are no free eggs that a short ticket could
-  use, unless it's already set. The open tickets keep their trays.
+  use, unless it's already set or was switched with fewer eggs than planned. The open tickets keep
+  their trays.
+- A ticket that was switched with fewer eggs than planned never gains any.
 - The ducklings to expect from a number of eggs are rounded down.
 
 For a machine that's out of service:
@@ -116,8 +121,12 @@ For a machine that's out of service:
 - The tickets that it affects are just the open ones with trays in it on a day, from today on, when
   it's out. Showing and marking them is only tested.
 - A switch changes nothing but that ticket's trays. At each stage, the eggs either leave all the
-  machines that affect the ticket, or stay as they were. Eggs in any other machine stay there. That a
-  stage switches whenever there's room, and the day from which its new trays are held, are only tested.
+  machines that affect the ticket, or stay as they were. Eggs in any other machine stay there. The day
+  from which its new trays are held is only tested.
+- A stage places the eggs planned for those machines. Once the ticket is set, it places the eggs that
+  it has, or their fertile share, if that's fewer. It switches whenever there's room for that many,
+  and otherwise gives that number and the room.
+- A ticket that was set with no eggs can't be switched, canceled or hatched.
 
 For saving:
 - A change takes effect only once it has been saved.

@@ -34,12 +34,31 @@ pub type Bookings {
   claim every ticket in @tickets { has_own_trays(ticket, @machines) }
   // Each ticket's eggs are fit to set.
   claim every ticket in @tickets { is_fresh(ticket) }
-  // It has a place for all the eggs that it needs, even while it's short of them.
+  // It has a place for all of its eggs, and for their fertile share.
   claim every ticket in @tickets { has_places(ticket) }
-  // It takes no more than that.
-  claim every ticket in @tickets { is_exact(ticket) }
+  // It takes no more places than its order needs.
+  claim every ticket in @tickets { wastes_no_place(ticket) }
   // Each ticket's eggs are set and moved in time to hatch on delivery day.
   claim every ticket in @tickets { hatches_on_time(ticket) }
+
+// No ticket has more eggs than its setter trays hold.
+pub proof fn eggs_fit_in_trays(bookings: Bookings, index: Size) {
+  require index < bookings.tickets.size
+
+  spec ticket = bookings.tickets[index]
+  claim ticket.eggs.values().sum() <= ticket.loads.entry_list()
+    .sum(entry => held_in_setter(bookings.machines.get(entry.key), entry.value.trays))
+
+  sum_le(
+    ticket.loads.entry_list(),
+    entry => if entry.value.stage == :setter { Int(entry.value.eggs) } else { 0 },
+    entry => held_in_setter(bookings.machines.get(entry.key), entry.value.trays),
+  )
+}
+
+spec fn held_in_setter(machine: Machine?, trays: Int) -> Int {
+  if machine is some(found) and found.stage is :setter { trays * found.eggs_per_tray } else { 0 }
+}
 
 // Whether these would keep all of the claims above.
 pub spec fn keep_rules(
@@ -87,7 +106,7 @@ pub spec fn is_sound(ticket: Ticket, machines: Map<Text, Machine>) -> Bool {
   has_own_trays(ticket, machines)
     and is_fresh(ticket)
     and has_places(ticket)
-    and is_exact(ticket)
+    and wastes_no_place(ticket)
     and hatches_on_time(ticket)
 }
 
@@ -187,15 +206,20 @@ spec fn is_fresh(ticket: Ticket) -> Bool {
 }
 
 spec fn has_places(ticket: Ticket) -> Bool {
-  eggs = places(ticket.loads, :setter)
-  eggs * ticket.rates.hatched >= ticket.order.ducklings * ticket.rates.set
+  eggs = ticket.eggs.values().sum()
+  eggs <= places(ticket.loads, :setter)
     and places(ticket.loads, :hatcher) * ticket.rates.set >= eggs * ticket.rates.fertile
 }
 
-spec fn is_exact(ticket: Ticket) -> Bool {
-  ticket.eggs.values().sum() <= places(ticket.loads, :setter)
-    and places(ticket.loads, :setter) == ticket.rates.eggs_to_set(ticket.order.ducklings)
-    and places(ticket.loads, :hatcher) == ticket.rates.eggs_to_move(ticket.order.ducklings)
+spec fn wastes_no_place(ticket: Ticket) -> Bool {
+  places(ticket.loads, :setter) <= ticket.rates.eggs_to_set(ticket.order.ducklings)
+    and places(ticket.loads, :hatcher) <= ticket.rates.eggs_to_move(ticket.order.ducklings)
+}
+
+// Whether it has a place for all the eggs that its order needs, even if it's short of them.
+pub spec fn has_all_places(ticket: Ticket) -> Bool {
+  places(ticket.loads, :setter) >= ticket.rates.eggs_to_set(ticket.order.ducklings)
+    and places(ticket.loads, :hatcher) >= ticket.rates.eggs_to_move(ticket.order.ducklings)
 }
 
 pub spec fn places(loads: Map<Text, Load>, stage: Stage) -> Int {
@@ -229,6 +253,9 @@ pub fn Bookings.new(
 
   var bookings = Bookings { machines, eggs, tickets: [] }
   for at, ticket in tickets {
+    invariant identical(bookings.tickets[..], tickets[..at])
+    invariant keep_rules(bookings.machines, bookings.eggs, bookings.tickets)
+
     proof rules_allow_next(bookings, tickets, at)
     if not bookings.has_room_for(ticket) { fail DoesNotFit { ticket: ticket.number } }
     bookings.tickets.push(ticket)
@@ -295,7 +322,7 @@ pub fn Bookings.give_eggs(edit self, index: Size, laid: Day, count: Count) {
   proved require index < @tickets.size
   proved require @tickets[index].schedule.set - 7 <= laid <= @tickets[index].schedule.set
   proved require count <= @eggs_left(Lot { breed: @tickets[index].order.breed, laid })
-  proved require count <= @tickets[index].eggs_lacking()
+  proved require count <= @tickets[index].eggs_lacking() and has_all_places(@tickets[index])
 
   claim @has_moved_eggs(old self, index, laid, count)
 

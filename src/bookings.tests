@@ -78,6 +78,20 @@ test "a short ticket is kept with all its trays, but is never booked as a new on
   expect Bookings.new(bookings.machines, bookings.eggs, [short]).trays_booked("S", 100) == 5
 }
 
+test "a short ticket may have fewer places than planned, but not fewer than it has eggs" {
+  bookings = bookings_with(setter_trays: 5, hatcher_trays: 5)
+  var short = sample_ticket(1, 50, set: 100)
+  short.eggs[100] = 30
+  eggs = each(29, 30, 50)
+  short.loads[each("S", "H")].eggs = eggs
+  if eggs < 30 {
+    expect Bookings.new(bookings.machines, bookings.eggs, [short]) fails DoesNotFit { ticket: 1 }
+  } else {
+    expect Bookings.new(bookings.machines, bookings.eggs, [short]).tickets[0].is_reduced()
+      == (eggs < 50)
+  }
+}
+
 test "a ticket with an egg too many isn't kept" {
   bookings = bookings_with(setter_trays: 9, hatcher_trays: 9)
   var ticket = sample_ticket(1, 50, set: 100)

@@ -3,6 +3,7 @@
 import unicode
 import ./bookings {
   Bookings, Lot, Machine, Obstacle, Outage, avoids_outages, differ_only_in_eggs, eggs_held, eggs_of,
+  has_all_places,
 }
 import ./breeds { Breed }
 import ./days { Day }
@@ -123,6 +124,7 @@ pub type Refusal =
   | nothing_hatched
   | set_day_passed
   | already_set
+  | set_with_no_eggs
   | not_set_yet
   | not_hatched_yet
   | hatched_too_soon(set: Day)
@@ -138,6 +140,8 @@ pub fn Refusal.message(self) -> Text {
     :nothing_hatched => "Nothing hatched in this breed's recent batches, so no eggs are enough."
     :set_day_passed => "The day to set these eggs has passed. Check the order again."
     :already_set => "These eggs are already set. Record the hatch on delivery day."
+    :set_with_no_eggs =>
+      "This ticket was set with no eggs, so it can only be lost. Close it with l."
     :not_set_yet => "These eggs aren't set yet, so the batch can't be lost. It can be canceled."
     :not_hatched_yet => "That batch hasn't hatched yet."
     :hatched_too_soon(set) => "That's too soon for these eggs. They were set on {days.text(set)}."
@@ -290,6 +294,7 @@ pub fn Hatchery.book(edit self, ticket: Ticket, today: Day) {
 
 // Eggs that have been in a setter can't go back to the store, and still fill its trays.
 pub fn cancel_refusal(ticket: Ticket, today: Day) -> Refusal? {
+  if ticket.is_set_with_no_eggs(today) { return :set_with_no_eggs }
   if ticket.is_set(today) { :already_set } else { none }
 }
 
@@ -343,7 +348,9 @@ pub fn Hatchery.record_hatch(edit self, number: Size, batch: Batch, today: Day) 
   claim every ticket in old @bookings.tickets {
     if ticket.number == number {
       succeeds
-        == (today >= ticket.schedule.delivery and ticket.schedule.set < batch.hatch_day <= today)
+        == (not ticket.eggs.is_empty()
+          and today >= ticket.schedule.delivery
+          and ticket.schedule.set < batch.hatch_day <= today)
     }
   }
 
@@ -355,6 +362,7 @@ pub fn Hatchery.record_hatch(edit self, number: Size, batch: Batch, today: Day) 
   }
 
   index = @index_of(number)
+  if @bookings.tickets[index].is_set_with_no_eggs(today) { fail Refusal.set_with_no_eggs }
   Schedule { set, delivery, .. } = @bookings.tickets[index].schedule
   if today < delivery { fail Refusal.not_hatched_yet }
   if batch.hatch_day <= set { fail Refusal.hatched_too_soon(set) }
@@ -397,6 +405,7 @@ spec fn has_canceled(before: Hatchery, after: Hatchery, number: Size) -> Bool {
     ticket.number == number
       and differ_only_in_eggs(open.without(index), after.bookings.tickets)
       and sharing.lose_nothing(open.without(index), after.bookings.tickets)
+      and sharing.spares_reduced_tickets(open.without(index), after.bookings.tickets)
       and identical(after.closed, before.closed + [ClosedTicket { ticket, outcome: :canceled }])
   }
 }
@@ -415,12 +424,13 @@ spec fn has_reopened(before: Hatchery, after: Hatchery, number: Size) -> Bool {
   }
 }
 
-// Only a short ticket may differ, and only by having more eggs.
+// Only a short ticket that has all its places may differ, and only by having more eggs.
 spec fn is_as_it_was(ticket: Ticket, was: Ticket) -> Bool {
   identical(ticket, Ticket { ..was, eggs: ticket.eggs })
     and (every lot: Lot { eggs_of(ticket, lot) >= eggs_of(was, lot) })
     and (was.eggs.values().sum() < was.rates.eggs_to_set(was.order.ducklings)
       or identical(ticket, was))
+    and (has_all_places(was) or identical(ticket, was))
 }
 
 fn Hatchery.index_of(self, number: Size) -> Size {
@@ -448,8 +458,15 @@ fn Hatchery.close(edit self, index: Size, outcome: Outcome) {
 // Switches each stage of a ticket out of the machines that affect it. Returns why any didn't fit.
 pub fn Hatchery.switch(edit self, number: Size, today: Day) -> List<Shortage> {
   claim switching.has_switched(old @bookings, @bookings, number)
+  claim if fails { identical(self, old self) }
+  claim every ticket in old @bookings.tickets {
+    if ticket.number == number {
+      fails == (today > ticket.schedule.set and ticket.eggs.is_empty())
+    }
+  }
 
   index = @index_of(number)
+  if @bookings.tickets[index].is_set_with_no_eggs(today) { fail Refusal.set_with_no_eggs }
   in_setters = switching.switch_stage(edit @bookings, index, :setter, today)
   in_hatchers = switching.switch_stage(edit @bookings, index, :hatcher, today)
   [in_setters, in_hatchers].filter_map(shortage => shortage)
@@ -527,6 +544,7 @@ pub fn Hatchery.enter_eggs(edit self, breed: Breed, span: Span, each_day: Count?
     sharing.serves_short_tickets(@bookings, today)
       and sharing.takes_only_missing_eggs(old @bookings, @bookings)
       and sharing.spares_set_tickets(old @bookings.tickets, @bookings.tickets, today)
+      and sharing.spares_reduced_tickets(old @bookings.tickets, @bookings.tickets)
   }
 
   claim fails == any lot: Lot {

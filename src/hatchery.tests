@@ -431,7 +431,17 @@ fn Trial.order(edit self, breed: Breed, ducklings: Count, wanted: Day) {
   @model.book(ticket)
 }
 
+// Such a ticket can only be lost.
+fn Trial.is_set_empty(self, ticket: Ticket) -> Bool {
+  @today > ticket.schedule.set and model.real_eggs(ticket, :setter) == 0
+}
+
 fn Trial.cancel(edit self, ticket: Ticket) {
+  if @is_set_empty(ticket) {
+    expect @real.cancel(ticket.number, @today) fails :set_with_no_eggs
+    return
+  }
+
   if @today > ticket.schedule.set {
     expect @real.cancel(ticket.number, @today) fails :already_set
     return
@@ -465,6 +475,11 @@ fn Trial.record_hatch(edit self, ticket: Ticket, lost: Small) {
     set: 99,
     fertile: 90 - lost / 2,
     hatched: 90 - lost,
+  }
+
+  if @is_set_empty(ticket) {
+    expect @real.record_hatch(ticket.number, batch, @today) fails :set_with_no_eggs
+    return
   }
 
   if @today < ticket.schedule.delivery {
@@ -572,6 +587,11 @@ fn Trial.set_outage(edit self, name: Str, back_on: Int?) {
 
 fn Trial.switch(edit self, index: Size) {
   ticket = @model.open[index]
+  if @is_set_empty(ticket) {
+    expect @real.switch(ticket.number, @today) fails :set_with_no_eggs
+    return
+  }
+
   var shortages = List<Shortage>()
   for stage in Stage.all {
     if @model.switch(ticket, stage, @today) is some((needed, free)) {
@@ -722,10 +742,10 @@ test "and so does one in which short batches leave broken machines, and then mor
     (breed, set) = (ticket.order.breed, ticket.schedule.set)
     trial.enter_eggs(breed, Span { first: set - 7, last: set }, rng.below(4))
     trial.today = set + rng.below(3)
-    trial.run(:set_outage(rng.below(61), rng.below(40)))
+    trial.set_outage(ticket.loads.keys()[rng.below(ticket.loads.size)], none)
     for which in 0..trial.model.open.size { trial.run(:switch(which)) }
     trial.run(:restart)
-    trial.run(:set_date_back(rng.below(6)))
+    trial.run(:set_date_back(rng.below(12)))
     trial.enter_eggs(breed, Span { first: set - 7, last: set }, 12)
     trial.run(busy_step(edit rng))
     trial.run(if rng.below(2) == 0 { :cancel(rng.below(61)) } else { :record_loss(rng.below(61)) })

@@ -115,7 +115,14 @@ pub fn Rates.eggs_to_move(self, ducklings: Count) -> Size {
   // There's a place in the hatcher for every duckling, and for no egg that wasn't set.
   claim ducklings <= result <= @eggs_to_set(ducklings)
 
-  Int((i128(@eggs_to_set(ducklings)) * @fertile + @set - 1) / @set)
+  @fertile_from(@eggs_to_set(ducklings))
+}
+
+// Returns how many of this many eggs will be fertile, rounded up.
+pub fn Rates.fertile_from(self, eggs: Size) -> Size {
+  claim (result - 1) * @set < eggs * @fertile <= result * @set
+
+  Int((i128(eggs) * @fertile + @set - 1) / @set)
 }
 
 // Returns how many ducklings to expect from this many eggs, rounded down.

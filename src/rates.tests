@@ -25,6 +25,11 @@ test "a large batch counts for more than a small one" {
     == Rates { set: 1010, fertile: 901, hatched: 800, batches: 2 }
 }
 
+test "the fertile share of any number of eggs is rounded up" {
+  rates = Rates { set: 3500, fertile: 3100, hatched: 2460, batches: 2 }
+  expect [0, 1, 35, 36, 400].map(eggs => Int(rates.fertile_from(eggs))) == [0, 1, 31, 32, 355]
+}
+
 test "only the five latest hatches count, in whatever order they were entered" {
   batches = [9, 3, 8, 1, 7, 5, 6].map(day => pekin(day, 100, 90, day))
   expect recent(batches, :pekin) == Rates { set: 500, fertile: 450, hatched: 35, batches: 5 }

@@ -1,6 +1,6 @@
 // Decides which open tickets give up eggs when there are too few, and which get those that come
 // free.
-import ./bookings { Bookings, Lot, eggs_held, eggs_of }
+import ./bookings { Bookings, Lot, eggs_held, eggs_of, has_all_places }
 import ./days { Day }
 import ./rates { Count }
 import ./tickets { Ticket, max_storage_days }
@@ -26,11 +26,13 @@ pub spec fn serves_short_tickets(bookings: Bookings, today: Day) -> Bool {
 }
 
 pub spec fn is_served(bookings: Bookings, ticket: Ticket) -> Bool {
-  ticket.eggs.values().sum() == ticket.rates.eggs_to_set(ticket.order.ducklings) or every lot: Lot {
-    if lot.breed == ticket.order.breed and 0 <= ticket.schedule.set - lot.laid <= 7 {
-      bookings.eggs_left(lot) == 0
+  ticket.eggs.values().sum() == ticket.rates.eggs_to_set(ticket.order.ducklings)
+    or not has_all_places(ticket)
+    or every lot: Lot {
+      if lot.breed == ticket.order.breed and 0 <= ticket.schedule.set - lot.laid <= 7 {
+        bookings.eggs_left(lot) == 0
+      }
     }
-  }
 }
 
 // Whether the tickets lose eggs only from days that were cut, and only those that are missing, so
@@ -58,6 +60,14 @@ pub spec fn spares_set_tickets(before: [Ticket], after: [Ticket], today: Day) ->
   }
 }
 
+// Whether no ticket that was switched with fewer eggs than planned has gained any.
+pub spec fn spares_reduced_tickets(before: [Ticket], after: [Ticket]) -> Bool {
+  before.size == after.size and every at in 0..after.size {
+    has_all_places(before[at])
+      or every lot: Lot { eggs_of(after[at], lot) <= eggs_of(before[at], lot) }
+  }
+}
+
 // Whether all that's changed is that tickets which aren't set have fewer of this lot.
 spec fn only_gives_up(before: Bookings, after: Bookings, lot: Lot, today: Day) -> Bool {
   after.is_same_but_for_eggs(before)
@@ -78,6 +88,7 @@ pub spec fn only_tops_up(before: Bookings, after: Bookings, today: Day) -> Bool 
   after.is_same_but_for_eggs(before)
     and identical(after.eggs, before.eggs)
     and spares_set_tickets(before.tickets, after.tickets, today)
+    and spares_reduced_tickets(before.tickets, after.tickets)
     and lose_nothing(before.tickets, after.tickets)
     and gives_only_free_eggs(before, after)
     and every lot: Lot {
@@ -158,7 +169,9 @@ pub fn fill(edit bookings: Bookings, index: Size) {
 
   claim is_served(bookings, bookings.tickets[index])
   claim (old bookings).tickets[index].is_short() or identical(bookings, old bookings)
+  claim has_all_places((old bookings).tickets[index]) or identical(bookings, old bookings)
 
+  if bookings.tickets[index].is_reduced() { return }
   (breed, set) = (bookings.tickets[index].order.breed, bookings.tickets[index].schedule.set)
   for day in set - max_storage_days..set + 1 {
     invariant bookings.tickets[index].eggs_lacking() == 0 or every lot: Lot {

@@ -94,11 +94,22 @@ pub fn switch_stage(edit bookings: Bookings, index: Size, stage: Stage, today: D
   spec was = (old bookings).tickets[index]
   spec needed = eggs_to_place(old bookings, was, stage, today)
   spec room = room_for(old bookings, was, stage, today)
-  claim if needed <= room { result is none } else {
+  claim if needed <= room {
+    result is none
+  } else {
     result is some(:space(short_stage, to_place, free))
       and short_stage == stage
       and to_place == needed
       and free == room
+  }
+
+  // It places just that many, so a ticket that isn't set keeps a place for all that's planned.
+  claim if result is none {
+    every other: Stage {
+      places(bookings.tickets[index].loads, other)
+        == places(was.loads, other)
+          + if other == stage { needed - eggs_affected(old bookings, was, stage, today) } else { 0 }
+    }
   }
 
   ticket = bookings.tickets[index]
@@ -108,7 +119,9 @@ pub fn switch_stage(edit bookings: Bookings, index: Size, stage: Stage, today: D
     return none
   }
 
-  (staying, leaving) = split(bookings, ticket, stage, today)
+  (staying, planned) = split(bookings, ticket, stage, today)
+  leaving = if ticket.is_set(today) { min(planned, ticket.eggs_at(stage)) } else { planned }
+  prove leaving == needed
   whole = ticket.schedule.days_in(stage)
   rest = Span { first: max(today, whole.first), last: whole.last }
   free = planner.free_space(bookings, stage, rest)
@@ -132,7 +145,7 @@ fn split(bookings: Bookings, ticket: Ticket, stage: Stage, today: Day) -> (Map<T
       == places(ticket.loads, other) - if other == stage { result.1 } else { 0 }
   }
 
-  claim result.1 >= 0
+  claim result.1 == eggs_affected(bookings, ticket, stage, today) and result.1 >= 0
 
   var staying = Map<Text, Load>(), leaving = 0
   for name, load in ticket.loads {

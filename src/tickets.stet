@@ -69,7 +69,7 @@ pub data Ticket {
   rates: Rates,
   schedule: Schedule,
   // How many eggs to take from the store, by the day that they were laid. A short ticket has fewer
-  // than its loads were planned for.
+  // than its order needs.
   eggs: Map<Day, Count>,
   // By the machine's name.
   loads: Map<Text, Load>,
@@ -80,6 +80,8 @@ pub fn Ticket.eggs_for(self, stage: Stage) -> Size { @order.eggs_for(stage, @rat
 // A ticket is set once its set day has passed.
 pub fn Ticket.is_set(self, today: Day) -> Bool { today > @schedule.set }
 
+pub fn Ticket.is_set_with_no_eggs(self, today: Day) -> Bool { @is_set(today) and @eggs.is_empty() }
+
 // The list asks this of every ticket at every key, so it doesn't copy the counts to add them.
 pub fn Ticket.egg_count(self) -> Int {
   claim result == @eggs.values().sum()
@@ -87,6 +89,19 @@ pub fn Ticket.egg_count(self) -> Int {
   var total = 0
   for _, count in @eggs { total += count }
   total
+}
+
+// The eggs that it has, or for the hatcher, their fertile share.
+pub fn Ticket.eggs_at(self, stage: Stage) -> Size {
+  match stage {
+    :setter => @egg_count()
+    :hatcher => @rates.fertile_from(@egg_count())
+  }
+}
+
+// Whether it was switched with fewer eggs than planned, and so has no place for more.
+pub fn Ticket.is_reduced(self) -> Bool {
+  @eggs_placed(:setter) < @eggs_for(:setter) or @eggs_placed(:hatcher) < @eggs_for(:hatcher)
 }
 
 pub fn Ticket.eggs_lacking(self) -> Int { @eggs_for(:setter) - @egg_count() }
@@ -109,12 +124,12 @@ pub fn Ticket.eggs_from(self, breed: Breed, laid: Day) -> Int {
 // at both stages.
 pub fn Ticket.is_complete(self) -> Bool { @is_planned() and not @is_short() }
 
-// Whether it's complete, apart from any eggs that it lacks.
+// Whether it's complete, apart from any eggs that it lacks, and the places for those.
 pub fn Ticket.is_planned(self) -> Bool {
   @eggs_lacking() >= 0
     and @eggs.all((laid, _) => 0 <= @schedule.set - laid <= max_storage_days)
-    and @eggs_placed(:setter) == @eggs_for(:setter)
-    and @eggs_placed(:hatcher) == @eggs_for(:hatcher)
+    and @eggs_at(:setter) <= @eggs_placed(:setter) <= @eggs_for(:setter)
+    and @eggs_at(:hatcher) <= @eggs_placed(:hatcher) <= @eggs_for(:hatcher)
 }
 
 // Whether the ticket's days are as far apart as its breed's are, or once were.

@@ -6,7 +6,7 @@ import ./order_form
 import /src/app { App, Notice }
 import /src/bookings { Bookings }
 import /src/days { Day }
-import /src/hatchery { Hatchery, Outcome }
+import /src/hatchery { Hatchery, Outcome, Refusal }
 import /src/planner { Shortage }
 import /src/sharing
 import /src/storage
@@ -88,7 +88,9 @@ pub fn show(edit app: App) {
     }
   }
 
-  if app.today >= ticket.schedule.delivery and widgets.key('h', "record hatch") {
+  if ticket.is_set_with_no_eggs(app.today) {
+    if widgets.key('h', "") { app.notice = :problem(Refusal.set_with_no_eggs.message()) }
+  } else if app.today >= ticket.schedule.delivery and widgets.key('h', "record hatch") {
     app.dialog = :batch(batches_page.Form.for_ticket(ticket))
   }
 }
@@ -210,14 +212,18 @@ pub type Switch {
 
 fn offer_switch(edit app: App, ticket: Ticket) {
   today = app.today
+  var trial = copy app.hatchery.value
+  shortages = trial.switch(ticket.number, today) catch refusal {
+    (app.dialog, app.notice) = (none, :problem(refusal.message()))
+    return
+  }
+
   if not is_affected(app.hatchery.bookings, ticket, today) {
     app.dialog = none
     app.notice = :problem("Ticket {ticket.number} has no trays in a machine that's out of service.")
     return
   }
 
-  var trial = copy app.hatchery.value
-  shortages = trial.switch(ticket.number, today)
   switched = trial.bookings.tickets.first_where(open => open.number == ticket.number)
     else panic("it's still open")
   lines = outage_lines(trial.bookings, switched, today) + wording.ticket_lines(switched)

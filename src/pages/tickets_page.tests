@@ -542,3 +542,12 @@ test "a ticket that was set with no eggs can only be lost, and the clerk is told
   expect desk.app.hatchery.value == before
   expect desk.press("l1\r{escape}").contains("Sat 6 Feb 2027 lost")
 }
+
+test "a switch that waits overnight is withdrawn, if the ticket is then set with no eggs" {
+  var desk = Desk.with_demo()
+  desk.app.today = today + 2
+  expect desk.press("3e\r{erase}2/1\r{erase}8\r0\ry5o\r\r1{down}s").contains("17 trays, 2,135 eggs")
+  before = copy desk.app.hatchery.value
+  desk.app.today += 1
+  expect desk.press("y").contains("Close it with l.") and desk.app.hatchery.value == before
+}

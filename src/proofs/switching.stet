@@ -33,8 +33,11 @@ proof fn switch_keeps_rules(
   from: Day?,
 ) {
   require is_rearranged(bookings, ticket, stage, staying, added, loads, rest, from)
-  require places(loads, :setter) == places(ticket.loads, :setter)
-  require places(loads, :hatcher) == places(ticket.loads, :hatcher)
+  require every other: Stage {
+    min(ticket.eggs_at(other), places(ticket.loads, other))
+      <= places(loads, other)
+      <= places(ticket.loads, other)
+  }
 
   claim bookings.can_replace(ticket, Ticket { ..ticket, loads })
 
