@@ -272,3 +272,13 @@ test "whatever is typed, a ticket is only canceled or lost by Enter after its nu
     if not [" ", "\t", down].has(key) { typed += key }
   }
 }
+
+// Stop losing tickets, case 7.
+test "typing replaces the days and the trays that a form filled in" {
+  var desk = Desk.with_demo()
+  expect desk.press("3e\r\r30\r580\r").contains("Saved the eggs for 30 days from Thu 7 Jan 2027.")
+  eggs = desk.press(down.repeat(30))
+  expect eggs.contains("Fri 5 Feb 2027 580") and eggs.contains("Sat 6 Feb 2027 600")
+  expect desk.press("5e\r50\r\r").contains("Setter A Setter 50 126")
+  expect desk.press("e\r\x7f5\r\r").contains("Setter A Setter 55 126")
+}
