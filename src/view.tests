@@ -282,3 +282,43 @@ test "typing replaces the days and the trays that a form filled in" {
   expect desk.press("5e\r50\r\r").contains("Setter A Setter 50 126")
   expect desk.press("e\r\x7f5\r\r").contains("Setter A Setter 55 126")
 }
+
+const backspace = "\x7f"
+
+// Each row that the program fills in: the days to wait, the keys that reach it, and how it starts.
+const filled_in_rows: [(Int, Str, Str, Str)] = [
+  (0, "3e\r", "First day", "7/1/2027"),
+  (0, "3e\r\r", "Days", "1"),
+  (0, "5e\r", "Trays", "48"),
+  (0, "5e\r\r", "Eggs a tray", "126"),
+  (5, "l2\r", "Farmer", "Malee"),
+  (5, "l2\r\r\r", "Ducklings", "300"),
+  (5, "l2\r\r\r\r", "Day wanted", "16/2/2027"),
+  (40, "h", "Hatched on", "16/2/2027"),
+  (40, "h\r", "Eggs set", "500"),
+]
+
+type RowKey = digit | thai | paste | empty_paste | backspace | away_and_back | cursor_and_back
+
+test "in every row that's filled in, the first text replaces what's there, and the rest adds" {
+  (days_on, keys, label, filled_in) = each(filled_in_rows)
+  var desk = Desk.with_demo(), expected = copy filled_in, is_untouched = true
+  desk.app.today += days_on
+  _ = desk.press(keys)
+  for key in [each(RowKey.all), each(RowKey.all), :digit] {
+    (pressed, text) = match key {
+      :digit => ("1", "1")
+      :thai => ("ก", "ก")
+      :paste => (pasted("23\r"), "23")
+      :empty_paste => (pasted("\r"), "")
+      :backspace => (backspace, "")
+      :away_and_back => ("\t\x1b[Z", "")
+      :cursor_and_back => ("\x1b[D\x1b[F", "")
+    }
+
+    if key is :backspace { _ = expected.pop() }
+    if is_untouched and not text.is_empty() { expected = text } else { expected += text }
+    if key is :backspace or not text.is_empty() { is_untouched = false }
+    expect desk.press(pressed).contains("> {label} {expected}".trim_end() + " ")
+  }
+}
