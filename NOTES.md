@@ -106,6 +106,8 @@
 - Each stage switches whole or not at all, and one may switch without the other. For one that doesn't
   fit, the clerk sees the eggs to place and the room that there is.
 - If the date changes while eggs or a switch are waiting for `y`, the clerk has to check them again.
+- The first text that's typed or pasted in a row that the program filled in replaces what's there,
+  wherever the cursor is. After that, or Backspace or any other edit, typing adds to the row.
 - Counts go up to 1,000,000, and a batch record's to 10,000,000.
 - A typed year from 2400 on is in the Buddhist Era. With no year, an order's day is in the coming
   twelve months, eggs' in the twelve from a week ago, and a batch's in the past twelve.

@@ -53,9 +53,10 @@ When things go wrong:
   back as it was, if its eggs and trays are still free and its machines are in service. Otherwise
   you're told why not. A short one also takes any free eggs that it can use.
 
-In a form, `Enter` goes to the next row and then submits, and `Esc` closes it. A day is typed as
-`14/2`, `14/2/2027`, `14/2/2570`, `2027-02-14`, or `+30` for 30 days from today. The letter keys
-also work while the keyboard is set to Thai. NOTES.md has the hatchery's rules.
+In a form, `Enter` goes to the next row and then submits, and `Esc` closes it. If a row is already
+filled in, typing replaces it, `Backspace` edits it and `Enter` keeps it. A day is typed as `14/2`,
+`14/2/2027`, `14/2/2570`, `2027-02-14`, or `+30` for 30 days from today. The letter keys also work
+while the keyboard is set to Thai. NOTES.md has the hatchery's rules.
 
 The program can't know the true date, so it believes the computer's. With a wrong date, a ticket's
 days may already have passed.

@@ -26,14 +26,43 @@ fn row(label: Str, children: fn()) {
   })
 }
 
-pub fn text(label: Str, edit value: Text, hint: Str = "") -> Bool {
+// What's in a row. A form can only put text there by `filled_in`, so typing never adds to it
+// unseen.
+pub type Field { pub readonly text: Text, is_filled_in: Bool }
+
+pub const blank = Field { text: "", is_filled_in: false }
+
+// The first text that's typed or pasted replaces this, unless the clerk has begun to edit it.
+pub fn filled_in(take text: Text) -> Field { Field { text, is_filled_in: true } }
+
+pub fn text(label: Str, edit field: Field, hint: Str = "") -> Bool {
+  ui.intercept_keys(event => {
+    if field.is_filled_in and ui.has_focus(label) {
+      if is_text(event) { field = blank }
+      if event is :key(:backspace, _) { field.is_filled_in = false }
+    }
+
+    false
+  })
+
   var is_entered = false
+  before = copy field.text
   row(label, () => {
-    is_entered = ui.text_input(label, edit value)
+    is_entered = ui.text_input(label, edit field.text)
     if not hint.is_empty() { ui.label(hint, style: muted, width: :fixed(28)) }
   })
 
+  if field.text != before { field.is_filled_in = false }
   is_entered
+}
+
+// A row drops the line breaks at the end of a paste.
+fn is_text(event: tui.Event) -> Bool {
+  match event {
+    :key(:char(_), :plain) => true
+    :paste(pasted) => pasted.bytes.any(byte => byte is not '\r' | '\n')
+    else => false
+  }
 }
 
 pub fn choice(label: Str, titles: [Str], edit chosen: Size) -> Bool {
@@ -61,8 +90,8 @@ pub fn breed(edit chosen: Breed) -> Bool {
 const day_examples = "14/2, 14/2/2570 or +30"
 
 // Spells the day out beside the field, so that the clerk can read it back to the farmer.
-pub fn day(label: Str, edit typed: Text, today: Day, earliest: Day) -> Bool {
-  meant = days.parse(unicode.trim(typed), today, earliest)
+pub fn day(label: Str, edit typed: Field, today: Day, earliest: Day) -> Bool {
+  meant = days.parse(unicode.trim(typed.text), today, earliest)
   text(label, edit typed, hint: meant.map(found => days.text(found)) else day_examples)
 }
 

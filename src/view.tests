@@ -41,7 +41,7 @@ const presses = [
   "aNew\r\r9\r90\r",
   "a\r-1\r90\r80\r0\r",
   "e\r\r\r0\r",
-  "3e\r{erase}-5\r0\r9\r",
+  "3e\r{erase}-5\r10\r9\r",
   "h\r\r9\r8\r",
   "5o+9\r",
   "1x1\r\x1b[Fu",
@@ -107,7 +107,7 @@ const changes: [(Str, Int)] = [
   ("4a\r-1\r90\r80\r70\r", 0),
   ("4xy", 0),
   ("5aNew\r\r9\r90\r", 0),
-  ("5e\r0\r\r", 0),
+  ("5e\r480\r\r", 0),
   ("5\x1b[Bxy", 0),
   ("5o\r", 0),
 ]

@@ -4,7 +4,7 @@ import extra/term_ui as ui
 import /src/app { App }
 import /src/breeds { Breed }
 import /src/days { Day }
-import /src/fields
+import /src/fields { Field }
 import /src/rates { Batch }
 import /src/tickets { Ticket }
 import /src/widgets
@@ -52,18 +52,18 @@ pub data Form {
   // The ticket that this record closes, if any.
   ticket: Size? = none,
   breed: Breed = :khaki_campbell,
-  hatch_day: Text = "",
-  set: Text = "",
-  fertile: Text = "",
-  hatched: Text = "",
+  hatch_day: Field = fields.blank,
+  set: Field = fields.blank,
+  fertile: Field = fields.blank,
+  hatched: Field = fields.blank,
 }
 
 pub fn Form.for_ticket(ticket: Ticket) -> Form {
   Form {
     ticket: ticket.number,
     breed: ticket.order.breed,
-    hatch_day: days.as_typed(ticket.schedule.delivery),
-    set: "{ticket.egg_count()}",
+    hatch_day: fields.filled_in(days.as_typed(ticket.schedule.delivery)),
+    set: fields.filled_in("{ticket.egg_count()}"),
   }
 }
 
@@ -93,10 +93,10 @@ pub fn form_dialog(edit app: App, take form: Form) {
 
 fn submit(edit app: App, form: Form) {
   today = app.today
-  hatch_day = fields.read_day("Hatched on", form.hatch_day, today, year_ago(today))
-  set = fields.read_number("Eggs set", form.set, 1, rates.max_batch_eggs)
-  fertile = fields.read_number("Fertile", form.fertile, 0, set)
-  hatched = fields.read_number("Hatched", form.hatched, 0, fertile)
+  hatch_day = fields.read_day("Hatched on", form.hatch_day.text, today, year_ago(today))
+  set = fields.read_number("Eggs set", form.set.text, 1, rates.max_batch_eggs)
+  fertile = fields.read_number("Fertile", form.fertile.text, 0, set)
+  hatched = fields.read_number("Hatched", form.hatched.text, 0, fertile)
   batch = Batch { breed: form.breed, hatch_day, set, fertile, hatched }
   _ = app.change("Saved the batch record.", (edit hatchery) => match form.ticket {
     some(number) => hatchery.record_hatch(number, batch, today)

@@ -4,7 +4,7 @@ import /src/app { App }
 import /src/bookings { Lot }
 import /src/breeds { Breed }
 import /src/days { Day }
-import /src/fields { Mistake }
+import /src/fields { Field, Mistake }
 import /src/hatchery { Hatchery }
 import /src/rates { Count }
 import /src/sharing
@@ -43,11 +43,17 @@ pub fn show(edit app: App) {
 
   if widgets.key('b', "next breed") { app.egg_breed = Breed.all[(Int(breed) + 1) % Breed.all.size] }
   if widgets.key('e', "enter eggs") {
-    app.dialog = :eggs(Form { breed, first_day: days.as_typed(first + app.selected) })
+    app.dialog =
+      :eggs(Form { breed, first_day: fields.filled_in(days.as_typed(first + app.selected)) })
   }
 }
 
-pub data Form { breed: Breed, first_day: Text, day_count: Text = "1", eggs: Text = "" }
+pub data Form {
+  breed: Breed,
+  first_day: Field,
+  day_count: Field = fields.filled_in("1"),
+  eggs: Field = fields.blank,
+}
 
 pub fn form_dialog(edit app: App, take form: Form) {
   earliest = app.today - max_storage_days
@@ -64,13 +70,13 @@ pub fn form_dialog(edit app: App, take form: Form) {
 }
 
 fn submit(edit app: App, form: Form, earliest: Day) {
-  first = fields.read_day("First day", form.first_day, app.today, earliest)
+  first = fields.read_day("First day", form.first_day.text, app.today, earliest)
   if first < earliest {
     fail Mistake { field: "First day", message: "those eggs are too old to set" }
   }
 
-  day_count = fields.read_number("Days", form.day_count, 1, max_days_at_once)
-  eggs = fields.read_number("Eggs each day", form.eggs, 0, rates.max_count)
+  day_count = fields.read_number("Days", form.day_count.text, 1, max_days_at_once)
+  eggs = fields.read_number("Eggs each day", form.eggs.text, 0, rates.max_count)
   entry = Entry {
     breed: form.breed,
     span: Span { first, last: first + day_count - 1 },
@@ -87,7 +93,7 @@ fn submit(edit app: App, form: Form, earliest: Day) {
   changed = sharing.changed_tickets(app.hatchery.bookings, trial.bookings)
   if changed.is_empty() { return save(edit app, entry) }
   app.dialog = :egg_changes(Preview {
-    form: Form { ..form, first_day: days.as_typed(first) },
+    form: Form { ..form, first_day: fields.filled_in(days.as_typed(first)) },
     entry,
     lines: changed.map(ticket => wording.lack_line(ticket)),
   })

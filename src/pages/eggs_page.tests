@@ -77,7 +77,7 @@ test "a file in which eggs were promised twice opens, and canceling doesn't free
   var desk = Desk.from_file()
   expect desk.press("").contains("1 Anan") and desk.press("").contains("2 Boon")
   expect desk.press("3").contains("Thu 7 Jan 2027 (today) 1,000 2,000 0")
-  expect desk.press("5e\r0\r\r").contains("Saved S.")
+  expect desk.press("5e\r100\r\r").contains("Saved S.")
   expect desk.press("1x2\r").contains("Canceled ticket 2.")
   expect desk.press("3").contains("Thu 7 Jan 2027 (today) 1,000 1,000 0")
 }

@@ -3,7 +3,7 @@ import unicode
 import extra/term_ui as ui
 import /src/app { App }
 import /src/bookings { Machine, Outage }
-import /src/fields
+import /src/fields { Field }
 import /src/tickets { Stage }
 import /src/widgets
 import /src/wording
@@ -46,24 +46,24 @@ pub fn show(edit app: App) {
 pub data Form {
   // Tickets know a machine by its name, so only a new one can be given a name.
   is_new: Bool = true,
-  name: Text = "",
+  name: Field = fields.blank,
   stage: Size = 0,
-  trays: Text = "",
-  eggs_per_tray: Text = "",
+  trays: Field = fields.blank,
+  eggs_per_tray: Field = fields.blank,
 }
 
 fn Form.of(name: Str, machine: Machine) -> Form {
   Form {
     is_new: false,
-    name,
+    name: fields.filled_in(name),
     stage: Int(machine.stage),
-    trays: "{machine.trays}",
-    eggs_per_tray: "{machine.eggs_per_tray}",
+    trays: fields.filled_in("{machine.trays}"),
+    eggs_per_tray: fields.filled_in("{machine.eggs_per_tray}"),
   }
 }
 
 pub fn form_dialog(edit app: App, take form: Form) {
-  title = if form.is_new { "New machine" } else { "Edit {form.name}" }
+  title = if form.is_new { "New machine" } else { "Edit {form.name.text}" }
   widgets.form(edit app, title, "save", (edit current) => {
     if form.is_new and fields.text("Name", edit form.name) { ui.focus("Kind") }
     if fields.choice("Kind", Stage.all.map(stage => stage.title), edit form.stage) {
@@ -80,11 +80,11 @@ pub fn form_dialog(edit app: App, take form: Form) {
 }
 
 fn submit(edit app: App, form: Form) {
-  name = fields.read_name("Name", form.name)
+  name = fields.read_name("Name", form.name.text)
   machine = Machine {
     stage: Stage.all[form.stage],
-    trays: fields.read_count("Trays", form.trays),
-    eggs_per_tray: fields.read_count("Eggs a tray", form.eggs_per_tray),
+    trays: fields.read_count("Trays", form.trays.text),
+    eggs_per_tray: fields.read_count("Eggs a tray", form.eggs_per_tray.text),
   }
 
   _ = app.change("Saved {name}.", (edit hatchery) => {
@@ -102,7 +102,7 @@ pub fn removal_dialog(edit app: App, name: Str) {
   }
 }
 
-pub data OutageForm { name: Text, back_on: Text = "" }
+pub data OutageForm { name: Text, back_on: Field = fields.blank }
 
 pub fn outage_dialog(edit app: App, take form: OutageForm) {
   widgets.form(edit app, "Take {form.name} out of service", "save", (edit current) => {
@@ -117,10 +117,10 @@ pub fn outage_dialog(edit app: App, take form: OutageForm) {
 
 fn submit_outage(edit app: App, form: OutageForm) {
   today = app.today
-  outage: Outage = if unicode.trim(form.back_on).is_empty() {
+  outage: Outage = if unicode.trim(form.back_on.text).is_empty() {
     :until_further_notice
   } else {
-    :back_on(fields.read_day("Back on", form.back_on, today, earliest: today))
+    :back_on(fields.read_day("Back on", form.back_on.text, today, earliest: today))
   }
 
   name = form.name

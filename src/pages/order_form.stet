@@ -3,25 +3,25 @@ import extra/term_ui as ui
 import /src/app { App }
 import /src/breeds { Breed }
 import /src/days
-import /src/fields
+import /src/fields { Field }
 import /src/hatchery { Quote }
 import /src/tickets { Order, Ticket }
 import /src/widgets
 import /src/wording
 
 pub data Form {
-  farmer: Text = "",
+  farmer: Field = fields.blank,
   breed: Breed = :khaki_campbell,
-  ducklings: Text = "",
-  wanted: Text = "",
+  ducklings: Field = fields.blank,
+  wanted: Field = fields.blank,
 }
 
 pub fn Form.to_replace(ticket: Ticket) -> Form {
   Form {
-    farmer: ticket.order.farmer,
+    farmer: fields.filled_in(ticket.order.farmer),
     breed: ticket.order.breed,
-    ducklings: "{ticket.order.ducklings}",
-    wanted: days.as_typed(ticket.schedule.delivery),
+    ducklings: fields.filled_in("{ticket.order.ducklings}"),
+    wanted: fields.filled_in(days.as_typed(ticket.schedule.delivery)),
   }
 }
 
@@ -44,10 +44,10 @@ pub data Answer { form: Form, order: Order, quote: Quote }
 
 fn check(edit app: App, form: Form) {
   order = Order {
-    farmer: fields.read_name("Farmer", form.farmer),
+    farmer: fields.read_name("Farmer", form.farmer.text),
     breed: form.breed,
-    ducklings: fields.read_count("Ducklings", form.ducklings),
-    wanted: fields.read_day("Day wanted", form.wanted, app.today, earliest: app.today),
+    ducklings: fields.read_count("Ducklings", form.ducklings.text),
+    wanted: fields.read_day("Day wanted", form.wanted.text, app.today, earliest: app.today),
   }
 
   quote = app.hatchery.quote(order, app.today) catch refusal {

@@ -93,3 +93,11 @@ test "no key changes the hatchery behind an offer, and an offer is saved only on
   _ = desk.press("yy")
   expect desk.app.hatchery.bookings.tickets.map(ticket => Int(ticket.number)) == [1, 2, 3]
 }
+
+test "back at the form, typing adds to what the clerk typed, and replaces what was filled in" {
+  var desk = Desk.with_demo()
+  desk.app.today = today + 5
+  expect desk.press("l2\r\r\r20\r\r").contains("for Malee: Muscovy, 20 ducklings")
+  _ = desk.press(escape)
+  expect desk.press("Dao\r\r0\r\r").contains("for Dao: Muscovy, 200 ducklings")
+}
