@@ -101,3 +101,53 @@ test "back at the form, typing adds to what the clerk typed, and replaces what w
   _ = desk.press(escape)
   expect desk.press("Dao\r\r0\r\r").contains("for Dao: Muscovy, 200 ducklings")
 }
+
+// Ticket 1, set on 9 January, lacks 135 eggs. It's the 10th, and 500 more were entered for the 9th.
+fn after_late_eggs() -> Desk {
+  var desk = Desk.with_demo()
+  expect desk.press("3e\r2/1\r8\r250\r").contains("Ticket 1 for Somchai: lacks 135 eggs")
+  _ = desk.press("y")
+  desk.app.today = today + 3
+  expect desk.press("e\r9/1\r\r750\r").contains("Sat 9 Jan 2027 750 250 500")
+  desk
+}
+
+// Stop losing tickets, case 8.
+test "if the date goes back, a short ticket takes the free eggs before an order is checked" {
+  var desk = after_late_eggs()
+  desk.app.today = today + 2
+  expect desk.press("nNiran\r\r300\r6/2\r").contains("Ticket 1 for Somchai: lacks none")
+  expect storage.load(".")?.bookings.tickets[0].eggs[today + 2] == 385
+  answer = desk.press(each("\r", escape))
+  for line in [
+    "Fresh eggs: 427 needed, 365 free.",
+    "The nearest day that fits is Sun 7 Feb 2027",
+    "365 laid 9 Jan, 62 laid 10 Jan",
+  ] {
+    expect answer.contains(line)
+  }
+
+  expect desk.press("y").contains("Saved ticket 3.")
+}
+
+test "if that can't be saved, nothing is offered" {
+  var desk = after_late_eggs()
+  desk.app.today = today + 2
+  before = copy desk.app.hatchery.value
+  Fs.free_bytes = 0
+  expect desk.press("nNiran\r\r300\r6/2\r").contains("Not saved")
+  expect desk.app.dialog is some(:order(_)) and desk.app.hatchery.value == before
+  Fs.free_bytes = 1 << 20
+  expect desk.press("\r").contains("Ticket 1 for Somchai: lacks none")
+}
+
+test "an offer of those eggs isn't saved if the date goes back while it waits" {
+  var desk = after_late_eggs()
+  expect desk.press("nNiran\r\r300\r7/2\r").contains("427 laid 9 Jan")
+  before = copy desk.app.hatchery.value
+  desk.app.today = today + 2
+  expect desk.press("y").contains("Check the order again.") and desk.app.hatchery.value == before
+  _ = desk.press(escape)
+  expect desk.press("\r\r\r\r").contains("Ticket 1 for Somchai: lacks none")
+  expect desk.press("\r").contains("365 laid 9 Jan, 62 laid 10 Jan")
+}
