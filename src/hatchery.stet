@@ -288,6 +288,15 @@ pub fn Hatchery.book(edit self, ticket: Ticket, today: Day) {
     ticket.schedule.set >= today and identical(@bookings.tickets, old @bookings.tickets + [ticket])
   }
 
+  // Whatever the date was before, a new order gets no eggs that a short ticket could use today.
+  claim if succeeds {
+    every other in old @bookings.tickets {
+      every laid, _ in ticket.eggs {
+        not sharing.could_use(other, Lot { breed: ticket.order.breed, laid }, today)
+      }
+    }
+  }
+
   if ticket.schedule.set < today { fail Refusal.set_day_passed }
   @bookings.add(ticket) catch _ { panic("an offer fits") }
 }

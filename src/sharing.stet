@@ -18,6 +18,15 @@ pub spec fn gives_only_free_eggs(before: Bookings, after: Bookings) -> Bool {
   }
 }
 
+// Whether a ticket lacks eggs, can still take some, and could set these.
+pub spec fn could_use(ticket: Ticket, lot: Lot, today: Day) -> Bool {
+  ticket.eggs.values().sum() < ticket.rates.eggs_to_set(ticket.order.ducklings)
+    and today <= ticket.schedule.set
+    and has_all_places(ticket)
+    and lot.breed == ticket.order.breed
+    and 0 <= ticket.schedule.set - lot.laid <= 7
+}
+
 // Whether every short ticket that isn't set has been given all the free eggs that it could use.
 pub spec fn serves_short_tickets(bookings: Bookings, today: Day) -> Bool {
   every at in 0..bookings.tickets.size {
