@@ -14,7 +14,8 @@
 9. No ticket ever gets eggs that an open, hatched or lost ticket has, whatever the computer's date.
 10. A new order or a reopened ticket never gets a tray in a machine on a day when it's out of service.
 11. Taking a machine out of service, or putting it back, changes no ticket.
-12. Eggs that are entered or freed go to the short tickets that can use them, before any new order.
+12. Eggs that are entered or freed go to the short tickets that can use them. A new order never gets
+    eggs that a short ticket could use, whatever the date.
 13. A ticket loses eggs only when their day's count is cut, only as many as are missing, and never
     once it's set.
 14. Switching never overbooks a machine, uses one that's out, or changes another ticket.
@@ -71,9 +72,13 @@
 - When a day's count is cut, the eggs of set, hatched and lost tickets count first. The other
   tickets give up what's missing, highest number first. Entering a day's count again, no lower, takes
   no eggs from any ticket, even if more are promised than that.
-- Whenever eggs are entered or a ticket is canceled, each ticket that lacks eggs and isn't set takes
-  what it can of the free ones that are fit for its set day. The lowest number goes first, and takes
-  the oldest first. If the date goes back, a ticket that's no longer set waits for the next of those.
+- Whenever eggs are entered or a ticket is canceled, and before any order is checked, each ticket that
+  lacks eggs and isn't set takes what it can of the free ones that are fit for its set day. The lowest
+  number goes first, and takes the oldest first.
+- If tickets gain eggs before an order, that's saved, and the clerk is told which. Enter or Esc then
+  shows the answer. If it can't be saved, the form stays open, and nothing is offered.
+- If the date goes back while an offer waits for `y`, and any short ticket could then take eggs, the
+  offer isn't saved, and the clerk has to check the order again.
 - Before eggs that would change any ticket are saved, the clerk sees each such ticket, and how many
   eggs it would still lack. After a cancel, the clerk is told which tickets gained eggs.
 - A ticket that lacks eggs is short. It keeps its days and trays, and is marked while it's

@@ -59,7 +59,8 @@ filled in, typing replaces it, `Backspace` edits it and `Enter` keeps it. A day 
 while the keyboard is set to Thai. NOTES.md has the hatchery's rules.
 
 The program can't know the true date, so it believes the computer's. With a wrong date, a ticket's
-days may already have passed.
+days may already have passed. If the date goes back, short tickets that are no longer set take any
+free eggs before the next order is checked, and you're told which.
 
 ## What's proved
 
@@ -82,8 +83,10 @@ For the answer to an order:
   two. There's no offer only if no day fits.
 - A day is turned away only if no ticket for it could be booked, with any choice of eggs and machines.
 - It has all the eggs that it needs, and needs every tray that it takes in each machine.
-- Working it out never panics. Booking it then succeeds, unless its set day has passed, and leaves
-  every other ticket as it was.
+- An order is only checked when there are no free eggs that a short ticket could use. Whatever the
+  date, it's never booked with such eggs.
+- Working it out never panics. Booking it then succeeds, unless its set day has passed or a short
+  ticket could now use free eggs, and leaves every other ticket as it was.
 
 For every change:
 - No ticket disappears, and none has its number, order, rates or days altered.

@@ -21,6 +21,7 @@ pub table Page | title: Str {
 
 pub type Dialog =
   | order(order_form.Form)
+  | waiting(order_form.Waiting)
   | answer(order_form.Answer)
   | ticket(Ticket, Outcome?)
   | cancel(Ticket, typed: Text)

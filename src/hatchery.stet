@@ -34,8 +34,8 @@ pub type Hatchery {
   claim every method {
     every ticket in (old self).bookings.tickets { @still_has(ticket) }
   }
-  // Only these three alter a ticket at all, and their own claims say how.
-  claim every method except [enter_eggs, cancel, switch] {
+  // Only these four alter a ticket at all, and their own claims say how.
+  claim every method except [enter_eggs, top_up, cancel, switch] {
     every ticket in (old self).bookings.tickets {
       @bookings.tickets.has(ticket) or @closed.any(entry => entry.ticket == ticket)
     }
@@ -52,6 +52,7 @@ pub type Hatchery {
     record_loss,
     close,
     enter_eggs,
+    top_up,
     switch,
   ] { identical(@bookings.tickets, old @bookings.tickets) }
   // A closed ticket stays as it is unless it's reopened, so its number is never given out again.
@@ -75,7 +76,7 @@ pub type Hatchery {
   }
   // No change gives a ticket a tray in a machine on a day when it's out of service. Sharing out
   // eggs changes no trays, and `switch` claims this of the trays that it adds.
-  claim every method except [enter_eggs, cancel, switch] {
+  claim every method except [enter_eggs, top_up, cancel, switch] {
     every ticket in @bookings.tickets {
       (old self).bookings.tickets.has(ticket) or avoids_outages(ticket, @bookings)
     }
@@ -123,6 +124,7 @@ spec fn times_used(open: [Ticket], closed: [ClosedTicket], number: Int) -> Int {
 pub type Refusal =
   | nothing_hatched
   | set_day_passed
+  | eggs_owed
   | already_set
   | set_with_no_eggs
   | not_set_yet
@@ -139,6 +141,7 @@ pub fn Refusal.message(self) -> Text {
   match self {
     :nothing_hatched => "Nothing hatched in this breed's recent batches, so no eggs are enough."
     :set_day_passed => "The day to set these eggs has passed. Check the order again."
+    :eggs_owed => "The date has gone back, so short tickets get eggs. Check the order again."
     :already_set => "These eggs are already set. Record the hatch on delivery day."
     :set_with_no_eggs =>
       "This ticket was set with no eggs, so it can only be lost. Close it with l."
@@ -219,10 +222,20 @@ fn has_own_numbers(open: [Ticket], closed: [ClosedTicket]) -> Bool {
   true
 }
 
+// Gives short tickets the free eggs that they can use, which has to come before any order.
+pub fn Hatchery.top_up(edit self, today: Day) {
+  claim sharing.only_tops_up(old @bookings, @bookings, today)
+  claim sharing.serves_short_tickets(@bookings, today)
+
+  sharing.top_up(edit @bookings, today)
+}
+
 // `shortages` are those on the day wanted. `offer` is the ticket for the nearest day that fits.
 pub data Quote { shortages: List<Shortage>, offer: Ticket? }
 
 pub fn Hatchery.quote(self, order: Order, today: Day) -> Quote {
+  proved require sharing.serves_short_tickets(@bookings, today)
+
   claim fails == (rates.recent(@batches, order.breed) is none)
 
   // The offer is for this order, at the breed's recent rates, and can be booked.
@@ -282,7 +295,8 @@ fn Hatchery.next_number(self) -> Size { @bookings.tickets.size + @closed.size + 
 pub fn Hatchery.book(edit self, ticket: Ticket, today: Day) {
   require ticket.number == @next_number() and @bookings.accepts(ticket)
 
-  claim fails == (ticket.schedule.set < today)
+  claim fails
+    == (ticket.schedule.set < today or not sharing.serves_short_tickets(old @bookings, today))
   claim never panics
   claim if succeeds {
     ticket.schedule.set >= today and identical(@bookings.tickets, old @bookings.tickets + [ticket])
@@ -298,6 +312,7 @@ pub fn Hatchery.book(edit self, ticket: Ticket, today: Day) {
   }
 
   if ticket.schedule.set < today { fail Refusal.set_day_passed }
+  if sharing.owes_eggs(@bookings, today) { fail Refusal.eggs_owed }
   @bookings.add(ticket) catch _ { panic("an offer fits") }
 }
 

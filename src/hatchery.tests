@@ -317,7 +317,7 @@ type Step =
 type Refit = trays(Trays) | eggs_per_tray(Trays) | stage(Stage)
 
 // The real hatchery and the model, side by side.
-type Trial { real: Hatchery, model: Model = Model {}, today: Int = 10 }
+type Trial { real: Hatchery, model: Model = Model {}, today: Int = 10, top_ups: Int = 0 }
 
 fn Trial.new() -> Trial {
   var trial = Trial { real: Hatchery.new() }
@@ -400,6 +400,14 @@ fn Trial.compare(self) {
 }
 
 fn Trial.order(edit self, breed: Breed, ducklings: Count, wanted: Day) {
+  before = copy @model.open
+  @model.top_up(@today)
+  expect sharing.owes_eggs(@real.bookings, @today) == (@model.open != before)
+  if @model.open != before {
+    @real.top_up(@today)
+    @top_ups += 1
+  }
+
   order = Order { farmer: "Somchai", breed, ducklings, wanted }
   if @model.recent(breed).2 == 0 {
     expect @real.quote(order, @today) fails :nothing_hatched
@@ -754,4 +762,20 @@ test "and so does one in which short batches leave broken machines, and then mor
   }
 
   expect not trial.model.reduced.is_empty()
+}
+
+test "and so does one in which eggs are entered too late for short tickets, and the date goes back" {
+  var trial = Trial.new(), rng = random.new(each(0..6))
+  for _ in 0..20 {
+    trial.run(:order(Breed.all[rng.below(Breed.all.size)], rng.below(30), rng.below(40)))
+    ticket = pick(trial.model.open, rng.below(61)) else continue
+    (breed, set) = (ticket.order.breed, ticket.schedule.set)
+    trial.enter_eggs(breed, Span { first: set - 7, last: set }, rng.below(3))
+    trial.today = set + 1
+    trial.enter_eggs(breed, Span { first: set - rng.below(8), last: set + 1 }, 12)
+    trial.run(:set_date_back(rng.below(60)))
+    trial.run(busy_step(edit rng))
+  }
+
+  expect trial.top_ups >= 3
 }

@@ -152,6 +152,38 @@ fn give_up(edit bookings: Bookings, lot: Lot, left: Int, today: Day) {
   }
 }
 
+// Whether there are free eggs that a short ticket could use. That only happens if the date goes
+// back.
+pub fn owes_eggs(bookings: Bookings, today: Day) -> Bool {
+  claim result == not serves_short_tickets(bookings, today)
+  claim never panics
+
+  // Many tickets may want the same lot, and counting its free eggs is slow.
+  var wanted = Set<Lot>()
+  for at, ticket in bookings.tickets {
+    invariant every lot: Lot {
+      wanted.has(lot) == any other in bookings.tickets[..at] { could_use(other, lot, today) }
+    }
+
+    if ticket.is_set(today) or not ticket.is_short() or ticket.is_reduced() { continue }
+    add_fresh_lots(ticket, edit wanted)
+  }
+
+  wanted.any(lot => bookings.free_eggs(lot) > 0)
+}
+
+fn add_fresh_lots(ticket: Ticket, edit lots: Set<Lot>) {
+  claim every lot: Lot {
+    lots.has(lot)
+      == ((old lots).has(lot)
+        or (lot.breed == ticket.order.breed and 0 <= ticket.schedule.set - lot.laid <= 7))
+  }
+
+  for day in ticket.schedule.set - max_storage_days..ticket.schedule.set + 1 {
+    if Day.of(day) is some(laid) { lots.add(Lot { breed: ticket.order.breed, laid }) }
+  }
+}
+
 // Each short ticket that isn't set takes what it can of the free eggs, lowest number first.
 pub fn top_up(edit bookings: Bookings, today: Day) {
   claim only_tops_up(old bookings, bookings, today) and serves_short_tickets(bookings, today)

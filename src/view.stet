@@ -67,6 +67,7 @@ fn page(edit app: App) {
 fn dialog(edit app: App, open: Dialog) {
   match open {
     :order(form) => order_form.form_dialog(edit app, form)
+    :waiting(waiting) => order_form.waiting_dialog(edit app, waiting)
     :answer(answer) => order_form.answer_dialog(edit app, answer)
     :ticket(ticket, outcome) => tickets_page.ticket_dialog(edit app, ticket, outcome)
     :cancel(ticket, typed) => tickets_page.cancel_dialog(edit app, ticket, typed)

@@ -49,6 +49,12 @@ pub fn lack_line(ticket: Ticket) -> Text {
   "Ticket {ticket.number} for {ticket.order.farmer}: lacks {lacking}"
 }
 
+pub fn gain_lines(gained: [Ticket]) -> List<Text> {
+  var lines: List<Text> = ["These tickets gained eggs, and are now as follows."]
+  for ticket in gained { lines.push(lack_line(ticket)) }
+  lines
+}
+
 pub const date_changed = "The date has changed, so nothing was saved. Check this again."
 
 // The work ticket, as it's shown and printed.

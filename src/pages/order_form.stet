@@ -5,6 +5,7 @@ import /src/breeds { Breed }
 import /src/days
 import /src/fields { Field }
 import /src/hatchery { Quote }
+import /src/sharing
 import /src/tickets { Order, Ticket }
 import /src/widgets
 import /src/wording
@@ -50,12 +51,35 @@ fn check(edit app: App, form: Form) {
     wanted: fields.read_day("Day wanted", form.wanted.text, app.today, earliest: app.today),
   }
 
+  answer_order(edit app, form, order)
+}
+
+fn answer_order(edit app: App, form: Form, order: Order) {
+  if sharing.owes_eggs(app.hatchery.bookings, app.today) { return top_up(edit app, form, order) }
   quote = app.hatchery.quote(order, app.today) catch refusal {
     app.notice = :problem(refusal.message())
     return
   }
 
   app.dialog = :answer(Answer { form, order, quote })
+}
+
+// An order that waits while the clerk reads which tickets got eggs ahead of it.
+pub data Waiting { form: Form, order: Order, lines: List<Text> }
+
+fn top_up(edit app: App, form: Form, order: Order) {
+  (before, today) = (copy app.hatchery, app.today)
+  if not app.change("", (edit kept) => kept.top_up(today)) { return }
+  lines = wording.gain_lines(sharing.changed_tickets(before.bookings, app.hatchery.bookings))
+  (app.dialog, app.notice) = (:waiting(Waiting { form, order, lines }), none)
+}
+
+pub fn waiting_dialog(edit app: App, waiting: Waiting) {
+  widgets.tell(edit app, "Short tickets come before this order", waiting.lines)
+  if app.dialog is none {
+    app.dialog = :order(waiting.form)
+    answer_order(edit app, waiting.form, waiting.order)
+  }
 }
 
 // Enter doesn't save, so that one Enter too many can't book a day that the farmer didn't ask for.

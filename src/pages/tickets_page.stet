@@ -169,9 +169,7 @@ fn cancel(edit app: App, number: Size) {
   if not app.change(done, (edit kept) => kept.cancel(number, today)) { return }
   gained = sharing.changed_tickets(before.bookings, app.hatchery.bookings)
   if gained.is_empty() { return }
-  var lines: List<Text> = ["These tickets gained eggs, and are now as follows."]
-  for ticket in gained { lines.push(wording.lack_line(ticket)) }
-  (app.dialog, app.notice) = (:gains(number, lines), none)
+  (app.dialog, app.notice) = (:gains(number, wording.gain_lines(gained)), none)
 }
 
 // The clerk is only asked if it would work.
