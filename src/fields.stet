@@ -36,14 +36,14 @@ pub const blank = Field { text: "", is_filled_in: false }
 pub fn filled_in(take text: Text) -> Field { Field { text, is_filled_in: true } }
 
 pub fn text(label: Str, edit field: Field, hint: Str = "") -> Bool {
-  ui.intercept_keys(event => {
-    if field.is_filled_in and ui.has_focus(label) {
+  // The test stays outside the handler, since each handler makes the view run again at every key.
+  if field.is_filled_in and ui.has_focus(label) {
+    ui.intercept_keys(event => {
       if is_text(event) { field = blank }
       if event is :key(:backspace, _) { field.is_filled_in = false }
-    }
-
-    false
-  })
+      false
+    })
+  }
 
   var is_entered = false
   before = copy field.text
