@@ -40,6 +40,10 @@ fn main() {
   planner.press("3e\r\r{erase}366\r1000\r", "Ticket 1 for Farmer: lacks")
   planner.press("y", "for 366 days")
   lap("cutting the eggs under every ticket", edit since)
+  planner.press("nLate\r\r1\r+100\r", "Fresh eggs: 2 needed, 0 free.")
+  planner.press("\x1b", "> Farmer")
+  planner.press("\x1b", "q quit")
+  lap("an order, with most tickets short", edit since)
   planner.press("1\x1b[Fx1\r", "These tickets gained eggs")
   planner.press("\x1b", "q quit")
   lap("canceling, with most tickets short", edit since)
