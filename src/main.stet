@@ -44,6 +44,9 @@ fn today(local: Zone) -> Day { local.to_local(Clock.now()).date.day_number() }
 
 // Takes over the terminal, runs the view until it ends, and then puts the terminal back.
 fn run_on_screen(edit app: App, local: Zone) -> ui.Ending {
+  // Records that turn up once the screen is open never come to count as seen.
+  claim never uses Records.read except [storage.load]
+
   (ending, received) = terminal.full_screen(time_to_stop, screen => with ScreenIo = screen.io() {
     ui.run(edit app, (edit draft, edit provider) => with ui.View = edit provider {
       // The program may be left open overnight. The timer only makes the view run again.
