@@ -70,8 +70,8 @@ For the open tickets, after any change and after reading any file:
 - They hold no more of a day's eggs than were entered.
 - No ticket has more eggs than its setter trays hold, and it has hatcher space for their fertile
   share. None of them is over 7 days old on its set day.
-- It has no more eggs or space than it takes to give its ducklings at the rates written on it, rounded
-  up by less than one egg. It's booked with all that space, and only a switch once it's set gives any up.
+- It has places for no more eggs than give its ducklings at the rates written on it, rounded up by
+  less than one egg. It's booked with all those places, and gives some up only by switching once set.
 - Its days match its breed's incubation time, or a former one that src/breeds.stet lists.
 - No two tickets, open or closed, have the same number.
 
@@ -84,7 +84,8 @@ For the answer to an order:
 - A day is turned away only if no ticket for it could be booked, with any choice of eggs and machines.
 - It has all the eggs that it needs, and needs every tray that it takes in each machine.
 - An order is only checked when there are no free eggs that a short ticket could use. Whatever the
-  date, it's never booked with such eggs.
+  date, it's never booked with such eggs. That the clerk is told who got them, and then gets the
+  answer, is only tested.
 - Working it out never panics. Booking it then succeeds, unless its set day has passed or a short
   ticket could now use free eggs, and leaves every other ticket as it was.
 
@@ -129,7 +130,7 @@ For a machine that's out of service:
   from which its new trays are held is only tested.
 - A stage places the eggs planned for those machines. Once the ticket is set, it places the eggs that
   it has, or their fertile share, if that's fewer. It switches whenever there's room for that many,
-  and otherwise gives that number and the room.
+  and otherwise gives that number and the room. That `s` tries both stages is only tested.
 - A ticket that was set with no eggs can't be switched, canceled or hatched.
 
 For saving:
@@ -160,8 +161,8 @@ right, and don't cover time or memory.
   outages, switches, restarts and a date that goes back, are compared with a plain model on random
   work.
 - Which eggs and machines are chosen, which ticket gives up or gains eggs first, which of the
-  batches from one day count as latest, and the reasons given for a day, a switch or a reopened
-  ticket that doesn't fit.
+  batches from one day count as latest, and the reasons given for a day or a reopened ticket that
+  doesn't fit.
 - Reading the forms, dates and numbers, today's date, the screens and the printed ticket. That
   includes the marks, that what `y` saves is what was shown, and that only its number confirms
   canceling or losing a ticket.

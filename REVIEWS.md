@@ -1,5 +1,8 @@
 # Reviews
 
+The first review's bug, and cases 1, 6, 8 and 15, have since been fixed. The owner left the rest as
+they are.
+
 ## 7 January 2027, at 3cd6edc
 
 I tried the built program on a terminal, and a `Session` for other dates:
