@@ -15,6 +15,9 @@ pub const today: Day = 20_825
 
 pub const escape = "\x1b"
 pub const down = "\x1b[B"
+pub const left = "\x1b[D"
+pub const home = "\x1b[H"
+pub const delete = "\x1b[3~"
 
 // Ctrl-U, which empties a field.
 pub const erase = "\x15"

@@ -1,5 +1,5 @@
 import system { FakeDisk }
-import /src/desk { Desk, down, erase, today }
+import /src/desk { Desk, down, erase, escape, today }
 
 with Fs, Disk, FileInfo, FileControl = FakeDisk.new()
 
@@ -49,4 +49,18 @@ test "on every day of four years, a day with no year is the latest such day so f
       expect days.parse(typed, now, year_ago(now)) == meant
     }
   }
+}
+
+test "a breed's orders are refused while nothing hatched in its records" {
+  var desk = at_batches()
+  expect desk.press("a \r+0\r100\r80\r0\r").contains("Pak Nam: nothing hatched lately")
+  order = "nNiran\r \r500\r20/2\r"
+  expect desk.press(order).contains("Nothing hatched in this breed's recent batches")
+  expect desk.app.dialog is some(:order(_))
+
+  _ = desk.press(escape)
+  expect desk.press("xy").contains("Removed the batch record.")
+  screen = desk.press(order)
+  expect screen.contains("It fits on Sat 20 Feb 2027.")
+  expect screen.contains("Set Sat 23 Jan 2027: 736 eggs") and screen.contains("(usual rates)")
 }

@@ -1,5 +1,5 @@
 import system { FakeDisk }
-import /src/desk { Desk, down, erase, escape, today }
+import /src/desk { Desk, delete, down, erase, escape, home, left, today }
 import /src/hatchery { Hatchery }
 import /src/storage
 import /src/tickets { Order, Span }
@@ -156,4 +156,26 @@ test "however many tickets are affected, each number can be read" {
   seen += desk.press(down.repeat(15))
   for number in 1..400 { expect seen.contains(" {number},") }
   expect seen.contains(" 400.") and desk.press(escape).contains("q quit")
+}
+
+test "a new machine can't have another's name in a different case" {
+  var desk = Desk.with_demo()
+  expect desk.press("5asetter a\r\r9\r90\r").contains("There's already a machine with that name.")
+}
+
+test "a setter can become a hatcher only if no ticket has it, and orders then use it as one" {
+  var desk = Desk.with_demo()
+  expect desk.press("5e \r\r\r").contains("That would take away what's promised to ticket 1.")
+  _ = desk.press(escape)
+  saved = desk.press("{down}e \r\r\r")
+  expect saved.contains("Saved Setter B.") and saved.contains("Setter B Hatcher 24 126")
+  answer = desk.press("nNiran\r  \r500\r7/2\r")
+  expect answer.contains("It fits on Sun 7 Feb 2027.") and answer.contains("629 fertile eggs")
+  expect answer.contains("into Setter B: 5 trays, 629 eggs")
+}
+
+test "typing replaces a filled-in row after the cursor has moved, but not after a Delete" {
+  var desk = Desk.with_demo()
+  expect desk.press("5{down}e\r{left}7\r\r").contains("Setter B Setter 7 126")
+  expect desk.press("e\r\r{home}{delete}2\r").contains("Setter B Setter 7 226")
 }

@@ -151,3 +151,39 @@ test "an offer of those eggs isn't saved if the date goes back while it waits" {
   expect desk.press("\r\r\r\r").contains("Ticket 1 for Somchai: lacks none")
   expect desk.press("\r").contains("365 laid 9 Jan, 62 laid 10 Jan")
 }
+
+// The demo's last eggs are laid on 7 March.
+test "an order for a day after the last eggs is offered the latest day that they can serve" {
+  var desk = Desk.with_demo()
+  screen = desk.press("nNiran\r\r500\r30/4\r")
+  for line in [
+    "It doesn't fit on Fri 30 Apr 2027.",
+    "Fresh eggs: 712 needed, 0 free.",
+    "The nearest day that fits is Sat 10 Apr 2027, 20 days earlier.",
+    "600 laid 6 Mar, 112 laid 7 Mar",
+  ] {
+    expect screen.contains(line)
+  }
+}
+
+test "a breed with no eggs fits on no day, until its eggs are entered" {
+  var desk = Desk.with_demo()
+  order = "nNiran\r   \r100\r20/2\r"
+  refusal = desk.press(order)
+  expect refusal.contains("Fresh eggs: 193 needed, 0 free.")
+    and refusal.contains("No other day fits")
+  for _ in 0..2 { _ = desk.press(escape) }
+  expect desk.press("3e   \r\r30\r40\r").contains("Saved the eggs for 30 days from Thu 7 Jan 2027.")
+
+  screen = desk.press(order)
+  for line in [
+    "It fits on Sat 20 Feb 2027.",
+    "Ticket 3 for Niran: Mule duck, 100 ducklings",
+    "Set Tue 19 Jan 2027: 193 eggs",
+    "into Setter A: 2 trays, 193 eggs",
+    "Move Wed 17 Feb 2027: 136 fertile eggs",
+    "into Hatcher A: 2 trays, 136 eggs",
+  ] {
+    expect screen.contains(line)
+  }
+}

@@ -551,3 +551,46 @@ test "a switch that waits overnight is withdrawn, if the ticket is then set with
   desk.app.today += 1
   expect desk.press("y").contains("Close it with l.") and desk.app.hatchery.value == before
 }
+
+test "the question before a cancel warns only on the set day, and allows spaces around the number" {
+  var desk = Desk.with_demo()
+  question = desk.press("{down}x")
+  expect question.contains("│ Cancel ticket 1 for Somchai? │") and not question.contains("Only do")
+  _ = desk.press(escape)
+
+  desk.app.today = today + 2
+  warned = desk.press("x")
+  expect warned.contains("Cancel ticket 1 for Somchai? Only do this if its eggs aren't in the │")
+  expect warned.contains("│ setter yet. │")
+  expect desk.press(" 1 \r").contains("Canceled ticket 1. Its eggs and trays are free.")
+  _ = desk.press("\rp")
+  expect io.read_text("./ticket-1.txt").starts_with("CLOSED: canceled\n")
+}
+
+test "a short batch can switch back to the machine that it left, and still shows the planned move" {
+  var desk = with_400_eggs()
+  desk.app.today = today + 6
+  expect desk.press("5o\r\r1{down}sy").contains("Switched ticket 1.")
+  desk.app.today = today + 13
+  expect desk.press("5o+0\r{down}o\r\r1{down}sy").contains("Switched ticket 1.")
+  view = desk.press("\r")
+  for line in [
+    "into Setter A: 4 trays, 400 eggs",
+    "4 trays only from Wed 20 Jan 2027",
+    "Move Wed 3 Feb 2027: 1,891 fertile eggs",
+  ] {
+    expect view.contains(line)
+  }
+
+  expect not view.contains("into Setter B") and desk.press("\r2").contains("Setter A 8/48")
+}
+
+test "the list says to record an overdue ticket's hatch, but h isn't offered if it has no eggs" {
+  var desk = Desk.with_demo()
+  _ = desk.press("3e\r2/1\r8\r0\ry")
+  desk.app.today = today + 31
+  list = desk.press("1{down}")
+  expect list.contains("1 Somchai Khaki Campbell 1,500 Sat 6 Feb 2027 record hatch")
+  expect list.contains("l lost") and not list.contains("h record hatch")
+  expect desk.press("h").contains("Close it with l.")
+}
