@@ -1,5 +1,7 @@
 // The machines, the eggs, and the open tickets that they're promised to. Nothing else can change
 // them, so the claims here hold for the whole program.
+part bookings/checks, proofs/bookings
+
 import ./breeds { Breed, former_times }
 import ./days { Day }
 import ./rates { Count }
@@ -40,25 +42,6 @@ pub type Bookings {
   claim every ticket in @tickets { wastes_no_place(ticket) }
   // Each ticket's eggs are set and moved in time to hatch on delivery day.
   claim every ticket in @tickets { hatches_on_time(ticket) }
-
-// No ticket has more eggs than its setter trays hold.
-pub proof fn eggs_fit_in_trays(bookings: Bookings, index: Size) {
-  require index < bookings.tickets.size
-
-  spec ticket = bookings.tickets[index]
-  claim ticket.eggs.values().sum() <= ticket.loads.entry_list()
-    .sum(entry => held_in_setter(bookings.machines.get(entry.key), entry.value.trays))
-
-  sum_le(
-    ticket.loads.entry_list(),
-    entry => if entry.value.stage == :setter { Int(entry.value.eggs) } else { 0 },
-    entry => held_in_setter(bookings.machines.get(entry.key), entry.value.trays),
-  )
-}
-
-spec fn held_in_setter(machine: Machine?, trays: Int) -> Int {
-  if machine is some(found) and found.stage is :setter { trays * found.eggs_per_tray } else { 0 }
-}
 
 // Whether these would keep all of the claims above.
 pub spec fn keep_rules(
@@ -123,8 +106,6 @@ pub spec fn Bookings.leaves_trays(self, ticket: Ticket) -> Bool {
 pub spec fn Bookings.eggs_left(self, lot: Lot) -> Int {
   max(0, (@eggs.get(lot) else 0) - eggs_held(@tickets, lot) - @eggs_used(lot))
 }
-
-pub fn Bookings.eggs_used(self, lot: Lot) -> EggTotal { @used_eggs.get(lot) else 0 }
 
 pub spec fn Bookings.is_in_service(self, name: Str, day: Int) -> Bool {
   outage = @outages.get(name) else return true
@@ -365,65 +346,6 @@ pub fn Bookings.set_outage(edit self, name: Str, outage: Outage?) {
   if outage is some(given) { @outages[name] = given } else { _ = @outages.swap_remove(name) }
 }
 
-// Returns none if the machine is in service on this day.
-pub fn Bookings.outage_on(self, name: Str, day: Int) -> Outage? {
-  claim result == if @is_in_service(name, day) { none } else { @outages.get(name) }
-
-  outage = try @outages.get(name)
-  if outage is :back_on(back) and day >= back { none } else { outage }
-}
-
-// Whether an open ticket holds trays in the machine on a day, from today on, when that's out.
-pub fn Bookings.is_affected(self, ticket: Ticket, name: Str, today: Day) -> Bool {
-  claim result == any day: Int {
-    day >= today and trays_of(ticket, name, day) > 0 and not @is_in_service(name, day)
-  }
-
-  load = ticket.loads.get(name) else return false
-  span = ticket.schedule.days_in(load.stage)
-  for day in max(today, span.first)..span.last + 1 {
-    if ticket.trays_in(name, day) > 0 { return @outage_on(name, day) is not none }
-  }
-
-  false
-}
-
-// Returns the numbers of the tickets that this machine's outage affects.
-pub fn Bookings.affected_by(self, name: Str, today: Day) -> List<Size> {
-  claim every number: Size {
-    result.has(number) == any ticket in @tickets {
-      ticket.number == number and @is_affected(ticket, name, today)
-    }
-  }
-
-  @tickets.filter_map(ticket => if @is_affected(ticket, name, today) {
-    ticket.number
-  } else {
-    none
-  })
-}
-
-// If all the tickets keep the rules, then each can be booked after those before it.
-proof fn rules_allow_next(bookings: Bookings, tickets: [Ticket], at: Int) {
-  require 0 <= at < tickets.size and identical(bookings.tickets[..], tickets[..at])
-  require bookings.used_eggs.is_empty() and bookings.outages.is_empty()
-  claim if keep_rules(bookings.machines, bookings.eggs, tickets) { bookings.can_hold(tickets[at]) }
-
-  ticket = tickets[at]
-  if keep_rules(bookings.machines, bookings.eggs, tickets) {
-    prove every lot: Lot {
-      eggs_held(tickets[..at], lot) + eggs_of(ticket, lot) <= eggs_held(tickets, lot)
-    }
-
-    prove every name: Text {
-      every day: Int {
-        trays_held(tickets[..at], name, day) + trays_of(ticket, name, day)
-          <= trays_held(tickets, name, day)
-      }
-    }
-  }
-}
-
 pub fn Bookings.add(edit self, take ticket: Ticket) {
   claim succeeds == (old self).can_book(old ticket)
   claim never panics
@@ -434,71 +356,6 @@ pub fn Bookings.add(edit self, take ticket: Ticket) {
 
   if not @accepts(ticket) { fail DoesNotFit { ticket: ticket.number } }
   @tickets.push(ticket)
-}
-
-pub fn Bookings.accepts(self, ticket: Ticket) -> Bool {
-  claim result == @can_book(ticket)
-  claim never panics
-
-  ticket.is_complete()
-    and ticket.has_breeds_times()
-    and @has_eggs_for(ticket)
-    and @has_machines_for(ticket)
-    and @has_trays_for(ticket)
-}
-
-fn Bookings.has_room_for(self, ticket: Ticket) -> Bool {
-  claim result == @can_hold(ticket)
-  claim never panics
-
-  ticket.is_planned()
-    and ticket.has_breeds_times()
-    and @has_eggs_for(ticket)
-    and @has_machines_for(ticket)
-    and ticket.loads.all((name, _) => @has_trays_each_day(ticket, name))
-}
-
-// Why a ticket can't have the eggs and trays that it once had.
-pub type Obstacle =
-  | wrong_plan
-  | eggs_taken(laid: Day, needed: Count, free: Int)
-  | machine_changed(name: Text)
-  | machine_out(name: Text)
-  | trays_taken(name: Text)
-
-// Returns the first that it finds.
-pub fn Bookings.obstacle_to(self, ticket: Ticket) -> Obstacle? {
-  claim (result is none) == @can_put_back(ticket)
-
-  // A closed ticket isn't checked when its file is read.
-  if not (ticket.is_planned() and ticket.has_breeds_times()) { return :wrong_plan }
-  @obstacle_in_store(ticket) else @obstacle_in_machines(ticket)
-}
-
-fn Bookings.obstacle_in_store(self, ticket: Ticket) -> Obstacle? {
-  claim (result is none) == @leaves_eggs(ticket)
-
-  for laid, count in ticket.eggs {
-    free = @free_eggs(Lot { breed: ticket.order.breed, laid })
-    if free < count { return :eggs_taken(laid, count, free) }
-  }
-
-  none
-}
-
-fn Bookings.obstacle_in_machines(self, ticket: Ticket) -> Obstacle? {
-  claim (result is none)
-    == (@has_machines_for(ticket)
-      and avoids_outages(ticket, self)
-      and ticket.loads.all((name, _) => @has_trays_each_day(ticket, name)))
-
-  for name, load in ticket.loads {
-    if not @has_machine_for(ticket, name, load) { return :machine_changed(name) }
-    if @is_affected(ticket, name, ticket.schedule.set) { return :machine_out(name) }
-    if not @has_trays_each_day(ticket, name) { return :trays_taken(name) }
-  }
-
-  none
 }
 
 // Books a ticket again just as it was, in its place by number. Returns that position.
@@ -548,107 +405,4 @@ pub fn Bookings.use_up(edit self, ticket: Ticket) {
 
 pub spec fn Bookings.is_same_but_for_used_eggs(self, other: Bookings) -> Bool {
   identical(self, Bookings { ..other, used_eggs: @used_eggs })
-}
-
-pub fn Bookings.trays_booked(self, name: Str, day: Int) -> Int {
-  claim result == trays_held(@tickets, name, day)
-  claim never panics
-
-  prove every n in 0..=@tickets.size {
-    0 <= trays_held(@tickets[..n], name, day) <= trays_held(@tickets, name, day)
-  }
-
-  prove trays_held(@tickets, name, day) <= rates.max_count
-
-  @tickets.sum(ticket => ticket.trays_in(name, day))
-}
-
-// Returns the most trays that are booked on any of these days.
-fn Bookings.peak_trays(self, name: Str, span: Span) -> Int {
-  claim every day in span.first..=span.last { trays_held(@tickets, name, day) <= result }
-  claim any day in span.first..=span.last { trays_held(@tickets, name, day) == result }
-  claim result == most_held(@tickets, name, span.first, span.last)
-  claim 0 <= result <= (@machines.get(name)?.trays else 0)
-  claim never panics
-
-  var peak = @trays_booked(name, span.last)
-  for day in span.first..span.last { peak = max(peak, @trays_booked(name, day)) }
-  peak
-}
-
-// Returns how many trays a new ticket could have on all of these days.
-pub fn Bookings.free_trays(self, name: Str, span: Span) -> Int {
-  claim result == @trays_left(name, span)
-  claim 0 <= result <= (@machines.get(name)?.trays else 0)
-  claim never panics
-
-  if @outage_on(name, span.first) is not none { return 0 }
-  (@machines.get(name)?.trays else 0) - @peak_trays(name, span)
-}
-
-// Counts the eggs on open, hatched and lost tickets. That can be more than were entered, if the
-// count was cut later, or an earlier release promised them twice.
-pub fn Bookings.promised_eggs(self, lot: Lot) -> i128 {
-  claim result == eggs_held(@tickets, lot) + @eggs_used(lot) and result >= 0
-  claim never panics
-
-  prove every n in 0..=@tickets.size {
-    0 <= eggs_held(@tickets[..n], lot) <= eggs_held(@tickets, lot)
-  }
-
-  prove eggs_held(@tickets, lot) <= rates.max_count
-
-  @tickets.sum(ticket => ticket.eggs_from(lot.breed, lot.laid)) + @eggs_used(lot)
-}
-
-pub fn Bookings.free_eggs(self, lot: Lot) -> Int {
-  claim result == @eggs_left(lot)
-  claim 0 <= result <= (@eggs.get(lot) else 0)
-  claim never panics
-
-  Int(max(0, (@eggs.get(lot) else 0) - @promised_eggs(lot)))
-}
-
-fn Bookings.has_eggs_for(self, ticket: Ticket) -> Bool {
-  claim result == @leaves_eggs(ticket)
-
-  ticket.eggs.all((laid, count) => count <= @free_eggs(Lot { breed: ticket.order.breed, laid }))
-}
-
-fn Bookings.has_machines_for(self, ticket: Ticket) -> Bool {
-  claim result == has_own_trays(ticket, @machines)
-
-  ticket.loads.all((name, load) => @has_machine_for(ticket, name, load))
-}
-
-fn Bookings.has_machine_for(self, ticket: Ticket, name: Str, load: Load) -> Bool {
-  machine = @machines.get(name) else return false
-  machine.stage == load.stage
-    and load.eggs <= load.trays * machine.eggs_per_tray
-    and load.late.all(part => part.from <= ticket.schedule.days_in(load.stage).last)
-}
-
-fn Bookings.has_trays_for(self, ticket: Ticket) -> Bool {
-  claim result == @leaves_trays(ticket)
-
-  ticket.loads.all((name, load) => {
-    load.late.is_empty() and load.trays <= @free_trays(name, ticket.schedule.days_in(load.stage))
-  })
-}
-
-// A ticket that was switched may hold fewer trays on some days of a stage than on others.
-fn Bookings.has_trays_each_day(self, ticket: Ticket, name: Str) -> Bool {
-  claim result == every day: Int {
-    trays_held(@tickets, name, day) + trays_of(ticket, name, day)
-      <= (@machines.get(name)?.trays else 0)
-  }
-
-  load = ticket.loads.get(name) else return true
-  span = ticket.schedule.days_in(load.stage)
-  trays = @machines.get(name)?.trays else 0
-  for day in span.first..span.last + 1 {
-    if @trays_booked(name, day) + ticket.trays_in(name, day) > trays { return false }
-  }
-
-  true
 }
