@@ -2,10 +2,11 @@
 // them, so the claims here hold for the whole program.
 part bookings/checks, proofs/bookings
 
-import ./breeds { Breed, former_times }
+import ./breeds { Breed }
 import ./days { Day }
 import ./rates { Count }
-import ./tickets { Load, Schedule, Span, Stage, Ticket }
+import ./rules { eggs_held, eggs_of, trays_of }
+import ./tickets { Load, Span, Stage, Ticket }
 
 pub data Machine { stage: Stage, trays: Count, eggs_per_tray: Count }
 
@@ -29,190 +30,19 @@ pub type Bookings {
   pub readonly outages: Map<Text, Outage> = Map(),
 }
   // No machine is booked beyond its tray count on any day.
-  claim has_enough_trays(@machines, @tickets)
+  claim rules.has_enough_trays(@machines, @tickets)
   // No egg is promised twice.
-  claim has_enough_eggs(@eggs, @tickets)
+  claim rules.has_enough_eggs(@eggs, @tickets)
   // Each batch fits in trays of its own, in machines of the right kind.
-  claim every ticket in @tickets { has_own_trays(ticket, @machines) }
+  claim every ticket in @tickets { rules.has_own_trays(ticket, @machines) }
   // Each ticket's eggs are fit to set.
-  claim every ticket in @tickets { is_fresh(ticket) }
+  claim every ticket in @tickets { rules.is_fresh(ticket) }
   // It has a place for all of its eggs, and for their fertile share.
-  claim every ticket in @tickets { has_places(ticket) }
+  claim every ticket in @tickets { rules.has_places(ticket) }
   // It takes no more places than its order needs.
-  claim every ticket in @tickets { wastes_no_place(ticket) }
+  claim every ticket in @tickets { rules.wastes_no_place(ticket) }
   // Each ticket's eggs are set and moved in time to hatch on delivery day.
-  claim every ticket in @tickets { hatches_on_time(ticket) }
-
-// Whether these would keep all of the claims above.
-pub spec fn keep_rules(
-  machines: Map<Text, Machine>,
-  eggs: Map<Lot, Count>,
-  tickets: [Ticket],
-) -> Bool {
-  has_enough_trays(machines, tickets)
-    and has_enough_eggs(eggs, tickets)
-    and every ticket in tickets { is_sound(ticket, machines) }
-}
-
-// Whether they'd still hold with one more ticket.
-pub spec fn Bookings.can_hold(self, ticket: Ticket) -> Bool {
-  is_sound(ticket, @machines) and @leaves_eggs(ticket) and every name: Text {
-    every day: Int {
-      trays_held(@tickets, name, day) + trays_of(ticket, name, day)
-        <= (@machines.get(name)?.trays else 0)
-    }
-  }
-}
-
-// A new order needs all of its eggs too, and its trays for whole stages, in machines in service.
-pub spec fn Bookings.can_book(self, ticket: Ticket) -> Bool {
-  is_sound(ticket, @machines)
-    and is_filled(ticket)
-    and @leaves_eggs(ticket)
-    and @leaves_trays(ticket)
-}
-
-// A ticket that's reopened may be short or switched, but its machines have to be in service too.
-pub spec fn Bookings.can_put_back(self, ticket: Ticket) -> Bool {
-  @can_hold(ticket) and avoids_outages(ticket, self)
-}
-
-pub spec fn avoids_outages(ticket: Ticket, bookings: Bookings) -> Bool {
-  every name, _ in ticket.loads {
-    every day: Int {
-      if trays_of(ticket, name, day) > 0 { bookings.is_in_service(name, day) }
-    }
-  }
-}
-
-pub spec fn is_sound(ticket: Ticket, machines: Map<Text, Machine>) -> Bool {
-  has_own_trays(ticket, machines)
-    and is_fresh(ticket)
-    and has_places(ticket)
-    and wastes_no_place(ticket)
-    and hatches_on_time(ticket)
-}
-
-pub spec fn Bookings.leaves_eggs(self, ticket: Ticket) -> Bool {
-  every laid, count in ticket.eggs { count <= @eggs_left(Lot { breed: ticket.order.breed, laid }) }
-}
-
-pub spec fn Bookings.leaves_trays(self, ticket: Ticket) -> Bool {
-  every name, load in ticket.loads {
-    load.late.is_empty() and load.trays <= @trays_left(name, ticket.schedule.days_in(load.stage))
-  }
-}
-
-pub spec fn Bookings.eggs_left(self, lot: Lot) -> Int {
-  max(0, (@eggs.get(lot) else 0) - eggs_held(@tickets, lot) - @eggs_used(lot))
-}
-
-pub spec fn Bookings.is_in_service(self, name: Str, day: Int) -> Bool {
-  outage = @outages.get(name) else return true
-  outage is :back_on(back) and back <= day
-}
-
-// The trays that a machine has free on every one of these days.
-pub spec fn Bookings.trays_left(self, name: Str, span: Span) -> Int {
-  if not @is_in_service(name, span.first) { return 0 }
-  (@machines.get(name)?.trays else 0) - most_held(@tickets, name, span.first, span.last)
-}
-
-spec fn most_held(tickets: [Ticket], name: Str, first: Int, last: Int) -> Int {
-  decreases last - first
-  claim every day in first..=last { trays_held(tickets, name, day) <= result }
-  claim last < first or any day in first..=last { trays_held(tickets, name, day) == result }
-
-  on_last = trays_held(tickets, name, last)
-  if last <= first { on_last } else { max(most_held(tickets, name, first, last - 1), on_last) }
-}
-
-spec fn has_enough_trays(machines: Map<Text, Machine>, tickets: [Ticket]) -> Bool {
-  every name: Text {
-    every day: Int {
-      trays_held(tickets, name, day) <= (machines.get(name)?.trays else 0)
-    }
-  }
-}
-
-spec fn has_enough_eggs(eggs: Map<Lot, Count>, tickets: [Ticket]) -> Bool {
-  every lot: Lot { eggs_held(tickets, lot) <= (eggs.get(lot) else 0) }
-}
-
-spec fn trays_held(tickets: [Ticket], name: Str, day: Int) -> Int {
-  tickets.sum(ticket => trays_of(ticket, name, day))
-}
-
-pub spec fn trays_of(ticket: Ticket, name: Str, day: Int) -> Int {
-  load = ticket.loads.get(name) else return 0
-  is_inside = match load.stage {
-    :setter => ticket.schedule.set <= day <= ticket.schedule.move
-    :hatcher => ticket.schedule.move <= day <= ticket.schedule.delivery
-  }
-
-  if is_inside { load.trays - trays_to_come(load, day) } else { 0 }
-}
-
-pub spec fn trays_to_come(load: Load, day: Int) -> Int {
-  claim 0 <= result <= load.trays
-
-  load.late.sum(part => if part.from > day { Int(part.trays) } else { 0 })
-}
-
-pub spec fn eggs_held(tickets: [Ticket], lot: Lot) -> Int {
-  tickets.sum(ticket => eggs_of(ticket, lot))
-}
-
-pub spec fn eggs_of(ticket: Ticket, lot: Lot) -> Int {
-  if ticket.order.breed == lot.breed { ticket.eggs.get(lot.laid) else 0 } else { 0 }
-}
-
-spec fn has_own_trays(ticket: Ticket, machines: Map<Text, Machine>) -> Bool {
-  every name, load in ticket.loads {
-    machines.get(name) is some(machine)
-      and machine.stage == load.stage
-      and load.eggs <= load.trays * machine.eggs_per_tray
-      and every part in load.late { part.from <= ticket.schedule.days_in(load.stage).last }
-  }
-}
-
-spec fn is_filled(ticket: Ticket) -> Bool {
-  eggs = ticket.eggs.values().sum()
-  eggs * ticket.rates.hatched >= ticket.order.ducklings * ticket.rates.set
-    and places(ticket.loads, :setter) == eggs
-}
-
-spec fn is_fresh(ticket: Ticket) -> Bool {
-  every laid, _ in ticket.eggs { ticket.schedule.set - 7 <= laid <= ticket.schedule.set }
-}
-
-spec fn has_places(ticket: Ticket) -> Bool {
-  eggs = ticket.eggs.values().sum()
-  eggs <= places(ticket.loads, :setter)
-    and places(ticket.loads, :hatcher) * ticket.rates.set >= eggs * ticket.rates.fertile
-}
-
-spec fn wastes_no_place(ticket: Ticket) -> Bool {
-  places(ticket.loads, :setter) <= ticket.rates.eggs_to_set(ticket.order.ducklings)
-    and places(ticket.loads, :hatcher) <= ticket.rates.eggs_to_move(ticket.order.ducklings)
-}
-
-// Whether it has a place for all the eggs that its order needs, even if it's short of them.
-pub spec fn has_all_places(ticket: Ticket) -> Bool {
-  places(ticket.loads, :setter) >= ticket.rates.eggs_to_set(ticket.order.ducklings)
-    and places(ticket.loads, :hatcher) >= ticket.rates.eggs_to_move(ticket.order.ducklings)
-}
-
-pub spec fn places(loads: Map<Text, Load>, stage: Stage) -> Int {
-  loads.values().sum(load => if load.stage == stage { load.eggs } else { 0 })
-}
-
-spec fn hatches_on_time(ticket: Ticket) -> Bool {
-  Schedule { set, move, delivery } = ticket.schedule
-  breed = ticket.order.breed
-  (set + breed.incubation_days == delivery and move + breed.hatcher_days == delivery)
-    or former_times.has((breed, delivery - set, delivery - move))
-}
+  claim every ticket in @tickets { rules.hatches_on_time(ticket) }
 
 pub data DoesNotFit { ticket: Size }
 
@@ -223,7 +53,7 @@ pub fn Bookings.new(
   tickets: [Ticket],
   take outages: Map<Text, Outage> = Map(),
 ) -> Bookings {
-  claim succeeds == keep_rules(old machines, old eggs, tickets)
+  claim succeeds == rules.keep_rules(old machines, old eggs, tickets)
   claim if succeeds {
     identical(result.machines, old machines)
       and identical(result.eggs, old eggs)
@@ -235,7 +65,7 @@ pub fn Bookings.new(
   var bookings = Bookings { machines, eggs, tickets: [] }
   for at, ticket in tickets {
     invariant identical(bookings.tickets[..], tickets[..at])
-    invariant keep_rules(bookings.machines, bookings.eggs, bookings.tickets)
+    invariant rules.keep_rules(bookings.machines, bookings.eggs, bookings.tickets)
 
     proof rules_allow_next(bookings, tickets, at)
     if not bookings.has_room_for(ticket) { fail DoesNotFit { ticket: ticket.number } }
@@ -302,8 +132,8 @@ pub spec fn Bookings.has_moved_eggs(
 pub fn Bookings.give_eggs(edit self, index: Size, laid: Day, count: Count) {
   proved require index < @tickets.size
   proved require @tickets[index].schedule.set - 7 <= laid <= @tickets[index].schedule.set
-  proved require count <= @eggs_left(Lot { breed: @tickets[index].order.breed, laid })
-  proved require count <= @tickets[index].eggs_lacking() and has_all_places(@tickets[index])
+  proved require count <= rules.eggs_left(self, Lot { breed: @tickets[index].order.breed, laid })
+  proved require count <= @tickets[index].eggs_lacking() and rules.has_all_places(@tickets[index])
 
   claim @has_moved_eggs(old self, index, laid, count)
 
@@ -324,21 +154,9 @@ pub fn Bookings.take_back_eggs(edit self, index: Size, laid: Day, count: Count) 
 // Puts the ticket at this position into other trays, and frees those that it leaves.
 pub fn Bookings.set_loads(edit self, index: Size, take loads: Map<Text, Load>) {
   proved require index < @tickets.size
-  proved require @can_replace(@tickets[index], Ticket { ..@tickets[index], loads })
+  proved require rules.can_replace(self, @tickets[index], Ticket { ..@tickets[index], loads })
 
   @tickets[index].loads = loads
-}
-
-// Whether any trays that a ticket would gain are free, and in machines that are in service.
-pub spec fn Bookings.can_replace(self, before: Ticket, after: Ticket) -> Bool {
-  is_sound(after, @machines) and every name: Text {
-    every day: Int {
-      gained = trays_of(after, name, day) - trays_of(before, name, day)
-      gained <= 0
-        or (@is_in_service(name, day)
-          and trays_held(@tickets, name, day) + gained <= (@machines.get(name)?.trays else 0))
-    }
-  }
 }
 
 // With no outage, the machine is in service.
@@ -347,7 +165,7 @@ pub fn Bookings.set_outage(edit self, name: Str, outage: Outage?) {
 }
 
 pub fn Bookings.add(edit self, take ticket: Ticket) {
-  claim succeeds == (old self).can_book(old ticket)
+  claim succeeds == rules.can_book(old self, old ticket)
   claim never panics
 
   // A new order leaves the other tickets as they were, and makes no eggs or trays appear.
@@ -360,7 +178,7 @@ pub fn Bookings.add(edit self, take ticket: Ticket) {
 
 // Books a ticket again just as it was, in its place by number. Returns that position.
 pub fn Bookings.put_back(edit self, take ticket: Ticket) -> Size {
-  proved require @can_put_back(ticket)
+  proved require rules.can_put_back(self, ticket)
 
   claim result < @tickets.size and identical(@tickets[result], old ticket)
   claim identical(@tickets.without(result), (old @tickets)[..])

@@ -1,14 +1,12 @@
 // All that the hatchery keeps, and each change that the clerk can make to it. There are no ports
 // here, so the caller says what day it is.
 import unicode
-import ./bookings {
-  Bookings, Lot, Machine, Obstacle, Outage, avoids_outages, differ_only_in_eggs, eggs_held, eggs_of,
-  has_all_places,
-}
+import ./bookings { Bookings, Lot, Machine, Obstacle, Outage, differ_only_in_eggs }
 import ./breeds { Breed }
 import ./days { Day }
 import ./planner { Request, Shortage }
 import ./rates { Batch, Count }
+import ./rules { eggs_held, eggs_of }
 import ./sharing
 import ./switching
 import ./tickets { Order, Schedule, Span, Ticket }
@@ -78,7 +76,7 @@ pub type Hatchery {
   // eggs changes no trays, and `switch` claims this of the trays that it adds.
   claim every method except [enter_eggs, top_up, cancel, switch] {
     every ticket in @bookings.tickets {
-      (old self).bookings.tickets.has(ticket) or avoids_outages(ticket, @bookings)
+      (old self).bookings.tickets.has(ticket) or rules.avoids_outages(ticket, @bookings)
     }
   }
   // Nothing else, such as editing it, takes a machine out of service or brings it back.
@@ -243,7 +241,7 @@ pub fn Hatchery.quote(self, order: Order, today: Day) -> Quote {
     ticket.order == order
       and ticket.rates == rates.recent(@batches, order.breed)
       and ticket.number == @next_number()
-      and @bookings.can_book(ticket)
+      and rules.can_book(@bookings, ticket)
       and planner.wastes_no_tray(ticket, @bookings)
   }
 
@@ -343,7 +341,7 @@ pub fn Hatchery.reopen(edit self, number: Size, today: Day) {
     entry.ticket.number == number
       and entry.outcome is :canceled
       and today <= entry.ticket.schedule.set
-      and (old self).bookings.can_put_back(entry.ticket)
+      and rules.can_put_back(old @bookings, entry.ticket)
   }
 
   claim if succeeds { has_reopened(old self, self, number) } else { identical(self, old self) }
@@ -454,7 +452,7 @@ spec fn is_as_it_was(ticket: Ticket, was: Ticket) -> Bool {
     and (every lot: Lot { eggs_of(ticket, lot) >= eggs_of(was, lot) })
     and (was.eggs.values().sum() < was.rates.eggs_to_set(was.order.ducklings)
       or identical(ticket, was))
-    and (has_all_places(was) or identical(ticket, was))
+    and (rules.has_all_places(was) or identical(ticket, was))
 }
 
 fn Hatchery.index_of(self, number: Size) -> Size {
@@ -542,7 +540,7 @@ pub fn Hatchery.set_outage(edit self, name: Str, outage: Outage, today: Day) {
   claim if succeeds {
     every day: Int {
       if day >= today {
-        @bookings.is_in_service(name, day) == (outage is :back_on(back) and day >= back)
+        rules.is_in_service(@bookings, name, day) == (outage is :back_on(back) and day >= back)
       }
     }
   }

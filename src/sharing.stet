@@ -1,8 +1,9 @@
 // Decides which open tickets give up eggs when there are too few, and which get those that come
 // free.
-import ./bookings { Bookings, Lot, eggs_held, eggs_of, has_all_places }
+import ./bookings { Bookings, Lot }
 import ./days { Day }
 import ./rates { Count }
+import ./rules { eggs_held, eggs_of }
 import ./tickets { Ticket, max_storage_days }
 
 pub spec fn lose_nothing(before: [Ticket], after: [Ticket]) -> Bool {
@@ -14,7 +15,7 @@ pub spec fn lose_nothing(before: [Ticket], after: [Ticket]) -> Bool {
 // Whether no tickets were given eggs that weren't free.
 pub spec fn gives_only_free_eggs(before: Bookings, after: Bookings) -> Bool {
   every lot: Lot {
-    eggs_held(after.tickets, lot) <= eggs_held(before.tickets, lot) + before.eggs_left(lot)
+    eggs_held(after.tickets, lot) <= eggs_held(before.tickets, lot) + rules.eggs_left(before, lot)
   }
 }
 
@@ -22,7 +23,7 @@ pub spec fn gives_only_free_eggs(before: Bookings, after: Bookings) -> Bool {
 pub spec fn could_use(ticket: Ticket, lot: Lot, today: Day) -> Bool {
   ticket.eggs.values().sum() < ticket.rates.eggs_to_set(ticket.order.ducklings)
     and today <= ticket.schedule.set
-    and has_all_places(ticket)
+    and rules.has_all_places(ticket)
     and lot.breed == ticket.order.breed
     and 0 <= ticket.schedule.set - lot.laid <= 7
 }
@@ -36,10 +37,10 @@ pub spec fn serves_short_tickets(bookings: Bookings, today: Day) -> Bool {
 
 pub spec fn is_served(bookings: Bookings, ticket: Ticket) -> Bool {
   ticket.eggs.values().sum() == ticket.rates.eggs_to_set(ticket.order.ducklings)
-    or not has_all_places(ticket)
+    or not rules.has_all_places(ticket)
     or every lot: Lot {
       if lot.breed == ticket.order.breed and 0 <= ticket.schedule.set - lot.laid <= 7 {
-        bookings.eggs_left(lot) == 0
+        rules.eggs_left(bookings, lot) == 0
       }
     }
 }
@@ -51,7 +52,7 @@ pub spec fn takes_only_missing_eggs(before: Bookings, after: Bookings) -> Bool {
     every at in 0..after.tickets.size {
       if eggs_of(after.tickets[at], lot) < eggs_of(before.tickets[at], lot) {
         (after.eggs.get(lot) else 0) < (before.eggs.get(lot) else 0)
-          and after.eggs_left(lot) == 0
+          and rules.eggs_left(after, lot) == 0
           and gain_none_of(before.tickets, after.tickets, lot)
       }
     }
@@ -72,7 +73,7 @@ pub spec fn spares_set_tickets(before: [Ticket], after: [Ticket], today: Day) ->
 // Whether no ticket that was switched with fewer eggs than planned has gained any.
 pub spec fn spares_reduced_tickets(before: [Ticket], after: [Ticket]) -> Bool {
   before.size == after.size and every at in 0..after.size {
-    has_all_places(before[at])
+    rules.has_all_places(before[at])
       or every lot: Lot { eggs_of(after[at], lot) <= eggs_of(before[at], lot) }
   }
 }
@@ -101,8 +102,8 @@ pub spec fn only_tops_up(before: Bookings, after: Bookings, today: Day) -> Bool 
     and lose_nothing(before.tickets, after.tickets)
     and gives_only_free_eggs(before, after)
     and every lot: Lot {
-      after.eggs_left(lot) <= before.eggs_left(lot)
-        and (before.eggs_left(lot) > 0 or gain_none_of(before.tickets, after.tickets, lot))
+      rules.eggs_left(after, lot) <= rules.eggs_left(before, lot)
+        and (rules.eggs_left(before, lot) > 0 or gain_none_of(before.tickets, after.tickets, lot))
     }
 }
 
@@ -210,13 +211,13 @@ pub fn fill(edit bookings: Bookings, index: Size) {
 
   claim is_served(bookings, bookings.tickets[index])
   claim (old bookings).tickets[index].is_short() or identical(bookings, old bookings)
-  claim has_all_places((old bookings).tickets[index]) or identical(bookings, old bookings)
+  claim rules.has_all_places((old bookings).tickets[index]) or identical(bookings, old bookings)
 
   if bookings.tickets[index].is_reduced() { return }
   (breed, set) = (bookings.tickets[index].order.breed, bookings.tickets[index].schedule.set)
   for day in set - max_storage_days..set + 1 {
     invariant bookings.tickets[index].eggs_lacking() == 0 or every lot: Lot {
-      if lot.breed == breed and set - 7 <= lot.laid < day { bookings.eggs_left(lot) == 0 }
+      if lot.breed == breed and set - 7 <= lot.laid < day { rules.eggs_left(bookings, lot) == 0 }
     }
 
     lacking = bookings.tickets[index].eggs_lacking()

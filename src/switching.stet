@@ -1,9 +1,10 @@
 // Moves a ticket's eggs out of the machines that are out of service.
 part proofs/switching
 
-import ./bookings { Bookings, is_sound, places, trays_of, trays_to_come }
+import ./bookings { Bookings }
 import ./days { Day }
 import ./planner { Shortage }
+import ./rules { places, trays_of, trays_to_come }
 import ./tickets { LateTrays, Load, Span, Stage, Ticket }
 
 // Whether nothing has changed but this ticket's trays, and it has gained none in a machine that's
@@ -21,7 +22,7 @@ pub spec fn has_switched(before: Bookings, after: Bookings, number: Size) -> Boo
         and every name: Text {
           every day: Int {
             trays_of(ticket, name, day) <= trays_of(was, name, day)
-              or after.is_in_service(name, day)
+              or rules.is_in_service(after, name, day)
           }
         }
     }

@@ -19,7 +19,7 @@ pub fn Bookings.promised_eggs(self, lot: Lot) -> i128 {
 }
 
 pub fn Bookings.free_eggs(self, lot: Lot) -> Int {
-  claim result == @eggs_left(lot)
+  claim result == rules.eggs_left(self, lot)
   claim 0 <= result <= (@eggs.get(lot) else 0)
   claim never panics
 
@@ -27,23 +27,23 @@ pub fn Bookings.free_eggs(self, lot: Lot) -> Int {
 }
 
 pub fn Bookings.trays_booked(self, name: Str, day: Int) -> Int {
-  claim result == trays_held(@tickets, name, day)
+  claim result == rules.trays_held(@tickets, name, day)
   claim never panics
 
   prove every n in 0..=@tickets.size {
-    0 <= trays_held(@tickets[..n], name, day) <= trays_held(@tickets, name, day)
+    0 <= rules.trays_held(@tickets[..n], name, day) <= rules.trays_held(@tickets, name, day)
   }
 
-  prove trays_held(@tickets, name, day) <= rates.max_count
+  prove rules.trays_held(@tickets, name, day) <= rates.max_count
 
   @tickets.sum(ticket => ticket.trays_in(name, day))
 }
 
 // Returns the most trays that are booked on any of these days.
 fn Bookings.peak_trays(self, name: Str, span: Span) -> Int {
-  claim every day in span.first..=span.last { trays_held(@tickets, name, day) <= result }
-  claim any day in span.first..=span.last { trays_held(@tickets, name, day) == result }
-  claim result == most_held(@tickets, name, span.first, span.last)
+  claim every day in span.first..=span.last { rules.trays_held(@tickets, name, day) <= result }
+  claim any day in span.first..=span.last { rules.trays_held(@tickets, name, day) == result }
+  claim result == rules.most_held(@tickets, name, span.first, span.last)
   claim 0 <= result <= (@machines.get(name)?.trays else 0)
   claim never panics
 
@@ -54,7 +54,7 @@ fn Bookings.peak_trays(self, name: Str, span: Span) -> Int {
 
 // Returns how many trays a new ticket could have on all of these days.
 pub fn Bookings.free_trays(self, name: Str, span: Span) -> Int {
-  claim result == @trays_left(name, span)
+  claim result == rules.trays_left(self, name, span)
   claim 0 <= result <= (@machines.get(name)?.trays else 0)
   claim never panics
 
@@ -64,7 +64,7 @@ pub fn Bookings.free_trays(self, name: Str, span: Span) -> Int {
 
 // Returns none if the machine is in service on this day.
 pub fn Bookings.outage_on(self, name: Str, day: Int) -> Outage? {
-  claim result == if @is_in_service(name, day) { none } else { @outages.get(name) }
+  claim result == if rules.is_in_service(self, name, day) { none } else { @outages.get(name) }
 
   outage = try @outages.get(name)
   if outage is :back_on(back) and day >= back { none } else { outage }
@@ -73,7 +73,7 @@ pub fn Bookings.outage_on(self, name: Str, day: Int) -> Outage? {
 // Whether an open ticket holds trays in the machine on a day, from today on, when that's out.
 pub fn Bookings.is_affected(self, ticket: Ticket, name: Str, today: Day) -> Bool {
   claim result == any day: Int {
-    day >= today and trays_of(ticket, name, day) > 0 and not @is_in_service(name, day)
+    day >= today and trays_of(ticket, name, day) > 0 and not rules.is_in_service(self, name, day)
   }
 
   load = ticket.loads.get(name) else return false
@@ -101,7 +101,7 @@ pub fn Bookings.affected_by(self, name: Str, today: Day) -> List<Size> {
 }
 
 pub fn Bookings.accepts(self, ticket: Ticket) -> Bool {
-  claim result == @can_book(ticket)
+  claim result == rules.can_book(self, ticket)
   claim never panics
 
   ticket.is_complete()
@@ -112,7 +112,7 @@ pub fn Bookings.accepts(self, ticket: Ticket) -> Bool {
 }
 
 fn Bookings.has_room_for(self, ticket: Ticket) -> Bool {
-  claim result == @can_hold(ticket)
+  claim result == rules.can_hold(self, ticket)
   claim never panics
 
   ticket.is_planned()
@@ -132,7 +132,7 @@ pub type Obstacle =
 
 // Returns the first that it finds.
 pub fn Bookings.obstacle_to(self, ticket: Ticket) -> Obstacle? {
-  claim (result is none) == @can_put_back(ticket)
+  claim (result is none) == rules.can_put_back(self, ticket)
 
   // A closed ticket isn't checked when its file is read.
   if not (ticket.is_planned() and ticket.has_breeds_times()) { return :wrong_plan }
@@ -140,7 +140,7 @@ pub fn Bookings.obstacle_to(self, ticket: Ticket) -> Obstacle? {
 }
 
 fn Bookings.obstacle_in_store(self, ticket: Ticket) -> Obstacle? {
-  claim (result is none) == @leaves_eggs(ticket)
+  claim (result is none) == rules.leaves_eggs(self, ticket)
 
   for laid, count in ticket.eggs {
     free = @free_eggs(Lot { breed: ticket.order.breed, laid })
@@ -153,7 +153,7 @@ fn Bookings.obstacle_in_store(self, ticket: Ticket) -> Obstacle? {
 fn Bookings.obstacle_in_machines(self, ticket: Ticket) -> Obstacle? {
   claim (result is none)
     == (@has_machines_for(ticket)
-      and avoids_outages(ticket, self)
+      and rules.avoids_outages(ticket, self)
       and ticket.loads.all((name, _) => @has_trays_each_day(ticket, name)))
 
   for name, load in ticket.loads {
@@ -166,13 +166,13 @@ fn Bookings.obstacle_in_machines(self, ticket: Ticket) -> Obstacle? {
 }
 
 fn Bookings.has_eggs_for(self, ticket: Ticket) -> Bool {
-  claim result == @leaves_eggs(ticket)
+  claim result == rules.leaves_eggs(self, ticket)
 
   ticket.eggs.all((laid, count) => count <= @free_eggs(Lot { breed: ticket.order.breed, laid }))
 }
 
 fn Bookings.has_machines_for(self, ticket: Ticket) -> Bool {
-  claim result == has_own_trays(ticket, @machines)
+  claim result == rules.has_own_trays(ticket, @machines)
 
   ticket.loads.all((name, load) => @has_machine_for(ticket, name, load))
 }
@@ -185,7 +185,7 @@ fn Bookings.has_machine_for(self, ticket: Ticket, name: Str, load: Load) -> Bool
 }
 
 fn Bookings.has_trays_for(self, ticket: Ticket) -> Bool {
-  claim result == @leaves_trays(ticket)
+  claim result == rules.leaves_trays(self, ticket)
 
   ticket.loads.all((name, load) => {
     load.late.is_empty() and load.trays <= @free_trays(name, ticket.schedule.days_in(load.stage))
@@ -195,7 +195,7 @@ fn Bookings.has_trays_for(self, ticket: Ticket) -> Bool {
 // A ticket that was switched may hold fewer trays on some days of a stage than on others.
 fn Bookings.has_trays_each_day(self, ticket: Ticket, name: Str) -> Bool {
   claim result == every day: Int {
-    trays_held(@tickets, name, day) + trays_of(ticket, name, day)
+    rules.trays_held(@tickets, name, day) + trays_of(ticket, name, day)
       <= (@machines.get(name)?.trays else 0)
   }
 

@@ -24,18 +24,20 @@ spec fn held_in_setter(machine: Machine?, trays: Int) -> Int {
 proof fn rules_allow_next(bookings: Bookings, tickets: [Ticket], at: Int) {
   require 0 <= at < tickets.size and identical(bookings.tickets[..], tickets[..at])
   require bookings.used_eggs.is_empty() and bookings.outages.is_empty()
-  claim if keep_rules(bookings.machines, bookings.eggs, tickets) { bookings.can_hold(tickets[at]) }
+  claim if rules.keep_rules(bookings.machines, bookings.eggs, tickets) {
+    rules.can_hold(bookings, tickets[at])
+  }
 
   ticket = tickets[at]
-  if keep_rules(bookings.machines, bookings.eggs, tickets) {
+  if rules.keep_rules(bookings.machines, bookings.eggs, tickets) {
     prove every lot: Lot {
       eggs_held(tickets[..at], lot) + eggs_of(ticket, lot) <= eggs_held(tickets, lot)
     }
 
     prove every name: Text {
       every day: Int {
-        trays_held(tickets[..at], name, day) + trays_of(ticket, name, day)
-          <= trays_held(tickets, name, day)
+        rules.trays_held(tickets[..at], name, day) + trays_of(ticket, name, day)
+          <= rules.trays_held(tickets, name, day)
       }
     }
   }

@@ -4,7 +4,7 @@ part of planner
 // No farmer is turned away from a day for which anyone could have written a ticket, with any choice
 // of eggs and machines.
 pub proof fn no_day_is_refused_in_vain(bookings: Bookings, ticket: Ticket, today: Day) {
-  claim if bookings.can_book(ticket)
+  claim if rules.can_book(bookings, ticket)
       and Schedule.for_delivery(ticket.schedule.delivery, ticket.order.breed, today)
         == ticket.schedule {
     can_deliver(
@@ -14,7 +14,7 @@ pub proof fn no_day_is_refused_in_vain(bookings: Bookings, ticket: Ticket, today
     )
   }
 
-  if bookings.can_book(ticket) {
+  if rules.can_book(bookings, ticket) {
     eggs_were_on_hand(bookings, ticket)
     space_was_on_hand(bookings, ticket, :setter)
     space_was_on_hand(bookings, ticket, :hatcher)  // The same argument holds for both stages.
@@ -22,7 +22,7 @@ pub proof fn no_day_is_refused_in_vain(bookings: Bookings, ticket: Ticket, today
 }
 
 proof fn eggs_were_on_hand(bookings: Bookings, ticket: Ticket) {
-  require bookings.can_book(ticket)
+  require rules.can_book(bookings, ticket)
 
   claim ticket.eggs.values().sum()
     <= eggs_on_hand(bookings, ticket.order.breed, ticket.schedule.set)
@@ -43,7 +43,7 @@ proof fn eggs_were_on_hand(bookings: Bookings, ticket: Ticket) {
 }
 
 proof fn space_was_on_hand(bookings: Bookings, ticket: Ticket, stage: Stage) {
-  require bookings.can_book(ticket)
+  require rules.can_book(bookings, ticket)
 
   claim places(ticket.loads, stage)
     <= space_on_hand(bookings, stage, ticket.schedule.days_in(stage))

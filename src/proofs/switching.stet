@@ -12,7 +12,7 @@ spec fn is_rearranged(
   rest: Span,
   from: Day?,
 ) -> Bool {
-  is_sound(ticket, bookings.machines)
+  rules.is_sound(ticket, bookings.machines)
     and rest.last == ticket.schedule.days_in(stage).last
     and rest.first == (from else ticket.schedule.days_in(stage).first)
     and (every name, load in staying { ticket.loads.get(name) == load })
@@ -39,7 +39,7 @@ proof fn switch_keeps_rules(
       <= places(ticket.loads, other)
   }
 
-  claim bookings.can_replace(ticket, Ticket { ..ticket, loads })
+  claim rules.can_replace(bookings, ticket, Ticket { ..ticket, loads })
 
   after = Ticket { ..ticket, loads }
   prove every name, load in loads {
@@ -56,7 +56,7 @@ proof fn switch_keeps_rules(
     every part in load.late { part.from <= ticket.schedule.days_in(load.stage).last }
   }
 
-  prove is_sound(after, bookings.machines)
+  prove rules.is_sound(after, bookings.machines)
   prove every name: Text {
     every day: Int {
       trays_of(after, name, day) <= trays_of(ticket, name, day)
@@ -85,7 +85,7 @@ proof fn switch_clears_stage(
   claim is_clear(bookings, Ticket { ..ticket, loads }, stage, today)
   claim leaves_the_rest(bookings, ticket, Ticket { ..ticket, loads }, stage, today)
 
-  prove every name, _ in added { bookings.is_in_service(name, rest.first) }
+  prove every name, _ in added { rules.is_in_service(bookings, name, rest.first) }
 }
 
 proof fn joined_fits(both: Load, had: Load?, added: Load, from: Day?, eggs_per_tray: Int) {
