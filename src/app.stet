@@ -98,7 +98,7 @@ pub fn App.change(edit self, done: Str, apply: fn(edit Hatchery) fails Refusal) 
       storage.Problem(problem) => "Not saved: {problem}"
       io.Error(failure) => {
         var problem = "Not saved: {failure.unquoted()}"
-        @records.put_back(@hatchery.value) catch _ {
+        @records.undo_save(@hatchery.value) catch _ {
           problem.add("\nThe change may be in the file anyway, so check at the next start.")
         }
 

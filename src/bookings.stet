@@ -68,7 +68,7 @@ pub fn Bookings.new(
     invariant rules.keep_rules(bookings.machines, bookings.eggs, bookings.tickets)
 
     proof rules_allow_next(bookings, tickets, at)
-    if not bookings.has_room_for(ticket) { fail DoesNotFit { ticket: ticket.number } }
+    if not bookings.can_hold(ticket) { fail DoesNotFit { ticket: ticket.number } }
     bookings.tickets.push(ticket)
   }
 
@@ -132,7 +132,7 @@ pub spec fn Bookings.has_moved_eggs(
 pub fn Bookings.give_eggs(edit self, index: Size, laid: Day, count: Count) {
   proved require index < @tickets.size
   proved require @tickets[index].schedule.set - 7 <= laid <= @tickets[index].schedule.set
-  proved require count <= rules.eggs_left(self, Lot { breed: @tickets[index].order.breed, laid })
+  proved require count <= rules.free_eggs(self, Lot { breed: @tickets[index].order.breed, laid })
   proved require count <= @tickets[index].eggs_lacking() and rules.has_all_places(@tickets[index])
 
   claim @has_moved_eggs(old self, index, laid, count)
@@ -172,13 +172,13 @@ pub fn Bookings.add(edit self, take ticket: Ticket) {
   claim identical(@tickets, if succeeds { old @tickets + [old ticket] } else { old @tickets })
   claim identical(@machines, old @machines) and identical(@eggs, old @eggs)
 
-  if not @accepts(ticket) { fail DoesNotFit { ticket: ticket.number } }
+  if not @can_book(ticket) { fail DoesNotFit { ticket: ticket.number } }
   @tickets.push(ticket)
 }
 
 // Books a ticket again just as it was, in its place by number. Returns that position.
-pub fn Bookings.put_back(edit self, take ticket: Ticket) -> Size {
-  proved require rules.can_put_back(self, ticket)
+pub fn Bookings.reopen(edit self, take ticket: Ticket) -> Size {
+  proved require rules.can_reopen(self, ticket)
 
   claim result < @tickets.size and identical(@tickets[result], old ticket)
   claim identical(@tickets.without(result), (old @tickets)[..])

@@ -75,7 +75,7 @@ test "a short ticket is kept with all its trays, but is never booked as a new on
   var short = sample_ticket(1, 50, set: 100)
   if each(true, false) { short.eggs[100] = 49 } else { short.eggs.clear() }
   expect not bookings.takes(short)
-  expect Bookings.new(bookings.machines, bookings.eggs, [short]).trays_booked("S", 100) == 5
+  expect Bookings.new(bookings.machines, bookings.eggs, [short]).trays_held("S", 100) == 5
 }
 
 test "a short ticket may have fewer places than planned, but not fewer than it has eggs" {
@@ -115,7 +115,7 @@ test "late trays are held only from their day, and never by a new order" {
   from = each(125, 126, 135, 136)
   both = each([first, switched_on(from)], [switched_on(from), first])
   if from is 126 | 135 {
-    expect Bookings.new(bookings.machines, bookings.eggs, both).trays_booked("S", from) == 5
+    expect Bookings.new(bookings.machines, bookings.eggs, both).trays_held("S", from) == 5
   } else {
     expect Bookings.new(bookings.machines, bookings.eggs, both) fails DoesNotFit { .. }
   }

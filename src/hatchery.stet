@@ -291,7 +291,7 @@ fn Hatchery.next_number(self) -> Size { @bookings.tickets.size + @closed.size + 
 // Every change closes that screen, so the offer is still good.
 // allow(slow-guard): booking makes the same check anyway, and it's a small part of saving a ticket.
 pub fn Hatchery.book(edit self, ticket: Ticket, today: Day) {
-  require ticket.number == @next_number() and @bookings.accepts(ticket)
+  require ticket.number == @next_number() and @bookings.can_book(ticket)
 
   claim fails
     == (ticket.schedule.set < today or not sharing.serves_short_tickets(old @bookings, today))
@@ -341,7 +341,7 @@ pub fn Hatchery.reopen(edit self, number: Size, today: Day) {
     entry.ticket.number == number
       and entry.outcome is :canceled
       and today <= entry.ticket.schedule.set
-      and rules.can_put_back(old @bookings, entry.ticket)
+      and rules.can_reopen(old @bookings, entry.ticket)
   }
 
   claim if succeeds { has_reopened(old self, self, number) } else { identical(self, old self) }
@@ -356,8 +356,11 @@ pub fn Hatchery.reopen(edit self, number: Size, today: Day) {
   ClosedTicket { ticket, outcome } = @closed[at]
   if outcome is not :canceled { fail Refusal.not_canceled }
   if ticket.is_set(today) { fail Refusal.too_late_to_reopen(ticket.schedule.set) }
-  if @bookings.obstacle_to(ticket) is some(obstacle) { fail Refusal.cannot_reopen(obstacle) }
-  index = @bookings.put_back(ticket)
+  if @bookings.obstacle_to_reopening(ticket) is some(obstacle) {
+    fail Refusal.cannot_reopen(obstacle)
+  }
+
+  index = @bookings.reopen(ticket)
   _ = @closed.remove(at)
   sharing.fill(edit @bookings, index)
   prove is_as_it_was(@bookings.tickets[index], (old @closed)[at].ticket)

@@ -614,7 +614,7 @@ fn Trial.switch(edit self, index: Size) {
     expect (loads.get(name)?.trays else 0) == stays.sum(stay => stay.trays)
     expect (loads.get(name)?.eggs else 0) == stays.sum(stay => stay.eggs)
     for day in ticket.schedule.set - 1..=ticket.schedule.delivery + 1 {
-      expect @real.bookings.trays_booked(name, day) == (@model.used_trays.get((name, day)) else 0)
+      expect @real.bookings.trays_held(name, day) == (@model.used_trays.get((name, day)) else 0)
     }
   }
 

@@ -33,7 +33,7 @@ spec fn eggs_on_hand(bookings: Bookings, breed: Breed, set: Day) -> Int {
 }
 
 spec fn left_from(bookings: Bookings, breed: Breed, laid: Int) -> Int {
-  if Day.of(laid) is some(day) { rules.eggs_left(bookings, Lot { breed, laid: day }) } else { 0 }
+  if Day.of(laid) is some(day) { rules.free_eggs(bookings, Lot { breed, laid: day }) } else { 0 }
 }
 
 pub spec fn space_on_hand(bookings: Bookings, stage: Stage, span: Span) -> Int {
@@ -43,7 +43,7 @@ pub spec fn space_on_hand(bookings: Bookings, stage: Stage, span: Span) -> Int {
 spec fn space_in(bookings: Bookings, name: Str, stage: Stage, span: Span) -> Int {
   machine = bookings.machines.get(name) else return 0
   if machine.stage != stage { return 0 }
-  rules.trays_left(bookings, name, span) * machine.eggs_per_tray
+  rules.free_trays(bookings, name, span) * machine.eggs_per_tray
 }
 
 // Returns every reason that the order can't be delivered on this day.
@@ -211,7 +211,7 @@ fn free_from(bookings: Bookings, breed: Breed, laid: Int) -> Int {
 fn pick_eggs(bookings: Bookings, breed: Breed, set: Day, needed: Size) -> Map<Day, Count> {
   claim result.values().sum() == min(needed, eggs_on_hand(bookings, breed, set))
   claim every laid, count in result {
-    set - 7 <= laid <= set and count <= rules.eggs_left(bookings, Lot { breed, laid })
+    set - 7 <= laid <= set and count <= rules.free_eggs(bookings, Lot { breed, laid })
   }
 
   var picked = Map<Day, Count>(), left: Int = needed
@@ -220,7 +220,7 @@ fn pick_eggs(bookings: Bookings, breed: Breed, set: Day, needed: Size) -> Map<Da
       == max(0, needed - range_list(set - 7, laid).sum(day => left_from(bookings, breed, day)))
     invariant picked.values().sum() + left == needed
     invariant every day, count in picked {
-      set - 7 <= day < laid and count <= rules.eggs_left(bookings, Lot { breed, laid: day })
+      set - 7 <= day < laid and count <= rules.free_eggs(bookings, Lot { breed, laid: day })
     }
 
     count = min(left, free_from(bookings, breed, laid))
@@ -238,8 +238,8 @@ spec fn is_room(room: Room, bookings: Bookings, stage: Stage, span: Span) -> Boo
   bookings.machines.get(room.name) is some(machine)
     and machine.stage == stage
     and machine.eggs_per_tray == room.eggs_per_tray
-    and room.eggs == rules.trays_left(bookings, room.name, span) * room.eggs_per_tray
-    and rules.trays_left(bookings, room.name, span) <= rates.max_count
+    and room.eggs == rules.free_trays(bookings, room.name, span) * room.eggs_per_tray
+    and rules.free_trays(bookings, room.name, span) <= rates.max_count
 }
 
 spec fn are_apart(rooms: [Room]) -> Bool {
@@ -344,6 +344,6 @@ pub spec fn is_placed(bookings: Bookings, name: Str, load: Load, span: Span) -> 
   bookings.machines.get(name) is some(machine)
     and machine.stage == load.stage
     and (load.trays - 1) * machine.eggs_per_tray < load.eggs <= load.trays * machine.eggs_per_tray
-    and load.trays <= rules.trays_left(bookings, name, span)
+    and load.trays <= rules.free_trays(bookings, name, span)
     and load.late.is_empty()
 }

@@ -1,5 +1,8 @@
 // What it means for tickets to keep the rules about machines and eggs. These are specs, so they're
 // never run. They're kept apart from the code, so that one slip can't change both.
+//
+// Code that answers to a spec has the same name, as `Bookings.can_book` does for `can_book`. Where
+// the clerk needs a reason, it's `obstacle_to_reopening` for `can_reopen`, and so on.
 import ./bookings { Bookings, Lot, Machine }
 import ./breeds { former_times }
 import ./rates { Count }
@@ -81,7 +84,7 @@ pub spec fn has_all_places(ticket: Ticket) -> Bool {
 
 // Whether the rules would still hold with one more ticket.
 pub spec fn can_hold(bookings: Bookings, ticket: Ticket) -> Bool {
-  is_sound(ticket, bookings.machines) and leaves_eggs(bookings, ticket) and every name: Text {
+  is_sound(ticket, bookings.machines) and can_take_eggs(bookings, ticket) and every name: Text {
     every day: Int {
       trays_held(bookings.tickets, name, day) + trays_of(ticket, name, day)
         <= (bookings.machines.get(name)?.trays else 0)
@@ -93,12 +96,12 @@ pub spec fn can_hold(bookings: Bookings, ticket: Ticket) -> Bool {
 pub spec fn can_book(bookings: Bookings, ticket: Ticket) -> Bool {
   is_sound(ticket, bookings.machines)
     and is_filled(ticket)
-    and leaves_eggs(bookings, ticket)
-    and leaves_trays(bookings, ticket)
+    and can_take_eggs(bookings, ticket)
+    and can_take_trays(bookings, ticket)
 }
 
 // A ticket that's reopened may be short or switched, but its machines have to be in service too.
-pub spec fn can_put_back(bookings: Bookings, ticket: Ticket) -> Bool {
+pub spec fn can_reopen(bookings: Bookings, ticket: Ticket) -> Bool {
   can_hold(bookings, ticket) and avoids_outages(ticket, bookings)
 }
 
@@ -115,16 +118,16 @@ pub spec fn can_replace(bookings: Bookings, before: Ticket, after: Ticket) -> Bo
   }
 }
 
-pub spec fn leaves_eggs(bookings: Bookings, ticket: Ticket) -> Bool {
+pub spec fn can_take_eggs(bookings: Bookings, ticket: Ticket) -> Bool {
   every laid, count in ticket.eggs {
-    count <= eggs_left(bookings, Lot { breed: ticket.order.breed, laid })
+    count <= free_eggs(bookings, Lot { breed: ticket.order.breed, laid })
   }
 }
 
-pub spec fn leaves_trays(bookings: Bookings, ticket: Ticket) -> Bool {
+pub spec fn can_take_trays(bookings: Bookings, ticket: Ticket) -> Bool {
   every name, load in ticket.loads {
     load.late.is_empty()
-      and load.trays <= trays_left(bookings, name, ticket.schedule.days_in(load.stage))
+      and load.trays <= free_trays(bookings, name, ticket.schedule.days_in(load.stage))
   }
 }
 
@@ -141,7 +144,7 @@ pub spec fn is_in_service(bookings: Bookings, name: Str, day: Int) -> Bool {
   outage is :back_on(back) and back <= day
 }
 
-pub spec fn eggs_left(bookings: Bookings, lot: Lot) -> Int {
+pub spec fn free_eggs(bookings: Bookings, lot: Lot) -> Int {
   max(
     0,
     (bookings.eggs.get(lot) else 0) - eggs_held(bookings.tickets, lot) - bookings.eggs_used(lot),
@@ -149,19 +152,19 @@ pub spec fn eggs_left(bookings: Bookings, lot: Lot) -> Int {
 }
 
 // The trays that a machine has free on every one of these days.
-pub spec fn trays_left(bookings: Bookings, name: Str, span: Span) -> Int {
+pub spec fn free_trays(bookings: Bookings, name: Str, span: Span) -> Int {
   if not is_in_service(bookings, name, span.first) { return 0 }
   (bookings.machines.get(name)?.trays else 0)
-    - most_held(bookings.tickets, name, span.first, span.last)
+    - peak_trays(bookings.tickets, name, span.first, span.last)
 }
 
-pub spec fn most_held(tickets: [Ticket], name: Str, first: Int, last: Int) -> Int {
+pub spec fn peak_trays(tickets: [Ticket], name: Str, first: Int, last: Int) -> Int {
   decreases last - first
   claim every day in first..=last { trays_held(tickets, name, day) <= result }
   claim last < first or any day in first..=last { trays_held(tickets, name, day) == result }
 
   on_last = trays_held(tickets, name, last)
-  if last <= first { on_last } else { max(most_held(tickets, name, first, last - 1), on_last) }
+  if last <= first { on_last } else { max(peak_trays(tickets, name, first, last - 1), on_last) }
 }
 
 pub spec fn trays_held(tickets: [Ticket], name: Str, day: Int) -> Int {

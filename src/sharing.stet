@@ -15,7 +15,7 @@ pub spec fn lose_nothing(before: [Ticket], after: [Ticket]) -> Bool {
 // Whether no tickets were given eggs that weren't free.
 pub spec fn gives_only_free_eggs(before: Bookings, after: Bookings) -> Bool {
   every lot: Lot {
-    eggs_held(after.tickets, lot) <= eggs_held(before.tickets, lot) + rules.eggs_left(before, lot)
+    eggs_held(after.tickets, lot) <= eggs_held(before.tickets, lot) + rules.free_eggs(before, lot)
   }
 }
 
@@ -40,7 +40,7 @@ pub spec fn is_served(bookings: Bookings, ticket: Ticket) -> Bool {
     or not rules.has_all_places(ticket)
     or every lot: Lot {
       if lot.breed == ticket.order.breed and 0 <= ticket.schedule.set - lot.laid <= 7 {
-        rules.eggs_left(bookings, lot) == 0
+        rules.free_eggs(bookings, lot) == 0
       }
     }
 }
@@ -52,7 +52,7 @@ pub spec fn takes_only_missing_eggs(before: Bookings, after: Bookings) -> Bool {
     every at in 0..after.tickets.size {
       if eggs_of(after.tickets[at], lot) < eggs_of(before.tickets[at], lot) {
         (after.eggs.get(lot) else 0) < (before.eggs.get(lot) else 0)
-          and rules.eggs_left(after, lot) == 0
+          and rules.free_eggs(after, lot) == 0
           and gain_none_of(before.tickets, after.tickets, lot)
       }
     }
@@ -102,8 +102,8 @@ pub spec fn only_tops_up(before: Bookings, after: Bookings, today: Day) -> Bool 
     and lose_nothing(before.tickets, after.tickets)
     and gives_only_free_eggs(before, after)
     and every lot: Lot {
-      rules.eggs_left(after, lot) <= rules.eggs_left(before, lot)
-        and (rules.eggs_left(before, lot) > 0 or gain_none_of(before.tickets, after.tickets, lot))
+      rules.free_eggs(after, lot) <= rules.free_eggs(before, lot)
+        and (rules.free_eggs(before, lot) > 0 or gain_none_of(before.tickets, after.tickets, lot))
     }
 }
 
@@ -217,7 +217,7 @@ pub fn fill(edit bookings: Bookings, index: Size) {
   (breed, set) = (bookings.tickets[index].order.breed, bookings.tickets[index].schedule.set)
   for day in set - max_storage_days..set + 1 {
     invariant bookings.tickets[index].eggs_lacking() == 0 or every lot: Lot {
-      if lot.breed == breed and set - 7 <= lot.laid < day { rules.eggs_left(bookings, lot) == 0 }
+      if lot.breed == breed and set - 7 <= lot.laid < day { rules.free_eggs(bookings, lot) == 0 }
     }
 
     lacking = bookings.tickets[index].eggs_lacking()

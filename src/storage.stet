@@ -154,7 +154,7 @@ pub fn Records.save(edit self, current: Hatchery) {
 }
 
 // Undoes a failed save, if it had already replaced the file.
-pub fn Records.put_back(edit self, kept: Hatchery) {
+pub fn Records.undo_save(edit self, kept: Hatchery) {
   claim every Records.save(_, saved) returned _ { identical(saved, kept) }
   claim identical(@seen, old @seen) or @seen.bytes == Saved.of(kept).encode()
 

@@ -1,4 +1,5 @@
 // Counts what's free, and checks a ticket against it. Nothing here changes the bookings.
+// A function that has a spec of the same name in rules.stet is proved to agree with it.
 part of bookings
 
 pub fn Bookings.eggs_used(self, lot: Lot) -> EggTotal { @used_eggs.get(lot) else 0 }
@@ -19,14 +20,14 @@ pub fn Bookings.promised_eggs(self, lot: Lot) -> i128 {
 }
 
 pub fn Bookings.free_eggs(self, lot: Lot) -> Int {
-  claim result == rules.eggs_left(self, lot)
+  claim result == rules.free_eggs(self, lot)
   claim 0 <= result <= (@eggs.get(lot) else 0)
   claim never panics
 
   Int(max(0, (@eggs.get(lot) else 0) - @promised_eggs(lot)))
 }
 
-pub fn Bookings.trays_booked(self, name: Str, day: Int) -> Int {
+pub fn Bookings.trays_held(self, name: Str, day: Int) -> Int {
   claim result == rules.trays_held(@tickets, name, day)
   claim never panics
 
@@ -43,18 +44,18 @@ pub fn Bookings.trays_booked(self, name: Str, day: Int) -> Int {
 fn Bookings.peak_trays(self, name: Str, span: Span) -> Int {
   claim every day in span.first..=span.last { rules.trays_held(@tickets, name, day) <= result }
   claim any day in span.first..=span.last { rules.trays_held(@tickets, name, day) == result }
-  claim result == rules.most_held(@tickets, name, span.first, span.last)
+  claim result == rules.peak_trays(@tickets, name, span.first, span.last)
   claim 0 <= result <= (@machines.get(name)?.trays else 0)
   claim never panics
 
-  var peak = @trays_booked(name, span.last)
-  for day in span.first..span.last { peak = max(peak, @trays_booked(name, day)) }
+  var peak = @trays_held(name, span.last)
+  for day in span.first..span.last { peak = max(peak, @trays_held(name, day)) }
   peak
 }
 
 // Returns how many trays a new ticket could have on all of these days.
 pub fn Bookings.free_trays(self, name: Str, span: Span) -> Int {
-  claim result == rules.trays_left(self, name, span)
+  claim result == rules.free_trays(self, name, span)
   claim 0 <= result <= (@machines.get(name)?.trays else 0)
   claim never panics
 
@@ -100,25 +101,25 @@ pub fn Bookings.affected_by(self, name: Str, today: Day) -> List<Size> {
   })
 }
 
-pub fn Bookings.accepts(self, ticket: Ticket) -> Bool {
+pub fn Bookings.can_book(self, ticket: Ticket) -> Bool {
   claim result == rules.can_book(self, ticket)
   claim never panics
 
   ticket.is_complete()
     and ticket.has_breeds_times()
     and @has_eggs_for(ticket)
-    and @has_machines_for(ticket)
-    and @has_trays_for(ticket)
+    and @has_own_trays(ticket)
+    and @can_take_trays(ticket)
 }
 
-fn Bookings.has_room_for(self, ticket: Ticket) -> Bool {
+fn Bookings.can_hold(self, ticket: Ticket) -> Bool {
   claim result == rules.can_hold(self, ticket)
   claim never panics
 
   ticket.is_planned()
     and ticket.has_breeds_times()
     and @has_eggs_for(ticket)
-    and @has_machines_for(ticket)
+    and @has_own_trays(ticket)
     and ticket.loads.all((name, _) => @has_trays_each_day(ticket, name))
 }
 
@@ -131,16 +132,16 @@ pub type Obstacle =
   | trays_taken(name: Text)
 
 // Returns the first that it finds.
-pub fn Bookings.obstacle_to(self, ticket: Ticket) -> Obstacle? {
-  claim (result is none) == rules.can_put_back(self, ticket)
+pub fn Bookings.obstacle_to_reopening(self, ticket: Ticket) -> Obstacle? {
+  claim (result is none) == rules.can_reopen(self, ticket)
 
   // A closed ticket isn't checked when its file is read.
   if not (ticket.is_planned() and ticket.has_breeds_times()) { return :wrong_plan }
-  @obstacle_in_store(ticket) else @obstacle_in_machines(ticket)
+  @obstacle_to_taking_eggs(ticket) else @obstacle_in_machines(ticket)
 }
 
-fn Bookings.obstacle_in_store(self, ticket: Ticket) -> Obstacle? {
-  claim (result is none) == rules.leaves_eggs(self, ticket)
+fn Bookings.obstacle_to_taking_eggs(self, ticket: Ticket) -> Obstacle? {
+  claim (result is none) == rules.can_take_eggs(self, ticket)
 
   for laid, count in ticket.eggs {
     free = @free_eggs(Lot { breed: ticket.order.breed, laid })
@@ -152,7 +153,7 @@ fn Bookings.obstacle_in_store(self, ticket: Ticket) -> Obstacle? {
 
 fn Bookings.obstacle_in_machines(self, ticket: Ticket) -> Obstacle? {
   claim (result is none)
-    == (@has_machines_for(ticket)
+    == (@has_own_trays(ticket)
       and rules.avoids_outages(ticket, self)
       and ticket.loads.all((name, _) => @has_trays_each_day(ticket, name)))
 
@@ -166,12 +167,12 @@ fn Bookings.obstacle_in_machines(self, ticket: Ticket) -> Obstacle? {
 }
 
 fn Bookings.has_eggs_for(self, ticket: Ticket) -> Bool {
-  claim result == rules.leaves_eggs(self, ticket)
+  claim result == rules.can_take_eggs(self, ticket)
 
   ticket.eggs.all((laid, count) => count <= @free_eggs(Lot { breed: ticket.order.breed, laid }))
 }
 
-fn Bookings.has_machines_for(self, ticket: Ticket) -> Bool {
+fn Bookings.has_own_trays(self, ticket: Ticket) -> Bool {
   claim result == rules.has_own_trays(ticket, @machines)
 
   ticket.loads.all((name, load) => @has_machine_for(ticket, name, load))
@@ -184,8 +185,8 @@ fn Bookings.has_machine_for(self, ticket: Ticket, name: Str, load: Load) -> Bool
     and load.late.all(part => part.from <= ticket.schedule.days_in(load.stage).last)
 }
 
-fn Bookings.has_trays_for(self, ticket: Ticket) -> Bool {
-  claim result == rules.leaves_trays(self, ticket)
+fn Bookings.can_take_trays(self, ticket: Ticket) -> Bool {
+  claim result == rules.can_take_trays(self, ticket)
 
   ticket.loads.all((name, load) => {
     load.late.is_empty() and load.trays <= @free_trays(name, ticket.schedule.days_in(load.stage))
@@ -203,7 +204,7 @@ fn Bookings.has_trays_each_day(self, ticket: Ticket, name: Str) -> Bool {
   span = ticket.schedule.days_in(load.stage)
   trays = @machines.get(name)?.trays else 0
   for day in span.first..span.last + 1 {
-    if @trays_booked(name, day) + ticket.trays_in(name, day) > trays { return false }
+    if @trays_held(name, day) + ticket.trays_in(name, day) > trays { return false }
   }
 
   true

@@ -60,7 +60,7 @@ fn by_machine(booked: Bookings, day: Day) -> List<Text> {
 
 // Returns the trays in use, and the total. A machine that's out has only those, so none is free.
 fn trays_on(booked: Bookings, name: Str, day: Day) -> (Int, Int) {
-  used = booked.trays_booked(name, day)
+  used = booked.trays_held(name, day)
   (used, if booked.outage_on(name, day) is none { booked.machines[name].trays } else { used })
 }
 

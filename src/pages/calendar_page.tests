@@ -40,7 +40,7 @@ test "however many jobs and machines a day has, each of them can be read" {
   words = " {seen.split_in(ascii_set(" ,\n")).list().join(" ")} "
   for number in 1..=orders { expect words.contains(" {verb} {number} ") }
   for name, _ in desk.app.hatchery.bookings.machines {
-    booked = desk.app.hatchery.bookings.trays_booked(name, desk.app.today + days_on)
+    booked = desk.app.hatchery.bookings.trays_held(name, desk.app.today + days_on)
     expect words.contains(" {name} {booked}/6 ")
   }
 
