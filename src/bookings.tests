@@ -87,8 +87,8 @@ test "a short ticket may have fewer places than planned, but not fewer than it h
   if eggs < 30 {
     expect Bookings.new(bookings.machines, bookings.eggs, [short]) fails DoesNotFit { ticket: 1 }
   } else {
-    expect Bookings.new(bookings.machines, bookings.eggs, [short]).tickets[0].is_reduced()
-      == (eggs < 50)
+    expect Bookings.new(bookings.machines, bookings.eggs, [short]).tickets[0].has_all_places()
+      == (eggs == 50)
   }
 }
 
@@ -129,5 +129,5 @@ test "an outage that ends before a ticket's trays begin doesn't affect it" {
   ticket.loads["S"].late.push(LateTrays { from: 120, trays: 2 })
   back = each(120, 121)
   bookings.set_outage("S", :back_on(back))
-  expect bookings.is_affected(ticket, "S", today: 110) == (back == 121)
+  expect bookings.is_affected(ticket, "S", from: 110) == (back == 121)
 }

@@ -166,7 +166,7 @@ pub fn owes_eggs(bookings: Bookings, today: Day) -> Bool {
       wanted.has(lot) == any other in bookings.tickets[..at] { could_use(other, lot, today) }
     }
 
-    if ticket.is_set(today) or not ticket.is_short() or ticket.is_reduced() { continue }
+    if ticket.is_set(today) or not ticket.is_short() or not ticket.has_all_places() { continue }
     add_fresh_lots(ticket, edit wanted)
   }
 
@@ -213,7 +213,7 @@ pub fn fill(edit bookings: Bookings, index: Size) {
   claim (old bookings).tickets[index].is_short() or identical(bookings, old bookings)
   claim rules.has_all_places((old bookings).tickets[index]) or identical(bookings, old bookings)
 
-  if bookings.tickets[index].is_reduced() { return }
+  if not bookings.tickets[index].has_all_places() { return }
   (breed, set) = (bookings.tickets[index].order.breed, bookings.tickets[index].schedule.set)
   for day in set - max_storage_days..set + 1 {
     invariant bookings.tickets[index].eggs_lacking() == 0 or every lot: Lot {

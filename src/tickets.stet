@@ -2,6 +2,7 @@
 import ./breeds { Breed, former_times }
 import ./days { Day }
 import ./rates { Count, Rates }
+import ./rules
 
 pub data Order { farmer: Text, breed: Breed, ducklings: Count, wanted: Day }
 
@@ -99,9 +100,11 @@ pub fn Ticket.eggs_at(self, stage: Stage) -> Size {
   }
 }
 
-// Whether it was switched with fewer eggs than planned, and so has no place for more.
-pub fn Ticket.is_reduced(self) -> Bool {
-  @eggs_placed(:setter) < @eggs_for(:setter) or @eggs_placed(:hatcher) < @eggs_for(:hatcher)
+// A ticket that was switched with fewer eggs than planned gave up the places for the rest.
+pub fn Ticket.has_all_places(self) -> Bool {
+  claim result == rules.has_all_places(self)
+
+  @eggs_placed(:setter) >= @eggs_for(:setter) and @eggs_placed(:hatcher) >= @eggs_for(:hatcher)
 }
 
 pub fn Ticket.eggs_lacking(self) -> Int { @eggs_for(:setter) - @egg_count() }

@@ -42,14 +42,19 @@ pub fn Bookings.trays_held(self, name: Str, day: Int) -> Int {
 
 // Returns the most trays that are booked on any of these days.
 fn Bookings.peak_trays(self, name: Str, span: Span) -> Int {
-  claim every day in span.first..=span.last { rules.trays_held(@tickets, name, day) <= result }
-  claim any day in span.first..=span.last { rules.trays_held(@tickets, name, day) == result }
   claim result == rules.peak_trays(@tickets, name, span.first, span.last)
   claim 0 <= result <= (@machines.get(name)?.trays else 0)
   claim never panics
 
   var peak = @trays_held(name, span.last)
-  for day in span.first..span.last { peak = max(peak, @trays_held(name, day)) }
+  for day in span.first..span.last {
+    invariant every other in span.first..day { rules.trays_held(@tickets, name, other) <= peak }
+    invariant rules.trays_held(@tickets, name, span.last) <= peak
+    invariant peak <= rules.peak_trays(@tickets, name, span.first, span.last)
+
+    peak = max(peak, @trays_held(name, day))
+  }
+
   peak
 }
 
@@ -71,15 +76,16 @@ pub fn Bookings.outage_on(self, name: Str, day: Int) -> Outage? {
   if outage is :back_on(back) and day >= back { none } else { outage }
 }
 
-// Whether an open ticket holds trays in the machine on a day, from today on, when that's out.
-pub fn Bookings.is_affected(self, ticket: Ticket, name: Str, today: Day) -> Bool {
+// Whether an open ticket holds trays in the machine on a day when that's out. The days before
+// `from`, which is usually today, don't count.
+pub fn Bookings.is_affected(self, ticket: Ticket, name: Str, from: Day) -> Bool {
   claim result == any day: Int {
-    day >= today and trays_of(ticket, name, day) > 0 and not rules.is_in_service(self, name, day)
+    day >= from and trays_of(ticket, name, day) > 0 and not rules.is_in_service(self, name, day)
   }
 
   load = ticket.loads.get(name) else return false
   span = ticket.schedule.days_in(load.stage)
-  for day in max(today, span.first)..span.last + 1 {
+  for day in max(from, span.first)..span.last + 1 {
     if ticket.trays_in(name, day) > 0 { return @outage_on(name, day) is not none }
   }
 
@@ -107,7 +113,7 @@ pub fn Bookings.can_book(self, ticket: Ticket) -> Bool {
 
   ticket.is_complete()
     and ticket.has_breeds_times()
-    and @has_eggs_for(ticket)
+    and @obstacle_to_taking_eggs(ticket) is none
     and @has_own_trays(ticket)
     and @can_take_trays(ticket)
 }
@@ -118,7 +124,7 @@ fn Bookings.can_hold(self, ticket: Ticket) -> Bool {
 
   ticket.is_planned()
     and ticket.has_breeds_times()
-    and @has_eggs_for(ticket)
+    and @obstacle_to_taking_eggs(ticket) is none
     and @has_own_trays(ticket)
     and ticket.loads.all((name, _) => @has_trays_each_day(ticket, name))
 }
@@ -159,17 +165,16 @@ fn Bookings.obstacle_in_machines(self, ticket: Ticket) -> Obstacle? {
 
   for name, load in ticket.loads {
     if not @has_machine_for(ticket, name, load) { return :machine_changed(name) }
-    if @is_affected(ticket, name, ticket.schedule.set) { return :machine_out(name) }
+    if @is_out_on_its_days(ticket, name) { return :machine_out(name) }
     if not @has_trays_each_day(ticket, name) { return :trays_taken(name) }
   }
 
   none
 }
 
-fn Bookings.has_eggs_for(self, ticket: Ticket) -> Bool {
-  claim result == rules.can_take_eggs(self, ticket)
-
-  ticket.eggs.all((laid, count) => count <= @free_eggs(Lot { breed: ticket.order.breed, laid }))
+// Every day on which it holds trays counts, whatever the date, and none is before its set day.
+fn Bookings.is_out_on_its_days(self, ticket: Ticket, name: Str) -> Bool {
+  @is_affected(ticket, name, from: ticket.schedule.set)
 }
 
 fn Bookings.has_own_trays(self, ticket: Ticket) -> Bool {
