@@ -1,5 +1,4 @@
 // The state of the interface, and the one way in which it changes the hatchery.
-import io
 import ./breeds { Breed }
 import ./days { Day }
 import ./hatchery { Hatchery, Outcome, Refusal }
@@ -10,6 +9,7 @@ import ./pages/order_form
 import ./pages/tickets_page
 import ./storage { Records }
 import ./tickets { Ticket, max_storage_days }
+import ./wording
 
 pub table Page | title: Str {
   tickets      | "Tickets"
@@ -69,6 +69,20 @@ pub fn App.open(edit self, page: Page) {
   @selected = if page is :eggs { max_storage_days } else { 0 }
 }
 
+pub fn App.refuse(edit self, refusal: Refusal) { @notice = :problem(refusal.message()) }
+
+// Returns the hatchery as a change would leave it, and saves nothing. If the change is refused, it
+// tells the clerk why, and returns none.
+pub fn App.try_out(edit self, apply: fn(edit Hatchery) fails Refusal) -> Hatchery? {
+  var changed = copy @hatchery.value
+  apply(edit changed) catch refusal {
+    @refuse(refusal)
+    return none
+  }
+
+  changed
+}
+
 // Makes a change and saves it, and only then shows it and closes the dialog. If either fails, the
 // hatchery and the dialog stay as they were.
 pub fn App.change(edit self, done: Str, apply: fn(edit Hatchery) fails Refusal) -> Bool {
@@ -87,25 +101,16 @@ pub fn App.change(edit self, done: Str, apply: fn(edit Hatchery) fails Refusal) 
   claim if result { @dialog is none }
   claim result or (identical(@hatchery, old @hatchery) and @notice is some(:problem(_)))
 
-  var changed = copy @hatchery.value
-  apply(edit changed) catch refusal {
-    @notice = :problem(refusal.message())
-    return false
-  }
-
-  @records.save(changed) catch e {
-    @notice = :problem(match e {
-      storage.Problem(problem) => "Not saved: {problem}"
-      io.Error(failure) => {
-        var problem = "Not saved: {failure.unquoted()}"
-        @records.undo_save(@hatchery.value) catch _ {
-          problem.add("\nThe change may be in the file anyway, so check at the next start.")
-        }
-
-        problem
+  changed = @try_out(apply) else return false
+  wording.explain_failure(() => @records.save(changed)) catch failure {
+    var problem = "Not saved: {failure.reason}"
+    if failure.is_from_disk {
+      @records.undo_save(@hatchery.value) catch _ {
+        problem.add("\nThe change may be in the file anyway, so check at the next start.")
       }
-    })
+    }
 
+    @notice = :problem(problem)
     return false
   }
 

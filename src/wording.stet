@@ -1,9 +1,11 @@
-// Puts plans into words.
+// Puts plans and failures into words.
+import io
 import ./bookings { Outage }
 import ./breeds { Breed }
 import ./days { Day }
 import ./planner { Shortage }
 import ./rates { Rates }
+import ./storage
 import ./tickets { Stage, Ticket }
 
 // This is only for showing. Egg counts are worked out from the whole numbers.
@@ -53,6 +55,19 @@ pub fn gain_lines(gained: [Ticket]) -> List<Text> {
   var lines: List<Text> = ["These tickets gained eggs, and are now as follows."]
   for ticket in gained { lines.push(lack_line(ticket)) }
   lines
+}
+
+// If it isn't from the disk, the program itself declined to write.
+pub data WriteFailure { reason: Text, is_from_disk: Bool }
+
+// Writes to the folder, and fails with words for the clerk.
+pub fn explain_failure(write: fn() fails storage.Problem | io.Error) {
+  write() catch e {
+    fail match e {
+      storage.Problem(problem) => WriteFailure { reason: "{problem}", is_from_disk: false }
+      io.Error(failure) => WriteFailure { reason: "{failure.unquoted()}", is_from_disk: true }
+    }
+  }
 }
 
 pub const date_changed = "The date has changed, so nothing was saved. Check this again."

@@ -84,12 +84,7 @@ fn submit(edit app: App, form: Form, earliest: Day) {
     today: app.today,
   }
 
-  var trial = copy app.hatchery.value
-  entry.apply(edit trial) catch refusal {
-    app.notice = :problem(refusal.message())
-    return
-  }
-
+  trial = app.try_out((edit kept) => entry.apply(edit kept)) else return
   changed = sharing.changed_tickets(app.hatchery.bookings, trial.bookings)
   if changed.is_empty() { return save(edit app, entry) }
   app.dialog = :egg_changes(Preview {

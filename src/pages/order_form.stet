@@ -56,11 +56,7 @@ fn check(edit app: App, form: Form) {
 
 fn answer_order(edit app: App, form: Form, order: Order) {
   if sharing.owes_eggs(app.hatchery.bookings, app.today) { return top_up(edit app, form, order) }
-  quote = app.hatchery.quote(order, app.today) catch refusal {
-    app.notice = :problem(refusal.message())
-    return
-  }
-
+  quote = app.hatchery.quote(order, app.today) catch refusal { return app.refuse(refusal) }
   app.dialog = :answer(Answer { form, order, quote })
 }
 

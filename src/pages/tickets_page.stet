@@ -1,12 +1,11 @@
 // The list of work tickets.
-import io
 import extra/term_ui as ui
 import ./batches_page
 import ./order_form
 import /src/app { App, Notice }
 import /src/bookings { Bookings }
 import /src/days { Day }
-import /src/hatchery { Hatchery, Outcome, Refusal }
+import /src/hatchery { Hatchery, Outcome }
 import /src/planner { Shortage }
 import /src/sharing
 import /src/storage
@@ -75,7 +74,7 @@ pub fn show(edit app: App) {
   if outcome is not none { return }
   if widgets.key('x', "cancel") {
     match hatchery.cancel_refusal(ticket, app.today) {
-      some(refusal) => app.notice = :problem(refusal.message())
+      some(refusal) => app.refuse(refusal)
       none => app.dialog = :cancel(ticket, "")
     }
   }
@@ -83,13 +82,13 @@ pub fn show(edit app: App) {
   if widgets.key('s', "switch") { offer_switch(edit app, ticket) }
   if widgets.key('l', "lost") {
     match hatchery.loss_refusal(ticket, app.today) {
-      some(refusal) => app.notice = :problem(refusal.message())
+      some(refusal) => app.refuse(refusal)
       none => app.dialog = :loss(ticket, "")
     }
   }
 
   if ticket.is_set_with_no_eggs(app.today) {
-    if widgets.key('h', "") { app.notice = :problem(Refusal.set_with_no_eggs.message()) }
+    if widgets.key('h', "") { app.refuse(:set_with_no_eggs) }
   } else if app.today >= ticket.schedule.delivery and widgets.key('h', "record hatch") {
     app.dialog = :batch(batches_page.Form.for_ticket(ticket))
   }
@@ -139,11 +138,8 @@ pub fn ticket_dialog(edit app: App, ticket: Ticket, outcome: Outcome?) {
 
 fn write_file(records: storage.Records, number: Size, lines: [Text]) -> Notice {
   name = "ticket-{number}.txt"
-  records.save_printout(name, lines) catch e {
-    return :problem(match e {
-      storage.Problem(problem) => "Not written: {problem}"
-      io.Error(failure) => "Not written: {failure.unquoted()}"
-    })
+  wording.explain_failure(() => records.save_printout(name, lines)) catch failure {
+    return :problem("Not written: {failure.reason}")
   }
 
   :done("Wrote {name} in the hatchery's folder.")
@@ -174,13 +170,10 @@ fn cancel(edit app: App, number: Size) {
 
 // The clerk is only asked if it would work.
 fn offer_reopening(edit app: App, ticket: Ticket) {
-  var trial = copy app.hatchery.value
-  trial.reopen(ticket.number, app.today) catch refusal {
-    app.notice = :problem(refusal.message())
-    return
+  today = app.today
+  if app.try_out((edit kept) => kept.reopen(ticket.number, today)) is not none {
+    app.dialog = :reopen(ticket)
   }
-
-  app.dialog = :reopen(ticket)
 }
 
 pub fn reopen_dialog(edit app: App, ticket: Ticket) {
@@ -210,14 +203,9 @@ pub type Switch {
 
 fn offer_switch(edit app: App, ticket: Ticket) {
   today = app.today
-  var trial = copy app.hatchery.value
-  shortages = trial.switch(ticket.number, today) catch refusal {
-    (app.dialog, app.notice) = (none, :problem(refusal.message()))
-    return
-  }
-
+  var shortages = List<Shortage>()
+  trial = app.try_out((edit kept) => shortages = kept.switch(ticket.number, today)) else return
   if not is_affected(app.hatchery.bookings, ticket, today) {
-    app.dialog = none
     app.notice = :problem("Ticket {ticket.number} has no trays in a machine that's out of service.")
     return
   }
@@ -259,7 +247,7 @@ fn save_switch(edit app: App, offer: Switch) {
     _ = app.change("Switched ticket {number}.", (edit kept) => _ = kept.switch(number, today))
   } else {
     // Other trays may be free now, or the machine may be back.
-    app.notice = :problem(wording.date_changed)
+    (app.dialog, app.notice) = (none, :problem(wording.date_changed))
     offer_switch(edit app, offer.ticket)
   }
 }

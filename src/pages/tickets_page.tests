@@ -1,3 +1,4 @@
+import io
 import system { FakeDisk }
 import /src/bookings { Bookings }
 import /src/desk { Desk, down, erase, escape, today }
