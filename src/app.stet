@@ -5,6 +5,7 @@ import ./hatchery { Hatchery, Outcome, Refusal }
 import ./pages/batches_page
 import ./pages/eggs_page
 import ./pages/machines_page
+import ./pages/message { Message }
 import ./pages/order_form
 import ./pages/tickets_page
 import ./storage { Records }
@@ -21,15 +22,12 @@ pub table Page | title: Str {
 
 pub type Dialog =
   | order(order_form.Form)
-  | waiting(order_form.Waiting)
   | answer(order_form.Answer)
   | ticket(Ticket, Outcome?)
   | cancel(Ticket, typed: Text)
-  | gains(canceled: Size, lines: List<Text>)
   | reopen(Ticket)
   | switch(tickets_page.Switch)
   | loss(Ticket, typed: Text)
-  | day(Day)
   | eggs(eggs_page.Form)
   | egg_changes(eggs_page.Preview)
   | batch(batches_page.Form)
@@ -37,7 +35,7 @@ pub type Dialog =
   | machine(machines_page.Form)
   | remove_machine(name: Text)
   | outage(machines_page.OutageForm)
-  | affected(machine: Text, numbers: List<Size>)
+  | message(Message)
 
 // What came of the last key.
 pub type Notice = done(Text) | problem(Text)
@@ -69,6 +67,8 @@ pub fn App.open(edit self, page: Page) {
   @selected = if page is :eggs { max_storage_days } else { 0 }
 }
 
+pub fn App.say(edit self, take done: Text) { @notice = :done(done) }
+
 pub fn App.refuse(edit self, refusal: Refusal) { @notice = :problem(refusal.message()) }
 
 // Returns the hatchery as a change would leave it, and saves nothing. If the change is refused, it
@@ -84,8 +84,8 @@ pub fn App.try_out(edit self, apply: fn(edit Hatchery) fails Refusal) -> Hatcher
 }
 
 // Makes a change and saves it, and only then shows it and closes the dialog. If either fails, the
-// hatchery and the dialog stay as they were.
-pub fn App.change(edit self, done: Str, apply: fn(edit Hatchery) fails Refusal) -> Bool {
+// hatchery and the dialog stay as they were, and the clerk is told why.
+pub fn App.change(edit self, apply: fn(edit Hatchery) fails Refusal) -> Bool {
   claim if result {
     last Records.save(_, saved) returned _ and identical(saved, @hatchery.value)
   }
@@ -114,6 +114,6 @@ pub fn App.change(edit self, done: Str, apply: fn(edit Hatchery) fails Refusal) 
     return false
   }
 
-  (@hatchery, @dialog, @notice) = (Frozen.of(changed), none, :done(done))
+  (@hatchery, @dialog) = (Frozen.of(changed), none)
   true
 }

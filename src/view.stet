@@ -7,6 +7,7 @@ import ./pages/batches_page
 import ./pages/calendar_page
 import ./pages/eggs_page
 import ./pages/machines_page
+import ./pages/message
 import ./pages/order_form
 import ./pages/tickets_page
 import ./widgets
@@ -67,15 +68,12 @@ fn page(edit app: App) {
 fn dialog(edit app: App, open: Dialog) {
   match open {
     :order(form) => order_form.form_dialog(edit app, form)
-    :waiting(waiting) => order_form.waiting_dialog(edit app, waiting)
     :answer(answer) => order_form.answer_dialog(edit app, answer)
     :ticket(ticket, outcome) => tickets_page.ticket_dialog(edit app, ticket, outcome)
     :cancel(ticket, typed) => tickets_page.cancel_dialog(edit app, ticket, typed)
-    :gains(canceled, lines) => widgets.tell(edit app, "Canceled ticket {canceled}", lines)
     :reopen(ticket) => tickets_page.reopen_dialog(edit app, ticket)
     :switch(offer) => tickets_page.switch_dialog(edit app, offer)
     :loss(ticket, typed) => tickets_page.loss_dialog(edit app, ticket, typed)
-    :day(day) => calendar_page.day_dialog(edit app, day)
     :eggs(form) => eggs_page.form_dialog(edit app, form)
     :egg_changes(preview) => eggs_page.preview_dialog(edit app, preview)
     :batch(form) => batches_page.form_dialog(edit app, form)
@@ -83,6 +81,6 @@ fn dialog(edit app: App, open: Dialog) {
     :machine(form) => machines_page.form_dialog(edit app, form)
     :remove_machine(name) => machines_page.removal_dialog(edit app, name)
     :outage(form) => machines_page.outage_dialog(edit app, form)
-    :affected(name, numbers) => machines_page.affected_dialog(edit app, name, numbers)
+    :message(shown) => message.show(edit app, shown)
   }
 }

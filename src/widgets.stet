@@ -82,15 +82,6 @@ pub fn form(edit app: App, title: Str, verb: Str, rows: fn(edit App)) {
   })
 }
 
-// Shows what came of a change, when that may be more than a notice has room for.
-pub fn tell(edit app: App, title: Str, lines: [Text]) {
-  ui.dialog("told", title, width: :fixed(72), () => {
-    body(lines)
-    if ui.is_pressed(:escape, help: "close") or ui.is_pressed(:enter) { app.dialog = none }
-    ui.key_help()
-  })
-}
-
 // Returns true when the clerk says yes.
 pub fn confirm(edit app: App, question: Str) -> Bool {
   var is_confirmed = false

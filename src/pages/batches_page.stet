@@ -98,16 +98,20 @@ fn submit(edit app: App, form: Form) {
   fertile = fields.read_number("Fertile", form.fertile.text, 0, set)
   hatched = fields.read_number("Hatched", form.hatched.text, 0, fertile)
   batch = Batch { breed: form.breed, hatch_day, set, fertile, hatched }
-  _ = app.change("Saved the batch record.", (edit hatchery) => match form.ticket {
+  is_saved = app.change((edit hatchery) => match form.ticket {
     some(number) => hatchery.record_hatch(number, batch, today)
     none => hatchery.add_batch(batch, today)
   })
+
+  if is_saved { app.say("Saved the batch record.") }
 }
 
 pub fn removal_dialog(edit app: App, index: Size) {
   batch = app.hatchery.batches[index]
   question = "Remove the {batch.breed.title} batch of {days.text(batch.hatch_day)}?"
   if widgets.confirm(edit app, question) {
-    _ = app.change("Removed the batch record.", (edit hatchery) => hatchery.remove_batch(index))
+    if app.change((edit hatchery) => hatchery.remove_batch(index)) {
+      app.say("Removed the batch record.")
+    }
   }
 }

@@ -1,5 +1,6 @@
 // Each day's trays in use, and the work that's due on it.
 import extra/term_ui as ui
+import ./message { Message }
 import /src/app { App }
 import /src/bookings { Bookings }
 import /src/days { Day }
@@ -33,21 +34,18 @@ pub fn show(edit app: App) {
 
   selected_day = today + app.selected
   ui.column(height: :at_most(6), () => ui.text(by_machine(kept.bookings, selected_day).join(", ")))
-  if ui.is_pressed(:enter, help: "view the whole day") { app.dialog = :day(selected_day) }
+  if ui.is_pressed(:enter, help: "view the whole day") {
+    app.dialog = :message(whole_day(kept.bookings, selected_day))
+  }
 }
 
 // The page only has room for a few jobs a day, and some twenty machines.
-pub fn day_dialog(edit app: App, day: Day) {
+fn whole_day(booked: Bookings, day: Day) -> Message {
   var lines: List<Text> = ["Work, by ticket:"]
-  for job in work(app.hatchery.bookings, day) { lines.push("  {job}") }
+  for job in work(booked, day) { lines.push("  {job}") }
   lines.push("Trays in use:")
-  for machine in by_machine(app.hatchery.bookings, day) { lines.push("  {machine}") }
-
-  ui.dialog("day", days.text(day), () => {
-    widgets.body(lines)
-    if ui.is_pressed(:escape, help: "close") or ui.is_pressed(:enter) { app.dialog = none }
-    ui.key_help()
-  })
+  for machine in by_machine(booked, day) { lines.push("  {machine}") }
+  Message { title: days.text(day), lines, width: 50 }
 }
 
 fn by_machine(booked: Bookings, day: Day) -> List<Text> {

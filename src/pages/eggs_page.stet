@@ -100,11 +100,12 @@ data Entry { breed: Breed, span: Span, each_day: Count?, today: Day }
 fn Entry.apply(self, edit kept: Hatchery) { kept.enter_eggs(@breed, @span, @each_day, @today) }
 
 fn save(edit app: App, entry: Entry) {
+  if not app.change((edit kept) => entry.apply(edit kept)) { return }
   Span { first, last } = entry.span
-  done = "Saved the eggs for {(last - first + 1).with_noun("day", "days")} from {days.text(first)}."
-  if app.change(done, (edit kept) => entry.apply(edit kept)) {
-    (app.egg_breed, app.selected) = (entry.breed, first - (entry.today - max_storage_days))
-  }
+  app.say(
+    "Saved the eggs for {(last - first + 1).with_noun("day", "days")} from {days.text(first)}."
+  )
+  (app.egg_breed, app.selected) = (entry.breed, first - (entry.today - max_storage_days))
 }
 
 pub type Preview { form: Form, entry: Entry, lines: List<Text> }

@@ -1,6 +1,7 @@
 // The list of setters and hatchers, the form for one, and taking one out of service.
 import unicode
 import extra/term_ui as ui
+import ./message { Message }
 import /src/app { App }
 import /src/bookings { Machine, Outage }
 import /src/fields { Field }
@@ -87,18 +88,20 @@ fn submit(edit app: App, form: Form) {
     eggs_per_tray: fields.read_count("Eggs a tray", form.eggs_per_tray.text),
   }
 
-  _ = app.change("Saved {name}.", (edit hatchery) => {
+  is_saved = app.change((edit hatchery) => {
     if form.is_new {
       hatchery.add_machine(name, machine)
     } else {
       hatchery.change_machine(name, machine)
     }
   })
+
+  if is_saved { app.say("Saved {name}.") }
 }
 
 pub fn removal_dialog(edit app: App, name: Str) {
   if widgets.confirm(edit app, "Remove {name}?") {
-    _ = app.change("Removed {name}.", (edit hatchery) => hatchery.remove_machine(name))
+    if app.change((edit hatchery) => hatchery.remove_machine(name)) { app.say("Removed {name}.") }
   }
 }
 
@@ -124,18 +127,14 @@ fn submit_outage(edit app: App, form: OutageForm) {
   }
 
   name = form.name
-  if not app.change("Saved {name}.", (edit kept) => kept.set_outage(name, outage, today)) { return }
+  if not app.change((edit kept) => kept.set_outage(name, outage, today)) { return }
   numbers = app.hatchery.bookings.affected_by(name, today)
-  if numbers.is_empty() {
-    app.notice = :done("No ticket is affected. Saved {name}.")
-  } else {
-    app.dialog = :affected(name, numbers)
-  }
-}
-
-pub fn affected_dialog(edit app: App, name: Str, numbers: [Size]) {
-  widgets.tell(edit app, "Saved {name}", [
-    "Affected tickets: {numbers.map(number => "{number}").join(", ")}.",
-    "They keep their trays in this machine, on days when it's out.",
-  ])
+  if numbers.is_empty() { return app.say("No ticket is affected. Saved {name}.") }
+  app.dialog = :message(Message {
+    title: "Saved {name}",
+    lines: [
+      "Affected tickets: {numbers.map(number => "{number}").join(", ")}.",
+      "They keep their trays in this machine, on days when it's out.",
+    ],
+  })
 }

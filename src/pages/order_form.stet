@@ -1,5 +1,6 @@
 // The order form, and the answer that the clerk reads to the farmer.
 import extra/term_ui as ui
+import ./message
 import /src/app { App }
 import /src/breeds { Breed }
 import /src/days
@@ -61,21 +62,19 @@ fn answer_order(edit app: App, form: Form, order: Order) {
 }
 
 // An order that waits while the clerk reads which tickets got eggs ahead of it.
-pub data Waiting { form: Form, order: Order, lines: List<Text> }
+pub data Waiting { form: Form, order: Order }
 
 fn top_up(edit app: App, form: Form, order: Order) {
   (before, today) = (copy app.hatchery, app.today)
-  if not app.change("", (edit kept) => kept.top_up(today)) { return }
-  lines = wording.gain_lines(sharing.changed_tickets(before.bookings, app.hatchery.bookings))
-  (app.dialog, app.notice) = (:waiting(Waiting { form, order, lines }), none)
+  if not app.change((edit kept) => kept.top_up(today)) { return }
+  title = "Short tickets come before this order"
+  message.tell_gains(edit app, before.value, title, Waiting { form, order })
 }
 
-pub fn waiting_dialog(edit app: App, waiting: Waiting) {
-  widgets.tell(edit app, "Short tickets come before this order", waiting.lines)
-  if app.dialog is none {
-    app.dialog = :order(waiting.form)
-    answer_order(edit app, waiting.form, waiting.order)
-  }
+// The form comes back first, so that it stays open if the order is refused.
+pub fn resume(edit app: App, waiting: Waiting) {
+  app.dialog = :order(waiting.form)
+  answer_order(edit app, waiting.form, waiting.order)
 }
 
 // Enter doesn't save, so that one Enter too many can't book a day that the farmer didn't ask for.
@@ -90,7 +89,8 @@ pub fn answer_dialog(edit app: App, answer: Answer) {
       widgets.body(wording.ticket_lines(ticket))
       today = app.today
       if widgets.key('y', "save this ticket")
-          and app.change("Saved ticket {ticket.number}.", (edit kept) => kept.book(ticket, today)) {
+          and app.change((edit kept) => kept.book(ticket, today)) {
+        app.say("Saved ticket {ticket.number}.")
         (app.page, app.selected) = (:tickets, 0)
       }
     }

@@ -1,13 +1,13 @@
 // The list of work tickets.
 import extra/term_ui as ui
 import ./batches_page
+import ./message
 import ./order_form
 import /src/app { App, Notice }
 import /src/bookings { Bookings }
 import /src/days { Day }
 import /src/hatchery { Hatchery, Outcome }
 import /src/planner { Shortage }
-import /src/sharing
 import /src/storage
 import /src/tickets { Schedule, Ticket }
 import /src/widgets
@@ -161,11 +161,9 @@ pub fn cancel_dialog(edit app: App, ticket: Ticket, take typed: Text) {
 
 fn cancel(edit app: App, number: Size) {
   (before, today) = (copy app.hatchery, app.today)
-  done = "Canceled ticket {number}. Its eggs and trays are free."
-  if not app.change(done, (edit kept) => kept.cancel(number, today)) { return }
-  gained = sharing.changed_tickets(before.bookings, app.hatchery.bookings)
-  if gained.is_empty() { return }
-  (app.dialog, app.notice) = (:gains(number, wording.gain_lines(gained)), none)
+  if not app.change((edit kept) => kept.cancel(number, today)) { return }
+  app.say("Canceled ticket {number}. Its eggs and trays are free.")
+  message.tell_gains(edit app, before.value, "Canceled ticket {number}")
 }
 
 // The clerk is only asked if it would work.
@@ -184,12 +182,11 @@ pub fn reopen_dialog(edit app: App, ticket: Ticket) {
 
 fn reopen(edit app: App, ticket: Ticket) {
   (number, today) = (ticket.number, app.today)
-  done = "Reopened ticket {number}."
-  if not app.change(done, (edit kept) => kept.reopen(number, today)) { return }
+  if not app.change((edit kept) => kept.reopen(number, today)) { return }
   app.selected = row_of_open(app.hatchery.value, number)
-  if row_at(app.hatchery.value, app.selected).ticket.eggs != ticket.eggs {
-    app.notice = :done("{done} It took free eggs that it lacked, so print it again.")
-  }
+  has_gained = row_at(app.hatchery.value, app.selected).ticket.eggs != ticket.eggs
+  advice = if has_gained { " It took free eggs that it lacked, so print it again." } else { "" }
+  app.say("Reopened ticket {number}.{advice}")
 }
 
 // What switching a ticket would do on one day.
@@ -244,7 +241,9 @@ pub fn switch_dialog(edit app: App, offer: Switch) {
 fn save_switch(edit app: App, offer: Switch) {
   (number, today) = (offer.ticket.number, app.today)
   if today == offer.today {
-    _ = app.change("Switched ticket {number}.", (edit kept) => _ = kept.switch(number, today))
+    if app.change((edit kept) => _ = kept.switch(number, today)) {
+      app.say("Switched ticket {number}.")
+    }
   } else {
     // Other trays may be free now, or the machine may be back.
     (app.dialog, app.notice) = (none, :problem(wording.date_changed))
@@ -255,10 +254,10 @@ fn save_switch(edit app: App, offer: Switch) {
 pub fn loss_dialog(edit app: App, ticket: Ticket, take typed: Text) {
   (number, today) = (ticket.number, app.today)
   question = "Close ticket {number} for {ticket.order.farmer} as lost? Its eggs stay used for good."
-  done = "Closed ticket {number} as lost. Order it again, or press Esc."
   is_confirmed = widgets.confirm_by_number(edit app, question, number, edit typed)
   if app.dialog is not none { app.dialog = :loss(ticket, typed) }
-  if is_confirmed and app.change(done, (edit kept) => kept.record_loss(number, today)) {
+  if is_confirmed and app.change((edit kept) => kept.record_loss(number, today)) {
+    app.say("Closed ticket {number} as lost. Order it again, or press Esc.")
     app.dialog = :order(order_form.Form.to_replace(ticket))
   }
 }
