@@ -3,6 +3,7 @@ import ./breeds { Breed }
 import ./days { Day }
 import ./hatchery { Hatchery, Outcome, Refusal }
 import ./pages/batches_page
+import ./pages/close_dialog
 import ./pages/eggs_page
 import ./pages/machines_page
 import ./pages/message { Message }
@@ -24,10 +25,9 @@ pub type Dialog =
   | order(order_form.Form)
   | answer(order_form.Answer)
   | ticket(Ticket, Outcome?)
-  | cancel(Ticket, typed: Text)
+  | close(close_dialog.Question)
   | reopen(Ticket)
   | switch(tickets_page.Switch)
-  | loss(Ticket, typed: Text)
   | eggs(eggs_page.Form)
   | egg_changes(eggs_page.Preview)
   | batch(batches_page.Form)

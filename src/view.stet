@@ -5,6 +5,7 @@ import ./app { App, Dialog, Page }
 import ./days
 import ./pages/batches_page
 import ./pages/calendar_page
+import ./pages/close_dialog
 import ./pages/eggs_page
 import ./pages/machines_page
 import ./pages/message
@@ -70,10 +71,9 @@ fn dialog(edit app: App, open: Dialog) {
     :order(form) => order_form.form_dialog(edit app, form)
     :answer(answer) => order_form.answer_dialog(edit app, answer)
     :ticket(ticket, outcome) => tickets_page.ticket_dialog(edit app, ticket, outcome)
-    :cancel(ticket, typed) => tickets_page.cancel_dialog(edit app, ticket, typed)
+    :close(question) => close_dialog.show(edit app, question)
     :reopen(ticket) => tickets_page.reopen_dialog(edit app, ticket)
     :switch(offer) => tickets_page.switch_dialog(edit app, offer)
-    :loss(ticket, typed) => tickets_page.loss_dialog(edit app, ticket, typed)
     :eggs(form) => eggs_page.form_dialog(edit app, form)
     :egg_changes(preview) => eggs_page.preview_dialog(edit app, preview)
     :batch(form) => batches_page.form_dialog(edit app, form)

@@ -95,27 +95,3 @@ pub fn confirm(edit app: App, question: Str) -> Bool {
 
   is_confirmed
 }
-
-// Returns true when the clerk types this ticket's number and Enter. A name that's typed outside a
-// form can press any letter, so one isn't enough to close a ticket.
-pub fn confirm_by_number(edit app: App, question: Str, number: Size, edit typed: Text) -> Bool {
-  var is_confirmed = false
-  ui.dialog("confirm", "Are you sure?", width: :fixed(72), () => {
-    body([question], takes_focus: false)
-    ui.row(gap: 1, () => {
-      ui.label("Type the ticket's number:")
-      if ui.text_input("number", edit typed) {
-        is_confirmed = typed.trim() == "{number}"
-        if not is_confirmed {
-          (typed, app.notice) = ("", :problem("That isn't its number, so nothing has changed."))
-        }
-      }
-    })
-
-    notice(app.notice)
-    ui.label("Enter confirm   Esc change nothing", style: Style { dim: true })
-    if ui.is_pressed(:escape) { app.dialog = none }
-  })
-
-  is_confirmed
-}

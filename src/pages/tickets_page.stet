@@ -1,8 +1,7 @@
 // The list of work tickets.
 import extra/term_ui as ui
 import ./batches_page
-import ./message
-import ./order_form
+import ./close_dialog { Question }
 import /src/app { App, Notice }
 import /src/bookings { Bookings }
 import /src/days { Day }
@@ -75,7 +74,7 @@ pub fn show(edit app: App) {
   if widgets.key('x', "cancel") {
     match hatchery.cancel_refusal(ticket, app.today) {
       some(refusal) => app.refuse(refusal)
-      none => app.dialog = :cancel(ticket, "")
+      none => app.dialog = :close(Question { ticket, closing: :cancel })
     }
   }
 
@@ -83,7 +82,7 @@ pub fn show(edit app: App) {
   if widgets.key('l', "lost") {
     match hatchery.loss_refusal(ticket, app.today) {
       some(refusal) => app.refuse(refusal)
-      none => app.dialog = :loss(ticket, "")
+      none => app.dialog = :close(Question { ticket, closing: :loss })
     }
   }
 
@@ -143,27 +142,6 @@ fn write_file(records: storage.Records, number: Size, lines: [Text]) -> Notice {
   }
 
   :done("Wrote {name} in the hatchery's folder.")
-}
-
-pub fn cancel_dialog(edit app: App, ticket: Ticket, take typed: Text) {
-  (number, today) = (ticket.number, app.today)
-  warning = if today == ticket.schedule.set {
-    " Only do this if its eggs aren't in the setter yet."
-  } else {
-    ""
-  }
-
-  question = "Cancel ticket {number} for {ticket.order.farmer}?{warning}"
-  is_confirmed = widgets.confirm_by_number(edit app, question, number, edit typed)
-  if app.dialog is not none { app.dialog = :cancel(ticket, typed) }
-  if is_confirmed { cancel(edit app, number) }
-}
-
-fn cancel(edit app: App, number: Size) {
-  (before, today) = (copy app.hatchery, app.today)
-  if not app.change((edit kept) => kept.cancel(number, today)) { return }
-  app.say("Canceled ticket {number}. Its eggs and trays are free.")
-  message.tell_gains(edit app, before.value, "Canceled ticket {number}")
 }
 
 // The clerk is only asked if it would work.
@@ -248,17 +226,6 @@ fn save_switch(edit app: App, offer: Switch) {
     // Other trays may be free now, or the machine may be back.
     (app.dialog, app.notice) = (none, :problem(wording.date_changed))
     offer_switch(edit app, offer.ticket)
-  }
-}
-
-pub fn loss_dialog(edit app: App, ticket: Ticket, take typed: Text) {
-  (number, today) = (ticket.number, app.today)
-  question = "Close ticket {number} for {ticket.order.farmer} as lost? Its eggs stay used for good."
-  is_confirmed = widgets.confirm_by_number(edit app, question, number, edit typed)
-  if app.dialog is not none { app.dialog = :loss(ticket, typed) }
-  if is_confirmed and app.change((edit kept) => kept.record_loss(number, today)) {
-    app.say("Closed ticket {number} as lost. Order it again, or press Esc.")
-    app.dialog = :order(order_form.Form.to_replace(ticket))
   }
 }
 
