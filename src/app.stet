@@ -8,7 +8,7 @@ import ./pages/eggs_page
 import ./pages/machines_page
 import ./pages/message { Message }
 import ./pages/order_form
-import ./pages/tickets_page
+import ./pages/switch_dialog
 import ./storage { Records }
 import ./tickets { Ticket, max_storage_days }
 import ./wording
@@ -27,7 +27,7 @@ pub type Dialog =
   | ticket(Ticket, Outcome?)
   | close(close_dialog.Question)
   | reopen(Ticket)
-  | switch(tickets_page.Switch)
+  | switch(switch_dialog.Switch)
   | eggs(eggs_page.Form)
   | egg_changes(eggs_page.Preview)
   | batch(batches_page.Form)

@@ -458,7 +458,11 @@ spec fn is_as_it_was(ticket: Ticket, was: Ticket) -> Bool {
     and (rules.has_all_places(was) or identical(ticket, was))
 }
 
-fn Hatchery.index_of(self, number: Size) -> Size {
+pub fn Hatchery.open_ticket(self, number: Size) -> read Ticket {
+  @bookings.tickets[@index_of(number)]
+}
+
+pub fn Hatchery.index_of(self, number: Size) -> Size {
   claim result < @bookings.tickets.size
   claim every index, ticket in @bookings.tickets { (ticket.number == number) == (index == result) }
 

@@ -10,6 +10,9 @@ import ./pages/eggs_page
 import ./pages/machines_page
 import ./pages/message
 import ./pages/order_form
+import ./pages/reopen_dialog
+import ./pages/switch_dialog
+import ./pages/ticket_dialog
 import ./pages/tickets_page
 import ./widgets
 
@@ -70,10 +73,10 @@ fn dialog(edit app: App, open: Dialog) {
   match open {
     :order(form) => order_form.form_dialog(edit app, form)
     :answer(answer) => order_form.answer_dialog(edit app, answer)
-    :ticket(ticket, outcome) => tickets_page.ticket_dialog(edit app, ticket, outcome)
+    :ticket(ticket, outcome) => ticket_dialog.show(edit app, ticket, outcome)
     :close(question) => close_dialog.show(edit app, question)
-    :reopen(ticket) => tickets_page.reopen_dialog(edit app, ticket)
-    :switch(offer) => tickets_page.switch_dialog(edit app, offer)
+    :reopen(ticket) => reopen_dialog.show(edit app, ticket)
+    :switch(plan) => switch_dialog.show(edit app, plan)
     :eggs(form) => eggs_page.form_dialog(edit app, form)
     :egg_changes(preview) => eggs_page.preview_dialog(edit app, preview)
     :batch(form) => batches_page.form_dialog(edit app, form)

@@ -1,8 +1,9 @@
 // Puts plans and failures into words.
 import io
-import ./bookings { Outage }
+import ./bookings { Bookings, Outage }
 import ./breeds { Breed }
 import ./days { Day }
+import ./hatchery { Outcome }
 import ./planner { Shortage }
 import ./rates { Rates }
 import ./storage
@@ -42,6 +43,25 @@ pub fn service(outage: Outage?) -> Text {
     none => "in service"
     some(:back_on(day)) => "out, back {days.text(day)}"
     some(:until_further_notice) => "out until further notice"
+  }
+}
+
+pub fn outage_lines(booked: Bookings, ticket: Ticket, today: Day) -> List<Text> {
+  var lines = List<Text>()
+  for name, _ in ticket.loads {
+    if booked.is_affected(ticket, name, today) {
+      lines.push("OUT OF SERVICE: {name} is {service(booked.outage_on(name, today))}")
+    }
+  }
+
+  lines
+}
+
+pub fn outcome_text(outcome: Outcome) -> Text {
+  match outcome {
+    :canceled => "canceled"
+    :hatched(count) => "{count.with_commas()} hatched"
+    :lost => "lost"
   }
 }
 

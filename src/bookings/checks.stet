@@ -92,6 +92,10 @@ pub fn Bookings.is_affected(self, ticket: Ticket, name: Str, from: Day) -> Bool 
   false
 }
 
+pub fn Bookings.is_affected_anywhere(self, ticket: Ticket, today: Day) -> Bool {
+  @outages.any((name, _) => @is_affected(ticket, name, today))
+}
+
 // Returns the numbers of the tickets that this machine's outage affects.
 pub fn Bookings.affected_by(self, name: Str, today: Day) -> List<Size> {
   claim every number: Size {
