@@ -1,7 +1,7 @@
 // The state of the interface, and the one way in which it changes the hatchery.
 import ./breeds { Breed }
 import ./days { Day }
-import ./hatchery { Hatchery, Outcome, Refusal }
+import ./hatchery { Hatchery, Outcome }
 import ./pages/batches_page
 import ./pages/close_dialog
 import ./pages/eggs_page
@@ -9,6 +9,7 @@ import ./pages/machines_page
 import ./pages/message { Message }
 import ./pages/order_form
 import ./pages/switch_dialog
+import ./refusals { Refusal }
 import ./storage { Records }
 import ./tickets { Ticket, max_storage_days }
 import ./wording
@@ -69,7 +70,7 @@ pub fn App.open(edit self, page: Page) {
 
 pub fn App.say(edit self, take done: Text) { @notice = :done(done) }
 
-pub fn App.refuse(edit self, refusal: Refusal) { @notice = :problem(refusal.message()) }
+pub fn App.refuse(edit self, refusal: Refusal) { @notice = :problem(wording.refusal_line(refusal)) }
 
 // Returns the hatchery as a change would leave it, and saves nothing. If the change is refused, it
 // tells the clerk why, and returns none.

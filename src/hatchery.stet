@@ -1,15 +1,16 @@
 // All that the hatchery keeps, and each change that the clerk can make to it. There are no ports
 // here, so the caller says what day it is.
 import unicode
-import ./bookings { Bookings, Lot, Machine, Obstacle, Outage, differ_only_in_eggs }
+import ./bookings { Bookings, Lot, Machine, Outage, differ_only_in_eggs }
 import ./breeds { Breed }
 import ./days { Day }
 import ./planner { Request, Shortage }
 import ./rates { Batch, Count }
+import ./refusals { Action, Refusal, refusal_of }
 import ./rules { eggs_held, eggs_of }
 import ./sharing
 import ./switching
-import ./tickets { Order, Schedule, Span, Ticket }
+import ./tickets { Order, Span, Ticket }
 
 pub type Outcome = canceled | hatched(Int) | lost
 
@@ -117,53 +118,6 @@ spec fn is_numbered(open: [Ticket], closed: [ClosedTicket]) -> Bool {
 spec fn times_used(open: [Ticket], closed: [ClosedTicket], number: Int) -> Int {
   open.count(ticket => ticket.number == number)
     + closed.count(entry => entry.ticket.number == number)
-}
-
-pub type Refusal =
-  | nothing_hatched
-  | set_day_passed
-  | eggs_owed
-  | already_set
-  | set_with_no_eggs
-  | not_set_yet
-  | not_hatched_yet
-  | hatched_too_soon(set: Day)
-  | name_taken
-  | back_day_passed
-  | promised_to(ticket: Size)
-  | not_canceled
-  | too_late_to_reopen(set: Day)
-  | cannot_reopen(Obstacle)
-
-pub fn Refusal.message(self) -> Text {
-  match self {
-    :nothing_hatched => "Nothing hatched in this breed's recent batches, so no eggs are enough."
-    :set_day_passed => "The day to set these eggs has passed. Check the order again."
-    :eggs_owed => "The date has gone back, so short tickets get eggs. Check the order again."
-    :already_set => "These eggs are already set. Record the hatch on delivery day."
-    :set_with_no_eggs =>
-      "This ticket was set with no eggs, so it can only be lost. Close it with l."
-    :not_set_yet => "These eggs aren't set yet, so the batch can't be lost. It can be canceled."
-    :not_hatched_yet => "That batch hasn't hatched yet."
-    :hatched_too_soon(set) => "That's too soon for these eggs. They were set on {days.text(set)}."
-    :name_taken => "There's already a machine with that name."
-    :back_day_passed => "That day has passed. To put the machine back now, type +0."
-    :promised_to(number) => "That would take away what's promised to ticket {number}."
-    :not_canceled => "Only a canceled ticket can be reopened."
-    :too_late_to_reopen(set) => "It can't be reopened. Its set day, {days.text(set)}, has passed."
-    :cannot_reopen(obstacle) => "It can't be reopened. {obstacle_text(obstacle)}"
-  }
-}
-
-fn obstacle_text(obstacle: Obstacle) -> Text {
-  match obstacle {
-    :wrong_plan => "Its days or its eggs don't match its order."
-    :eggs_taken(laid, needed, free) =>
-      "Eggs laid {days.short_text(laid)}: {needed.with_commas()} needed, {free.with_commas()} free."
-    :machine_changed(name) => "{name} has been removed, or no longer suits it."
-    :machine_out(name) => "{name} is out of service on its days."
-    :trays_taken(name) => "{name} no longer has enough free trays on its days."
-  }
 }
 
 pub fn Hatchery.new() -> Hatchery {
@@ -314,12 +268,6 @@ pub fn Hatchery.book(edit self, ticket: Ticket, today: Day) {
   @bookings.add(ticket) catch _ { panic("an offer fits") }
 }
 
-// Eggs that have been in a setter can't go back to the store, and still fill its trays.
-pub fn cancel_refusal(ticket: Ticket, today: Day) -> Refusal? {
-  if ticket.is_set_with_no_eggs(today) { return :set_with_no_eggs }
-  if ticket.is_set(today) { :already_set } else { none }
-}
-
 pub fn Hatchery.cancel(edit self, number: Size, today: Day) {
   claim every ticket in old @bookings.tickets {
     if ticket.number == number { succeeds == (today <= ticket.schedule.set) }
@@ -328,8 +276,7 @@ pub fn Hatchery.cancel(edit self, number: Size, today: Day) {
   claim if succeeds { has_canceled(old self, self, number) } else { identical(self, old self) }
   claim if succeeds { sharing.serves_short_tickets(@bookings, today) }
 
-  index = @index_of(number)
-  if cancel_refusal(@bookings.tickets[index], today) is some(refusal) { fail refusal }
+  index = @index_for(:cancel, number, today)
   @close(index, :canceled)
   sharing.top_up(edit @bookings, today)
 }
@@ -386,17 +333,11 @@ pub fn Hatchery.record_hatch(edit self, number: Size, batch: Batch, today: Day) 
     identical(self, old self)
   }
 
-  index = @index_of(number)
-  if @bookings.tickets[index].is_set_with_no_eggs(today) { fail Refusal.set_with_no_eggs }
-  Schedule { set, delivery, .. } = @bookings.tickets[index].schedule
-  if today < delivery { fail Refusal.not_hatched_yet }
+  index = @index_for(:hatch, number, today)
+  set = @bookings.tickets[index].schedule.set
   if batch.hatch_day <= set { fail Refusal.hatched_too_soon(set) }
   @add_batch(batch, today)
   @close(index, :hatched(batch.hatched))
-}
-
-pub fn loss_refusal(ticket: Ticket, today: Day) -> Refusal? {
-  if today < ticket.schedule.set { :not_set_yet } else { none }
 }
 
 // Closes a ticket whose batch has died. That says nothing about the next eggs, so it adds no
@@ -408,8 +349,7 @@ pub fn Hatchery.record_loss(edit self, number: Size, today: Day) {
 
   claim if succeeds { has_closed(old self, self, number, :lost) } else { identical(self, old self) }
 
-  index = @index_of(number)
-  if loss_refusal(@bookings.tickets[index], today) is some(refusal) { fail refusal }
+  index = @index_for(:loss, number, today)
   @close(index, :lost)
 }
 
@@ -470,6 +410,13 @@ pub fn Hatchery.index_of(self, number: Size) -> Size {
   @bookings.tickets.find_where(ticket => ticket.number == number) else panic("the ticket is open")
 }
 
+// Returns an open ticket's position, or fails if this can't be done to it today.
+fn Hatchery.index_for(self, action: Action, number: Size, today: Day) -> Size {
+  index = @index_of(number)
+  if refusal_of(action, @bookings.tickets[index], today) is some(refusal) { fail refusal }
+  index
+}
+
 fn Hatchery.find_closed(self, number: Size) -> Size? {
   claim if result is some(at) { at < @closed.size }
   claim every at, entry in @closed { (entry.ticket.number == number) == (result == at) }
@@ -494,8 +441,7 @@ pub fn Hatchery.switch(edit self, number: Size, today: Day) -> List<Shortage> {
     }
   }
 
-  index = @index_of(number)
-  if @bookings.tickets[index].is_set_with_no_eggs(today) { fail Refusal.set_with_no_eggs }
+  index = @index_for(:switch, number, today)
   in_setters = switching.switch_stage(edit @bookings, index, :setter, today)
   in_hatchers = switching.switch_stage(edit @bookings, index, :hatcher, today)
   [in_setters, in_hatchers].filter_map(shortage => shortage)

@@ -1,5 +1,6 @@
 import random
 import system { FakeDisk }
+import ./bookings { Obstacle }
 import ./model { Model }
 import ./samples { save_here }
 import ./storage

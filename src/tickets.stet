@@ -81,8 +81,6 @@ pub fn Ticket.eggs_for(self, stage: Stage) -> Size { @order.eggs_for(stage, @rat
 // A ticket is set once its set day has passed.
 pub fn Ticket.is_set(self, today: Day) -> Bool { today > @schedule.set }
 
-pub fn Ticket.is_set_with_no_eggs(self, today: Day) -> Bool { @is_set(today) and @eggs.is_empty() }
-
 // The list asks this of every ticket at every key, so it doesn't copy the counts to add them.
 pub fn Ticket.egg_count(self) -> Int {
   claim result == @eggs.values().sum()

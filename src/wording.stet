@@ -1,11 +1,12 @@
-// Puts plans and failures into words.
+// Puts plans, refusals and failures into words.
 import io
-import ./bookings { Bookings, Outage }
+import ./bookings { Bookings, Obstacle, Outage }
 import ./breeds { Breed }
 import ./days { Day }
 import ./hatchery { Outcome }
 import ./planner { Shortage }
 import ./rates { Rates }
+import ./refusals { Refusal }
 import ./storage
 import ./tickets { Stage, Ticket }
 
@@ -75,6 +76,37 @@ pub fn gain_lines(gained: [Ticket]) -> List<Text> {
   var lines: List<Text> = ["These tickets gained eggs, and are now as follows."]
   for ticket in gained { lines.push(lack_line(ticket)) }
   lines
+}
+
+pub fn refusal_line(refusal: Refusal) -> Text {
+  match refusal {
+    :nothing_hatched => "Nothing hatched in this breed's recent batches, so no eggs are enough."
+    :set_day_passed => "The day to set these eggs has passed. Check the order again."
+    :eggs_owed => "The date has gone back, so short tickets get eggs. Check the order again."
+    :already_set => "These eggs are already set. Record the hatch on delivery day."
+    :set_with_no_eggs =>
+      "This ticket was set with no eggs, so it can only be lost. Close it with l."
+    :not_set_yet => "These eggs aren't set yet, so the batch can't be lost. It can be canceled."
+    :not_hatched_yet => "That batch hasn't hatched yet."
+    :hatched_too_soon(set) => "That's too soon for these eggs. They were set on {days.text(set)}."
+    :name_taken => "There's already a machine with that name."
+    :back_day_passed => "That day has passed. To put the machine back now, type +0."
+    :promised_to(number) => "That would take away what's promised to ticket {number}."
+    :not_canceled => "Only a canceled ticket can be reopened."
+    :too_late_to_reopen(set) => "It can't be reopened. Its set day, {days.text(set)}, has passed."
+    :cannot_reopen(obstacle) => "It can't be reopened. {obstacle_text(obstacle)}"
+  }
+}
+
+fn obstacle_text(obstacle: Obstacle) -> Text {
+  match obstacle {
+    :wrong_plan => "Its days or its eggs don't match its order."
+    :eggs_taken(laid, needed, free) =>
+      "Eggs laid {days.short_text(laid)}: {needed.with_commas()} needed, {free.with_commas()} free."
+    :machine_changed(name) => "{name} has been removed, or no longer suits it."
+    :machine_out(name) => "{name} is out of service on its days."
+    :trays_taken(name) => "{name} no longer has enough free trays on its days."
+  }
 }
 
 // If it isn't from the disk, the program itself declined to write.

@@ -8,6 +8,7 @@ import /src/app { App }
 import /src/bookings { Bookings }
 import /src/days { Day }
 import /src/hatchery { Hatchery, Outcome }
+import /src/refusals { Action, refusal_of }
 import /src/tickets { Schedule, Ticket }
 import /src/widgets
 import /src/wording
@@ -69,27 +70,32 @@ pub fn show(edit app: App) {
   if ui.is_pressed(:enter, help: "view") { app.dialog = :ticket(ticket, outcome) }
 
   if outcome == :canceled and widgets.key('u', "reopen") { reopen_dialog.offer(edit app, ticket) }
-  if outcome is not none { return }
-  if widgets.key('x', "cancel") {
-    match hatchery.cancel_refusal(ticket, app.today) {
-      some(refusal) => app.refuse(refusal)
-      none => app.dialog = :close(Question { ticket, closing: :cancel })
-    }
+  if outcome is none { open_ticket_keys(edit app, ticket) }
+}
+
+fn open_ticket_keys(edit app: App, ticket: Ticket) {
+  if widgets.key('x', "cancel") and allows(edit app, :cancel, ticket) {
+    app.dialog = :close(Question { ticket, closing: :cancel })
   }
 
   if widgets.key('s', "switch") { switch_dialog.offer(edit app, ticket) }
-  if widgets.key('l', "lost") {
-    match hatchery.loss_refusal(ticket, app.today) {
-      some(refusal) => app.refuse(refusal)
-      none => app.dialog = :close(Question { ticket, closing: :loss })
-    }
+  if widgets.key('l', "lost") and allows(edit app, :loss, ticket) {
+    app.dialog = :close(Question { ticket, closing: :loss })
   }
 
-  if ticket.is_set_with_no_eggs(app.today) {
-    if widgets.key('h', "") { app.refuse(:set_with_no_eggs) }
-  } else if app.today >= ticket.schedule.delivery and widgets.key('h', "record hatch") {
+  // This key is listed only when it would work, and does nothing while the hatch is still to come.
+  refusal = refusal_of(:hatch, ticket, app.today)
+  help = if refusal is none { "record hatch" } else { "" }
+  if refusal != :not_hatched_yet and widgets.key('h', help) and allows(edit app, :hatch, ticket) {
     app.dialog = :batch(batches_page.Form.for_ticket(ticket))
   }
+}
+
+// If it's refused, the clerk is told why.
+fn allows(edit app: App, action: Action, ticket: Ticket) -> Bool {
+  refusal = refusal_of(action, ticket, app.today) else return true
+  app.refuse(refusal)
+  false
 }
 
 fn marks(booked: Bookings, ticket: Ticket, today: Day) -> Text {
