@@ -131,7 +131,7 @@ pub spec fn Bookings.has_moved_eggs(
 // Gives free eggs to the short ticket at this position.
 pub fn Bookings.give_eggs(edit self, index: Size, laid: Day, count: Count) {
   proved require index < @tickets.size
-  proved require @tickets[index].schedule.set - 7 <= laid <= @tickets[index].schedule.set
+  proved require rules.is_fit_to_set(laid, @tickets[index].schedule.set)
   proved require count <= rules.free_eggs(self, Lot { breed: @tickets[index].order.breed, laid })
   proved require count <= @tickets[index].eggs_lacking() and rules.has_all_places(@tickets[index])
 

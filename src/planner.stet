@@ -5,7 +5,7 @@ import ./bookings { Bookings, Lot, Machine }
 import ./breeds { Breed }
 import ./days { Day }
 import ./rates { Count, Rates }
-import ./rules { places }
+import ./rules { is_fit_to_set, oldest_fit, places }
 import ./tickets { Load, Order, Schedule, Span, Stage, Ticket, max_storage_days }
 
 pub data Request { order: Order, rates: Rates, today: Day }
@@ -29,7 +29,7 @@ pub spec fn can_deliver(bookings: Bookings, request: Request, delivery: Day) -> 
 }
 
 spec fn eggs_on_hand(bookings: Bookings, breed: Breed, set: Day) -> Int {
-  range_list(set - 7, set + 1).sum(laid => left_from(bookings, breed, laid))
+  range_list(oldest_fit(set), set + 1).sum(laid => left_from(bookings, breed, laid))
 }
 
 spec fn left_from(bookings: Bookings, breed: Breed, laid: Int) -> Int {
@@ -75,12 +75,12 @@ pub fn fits(bookings: Bookings, request: Request, delivery: Day) -> Bool {
   shortages(bookings, request, delivery).is_empty()
 }
 
-spec fn has_eggs_for(bookings: Bookings, breed: Breed, delivery: Int) -> Bool {
+spec fn has_a_lot_for(bookings: Bookings, breed: Breed, delivery: Int) -> Bool {
   any lot, _ in bookings.eggs { serves(lot, breed, delivery) }
 }
 
 spec fn serves(lot: Lot, breed: Breed, delivery: Int) -> Bool {
-  lot.breed == breed and 0 <= delivery - breed.incubation_days - lot.laid <= max_storage_days
+  lot.breed == breed and is_fit_to_set(lot.laid, delivery - breed.incubation_days)
 }
 
 // Returns the day nearest to the one wanted on which the order fits, which may be that day itself.
@@ -122,13 +122,15 @@ pub spec fn is_as_good(offer: Day?, other: Day, wanted: Day) -> Bool {
 
 proof fn delivery_needs_eggs(bookings: Bookings, request: Request, delivery: Day) {
   claim if can_deliver(bookings, request, delivery) {
-    has_eggs_for(bookings, request.order.breed, delivery)
+    has_a_lot_for(bookings, request.order.breed, delivery)
   }
 
   breed = request.order.breed
   set = delivery - breed.incubation_days
-  if not has_eggs_for(bookings, breed, delivery) {
-    prove every laid in range_list(set - 7, set + 1) { left_from(bookings, breed, laid) <= 0 }
+  if not has_a_lot_for(bookings, breed, delivery) {
+    prove every laid in range_list(oldest_fit(set), set + 1) {
+      left_from(bookings, breed, laid) <= 0
+    }
   }
 }
 
@@ -142,7 +144,7 @@ fn is_nearer(day: Day, other: Day, wanted: Day) -> Bool {
 // needs no limit of its own.
 fn days_with_eggs(bookings: Bookings, breed: Breed) -> Set<Day> {
   claim every day: Day {
-    if has_eggs_for(bookings, breed, day) { result.has(day) }
+    if has_a_lot_for(bookings, breed, day) { result.has(day) }
   }
 
   var found = Set<Day>()
@@ -211,16 +213,18 @@ fn free_from(bookings: Bookings, breed: Breed, laid: Int) -> Int {
 fn pick_eggs(bookings: Bookings, breed: Breed, set: Day, needed: Size) -> Map<Day, Count> {
   claim result.values().sum() == min(needed, eggs_on_hand(bookings, breed, set))
   claim every laid, count in result {
-    set - 7 <= laid <= set and count <= rules.free_eggs(bookings, Lot { breed, laid })
+    is_fit_to_set(laid, set) and count <= rules.free_eggs(bookings, Lot { breed, laid })
   }
 
   var picked = Map<Day, Count>(), left: Int = needed
   for laid in set - max_storage_days..set + 1 {
-    invariant left
-      == max(0, needed - range_list(set - 7, laid).sum(day => left_from(bookings, breed, day)))
+    invariant left == max(
+      0,
+      needed - range_list(oldest_fit(set), laid).sum(day => left_from(bookings, breed, day)),
+    )
     invariant picked.values().sum() + left == needed
     invariant every day, count in picked {
-      set - 7 <= day < laid and count <= rules.free_eggs(bookings, Lot { breed, laid: day })
+      oldest_fit(set) <= day < laid and count <= rules.free_eggs(bookings, Lot { breed, laid: day })
     }
 
     count = min(left, free_from(bookings, breed, laid))

@@ -49,8 +49,14 @@ pub spec fn has_own_trays(ticket: Ticket, machines: Map<Text, Machine>) -> Bool 
 }
 
 pub spec fn is_fresh(ticket: Ticket) -> Bool {
-  every laid, _ in ticket.eggs { ticket.schedule.set - 7 <= laid <= ticket.schedule.set }
+  every laid, _ in ticket.eggs { is_fit_to_set(laid, ticket.schedule.set) }
 }
+
+pub spec fn is_fit_to_set(laid: Int, set: Int) -> Bool { oldest_fit(set) <= laid <= set }
+
+// Eggs keep for a week. The code has its own `max_storage_days`, which the proofs check against
+// this.
+pub spec fn oldest_fit(set: Int) -> Int { set - 7 }
 
 pub spec fn has_places(ticket: Ticket) -> Bool {
   eggs = ticket.eggs.values().sum()

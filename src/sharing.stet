@@ -19,13 +19,20 @@ pub spec fn gives_only_free_eggs(before: Bookings, after: Bookings) -> Bool {
   }
 }
 
-// Whether a ticket lacks eggs, can still take some, and could set these.
-pub spec fn could_use(ticket: Ticket, lot: Lot, today: Day) -> Bool {
+spec fn suits(lot: Lot, ticket: Ticket) -> Bool {
+  lot.breed == ticket.order.breed and rules.is_fit_to_set(lot.laid, ticket.schedule.set)
+}
+
+// Whether a ticket lacks eggs, has places for them, and could set these.
+spec fn wants(ticket: Ticket, lot: Lot) -> Bool {
   ticket.eggs.values().sum() < ticket.rates.eggs_to_set(ticket.order.ducklings)
-    and today <= ticket.schedule.set
     and rules.has_all_places(ticket)
-    and lot.breed == ticket.order.breed
-    and 0 <= ticket.schedule.set - lot.laid <= 7
+    and suits(lot, ticket)
+}
+
+// Once it's set, it's too late.
+pub spec fn could_use(ticket: Ticket, lot: Lot, today: Day) -> Bool {
+  today <= ticket.schedule.set and wants(ticket, lot)
 }
 
 // Whether every short ticket that isn't set has been given all the free eggs that it could use.
@@ -35,14 +42,11 @@ pub spec fn serves_short_tickets(bookings: Bookings, today: Day) -> Bool {
   }
 }
 
+// Whether none of the eggs that it wants are free.
 pub spec fn is_served(bookings: Bookings, ticket: Ticket) -> Bool {
-  ticket.eggs.values().sum() == ticket.rates.eggs_to_set(ticket.order.ducklings)
-    or not rules.has_all_places(ticket)
-    or every lot: Lot {
-      if lot.breed == ticket.order.breed and 0 <= ticket.schedule.set - lot.laid <= 7 {
-        rules.free_eggs(bookings, lot) == 0
-      }
-    }
+  every lot: Lot {
+    if wants(ticket, lot) { rules.free_eggs(bookings, lot) == 0 }
+  }
 }
 
 // Whether the tickets lose eggs only from days that were cut, and only those that are missing, so
@@ -174,11 +178,7 @@ pub fn owes_eggs(bookings: Bookings, today: Day) -> Bool {
 }
 
 fn add_fresh_lots(ticket: Ticket, edit lots: Set<Lot>) {
-  claim every lot: Lot {
-    lots.has(lot)
-      == ((old lots).has(lot)
-        or (lot.breed == ticket.order.breed and 0 <= ticket.schedule.set - lot.laid <= 7))
-  }
+  claim every lot: Lot { lots.has(lot) == ((old lots).has(lot) or suits(lot, ticket)) }
 
   for day in ticket.schedule.set - max_storage_days..ticket.schedule.set + 1 {
     if Day.of(day) is some(laid) { lots.add(Lot { breed: ticket.order.breed, laid }) }
@@ -217,7 +217,9 @@ pub fn fill(edit bookings: Bookings, index: Size) {
   (breed, set) = (bookings.tickets[index].order.breed, bookings.tickets[index].schedule.set)
   for day in set - max_storage_days..set + 1 {
     invariant bookings.tickets[index].eggs_lacking() == 0 or every lot: Lot {
-      if lot.breed == breed and set - 7 <= lot.laid < day { rules.free_eggs(bookings, lot) == 0 }
+      if lot.breed == breed and rules.oldest_fit(set) <= lot.laid < day {
+        rules.free_eggs(bookings, lot) == 0
+      }
     }
 
     lacking = bookings.tickets[index].eggs_lacking()

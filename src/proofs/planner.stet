@@ -29,14 +29,14 @@ proof fn eggs_were_on_hand(bookings: Bookings, ticket: Ticket) {
 
   set = ticket.schedule.set
   prove every day, _ in ticket.eggs {
-    set - 7 <= day <= set and range_list(set - 7, set + 1)[day - set + 7] == day
+    is_fit_to_set(day, set) and range_list(oldest_fit(set), set + 1)[day - oldest_fit(set)] == day
   }
 
   sum_within(
     ticket.eggs.entry_list(),
     entry => Int(entry.key),
     entry => Int(entry.value),
-    range_list(set - 7, set + 1),
+    range_list(oldest_fit(set), set + 1),
     laid => laid,
     laid => left_from(bookings, ticket.order.breed, laid),
   )
