@@ -523,14 +523,14 @@ pub fn Hatchery.enter_eggs(edit self, breed: Breed, span: Span, each_day: Count?
   }
 
   claim fails == any lot: Lot {
-    is_entered(lot, breed, span.first, span.last)
+    sharing.is_entered(lot, breed, span.first, span.last)
       and sharing.eggs_set(old @bookings.tickets, lot, today) > (each_day else 0)
   }
 
   claim if succeeds {
     every lot: Lot {
       @bookings.eggs.get(lot)
-        == if is_entered(lot, breed, span.first, span.last) {
+        == if sharing.is_entered(lot, breed, span.first, span.last) {
           each_day
         } else {
           (old self).bookings.eggs.get(lot)
@@ -539,37 +539,12 @@ pub fn Hatchery.enter_eggs(edit self, breed: Breed, span: Span, each_day: Count?
   }
 
   var changed = copy @bookings
-  for laid in span.first..span.last + 1 {
-    invariant changed.is_same_but_for_eggs(@bookings)
-    invariant sharing.takes_only_missing_eggs(@bookings, changed)
-    invariant sharing.spares_set_tickets(@bookings.tickets, changed.tickets, today)
-    invariant every lot: Lot {
-      sharing.gain_none_of(@bookings.tickets, changed.tickets, lot)
-        and eggs_held(changed.tickets, lot) <= eggs_held(@bookings.tickets, lot)
-    }
-
-    invariant every lot: Lot {
-      if is_entered(lot, breed, span.first, laid - 1) {
-        changed.eggs.get(lot) == each_day
-          and sharing.eggs_set(@bookings.tickets, lot, today) <= (each_day else 0)
-      } else {
-        changed.eggs.get(lot) == @bookings.eggs.get(lot)
-      }
-    }
-
-    prove sharing.eggs_set(changed.tickets, Lot { breed, laid }, today)
-      == sharing.eggs_set(@bookings.tickets, Lot { breed, laid }, today)
-    sharing.recount(edit changed, Lot { breed, laid }, each_day, today) catch e {
-      fail Refusal.promised_to(e.ticket)
-    }
+  sharing.recount_days(edit changed, breed, span, each_day, today) catch e {
+    fail Refusal.promised_to(e.ticket)
   }
 
   sharing.top_up(edit changed, today)
   @bookings = changed
-}
-
-spec fn is_entered(lot: Lot, breed: Breed, first: Int, last: Int) -> Bool {
-  lot.breed == breed and first <= lot.laid <= last
 }
 
 fn refit(edit bookings: Bookings, take machines: Map<Text, Machine>) {

@@ -1,10 +1,11 @@
 // Decides which open tickets give up eggs when there are too few, and which get those that come
 // free.
 import ./bookings { Bookings, Lot }
+import ./breeds { Breed }
 import ./days { Day }
 import ./rates { Count }
 import ./rules { eggs_held, eggs_of }
-import ./tickets { Ticket, max_storage_days }
+import ./tickets { Span, Ticket, max_storage_days }
 
 pub spec fn lose_nothing(before: [Ticket], after: [Ticket]) -> Bool {
   before.size == after.size and every at in 0..after.size {
@@ -63,7 +64,7 @@ pub spec fn takes_only_missing_eggs(before: Bookings, after: Bookings) -> Bool {
   }
 }
 
-pub spec fn gain_none_of(before: [Ticket], after: [Ticket], lot: Lot) -> Bool {
+spec fn gain_none_of(before: [Ticket], after: [Ticket], lot: Lot) -> Bool {
   before.size == after.size
     and every at in 0..after.size { eggs_of(after[at], lot) <= eggs_of(before[at], lot) }
 }
@@ -115,8 +116,43 @@ pub spec fn eggs_set(open: [Ticket], lot: Lot, today: Day) -> Int {
   open.sum(ticket => if today > ticket.schedule.set { eggs_of(ticket, lot) } else { 0 })
 }
 
+pub spec fn is_entered(lot: Lot, breed: Breed, first: Int, last: Int) -> Bool {
+  lot.breed == breed and first <= lot.laid <= last
+}
+
+// Replaces the breed's count on each of these days. If it fails, some may have been replaced.
+pub fn recount_days(edit bookings: Bookings, breed: Breed, span: Span, count: Count?, today: Day) {
+  spec before = old bookings
+  claim fails == any lot: Lot {
+    is_entered(lot, breed, span.first, span.last)
+      and eggs_set(before.tickets, lot, today) > (count else 0)
+  }
+
+  for laid in span.first..span.last + 1 {
+    invariant bookings.is_same_but_for_eggs(before)
+    invariant takes_only_missing_eggs(before, bookings)
+    invariant spares_set_tickets(before.tickets, bookings.tickets, today)
+    invariant every lot: Lot {
+      gain_none_of(before.tickets, bookings.tickets, lot)
+        and eggs_held(bookings.tickets, lot) <= eggs_held(before.tickets, lot)
+    }
+
+    invariant every lot: Lot {
+      if is_entered(lot, breed, span.first, laid - 1) {
+        bookings.eggs.get(lot) == count and eggs_set(before.tickets, lot, today) <= (count else 0)
+      } else {
+        bookings.eggs.get(lot) == before.eggs.get(lot)
+      }
+    }
+
+    prove eggs_set(bookings.tickets, Lot { breed, laid }, today)
+      == eggs_set(before.tickets, Lot { breed, laid }, today)
+    recount(edit bookings, Lot { breed, laid }, count, today)
+  }
+}
+
 // Replaces one day's count. It fails if that's fewer than the set tickets hold.
-pub fn recount(edit bookings: Bookings, lot: Lot, count: Count?, today: Day) {
+fn recount(edit bookings: Bookings, lot: Lot, count: Count?, today: Day) {
   claim fails == (eggs_set((old bookings).tickets, lot, today) > (count else 0))
   claim only_gives_up(old bookings, bookings, lot, today)
   claim if succeeds {
