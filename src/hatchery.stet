@@ -1,5 +1,7 @@
-// All that the hatchery keeps, and each change that the clerk can make to it. There are no ports
-// here, so the caller says what day it is.
+// All that the hatchery keeps, and the changes to its machines, eggs and batch records. Its parts
+// have the changes to tickets. There are no ports here, so the caller says what day it is.
+part hatchery/orders, hatchery/booked
+
 import unicode
 import ./bookings { Bookings, Lot, Machine, Outage, differ_only_in_eggs }
 import ./breeds { Breed }
@@ -172,279 +174,6 @@ fn has_own_numbers(open: [Ticket], closed: [ClosedTicket]) -> Bool {
   }
 
   true
-}
-
-// Gives short tickets the free eggs that they can use, which has to come before any order.
-pub fn Hatchery.top_up(edit self, today: Day) {
-  claim sharing.only_tops_up(old @bookings, @bookings, today)
-  claim sharing.serves_short_tickets(@bookings, today)
-
-  sharing.top_up(edit @bookings, today)
-}
-
-// `shortages` are those on the day wanted. `offer` is the ticket for the nearest day that fits.
-pub data Quote { shortages: List<Shortage>, offer: Ticket? }
-
-pub fn Hatchery.quote(self, order: Order, today: Day) -> Quote {
-  proved require sharing.serves_short_tickets(@bookings, today)
-
-  claim fails == (rates.recent(@batches, order.breed) is none)
-
-  // The offer is for this order, at the breed's recent rates, and can be booked.
-  claim if succeeds and result.offer is some(ticket) {
-    ticket.order == order
-      and ticket.rates == rates.recent(@batches, order.breed)
-      and ticket.number == @next_number()
-      and rules.can_book(@bookings, ticket)
-      and planner.wastes_no_tray(ticket, @bookings)
-  }
-
-  // Its eggs are set the breed's incubation time before delivery, and not before today.
-  claim if succeeds and result.offer is some(ticket) {
-    ticket.schedule.set >= today
-      and ticket.schedule.set + order.breed.incubation_days == ticket.schedule.delivery
-      and ticket.schedule.move + order.breed.hatcher_days == ticket.schedule.delivery
-  }
-
-  claim if succeeds and rates.recent(@batches, order.breed) is some(recent) {
-    is_nearest(result, @bookings, Request { order, rates: recent, today })
-  }
-
-  claim never panics
-
-  recent = rates.recent(@batches, order.breed) else fail Refusal.nothing_hatched
-  request = Request { order, rates: recent, today }
-  shortages = planner.shortages(@bookings, request, order.wanted)
-  delivery = if shortages.is_empty() {
-    some(order.wanted)
-  } else {
-    planner.nearest_day(@bookings, request)
-  }
-
-  Quote {
-    shortages,
-    offer: delivery.map(day => planner.write_ticket(@bookings, request, day, @next_number())),
-  }
-}
-
-// Whether the quote says truly if the day wanted fits, and offers the nearest day that does.
-spec fn is_nearest(quote: Quote, bookings: Bookings, request: Request) -> Bool {
-  wanted = request.order.wanted
-  offered: Day? = quote.offer?.schedule.delivery
-  quote.shortages.is_empty() == planner.can_deliver(bookings, request, wanted)
-    and quote.shortages.is_empty() == (offered == wanted)
-    and every day: Day {
-      if planner.can_deliver(bookings, request, day) { planner.is_as_good(offered, day, wanted) }
-    }
-}
-
-// Closed tickets are kept, so a number is never used twice.
-fn Hatchery.next_number(self) -> Size { @bookings.tickets.size + @closed.size + 1 }
-
-// Books the offer in the latest quote, which may have been on the screen since yesterday.
-// Every change closes that screen, so the offer is still good.
-// allow(slow-guard): booking makes the same check anyway, and it's a small part of saving a ticket.
-pub fn Hatchery.book(edit self, ticket: Ticket, today: Day) {
-  require ticket.number == @next_number() and @bookings.can_book(ticket)
-
-  claim fails
-    == (ticket.schedule.set < today or not sharing.serves_short_tickets(old @bookings, today))
-  claim never panics
-  claim if succeeds {
-    ticket.schedule.set >= today and identical(@bookings.tickets, old @bookings.tickets + [ticket])
-  }
-
-  // Whatever the date was before, a new order gets no eggs that a short ticket could use today.
-  claim if succeeds {
-    every other in old @bookings.tickets {
-      every laid, _ in ticket.eggs {
-        not sharing.could_use(other, Lot { breed: ticket.order.breed, laid }, today)
-      }
-    }
-  }
-
-  if ticket.schedule.set < today { fail Refusal.set_day_passed }
-  if sharing.owes_eggs(@bookings, today) { fail Refusal.eggs_owed }
-  @bookings.add(ticket) catch _ { panic("an offer fits") }
-}
-
-pub fn Hatchery.cancel(edit self, number: Size, today: Day) {
-  claim every ticket in old @bookings.tickets {
-    if ticket.number == number { succeeds == (today <= ticket.schedule.set) }
-  }
-
-  claim if succeeds { has_canceled(old self, self, number) } else { identical(self, old self) }
-  claim if succeeds { sharing.serves_short_tickets(@bookings, today) }
-
-  index = @index_for(:cancel, number, today)
-  @close(index, :canceled)
-  sharing.top_up(edit @bookings, today)
-}
-
-// Opens a canceled ticket again, with the very eggs and trays that it had. If it was short, it also
-// takes what it can of the free eggs, so that a new order can't have them first.
-pub fn Hatchery.reopen(edit self, number: Size, today: Day) {
-  claim succeeds == any entry in old @closed {
-    entry.ticket.number == number
-      and entry.outcome is :canceled
-      and today <= entry.ticket.schedule.set
-      and rules.can_reopen(old @bookings, entry.ticket)
-  }
-
-  claim if succeeds { has_reopened(old self, self, number) } else { identical(self, old self) }
-
-  // It's in the list just once, and as an open ticket.
-  claim if succeeds {
-    @bookings.tickets.count(ticket => ticket.number == number) == 1
-      and @closed.count(entry => entry.ticket.number == number) == 0
-  }
-
-  at = @find_closed(number) else fail Refusal.not_canceled
-  ClosedTicket { ticket, outcome } = @closed[at]
-  if outcome is not :canceled { fail Refusal.not_canceled }
-  if ticket.is_set(today) { fail Refusal.too_late_to_reopen(ticket.schedule.set) }
-  if @bookings.obstacle_to_reopening(ticket) is some(obstacle) {
-    fail Refusal.cannot_reopen(obstacle)
-  }
-
-  index = @bookings.reopen(ticket)
-  _ = @closed.remove(at)
-  sharing.fill(edit @bookings, index)
-  prove is_as_it_was(@bookings.tickets[index], (old @closed)[at].ticket)
-  prove identical(@bookings.tickets.without(index), (old @bookings.tickets)[..])
-}
-
-// Closes a ticket, and adds how it did to the batch records.
-pub fn Hatchery.record_hatch(edit self, number: Size, batch: Batch, today: Day) {
-  // Whatever was typed, the record has a day on which these eggs could have hatched.
-  claim every ticket in old @bookings.tickets {
-    if ticket.number == number {
-      succeeds
-        == (not ticket.eggs.is_empty()
-          and today >= ticket.schedule.delivery
-          and ticket.schedule.set < batch.hatch_day <= today)
-    }
-  }
-
-  claim if succeeds {
-    has_closed(old self, self, number, :hatched(batch.hatched))
-      and has_added(old @batches, @batches, batch)
-  } else {
-    identical(self, old self)
-  }
-
-  index = @index_for(:hatch, number, today)
-  set = @bookings.tickets[index].schedule.set
-  if batch.hatch_day <= set { fail Refusal.hatched_too_soon(set) }
-  @add_batch(batch, today)
-  @close(index, :hatched(batch.hatched))
-}
-
-// Closes a ticket whose batch has died. That says nothing about the next eggs, so it adds no
-// record.
-pub fn Hatchery.record_loss(edit self, number: Size, today: Day) {
-  claim every ticket in old @bookings.tickets {
-    if ticket.number == number { succeeds == (today >= ticket.schedule.set) }
-  }
-
-  claim if succeeds { has_closed(old self, self, number, :lost) } else { identical(self, old self) }
-
-  index = @index_for(:loss, number, today)
-  @close(index, :lost)
-}
-
-// Whether the ticket with this number, and no other, has gone from the open ones to the closed.
-spec fn has_closed(before: Hatchery, after: Hatchery, number: Size, outcome: Outcome) -> Bool {
-  open = before.bookings.tickets
-  any index, ticket in open {
-    ticket.number == number
-      and identical(after.bookings.tickets[..], open.without(index))
-      and identical(after.closed, before.closed + [ClosedTicket { ticket, outcome }])
-  }
-}
-
-// The same, except that the other tickets may have gained eggs.
-spec fn has_canceled(before: Hatchery, after: Hatchery, number: Size) -> Bool {
-  open = before.bookings.tickets
-  any index, ticket in open {
-    ticket.number == number
-      and differ_only_in_eggs(open.without(index), after.bookings.tickets)
-      and sharing.lose_nothing(open.without(index), after.bookings.tickets)
-      and sharing.spares_reduced_tickets(open.without(index), after.bookings.tickets)
-      and identical(after.closed, before.closed + [ClosedTicket { ticket, outcome: :canceled }])
-  }
-}
-
-// Whether the ticket with this number has gone from the closed ones to the open, and no other has
-// changed.
-spec fn has_reopened(before: Hatchery, after: Hatchery, number: Size) -> Bool {
-  any at, entry in before.closed {
-    entry.ticket.number == number
-      and identical(after.closed[..], before.closed.without(at))
-      and any index, ticket in after.bookings.tickets {
-        identical(after.bookings.tickets.without(index), before.bookings.tickets[..])
-          and is_as_it_was(ticket, entry.ticket)
-          and sharing.is_served(after.bookings, ticket)
-      }
-  }
-}
-
-// Only a short ticket that has all its places may differ, and only by having more eggs.
-spec fn is_as_it_was(ticket: Ticket, was: Ticket) -> Bool {
-  identical(ticket, Ticket { ..was, eggs: ticket.eggs })
-    and (every lot: Lot { eggs_of(ticket, lot) >= eggs_of(was, lot) })
-    and (was.eggs.values().sum() < was.rates.eggs_to_set(was.order.ducklings)
-      or identical(ticket, was))
-    and (rules.has_all_places(was) or identical(ticket, was))
-}
-
-pub fn Hatchery.open_ticket(self, number: Size) -> read Ticket {
-  @bookings.tickets[@index_of(number)]
-}
-
-pub fn Hatchery.index_of(self, number: Size) -> Size {
-  claim result < @bookings.tickets.size
-  claim every index, ticket in @bookings.tickets { (ticket.number == number) == (index == result) }
-
-  prove times_used(@bookings.tickets, @closed, number) <= 1
-  @bookings.tickets.find_where(ticket => ticket.number == number) else panic("the ticket is open")
-}
-
-// Returns an open ticket's position, or fails if this can't be done to it today.
-fn Hatchery.index_for(self, action: Action, number: Size, today: Day) -> Size {
-  index = @index_of(number)
-  if refusal_of(action, @bookings.tickets[index], today) is some(refusal) { fail refusal }
-  index
-}
-
-fn Hatchery.find_closed(self, number: Size) -> Size? {
-  claim if result is some(at) { at < @closed.size }
-  claim every at, entry in @closed { (entry.ticket.number == number) == (result == at) }
-
-  prove times_used(@bookings.tickets, @closed, number) <= 1
-  @closed.find_where(entry => entry.ticket.number == number)
-}
-
-fn Hatchery.close(edit self, index: Size, outcome: Outcome) {
-  ticket = @bookings.remove(index)
-  if outcome.uses_eggs() { @bookings.use_up(ticket) }
-  @closed.push(ClosedTicket { ticket, outcome })
-}
-
-// Switches each stage of a ticket out of the machines that affect it. Returns why any didn't fit.
-pub fn Hatchery.switch(edit self, number: Size, today: Day) -> List<Shortage> {
-  claim switching.has_switched(old @bookings, @bookings, number)
-  claim if fails { identical(self, old self) }
-  claim every ticket in old @bookings.tickets {
-    if ticket.number == number {
-      fails == (today > ticket.schedule.set and ticket.eggs.is_empty())
-    }
-  }
-
-  index = @index_for(:switch, number, today)
-  in_setters = switching.switch_stage(edit @bookings, index, :setter, today)
-  in_hatchers = switching.switch_stage(edit @bookings, index, :hatcher, today)
-  [in_setters, in_hatchers].filter_map(shortage => shortage)
 }
 
 pub fn Hatchery.add_batch(edit self, batch: Batch, today: Day) {
