@@ -31,63 +31,76 @@ pub type Hatchery {
   claim is_numbered(@bookings.tickets, @closed)
   // The eggs that count as used are those of the hatched and lost tickets.
   claim every lot: Lot { @bookings.eggs_used(lot) == eggs_spent(@closed, lot) }
-  // No change loses a ticket, or alters its number, order, rates or days.
+  //
+  // The next three hold for every change, with no exception.
+  //
+  // None loses a ticket, or alters its number, order, rates or days.
   claim every method {
     every ticket in (old self).bookings.tickets { @still_has(ticket) }
-  }
-  // Only these four alter a ticket at all, and their own claims say how.
-  claim every method except [enter_eggs, top_up, cancel, switch] {
-    every ticket in (old self).bookings.tickets {
-      @bookings.tickets.has(ticket) or @closed.any(entry => entry.ticket == ticket)
-    }
-  }
-  // Entering eggs, machines, outages or batches never closes a ticket to make the rest fit.
-  claim every method except [cancel, reopen, record_hatch, record_loss, close] {
-    identical(@closed, old @closed)
-  }
-  claim every method except [
-    book,
-    cancel,
-    reopen,
-    record_hatch,
-    record_loss,
-    close,
-    enter_eggs,
-    top_up,
-    switch,
-  ] { identical(@bookings.tickets, old @bookings.tickets) }
-  // A closed ticket stays as it is unless it's reopened, so its number is never given out again.
-  claim every method except [reopen] {
-    every entry in (old self).closed { @closed.has(entry) }
   }
   // A hatched or lost ticket never opens again, and a canceled one is never lost.
   claim every method {
     every entry in (old self).closed { @still_has_closed(entry) }
   }
-  // Whatever the date, no change gives out eggs that an open, hatched or lost ticket has.
+  // Whatever the date, none gives out eggs that an open, hatched or lost ticket has.
   claim every method {
     every lot: Lot {
       eggs_taken(self, lot) <= max(eggs_taken(old self, lot), @bookings.eggs.get(lot) else 0)
     }
   }
-  // Eggs and trays only come from what the clerk enters.
-  claim every method except [enter_eggs] { identical(@bookings.eggs, old @bookings.eggs) }
+  //
+  // The rest go through the hatchery's parts, and list the only changes that may touch each. So a
+  // new change can touch nothing until it's listed.
+  //
+  // The machines.
   claim every method except [add_machine, change_machine, remove_machine] {
     identical(@bookings.machines, old @bookings.machines)
   }
-  // No change gives a ticket a tray in a machine on a day when it's out of service. Sharing out
-  // eggs changes no trays, and `switch` claims this of the trays that it adds.
+  // The outages. A machine's goes when it's removed, but not when it's edited.
+  claim every method except [set_outage, remove_machine] {
+    identical(@bookings.outages, old @bookings.outages)
+  }
+  // The egg counts.
+  claim every method except [enter_eggs] { identical(@bookings.eggs, old @bookings.eggs) }
+  // The batch records.
+  claim every method except [add_batch, remove_batch, record_hatch] { @batches == old @batches }
+  // The closed tickets. Nothing else closes a ticket to make the rest fit.
+  claim every method except [cancel, reopen, record_hatch, record_loss, close] {
+    identical(@closed, old @closed)
+  }
+  // Of those, only reopening takes one out, so its number is never given out again.
+  claim every method except [reopen] {
+    every entry in (old self).closed { @closed.has(entry) }
+  }
+  // The open tickets.
+  claim every method except [
+    // These add one,
+    book,
+    reopen,
+    // these take one out,
+    cancel,
+    record_hatch,
+    record_loss,
+    close,
+    // and these only alter some.
+    enter_eggs,
+    top_up,
+    switch,
+  ] { identical(@bookings.tickets, old @bookings.tickets) }
+  // An open ticket's own eggs and trays. `enter_eggs`, `top_up` and `cancel` alter its eggs, since
+  // each ends by sharing out what's free, and `switch` alters its trays.
+  claim every method except [enter_eggs, top_up, cancel, switch] {
+    every ticket in (old self).bookings.tickets {
+      @bookings.tickets.has(ticket) or @closed.any(entry => entry.ticket == ticket)
+    }
+  }
+  // A ticket that's added has no tray in a machine that's out. This would take an altered ticket
+  // for an added one, so those four claim for themselves that they give it no such tray.
   claim every method except [enter_eggs, top_up, cancel, switch] {
     every ticket in @bookings.tickets {
       (old self).bookings.tickets.has(ticket) or rules.avoids_outages(ticket, @bookings)
     }
   }
-  // Nothing else, such as editing it, takes a machine out of service or brings it back.
-  claim every method except [set_outage, remove_machine] {
-    identical(@bookings.outages, old @bookings.outages)
-  }
-  // No other change makes up or loses a batch record.
-  claim every method except [add_batch, remove_batch, record_hatch] { @batches == old @batches }
 
 pub spec fn Hatchery.still_has(self, ticket: Ticket) -> Bool {
   @closed.any(entry => entry.ticket == ticket) or any open in @bookings.tickets {
