@@ -14,13 +14,20 @@ import ./view
 pub const today: Day = 20_825
 
 pub const escape = "\x1b"
+pub const up = "\x1b[A"
 pub const down = "\x1b[B"
 pub const left = "\x1b[D"
 pub const home = "\x1b[H"
+pub const end = "\x1b[F"
+pub const page_down = "\x1b[6~"
+pub const shift_tab = "\x1b[Z"
+pub const backspace = "\x7f"
 pub const delete = "\x1b[3~"
 
 // Ctrl-U, which empties a field.
 pub const erase = "\x15"
+
+pub fn pasted(text: Str) -> Text { "\x1b[200~{text}\x1b[201~" }
 
 pub data Desk { app: App, session: ui.Session }
 

@@ -1,6 +1,6 @@
 import io
 import system { FakeDisk }
-import ./desk { Desk, down, erase, escape }
+import ./desk { Desk, backspace, down, end, erase, escape, left, page_down, pasted, shift_tab, up }
 import ./storage
 
 with Fs, Disk, FileInfo, FileControl = FakeDisk.new()
@@ -33,19 +33,19 @@ const presses = [
   down,
   erase,
   escape,
-  "\x1b[A",
-  "\x1b[D",
-  "\x1b[F",
-  "\x1b[6~",
+  up,
+  left,
+  end,
+  page_down,
   "nNiran\r\r400\r+33\r",
   "aNew\r\r9\r90\r",
   "a\r-1\r90\r80\r0\r",
   "e\r\r\r0\r",
-  "3e\r{erase}-5\r10\r9\r",
+  "3e\r-5\r10\r9\r",
   "h\r\r9\r8\r",
   "5o+9\r",
-  "1x1\r\x1b[Fu",
-  "1x2\r\x1b[Fu",
+  "1x1\r{end}u",
+  "1x2\r{end}u",
   "1l1\r",
   "1l2\r",
 ]
@@ -68,10 +68,6 @@ test "whatever is pressed, nothing panics and the file holds what the screen sho
   expect storage.load(".") == desk.app.hatchery.value
 }
 
-const page_down = "\x1b[6~"
-
-fn pasted(text: Str) -> Text { "\x1b[200~{text}\x1b[201~" }
-
 test "however long a dialog is, and wherever it's scrolled to, its keys and failures are in view" {
   (cabinets, name_size) = each((1, 5), (10, 5), (30, 5), (1, 3000))
   name = pasted("z".repeat(name_size))
@@ -80,13 +76,13 @@ test "however long a dialog is, and wherever it's scrolled to, its keys and fail
     (order, "y save this ticket", "y", "Not saved"),
     ("{order}y\r", "p write a file", "p", "Not written"),
     ("{order}yx", "Enter confirm", "1\r", "Not saved"),
-    ("{order}y3e\r{erase}-7\r\r0\r", "y save", "y", "Not saved"),
+    ("{order}y3e\r-7\r\r0\r", "y save", "y", "Not saved"),
     ("{order}y5aSpare\r\r999\r99\ro\r\r1s", "y save this switch", "y", "Not saved"),
     ("{order}yx1\ru", "y yes", "y", "Not saved"),
     ("{order}yl", "Enter confirm", "1\r", "Not saved"),
-    ("5a{name}\r\r1\r1\r\x1b[Fx", "y yes", "y", "Not saved"),
+    ("5a{name}\r\r1\r1\r{end}x", "y yes", "y", "Not saved"),
     ("5a{name}\r\r1\r1", "Esc close", "\r", "Not saved"),
-    ("5a{name}\r\r1\r1\r\x1b[Fo", "Esc close", "\r", "Not saved"),
+    ("5a{name}\r\r1\r1\r{end}o", "Esc close", "\r", "Not saved"),
   )
 
   var desk = Desk.with_cabinets(cabinets)
@@ -103,12 +99,12 @@ const changes: [(Str, Int)] = [
   ("l2\r", 5),
   ("h\r\r9\r8\r", 40),
   ("3e\r\r\r900\r", 0),
-  ("3e\r{erase}2/1\r\r0\ry", 0),
+  ("3e\r2/1\r\r0\ry", 0),
   ("4a\r-1\r90\r80\r70\r", 0),
   ("4xy", 0),
   ("5aNew\r\r9\r90\r", 0),
   ("5e\r480\r\r", 0),
-  ("5\x1b[Bxy", 0),
+  ("5{down}xy", 0),
   ("5o\r", 0),
 ]
 
@@ -280,10 +276,8 @@ test "typing replaces the days and the trays that a form filled in" {
   eggs = desk.press(down.repeat(30))
   expect eggs.contains("Fri 5 Feb 2027 580") and eggs.contains("Sat 6 Feb 2027 600")
   expect desk.press("5e\r50\r\r").contains("Setter A Setter 50 126")
-  expect desk.press("e\r\x7f5\r\r").contains("Setter A Setter 55 126")
+  expect desk.press("e\r{backspace}5\r\r").contains("Setter A Setter 55 126")
 }
-
-const backspace = "\x7f"
 
 // Each row that the program fills in: the days to wait, the keys that reach it, and how it starts.
 const filled_in_rows: [(Int, Str, Str, Str)] = [
@@ -298,7 +292,15 @@ const filled_in_rows: [(Int, Str, Str, Str)] = [
   (40, "h\r", "Eggs set", "500"),
 ]
 
-type RowKey = digit | thai | paste | empty_paste | backspace | away_and_back | cursor_and_back
+type RowKey =
+  | digit
+  | thai
+  | paste
+  | empty_paste
+  | backspace
+  | erase
+  | away_and_back
+  | cursor_and_back
 
 test "in every row that's filled in, the first text replaces what's there, and the rest adds" {
   (days_on, keys, label, filled_in) = each(filled_in_rows)
@@ -312,13 +314,15 @@ test "in every row that's filled in, the first text replaces what's there, and t
       :paste => (pasted("23\r"), "23")
       :empty_paste => (pasted("\r"), "")
       :backspace => (backspace, "")
-      :away_and_back => ("\t\x1b[Z", "")
-      :cursor_and_back => ("\x1b[D\x1b[F", "")
+      :erase => (erase, "")
+      :away_and_back => ("\t{shift_tab}", "")
+      :cursor_and_back => ("{left}{end}", "")
     }
 
     if key is :backspace { _ = expected.pop() }
+    if key is :erase { expected = "" }
     if is_untouched and not text.is_empty() { expected = text } else { expected += text }
-    if key is :backspace or not text.is_empty() { is_untouched = false }
+    if key is :backspace | :erase or not text.is_empty() { is_untouched = false }
     expect desk.press(pressed).contains("> {label} {expected}".trim_end() + " ")
   }
 }

@@ -7,7 +7,9 @@ import extra/tui
 // This is generous, since other tests run at the same time.
 const slowest_answer = 30s
 
-pub const erase = "\x15"
+pub const escape = "\x1b"
+pub const down = "\x1b[B"
+pub const end = "\x1b[F"
 
 pub type Planner { child: exec.Child, screen: tui.Pane }
 

@@ -1,5 +1,5 @@
 import system { FakeDisk }
-import /src/desk { Desk, down, escape }
+import /src/desk { Desk, down, escape, page_down }
 import /src/hatchery { Hatchery }
 
 with Fs, Disk, FileInfo, FileControl = FakeDisk.new()
@@ -35,7 +35,7 @@ test "however many jobs and machines a day has, each of them can be read" {
   (days_on, verb) = each((0, "set"), (25, "move"), (28, "deliver"))
   desk.go_to(:calendar)
   var seen = desk.press("{down.repeat(days_on)}\r")
-  for _ in 0..9 { seen += desk.press("\x1b[6~") }
+  for _ in 0..9 { seen += desk.press(page_down) }
 
   words = " {seen.split_in(ascii_set(" ,\n")).list().join(" ")} "
   for number in 1..=orders { expect words.contains(" {verb} {number} ") }

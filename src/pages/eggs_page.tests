@@ -1,6 +1,6 @@
 import io
 import system { FakeDisk }
-import /src/desk { Desk, down, erase, escape, today }
+import /src/desk { Desk, down, erase, escape, page_down, today }
 import /src/hatchery { Hatchery }
 import /src/storage
 
@@ -22,7 +22,7 @@ test "each day shows what's promised and what's free" {
 
 test "a run of days is entered at once, and 0 clears a day" {
   var desk = at_eggs()
-  screen = desk.press("e \r{erase}8/1\r{erase}2\r75\r")
+  screen = desk.press("e \r8/1\r2\r75\r")
   expect screen.contains("(today) 250 0 250") and screen.contains("Sun 10 Jan 2027 250")
   expect screen.contains("Fri 8 Jan 2027 75 0 75") and screen.contains("Sat 9 Jan 2027 75 0 75")
   expect desk.press("e\r\r\r0\r").contains("Fri 8 Jan 2027 -")
@@ -31,9 +31,9 @@ test "a run of days is entered at once, and 0 clears a day" {
 test "eggs that are set can't be written off, nor old ones entered" {
   var desk = at_eggs()
   desk.app.today = today + 3
-  expect desk.press("e\r{erase}5/1\r\r334\r").contains("promised to ticket 1")
+  expect desk.press("e\r5/1\r\r334\r").contains("promised to ticket 1")
   expect desk.press("{erase}335\r").contains("Tue 5 Jan 2027 335 335 0")
-  expect desk.press("e\r{erase}-8\r\r10\r").contains("too old")
+  expect desk.press("e\r-8\r\r10\r").contains("too old")
 }
 
 // Anan's ticket takes all 1,000 of today's eggs. Its hatch is recorded, and the date is set back.
@@ -92,7 +92,7 @@ test "a ticket whose eggs were promised twice gives them up only when their coun
 
 // Returns the screen after the form is submitted.
 fn Desk.enter_eggs(edit self, first_day: Str, day_count: Int, eggs: Int) -> Text {
-  @press("3e\r{erase}{first_day}\r{erase}{day_count}\r{eggs}\r")
+  @press("3e\r{first_day}\r{day_count}\r{eggs}\r")
 }
 
 // Returns an open ticket's eggs, by the day of January.
@@ -200,7 +200,7 @@ test "however many tickets would change, each of them can be read" {
   var desk = Desk.with_cabinets(10)
   for _ in 0..40 { _ = desk.press("nNiran\r\r20\r+28\ry") }
   var seen = desk.enter_eggs("-7", 8, 0)
-  for _ in 0..3 { seen += desk.press("\x1b[6~") }
+  for _ in 0..3 { seen += desk.press(page_down) }
   for number in 1..=40 {
     expect seen.contains("Ticket {number} for Niran: lacks 29 eggs")
   }

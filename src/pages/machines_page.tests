@@ -11,7 +11,7 @@ test "a machine is added, changed and removed, and each change is saved" {
   desk.go_to(:machines)
   expect desk.press("").contains("There are no machines yet")
   expect desk.press("aBig\r \r12\r90\r").contains("Big Hatcher 12 90")
-  expect desk.press("e\r{erase}1,200\r\r").contains("Big Hatcher 1,200 90")
+  expect desk.press("e\r1,200\r\r").contains("Big Hatcher 1,200 90")
   expect storage.load(".") == desk.app.hatchery.value
   expect desk.press("xn").contains("Big Hatcher")
   expect desk.press("xy").contains("Removed Big.")
@@ -68,7 +68,7 @@ test "a machine that's out gets no new order, even after a restart or an edit" {
   expect desk.take_out(0, "").contains("Affected tickets: 1, 2.")
   if each(false, true) { desk = Desk.from_file() }
   if each(false, true) {
-    expect desk.press("5e\r{erase}50\r\r").contains("Setter A Setter 50")
+    expect desk.press("5e\r50\r\r").contains("Setter A Setter 50")
   }
 
   expect desk.press("5").contains("126 out until further notice")

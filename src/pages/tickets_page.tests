@@ -1,7 +1,7 @@
 import io
 import system { FakeDisk }
 import /src/bookings { Bookings }
-import /src/desk { Desk, down, erase, escape, today }
+import /src/desk { Desk, down, end, escape, today }
 import /src/hatchery { Hatchery }
 import /src/storage
 
@@ -81,7 +81,7 @@ test "a ticket in the setter can't be canceled, and is closed by its hatch" {
 test "a hatch can't be dated before its eggs were set" {
   var desk = Desk.with_demo()
   desk.app.today = today + 40
-  expect desk.press("h{erase}17/2\r\r420\r310\r").contains("They were set on Tue 12 Jan 2027.")
+  expect desk.press("h17/2\r\r420\r310\r").contains("They were set on Tue 12 Jan 2027.")
   expect desk.app.hatchery.closed.is_empty()
 }
 
@@ -201,7 +201,7 @@ test "a short ticket has a mark of its own, until it's closed" {
 // Case 5, up to the switch. Ticket 2 is selected.
 fn after_two_breakdowns() -> Desk {
   var desk = Desk.with_demo()
-  expect desk.press("5{down}e\r\r{erase}100\r").contains("Setter B Setter 24 100")
+  expect desk.press("5{down}e\r\r100\r").contains("Setter B Setter 24 100")
   desk.app.today = today + 13
   _ = desk.press("15o\r\r{down}{down}o\r\r1")
   desk
@@ -266,7 +266,7 @@ fn with_two_setters(setter_trays: Int, hatcher_trays: Int) -> Desk {
 // Case 6.
 test "a switch needs its trays only from today, and leaves the old machine free to remove" {
   var desk = with_two_setters(10, 20)
-  _ = desk.press("e\r{erase}17/1\r\r1000\r")
+  _ = desk.press("e\r17/1\r\r1000\r")
   expect desk.press("nAnan\r\r700\r4/2\r").contains("into S1")
   expect desk.press("ynBoon\r\r700\r14/2\r").contains("into S2")
   _ = desk.press("y")
@@ -280,7 +280,7 @@ test "a switch needs its trays only from today, and leaves the old machine free 
   desk = Desk.from_file()
   desk.app.today = today + 26
   expect desk.press("5{down}xy").contains("Removed S2.")
-  expect desk.press("15e\r{erase}9\r\r").contains("promised to ticket 1")
+  expect desk.press("15e\r9\r\r").contains("promised to ticket 1")
 }
 
 // Case 7.
@@ -293,7 +293,7 @@ test "only the part of a batch that's in the broken machine moves, and it may jo
   first = desk.press("5aS3\r\r10\r100\ro\r\r1sy\r")
   expect first.contains("S3: 6 trays, 600 eggs") and first.contains("S2: 4 trays, 400 eggs")
   expect not first.contains("S1")
-  second = desk.press("\r5{down.repeat(3)}o\r\r15{down}e\r{erase}10\r\r1sy\r")
+  second = desk.press("\r5{down.repeat(3)}o\r\r15{down}e\r10\r\r1sy\r")
   expect second.contains("S2: 10 trays, 1,000 eggs") and not second.contains("S3")
 
   // The eggs that stayed have had their trays all along.
@@ -343,7 +343,7 @@ test "a canceled ticket is reopened on y, just as it was" {
 // Undo a cancel, case 2.
 test "batch records that were added since don't change a reopened ticket" {
   var desk = Desk.with_demo()
-  _ = desk.press("{down}x1\r4a\r{erase}+0\r1000\r800\r500\r")
+  _ = desk.press("{down}x1\r4a\r+0\r1000\r800\r500\r")
   view = desk.press("1{down}uy\r")
   expect view.contains("Sat 9 Jan 2027: 2,135 eggs") and view.contains("88.6% fertile")
   expect not view.contains("CLOSED")
@@ -384,7 +384,7 @@ test "nor if its set day passes while the question waits" {
 test "a switched ticket comes back in the trays that it was switched to, and can be canceled again" {
   var desk = Desk.with_demo()
   expect desk.press("5o\r\r1{down}sy").contains("Switched ticket 1.")
-  _ = desk.press("5o{erase}+0\r")
+  _ = desk.press("5o+0\r")
   expect desk.app.hatchery.bookings.outages.is_empty() and desk.app.dialog is none
   view = desk.press("1{down}x1\ruy\r")
   expect view.contains("into Setter B: 17 trays") and not view.contains("CLOSED")
@@ -421,19 +421,19 @@ test "the clerk is told why a ticket can't be reopened, and isn't asked" {
   (keys, reason) = each(
     ("nNiran\r\r100\r+30\ry", "Eggs laid 2 Jan: 600 needed, 457 free."),
     ("nNiran\r  \r700\r+30\ry", "Hatcher A no longer has enough free trays on its days."),
-    ("5e\r\r{erase}125\r", "Setter A has been removed, or no longer suits it."),
+    ("5e\r\r125\r", "Setter A has been removed, or no longer suits it."),
     ("5o\r\r", "Setter A is out of service on its days."),
   )
   _ = desk.press("{down}x1\r{keys}")
   before = copy desk.app.hatchery.value
-  expect desk.press("21\x1b[Fu").contains("It can't be reopened. {reason}")
+  expect desk.press("21{end}u").contains("It can't be reopened. {reason}")
   _ = desk.press("y")
   expect desk.app.hatchery.value == before and storage.load(".") == before
 }
 
 test "a short ticket comes back short, and the clerk is told if it has gained eggs" {
   var desk = Desk.with_demo()
-  _ = desk.press("3e\r{erase}31/12\r{erase}10\r200\ry1{down}\rp\r")
+  _ = desk.press("3e\r31/12\r10\r200\ry1{down}\rp\r")
   printout = io.read_text("./ticket-1.txt")
   screen = desk.press("x1\ruy")
   expect screen.contains("\n* 1 Somchai") and screen.contains("\nReopened ticket 1.\n")
@@ -441,7 +441,7 @@ test "a short ticket comes back short, and the clerk is told if it has gained eg
   _ = desk.press("\rp\r")
   expect io.read_text("./ticket-1.txt") == printout
 
-  screen_after = desk.press("x1\r3e\r{erase}9/1\r\r900\r1{down}uy")
+  screen_after = desk.press("x1\r3e\r9/1\r\r900\r1{down}uy")
   expect screen_after.contains("It took free eggs that it lacked, so print it again.")
   expect screen_after.contains("\n1 Somchai") and not screen_after.contains("*")
 }
@@ -477,14 +477,14 @@ test "any other answer changes nothing, and is cleared for the next" {
 // The demo, with 50 Khaki Campbell eggs a day, so that ticket 1 has 400 of its 2,135.
 fn with_400_eggs() -> Desk {
   var desk = Desk.with_demo()
-  expect desk.press("3e\r{erase}31/12\r{erase}10\r50\ry").contains("Saved the eggs")
+  expect desk.press("3e\r31/12\r10\r50\ry").contains("Saved the eggs")
   desk
 }
 
 // Stop losing tickets, case 4.
 test "once it's set, a short batch needs room for just the eggs that it has, and gains no more" {
   var desk = with_400_eggs()
-  _ = desk.press("5{down}e\r{erase}10\r\r1")
+  _ = desk.press("5{down}e\r10\r\r1")
   desk.app.today = today + 2
   expect desk.press("5o\r\r1{down}s").contains("Setter space: 2,135 eggs to place, room for 1,260.")
   _ = desk.press(escape)
@@ -518,7 +518,7 @@ test "in the hatcher, it needs room for their fertile share" {
   expect desk.press("{down}{down}o\r\r1{down}s")
     .contains("Hatcher space: 355 eggs to place, room for 300.")
   _ = desk.press(escape)
-  view = desk.press("5{down.repeat(3)}e\r{erase}4\r\r1{down}sy\r")
+  view = desk.press("5{down.repeat(3)}e\r4\r\r1{down}sy\r")
   expect view.contains("into Hatcher B: 4 trays, 355 eggs") and not view.contains("Hatcher A")
   expect view.contains("into Setter A: 17 trays")
 
@@ -530,7 +530,7 @@ test "in the hatcher, it needs room for their fertile share" {
 // Stop losing tickets, case 6.
 test "a ticket that was set with no eggs can only be lost, and the clerk is told how" {
   var desk = Desk.with_demo()
-  _ = desk.press("3e\r{erase}2/1\r{erase}8\r0\ry")
+  _ = desk.press("3e\r2/1\r8\r0\ry")
   desk.app.today = today + 3
   if each(true, false) { _ = desk.press("5o\r\r") }
   before = copy desk.app.hatchery.value
@@ -547,7 +547,7 @@ test "a ticket that was set with no eggs can only be lost, and the clerk is told
 test "a switch that waits overnight is withdrawn, if the ticket is then set with no eggs" {
   var desk = Desk.with_demo()
   desk.app.today = today + 2
-  expect desk.press("3e\r{erase}2/1\r{erase}8\r0\ry5o\r\r1{down}s").contains("17 trays, 2,135 eggs")
+  expect desk.press("3e\r2/1\r8\r0\ry5o\r\r1{down}s").contains("17 trays, 2,135 eggs")
   before = copy desk.app.hatchery.value
   desk.app.today += 1
   expect desk.press("y").contains("Close it with l.") and desk.app.hatchery.value == before
