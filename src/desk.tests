@@ -69,3 +69,23 @@ pub fn Desk.press(edit self, keys: Str) -> Text {
 }
 
 pub fn Desk.go_to(edit self, page: Page) { _ = @press("{Int(page) + 1}") }
+
+// Enters eggs for the breed that the Eggs page shows. Returns the screen once the form is
+// submitted.
+pub fn Desk.enter_eggs(edit self, first_day: Str, day_count: Int, eggs: Int) -> Text {
+  @press("3e\r{first_day}\r{day_count}\r{eggs}\r")
+}
+
+// Takes the machine in this row out of service, and returns what the clerk is told.
+pub fn Desk.take_out(edit self, row: Size, back_on: Str) -> Text {
+  screen = @press("15{down.repeat(row)}o{back_on}\r")
+  _ = @press(escape)
+  screen
+}
+
+// Returns the view of the ticket in this row of the list.
+pub fn Desk.view(edit self, row: Size) -> Text {
+  screen = @press("31{down.repeat(row)}\r")
+  _ = @press(escape)
+  screen
+}

@@ -49,7 +49,7 @@ test "however many jobs and machines a day has, each of them can be read" {
 
 test "a machine that's out has no free trays" {
   var desk = Desk.with_demo()
-  expect desk.press("5{down}o\r").contains("No ticket is affected.")
+  expect desk.take_out(1, "").contains("No ticket is affected.")
   screen = desk.press("2")
   expect screen.contains("Sat 9 Jan 2027 ███····· 17/48")
   expect screen.contains("Setter A 0/48, Setter B 0/0 (out of service), Hatcher A 0/24")
@@ -57,7 +57,8 @@ test "a machine that's out has no free trays" {
 
 test "its tickets' trays are still in use, and the rest are free from the day that it's back" {
   var desk = Desk.with_demo()
-  for keys in ["5o10/1\r", escape, "{down}{down}o9/1\r"] { _ = desk.press(keys) }
+  _ = desk.take_out(0, "10/1")
+  _ = desk.take_out(2, "9/1")
   screen = desk.press("2")
   expect screen.contains("Fri 8 Jan 2027 ········ 0/24 out of service")
   expect screen.contains("Sat 9 Jan 2027 ███····· 17/41 ········ 0/24")

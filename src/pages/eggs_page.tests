@@ -31,15 +31,16 @@ test "a run of days is entered at once, and 0 clears a day" {
 test "eggs that are set can't be written off, nor old ones entered" {
   var desk = at_eggs()
   desk.app.today = today + 3
-  expect desk.press("e\r5/1\r\r334\r").contains("promised to ticket 1")
+  expect desk.enter_eggs("5/1", 1, 334).contains("promised to ticket 1")
   expect desk.press("{erase}335\r").contains("Tue 5 Jan 2027 335 335 0")
-  expect desk.press("e\r-8\r\r10\r").contains("too old")
+  expect desk.enter_eggs("-8", 1, 10).contains("too old")
 }
 
 // Anan's ticket takes all 1,000 of today's eggs. Its hatch is recorded, and the date is set back.
 fn after_a_hatch() -> Desk {
   var desk = Desk.new(Hatchery.new())
-  _ = desk.press("5aS\r\r10\r100\raH\r \r10\r100\r3e\r\r\r1000\r")
+  _ = desk.press("5aS\r\r10\r100\raH\r \r10\r100\r")
+  _ = desk.enter_eggs("+0", 1, 1000)
   expect desk.press("nAnan\r\r700\r+28\ry").contains("Saved ticket 1.")
   desk.app.today = today + 28
   expect desk.press("h\r\r880\r700\r").contains("700 hatched")
@@ -58,9 +59,9 @@ test "eggs that have hatched aren't promised again when the date is set back" {
 
 test "entering a day's eggs again doesn't bring back those that have hatched" {
   var desk = after_a_hatch()
-  expect desk.press("3e\r\r\r0\r").contains("(today) 0 1,000 0")
-  expect desk.press("e\r\r\r400\r").contains("(today) 400 1,000 0")
-  expect desk.press("e\r\r\r1200\r").contains("(today) 1,200 1,000 200")
+  expect desk.enter_eggs("+0", 1, 0).contains("(today) 0 1,000 0")
+  expect desk.enter_eggs("+0", 1, 400).contains("(today) 400 1,000 0")
+  expect desk.enter_eggs("+0", 1, 1200).contains("(today) 1,200 1,000 200")
 }
 
 test "nor does removing their batch record" {
@@ -90,23 +91,11 @@ test "a ticket whose eggs were promised twice gives them up only when their coun
   expect desk.enter_eggs("7/1", 1, 1200).contains("Ticket 2 for Boon: lacks 800 eggs")
 }
 
-// Returns the screen after the form is submitted.
-fn Desk.enter_eggs(edit self, first_day: Str, day_count: Int, eggs: Int) -> Text {
-  @press("3e\r{first_day}\r{day_count}\r{eggs}\r")
-}
-
 // Returns an open ticket's eggs, by the day of January.
 fn Desk.eggs_of(self, number: Size) -> List<(Int, Int)> {
   ticket = @app.hatchery.bookings.tickets.first_where(open => open.number == number)
     else panic("it's open")
   ticket.eggs.map((laid, count) => (laid - today + 7, Int(count))).sorted()
-}
-
-// Returns the view of the ticket in this row of the list.
-fn Desk.view(edit self, row: Size) -> Text {
-  screen = @press("31{down.repeat(row)}\r")
-  _ = @press(escape)
-  screen
 }
 
 // Case 1.

@@ -49,13 +49,6 @@ fn Desk.ask(edit self) -> Text {
   screen
 }
 
-// Takes the machine in this row out of service, and returns what the clerk is told.
-fn Desk.take_out(edit self, row: Size, back_on: Str) -> Text {
-  screen = @press("15{down.repeat(row)}o{back_on}\r")
-  _ = @press(escape)
-  screen
-}
-
 // Returns the numbers of the tickets that are marked in the list.
 fn Desk.marked(edit self) -> List<Int> {
   screen = @press("1")

@@ -105,10 +105,10 @@ test "back at the form, typing adds to what the clerk typed, and replaces what w
 // Ticket 1, set on 9 January, lacks 135 eggs. It's the 10th, and 500 more were entered for the 9th.
 fn after_late_eggs() -> Desk {
   var desk = Desk.with_demo()
-  expect desk.press("3e\r2/1\r8\r250\r").contains("Ticket 1 for Somchai: lacks 135 eggs")
+  expect desk.enter_eggs("2/1", 8, 250).contains("Ticket 1 for Somchai: lacks 135 eggs")
   _ = desk.press("y")
   desk.app.today = today + 3
-  expect desk.press("e\r9/1\r\r750\r").contains("Sat 9 Jan 2027 750 250 500")
+  expect desk.enter_eggs("9/1", 1, 750).contains("Sat 9 Jan 2027 750 250 500")
   desk
 }
 
@@ -173,7 +173,8 @@ test "a breed with no eggs fits on no day, until its eggs are entered" {
   expect refusal.contains("Fresh eggs: 193 needed, 0 free.")
     and refusal.contains("No other day fits")
   for _ in 0..2 { _ = desk.press(escape) }
-  expect desk.press("3e   \r\r30\r40\r").contains("Saved the eggs for 30 days from Thu 7 Jan 2027.")
+  expect desk.press("3bbb").contains("Mule duck eggs")
+  expect desk.enter_eggs("+0", 30, 40).contains("Saved the eggs for 30 days from Thu 7 Jan 2027.")
 
   screen = desk.press(order)
   for line in [

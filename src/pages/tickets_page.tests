@@ -28,7 +28,9 @@ test "a ticket is written to a file for printing" {
 
 test "a ticket's view and printout name each machine that's out, for as long as it's affected" {
   var desk = Desk.with_demo()
-  for keys in ["5o\r", escape, "{down}{down}o13/2\r", escape, "1"] { _ = desk.press(keys) }
+  _ = desk.take_out(0, "")
+  _ = desk.take_out(2, "13/2")
+  desk.go_to(:tickets)
   setter = "OUT OF SERVICE: Setter A is out until further notice\n"
   hatcher = "OUT OF SERVICE: Hatcher A is out, back Sat 13 Feb 2027\n"
   (days_on, warning) = each((0, setter + hatcher), (36, setter + hatcher), (37, ""))
@@ -40,17 +42,16 @@ test "a ticket's view and printout name each machine that's out, for as long as 
 
 test "a closed ticket holds no trays, so it isn't affected" {
   var desk = Desk.with_demo()
-  _ = desk.press("5o\r{escape}")
+  _ = desk.take_out(0, "")
   screen = desk.press("1x2\r")
   expect screen.contains("\n! 1 Somchai") and screen.contains("\n2 Malee")
-  expect not desk.press("{down}\r").contains("OUT OF SERVICE")
+  expect not desk.view(1).contains("OUT OF SERVICE")
 }
 
 test "a canceled ticket stays in the list, and says so when it's opened" {
   var desk = Desk.with_demo()
   expect desk.press("x2\r").contains("2 Malee Muscovy 300 Tue 16 Feb 2027 canceled")
-  expect desk.press("{down}\r").contains("CLOSED: canceled")
-  _ = desk.press(escape)
+  expect desk.view(1).contains("CLOSED: canceled")
   expect not desk.press("x").contains("Are you sure?")
 }
 
@@ -147,8 +148,7 @@ test "Esc keeps a ticket open at the question, and leaves it lost at the order f
   key = each("l", "L", "ส")
   expect desk.press("{key}{escape}").contains("set TODAY") and storage.load(".") is none
   expect desk.press("{key}2\r{escape}").contains("2 Malee Muscovy 300 Tue 16 Feb 2027 lost")
-  expect desk.press("{down}\r").contains("CLOSED: lost")
-  _ = desk.press(escape)
+  expect desk.view(1).contains("CLOSED: lost")
   expect not desk.press(key).contains("Are you sure?")
 }
 
@@ -193,7 +193,7 @@ test "a short ticket has a mark of its own, until it's closed" {
   screen = desk.press("")
   expect screen.contains("\n* 2 Malee") and screen.contains("\n1 Somchai")
   expect screen.contains("* is short of eggs")
-  _ = desk.press("5o\r{escape}")
+  _ = desk.take_out(0, "")
   expect desk.press("1").contains("\n!* 2 Malee") and desk.press("").contains("\n! 1 Somchai")
   expect not desk.press("x2\r").contains("*")
 }
@@ -203,7 +203,8 @@ fn after_two_breakdowns() -> Desk {
   var desk = Desk.with_demo()
   expect desk.press("5{down}e\r\r100\r").contains("Setter B Setter 24 100")
   desk.app.today = today + 13
-  _ = desk.press("15o\r\r{down}{down}o\r\r1")
+  for row in [0, 2] { _ = desk.take_out(row, "") }
+  desk.go_to(:tickets)
   desk
 }
 
@@ -250,7 +251,8 @@ test "a ticket that isn't affected has nothing to switch" {
 
 test "a short ticket that isn't set yet takes all its planned trays with it, and loses its !" {
   var desk = with_a_short_ticket()
-  offer = desk.press("5o\r\r1s")
+  _ = desk.take_out(0, "")
+  offer = desk.press("1s")
   expect offer.contains("into Setter B: 4 trays, 500 eggs") and not offer.contains("only from")
   expect desk.press("y").contains("\n* 2 Malee")
 }
@@ -259,19 +261,21 @@ test "a short ticket that isn't set yet takes all its planned trays with it, and
 fn with_two_setters(setter_trays: Int, hatcher_trays: Int) -> Desk {
   var desk = Desk.new(Hatchery.new())
   for name in ["S1", "S2"] { _ = desk.press("5a{name}\r\r{setter_trays}\r100\r") }
-  _ = desk.press("aH\r \r{hatcher_trays}\r100\r3e\r\r\r1000\r")
+  _ = desk.press("aH\r \r{hatcher_trays}\r100\r")
+  _ = desk.enter_eggs("+0", 1, 1000)
   desk
 }
 
 // Case 6.
 test "a switch needs its trays only from today, and leaves the old machine free to remove" {
   var desk = with_two_setters(10, 20)
-  _ = desk.press("e\r17/1\r\r1000\r")
+  _ = desk.enter_eggs("17/1", 1, 1000)
   expect desk.press("nAnan\r\r700\r4/2\r").contains("into S1")
   expect desk.press("ynBoon\r\r700\r14/2\r").contains("into S2")
   _ = desk.press("y")
   desk.app.today = today + 25
-  expect desk.press("5{down}o\r\r1s").contains("1,000 eggs to place, room for 0.")
+  _ = desk.take_out(1, "")
+  expect desk.press("1s").contains("1,000 eggs to place, room for 0.")
   _ = desk.press(escape)
   desk.app.today += 1
   expect desk.press("s").contains("into S1: 10 trays, 1,000 eggs")
@@ -290,10 +294,15 @@ test "only the part of a batch that's in the broken machine moves, and it may jo
   expect order.contains("S1: 6 trays, 600 eggs") and order.contains("S2: 4 trays, 400 eggs")
   _ = desk.press("y")
   desk.app.today = today + 3
-  first = desk.press("5aS3\r\r10\r100\ro\r\r1sy\r")
+  _ = desk.press("5aS3\r\r10\r100\r")
+  _ = desk.take_out(0, "")
+  _ = desk.press("1sy")
+  first = desk.view(0)
   expect first.contains("S3: 6 trays, 600 eggs") and first.contains("S2: 4 trays, 400 eggs")
   expect not first.contains("S1")
-  second = desk.press("\r5{down.repeat(3)}o\r\r15{down}e\r10\r\r1sy\r")
+  _ = desk.take_out(3, "")
+  _ = desk.press("15{down}e\r10\r\r1sy")
+  second = desk.view(0)
   expect second.contains("S2: 10 trays, 1,000 eggs") and not second.contains("S3")
 
   // The eggs that stayed have had their trays all along.
@@ -383,8 +392,9 @@ test "nor if its set day passes while the question waits" {
 // Undo a cancel, case 5.
 test "a switched ticket comes back in the trays that it was switched to, and can be canceled again" {
   var desk = Desk.with_demo()
-  expect desk.press("5o\r\r1{down}sy").contains("Switched ticket 1.")
-  _ = desk.press("5o+0\r")
+  _ = desk.take_out(0, "")
+  expect desk.press("1{down}sy").contains("Switched ticket 1.")
+  _ = desk.take_out(0, "+0")
   expect desk.app.hatchery.bookings.outages.is_empty() and desk.app.dialog is none
   view = desk.press("1{down}x1\ruy\r")
   expect view.contains("into Setter B: 17 trays") and not view.contains("CLOSED")
@@ -433,7 +443,8 @@ test "the clerk is told why a ticket can't be reopened, and isn't asked" {
 
 test "a short ticket comes back short, and the clerk is told if it has gained eggs" {
   var desk = Desk.with_demo()
-  _ = desk.press("3e\r31/12\r10\r200\ry1{down}\rp\r")
+  _ = desk.enter_eggs("31/12", 10, 200)
+  _ = desk.press("y1{down}\rp\r")
   printout = io.read_text("./ticket-1.txt")
   screen = desk.press("x1\ruy")
   expect screen.contains("\n* 1 Somchai") and screen.contains("\nReopened ticket 1.\n")
@@ -441,7 +452,9 @@ test "a short ticket comes back short, and the clerk is told if it has gained eg
   _ = desk.press("\rp\r")
   expect io.read_text("./ticket-1.txt") == printout
 
-  screen_after = desk.press("x1\r3e\r9/1\r\r900\r1{down}uy")
+  _ = desk.press("x1\r")
+  _ = desk.enter_eggs("9/1", 1, 900)
+  screen_after = desk.press("1{down}uy")
   expect screen_after.contains("It took free eggs that it lacked, so print it again.")
   expect screen_after.contains("\n1 Somchai") and not screen_after.contains("*")
 }
@@ -477,7 +490,8 @@ test "any other answer changes nothing, and is cleared for the next" {
 // The demo, with 50 Khaki Campbell eggs a day, so that ticket 1 has 400 of its 2,135.
 fn with_400_eggs() -> Desk {
   var desk = Desk.with_demo()
-  expect desk.press("3e\r31/12\r10\r50\ry").contains("Saved the eggs")
+  _ = desk.enter_eggs("31/12", 10, 50)
+  expect desk.press("y").contains("Saved the eggs")
   desk
 }
 
@@ -486,7 +500,8 @@ test "once it's set, a short batch needs room for just the eggs that it has, and
   var desk = with_400_eggs()
   _ = desk.press("5{down}e\r10\r\r1")
   desk.app.today = today + 2
-  expect desk.press("5o\r\r1{down}s").contains("Setter space: 2,135 eggs to place, room for 1,260.")
+  _ = desk.take_out(0, "")
+  expect desk.press("1{down}s").contains("Setter space: 2,135 eggs to place, room for 1,260.")
   _ = desk.press(escape)
   desk.app.today = today + 6
   expect desk.press("sy").contains("Switched ticket 1.")
@@ -495,7 +510,7 @@ test "once it's set, a short batch needs room for just the eggs that it has, and
   if each(false, true) { desk = Desk.from_file() }
   desk.app.today = today + 6
   expect desk.press("2").contains("Setter B 8/10")
-  view = desk.press("1{down}\r")
+  view = desk.view(1)
   for line in [
     "SHORT: has 400 eggs, lacks 1,735. Expect 281 ducklings.",
     "into Setter B: 4 trays, 400 eggs",
@@ -506,8 +521,8 @@ test "once it's set, a short batch needs room for just the eggs that it has, and
   }
 
   desk.app.today = today + 2
-  expect desk.press("\r3e\r\r\r1000\r").contains("Sat 9 Jan 2027 (today) 1,000 50 950")
-  expect desk.press("1{down}\r").contains("has 400 eggs")
+  expect desk.enter_eggs("+0", 1, 1000).contains("Sat 9 Jan 2027 (today) 1,000 50 950")
+  expect desk.view(1).contains("has 400 eggs")
 }
 
 // Stop losing tickets, case 5.
@@ -515,24 +530,26 @@ test "in the hatcher, it needs room for their fertile share" {
   var desk = with_400_eggs()
   _ = desk.press("5aHatcher B\r \r3\r100\r")
   desk.app.today = today + 6
-  expect desk.press("{down}{down}o\r\r1{down}s")
-    .contains("Hatcher space: 355 eggs to place, room for 300.")
+  _ = desk.take_out(2, "")
+  expect desk.press("1{down}s").contains("Hatcher space: 355 eggs to place, room for 300.")
   _ = desk.press(escape)
-  view = desk.press("5{down.repeat(3)}e\r4\r\r1{down}sy\r")
+  _ = desk.press("5{down.repeat(3)}e\r4\r\r1{down}sy")
+  view = desk.view(1)
   expect view.contains("into Hatcher B: 4 trays, 355 eggs") and not view.contains("Hatcher A")
   expect view.contains("into Setter A: 17 trays")
 
   // Its setter would hold more eggs, but its hatcher wouldn't.
   desk.app.today = today + 2
-  expect desk.press("\r3e\r\r\r1000\r").contains("Sat 9 Jan 2027 (today) 1,000 50 950")
+  expect desk.enter_eggs("+0", 1, 1000).contains("Sat 9 Jan 2027 (today) 1,000 50 950")
 }
 
 // Stop losing tickets, case 6.
 test "a ticket that was set with no eggs can only be lost, and the clerk is told how" {
   var desk = Desk.with_demo()
-  _ = desk.press("3e\r2/1\r8\r0\ry")
+  _ = desk.enter_eggs("2/1", 8, 0)
+  _ = desk.press("y")
   desk.app.today = today + 3
-  if each(true, false) { _ = desk.press("5o\r\r") }
+  if each(true, false) { _ = desk.take_out(0, "") }
   before = copy desk.app.hatchery.value
   _ = desk.press("1{down}")
   for (days_on, key) in [(3, "s"), (3, "x"), (3, "h"), (30, "s"), (30, "x"), (30, "h")] {
@@ -547,7 +564,10 @@ test "a ticket that was set with no eggs can only be lost, and the clerk is told
 test "a switch that waits overnight is withdrawn, if the ticket is then set with no eggs" {
   var desk = Desk.with_demo()
   desk.app.today = today + 2
-  expect desk.press("3e\r2/1\r8\r0\ry5o\r\r1{down}s").contains("17 trays, 2,135 eggs")
+  _ = desk.enter_eggs("2/1", 8, 0)
+  _ = desk.press("y")
+  _ = desk.take_out(0, "")
+  expect desk.press("1{down}s").contains("17 trays, 2,135 eggs")
   before = copy desk.app.hatchery.value
   desk.app.today += 1
   expect desk.press("y").contains("Close it with l.") and desk.app.hatchery.value == before
@@ -571,10 +591,13 @@ test "the question before a cancel warns only on the set day, and allows spaces 
 test "a short batch can switch back to the machine that it left, and still shows the planned move" {
   var desk = with_400_eggs()
   desk.app.today = today + 6
-  expect desk.press("5o\r\r1{down}sy").contains("Switched ticket 1.")
+  _ = desk.take_out(0, "")
+  expect desk.press("1{down}sy").contains("Switched ticket 1.")
   desk.app.today = today + 13
-  expect desk.press("5o+0\r{down}o\r\r1{down}sy").contains("Switched ticket 1.")
-  view = desk.press("\r")
+  _ = desk.take_out(0, "+0")
+  _ = desk.take_out(1, "")
+  expect desk.press("1{down}sy").contains("Switched ticket 1.")
+  view = desk.view(1)
   for line in [
     "into Setter A: 4 trays, 400 eggs",
     "4 trays only from Wed 20 Jan 2027",
@@ -583,12 +606,13 @@ test "a short batch can switch back to the machine that it left, and still shows
     expect view.contains(line)
   }
 
-  expect not view.contains("into Setter B") and desk.press("\r2").contains("Setter A 8/48")
+  expect not view.contains("into Setter B") and desk.press("2").contains("Setter A 8/48")
 }
 
 test "the list says to record an overdue ticket's hatch, but h isn't offered if it has no eggs" {
   var desk = Desk.with_demo()
-  _ = desk.press("3e\r2/1\r8\r0\ry")
+  _ = desk.enter_eggs("2/1", 8, 0)
+  _ = desk.press("y")
   desk.app.today = today + 31
   list = desk.press("1{down}")
   expect list.contains("1 Somchai Khaki Campbell 1,500 Sat 6 Feb 2027 record hatch")
