@@ -24,7 +24,7 @@ test "a leap day in the Thai calendar follows the western year" {
   expect meant_by("29/2/2572") is none
 }
 
-test "anything else isn't a day" {
+test "text that's in none of the known forms, or names no real day, isn't read as one" {
   typed = each("", "14", "+", "31/4", "14/13", "14/2/70", "14-2", "1/2/3/4", "+99999999999", "soon")
   expect meant_by(typed) is none
 }

@@ -160,7 +160,7 @@ test "a canceled ticket's eggs go to the lowest short ticket that isn't set" {
   expect hatchery.lacking() == lacking
 }
 
-test "one day that's too low refuses the whole run" {
+test "a run of egg counts is refused whole if one day's is too low" {
   var hatchery = three_tickets()
   expect hatchery.enter_eggs(
     :pekin,
@@ -237,21 +237,21 @@ test "a ticket isn't reopened if one of its eggs is on an open or a lost ticket"
   hatchery.refuses_to_reopen(:eggs_taken(100, 500, 498))
 }
 
-test "nor if its eggs' count was cut, though other eggs would do" {
+test "a ticket isn't reopened if its eggs' count was cut, though other eggs would do" {
   var hatchery = after_a_cancel()
   hatchery.enter(99, 5000, today: 100)
   hatchery.enter(101, 499, today: 100)
   hatchery.refuses_to_reopen(:eggs_taken(101, 500, 499))
 }
 
-test "nor if canceling it gave its eggs to a short ticket" {
+test "a ticket isn't reopened if canceling it gave its eggs to a short ticket" {
   var hatchery = three_tickets()
   hatchery.enter(101, 390, today: 100)
   hatchery.cancel(1, today: 100)
   hatchery.refuses_to_reopen(:eggs_taken(100, 300, 290))
 }
 
-test "nor while another ticket has one of its trays, if only for a day" {
+test "a ticket isn't reopened while another has one of its trays, if only for a day" {
   var hatchery = after_a_cancel()
   hatchery.enter(126, 10, today: 100)
   order = Order { farmer: "Malee", breed: :pekin, ducklings: 1, wanted: 154 }
@@ -261,7 +261,7 @@ test "nor while another ticket has one of its trays, if only for a day" {
   hatchery.reopen(1, today: 100)
 }
 
-test "nor if its machine is gone, or no longer holds it" {
+test "a ticket isn't reopened if its machine is gone, or no longer holds it" {
   var hatchery = after_a_cancel()
   (machine, obstacle) = each<(Machine?, Obstacle)>(
     (none, :machine_changed("Big")),
@@ -274,7 +274,7 @@ test "nor if its machine is gone, or no longer holds it" {
   hatchery.refuses_to_reopen(obstacle)
 }
 
-test "nor if its machine is still out on the day that the eggs go in" {
+test "a ticket isn't reopened if its machine is still out on the day that the eggs go in" {
   var hatchery = after_a_cancel()
   (name, first_day) = each(("Big", 101), ("H", 126))
   hatchery.set_outage(name, each(Outage.until_further_notice, :back_on(first_day + 1)), today: 100)
@@ -283,7 +283,7 @@ test "nor if its machine is still out on the day that the eggs go in" {
   hatchery.reopen(1, today: 100)
 }
 
-test "nor if a damaged file gave it the wrong days or too many eggs" {
+test "a ticket isn't reopened if a damaged file gave it the wrong days or too many eggs" {
   var entry = after_a_cancel().closed[0]
   if each(true, false) { entry.ticket.schedule.delivery += 1 } else { entry.ticket.eggs[99] = 1 }
   var hatchery =
@@ -652,14 +652,14 @@ fn busy_step(edit rng: random.Rng) -> Step {
 
 // Generated lists are too short to fill the machines, see a ticket through to its hatch, or give a
 // breed more than five records.
-test "so does a long, busy season" {
+test "the model agrees through a long, busy season" {
   var trial = Trial.new(), rng = random.new(each(0..12))
   for _ in 0..300 { trial.run(busy_step(edit rng)) }
   expect trial.model.tickets_written >= 10
   expect Breed.all.any(breed => trial.model.batches.count(batch => batch.breed == breed) > 5)
 }
 
-test "and so does a season that's gone through again, after the date is set back" {
+test "the model agrees when the date is set back, and a season is gone through again" {
   var trial = Trial.new(), rng = random.new(each(0..6))
   for _ in 0..3 {
     for _ in 0..60 { trial.run(busy_step(edit rng)) }
@@ -671,7 +671,7 @@ test "and so does a season that's gone through again, after the date is set back
   expect not trial.model.used.is_empty()
 }
 
-test "and so does one in which machines keep breaking down" {
+test "the model agrees when machines keep breaking down" {
   var trial = Trial.new(), rng = random.new(each(0..6))
   for _ in 0..60 {
     for _ in 0..4 { trial.run(busy_step(edit rng)) }
@@ -681,7 +681,7 @@ test "and so does one in which machines keep breaking down" {
   expect trial.model.tickets_written >= 10
 }
 
-test "and so does one full of bad news" {
+test "the model agrees when batches keep being lost, and egg counts cut" {
   var trial = Trial.new(), rng = random.new(each(0..6)), was_short = false
   for _ in 0..60 {
     for _ in 0..3 { trial.run(busy_step(edit rng)) }
@@ -698,7 +698,7 @@ test "and so does one full of bad news" {
   expect trial.real.closed.any(entry => entry.outcome is :lost)
 }
 
-test "and so does one in which batches keep leaving broken machines, and the date goes back" {
+test "the model agrees when batches keep leaving broken machines, and the date goes back" {
   var trial = Trial.new(), rng = random.new(each(0..8)), most_late = 0
   trial.add_machine("Spare", Machine { stage: :setter, trays: 5, eggs_per_tray: 6 })
   for _ in 0..40 {
@@ -716,7 +716,7 @@ test "and so does one in which batches keep leaving broken machines, and the dat
   expect most_late >= 1
 }
 
-test "and so does one in which farmers keep changing their minds" {
+test "the model agrees when tickets keep being canceled and reopened" {
   var trial = Trial.new(), rng = random.new(each(0..8)), reopened = 0, refused = 0
   for _ in 0..40 {
     trial.run(:order(Breed.all[rng.below(Breed.all.size)], rng.below(40), rng.below(30)))
@@ -742,7 +742,7 @@ test "and so does one in which farmers keep changing their minds" {
   expect reopened >= 5 and refused >= 5
 }
 
-test "and so does one in which short batches leave broken machines, and then more eggs turn up" {
+test "the model agrees when short batches leave broken machines, and then more eggs turn up" {
   var trial = Trial.new(), rng = random.new(each(0..8))
   trial.add_machine("Spare", Machine { stage: :setter, trays: 5, eggs_per_tray: 6 })
   for _ in 0..25 {
@@ -765,7 +765,7 @@ test "and so does one in which short batches leave broken machines, and then mor
   expect not trial.model.reduced.is_empty()
 }
 
-test "and so does one in which eggs are entered too late for short tickets, and the date goes back" {
+test "the model agrees when eggs are entered too late for short tickets, and the date goes back" {
   var trial = Trial.new(), rng = random.new(each(0..6))
   for _ in 0..20 {
     trial.run(:order(Breed.all[rng.below(Breed.all.size)], rng.below(30), rng.below(40)))

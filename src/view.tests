@@ -128,12 +128,12 @@ test "if the disk fails once, at any point in any change, the file holds what's 
   expect is_same and not screen.contains(warning)
 }
 
-test "if it goes on failing, the clerk is told whenever the file doesn't" {
+test "if the disk goes on failing, the clerk is told whenever the file isn't what's shown" {
   (screen, is_same) = change_on_bad_disk(() => Fs.syncs_before_failure = each(0..3))
   expect screen.contains(warning) == not is_same
 }
 
-test "a change of its own that's left in the file doesn't stop the next try" {
+test "a change that a failed save left in the file doesn't stop the next try" {
   var desk = Desk.with_saved_demo()
 
   // The save fails at its last step, and then so does any step of putting the file back.
@@ -143,31 +143,35 @@ test "a change of its own that's left in the file doesn't stop the next try" {
   expect desk.press("\r").contains("Saved New.") and storage.load(".") == desk.app.hatchery.value
 }
 
-test "a switch is saved whole or not at all" {
-  var desk = Desk.with_demo()
-  _ = desk.press("5aNew\r \r30\r90\ro\r\r{down}{down}o\r\r1s")
+// Presses y while one step of the save fails. Returns the screen.
+fn confirm_on_bad_disk(edit desk: Desk) -> Text {
   before = copy desk.app.hatchery.value
   Fs.failing_changes = [Fs.changes_tried + each(0..8)]
   screen = desk.press("y")
   expect storage.load(".") == desk.app.hatchery.value
   expect screen.contains("Not saved") == (desk.app.hatchery.value == before)
+  screen
+}
+
+test "a switch is saved whole or not at all" {
+  var desk = Desk.with_demo()
+  _ = desk.press("5aNew\r \r30\r90\r")
+  for row in [0, 2] { _ = desk.take_out(row, "") }
+  _ = desk.press("1s")
+  screen = confirm_on_bad_disk(edit desk)
   expect screen.contains("Not saved") or screen.contains("\n2 Malee")
 }
 
-test "so is a ticket that's reopened" {
+test "a reopening is saved whole or not at all" {
   var desk = Desk.with_demo()
   _ = desk.press("x2\r{down}u")
-  before = copy desk.app.hatchery.value
-  Fs.failing_changes = [Fs.changes_tried + each(0..8)]
-  screen = desk.press("y")
-  expect storage.load(".") == desk.app.hatchery.value
-  expect screen.contains("Not saved") == (desk.app.hatchery.value == before)
+  screen = confirm_on_bad_disk(edit desk)
   expect screen.contains("Not saved") or screen.contains("Reopened ticket 2.")
 }
 
 const start_again = "Quit and start again"
 
-// Stop losing tickets, case 1. test/restore.stet replaces a real folder.
+// test/restore.stet replaces a real folder.
 test "of two copies that have the same records open, only the first to save a ticket does" {
   var first = Desk.with_saved_demo(), second = Desk.from_file()
   expect second.press("nNiran\r\r1500\r11/2\ry").contains("Saved ticket 3.")
@@ -176,7 +180,6 @@ test "of two copies that have the same records open, only the first to save a ti
   expect storage.load(".") == second.app.hatchery.value
 }
 
-// Stop losing tickets, case 2.
 test "records that are copied over the program's own are left alone, until it starts again" {
   var other = Desk.with_demo()
   _ = other.press("nNiran\r\r1500\r11/2\ry")
@@ -223,7 +226,7 @@ test "whatever takes the records' place, no change is saved until they're back" 
   expect storage.load(".") == desk.app.hatchery.value
 }
 
-test "nor is a ticket printed, since it may not be in those records" {
+test "no ticket is printed while other records have taken the place of the program's own" {
   var desk = Desk.with_demo()
   io.save("./hatchery.dat", older_release)
   expect desk.press("\rp").contains(start_again) and not io.exists("./ticket-2.txt")
@@ -269,7 +272,6 @@ test "whatever is typed, a ticket is only canceled or lost by Enter after its nu
   }
 }
 
-// Stop losing tickets, case 7.
 test "typing replaces the days and the trays that a form filled in" {
   var desk = Desk.with_demo()
   expect desk.press("3e\r\r30\r580\r").contains("Saved the eggs for 30 days from Thu 7 Jan 2027.")

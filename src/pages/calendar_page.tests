@@ -55,7 +55,7 @@ test "a machine that's out has no free trays" {
   expect screen.contains("Setter A 0/48, Setter B 0/0 (out of service), Hatcher A 0/24")
 }
 
-test "its tickets' trays are still in use, and the rest are free from the day that it's back" {
+test "a machine that's out has its tickets' trays in use, and the rest free once it's back" {
   var desk = Desk.with_demo()
   _ = desk.take_out(0, "10/1")
   _ = desk.take_out(2, "9/1")

@@ -64,7 +64,7 @@ test "entering a day's eggs again doesn't bring back those that have hatched" {
   expect desk.enter_eggs("+0", 1, 1200).contains("(today) 1,200 1,000 200")
 }
 
-test "nor does removing their batch record" {
+test "removing a batch record doesn't bring back the eggs that hatched" {
   var desk = after_a_hatch()
   expect desk.press("4xy").contains("Removed the batch record.")
   expect desk.press("3").contains("(today) 1,000 1,000 0")
@@ -98,7 +98,6 @@ fn Desk.eggs_of(self, number: Size) -> List<(Int, Int)> {
   ticket.eggs.map((laid, count) => (laid - today + 7, Int(count))).sorted()
 }
 
-// Case 1.
 test "a ticket that loses eggs takes other free ones, once the clerk has seen that and agreed" {
   var desk = Desk.with_demo()
   expect desk.enter_eggs("2/1", 1, 580).contains("Ticket 1 for Somchai: lacks none")
@@ -109,7 +108,8 @@ test "a ticket that loses eggs takes other free ones, once the clerk has seen th
   expect not desk.press("1").contains("*")
 }
 
-fn after_case_2() -> Desk {
+// The demo with a third ticket, after the eggs were cut to 250 a day. Tickets 1 and 3 are short.
+fn with_two_short_tickets() -> Desk {
   var desk = Desk.with_demo()
   expect desk.press("nNiran\r\r300\r6/2\ry").contains("Saved ticket 3.")
   expect desk.eggs_of(3) == [(5, 265), (6, 162)]
@@ -120,9 +120,8 @@ fn after_case_2() -> Desk {
   desk
 }
 
-// Case 2.
 test "tickets are left short when there aren't enough eggs, and keep their trays" {
-  var desk = after_case_2()
+  var desk = with_two_short_tickets()
   if each(false, true) { desk = Desk.from_file() }
   expect desk.eggs_of(1)
     == [(2, 250), (3, 250), (4, 250), (5, 250), (6, 88), (7, 250), (8, 250), (9, 250)]
@@ -136,9 +135,8 @@ test "tickets are left short when there aren't enough eggs, and keep their trays
   expect desk.press("nBoon\r\r100\r6/2\r").contains("Fresh eggs: 143 needed, 0 free.")
 }
 
-// Case 3.
 test "eggs that are entered, or freed by a cancel, go to the short tickets" {
-  var desk = after_case_2()
+  var desk = with_two_short_tickets()
   screen = desk.enter_eggs("9/1", 1, 450)
   expect screen.contains("Ticket 1 for Somchai: lacks 97 eggs") and not screen.contains("Ticket 3")
   _ = desk.press("y")
@@ -151,9 +149,8 @@ test "eggs that are entered, or freed by a cancel, go to the short tickets" {
   expect desk.view(0).contains("250 laid 2 Jan, 15 laid 3 Jan, 162 laid 6 Jan")
 }
 
-// Case 4.
 test "a ticket that's set neither loses eggs nor gains any" {
-  _ = after_case_2()
+  _ = with_two_short_tickets()
   var desk = Desk.from_file()
   desk.app.today = today + 3
   before = copy desk.app.hatchery.bookings.tickets

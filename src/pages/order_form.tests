@@ -112,7 +112,6 @@ fn after_late_eggs() -> Desk {
   desk
 }
 
-// Stop losing tickets, case 8.
 test "if the date goes back, a short ticket takes the free eggs before an order is checked" {
   var desk = after_late_eggs()
   desk.app.today = today + 2
@@ -130,7 +129,7 @@ test "if the date goes back, a short ticket takes the free eggs before an order 
   expect desk.press("y").contains("Saved ticket 3.")
 }
 
-test "if that can't be saved, nothing is offered" {
+test "nothing is offered if the eggs that a short ticket takes first can't be saved" {
   var desk = after_late_eggs()
   desk.app.today = today + 2
   before = copy desk.app.hatchery.value
@@ -141,7 +140,7 @@ test "if that can't be saved, nothing is offered" {
   expect desk.press("\r").contains("Ticket 1 for Somchai: lacks none")
 }
 
-test "an offer of those eggs isn't saved if the date goes back while it waits" {
+test "an offer isn't saved if the date goes back, and a short ticket could use its eggs" {
   var desk = after_late_eggs()
   expect desk.press("nNiran\r\r300\r7/2\r").contains("427 laid 9 Jan")
   before = copy desk.app.hatchery.value

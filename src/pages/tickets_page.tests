@@ -106,7 +106,6 @@ test "a ticket stays open if canceling it wasn't saved" {
   expect storage.load(".")?.bookings.tickets.size == 2
 }
 
-// Case 8.
 test "a lost batch frees its trays, keeps its eggs used, and is offered again as a new order" {
   var desk = Desk.with_demo()
   desk.app.today = today + 1
@@ -198,7 +197,8 @@ test "a short ticket has a mark of its own, until it's closed" {
   expect not desk.press("x2\r").contains("*")
 }
 
-// Case 5, up to the switch. Ticket 2 is selected.
+// It's 20 January, Setter A and Hatcher A are out, and Setter B has room for 2,400 eggs. Ticket 2
+// is selected.
 fn after_two_breakdowns() -> Desk {
   var desk = Desk.with_demo()
   expect desk.press("5{down}e\r\r100\r").contains("Setter B Setter 24 100")
@@ -266,7 +266,6 @@ fn with_two_setters(setter_trays: Int, hatcher_trays: Int) -> Desk {
   desk
 }
 
-// Case 6.
 test "a switch needs its trays only from today, and leaves the old machine free to remove" {
   var desk = with_two_setters(10, 20)
   _ = desk.enter_eggs("17/1", 1, 1000)
@@ -287,7 +286,6 @@ test "a switch needs its trays only from today, and leaves the old machine free 
   expect desk.press("15e\r9\r\r").contains("promised to ticket 1")
 }
 
-// Case 7.
 test "only the part of a batch that's in the broken machine moves, and it may join the rest" {
   var desk = with_two_setters(6, 10)
   order = desk.press("nAnan\r\r700\r4/2\r")
@@ -319,7 +317,6 @@ fn listed(screen: Str) -> List<Text> {
   })
 }
 
-// Undo a cancel, case 1.
 test "a canceled ticket is reopened on y, just as it was" {
   var desk = Desk.with_demo()
   _ = desk.press("{down}\rp\r")
@@ -349,7 +346,6 @@ test "a canceled ticket is reopened on y, just as it was" {
   expect not view.contains("CLOSED") and io.read_text("./ticket-1.txt") == printout
 }
 
-// Undo a cancel, case 2.
 test "batch records that were added since don't change a reopened ticket" {
   var desk = Desk.with_demo()
   _ = desk.press("{down}x1\r4a\r+0\r1000\r800\r500\r")
@@ -359,7 +355,6 @@ test "batch records that were added since don't change a reopened ticket" {
   expect desk.press("\rnNiran\r\r1500\r+50\r").contains("2,281 eggs")
 }
 
-// Undo a cancel, case 3.
 test "a reopened ticket goes back in its place by number, and is the one that's chosen" {
   var desk = Desk.with_demo()
   expect desk.press("x2\rnNiran\r  \r100\r20/2\ry").contains("3 Niran Pekin 100 Sat 20 Feb 2027")
@@ -369,7 +364,6 @@ test "a reopened ticket goes back in its place by number, and is the one that's 
   expect desk.press("nAnan\r\r100\r+50\r").contains("Ticket 4 for Anan")
 }
 
-// Undo a cancel, case 4.
 test "a ticket is reopened on its set day, but not after" {
   var desk = Desk.with_demo()
   _ = desk.press("x2\rx1\r")
@@ -380,7 +374,7 @@ test "a ticket is reopened on its set day, but not after" {
   expect desk.press("{down}uy").contains("2 Malee Muscovy 300 Tue 16 Feb 2027 set TODAY")
 }
 
-test "nor if its set day passes while the question waits" {
+test "a ticket isn't reopened if its set day passes while the question waits" {
   var desk = Desk.with_demo()
   desk.app.today = today + 2
   _ = desk.press("{down}x1\ru")
@@ -389,7 +383,6 @@ test "nor if its set day passes while the question waits" {
   expect desk.press("y").contains("has passed") and desk.app.hatchery.value == before
 }
 
-// Undo a cancel, case 5.
 test "a switched ticket comes back in the trays that it was switched to, and can be canceled again" {
   var desk = Desk.with_demo()
   _ = desk.take_out(0, "")
@@ -402,7 +395,6 @@ test "a switched ticket comes back in the trays that it was switched to, and can
   expect desk.press("2").contains("Sat 9 Jan 2027 ········ 0/72")
 }
 
-// Undo a cancel, case 6.
 test "u is only for a canceled ticket, and not an open, lost or hatched one" {
   var desk = Desk.with_demo()
   expect desk.press("{down}x1\r").contains("u reopen")
@@ -459,7 +451,6 @@ test "a short ticket comes back short, and the clerk is told if it has gained eg
   expect screen_after.contains("\n1 Somchai") and not screen_after.contains("*")
 }
 
-// Stop losing tickets, case 3.
 test "a name that's typed in the list closes no ticket, and the ticket's number does" {
   var desk = Desk.with_demo()
   _ = desk.press("ปัญญา\r")
@@ -477,7 +468,7 @@ test "a name that's typed in the list closes no ticket, and the ticket's number 
   expect listed(desk.press(escape)) == ["2 Jan", "1 lost"]
 }
 
-test "any other answer changes nothing, and is cleared for the next" {
+test "an answer that isn't the ticket's number closes nothing, and is cleared for the next" {
   var desk = Desk.with_demo()
   desk.app.today = today + 5
   _ = desk.press(each("x", "l"))
@@ -495,7 +486,6 @@ fn with_400_eggs() -> Desk {
   desk
 }
 
-// Stop losing tickets, case 4.
 test "once it's set, a short batch needs room for just the eggs that it has, and gains no more" {
   var desk = with_400_eggs()
   _ = desk.press("5{down}e\r10\r\r1")
@@ -525,8 +515,7 @@ test "once it's set, a short batch needs room for just the eggs that it has, and
   expect desk.view(1).contains("has 400 eggs")
 }
 
-// Stop losing tickets, case 5.
-test "in the hatcher, it needs room for their fertile share" {
+test "a short batch that's set needs hatcher room for just the fertile share of its eggs" {
   var desk = with_400_eggs()
   _ = desk.press("5aHatcher B\r \r3\r100\r")
   desk.app.today = today + 6
@@ -543,7 +532,6 @@ test "in the hatcher, it needs room for their fertile share" {
   expect desk.enter_eggs("+0", 1, 1000).contains("Sat 9 Jan 2027 (today) 1,000 50 950")
 }
 
-// Stop losing tickets, case 6.
 test "a ticket that was set with no eggs can only be lost, and the clerk is told how" {
   var desk = Desk.with_demo()
   _ = desk.enter_eggs("2/1", 8, 0)
