@@ -29,6 +29,25 @@ pub const erase = "\x15"
 
 pub fn pasted(text: Str) -> Text { "\x1b[200~{text}\x1b[201~" }
 
+// Each kind of change to the demo, and how many days to wait before it.
+pub const changes: [(Str, Int)] = [
+  ("nNiran\r\r100\r+40\ry", 0),
+  ("x2\r", 0),
+  ("l2\r", 5),
+  ("h\r\r9\r8\r", 40),
+  ("3e\r\r\r900\r", 0),
+  ("3e\r2/1\r\r0\ry", 0),
+  ("4a\r-1\r90\r80\r70\r", 0),
+  ("4xy", 0),
+  ("5aNew\r\r9\r90\r", 0),
+  ("5e\r480\r\r", 0),
+  ("5{down}xy", 0),
+  ("5o\r", 0),
+]
+
+// What the clerk is told if a failed save couldn't be undone.
+pub const file_warning = "may be in the file"
+
 pub data Desk { app: App, session: ui.Session }
 
 pub fn Desk.new(take hatchery: Hatchery) -> Desk {

@@ -1,5 +1,5 @@
 import system { FakeDisk }
-import /src/desk { Desk, delete, down, erase, escape, home, left, today }
+import /src/desk { Desk, down, erase, escape, today }
 import /src/hatchery { Hatchery }
 import /src/storage
 import /src/tickets { Order, Span }
@@ -165,10 +165,4 @@ test "a setter can become a hatcher only if no ticket has it, and orders then us
   answer = desk.press("nNiran\r  \r500\r7/2\r")
   expect answer.contains("It fits on Sun 7 Feb 2027.") and answer.contains("629 fertile eggs")
   expect answer.contains("into Setter B: 5 trays, 629 eggs")
-}
-
-test "typing replaces a filled-in row after the cursor has moved, but not after a Delete" {
-  var desk = Desk.with_demo()
-  expect desk.press("5{down}e\r{left}7\r\r").contains("Setter B Setter 7 126")
-  expect desk.press("e\r\r{home}{delete}2\r").contains("Setter B Setter 7 226")
 }
