@@ -1,7 +1,7 @@
 // A clerk's desk for the tests of the pages. It runs the whole view with no terminal.
 import extra/term_ui as ui
 import ./app { App, Page }
-import ./bookings { Machine }
+import ./bookings { Bookings, Machine }
 import ./days { Day }
 import ./demo
 import ./hatchery { Hatchery }
@@ -80,6 +80,15 @@ pub fn Desk.with_cabinets(count: Size) -> Desk {
   Desk.new(kept)
 }
 
+// The demo, in which ticket 2 has lost its 120 eggs from 5 January.
+pub fn Desk.with_a_short_ticket() -> Desk {
+  booked = Desk.with_demo().app.hatchery.bookings
+  var open = copy booked.tickets
+  _ = open[1].eggs.swap_remove(today - 2)
+  kept = Hatchery.restore(Bookings.new(booked.machines, booked.eggs, open), [], [])
+  Desk.new(kept else panic("the numbers are the same"))
+}
+
 // Returns the screen after these keys, with one space between words so that tests needn't count.
 pub fn Desk.press(edit self, keys: Str) -> Text {
   @session.send_keys(keys)
@@ -107,4 +116,13 @@ pub fn Desk.view(edit self, row: Size) -> Text {
   screen = @press("31{down.repeat(row)}\r")
   _ = @press(escape)
   screen
+}
+
+// Returns the number and the last word of each ticket in the list, from the top.
+pub fn listed(screen: Str) -> List<Text> {
+  screen.lines().filter_map(line => {
+    words = line.words().list()
+    number = try (try words.first()).to_int()
+    if line.contains(" 2027 ") { "{number} {words[words.size - 1]}" } else { none }
+  })
 }
