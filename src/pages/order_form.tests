@@ -1,6 +1,6 @@
 import system { FakeDisk }
 import /src/breeds { Breed }
-import /src/desk { Desk, erase, escape, today }
+import /src/desk { Desk, erase, escape, listed, right, today }
 import /src/hatchery { Hatchery }
 import /src/storage
 import /src/tickets { Order, Span }
@@ -37,6 +37,34 @@ test "a full hatcher moves the order to the nearest day, but only if the clerk a
   expect screen.contains("The nearest day that fits is Wed 10 Feb 2027, 3 days later.")
   expect screen.contains("first asked for Sun 7 Feb 2027") and storage.load(".") is none
   expect desk.press("y").contains("Niran Pekin 500 Wed 10 Feb 2027")
+}
+
+const example_answer = """
+  It doesn't fit on Sun 7 Feb 2027.
+  - Hatcher space: 629 eggs to place, room for 500.
+  The nearest day that fits is Wed 10 Feb 2027, 3 days later.
+  y save this ticket escape change the order
+  Ticket 3 for Niran: Pekin, 500 ducklings
+  Allows for 85.8% fertile, and 79.6% of those hatch (1 batch)
+  Set Wed 13 Jan 2027: 732 eggs
+  400 laid 6 Jan, 332 laid 7 Jan
+  into Setter A: 6 trays, 732 eggs
+  Move Sun 7 Feb 2027: 629 fertile eggs
+  into Hatcher A: 7 trays, 629 eggs
+  Deliver Wed 10 Feb 2027: 500 ducklings
+  first asked for Sun 7 Feb 2027
+  """
+
+test "the example in README.md runs as it's shown" {
+  var desk = Desk.with_demo()
+  answer = desk.press("nNiran\r{right}{right}\r500\r+31\r")
+  for line in example_answer.lines() { expect answer.contains("│ {line} │") }
+  saved = desk.press("y")
+  expect saved.contains("Saved ticket 3.") and listed(saved) == ["3 Jan", "2 Jan", "1 Jan"]
+  expect desk.press("\rp").contains("Wrote ticket-3.txt in the hatchery's folder.")
+  _ = desk.press(escape)
+  _ = desk.press("q")
+  expect desk.session.has_quit()
 }
 
 test "a day that's too soon gets the first that's possible" {
