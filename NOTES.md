@@ -44,8 +44,9 @@ There are no open questions about the spec.
 - A ticket is set once its set day has passed. It can be canceled until then, lost from its set day
   on, and hatched from delivery day on. One that was set with no eggs can only be lost, and `s`, `x`
   and `h` each say so, though the list says "record hatch" for it once it's overdue.
-- A hatch adds a batch record, which has to be dated after the set day, and can be removed. A loss
-  adds none, and fills in the order form with the farmer, breed, ducklings and delivery day.
+- A hatch adds a batch record, which can be removed. It has to be dated after the set day, and no
+  record can be dated after today. A loss adds none, and fills in the order form with the farmer,
+  breed, ducklings and delivery day.
 - A closed ticket holds no trays, even on the day that it's closed. A canceled one's eggs are free.
   A hatched or lost one's stay promised for good, so Promised can be above a day's count, with 0
   free.

@@ -7,8 +7,8 @@ ticket for that day, or for the nearest day that fits.
 
 ## Taking an order
 
-Build the program, and start it with a made-up hatchery in a new folder. It's laid out for a
-terminal of at least 80 by 24.
+Build the program, and start it with a made-up hatchery in a new folder. The screen is laid out for
+a terminal of at least 80 by 24.
 
     stet build -o tmp/duckling-planner
     tmp/duckling-planner --demo tmp/demo
