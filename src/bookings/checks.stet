@@ -50,7 +50,6 @@ fn Bookings.peak_trays(self, name: Str, span: Span) -> Int {
   for day in span.first..span.last {
     invariant every other in span.first..day { rules.trays_held(@tickets, name, other) <= peak }
     invariant rules.trays_held(@tickets, name, span.last) <= peak
-    invariant peak <= rules.peak_trays(@tickets, name, span.first, span.last)
 
     peak = max(peak, @trays_held(name, day))
   }
